@@ -63,6 +63,14 @@ pub fn Side.next(self, tenths: Int) -> Side {
   Side { from: @to(), heading: turn(@heading, tenths) }
 }
 
+// The side that leads to this one round a corner that turns by `tenths`.
+pub fn Side.previous(self, tenths: Int) -> Side {
+  claim result.next(tenths) == self
+
+  heading = turn(@heading, -tenths)
+  Side { from: @from.stepped(turn(heading, 5)), heading }
+}
+
 // Turns add up exactly, so any that make a full circle bring a point back to where it was.
 pub proof fn turns_do_not_drift(point: Point, first: Heading, second: Heading) {
   claim point.turned(first).turned(second) == point.turned(turn(first, second))

@@ -1,0 +1,75 @@
+// Convex shapes, and the exact test of whether two overlap. Two convex shapes are apart just when a
+// line parallel to one of their sides runs between them, and here every side lies along one of five
+// axes.
+import ./point { Heading, Point }
+
+const axis_count = 5
+
+// The least and the greatest offset of a shape's corners from an axis.
+data Span { low: Int, high: Int }
+
+spec fn is_span_of(span: Span, corners: [Point], axis: Heading) -> Bool {
+  (every corner in corners { span.low <= corner.offset(axis) <= span.high })
+    and (any corner in corners { corner.offset(axis) == span.low })
+    and (any corner in corners { corner.offset(axis) == span.high })
+}
+
+fn span_of(corners: [Point], axis: Heading) -> Span {
+  require corners.size > 0
+  claim is_span_of(result, corners, axis)
+
+  first = corners[0].offset(axis)
+  var span = Span { low: first, high: first }
+  for corner in corners {
+    offset = corner.offset(axis)
+    span = Span { low: min(span.low, offset), high: max(span.high, offset) }
+  }
+
+  span
+}
+
+pub type Hull { pub readonly corners: List<Point>, spans: List<Span> }
+  claim @spans.size == axis_count
+  claim every axis in 0..axis_count { is_span_of(@spans[axis], @corners, axis) }
+
+pub fn Hull.new(corners: [Point]) -> Hull {
+  require corners.size > 0
+  claim result.corners == corners
+
+  Hull { corners, spans: List.filled_by(axis_count, axis => span_of(corners, axis)) }
+}
+
+spec fn lies_before(first: [Point], second: [Point], axis: Heading) -> Bool {
+  every near in first {
+    every far in second { near.offset(axis) <= far.offset(axis) }
+  }
+}
+
+// Whether a straight line has all of one shape on one side, and all of the other on the other. The
+// shapes may touch the line.
+pub spec fn has_line_between(first: [Point], second: [Point]) -> Bool {
+  any axis in 0..axis_count {
+    lies_before(first, second, axis) or lies_before(second, first, axis)
+  }
+}
+
+pub fn Hull.overlaps(self, other: Hull) -> Bool {
+  claim result == not has_line_between(@corners, other.corners)
+
+  for axis in 0..axis_count {
+    if @spans[axis].high <= other.spans[axis].low { return false }
+    if other.spans[axis].high <= @spans[axis].low { return false }
+  }
+
+  true
+}
+
+// Whether the two have any point in common, even on their outlines.
+pub fn Hull.touches(self, other: Hull) -> Bool {
+  for axis in 0..axis_count {
+    if @spans[axis].high < other.spans[axis].low { return false }
+    if other.spans[axis].high < @spans[axis].low { return false }
+  }
+
+  true
+}

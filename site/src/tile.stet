@@ -1,0 +1,93 @@
+// A tile in its place on the ground.
+import ./hull { Hull, has_line_between }
+import ./kind { Kind }
+import ./point { Heading, Point, Side, turn }
+
+pub type Tile { pub readonly kind: Kind, pub readonly sides: List<Side>, hulls: List<Hull> }
+  claim @sides.size == @kind.turns().size and is_closed_outline(@sides)
+  claim @hulls.size == convex_parts(@kind, @sides).size
+  claim every i, part in convex_parts(@kind, @sides) { @hulls[i].corners == part }
+
+// Each side begins exactly where the one before it ends, and the last ends where the first begins.
+spec fn is_closed_outline(sides: [Side]) -> Bool {
+  sides.size > 0
+    and sides[sides.size - 1].to() == sides[0].from
+    and every i in 1..sides.size { sides[i - 1].to() == sides[i].from }
+}
+
+fn outline(kind: Kind, first: Side) -> List<Side> {
+  claim result.size == kind.turns().size and result[0] == first and is_closed_outline(result)
+
+  var sides = List<Side>(), side = first
+  for tenths in kind.turns() {
+    sides.push(side)
+    side = side.next(tenths)
+  }
+
+  sides
+}
+
+// The corners of each convex part. Only a bow tie has two, which meet at its waist.
+fn convex_parts(kind: Kind, sides: [Side]) -> List<List<Point>> {
+  require sides.size == kind.turns().size
+
+  corners = sides.map(side => side.from)
+  if kind != :bow_tie { return [corners] }
+  [
+    [corners[5], corners[0], corners[1], corners[2]],
+    [corners[2], corners[3], corners[4], corners[5]],
+  ]
+}
+
+pub fn Tile.new(kind: Kind, first: Side) -> Tile {
+  claim result.kind == kind and result.sides[0] == first
+
+  sides = outline(kind, first)
+  Tile { kind, hulls: convex_parts(kind, sides).map(corners => Hull(corners)), sides }
+}
+
+// The tile that lies across `seam`, and meets it with the side whose number is `posture`.
+pub fn Tile.against(kind: Kind, seam: Side, posture: Int) -> Tile {
+  require 0 <= posture < kind.postures
+  claim result.kind == kind and result.sides[posture] == seam.reversed()
+
+  var side = seam.reversed()
+  for tenths in reverse kind.turns()[..posture] { side = side.previous(tenths) }
+  Tile(kind, side)
+}
+
+pub fn Tile.turned(self, tenths: Heading) -> Tile { Tile(@kind, @sides[0].turned(tenths)) }
+
+// Whether the two cover the same ground, whichever side each counts from.
+pub fn Tile.coincides(self, other: Tile) -> Bool {
+  @kind == other.kind and @sides.all(side => other.sides.has(side))
+}
+
+// A straight line runs between each convex part of one tile and each of the other's.
+pub spec fn are_apart(first: Tile, second: Tile) -> Bool {
+  every one in convex_parts(first.kind, first.sides) {
+    every other in convex_parts(second.kind, second.sides) { has_line_between(one, other) }
+  }
+}
+
+pub fn Tile.overlaps(self, other: Tile) -> Bool {
+  claim result == not are_apart(self, other)
+
+  @hulls.any(mine => other.hulls.any(theirs => mine.overlaps(theirs)))
+}
+
+// Whether the two meet along only part of a side, where their lines couldn't join.
+pub fn Tile.is_askew_to(self, other: Tile) -> Bool {
+  @hulls.any(mine => other.hulls.any(theirs => mine.touches(theirs)))
+    and @sides.any(mine => other.sides.any(theirs => meet_partly(mine, theirs)))
+}
+
+fn meet_partly(one: Side, other: Side) -> Bool {
+  if other.heading != turn(one.heading, 5) { return false }
+  if one.from.offset(one.heading) != other.from.offset(one.heading) { return false }
+
+  // They lie on one line. Offsets from a slanting axis measure distances along it.
+  slant = turn(one.heading, -1)
+  start = one.from.offset(slant)
+  0 < (other.to().offset(slant) - start).abs() < one.to().offset(slant) - start
+}
