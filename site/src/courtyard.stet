@@ -1,0 +1,63 @@
+// The tiles that have been laid. Only this file can change them, so its claims hold everywhere.
+import ./golden
+import ./point { Point, Side }
+import ./tile { Tile, are_apart }
+
+// With more tiles than this, the page would be slow to redraw.
+pub const max_tiles = 600
+
+// No tile starts more steps than this from the origin, along any heading. An offset's count of φ
+// adds up two coordinates, so all comparisons stay far inside the range where they're exact.
+const max_steps = 10_000
+expect 4 * (max_steps + 10) <= golden.exact_range
+
+pub table Refusal | reason: Str {
+  overlap         | "That piece would overlap another."
+  askew           | "Pieces have to meet along a whole side."
+  too_far         | "That's too far from the middle of the courtyard."
+  full            | "The courtyard has no room for more pieces."
+}
+
+pub type Courtyard { pub readonly tiles: List<Tile> = [] }
+  claim every later in 0..@tiles.size {
+    every earlier in 0..later { are_apart(@tiles[later], @tiles[earlier]) }
+  }
+
+pub fn Courtyard.new() -> Courtyard { Courtyard {} }
+
+pub fn is_in_reach(point: Point) -> Bool {
+  [point.a, point.b, point.c, point.d].all(steps => -max_steps <= steps <= max_steps)
+}
+
+// Why `tile` can't lie among `others`, or none if it can.
+pub fn clash(tile: Tile, others: [Tile]) -> Refusal? {
+  claim (result == :overlap) == any other in others { not are_apart(tile, other) }
+
+  if others.any(other => tile.overlaps(other)) { return :overlap }
+  if others.any(other => tile.is_askew_to(other)) { return :askew }
+  if not is_in_reach(tile.sides[0].from) { return :too_far }
+  none
+}
+
+pub fn Courtyard.lay(edit self, tile: Tile) {
+  claim succeeds == (old @tiles.size < max_tiles and clash(tile, old @tiles) is none)
+  claim if fails { identical(self, old self) } else { @tiles == old @tiles + [tile] }
+
+  if @tiles.size >= max_tiles { fail Refusal.full }
+  if clash(tile, @tiles) is some(refusal) { fail refusal }
+  @tiles.push(tile)
+}
+
+pub fn Courtyard.lift(edit self, index: Int) {
+  require 0 <= index < @tiles.size
+  claim @tiles == (old @tiles)[..index] + (old @tiles)[index + 1..]
+
+  _ = @tiles.remove(index)
+}
+
+// The sides that have no tile across them.
+pub fn Courtyard.free_sides(self) -> List<Side> {
+  sides = @tiles.flat_map(tile => tile.sides)
+  taken = Set.of(sides)
+  sides.filter(side => not taken.has(side.reversed()))
+}
