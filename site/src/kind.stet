@@ -17,3 +17,15 @@ pub fn Kind.turns(self) -> List<Int> {
     :hexagon => [1, 1, 3, 1, 1, 3]
   }
 }
+
+// A strap leaves the middle of each side, leaning toward that side's end. This gives the side at
+// whose middle each one arrives.
+pub fn Kind.strap_ends(self) -> List<Int> {
+  match self {
+    :decagon => [2, 3, 4, 5, 6, 7, 8, 9, 0, 1]
+    :pentagon => [1, 2, 3, 4, 0]
+    :bow_tie => [1, 5, 3, 4, 2, 0]
+    :rhombus => [1, 2, 3, 0]
+    :hexagon => [1, 2, 3, 4, 5, 0]
+  }
+}
