@@ -30,6 +30,9 @@ pub fn Point.turned(self, tenths: Heading) -> Point {
   if tenths < 5 { Point { a, b, c, d } } else { Point { a: -a, b: -b, c: -c, d: -d } }
 }
 
+// The point's reflection in the y axis.
+pub fn Point.mirrored(self) -> Point { Point { a: -@a - @b, b: @b, c: @d - @b, d: @b + @c } }
+
 pub fn Point.stepped(self, heading: Heading) -> Point { @plus(Point { a: 1 }.turned(heading)) }
 
 // The rank of this point's distance to one side of the line that leaves the origin along `heading`.
@@ -58,6 +61,13 @@ pub fn Side.turned(self, tenths: Heading) -> Side {
   Side { from: @from.turned(tenths), heading: turn(@heading, tenths) }
 }
 
+// A reflection would make a tile run the wrong way round, so this swaps the side's ends too.
+pub fn Side.mirrored(self) -> Side {
+  claim result.from == @to().mirrored() and result.to() == @from.mirrored()
+
+  Side { from: @to().mirrored(), heading: turn(0, -@heading) }
+}
+
 // The side that follows this one round a corner that turns by `tenths`.
 pub fn Side.next(self, tenths: Int) -> Side {
   Side { from: @to(), heading: turn(@heading, tenths) }
@@ -74,5 +84,5 @@ pub fn Side.previous(self, tenths: Int) -> Side {
 // Turns add up exactly, so any that make a full circle bring a point back to where it was.
 pub proof fn turns_do_not_drift(point: Point, first: Heading, second: Heading) {
   claim point.turned(first).turned(second) == point.turned(turn(first, second))
-  claim point.turned(0) == point
+  claim point.turned(0) == point and point.mirrored().mirrored() == point
 }

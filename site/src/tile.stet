@@ -58,6 +58,12 @@ pub fn Tile.against(kind: Kind, seam: Side, posture: Int) -> Tile {
 
 pub fn Tile.turned(self, tenths: Heading) -> Tile { Tile(@kind, @sides[0].turned(tenths)) }
 
+// A rhombus or a hexagon counts its sides from a sharp corner, so its last side becomes its first.
+pub fn Tile.mirrored(self) -> Tile {
+  first = if @kind is :rhombus | :hexagon { @sides.size - 1 } else { 0 }
+  Tile(@kind, @sides[first].mirrored())
+}
+
 // Whether the two cover the same ground, whichever side each counts from.
 pub fn Tile.coincides(self, other: Tile) -> Bool {
   @kind == other.kind and @sides.all(side => other.sides.has(side))

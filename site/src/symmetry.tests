@@ -1,0 +1,16 @@
+import ./kind { Kind }
+import ./point { Point, Side }
+import ./samples
+
+test "a mirrored tile has the mirrored sides" {
+  tile = Tile(each(Kind.all), Side { from: Point { a: 2, b: -1, d: 3 }, heading: each(0..10) })
+  expect Set.of(tile.mirrored().sides) == Set.of(tile.sides.map(side => side.mirrored()))
+}
+
+test "a tile that lies on a mirror or in the middle isn't repeated onto itself" {
+  symmetry = Symmetry { folds: :ten, is_mirrored: true }
+  decagon = samples.lone_decagon().tiles[0]
+  expect symmetry.repeat(decagon) == [decagon]
+  expect symmetry.repeat(Tile.against(:pentagon, decagon.sides[0], 0)).size == 10
+  expect symmetry.repeat(Tile.against(:rhombus, decagon.sides[0], 0)).size == 20
+}
