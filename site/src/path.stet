@@ -1,0 +1,20 @@
+// Writes the `d` attribute of SVG paths.
+import ./plane { Spot }
+
+// Adding zero keeps a tiny negative number from printing as "-0".
+pub fn number(value: F64) -> Text { (value.round_to(2) + 0.0).to_fixed(2) }
+
+pub fn pair(point: Spot) -> Text { "{number(point.x)} {number(point.y)}" }
+
+pub fn line(points: [Spot]) -> Text { "M" + points.map(pair).join("L") }
+
+pub fn polygon(points: [Spot]) -> Text { line(points) + "Z" }
+
+// Each of these is drawn as a dot, by a stroke with round caps.
+pub fn dots(points: [Spot]) -> Text { points.map(point => "M{pair(point)}h0.01").join("") }
+
+// A pointed leaf or petal, whose `fullness` is its width as a share of its length.
+pub fn leaf(stem: Spot, tip: Spot, fullness: F64) -> Text {
+  (widest, bulge) = (stem.mix(tip, 0.6), (tip - stem).perpendicular() * fullness)
+  "M{pair(stem)}Q{pair(widest + bulge)} {pair(tip)}Q{pair(widest - bulge)} {pair(stem)}Z"
+}
