@@ -1,0 +1,78 @@
+// Works out where a piece snaps to, and the ways that it could lie there.
+import ./courtyard { Courtyard, Refusal, clash, max_tiles }
+import ./kind { Kind }
+import ./plane { Spot, distance, middle, spot }
+import ./point { Point, Side, origin }
+import ./pattern
+import ./symmetry { Symmetry }
+import ./tile { Tile }
+
+// No tile is wider than this, and a piece snaps to a side from as far away.
+const widest_tile = 330.0
+
+// One way to lay a piece. `tiles` has the piece and those of its copies that have room, and is
+// empty if the piece is refused.
+pub data Move {
+  piece: Tile,
+  refusal: Refusal? = none,
+  tiles: List<Tile> = [],
+  copies_left_out: Int = 0,
+}
+
+pub fn Move.new(courtyard: Courtyard, piece: Tile, symmetry: Symmetry) -> Move {
+  if clash(piece, courtyard.tiles) is some(refusal) { return Move { piece, refusal } }
+
+  wanted = symmetry.repeat(piece)
+  var tiles = List<Tile>()
+  for tile in wanted {
+    if clash(tile, tiles) is none and clash(tile, courtyard.tiles) is none { tiles.push(tile) }
+  }
+
+  if courtyard.tiles.size + tiles.size > max_tiles { return Move { piece, refusal: :full } }
+  Move { piece, copies_left_out: wanted.size - tiles.size, tiles }
+}
+
+// Each way to set a piece against `seam`. Those that fit come first, led by the snuggest.
+pub fn moves(courtyard: Courtyard, kind: Kind, seam: Side, symmetry: Symmetry) -> List<Move> {
+  ways = List.filled_by(kind.postures, posture => {
+    Move(courtyard, Tile.against(kind, seam, posture), symmetry)
+  })
+
+  ways.sorted_by(move => {
+    (move.refusal is not none, move.copies_left_out, -shared_sides(move.piece, courtyard.tiles))
+  })
+}
+
+fn shared_sides(piece: Tile, others: [Tile]) -> Int {
+  piece.sides.map(side => side.reversed()).count(seam => others.any(tile => tile.sides.has(seam)))
+}
+
+// On bare ground, a piece snaps to this imaginary side. It puts a decagon's middle at the center of
+// symmetry, and any other piece's corner.
+pub fn founding_seam(kind: Kind) -> Side {
+  corner = if kind == :decagon { Point { b: -1, d: -1 } } else { origin }
+  Side { from: corner, heading: if kind == :decagon { 0 } else { 1 } }.reversed()
+}
+
+// The nearest of the sides that face `target`, if it's near enough.
+pub fn nearest_seam(free_sides: [Side], target: Spot) -> Side? {
+  facing = free_sides.filter(side => not is_inward_of(spot(side.from), spot(side.to()), target))
+  nearest = try facing.min_by(side => distance(middle(side), target))
+  if distance(middle(nearest), target) <= widest_tile { nearest } else { none }
+}
+
+fn is_inward_of(from: Spot, to: Spot, target: Spot) -> Bool {
+  (to - from).cross(target - from) >= -1e-6
+}
+
+// Even a bow tie can be cut into triangles that fan out from its middle.
+pub fn covers(tile: Tile, target: Spot) -> Bool {
+  if distance(spot(tile.sides[0].from), target) > widest_tile { return false }
+  center = pattern.center(tile)
+  tile.sides.any(side => {
+    (from, to) = (spot(side.from), spot(side.to()))
+    is_inward_of(center, from, target)
+      and is_inward_of(from, to, target)
+      and is_inward_of(to, center, target)
+  })
+}
