@@ -1,14 +1,15 @@
-import ./design { Design }
-import ./frame { Frame }
-import ./garden { Garden }
-import ./picture { Picture }
+// Courtyard of Woven Stars: a garden that's laid from the five girih tiles.
+import ./advice { Advice }
+import ./board { Board }
+import ./tray { Tray }
 
 view Page() {
-  tiles = Design.rose_court.courtyard().tiles
-
-  <main>
-    <svg viewBox={Frame.around(tiles, 60.0).view_box()} role="img" aria-label="The courtyard">
-      <Garden picture={Picture(tiles)}/>
-    </svg>
-  </main>
+  <div class="app dark">
+    <h1><small>"Courtyard of "</small>"Woven Stars"</h1>
+    <Tray/>
+    <main>
+      <Board/>
+      <footer><Advice/></footer>
+    </main>
+  </div>
 }

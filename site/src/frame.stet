@@ -19,3 +19,12 @@ pub fn Frame.around(tiles: [Tile], margin: F64, least: F64 = 0.0) -> Frame {
 pub fn Frame.corner(self) -> Spot { @center - @size / 2.0 }
 
 pub fn Frame.view_box(self) -> Text { "{path.pair(@corner())} {path.pair(@size)}" }
+
+// The drawing's units for each pixel, in an element whose size is `screen`.
+fn Frame.scale(self, screen: Spot) -> F64 {
+  max(@size.x / max(screen.x, 1.0), @size.y / max(screen.y, 1.0))
+}
+
+pub fn Frame.spot_at(self, pixel: Spot, screen: Spot) -> Spot {
+  @center + (pixel - screen / 2.0) * @scale(screen)
+}

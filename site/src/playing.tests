@@ -1,0 +1,16 @@
+// Steps and questions that the page tests share.
+import test_tabs { BrowserTab, css }
+
+pub const ground = css("#ground")
+
+pub fn click_at(tab: BrowserTab, x: F64, y: F64) {
+  tab.point_at(ground, x, y)
+  tab.pointer_down()
+  tab.pointer_up()
+}
+
+pub fn advice(tab: BrowserTab) -> Text { tab.texts(css(".advice")).join("") }
+
+pub fn totals(tab: BrowserTab) -> Text { tab.texts(css(".totals li")).join(", ") }
+
+pub fn pieces(tab: BrowserTab) -> Text { tab.texts(css(".of-pieces")).join("") }

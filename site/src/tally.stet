@@ -1,0 +1,16 @@
+// What a courtyard has in it, and how to tell the player what a move did.
+pub data Tally { pieces: Int, channels: Int, beds: Int, paths: Int }
+
+pub fn describe_change(before: Tally, after: Tally) -> Text {
+  sentences: List<Text> = [
+    sentence(after.pieces - before.pieces, "piece", "laid", "lifted"),
+    sentence(after.channels - before.channels, "ribbon", "filled with water", "ran dry"),
+    sentence(after.beds - before.beds, "star", "came into flower", "wilted"),
+  ]
+  sentences.filter(it => not it.is_empty()).join(" ")
+}
+
+fn sentence(change: Int, noun: Str, if_gained: Str, if_lost: Str) -> Text {
+  if change == 0 { return "" }
+  "{change.abs().with_noun(noun, "{noun}s")} {if change > 0 { if_gained } else { if_lost }}."
+}

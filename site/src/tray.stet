@@ -1,0 +1,66 @@
+// The pieces to choose from, and the settings that go with them.
+import ./fitting
+import ./frame { Frame }
+import ./garden { Garden }
+import ./hand
+import ./kind { Kind }
+import ./picture { Picture }
+import ./point { Side, origin }
+import ./symmetry { Folds }
+import ./tile { Tile }
+import ./yard
+
+pub view Tray() {
+  <aside class="tray">
+    <div class="pieces" role="group" aria-label="Pieces">
+      for kind in Kind.all { <PieceButton kind={kind}/> }
+    </div>
+    <Repeats/>
+    <Totals/>
+  </aside>
+}
+
+view PieceButton(kind: Kind) {
+  live tiles: List<Tile> = [Tile(kind, Side { from: origin, heading: 0 })]
+  live drawn = Picture(@tiles)
+
+  <button class="plain piece" aria-pressed={hand.held == kind} on.click={hand.pick_up(kind)}>
+    <svg viewBox={Frame.around(@tiles, 14.0, least: 250.0).view_box()} aria-hidden="true">
+      <Garden picture={@drawn}/>
+    </svg>
+    {kind.label}
+  </button>
+}
+
+view Repeats() {
+  <section class="repeats">
+    <h2>"Repeat round the center"</h2>
+    <div class="segmented" role="group" aria-label="Repeats">
+      for folds in Folds.all {
+        <button aria-pressed={hand.repeat.folds == folds} on.click={hand.set_folds(folds)}>
+          "×{folds.count}"
+        </button>
+      }
+    </div>
+    <label>
+      <input
+        type="checkbox"
+        role="switch"
+        checked={hand.repeat.is_mirrored}
+        on.change={hand.set_mirrored(checked)}
+      />
+      "Mirror"
+    </label>
+  </section>
+}
+
+view Totals() {
+  totals = yard.totals
+
+  <ul class="totals" aria-label="Totals">
+    <li class="of-water">{totals.channels.with_noun("ribbon of water", "ribbons of water")}</li>
+    <li class="of-beds">{totals.beds.with_noun("flower bed", "flower beds")}</li>
+    <li class="of-paths">{totals.paths.with_noun("path", "paths")}</li>
+    <li class="of-pieces">{totals.pieces.with_noun("piece", "pieces")}</li>
+  </ul>
+}
