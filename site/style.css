@@ -25,9 +25,13 @@ body { background: var(--night); }
   display: grid;
   grid-template: "title toolbar" auto "title main" auto "tray main" minmax(0, 1fr) / 18.5rem minmax(0, 1fr);
   height: 100dvh;
+  overflow: clip;
   color: var(--ivory);
   background: radial-gradient(circle at 60% 50%, #22335f, var(--night) 65%);
 }
+
+/* The garden runs on underneath all of these. */
+h1, .toolbar, .tray, main > footer { z-index: 1; }
 
 h1 {
   grid-area: title;
@@ -46,7 +50,18 @@ h1 small {
   color: var(--ivory);
   font-size: 0.5em;
   font-style: italic;
+  letter-spacing: 0.02em;
 }
+
+.toolbar {
+  grid-area: toolbar;
+  display: flex;
+  gap: 0.4rem;
+  padding: 0.75rem 1rem 0;
+}
+
+.app button:not(.primary, .plain, .segmented *) { border-color: var(--line); background: var(--night); }
+.app button:not(.primary, .plain, .segmented *, :disabled):hover { background: var(--raised); }
 
 main {
   grid-area: main;
@@ -66,6 +81,9 @@ main > footer {
 
 .advice {
   margin: 0;
+  padding: 0.4rem 1rem;
+  border-radius: 1.2rem;
+  background: #0c1328e0;
   font-family: var(--font-heading);
   font-size: 1.15rem;
   line-height: 1.15;
@@ -127,6 +145,9 @@ main > footer {
   color: var(--gold);
 }
 
+.tools { display: flex; gap: 0.4rem; margin-top: -0.85rem; }
+.tools button { flex: 1; }
+
 .repeats {
   display: flex;
   flex-wrap: wrap;
@@ -167,9 +188,21 @@ main > footer {
 /* The board */
 
 .board { position: relative; flex: 1; min-height: 0; }
-.board > svg { position: absolute; inset: 0; width: 100%; height: 100%; will-change: transform; }
+
+.board > svg {
+  position: absolute;
+  inset: 0;
+  width: 100%;
+  height: 100%;
+  overflow: visible;
+  will-change: transform;
+}
+
+.board > svg > * { pointer-events: none; }
 #ground { cursor: crosshair; touch-action: none; outline-offset: -3px; user-select: none; }
 
-.phantom { opacity: 0.55; }
+.phantom { opacity: 0.6; }
+.copy-outlines { fill: none; stroke: #f0b84099; stroke-width: 2.5; }
+.to-lift { fill: #0c132899; stroke: var(--alarm); stroke-width: 6; stroke-linejoin: round; }
 .piece-outline { fill: none; stroke: var(--gold); stroke-width: 6; stroke-linejoin: round; }
 .piece-outline.refused { fill: #ff3b3059; stroke: var(--alarm); stroke-dasharray: 16 9; }

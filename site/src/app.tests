@@ -28,3 +28,40 @@ test "a piece that would overlap is refused" {
   expect advice(tab) == "That ground is taken. Try beside a free edge."
   expect pieces(tab) == "66 pieces"
 }
+
+test "lifting the middle drains the ribbons that ran through it, and Undo fills them again" {
+  tab = open_tab("/")
+  whole = totals(tab)
+  expect tab.is_disabled("Undo")
+  tab.click("Lift")
+  click_at(tab, 0.0, 10.0)
+  expect advice(tab) == "1 piece lifted. 5 ribbons ran dry. 6 stars wilted."
+  expect totals(tab) == "1 ribbon of water, 5 flower beds, 55 paths, 65 pieces"
+  expect tab.count(css("#garden .channel")) == 1 and tab.count(css("#garden .soil")) == 5
+  tab.click("Undo")
+  expect totals(tab) == whole and advice(tab) == "Choose a piece to lift out of the courtyard."
+  tab.click("Redo")
+  expect pieces(tab) == "65 pieces" and tab.is_disabled("Redo")
+}
+
+test "a piece is lifted with its copies, unless repeats are off" {
+  tab = open_tab("/")
+  tab.click("Lift")
+  tab.point_at(ground, 80.0, -610.0)
+  expect advice(tab) == "This lifts 10 pieces."
+  tab.click("Mirror")
+  tab.point_at(ground, 80.0, -610.0)
+  expect advice(tab) == "This lifts 5 pieces."
+  tab.click("×1")
+  click_at(tab, 80.0, -610.0)
+  expect pieces(tab) == "65 pieces"
+}
+
+test "a double click lays only once" {
+  tab = open_tab("/")
+  tab.click("Rhombus")
+  tab.point_at(ground, 560.0, -700.0)
+  copies = (tab.attribute(css(".copy-outlines"), "d") else "").split('Z').list().size - 1
+  tab.double_click(ground)
+  expect copies > 0 and pieces(tab) == "{66 + copies} pieces"
+}

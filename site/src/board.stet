@@ -31,6 +31,7 @@ pub view Board() {
       on.contextmenu.prevent={hand.turn()}
     >
       if hand.move is some(move) { <Ghost move={move}/> }
+      if not hand.to_lift.is_empty() { <path class="to-lift" d={outlines_of(hand.to_lift)}/> }
     </svg>
   </div>
 }
@@ -38,6 +39,7 @@ pub view Board() {
 view Ghost(move: Move) {
   if move.refusal is none {
     <g class="phantom"><Garden picture={Picture(move.tiles)}/></g>
+    <path class="copy-outlines" d={outlines_of(move.tiles)}/>
   }
   <path
     class="piece-outline"

@@ -76,3 +76,9 @@ pub fn covers(tile: Tile, target: Spot) -> Bool {
       and is_inward_of(to, center, target)
   })
 }
+
+// The laid tiles that are lifted together with `tile`: itself, and any of its copies.
+pub fn laid_copies(laid: [Tile], tile: Tile, symmetry: Symmetry) -> List<Tile> {
+  copies = symmetry.repeat(tile)
+  laid.filter(other => copies.any(it => it.coincides(other)))
+}

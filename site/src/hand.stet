@@ -4,54 +4,74 @@ import ./kind { Kind }
 import ./plane { Spot }
 import ./point { Side }
 import ./symmetry { Folds, Symmetry }
-import ./tally
+import ./tally { Tally, describe_change }
+import ./tile { Tile }
 import ./yard
+
+pub type Tool = piece(Kind) | lift
 
 // What the last click did. It shows until the hand is aimed at something else.
 pub data Report { text: Text, is_refusal: Bool = false }
 
-pub var held = Kind.decagon
+pub var held = Tool.piece(:decagon)
 pub var repeat = Symmetry { folds: :five, is_mirrored: true }
 pub var report: Report? = none
 var target: Spot? = none
 var turns = 0
 
-live tile_index = tile_under(@target)
+live pointed_tile = find_tile()
 live seam = find_seam()
-
-live ways = if @seam is some(seam) {
-  fitting.moves(yard.court, @held, seam, @repeat)
-} else {
-  List<Move>()
-}
+live ways = find_ways()
 
 pub live move: Move? = if @ways.is_empty() { none } else { @ways[@turns % @ways.size] }
+pub live can_turn = @ways.size > 1
+pub live to_lift = find_tiles_to_lift()
 
-fn tile_under(spot: Spot?) -> Int? {
-  place = try spot
-  try yard.court.tiles.find_where(tile => fitting.covers(tile, place))
+fn find_tile() -> Tile? {
+  spot = try @target
+  yard.court.tiles.first_where(tile => fitting.covers(tile, spot))
 }
 
 fn find_seam() -> Side? {
   spot = try @target
-  if yard.court.tiles.is_empty() { return fitting.founding_seam(@held) }
-  if @tile_index is none { fitting.nearest_seam(yard.free_sides, spot) } else { none }
+  :piece(kind) = @held else return none
+  if yard.court.tiles.is_empty() { return fitting.founding_seam(kind) }
+  if @pointed_tile is none { fitting.nearest_seam(yard.free_sides, spot) } else { none }
+}
+
+fn find_ways() -> List<Move> {
+  :piece(kind) = @held else return []
+  fitting.moves(yard.court, kind, @seam else return [], @repeat)
+}
+
+fn find_tiles_to_lift() -> List<Tile> {
+  if @held != :lift { return [] }
+  fitting.laid_copies(yard.court.tiles, @pointed_tile else return [], @repeat)
 }
 
 pub fn aim(spot: Spot?) {
   before = copy @seam
   @target = spot
   if @seam != before { @turns = 0 }
-  if @seam is not none { @report = none }
+  if @seam is not none or not @to_lift.is_empty() { @report = none }
 }
 
-pub fn pick_up(kind: Kind) {
-  @held = kind
+// Forgets the aim and the report, for when the courtyard has changed under them.
+pub fn rest() {
+  aim(none)
+  @report = none
+}
+
+pub fn pick_up(tool: Tool) {
+  @held = tool
   @turns = 0
   @report = none
 }
 
-pub fn turn() { @turns += 1 }
+pub fn turn() {
+  @turns += 1
+  @report = none
+}
 
 pub fn set_folds(folds: Folds) { @repeat.folds = folds }
 
@@ -59,20 +79,35 @@ pub fn set_mirrored(is_mirrored: Bool) { @repeat.is_mirrored = is_mirrored }
 
 pub fn use() {
   if @target is none { return }
-  before = copy yard.totals
-  chosen = copy @move else return refuse(
-    if @tile_index is none {
-      "Bring the piece nearer to a free edge."
-    } else {
-      "That ground is taken. Try beside a free edge."
-    }
-  )
-  if chosen.refusal is some(refusal) { return refuse(refusal.reason) }
-  yard.lay(chosen.tiles) catch refusal { return refuse(refusal.reason) }
+  match @held {
+    :piece(_) => lay()
+    :lift => lift()
+  }
+}
 
-  // With no aim left, the second half of a double click does nothing.
+fn lay() {
+  if @pointed_tile is not none {
+    return refuse("That ground is taken. Try beside a free edge.")
+  }
+
+  chosen = copy @move else return refuse("Bring the piece nearer to a free edge.")
+  if chosen.refusal is some(refusal) { return refuse(refusal.reason) }
+  before = copy yard.totals
+  yard.lay(chosen.tiles) catch refusal { return refuse(refusal.reason) }
+  finish(before)
+}
+
+fn lift() {
+  if @to_lift.is_empty() { return refuse("There's no piece there to lift.") }
+  before = copy yard.totals
+  yard.lift(copy @to_lift)
+  finish(before)
+}
+
+// With no aim left, the second half of a double click does nothing.
+fn finish(before: Tally) {
   aim(none)
-  @report = Report { text: tally.describe_change(before, yard.totals) }
+  @report = Report { text: describe_change(before, yard.totals) }
 }
 
 fn refuse(reason: Str) { @report = Report { text: reason, is_refusal: true } }

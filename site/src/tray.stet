@@ -1,5 +1,5 @@
 // The pieces to choose from, and the settings that go with them.
-import ./fitting
+import icons { Icon }
 import ./frame { Frame }
 import ./garden { Garden }
 import ./hand
@@ -15,6 +15,11 @@ pub view Tray() {
     <div class="pieces" role="group" aria-label="Pieces">
       for kind in Kind.all { <PieceButton kind={kind}/> }
     </div>
+    <div class="tools" role="group" aria-label="Tools">
+      <button aria-pressed={hand.held == :lift} on.click={hand.pick_up(:lift)}>
+        <Icon name={icons.shovel}/><span>"Lift"</span>
+      </button>
+    </div>
     <Repeats/>
     <Totals/>
   </aside>
@@ -24,8 +29,12 @@ view PieceButton(kind: Kind) {
   live tiles: List<Tile> = [Tile(kind, Side { from: origin, heading: 0 })]
   live drawn = Picture(@tiles)
 
-  <button class="plain piece" aria-pressed={hand.held == kind} on.click={hand.pick_up(kind)}>
-    <svg viewBox={Frame.around(@tiles, 14.0, least: 250.0).view_box()} aria-hidden="true">
+  <button
+    class="plain piece"
+    aria-pressed={hand.held == :piece(kind)}
+    on.click={hand.pick_up(:piece(kind))}
+  >
+    <svg viewBox={Frame.around(@tiles, 14.0, least: 210.0).view_box()} aria-hidden="true">
       <Garden picture={@drawn}/>
     </svg>
     {kind.label}

@@ -1,4 +1,5 @@
 // The courtyard that's being worked on.
+import extra/undo { History }
 import ./courtyard { Courtyard }
 import ./design { Design }
 import ./picture { Picture }
@@ -6,7 +7,10 @@ import ./tally { Tally }
 import ./tile { Tile }
 
 pub var court = Design.rose_court.courtyard()
+var history = History<Courtyard>.new(max_steps: 200)
 
+pub live can_undo = @history.can_undo()
+pub live can_redo = @history.can_redo()
 pub live free_sides = @court.free_sides()
 pub live drawn = Picture(@court.tiles)
 
@@ -21,5 +25,20 @@ pub live totals = Tally {
 pub fn lay(tiles: [Tile]) {
   var grown = @court
   for tile in tiles { grown.lay(tile) }
-  @court = grown
+  advance_to(grown)
 }
+
+pub fn lift(tiles: [Tile]) {
+  var rest = @court
+  for index, tile in reverse @court.tiles {
+    if tiles.has(tile) { rest.lift(index) }
+  }
+
+  advance_to(rest)
+}
+
+pub fn undo() { @history.undo(edit @court) }
+
+pub fn redo() { @history.redo(edit @court) }
+
+fn advance_to(take next: Courtyard) { @history.record(replace(edit @court, next)) }

@@ -1,0 +1,16 @@
+import icons { Icon }
+import ./commands { Command }
+import ./yard
+
+pub view Toolbar() {
+  <header class="toolbar">
+    <IconButton label="Undo" icon={icons.undo_2} command={:undo} disabled={not yard.can_undo}/>
+    <IconButton label="Redo" icon={icons.redo_2} command={:redo} disabled={not yard.can_redo}/>
+  </header>
+}
+
+view IconButton(label: Str, icon: icons.Drawing, command: Command, ...button) {
+  <button class="icon" aria-label={label} data-tip={label} on.click={commands.run(command)} ...>
+    <Icon name={icon}/>
+  </button>
+}
