@@ -91,6 +91,8 @@ main > footer {
 }
 
 .advice.refused { color: var(--alarm); }
+.turn-tip { padding: 0.3rem 0.7rem; border-radius: 1rem; background: #0c1328e0; color: var(--faint); }
+main > footer button { flex: none; }
 
 /* The tray */
 
@@ -132,6 +134,7 @@ main > footer {
   background: var(--night);
   font-size: 0.72rem;
   text-align: center;
+  touch-action: none;
   user-select: none;
 }
 
@@ -206,3 +209,32 @@ main > footer {
 .to-lift { fill: #0c132899; stroke: var(--alarm); stroke-width: 6; stroke-linejoin: round; }
 .piece-outline { fill: none; stroke: var(--gold); stroke-width: 6; stroke-linejoin: round; }
 .piece-outline.refused { fill: #ff3b3059; stroke: var(--alarm); stroke-dasharray: 16 9; }
+
+/* On a phone, the tray goes under the board. */
+
+@media (max-width: 52rem) and (orientation: portrait), (max-width: 40rem) {
+  .app {
+    grid-template: "title toolbar" auto "main main" minmax(0, 1fr) "tray tray" auto / auto minmax(0, 1fr);
+    background: radial-gradient(circle at 50% 40%, #22335f, var(--night) 65%);
+  }
+
+  h1 { padding: 0.5rem 0 0.5rem 0.6rem; border: 0; font-size: 1.1rem; white-space: nowrap; }
+  h1 small { font-size: 0.7em; }
+  .toolbar { align-items: center; justify-content: end; gap: 0.2rem; padding: 0 0.4rem; background: var(--panel); }
+  .toolbar button { width: 2.3rem; min-width: 0; padding: 0; }
+  .advice { font-size: 1rem; }
+  .turn-tip { display: none; }
+
+  .tray { flex-flow: row wrap; justify-content: space-between; gap: 0.5rem 0.25rem; padding: 0.6rem; border: 0; }
+  .pieces { width: 100%; grid-template-columns: repeat(5, minmax(0, 1fr)); gap: 0.25rem; }
+  .pieces .piece:nth-child(n) { grid-column: auto; font-size: 0.6rem; }
+  .piece svg { max-width: 4rem; }
+  .tools { gap: 0.25rem; margin: 0; }
+  .tools button { padding-inline: 0.5rem; }
+  .tools svg, .repeats h2 { display: none; }
+  .repeats label { gap: 0.25rem; font-size: 0.8rem; }
+  .segmented button { padding-inline: 0.45rem; }
+
+  .totals { display: flex; flex-wrap: wrap; justify-content: space-between; width: 100%; padding-top: 0.5rem; font-size: 0.8rem; }
+  .totals li::before { margin-right: 0.4em; }
+}

@@ -1,10 +1,30 @@
 // The line under the courtyard, which says what just happened or what to do next.
+import icons { Icon }
 import ./hand { Report }
 
 pub view Advice() {
   line = hand.report else suggestion()
 
   <p class="advice" class.refused={line.is_refusal} role="status">{line.text}</p>
+  if hand.is_pinned {
+    <PinnedButtons/>
+  } else if hand.can_turn {
+    <small class="turn-tip"><kbd>"R"</kbd>" or a right click turns it"</small>
+  }
+}
+
+view PinnedButtons() {
+  if hand.can_turn {
+    <button on.click={hand.turn()}><Icon name={icons.rotate_cw}/>"Turn"</button>
+  }
+  if hand.move is some(move) {
+    <button class="primary" disabled={move.refusal is not none} on.click={hand.use()}>
+      "Lay it"
+    </button>
+  }
+  if not hand.to_lift.is_empty() {
+    <button class="primary" on.click={hand.use()}>"Lift it"</button>
+  }
 }
 
 fn suggestion() -> Report {

@@ -1,38 +1,40 @@
 // The ground that the courtyard is laid on.
+import extra/zoomable/buttons
+import ./camera
 import ./fitting { Move }
-import ./frame { Frame }
 import ./garden { Garden }
 import ./hand
 import ./picture { Picture, outlines_of }
-import ./plane { Spot }
+import ./pointing
 import ./yard
 
-live shown = Frame.around(yard.court.tiles, 200.0)
-
-fn spot_under(event: PointerEvent) -> Spot {
-  @shown.spot_at(Spot { x: event.x, y: event.y }, Spot { x: event.width, y: event.height })
-}
-
-// The garden has a layer to itself, so that it isn't painted again whenever something moves over
-// it.
+// The garden has a layer to itself, so that it isn't painted again as things move over it.
 pub view Board() {
   <div class="board">
-    <svg id="garden" viewBox={@shown.view_box()} aria-hidden="true">
+    <svg id="garden" viewBox={camera.shown.view_box()} aria-hidden="true">
       <Garden picture={yard.drawn}/>
     </svg>
     <svg
       id="ground"
-      viewBox={@shown.view_box()}
+      viewBox={camera.shown.view_box()}
       role="application"
       aria-label="The courtyard"
-      on.pointermove={hand.aim(spot_under(event))}
-      on.pointerleave={hand.aim(none)}
-      on.click={hand.use()}
-      on.contextmenu.prevent={hand.turn()}
+      on.pointerdown={pointing.press(event)}
+      on.pointermove={pointing.move(event)}
+      on.pointerup={pointing.release(event)}
+      on.pointercancel={pointing.cancel(event)}
+      on.pointerleave={pointing.leave()}
+      on.wheel.prevent={pointing.wheel(event)}
+      on.contextmenu={event.prevent_default()}
     >
       if hand.move is some(move) { <Ghost move={move}/> }
       if not hand.to_lift.is_empty() { <path class="to-lift" d={outlines_of(hand.to_lift)}/> }
     </svg>
+    <buttons.Buttons
+      can_zoom_in={camera.shown.can_zoom_in()}
+      can_zoom_out={camera.shown.can_zoom_out()}
+      on.zoom={if value == 0.0 { camera.show_all() } else { camera.zoom(value.sqrt()) }}
+    />
   </div>
 }
 

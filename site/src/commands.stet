@@ -1,4 +1,5 @@
 // What the toolbar's buttons do.
+import ./camera
 import ./hand
 import ./yard
 
@@ -6,13 +7,13 @@ pub type Command = undo | redo
 
 pub fn run(command: Command) {
   match command {
-    :undo => {
-      yard.undo()
-      hand.rest()
-    }
-    :redo => {
-      yard.redo()
-      hand.rest()
-    }
+    :undo => change_history(() => yard.undo())
+    :redo => change_history(() => yard.redo())
   }
+}
+
+fn change_history(step: fn()) {
+  step()
+  hand.rest()
+  camera.make_room()
 }

@@ -4,6 +4,10 @@ import ./pattern
 import ./plane { Spot }
 import ./tile { Tile }
 
+// The limits of zooming, as the longer side of the frame.
+const narrowest = 400.0
+const widest = 20_000.0
+
 pub data Frame { center: Spot, size: Spot }
 
 // The smallest frame that shows all the tiles with `margin` to spare, and is at least `least`
@@ -27,4 +31,29 @@ fn Frame.scale(self, screen: Spot) -> F64 {
 
 pub fn Frame.spot_at(self, pixel: Spot, screen: Spot) -> Spot {
   @center + (pixel - screen / 2.0) * @scale(screen)
+}
+
+pub fn Frame.holds(self, other: Frame) -> Bool {
+  slack = (@size - other.size) / 2.0 - (@center - other.center).abs()
+  slack.x >= 0.0 and slack.y >= 0.0
+}
+
+pub fn Frame.toward(self, other: Frame, share: F64) -> Frame {
+  Frame { center: @center.mix(other.center, share), size: @size.mix(other.size, share) }
+}
+
+fn Frame.span(self) -> F64 { max(@size.x, @size.y) }
+
+pub fn Frame.can_zoom_in(self) -> Bool { @span() > narrowest + 1.0 }
+
+pub fn Frame.can_zoom_out(self) -> Bool { @span() < widest - 1.0 }
+
+// Zooms about the frame's center, as far as the limits allow.
+pub fn Frame.zoomed(self, factor: F64) -> Frame {
+  Frame { ..self, size: @size * ((@span() / factor).clamp(narrowest, widest) / @span()) }
+}
+
+// Pans so that `spot` is drawn at `pixel`.
+pub fn Frame.showing_at(self, spot: Spot, pixel: Spot, screen: Spot) -> Frame {
+  Frame { ..self, center: @center + spot - @spot_at(pixel, screen) }
 }

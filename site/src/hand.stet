@@ -1,4 +1,5 @@
 // What the player is holding, where it's aimed, and what comes of using it.
+import ./camera
 import ./fitting { Move }
 import ./kind { Kind }
 import ./plane { Spot }
@@ -16,6 +17,10 @@ pub data Report { text: Text, is_refusal: Bool = false }
 pub var held = Tool.piece(:decagon)
 pub var repeat = Symmetry { folds: :five, is_mirrored: true }
 pub var report: Report? = none
+
+// An aim that a finger or a key has set stays where it is, and a mouse's goes when the mouse
+// leaves.
+pub var is_pinned = false
 var target: Spot? = none
 var turns = 0
 
@@ -52,8 +57,20 @@ fn find_tiles_to_lift() -> List<Tile> {
 pub fn aim(spot: Spot?) {
   before = copy @seam
   @target = spot
+  @is_pinned = false
   if @seam != before { @turns = 0 }
   if @seam is not none or not @to_lift.is_empty() { @report = none }
+}
+
+pub fn pin(spot: Spot) {
+  aim(spot)
+  @is_pinned = true
+}
+
+// Whether `spot` is on the piece that's about to be laid or lifted.
+pub fn is_poised_at(spot: Spot) -> Bool {
+  if @move is some(move) { return fitting.covers(move.piece, spot) }
+  @to_lift.any(tile => fitting.covers(tile, spot))
 }
 
 // Forgets the aim and the report, for when the courtyard has changed under them.
@@ -63,6 +80,7 @@ pub fn rest() {
 }
 
 pub fn pick_up(tool: Tool) {
+  if @held == tool { return }
   @held = tool
   @turns = 0
   @report = none
@@ -107,6 +125,7 @@ fn lift() {
 // With no aim left, the second half of a double click does nothing.
 fn finish(before: Tally) {
   aim(none)
+  camera.make_room()
   @report = Report { text: describe_change(before, yard.totals) }
 }
 

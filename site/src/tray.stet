@@ -6,6 +6,7 @@ import ./hand
 import ./kind { Kind }
 import ./picture { Picture }
 import ./point { Side, origin }
+import ./pointing
 import ./symmetry { Folds }
 import ./tile { Tile }
 import ./yard
@@ -33,6 +34,10 @@ view PieceButton(kind: Kind) {
     class="plain piece"
     aria-pressed={hand.held == :piece(kind)}
     on.click={hand.pick_up(:piece(kind))}
+    on.pointerdown={pointing.grab(event)}
+    on.pointermove={pointing.carry(:piece(kind), event)}
+    on.pointerup={pointing.drop(event)}
+    on.pointercancel={pointing.cancel(event)}
   >
     <svg viewBox={Frame.around(@tiles, 14.0, least: 210.0).view_box()} aria-hidden="true">
       <Garden picture={@drawn}/>

@@ -1,0 +1,77 @@
+import test_tabs { BrowserTab, css, open_tab, wait }
+import ./playing { advice, click_at, ground, pieces }
+
+with test_tabs
+
+fn view_box(tab: BrowserTab) -> List<F64> {
+  (tab.attribute(ground, "viewBox") else "").words().list().filter_map(word => word.to_float())
+}
+
+fn tap_at(tab: BrowserTab, x: F64, y: F64) {
+  tab.finger_down(ground, x, y)
+  tab.finger_up()
+}
+
+test "a drag pans the ground and lays nothing, and pieces still snap afterward" {
+  tab = open_tab("/")
+  tab.click("Pentagon")
+  before = view_box(tab)
+  tab.point_at(ground, 5.0, -700.0)
+  tab.pointer_down()
+  tab.point_at(ground, 205.0, -600.0)
+  tab.pointer_up()
+  expect view_box(tab)[0].is_near(before[0] - 200.0, 3.0) and pieces(tab) == "66 pieces"
+  tab.scroll_by(ground, 0.0, 100.0)
+  expect view_box(tab)[2] > before[2]
+  click_at(tab, 5.0, -700.0)
+  expect pieces(tab) == "71 pieces"
+}
+
+test "the view backs away when the courtyard outgrows it" {
+  tab = open_tab("/")
+  before = view_box(tab)
+  click_at(tab, 500.0, -560.0)
+  wait(1s)
+  expect view_box(tab)[2] > before[2] + 400.0
+}
+
+test "a right click turns the piece through its postures, and lays nothing" {
+  tab = open_tab("/")
+  tab.click("Bow tie")
+  tab.point_at(ground, 500.0, -560.0)
+  var outlines = List<Text?>()
+  for _ in 0..4 {
+    outlines.push(tab.attribute(css(".piece-outline"), "d"))
+    tab.point_at(ground, 500.0, -560.0)
+    tab.right_click(ground)
+  }
+
+  expect Set.of(outlines).size == 3 and outlines[3] == outlines[0] and pieces(tab) == "66 pieces"
+  tab.hover("Lift")
+  expect tab.count(css(".piece-outline")) == 0
+}
+
+test "on a phone, one tap shows the piece and another lays it, unless it's interrupted" {
+  tab = open_tab("/")
+  tab.resize(390, 800)
+  expect not tab.overflows_horizontally(css(".tray, .toolbar"))
+  tab.tap("Pentagon")
+  tap_at(tab, 5.0, -700.0)
+  expect tab.is_enabled("Lay it") and pieces(tab) == "66 pieces"
+  tab.finger_down(ground, 5.0, -700.0)
+  tab.cancel_touch()
+  expect pieces(tab) == "66 pieces"
+  if each(true, false) { tap_at(tab, 5.0, -700.0) } else { tab.tap("Lay it") }
+  expect pieces(tab) == "71 pieces" and not tab.is_visible("Lay it")
+}
+
+test "a piece can be dragged from the tray, and is put back if it's let go off the ground" {
+  tab = open_tab("/")
+  tab.drag("Rhombus", "Lift")
+  expect pieces(tab) == "66 pieces"
+  tab.hover("Pentagon")
+  tab.pointer_down()
+  tab.point_at(ground, 5.0, -700.0)
+  tab.pointer_up()
+  expect advice(tab) == "5 pieces laid."
+}
