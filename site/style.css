@@ -162,18 +162,18 @@ main > footer button { flex: none; }
 .segmented { background: var(--night); box-shadow: inset 0 0 0 1px var(--line); }
 .segmented button { padding-inline: 0.6rem; }
 
-.totals {
+.totals { margin: auto 0 0; padding-top: 1rem; border-top: 1px solid var(--line); }
+
+.legend {
   display: grid;
   gap: 0.35rem;
-  margin: auto 0 0;
-  padding: 1rem 0 0;
-  border-top: 1px solid var(--line);
+  padding-left: 0;
   font-family: var(--font-heading);
   font-size: 1.1rem;
   list-style: none;
 }
 
-.totals li::before {
+.legend li::before {
   content: "";
   display: inline-block;
   width: 0.6em;
@@ -209,6 +209,19 @@ main > footer button { flex: none; }
 .to-lift { fill: #0c132899; stroke: var(--alarm); stroke-width: 6; stroke-linejoin: round; }
 .piece-outline { fill: none; stroke: var(--gold); stroke-width: 6; stroke-linejoin: round; }
 .piece-outline.refused { fill: #ff3b3059; stroke: var(--alarm); stroke-dasharray: 16 9; }
+
+/* Dialogs */
+
+dialog.titled {
+  width: min(50rem, 100vw - 1.5rem);
+  max-width: none;
+  border: 1px solid var(--line);
+  background: var(--panel);
+  color: var(--ivory);
+}
+
+dialog.titled > header { display: flex; align-items: center; justify-content: space-between; }
+dialog.titled h2 { color: var(--gold); font-size: 1.75rem; font-weight: 400; }
 
 /* On a phone, the tray goes under the board. */
 

@@ -1,12 +1,20 @@
 // Courtyard of Woven Stars: a garden that's laid from the five girih tiles.
+import widgets/shortcuts
 import widgets/tooltips
 import ./advice { Advice }
 import ./board { Board }
+import ./commands
+import ./help { Help }
 import ./toolbar { Toolbar }
 import ./tray { Tray }
 
 view Page() {
-  <div class="app dark">
+  var listener = shortcuts.Listener()
+
+  <div
+    class="app dark"
+    on.keydown={if @listener.press(event, commands.keys) is some(command) { commands.run(command) }}
+  >
     <h1><small>"Courtyard of "</small>"Woven Stars"</h1>
     <Toolbar/>
     <Tray/>
@@ -14,6 +22,11 @@ view Page() {
       <Board/>
       <footer><Advice/></footer>
     </main>
+    if commands.open_sheet is some(sheet) {
+      match sheet {
+        :help => <Help/>
+      }
+    }
     <tooltips.Tooltips/>
   </div>
 }

@@ -19,6 +19,8 @@ pub view Board() {
       viewBox={camera.shown.view_box()}
       role="application"
       aria-label="The courtyard"
+      tabindex="0"
+      on.keydown.enter={hand.use()}
       on.pointerdown={pointing.press(event)}
       on.pointermove={pointing.move(event)}
       on.pointerup={pointing.release(event)}

@@ -33,6 +33,12 @@ pub fn make_room() {
   if @is_following and not @shown.holds(Frame.around(yard.court.tiles, 40.0)) { show_all() }
 }
 
+pub fn bring_into_view(spot: Spot) {
+  if not @shown.holds(Frame { center: spot, size: Spot.zero() }) {
+    glide(Frame { ..@shown, center: spot })
+  }
+}
+
 action glide(goal: Frame) {
   restart if running
 

@@ -1,14 +1,67 @@
-// What the toolbar's buttons do.
+// What the keys and the toolbar's buttons do.
+import widgets/shortcuts
 import ./camera
-import ./hand
+import ./hand { Tool }
+import ./stops { Arrow }
 import ./yard
 
-pub type Command = undo | redo
+pub type Sheet = help
+
+pub type Command =
+  | pick_up(Tool)
+  | step(Arrow)
+  | turn
+  | put_down
+  | undo
+  | redo
+  | zoom(F64)
+  | show_all
+  | open(Sheet)
+
+pub const keys: List<shortcuts.Command<Command>> = [
+  shortcut("1", "Decagon", :pick_up(:piece(:decagon))),
+  shortcut("2", "Pentagon", :pick_up(:piece(:pentagon))),
+  shortcut("3", "Bow tie", :pick_up(:piece(:bow_tie))),
+  shortcut("4", "Rhombus", :pick_up(:piece(:rhombus))),
+  shortcut("5", "Long hexagon", :pick_up(:piece(:hexagon))),
+  shortcut("l", "Lift", :pick_up(:lift)),
+  shortcut("r", "Turn the piece", :turn),
+  shortcut("escape", "Stop aiming", :put_down),
+  shortcut("left", "Aim left", :step(:left)),
+  shortcut("right", "Aim right", :step(:right)),
+  shortcut("up", "Aim up", :step(:up)),
+  shortcut("down", "Aim down", :step(:down)),
+  shortcut("mod+z", "Undo", :undo),
+  shortcut("mod+shift+z", "Redo", :redo),
+  shortcut("plus", "Zoom in", :zoom(1.4)),
+  shortcut("-", "Zoom out", :zoom(1.0 / 1.4)),
+  shortcut("0", "Show all", :show_all),
+  shortcut("?", "How to play", :open(:help)),
+]
+
+fn shortcut(chord: shortcuts.Keys, label: Str, id: Command) -> shortcuts.Command<Command> {
+  shortcuts.Command { id, label, keys: chord }
+}
+
+pub var open_sheet: Sheet? = none
+
+pub fn close_sheet() { @open_sheet = none }
 
 pub fn run(command: Command) {
   match command {
+    :pick_up(tool) => hand.pick_up(tool)
+    :step(arrow) => {
+      // The ground takes the focus, so that Enter goes to it and not to the last button pressed.
+      Window.focus("ground")
+      hand.step(arrow)
+    }
+    :turn => hand.turn()
+    :put_down => hand.rest()
     :undo => change_history(() => yard.undo())
     :redo => change_history(() => yard.redo())
+    :zoom(factor) => camera.zoom(factor)
+    :show_all => camera.show_all()
+    :open(sheet) => @open_sheet = sheet
   }
 }
 

@@ -2,8 +2,10 @@
 import ./camera
 import ./fitting { Move }
 import ./kind { Kind }
-import ./plane { Spot }
+import ./pattern
+import ./plane { Spot, distance }
 import ./point { Side }
+import ./stops { Arrow }
 import ./symmetry { Folds, Symmetry }
 import ./tally { Tally, describe_change }
 import ./tile { Tile }
@@ -22,6 +24,7 @@ pub var report: Report? = none
 // leaves.
 pub var is_pinned = false
 var target: Spot? = none
+var last_target: Spot? = none
 var turns = 0
 
 live pointed_tile = find_tile()
@@ -57,6 +60,7 @@ fn find_tiles_to_lift() -> List<Tile> {
 pub fn aim(spot: Spot?) {
   before = copy @seam
   @target = spot
+  if spot is not none { @last_target = spot }
   @is_pinned = false
   if @seam != before { @turns = 0 }
   if @seam is not none or not @to_lift.is_empty() { @report = none }
@@ -65,6 +69,23 @@ pub fn aim(spot: Spot?) {
 pub fn pin(spot: Spot) {
   aim(spot)
   @is_pinned = true
+}
+
+// Aims at the next place that way. If there's none, it settles for the nearest.
+pub fn step(arrow: Arrow) {
+  places = places_to_aim()
+  here = @last_target else Spot.zero()
+  nearest = places.min_by(place => distance(place, here)) else Spot.zero()
+  spot = stops.next(places, @last_target, arrow) else nearest
+  pin(spot)
+  camera.bring_into_view(spot)
+}
+
+fn places_to_aim() -> List<Spot> {
+  match @held {
+    :piece(_) => yard.free_sides.map(stops.just_outside)
+    :lift => yard.court.tiles.map(pattern.center)
+  }
 }
 
 // Whether `spot` is on the piece that's about to be laid or lifted.

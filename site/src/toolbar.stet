@@ -6,6 +6,7 @@ pub view Toolbar() {
   <header class="toolbar">
     <IconButton label="Undo" icon={icons.undo_2} command={:undo} disabled={not yard.can_undo}/>
     <IconButton label="Redo" icon={icons.redo_2} command={:redo} disabled={not yard.can_redo}/>
+    <IconButton label="How to play" icon={icons.circle_question_mark} command={:open(:help)}/>
   </header>
 }
 

@@ -71,7 +71,7 @@ view Repeats() {
 view Totals() {
   totals = yard.totals
 
-  <ul class="totals" aria-label="Totals">
+  <ul class="legend totals" aria-label="Totals">
     <li class="of-water">{totals.channels.with_noun("ribbon of water", "ribbons of water")}</li>
     <li class="of-beds">{totals.beds.with_noun("flower bed", "flower beds")}</li>
     <li class="of-paths">{totals.paths.with_noun("path", "paths")}</li>

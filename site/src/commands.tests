@@ -1,0 +1,41 @@
+import test_tabs { css, open_tab, role }
+import ./playing { advice, pieces }
+
+with test_tabs
+
+test "pieces can be laid, lifted and undone by keys alone" {
+  tab = open_tab("/")
+  for key in ["2", "down"] { tab.press(key) }
+
+  // The lowest side lies across the mirror, so a pentagon on it is its own reflection.
+  expect advice(tab) == "It fits."
+  tab.press("enter")
+  expect pieces(tab) == "71 pieces"
+  tab.press("enter")
+  expect pieces(tab) == "71 pieces"
+  for key in ["l", "down", "enter"] { tab.press(key) }
+  expect advice(tab) == "5 pieces lifted."
+  tab.press("ctrl+z")
+  expect pieces(tab) == "71 pieces"
+  tab.press("ctrl+shift+z")
+  expect pieces(tab) == "66 pieces"
+}
+
+test "R turns the piece, and Escape puts it down" {
+  tab = open_tab("/")
+  for key in ["3", "down"] { tab.press(key) }
+  before = tab.attribute(css(".piece-outline"), "d")
+  tab.press("r")
+  expect tab.attribute(css(".piece-outline"), "d") != before
+  for key in ["escape", "enter"] { tab.press(key) }
+  expect tab.count(css(".piece-outline")) == 0 and pieces(tab) == "66 pieces"
+}
+
+test "the keys leave the courtyard alone while the help is open" {
+  tab = open_tab("/")
+  tab.click("How to play")
+  tab.press("down")
+  expect tab.is_visible(role(:dialog)) and tab.count(css(".piece-outline")) == 0
+  tab.press("escape")
+  expect not tab.is_visible(role(:dialog))
+}

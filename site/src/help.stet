@@ -1,0 +1,23 @@
+import widgets/shortcuts
+import ./commands
+import ./sheet { Sheet }
+
+pub view Help() {
+  <Sheet title="How to play">
+    <p>
+      "Persian builders drew their strapwork, called girih, with five tiles. "
+      "Lay them edge to edge, and the lines on them run on across every seam."
+    </p>
+    <ul class="legend">
+      <li class="of-water">"A ribbon that closes on itself fills with water."</li>
+      <li class="of-beds">"A star flowers once its tile has a neighbor on every side."</li>
+      <li class="of-paths">"A ribbon with loose ends stays a path, from gate to gate."</li>
+    </ul>
+    <p>
+      "Choose a piece and click beside a free edge. On a touch screen, tap there, and then tap the piece. "
+      "Drag to look around, and scroll or pinch to zoom. Ribbons close far more easily with Repeat and Mirror on."
+    </p>
+    <p>"With a keyboard, aim by the arrows, and press Enter to lay or lift."</p>
+    <shortcuts.Sheet commands={commands.keys}/>
+  </Sheet>
+}
