@@ -223,6 +223,28 @@ dialog.titled {
 dialog.titled > header { display: flex; align-items: center; justify-content: space-between; }
 dialog.titled h2 { color: var(--gold); font-size: 1.75rem; font-weight: 400; }
 
+.choices { display: grid; grid-template-columns: repeat(auto-fill, minmax(9rem, 1fr)); gap: 0.6rem; }
+
+.choice {
+  display: grid;
+  align-content: start;
+  justify-content: stretch;
+  gap: 0.3rem;
+  padding: 0.6rem;
+  border: 1px solid var(--line);
+  border-radius: 0.7rem;
+  background: var(--night);
+  text-align: center;
+}
+
+.choice:hover { border-color: var(--gold); background: var(--raised); }
+.choice .thumbnail { width: 100%; height: 9rem; }
+.choice strong { font: 1.1rem var(--font-heading); }
+
+@media (max-width: 58rem) {
+  .toolbar span { display: none; }
+}
+
 /* On a phone, the tray goes under the board. */
 
 @media (max-width: 52rem) and (orientation: portrait), (max-width: 40rem) {

@@ -1,6 +1,7 @@
 // The line under the courtyard, which says what just happened or what to do next.
 import icons { Icon }
 import ./hand { Report }
+import ./yard
 
 pub view Advice() {
   line = hand.report else suggestion()
@@ -41,6 +42,7 @@ fn suggestion() -> Report {
 }
 
 fn about_laying() -> Text {
+  if yard.court.tiles.is_empty() { return "The first piece goes in the center." }
   move = hand.move else return "Choose a piece, and bring it to the courtyard's edge."
   if move.copies_left_out == 0 { return "It fits." }
   "It fits, but {move.copies_left_out.with_noun("copy has", "copies have")} no room."

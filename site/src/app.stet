@@ -4,6 +4,7 @@ import widgets/tooltips
 import ./advice { Advice }
 import ./board { Board }
 import ./commands
+import ./gallery { Gallery }
 import ./help { Help }
 import ./toolbar { Toolbar }
 import ./tray { Tray }
@@ -25,6 +26,7 @@ view Page() {
     if commands.open_sheet is some(sheet) {
       match sheet {
         :help => <Help/>
+        :gallery => <Gallery/>
       }
     }
     <tooltips.Tooltips/>

@@ -1,11 +1,12 @@
 // What the keys and the toolbar's buttons do.
 import widgets/shortcuts
 import ./camera
+import ./design { Design }
 import ./hand { Tool }
 import ./stops { Arrow }
 import ./yard
 
-pub type Sheet = help
+pub type Sheet = help | gallery
 
 pub type Command =
   | pick_up(Tool)
@@ -17,6 +18,7 @@ pub type Command =
   | zoom(F64)
   | show_all
   | open(Sheet)
+  | start(Design)
 
 pub const keys: List<shortcuts.Command<Command>> = [
   shortcut("1", "Decagon", :pick_up(:piece(:decagon))),
@@ -62,7 +64,21 @@ pub fn run(command: Command) {
     :zoom(factor) => camera.zoom(factor)
     :show_all => camera.show_all()
     :open(sheet) => @open_sheet = sheet
+    :start(design) => start(design)
   }
+}
+
+fn start(design: Design) {
+  yard.advance_to(design.courtyard())
+  yard.set_repeat(design.symmetry())
+  arrive()
+}
+
+// Call this once a different courtyard has taken the place of the last.
+pub fn arrive() {
+  close_sheet()
+  hand.rest()
+  camera.show_all()
 }
 
 fn change_history(step: fn()) {

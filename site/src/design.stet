@@ -5,6 +5,7 @@ import ./symmetry { Folds, Symmetry }
 import ./tile { Tile }
 
 pub table Design | title: Str       | folds: Folds {
+  bare_ground    | "Bare ground"    | :one
   lone_star      | "Lone star"      | :ten
   rose_court     | "Rose court"     | :five
   sun_wheel      | "Sun wheel"      | :ten
@@ -16,6 +17,7 @@ pub table Design | title: Str       | folds: Folds {
 
 fn Design.wedge(self) -> Text {
   match self {
+    :bare_ground => ""
     :lone_star => "d0:0,-1,0,-1"
     :rose_court => """
       d0:0,-1,0,-1 b0:-1,1,0,1 d0:1,0,1,0 b0:-1,1,1,2 h1:0,1,1,2 r0:0,2,1,2 p1:2,1,2,1
@@ -45,7 +47,9 @@ fn Design.wedge(self) -> Text {
   }
 }
 
-pub fn Design.symmetry(self) -> Symmetry { Symmetry { folds: @folds, is_mirrored: true } }
+pub fn Design.symmetry(self) -> Symmetry {
+  Symmetry { folds: @folds, is_mirrored: self != :bare_ground }
+}
 
 pub fn Design.courtyard(self) -> Courtyard { unfold(@wedge(), @symmetry()) }
 

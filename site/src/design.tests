@@ -3,6 +3,7 @@ import ./star { stars_of }
 
 // These counts come from a separate program, which worked in floating point.
 table expected_counts(design: Design) -> (Int, Int, Int) {
+  :bare_ground    => (0, 0, 0)
   :lone_star      => (1, 0, 0)
   :rose_court     => (66, 6, 11)
   :sun_wheel      => (101, 6, 41)

@@ -1,8 +1,10 @@
 // Draws a courtyard. Its colors are attributes and not styles, so that a saved drawing has them
 // too.
 import ./flowers { StarPlot }
+import ./frame { Frame }
 import ./kind { Kind }
 import ./picture { Band, Picture }
+import ./tile { Tile }
 
 const ribbon_width = 17
 const surface_width = 12
@@ -40,6 +42,16 @@ pub view Garden(picture: Picture) {
       <path d={picture.gates} stroke={clay} stroke-width="7"/>
     </g>
   </g>
+}
+
+pub view Thumbnail(tiles: [Tile]) {
+  <svg
+    class="thumbnail"
+    viewBox={Frame.around(tiles, 14.0, least: 210.0).view_box()}
+    aria-hidden="true"
+  >
+    <Garden picture={Picture(tiles)}/>
+  </svg>
 }
 
 view Ribbons(line: Str, surface: Surface) {

@@ -6,7 +6,6 @@ import ./pattern
 import ./plane { Spot, distance }
 import ./point { Side }
 import ./stops { Arrow }
-import ./symmetry { Folds, Symmetry }
 import ./tally { Tally, describe_change }
 import ./tile { Tile }
 import ./yard
@@ -17,7 +16,6 @@ pub type Tool = piece(Kind) | lift
 pub data Report { text: Text, is_refusal: Bool = false }
 
 pub var held = Tool.piece(:decagon)
-pub var repeat = Symmetry { folds: :five, is_mirrored: true }
 pub var report: Report? = none
 
 // An aim that a finger or a key has set stays where it is, and a mouse's goes when the mouse
@@ -49,12 +47,12 @@ fn find_seam() -> Side? {
 
 fn find_ways() -> List<Move> {
   :piece(kind) = @held else return []
-  fitting.moves(yard.court, kind, @seam else return [], @repeat)
+  fitting.moves(yard.court, kind, @seam else return [], yard.repeat)
 }
 
 fn find_tiles_to_lift() -> List<Tile> {
   if @held != :lift { return [] }
-  fitting.laid_copies(yard.court.tiles, @pointed_tile else return [], @repeat)
+  fitting.laid_copies(yard.court.tiles, @pointed_tile else return [], yard.repeat)
 }
 
 pub fn aim(spot: Spot?) {
@@ -111,10 +109,6 @@ pub fn turn() {
   @turns += 1
   @report = none
 }
-
-pub fn set_folds(folds: Folds) { @repeat.folds = folds }
-
-pub fn set_mirrored(is_mirrored: Bool) { @repeat.is_mirrored = is_mirrored }
 
 pub fn use() {
   if @target is none { return }

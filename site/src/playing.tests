@@ -1,5 +1,5 @@
 // Steps and questions that the page tests share.
-import test_tabs { BrowserTab, css }
+import test_tabs { BrowserTab, css, open_tab, wait }
 
 pub const ground = css("#ground")
 
@@ -14,3 +14,11 @@ pub fn advice(tab: BrowserTab) -> Text { tab.texts(css(".advice")).join("") }
 pub fn totals(tab: BrowserTab) -> Text { tab.texts(css(".totals li")).join(", ") }
 
 pub fn pieces(tab: BrowserTab) -> Text { tab.texts(css(".of-pieces")).join("") }
+
+pub fn start(design: Str) -> BrowserTab {
+  tab = open_tab("/")
+  tab.click("New")
+  tab.click(design)
+  wait(500ms)
+  tab
+}

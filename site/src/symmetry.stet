@@ -1,4 +1,5 @@
 // Repeats a tile round the middle of the courtyard, as a kaleidoscope would.
+import json { Json }
 import ./tile { Tile }
 
 pub table Folds | count: Int {
@@ -9,6 +10,7 @@ pub table Folds | count: Int {
 }
 
 pub data Symmetry { folds: Folds = :one, is_mirrored: Bool = false }
+pub Symmetry is Json
 
 // The tile itself, and then each different copy of it. The turned copies come before the mirrored
 // ones, so that a tile which overlaps its own reflection still makes a pinwheel.

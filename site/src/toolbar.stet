@@ -4,10 +4,18 @@ import ./yard
 
 pub view Toolbar() {
   <header class="toolbar">
+    <WordButton label="New" icon={icons.sparkles} command={:open(:gallery)}/>
     <IconButton label="Undo" icon={icons.undo_2} command={:undo} disabled={not yard.can_undo}/>
     <IconButton label="Redo" icon={icons.redo_2} command={:redo} disabled={not yard.can_redo}/>
     <IconButton label="How to play" icon={icons.circle_question_mark} command={:open(:help)}/>
   </header>
+}
+
+// On a phone, only its icon shows.
+view WordButton(label: Str, icon: icons.Drawing, command: Command, ...button) {
+  <button aria-label={label} on.click={commands.run(command)} ...>
+    <Icon name={icon}/><span>{label}</span>
+  </button>
 }
 
 view IconButton(label: Str, icon: icons.Drawing, command: Command, ...button) {

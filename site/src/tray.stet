@@ -1,13 +1,11 @@
 // The pieces to choose from, and the settings that go with them.
 import icons { Icon }
-import ./frame { Frame }
-import ./garden { Garden }
+import ./garden { Thumbnail }
 import ./hand
 import ./kind { Kind }
-import ./picture { Picture }
 import ./point { Side, origin }
 import ./pointing
-import ./symmetry { Folds }
+import ./symmetry { Folds, Symmetry }
 import ./tile { Tile }
 import ./yard
 
@@ -28,7 +26,6 @@ pub view Tray() {
 
 view PieceButton(kind: Kind) {
   live tiles: List<Tile> = [Tile(kind, Side { from: origin, heading: 0 })]
-  live drawn = Picture(@tiles)
 
   <button
     class="plain piece"
@@ -39,9 +36,7 @@ view PieceButton(kind: Kind) {
     on.pointerup={pointing.drop(event)}
     on.pointercancel={pointing.cancel(event)}
   >
-    <svg viewBox={Frame.around(@tiles, 14.0, least: 210.0).view_box()} aria-hidden="true">
-      <Garden picture={@drawn}/>
-    </svg>
+    <Thumbnail tiles={@tiles}/>
     {kind.label}
   </button>
 }
@@ -51,7 +46,10 @@ view Repeats() {
     <h2>"Repeat round the center"</h2>
     <div class="segmented" role="group" aria-label="Repeats">
       for folds in Folds.all {
-        <button aria-pressed={hand.repeat.folds == folds} on.click={hand.set_folds(folds)}>
+        <button
+          aria-pressed={yard.repeat.folds == folds}
+          on.click={yard.set_repeat(Symmetry { ..yard.repeat, folds })}
+        >
           "×{folds.count}"
         </button>
       }
@@ -60,8 +58,8 @@ view Repeats() {
       <input
         type="checkbox"
         role="switch"
-        checked={hand.repeat.is_mirrored}
-        on.change={hand.set_mirrored(checked)}
+        checked={yard.repeat.is_mirrored}
+        on.change={yard.set_repeat(Symmetry { ..yard.repeat, is_mirrored: checked })}
       />
       "Mirror"
     </label>

@@ -1,14 +1,26 @@
-// The courtyard that's being worked on.
+// The courtyard that's being worked on. The browser keeps it between visits.
+import json
+import storage
 import extra/undo { History }
 import ./courtyard { Courtyard }
 import ./design { Design }
 import ./picture { Picture }
+import ./plan
+import ./symmetry { Symmetry }
 import ./tally { Tally }
 import ./tile { Tile }
 
-pub var court = Design.rose_court.courtyard()
+const first_design = Design.rose_court
+
+live saved_plan =
+  storage.slot<Text>("plan", "", from_text: checked_plan, on.outside_change: reload())
+
+live saved_symmetry = storage.slot("symmetry", first_design.symmetry())
+
+pub var court = saved_courtyard()
 var history = History<Courtyard>.new(max_steps: 200)
 
+pub live repeat = @saved_symmetry.value
 pub live can_undo = @history.can_undo()
 pub live can_redo = @history.can_redo()
 pub live free_sides = @court.free_sides()
@@ -20,6 +32,27 @@ pub live totals = Tally {
   beds: @drawn.bed_count(),
   paths: @drawn.path_count,
 }
+
+// The slot sets aside any text that this rejects, so that the next save doesn't destroy it.
+fn checked_plan(saved: Str) -> Text? {
+  text = try json.try_decode<Text>(saved)
+  if plan.read(text) is none { none } else { text }
+}
+
+fn saved_courtyard() -> Courtyard {
+  text = @saved_plan.found else return first_design.courtyard()
+  plan.read(text) else panic("a plan that was checked can't be read")
+}
+
+// The history goes too, or Undo could erase what was done in another tab.
+fn reload() {
+  @court = saved_courtyard()
+  @history.clear()
+}
+
+fn save() { @saved_plan.set(plan.write(@court)) }
+
+pub fn set_repeat(symmetry: Symmetry) { @saved_symmetry.set(symmetry) }
 
 // Lays all of the tiles, or fails with a Refusal and lays none.
 pub fn lay(tiles: [Tile]) {
@@ -37,8 +70,16 @@ pub fn lift(tiles: [Tile]) {
   advance_to(rest)
 }
 
-pub fn undo() { @history.undo(edit @court) }
+pub fn undo() {
+  if @history.undo(edit @court) { save() }
+}
 
-pub fn redo() { @history.redo(edit @court) }
+pub fn redo() {
+  if @history.redo(edit @court) { save() }
+}
 
-fn advance_to(take next: Courtyard) { @history.record(replace(edit @court, next)) }
+pub fn advance_to(take next: Courtyard) {
+  if next == @court { return }
+  @history.record(replace(edit @court, next))
+  save()
+}

@@ -1,0 +1,59 @@
+import test_tabs { open_blank_tab, open_tab }
+import ./playing { advice, click_at, pieces, start }
+
+with test_tabs
+
+test "two moves round a lone star make a flower bed and a ring of water" {
+  tab = start("Lone star")
+  expect playing.totals(tab) == "0 ribbons of water, 0 flower beds, 10 paths, 1 piece"
+  tab.click("Pentagon")
+  click_at(tab, 0.0, -220.0)
+  expect advice(tab) == "10 pieces laid. 1 star came into flower."
+  tab.click("Long hexagon")
+  click_at(tab, 70.0, -310.0)
+  expect advice(tab) == "10 pieces laid. 1 ribbon filled with water. 10 stars came into flower."
+  expect playing.totals(tab) == "1 ribbon of water, 11 flower beds, 40 paths, 21 pieces"
+}
+
+test "on bare ground, any piece can go first" {
+  tab = start("Bare ground")
+  expect playing.totals(tab) == "0 ribbons of water, 0 flower beds, 0 paths, 0 pieces"
+  tab.click(each("Decagon", "Bow tie"))
+  click_at(tab, 300.0, 300.0)
+  expect pieces(tab) == "1 piece"
+}
+
+test "Undo brings back the courtyard that a new one replaced, and a reload keeps it" {
+  tab = start("Orchard")
+  tab.click("New")
+  tab.click("Bare ground")
+  tab.click("Undo")
+  tab.reload()
+  expect playing.totals(tab) == "2 ribbons of water, 7 flower beds, 58 paths, 45 pieces"
+}
+
+test "two tabs share a courtyard, and neither can undo the other's work" {
+  first = start("Lone star")
+  second = open_tab("/")
+  second.click("Pentagon")
+  click_at(second, 0.0, -220.0)
+  expect pieces(first) == "11 pieces" and first.is_disabled("Undo")
+}
+
+test "a saved plan whose tiles overlap is set aside" {
+  tab = open_blank_tab()
+  damaged = `"d0:0,0,0,0 p0:0,0,0,0"`
+  tab.store(:local, "plan", damaged)
+  tab.visit("/")
+  expect pieces(tab) == "66 pieces"
+  for key in ["2", "down", "enter"] { tab.press(key) }
+  expect tab.stored(:local, "plan.unread") == damaged
+}
+
+test "the game goes on when the browser has no room to save it" {
+  tab = open_tab("/")
+  tab.set_storage_full(true)
+  tab.click("×1")
+  for key in ["2", "down", "enter"] { tab.press(key) }
+  expect pieces(tab) == "67 pieces"
+}
