@@ -1,11 +1,13 @@
 // Courtyard of Woven Stars: a garden that's laid from the five girih tiles.
 import widgets/shortcuts
+import widgets/toasts
 import widgets/tooltips
 import ./advice { Advice }
 import ./board { Board }
 import ./commands
 import ./gallery { Gallery }
 import ./help { Help }
+import ./saving { Easel }
 import ./toolbar { Toolbar }
 import ./tray { Tray }
 
@@ -29,6 +31,8 @@ view Page() {
         :gallery => <Gallery/>
       }
     }
+    <Easel/>
+    <toasts.ToastList/>
     <tooltips.Tooltips/>
   </div>
 }

@@ -3,6 +3,7 @@ import widgets/shortcuts
 import ./camera
 import ./design { Design }
 import ./hand { Tool }
+import ./saving
 import ./stops { Arrow }
 import ./yard
 
@@ -19,6 +20,7 @@ pub type Command =
   | show_all
   | open(Sheet)
   | start(Design)
+  | save
 
 pub const keys: List<shortcuts.Command<Command>> = [
   shortcut("1", "Decagon", :pick_up(:piece(:decagon))),
@@ -38,6 +40,7 @@ pub const keys: List<shortcuts.Command<Command>> = [
   shortcut("plus", "Zoom in", :zoom(1.4)),
   shortcut("-", "Zoom out", :zoom(1.0 / 1.4)),
   shortcut("0", "Show all", :show_all),
+  shortcut("mod+s", "Save drawing", :save),
   shortcut("?", "How to play", :open(:help)),
 ]
 
@@ -65,6 +68,7 @@ pub fn run(command: Command) {
     :show_all => camera.show_all()
     :open(sheet) => @open_sheet = sheet
     :start(design) => start(design)
+    :save => saving.save_drawing()
   }
 }
 

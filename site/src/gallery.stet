@@ -2,6 +2,7 @@
 import ./commands
 import ./design { Design }
 import ./garden { Thumbnail }
+import ./saving { OpenDrawing }
 import ./sheet { Sheet }
 
 pub view Gallery() {
@@ -15,5 +16,6 @@ pub view Gallery() {
         </button>
       }
     </div>
+    <OpenDrawing/>
   </Sheet>
 }

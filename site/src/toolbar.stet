@@ -5,9 +5,11 @@ import ./yard
 pub view Toolbar() {
   <header class="toolbar">
     <WordButton label="New" icon={icons.sparkles} command={:open(:gallery)}/>
+    <span class="end"></span>
     <IconButton label="Undo" icon={icons.undo_2} command={:undo} disabled={not yard.can_undo}/>
     <IconButton label="Redo" icon={icons.redo_2} command={:redo} disabled={not yard.can_redo}/>
     <IconButton label="How to play" icon={icons.circle_question_mark} command={:open(:help)}/>
+    <WordButton label="Save drawing" icon={icons.download} command={:save} class="primary"/>
   </header>
 }
 
