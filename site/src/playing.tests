@@ -1,5 +1,5 @@
 // Steps and questions that the page tests share.
-import test_tabs { BrowserTab, css, open_tab, wait }
+import test_tabs { BrowserTab, css, open_tab }
 
 pub const ground = css("#ground")
 
@@ -17,8 +17,8 @@ pub fn pieces(tab: BrowserTab) -> Text { tab.texts(css(".of-pieces")).join("") }
 
 pub fn start(design: Str) -> BrowserTab {
   tab = open_tab("/")
+  tab.set_reduced_motion(true)
   tab.click("New")
   tab.click(design)
-  wait(500ms)
   tab
 }

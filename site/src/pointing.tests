@@ -31,6 +31,7 @@ test "the view backs away when the courtyard outgrows it" {
   tab = open_tab("/")
   before = view_box(tab)
   click_at(tab, 500.0, -560.0)
+  tab.set_frame_rate(5)
   wait(1s)
   expect view_box(tab)[2] > before[2] + 400.0
 }
