@@ -204,6 +204,12 @@ main > footer button { flex: none; }
 .board > svg > * { pointer-events: none; }
 #ground { cursor: crosshair; touch-action: none; outline-offset: -3px; user-select: none; }
 
+.would-fill { fill: none; stroke: #0f9fc0; stroke-width: 9; stroke-dasharray: 0 17; stroke-linecap: round; }
+.veil { fill: #0c132880; }
+.traced { fill: none; stroke: #ffe9a8; stroke-width: 15; stroke-linecap: round; }
+.traced.wet { stroke: #6fe8ff; }
+.traced .loose-ends { stroke-width: 36; }
+.traced .underpasses { stroke: var(--night); stroke-width: 8; }
 .phantom { opacity: 0.6; }
 .copy-outlines { fill: none; stroke: #f0b84099; stroke-width: 2.5; }
 .to-lift { fill: #0c132899; stroke: var(--alarm); stroke-width: 6; stroke-linejoin: round; }

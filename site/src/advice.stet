@@ -36,6 +36,7 @@ fn suggestion() -> Report {
   text: Text = match hand.held {
     :piece(_) => about_laying()
     :lift => about_lifting()
+    :trace => about_tracing()
   }
 
   Report { text }
@@ -44,11 +45,27 @@ fn suggestion() -> Report {
 fn about_laying() -> Text {
   if yard.court.tiles.is_empty() { return "The first piece goes in the center." }
   move = hand.move else return "Choose a piece, and bring it to the courtyard's edge."
-  if move.copies_left_out == 0 { return "It fits." }
-  "It fits, but {move.copies_left_out.with_noun("copy has", "copies have")} no room."
+  var text = "It fits"
+  if not hand.would_fill.is_empty() {
+    text.add(" and closes {hand.would_fill.size.with_noun("ribbon", "ribbons")}")
+  }
+
+  if move.copies_left_out > 0 {
+    text.add(", but {move.copies_left_out.with_noun("copy has", "copies have")} no room")
+  }
+
+  text + "."
 }
 
 fn about_lifting() -> Text {
   if hand.to_lift.is_empty() { return "Choose a piece to lift out of the courtyard." }
   "This lifts {hand.to_lift.size.with_noun("piece", "pieces")}."
+}
+
+fn about_tracing() -> Text {
+  ribbon = hand.traced else return "Point at a ribbon to see where it goes."
+  crossings = ribbon.crossings()
+  over = crossings.count(crossing => crossing.level == :over)
+  what = if ribbon.holds_water() { "Closed, so it holds water" } else { "Open, so it's a path" }
+  "{what}. Crossings: {over} over, {crossings.size - over} under."
 }

@@ -65,3 +65,18 @@ test "a double click lays only once" {
   tab.double_click(ground)
   expect copies > 0 and pieces(tab) == "{66 + copies} pieces"
 }
+
+test "tracing a ribbon tells whether it's closed, and counts its crossings" {
+  tab = playing.start("Lone star")
+  for (piece, x, y) in [("Pentagon", 0.0, -220.0), ("Long hexagon", 70.0, -310.0)] {
+    tab.click(piece)
+    click_at(tab, x, y)
+  }
+
+  tab.click("Trace")
+  click_at(tab, 0.0, -265.0)
+  expect advice(tab) == "Closed, so it holds water. Crossings: 10 over, 10 under."
+  expect tab.count(css(".traced.wet")) == 1 and pieces(tab) == "21 pieces"
+  tab.point_at(ground, 0.0, -95.0)
+  expect advice(tab) == "Open, so it's a path. Crossings: 4 over, 4 under."
+}

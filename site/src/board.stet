@@ -1,11 +1,10 @@
 // The ground that the courtyard is laid on.
 import extra/zoomable/buttons
 import ./camera
-import ./fitting { Move }
 import ./garden { Garden }
 import ./hand
-import ./picture { Picture, outlines_of }
 import ./pointing
+import ./preview { Preview }
 import ./yard
 
 // The garden has a layer to itself, so that it isn't painted again as things move over it.
@@ -29,8 +28,7 @@ pub view Board() {
       on.wheel.prevent={pointing.wheel(event)}
       on.contextmenu={event.prevent_default()}
     >
-      if hand.move is some(move) { <Ghost move={move}/> }
-      if not hand.to_lift.is_empty() { <path class="to-lift" d={outlines_of(hand.to_lift)}/> }
+      <Preview/>
     </svg>
     <buttons.Buttons
       can_zoom_in={camera.shown.can_zoom_in()}
@@ -38,16 +36,4 @@ pub view Board() {
       on.zoom={if value == 0.0 { camera.show_all() } else { camera.zoom(value.sqrt()) }}
     />
   </div>
-}
-
-view Ghost(move: Move) {
-  if move.refusal is none {
-    <g class="phantom"><Garden picture={Picture(move.tiles)}/></g>
-    <path class="copy-outlines" d={outlines_of(move.tiles)}/>
-  }
-  <path
-    class="piece-outline"
-    class.refused={move.refusal is not none}
-    d={outlines_of([move.piece])}
-  />
 }

@@ -3,14 +3,15 @@ import ./camera
 import ./fitting { Move }
 import ./kind { Kind }
 import ./pattern
-import ./plane { Spot, distance }
+import ./plane { Spot, distance, distance_to_line }
 import ./point { Side }
+import ./ribbon { Ribbon, closed_by }
 import ./stops { Arrow }
 import ./tally { Tally, describe_change }
 import ./tile { Tile }
 import ./yard
 
-pub type Tool = piece(Kind) | lift
+pub type Tool = piece(Kind) | lift | trace
 
 // What the last click did. It shows until the hand is aimed at something else.
 pub data Report { text: Text, is_refusal: Bool = false }
@@ -32,6 +33,8 @@ live ways = find_ways()
 pub live move: Move? = if @ways.is_empty() { none } else { @ways[@turns % @ways.size] }
 pub live can_turn = @ways.size > 1
 pub live to_lift = find_tiles_to_lift()
+pub live traced = find_ribbon()
+pub live would_fill = find_ribbons_to_fill()
 
 fn find_tile() -> Tile? {
   spot = try @target
@@ -53,6 +56,16 @@ fn find_ways() -> List<Move> {
 fn find_tiles_to_lift() -> List<Tile> {
   if @held != :lift { return [] }
   fitting.laid_copies(yard.court.tiles, @pointed_tile else return [], yard.repeat)
+}
+
+fn find_ribbon() -> Ribbon? {
+  if @held != :trace or @pointed_tile is none { return none }
+  spot = try @target
+  yard.ribbons.min_by(it => distance_to_line(pattern.course(it), spot))
+}
+
+fn find_ribbons_to_fill() -> List<Ribbon> {
+  closed_by((@move else return []).tiles, yard.court.tiles)
 }
 
 pub fn aim(spot: Spot?) {
@@ -83,6 +96,7 @@ fn places_to_aim() -> List<Spot> {
   match @held {
     :piece(_) => yard.free_sides.map(stops.just_outside)
     :lift => yard.court.tiles.map(pattern.center)
+    :trace => yard.ribbons.map(it => pattern.course(it)[1])
   }
 }
 
@@ -115,6 +129,7 @@ pub fn use() {
   match @held {
     :piece(_) => lay()
     :lift => lift()
+    :trace => {}
   }
 }
 

@@ -56,7 +56,7 @@ fn paving_of(kind: Kind, tiles: [Tile]) -> Paving? {
   Paving { kind, outlines: outlines_of(alike), inlays: inlays.join("") }
 }
 
-fn crossings_at(level: Level, ribbons: [Ribbon]) -> List<Ray> {
+pub fn crossings_at(level: Level, ribbons: [Ribbon]) -> List<Ray> {
   crossings = ribbons.flat_map(ribbon => ribbon.crossings())
   crossings.filter(crossing => crossing.level == level).map(pattern.locate)
 }

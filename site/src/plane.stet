@@ -25,3 +25,14 @@ pub fn spot(point: Point) -> Spot {
 pub fn middle(side: Side) -> Spot { (spot(side.from) + spot(side.to())) / 2.0 }
 
 pub fn distance(from: Spot, to: Spot) -> F64 { (to - from).length() }
+
+pub fn distance_to_line(points: [Spot], target: Spot) -> F64 {
+  var least = F64.infinity()
+  for i in 1..points.size {
+    (from, along) = (points[i - 1], points[i] - points[i - 1])
+    share = (along.dot(target - from) / along.length_squared()).clamp(0.0, 1.0)
+    least = min(least, distance(from + along * share, target))
+  }
+
+  least
+}

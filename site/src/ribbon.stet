@@ -99,3 +99,11 @@ pub fn weave(tiles: [Tile]) -> List<Ribbon> {
 
   ribbons
 }
+
+// The ribbons that would fill with water if `added` were laid.
+pub fn closed_by(added: [Tile], laid: [Tile]) -> List<Ribbon> {
+  new_sides = Set.of(added.flat_map(tile => tile.sides))
+  weave(laid + added).filter(ribbon => {
+    ribbon.holds_water() and ribbon.straps.any(strap => new_sides.has(strap.entry.side))
+  })
+}

@@ -15,9 +15,8 @@ pub view Tray() {
       for kind in Kind.all { <PieceButton kind={kind}/> }
     </div>
     <div class="tools" role="group" aria-label="Tools">
-      <button aria-pressed={hand.held == :lift} on.click={hand.pick_up(:lift)}>
-        <Icon name={icons.shovel}/><span>"Lift"</span>
-      </button>
+      <ToolButton label="Lift" icon={icons.shovel} tool={:lift}/>
+      <ToolButton label="Trace" icon={icons.route} tool={:trace}/>
     </div>
     <Repeats/>
     <Totals/>
@@ -38,6 +37,12 @@ view PieceButton(kind: Kind) {
   >
     <Thumbnail tiles={@tiles}/>
     {kind.label}
+  </button>
+}
+
+view ToolButton(label: Str, icon: icons.Drawing, tool: hand.Tool) {
+  <button aria-pressed={hand.held == tool} on.click={hand.pick_up(tool)}>
+    <Icon name={icon}/>{label}
   </button>
 }
 

@@ -6,6 +6,7 @@ import ./courtyard { Courtyard }
 import ./design { Design }
 import ./picture { Picture }
 import ./plan
+import ./ribbon { weave }
 import ./symmetry { Symmetry }
 import ./tally { Tally }
 import ./tile { Tile }
@@ -24,6 +25,7 @@ pub live repeat = @saved_symmetry.value
 pub live can_undo = @history.can_undo()
 pub live can_redo = @history.can_redo()
 pub live free_sides = @court.free_sides()
+pub live ribbons = weave(@court.tiles)
 pub live drawn = Picture(@court.tiles)
 
 pub live totals = Tally {

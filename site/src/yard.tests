@@ -1,4 +1,4 @@
-import test_tabs { open_blank_tab, open_tab }
+import test_tabs { css, open_blank_tab, open_tab }
 import ./playing { advice, click_at, pieces, start }
 
 with test_tabs
@@ -10,6 +10,11 @@ test "two moves round a lone star make a flower bed and a ring of water" {
   click_at(tab, 0.0, -220.0)
   expect advice(tab) == "10 pieces laid. 1 star came into flower."
   tab.click("Long hexagon")
+  tab.point_at(playing.ground, 70.0, -310.0)
+
+  // A hexagon sits in this notch at a slant, so its reflection would overlap it.
+  expect advice(tab) == "It fits and closes 1 ribbon, but 10 copies have no room."
+  expect tab.count(css(".would-fill")) == 1
   click_at(tab, 70.0, -310.0)
   expect advice(tab) == "10 pieces laid. 1 ribbon filled with water. 10 stars came into flower."
   expect playing.totals(tab) == "1 ribbon of water, 11 flower beds, 40 paths, 21 pieces"

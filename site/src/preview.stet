@@ -1,0 +1,37 @@
+// Shows, over the garden, what the hand is aimed at.
+import ./fitting { Move }
+import ./garden { Garden }
+import ./hand
+import ./path
+import ./picture { Picture, crossings_at, line_of, outlines_of }
+import ./plane { middle }
+import ./ribbon { Ribbon }
+import ./yard
+
+pub view Preview() {
+  if hand.move is some(move) { <Ghost move={move}/> }
+  for line in hand.would_fill.map(line_of) { <path class="would-fill" d={line}/> }
+  if not hand.to_lift.is_empty() { <path class="to-lift" d={outlines_of(hand.to_lift)}/> }
+  if hand.traced is some(traced) { <Traced ribbon={traced}/> }
+}
+
+view Ghost(move: Move) {
+  if move.refusal is none {
+    <g class="phantom"><Garden picture={Picture(move.tiles)}/></g>
+    <path class="copy-outlines" d={outlines_of(move.tiles)}/>
+  }
+  <path
+    class="piece-outline"
+    class.refused={move.refusal is not none}
+    d={outlines_of([move.piece])}
+  />
+}
+
+view Traced(ribbon: Ribbon) {
+  for paving in yard.drawn.paving { <path class="veil" d={paving.outlines}/> }
+  <g class="traced" class.wet={ribbon.holds_water()}>
+    <path d={line_of(ribbon)}/>
+    <path class="loose-ends" d={path.dots(ribbon.loose_ends().map(end => middle(end.side)))}/>
+    <path class="underpasses" d={path.dots(crossings_at(:under, [ribbon]).map(ray => ray.from))}/>
+  </g>
+}
