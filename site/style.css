@@ -216,6 +216,20 @@ main > footer button { flex: none; }
 .piece-outline { fill: none; stroke: var(--gold); stroke-width: 6; stroke-linejoin: round; }
 .piece-outline.refused { fill: #ff3b3059; stroke: var(--alarm); stroke-dasharray: 16 9; }
 
+/* When a ribbon closes, a crest of foam runs round it as it turns blue. */
+
+.gush { fill: none; stroke: #e6fcff; stroke-width: 10; stroke-linecap: round; stroke-dasharray: 8 42; opacity: 0; }
+
+@media (prefers-reduced-motion: no-preference) {
+  .gush { animation: gush 1.6s ease-out; }
+  #garden .water { animation: fill-with-water 1.2s ease-out; }
+  #garden .flowers { animation: bloom 0.9s ease-out; }
+}
+
+@keyframes gush { from { opacity: 1; stroke-dashoffset: 50; } 60% { opacity: 0.8; } }
+@keyframes fill-with-water { from { stroke: var(--ivory); } }
+@keyframes bloom { from { scale: 0.1; rotate: -60deg; } }
+
 /* Dialogs */
 
 dialog.titled {

@@ -3,6 +3,7 @@ import extra/zoomable/buttons
 import ./camera
 import ./garden { Garden }
 import ./hand
+import ./life { Life }
 import ./pointing
 import ./preview { Preview }
 import ./yard
@@ -12,6 +13,10 @@ pub view Board() {
   <div class="board">
     <svg id="garden" viewBox={camera.shown.view_box()} aria-hidden="true">
       <Garden picture={yard.drawn}/>
+    </svg>
+    <svg viewBox={camera.shown.view_box()} aria-hidden="true">
+      for channel in yard.drawn.channels { <path class="gush" d={channel.line} pathLength="100"/> }
+      <Life/>
     </svg>
     <svg
       id="ground"

@@ -56,10 +56,9 @@ pub view StarPlot(star: Star) {
   center = pattern.center(star.tile)
 
   if star.is_flower_bed() {
-    tip = outline[0] - center
     planting = if star.tile.kind == :decagon { large_planting } else { small_planting }
     <path class="bed" d={path.polygon(outline)} fill="#17513b"/>
-    <g transform="translate({path.pair(center)}) rotate({path.number(tip.y.atan2(tip.x).to_degrees())})">
+    <g transform={path.placement(center, outline[0] - center)}>
       <Flowers planting={planting} bloom={bloom_at(center)}/>
     </g>
   } else {

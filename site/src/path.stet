@@ -1,10 +1,15 @@
-// Writes the `d` attribute of SVG paths.
+// Writes SVG paths and transforms.
 import ./plane { Spot }
 
 // Adding zero keeps a tiny negative number from printing as "-0".
 pub fn number(value: F64) -> Text { (value.round_to(2) + 0.0).to_fixed(2) }
 
 pub fn pair(point: Spot) -> Text { "{number(point.x)} {number(point.y)}" }
+
+// A transform that moves the origin to `at`, and turns the x axis to `facing`.
+pub fn placement(at: Spot, facing: Spot) -> Text {
+  "translate({pair(at)}) rotate({number(facing.y.atan2(facing.x).to_degrees())})"
+}
 
 pub fn line(points: [Spot]) -> Text { "M" + points.map(pair).join("L") }
 
