@@ -1,0 +1,31 @@
+import ./fitting { moves }
+import ./picture { Picture }
+
+fn tally_of(courtyard: Courtyard) -> Tally {
+  drawn = Picture(courtyard.tiles)
+  Tally { pieces: 0, channels: drawn.channels.size, beds: drawn.bed_count(), paths: 0 }
+}
+
+test "each puzzle is solved by following its hints, with moves that snap, and no sooner" {
+  site = Site(each(Puzzle.all))
+  var courtyard = copy site.ruin
+  while site.hint(courtyard) is some(hint) {
+    expect not site.puzzle.is_solved_by(tally_of(courtyard))
+    expect site.pieces_left(hint.tile.kind, courtyard.tiles) > 0
+    offered =
+      courtyard.free_sides().flat_map(seam => moves(courtyard, hint.tile.kind, seam, Symmetry {}))
+    move = offered.first_where(it => it.piece.coincides(hint.tile)) else panic("it doesn't snap")
+    courtyard.lay(move.piece)
+  }
+
+  expect site.puzzle.is_solved_by(tally_of(courtyard))
+  expect Kind.all.all(kind => site.pieces_left(kind, courtyard.tiles) == 0)
+}
+
+test "a hint points out a stray piece first" {
+  site = Site(:little_pool)
+  var courtyard = copy site.ruin
+  stray = Tile.against(:hexagon, courtyard.free_sides()[1], 1)
+  courtyard.lay(stray)
+  expect site.hint(courtyard) == Hint { tile: stray, is_misplaced: true }
+}
