@@ -188,6 +188,19 @@ main > footer button { flex: none; }
 .of-paths { --swatch: var(--ivory); }
 .of-pieces { --swatch: var(--clay); }
 
+/* Puzzles */
+
+.piece, .choice { position: relative; }
+.piece.spent > * { opacity: 0.35; }
+.stock, .choice .badge { position: absolute; top: 0.25rem; right: 0.25rem; }
+.stock { padding: 0 0.35rem; border-radius: 1rem; background: var(--gold); color: var(--panel); font-weight: 700; }
+
+.puzzle { display: grid; gap: 0.5rem; }
+.puzzle p { margin: 0; font: italic 1.15rem/1.25 var(--font-heading); }
+.puzzle .goal { color: var(--water); font: 0.85rem/1.3 var(--font-sans); }
+.puzzle.solved [role="status"] { color: var(--gold); }
+.hinted { fill: #f0b84026; stroke: #fff; stroke-width: 7; stroke-dasharray: 0 14; stroke-linecap: round; }
+
 /* The board */
 
 .board { position: relative; flex: 1; min-height: 0; }
@@ -245,6 +258,8 @@ dialog.titled h2 { color: var(--gold); font-size: 1.75rem; font-weight: 400; }
 
 .choices { display: grid; grid-template-columns: repeat(auto-fill, minmax(9rem, 1fr)); gap: 0.6rem; }
 
+.choices.of-puzzles { grid-template-columns: repeat(auto-fill, minmax(max(9rem, 30%), 1fr)); }
+
 .choice {
   display: grid;
   align-content: start;
@@ -286,7 +301,9 @@ dialog.titled h2 { color: var(--gold); font-size: 1.75rem; font-weight: 400; }
   .piece svg { max-width: 4rem; }
   .tools { gap: 0.25rem; margin: 0; }
   .tools button { padding-inline: 0.5rem; }
-  .tools svg, .repeats h2 { display: none; }
+  .puzzle { display: contents; }
+  .puzzle p { order: 1; width: 100%; font-size: 1rem; }
+  .puzzle h2, .tools svg, .repeats h2 { display: none; }
   .repeats label { gap: 0.25rem; font-size: 0.8rem; }
   .segmented button { padding-inline: 0.45rem; }
 

@@ -43,6 +43,7 @@ fn suggestion() -> Report {
 }
 
 fn about_laying() -> Text {
+  if hand.has_run_out { return "You have no more of those." }
   if yard.court.tiles.is_empty() { return "The first piece goes in the center." }
   move = hand.move else return "Choose a piece, and bring it to the courtyard's edge."
   var text = "It fits"

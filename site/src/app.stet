@@ -7,6 +7,7 @@ import ./board { Board }
 import ./commands
 import ./gallery { Gallery }
 import ./help { Help }
+import ./puzzling { PuzzleList }
 import ./saving { Easel }
 import ./toolbar { Toolbar }
 import ./tray { Tray }
@@ -29,6 +30,7 @@ view Page() {
       match sheet {
         :help => <Help/>
         :gallery => <Gallery/>
+        :puzzles => <PuzzleList/>
       }
     }
     <Easel/>

@@ -3,11 +3,12 @@ import widgets/shortcuts
 import ./camera
 import ./design { Design }
 import ./hand { Tool }
+import ./puzzle { Puzzle }
 import ./saving
 import ./stops { Arrow }
 import ./yard
 
-pub type Sheet = help | gallery
+pub type Sheet = help | gallery | puzzles
 
 pub type Command =
   | pick_up(Tool)
@@ -20,6 +21,8 @@ pub type Command =
   | show_all
   | open(Sheet)
   | start(Design)
+  | attempt(Puzzle)
+  | go_home
   | save
 
 pub const keys: List<shortcuts.Command<Command>> = [
@@ -68,13 +71,26 @@ pub fn run(command: Command) {
     :show_all => camera.show_all()
     :open(sheet) => @open_sheet = sheet
     :start(design) => start(design)
+    :attempt(choice) => attempt(choice)
+    :go_home => go_home()
     :save => saving.save_drawing()
   }
 }
 
 fn start(design: Design) {
-  yard.advance_to(design.courtyard())
+  yard.start_over(design.courtyard())
   yard.set_repeat(design.symmetry())
+  arrive()
+}
+
+fn attempt(choice: Puzzle) {
+  yard.attempt(choice)
+  hand.pick_up_any_piece()
+  arrive()
+}
+
+fn go_home() {
+  yard.go_home()
   arrive()
 }
 

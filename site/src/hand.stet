@@ -5,6 +5,7 @@ import ./kind { Kind }
 import ./pattern
 import ./plane { Spot, distance, distance_to_line }
 import ./point { Side }
+import ./puzzle { Hint }
 import ./ribbon { Ribbon, closed_by }
 import ./stops { Arrow }
 import ./tally { Tally, describe_change }
@@ -18,6 +19,7 @@ pub data Report { text: Text, is_refusal: Bool = false }
 
 pub var held = Tool.piece(:decagon)
 pub var report: Report? = none
+pub var hint: Hint? = none
 
 // An aim that a finger or a key has set stays where it is, and a mouse's goes when the mouse
 // leaves.
@@ -31,6 +33,7 @@ live seam = find_seam()
 live ways = find_ways()
 
 pub live move: Move? = if @ways.is_empty() { none } else { @ways[@turns % @ways.size] }
+pub live has_run_out = @held is :piece(kind) and yard.pieces_left(kind) == 0
 pub live can_turn = @ways.size > 1
 pub live to_lift = find_tiles_to_lift()
 pub live traced = find_ribbon()
@@ -44,18 +47,23 @@ fn find_tile() -> Tile? {
 fn find_seam() -> Side? {
   spot = try @target
   :piece(kind) = @held else return none
+  if @has_run_out { return none }
   if yard.court.tiles.is_empty() { return fitting.founding_seam(kind) }
   if @pointed_tile is none { fitting.nearest_seam(yard.free_sides, spot) } else { none }
 }
 
 fn find_ways() -> List<Move> {
   :piece(kind) = @held else return []
-  fitting.moves(yard.court, kind, @seam else return [], yard.repeat)
+  moves = fitting.moves(yard.court, kind, @seam else return [], yard.repeat)
+
+  // A piece turns itself to match a hint.
+  moves.sorted_by(it => not (@hint is some(hint) and hint.tile.coincides(it.piece)))
 }
 
 fn find_tiles_to_lift() -> List<Tile> {
   if @held != :lift { return [] }
-  fitting.laid_copies(yard.court.tiles, @pointed_tile else return [], yard.repeat)
+  tile = @pointed_tile else return []
+  if yard.is_fixed(tile) { [] } else { fitting.laid_copies(yard.court.tiles, tile, yard.repeat) }
 }
 
 fn find_ribbon() -> Ribbon? {
@@ -106,10 +114,11 @@ pub fn is_poised_at(spot: Spot) -> Bool {
   @to_lift.any(tile => fitting.covers(tile, spot))
 }
 
-// Forgets the aim and the report, for when the courtyard has changed under them.
+// Forgets the aim, the report and the hint, for when the courtyard has changed under them.
 pub fn rest() {
   aim(none)
   @report = none
+  @hint = none
 }
 
 pub fn pick_up(tool: Tool) {
@@ -117,6 +126,23 @@ pub fn pick_up(tool: Tool) {
   @held = tool
   @turns = 0
   @report = none
+}
+
+// Picks up the first kind of piece that hasn't run out, if there is one.
+pub fn pick_up_any_piece() {
+  pick_up(:piece(Kind.all.first_where(kind => yard.pieces_left(kind) != 0) else return))
+}
+
+pub fn ask_for_hint() {
+  site = yard.site else return
+  given = site.hint(yard.court) else return
+  pick_up(if given.is_misplaced { :lift } else { :piece(given.tile.kind) })
+  verb = if given.is_misplaced { "lifting the" } else { "a" }
+  @report = Report {
+    text: "Try {verb} {given.tile.kind.label.lower_ascii()} in the dotted outline.",
+  }
+
+  @hint = given
 }
 
 pub fn turn() {
@@ -134,6 +160,7 @@ pub fn use() {
 }
 
 fn lay() {
+  if @has_run_out { return refuse("You have no more of those.") }
   if @pointed_tile is not none {
     return refuse("That ground is taken. Try beside a free edge.")
   }
@@ -146,7 +173,11 @@ fn lay() {
 }
 
 fn lift() {
-  if @to_lift.is_empty() { return refuse("There's no piece there to lift.") }
+  if @pointed_tile is none { return refuse("There's no piece there to lift.") }
+  if @to_lift.is_empty() {
+    return refuse("In a puzzle, you can lift only your own pieces.")
+  }
+
   before = copy yard.totals
   yard.lift(copy @to_lift)
   finish(before)
@@ -154,7 +185,8 @@ fn lift() {
 
 // With no aim left, the second half of a double click does nothing.
 fn finish(before: Tally) {
-  aim(none)
+  rest()
+  if @has_run_out { pick_up_any_piece() }
   camera.make_room()
   @report = Report { text: describe_change(before, yard.totals) }
 }

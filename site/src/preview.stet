@@ -9,6 +9,7 @@ import ./ribbon { Ribbon }
 import ./yard
 
 pub view Preview() {
+  if hand.hint is some(hint) { <path class="hinted" d={outlines_of([hint.tile])}/> }
   if hand.move is some(move) { <Ghost move={move}/> }
   for line in hand.would_fill.map(line_of) { <path class="would-fill" d={line}/> }
   if not hand.to_lift.is_empty() { <path class="to-lift" d={outlines_of(hand.to_lift)}/> }

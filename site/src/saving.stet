@@ -34,7 +34,7 @@ pub view OpenDrawing() {
     @files_read += 1
     courtyard = drawing.read(text else "")
       else return toasts.show("That isn't a drawing that was saved here.", kind: :error)
-    yard.advance_to(courtyard)
+    yard.start_over(courtyard)
     commands.arrive()
   }
 

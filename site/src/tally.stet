@@ -1,6 +1,10 @@
 // What a courtyard has in it, and how to tell the player what a move did.
 pub data Tally { pieces: Int, channels: Int, beds: Int, paths: Int }
 
+pub fn count_channels(count: Int) -> Text { count.with_noun("ribbon of water", "ribbons of water") }
+
+pub fn count_beds(count: Int) -> Text { count.with_noun("flower bed", "flower beds") }
+
 pub fn describe_change(before: Tally, after: Tally) -> Text {
   sentences: List<Text> = [
     sentence(after.pieces - before.pieces, "piece", "laid", "lifted"),

@@ -5,6 +5,7 @@ import ./yard
 pub view Toolbar() {
   <header class="toolbar">
     <WordButton label="New" icon={icons.sparkles} command={:open(:gallery)}/>
+    <WordButton label="Puzzles" icon={icons.puzzle} command={:open(:puzzles)}/>
     <span class="end"></span>
     <IconButton label="Undo" icon={icons.undo_2} command={:undo} disabled={not yard.can_undo}/>
     <IconButton label="Redo" icon={icons.redo_2} command={:redo} disabled={not yard.can_redo}/>

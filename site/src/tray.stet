@@ -5,7 +5,9 @@ import ./hand
 import ./kind { Kind }
 import ./point { Side, origin }
 import ./pointing
+import ./puzzling { PuzzleCard }
 import ./symmetry { Folds, Symmetry }
+import ./tally
 import ./tile { Tile }
 import ./yard
 
@@ -18,16 +20,18 @@ pub view Tray() {
       <ToolButton label="Lift" icon={icons.shovel} tool={:lift}/>
       <ToolButton label="Trace" icon={icons.route} tool={:trace}/>
     </div>
-    <Repeats/>
+    if yard.site is some(site) { <PuzzleCard current={site.puzzle}/> } else { <Repeats/> }
     <Totals/>
   </aside>
 }
 
 view PieceButton(kind: Kind) {
   live tiles: List<Tile> = [Tile(kind, Side { from: origin, heading: 0 })]
+  live left = yard.pieces_left(kind)
 
   <button
     class="plain piece"
+    class.spent={@left == 0}
     aria-pressed={hand.held == :piece(kind)}
     on.click={hand.pick_up(:piece(kind))}
     on.pointerdown={pointing.grab(event)}
@@ -36,7 +40,8 @@ view PieceButton(kind: Kind) {
     on.pointercancel={pointing.cancel(event)}
   >
     <Thumbnail tiles={@tiles}/>
-    {kind.label}
+    <span>{kind.label}</span>
+    if @left is some(left) { <span class="stock">" {left} left"</span> }
   </button>
 }
 
@@ -75,8 +80,8 @@ view Totals() {
   totals = yard.totals
 
   <ul class="legend totals" aria-label="Totals">
-    <li class="of-water">{totals.channels.with_noun("ribbon of water", "ribbons of water")}</li>
-    <li class="of-beds">{totals.beds.with_noun("flower bed", "flower beds")}</li>
+    <li class="of-water">{tally.count_channels(totals.channels)}</li>
+    <li class="of-beds">{tally.count_beds(totals.beds)}</li>
     <li class="of-paths">{totals.paths.with_noun("path", "paths")}</li>
     <li class="of-pieces">{totals.pieces.with_noun("piece", "pieces")}</li>
   </ul>

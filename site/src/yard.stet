@@ -1,27 +1,38 @@
-// The courtyard that's being worked on. The browser keeps it between visits.
+// The courtyard that's being worked on, which is either a puzzle or the player's own. The browser
+// keeps the player's own between visits.
 import json
 import storage
 import extra/undo { History }
 import ./courtyard { Courtyard }
 import ./design { Design }
+import ./kind { Kind }
 import ./picture { Picture }
 import ./plan
+import ./puzzle { Puzzle, Site }
 import ./ribbon { weave }
 import ./symmetry { Symmetry }
 import ./tally { Tally }
 import ./tile { Tile }
 
 const first_design = Design.rose_court
+const undo_steps = 200
 
 live saved_plan =
   storage.slot<Text>("plan", "", from_text: checked_plan, on.outside_change: reload())
 
 live saved_symmetry = storage.slot("symmetry", first_design.symmetry())
+live saved_solved = storage.slot("solved", List<Puzzle>())
 
 pub var court = saved_courtyard()
-var history = History<Courtyard>.new(max_steps: 200)
+var history = History<Courtyard>.new(max_steps: undo_steps)
 
-pub live repeat = @saved_symmetry.value
+// While a puzzle is being played, the player's own courtyard and its history wait here.
+pub var site: Site? = none
+var set_aside: (Courtyard, History<Courtyard>)? = none
+
+pub live repeat = if @site is none { @saved_symmetry.value } else { Symmetry {} }
+pub live solved = @saved_solved.value
+pub live is_solved = @site is some(site) and site.puzzle.is_solved_by(@totals)
 pub live can_undo = @history.can_undo()
 pub live can_redo = @history.can_redo()
 pub live free_sides = @court.free_sides()
@@ -48,11 +59,37 @@ fn saved_courtyard() -> Courtyard {
 
 // The history goes too, or Undo could erase what was done in another tab.
 fn reload() {
-  @court = saved_courtyard()
+  fresh = (saved_courtyard(), History<Courtyard>.new(max_steps: undo_steps))
+  if @site is none { (@court, @history) = fresh } else { @set_aside = fresh }
+}
+
+fn save() {
+  current = @site?.puzzle else return @saved_plan.set(plan.write(@court))
+  if @is_solved and not @solved.has(current) { @saved_solved.change(it => it.push(current)) }
+}
+
+pub fn attempt(choice: Puzzle) {
+  if @site is none { @set_aside = (@court, @history) }
+  fresh = Site(choice)
+  @court = fresh.ruin
+  @site = fresh
   @history.clear()
 }
 
-fn save() { @saved_plan.set(plan.write(@court)) }
+pub fn go_home() {
+  (@court, @history) = @set_aside.take() else return
+  @site = none
+}
+
+pub fn start_over(courtyard: Courtyard) {
+  go_home()
+  advance_to(courtyard)
+}
+
+// This is none outside a puzzle, where there's no limit.
+pub fn pieces_left(kind: Kind) -> Int? { (try @site).pieces_left(kind, @court.tiles) }
+
+pub fn is_fixed(tile: Tile) -> Bool { @site is some(site) and site.is_fixed(tile) }
 
 pub fn set_repeat(symmetry: Symmetry) { @saved_symmetry.set(symmetry) }
 
@@ -80,7 +117,7 @@ pub fn redo() {
   if @history.redo(edit @court) { save() }
 }
 
-pub fn advance_to(take next: Courtyard) {
+fn advance_to(take next: Courtyard) {
   if next == @court { return }
   @history.record(replace(edit @court, next))
   save()

@@ -1,0 +1,70 @@
+import test_tabs { BrowserTab, css, open_tab }
+import ./playing { advice, click_at, pieces, start, totals }
+
+with test_tabs
+
+fn begin_basin() -> BrowserTab {
+  tab = start("Lone star")
+  tab.click("Puzzles")
+  tab.click("The broken basin")
+  tab
+}
+
+test "the first puzzle is solved in three clicks, and stays solved after a reload" {
+  tab = begin_basin()
+  expect tab.texts(css(".goal")) == ["Goal: 1 ribbon of water and 1 flower bed"]
+  expect tab.texts(css(".stock")) == ["0 left", "0 left", "2 left", "1 left", "0 left"]
+  click_at(tab, 160.0, -80.0)
+  click_at(tab, 160.0, 80.0)
+  expect not tab.is_visible("Next puzzle")
+  click_at(tab, 230.0, 0.0)
+  expect advice(tab) == "1 piece laid. 1 ribbon filled with water."
+  tab.click("Next puzzle")
+  expect tab.texts(css(".goal")) == ["Goal: 6 ribbons of water and 11 flower beds"]
+  tab.reload()
+  expect pieces(tab) == "1 piece"
+  tab.click("Puzzles")
+  expect tab.texts(css(".choice:has(.badge) strong")) == ["The broken basin"]
+}
+
+test "a puzzle gives no extra pieces, and its own can't be lifted or undone" {
+  tab = begin_basin()
+  before = totals(tab)
+  tab.press("1")
+  click_at(tab, 300.0, -380.0)
+  expect advice(tab) == "You have no more of those."
+  tab.click("Lift")
+  click_at(tab, 0.0, 0.0)
+  expect advice(tab) == "In a puzzle, you can lift only your own pieces."
+  tab.press("ctrl+z")
+  expect totals(tab) == before
+}
+
+test "a hint points out a stray piece, and then where one belongs" {
+  tab = begin_basin()
+  click_at(tab, 160.0, -420.0)
+  tab.click("Hint")
+  expect advice(tab) == "Try lifting the bow tie in the dotted outline."
+  click_at(tab, 120.0, -460.0)
+  expect tab.count(css(".hinted")) == 0
+  tab.click("Hint")
+  expect advice(tab) == "Try a bow tie in the dotted outline." and tab.count(css(".hinted")) == 1
+}
+
+test "the player's own courtyard comes back with its history" {
+  tab = begin_basin()
+  click_at(tab, 160.0, -80.0)
+  tab.click("My courtyard")
+  expect pieces(tab) == "1 piece"
+  tab.click("Undo")
+  expect pieces(tab) == "66 pieces"
+}
+
+test "work in another tab doesn't disturb a puzzle, and isn't lost to it" {
+  tab = begin_basin()
+  other = open_tab("/")
+  for key in ["2", "down", "enter"] { other.press(key) }
+  expect pieces(tab) == "14 pieces"
+  tab.click("My courtyard")
+  expect pieces(tab) == "11 pieces"
+}
