@@ -60,7 +60,7 @@ h1 small {
   padding: 0.75rem 1rem 0;
 }
 
-.app button:not(.primary, .plain, .segmented *) { border-color: var(--line); background: var(--night); }
+.app button:not(.primary, .plain, .segmented *) { border: 1px solid var(--line); background: var(--night); }
 .app button:not(.primary, .plain, .segmented *, :disabled):hover { background: var(--raised); }
 
 main {
@@ -72,11 +72,11 @@ main {
 
 main > footer {
   display: flex;
-  align-items: center;
+  align-items: end;
   justify-content: center;
   gap: 0.5rem;
-  height: 3.5rem;
-  padding: 0 0.75rem;
+  height: 3.25rem;
+  padding: 0 0.75rem 0.6rem;
 }
 
 .advice {
@@ -134,11 +134,12 @@ main > footer button { flex: none; }
   background: var(--night);
   font-size: 0.72rem;
   text-align: center;
-  touch-action: none;
+  touch-action: pan-y;
   user-select: none;
 }
 
 .piece:nth-child(-n + 2) { grid-column: span 3; }
+.piece:nth-child(-n + 2) svg { width: 70%; }
 .piece:hover { background: var(--raised); }
 .piece svg { width: 80%; height: auto; aspect-ratio: 1; }
 
@@ -159,6 +160,7 @@ main > footer button { flex: none; }
   gap: 0.5rem 0.25rem;
 }
 
+.repeats p { margin: 1rem 0 0; color: var(--faint); font: italic 1.1rem/1.3 var(--font-heading); }
 .segmented { background: var(--night); box-shadow: inset 0 0 0 1px var(--line); }
 .segmented button { padding-inline: 0.6rem; }
 
@@ -218,7 +220,7 @@ main > footer button { flex: none; }
 #ground { cursor: crosshair; touch-action: none; outline-offset: -3px; user-select: none; }
 
 .would-fill { fill: none; stroke: #0f9fc0; stroke-width: 9; stroke-dasharray: 0 17; stroke-linecap: round; }
-.veil { fill: #0c132880; }
+.board:has(.traced) > svg:not(#ground) { opacity: 0.5; }
 .traced { fill: none; stroke: #ffe9a8; stroke-width: 15; stroke-linecap: round; }
 .traced.wet { stroke: #6fe8ff; }
 .traced .loose-ends { stroke-width: 36; }
@@ -254,7 +256,11 @@ dialog.titled {
 }
 
 dialog.titled > header { display: flex; align-items: center; justify-content: space-between; }
-dialog.titled h2 { color: var(--gold); font-size: 1.75rem; font-weight: 400; }
+dialog.titled h2 { color: var(--gold); font: 1.9rem var(--font-heading); }
+dialog.titled input { border-color: var(--line); background: var(--night); }
+
+dl.shortcuts { display: grid; grid-template-columns: repeat(auto-fill, minmax(12rem, 1fr)); column-gap: 2rem; }
+dl.shortcuts > * { border: 0; }
 
 .choices { display: grid; grid-template-columns: repeat(auto-fill, minmax(9rem, 1fr)); gap: 0.6rem; }
 
@@ -277,7 +283,7 @@ dialog.titled h2 { color: var(--gold); font-size: 1.75rem; font-weight: 400; }
 .choice strong { font: 1.1rem var(--font-heading); }
 
 @media (max-width: 58rem) {
-  .toolbar span { display: none; }
+  .toolbar button span { display: none; }
 }
 
 /* On a phone, the tray goes under the board. */
@@ -297,13 +303,13 @@ dialog.titled h2 { color: var(--gold); font-size: 1.75rem; font-weight: 400; }
 
   .tray { flex-flow: row wrap; justify-content: space-between; gap: 0.5rem 0.25rem; padding: 0.6rem; border: 0; }
   .pieces { width: 100%; grid-template-columns: repeat(5, minmax(0, 1fr)); gap: 0.25rem; }
-  .pieces .piece:nth-child(n) { grid-column: auto; font-size: 0.6rem; }
+  .pieces .piece:nth-child(n) { grid-column: auto; font-size: 0.6rem; touch-action: none; }
   .piece svg { max-width: 4rem; }
   .tools { gap: 0.25rem; margin: 0; }
   .tools button { padding-inline: 0.5rem; }
   .puzzle { display: contents; }
   .puzzle p { order: 1; width: 100%; font-size: 1rem; }
-  .puzzle h2, .tools svg, .repeats h2 { display: none; }
+  .puzzle h2, .tools svg, .repeats h2, .repeats p { display: none; }
   .repeats label { gap: 0.25rem; font-size: 0.8rem; }
   .segmented button { padding-inline: 0.45rem; }
 

@@ -45,7 +45,7 @@ fn suggestion() -> Report {
 fn about_laying() -> Text {
   if hand.has_run_out { return "You have no more of those." }
   if yard.court.tiles.is_empty() { return "The first piece goes in the center." }
-  move = hand.move else return "Choose a piece, and bring it to the courtyard's edge."
+  move = hand.move else return "Choose a piece, and bring it to a free edge."
   var text = "It fits"
   if not hand.would_fill.is_empty() {
     text.add(" and closes {hand.would_fill.size.with_noun("ribbon", "ribbons")}")

@@ -50,6 +50,9 @@ pub view Thumbnail(tiles: [Tile]) {
     viewBox={Frame.around(tiles, 14.0, least: 210.0).view_box()}
     aria-hidden="true"
   >
+    if tiles.is_empty() {
+      <circle r="92" fill="none" stroke={clay} stroke-width="2" stroke-dasharray="6 8"/>
+    }
     <Garden picture={Picture(tiles)}/>
   </svg>
 }

@@ -45,20 +45,23 @@ pub view Life() {
   }
 }
 
-// Each figure is seen from above, at the origin, facing right.
+// As in a Persian miniature, the garden is seen from above and the people from the side.
 view Stroller(walk: Route, number: Int) {
   pose = pose_now(walk, 20.0 + F64(number % 5) * 2.5, 0.3 + F64(number) * 0.618)
+  sway = 4.0 * (@seconds * 5.0 + F64(number)).sin()
 
   <g
     class="stroller"
-    transform={path.placement(pose.at, pose.facing)}
-    opacity={pose.opacity}
-    stroke="#2a1408"
-    stroke-width="1.2"
+    transform="translate({path.pair(pose.at)}) rotate({path.number(sway)})"
+    opacity={0.25 + 0.75 * pose.opacity}
+    stroke="#1d1020"
+    stroke-width="1.4"
   >
-    <ellipse rx="7.5" ry="12.5" fill={Robe.all[number % Robe.all.size].color}/>
-    <circle cx="3.5" r="4.5" fill="#d9a074"/>
-    <circle r="5.8" fill={if number % 3 == 0 { "#33201a" } else { "#fffaf0" }}/>
+    <ellipse cy="2" rx="10" ry="4" fill="#1d102055" stroke="none"/>
+    <path d="M-9 1Q-8 -24 0 -24Q8 -24 9 1Q0 5 -9 1Z" fill={Robe.all[number % Robe.all.size].color}/>
+    <path d="M-7 -11H7" stroke="#f0b840" stroke-width="2.5"/>
+    <circle cy="-27" r="5" fill="#e8b58a"/>
+    <ellipse cy="-32" rx="6.5" ry="4" fill={if number % 3 == 0 { "#33201a" } else { "#fffaf0" }}/>
   </g>
 }
 

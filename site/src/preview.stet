@@ -6,7 +6,6 @@ import ./path
 import ./picture { Picture, crossings_at, line_of, outlines_of }
 import ./plane { middle }
 import ./ribbon { Ribbon }
-import ./yard
 
 pub view Preview() {
   if hand.hint is some(hint) { <path class="hinted" d={outlines_of([hint.tile])}/> }
@@ -29,7 +28,6 @@ view Ghost(move: Move) {
 }
 
 view Traced(ribbon: Ribbon) {
-  for paving in yard.drawn.paving { <path class="veil" d={paving.outlines}/> }
   <g class="traced" class.wet={ribbon.holds_water()}>
     <path d={line_of(ribbon)}/>
     <path class="loose-ends" d={path.dots(ribbon.loose_ends().map(end => middle(end.side)))}/>

@@ -73,6 +73,7 @@ view Repeats() {
       />
       "Mirror"
     </label>
+    <p>"Close a ribbon, and it fills with water. Surround a star, and it flowers."</p>
   </section>
 }
 
