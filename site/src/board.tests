@@ -18,3 +18,8 @@ test "a courtyard of the largest size can still be played, and refuses one piece
   expect playing.advice(tab) == "The courtyard has no room for more pieces."
   tab.click("New")
 }
+
+test "the page survives being used at random" {
+  set_time_limit(120s)
+  playing.start("Lone star").run_random_steps(60)
+}

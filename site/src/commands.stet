@@ -32,6 +32,7 @@ pub const keys: List<shortcuts.Command<Command>> = [
   shortcut("4", "Rhombus", :pick_up(:piece(:rhombus))),
   shortcut("5", "Long hexagon", :pick_up(:piece(:hexagon))),
   shortcut("l", "Lift", :pick_up(:lift)),
+  shortcut("t", "Trace", :pick_up(:trace)),
   shortcut("r", "Turn the piece", :turn),
   shortcut("escape", "Stop aiming", :put_down),
   shortcut("left", "Aim left", :step(:left)),

@@ -39,3 +39,12 @@ test "the keys leave the courtyard alone while the help is open" {
   tab.press("escape")
   expect not tab.is_visible(role(:dialog))
 }
+
+test "T traces, and the arrows go from ribbon to ribbon" {
+  tab = playing.start("Lone star")
+  for key in ["t", "up"] { tab.press(key) }
+  expect advice(tab) == "Open, so it's a path. Crossings: 1 over, 1 under."
+  before = tab.attribute(css(".loose-ends"), "d")
+  tab.press("right")
+  expect tab.attribute(css(".loose-ends"), "d") != before
+}

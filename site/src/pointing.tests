@@ -76,3 +76,22 @@ test "a piece can be dragged from the tray, and is put back if it's let go off t
   tab.pointer_up()
   expect advice(tab) == "5 pieces laid."
 }
+
+test "a pinch zooms, and lays nothing even if it began on the piece" {
+  tab = playing.start("Lone star")
+  tap_at(tab, 0.0, -300.0)
+  tab.finger_down(ground, 0.0, -300.0)
+  tab.finger_down(ground, 0.0, -100.0, finger: 2)
+  tab.finger_move(ground, 0.0, 100.0, finger: 2)
+  tab.finger_up(finger: 2)
+  tab.finger_up()
+  expect view_box(tab)[2].is_near(500.0, 10.0) and pieces(tab) == "1 piece"
+}
+
+test "the whole courtyard can be brought back from the farthest zoom" {
+  tab = playing.start("Lone star")
+  for _ in 0..10 { tab.press("-") }
+  expect view_box(tab)[2] == 20_000.0
+  tab.click(css(".board button:last-child"))
+  expect view_box(tab)[2] == 1000.0
+}
