@@ -35,9 +35,10 @@ pub view Board() {
     >
       <Preview/>
     </svg>
+    // `can_zoom_out` also enables "Show all", which is needed most at the farthest zoom.
     <buttons.Buttons
       can_zoom_in={camera.shown.can_zoom_in()}
-      can_zoom_out={camera.shown.can_zoom_out()}
+      can_zoom_out={true}
       on.zoom={if value == 0.0 { camera.show_all() } else { camera.zoom(value.sqrt()) }}
     />
   </div>

@@ -46,8 +46,6 @@ fn Frame.span(self) -> F64 { max(@size.x, @size.y) }
 
 pub fn Frame.can_zoom_in(self) -> Bool { @span() > narrowest + 1.0 }
 
-pub fn Frame.can_zoom_out(self) -> Bool { @span() < widest - 1.0 }
-
 // Zooms about the frame's center, as far as the limits allow.
 pub fn Frame.zoomed(self, factor: F64) -> Frame {
   Frame { ..self, size: @size * ((@span() / factor).clamp(narrowest, widest) / @span()) }

@@ -92,6 +92,7 @@ test "the whole courtyard can be brought back from the farthest zoom" {
   tab = playing.start("Lone star")
   for _ in 0..10 { tab.press("-") }
   expect view_box(tab)[2] == 20_000.0
-  tab.click(css(".board button:last-child"))
+  expect tab.attribute("Show all", "aria-disabled") != "true"
+  tab.click("Show all")
   expect view_box(tab)[2] == 1000.0
 }
