@@ -22,6 +22,7 @@ pub type Courtyard { pub readonly tiles: List<Tile> = [] }
   claim every later in 0..@tiles.size {
     every earlier in 0..later { are_apart(@tiles[later], @tiles[earlier]) }
   }
+  claim every tile in @tiles { is_in_reach(tile.sides[0].from) }
 
 pub fn Courtyard.new() -> Courtyard { Courtyard {} }
 
@@ -32,6 +33,9 @@ pub fn is_in_reach(point: Point) -> Bool {
 // Why `tile` can't lie among `others`, or none if it can.
 pub fn clash(tile: Tile, others: [Tile]) -> Refusal? {
   claim (result == :overlap) == any other in others { not are_apart(tile, other) }
+  claim (result is none)
+    == (is_in_reach(tile.sides[0].from)
+      and every other in others { are_apart(tile, other) and not tile.is_askew_to(other) })
 
   if others.any(other => tile.overlaps(other)) { return :overlap }
   if others.any(other => tile.is_askew_to(other)) { return :askew }

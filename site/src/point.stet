@@ -63,7 +63,8 @@ pub fn Side.turned(self, tenths: Heading) -> Side {
 
 // A reflection would make a tile run the wrong way round, so this swaps the side's ends too.
 pub fn Side.mirrored(self) -> Side {
-  claim result.from == @to().mirrored() and result.to() == @from.mirrored()
+  claim result.from == @to().mirrored()
+  claim if result.to() returns end { end == @from.mirrored() }
 
   Side { from: @to().mirrored(), heading: turn(0, -@heading) }
 }
