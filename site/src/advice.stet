@@ -59,8 +59,10 @@ fn about_laying() -> Text {
 }
 
 fn about_lifting() -> Text {
-  if hand.to_lift.is_empty() { return "Choose a piece to lift out of the courtyard." }
-  "This lifts {hand.to_lift.size.with_noun("piece", "pieces")}."
+  count = hand.to_lift.size
+  if count > 0 { return "This lifts {count.with_noun("piece", "pieces")}." }
+  if yard.site is not none { return "Choose one of your own pieces to lift." }
+  "Choose a piece to lift out of the courtyard."
 }
 
 fn about_tracing() -> Text {

@@ -34,6 +34,7 @@ test "a puzzle gives no extra pieces, and its own can't be lifted or undone" {
   click_at(tab, 300.0, -380.0)
   expect advice(tab) == "You have no more of those."
   tab.click("Lift")
+  expect advice(tab) == "Choose one of your own pieces to lift."
   click_at(tab, 0.0, 0.0)
   expect advice(tab) == "In a puzzle, you can lift only your own pieces."
   tab.press("ctrl+z")
