@@ -1,4 +1,6 @@
 import test_tabs { BrowserTab, css, open_tab }
+import ./pattern
+import ./plane
 import ./playing { advice, click_at, pieces, start, totals }
 
 with test_tabs
@@ -68,4 +70,22 @@ test "work in another tab doesn't disturb a puzzle, and isn't lost to it" {
   expect pieces(tab) == "14 pieces"
   tab.click("My courtyard")
   expect pieces(tab) == "11 pieces"
+}
+
+test "a piece turns itself to match the hint" {
+  tab = start("Lone star")
+  tab.click("Puzzles")
+  tab.click("The little pool")
+  tab.click("Hint")
+  site = Site(:little_pool)
+  wanted = (site.hint(site.ruin) else panic("there's no hint")).tile
+  seams = site.ruin.free_sides().filter(side => wanted.sides.has(side.reversed()))
+  beside = plane.middle(seams[0]).mix(pattern.center(wanted), 0.2)
+  tab.point_at(playing.ground, beside.x, beside.y)
+  expect corners_of(tab, ".piece-outline") == corners_of(tab, ".hinted")
+}
+
+fn corners_of(tab: BrowserTab, selector: Str) -> Set<Text> {
+  outline = tab.attribute(css(selector), "d") else panic("it has no outline")
+  Set.of(outline.replace("M", "").replace("Z", "").split('L').list().map(corner => Text(corner)))
 }

@@ -62,3 +62,11 @@ test "the game goes on when the browser has no room to save it" {
   for key in ["2", "down", "enter"] { tab.press(key) }
   expect pieces(tab) == "67 pieces"
 }
+
+test "a move that's redone is kept too" {
+  tab = start("Lone star")
+  tab.click("Undo")
+  tab.click("Redo")
+  tab.reload()
+  expect pieces(tab) == "1 piece"
+}
