@@ -23,7 +23,7 @@ body { background: var(--night); }
 
 .app {
   display: grid;
-  grid-template: "title toolbar" auto "title main" auto "tray main" minmax(0, 1fr) / 18.5rem minmax(0, 1fr);
+  grid-template: "title toolbar" auto "title main" auto "tray main" minmax(0, 1fr) / 20rem minmax(0, 1fr);
   height: 100dvh;
   overflow: clip;
   color: var(--ivory);
@@ -257,7 +257,6 @@ dialog.titled {
 
 dialog.titled > header { display: flex; align-items: center; justify-content: space-between; }
 dialog.titled h2 { color: var(--gold); font: 1.9rem var(--font-heading); }
-dialog.titled input { border-color: var(--line); background: var(--night); }
 
 dl.shortcuts { display: grid; grid-template-columns: repeat(auto-fill, minmax(12rem, 1fr)); column-gap: 2rem; }
 dl.shortcuts > * { border: 0; }

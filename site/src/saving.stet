@@ -1,5 +1,6 @@
 // Saves the courtyard as a drawing, and opens one again.
 import browser
+import uploads
 import widgets/toasts
 import ./commands
 import ./drawing
@@ -22,29 +23,24 @@ pub view Easel() {
   }
 }
 
+action open_drawing(file: File) {
+  restart if running
+
+  text = await Files.read_text(file)
+  courtyard = drawing.read(text else "")
+    else return toasts.show("That isn't a drawing that was saved here.", kind: :error)
+  yard.start_over(courtyard)
+  commands.arrive()
+}
+
 pub view OpenDrawing() {
-  var files_read = 0
-
-  action open(file: File) {
-    restart if running
-
-    text = await Files.read_text(file)
-
-    // A new key replaces the field, so that the same file can be chosen again.
-    @files_read += 1
-    courtyard = drawing.read(text else "")
-      else return toasts.show("That isn't a drawing that was saved here.", kind: :error)
-    yard.start_over(courtyard)
-    commands.arrive()
-  }
-
-  <label>
-    "Or go on with a drawing that you saved"
-    <input
-      type="file"
+  <div class="row">
+    <uploads.FileButton
       accept=".svg"
-      key={@files_read}
-      on.change={for file in event.files { open(file) }}
-    />
-  </label>
+      multiple={false}
+      on.files={if value.first() is some(file) { open_drawing(file) }}
+    >
+      "Open a saved drawing"
+    </uploads.FileButton>
+  </div>
 }

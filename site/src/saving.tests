@@ -3,7 +3,7 @@ import ./playing { pieces, start, totals }
 
 with test_tabs
 
-const file_field = "Or go on with a drawing that you saved"
+const file_field = "Open a saved drawing"
 
 test "a saved drawing opens in another browser" {
   first = start("Orchard")
