@@ -1,15 +1,13 @@
 // The tiles that have been laid. Only this file can change them, so its claims hold everywhere.
-import ./golden
+import ./geometry { is_in_exact_range }
 import ./point { Point, Side }
-import ./tile { Tile, are_apart }
+import ./tile { Tile, are_apart, corners_stay_near }
 
 // With more tiles than this, the page would be slow to redraw.
 pub const max_tiles = 600
 
-// No tile starts more steps than this from the origin, along any heading. An offset's count of φ
-// adds up two coordinates, so all comparisons stay far inside the range where they're exact.
+// No tile starts more steps than this from the origin, along any heading.
 const max_steps = 10_000
-expect 4 * (max_steps + 10) <= golden.exact_range
 
 pub table Refusal | reason: Str {
   overlap         | "That piece would overlap another."
@@ -22,7 +20,7 @@ pub type Courtyard { pub readonly tiles: List<Tile> = [] }
   claim every later in 0..@tiles.size {
     every earlier in 0..later { are_apart(@tiles[later], @tiles[earlier]) }
   }
-  claim every tile in @tiles { is_in_reach(tile.sides[0].from) }
+  claim every tile in @tiles { is_in_reach(tile.sides[0].from) and tile.is_exact() }
 
 pub fn Courtyard.new() -> Courtyard { Courtyard {} }
 
@@ -30,16 +28,32 @@ pub fn is_in_reach(point: Point) -> Bool {
   [point.a, point.b, point.c, point.d].all(steps => -max_steps <= steps <= max_steps)
 }
 
+// The limit keeps every comparison that a courtyard makes in the range where it's exact.
+proof fn reach_is_exact(tile: Tile) {
+  require is_in_reach(tile.sides[0].from)
+  claim tile.is_exact()
+
+  prove every i in 0..tile.sides.size { is_in_exact_range(tile.sides[i].from) } by {
+    corners_stay_near(tile, max_steps, i)
+  }
+}
+
 // Why `tile` can't lie among `others`, or none if it can.
 pub fn clash(tile: Tile, others: [Tile]) -> Refusal? {
-  claim (result == :overlap) == any other in others { not are_apart(tile, other) }
-  claim (result is none)
-    == (is_in_reach(tile.sides[0].from)
-      and every other in others { are_apart(tile, other) and not tile.is_askew_to(other) })
+  spec is_near = is_in_reach(tile.sides[0].from)
+  claim (result == :too_far) == not is_near
+  claim if result is none { tile.is_exact() }
+  claim if is_near and every other in others { other.is_exact() } {
+    (result == :overlap) == (any other in others { not are_apart(tile, other) })
+      and (result is none)
+        == every other in others { are_apart(tile, other) and not tile.is_askew_to(other) }
+  }
 
+  // This goes first, since the other tests are exact only within reach.
+  if not is_in_reach(tile.sides[0].from) { return :too_far }
+  proof reach_is_exact(tile)
   if others.any(other => tile.overlaps(other)) { return :overlap }
   if others.any(other => tile.is_askew_to(other)) { return :askew }
-  if not is_in_reach(tile.sides[0].from) { return :too_far }
   none
 }
 

@@ -27,6 +27,18 @@ test "a tile that is askew or out of reach is refused" {
   expect courtyard.lay(distant) fails Refusal.too_far
 }
 
+test "the farthest tiles are still told apart, and one step more is too far" {
+  steps = each(10_000, -10_000)
+  corner = Point { a: steps, b: steps, c: steps, d: steps }
+  var courtyard = Courtyard()
+  courtyard.lay(Tile(:rhombus, Side { from: corner, heading: 0 }))
+  expect courtyard.lay(Tile(:rhombus, Side { from: corner, heading: 1 })) fails Refusal.overlap
+  courtyard.lay(Tile(:rhombus, Side { from: corner, heading: 2 }))
+
+  beyond = corner.stepped(each(0..4) + if steps > 0 { 0 } else { 5 })
+  expect courtyard.lay(Tile(:decagon, Side { from: beyond, heading: 3 })) fails Refusal.too_far
+}
+
 fn rhombus_in_row(place: Int) -> Tile {
   Tile(:rhombus, Side { from: Point { a: place }, heading: 0 })
 }

@@ -1,6 +1,7 @@
 // Convex shapes, and the exact test of whether two overlap. Two convex shapes are apart just when a
 // line parallel to one of their sides runs between them, and here every side lies along one of five
 // axes.
+import ./geometry { has_line_between, is_in_exact_range }
 import ./point { Heading, Point }
 
 const axis_count = 5
@@ -39,22 +40,14 @@ pub fn Hull.new(corners: [Point]) -> Hull {
   Hull { corners, spans: List.filled_by(axis_count, axis => span_of(corners, axis)) }
 }
 
-spec fn lies_before(first: [Point], second: [Point], axis: Heading) -> Bool {
-  every near in first {
-    every far in second { near.offset(axis) <= far.offset(axis) }
-  }
-}
-
-// Whether a straight line has all of one shape on one side, and all of the other on the other. The
-// shapes may touch the line.
-pub spec fn has_line_between(first: [Point], second: [Point]) -> Bool {
-  any axis in 0..axis_count {
-    lies_before(first, second, axis) or lies_before(second, first, axis)
-  }
+spec fn Hull.is_exact(self) -> Bool {
+  every corner in @corners { is_in_exact_range(corner) }
 }
 
 pub fn Hull.overlaps(self, other: Hull) -> Bool {
-  claim result == not has_line_between(@corners, other.corners)
+  claim if @is_exact() and other.is_exact() {
+    result == not has_line_between(@corners, other.corners)
+  }
 
   for axis in 0..axis_count {
     if @spans[axis].high <= other.spans[axis].low { return false }

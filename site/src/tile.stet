@@ -1,12 +1,13 @@
 // A tile in its place on the ground.
-import ./hull { Hull, has_line_between }
+import ./geometry { has_line_between, is_in_exact_range, is_within }
+import ./hull { Hull }
 import ./kind { Kind }
 import ./point { Heading, Point, Side, turn }
 
 pub type Tile { pub readonly kind: Kind, pub readonly sides: List<Side>, hulls: List<Hull> }
   claim @sides.size == @kind.turns().size and is_closed_outline(@sides)
-  claim @hulls.size == convex_parts(@kind, @sides).size
-  claim every i, part in convex_parts(@kind, @sides) { @hulls[i].corners == part }
+  claim @hulls.size == parts_of(@kind, @sides).size
+  claim every i, part in parts_of(@kind, @sides) { @hulls[i].corners == part }
 
 // Each side begins exactly where the one before it ends, and the last ends where the first begins.
 spec fn is_closed_outline(sides: [Side]) -> Bool {
@@ -69,15 +70,28 @@ pub fn Tile.coincides(self, other: Tile) -> Bool {
   @kind == other.kind and @sides.all(side => other.sides.has(side))
 }
 
+// A tile's corners. A bow tie's are split along the line from its third corner to its sixth.
+spec fn parts_of(kind: Kind, sides: [Side]) -> List<List<Point>> {
+  require sides.size == kind.turns().size
+
+  corners = sides.map(side => side.from)
+  if kind == :bow_tie { [corners[5..] + corners[..=2], corners[2..=5]] } else { [corners] }
+}
+
 // A straight line runs between each convex part of one tile and each of the other's.
 pub spec fn are_apart(first: Tile, second: Tile) -> Bool {
-  every one in convex_parts(first.kind, first.sides) {
-    every other in convex_parts(second.kind, second.sides) { has_line_between(one, other) }
+  every one in parts_of(first.kind, first.sides) {
+    every other in parts_of(second.kind, second.sides) { has_line_between(one, other) }
   }
 }
 
+// Whether all of the tile is in the range where comparisons are exact.
+pub spec fn Tile.is_exact(self) -> Bool {
+  every side in @sides { is_in_exact_range(side.from) }
+}
+
 pub fn Tile.overlaps(self, other: Tile) -> Bool {
-  claim result == not are_apart(self, other)
+  claim if @is_exact() and other.is_exact() { result == not are_apart(self, other) }
 
   @hulls.any(mine => other.hulls.any(theirs => mine.overlaps(theirs)))
 }
@@ -96,4 +110,11 @@ fn meet_partly(one: Side, other: Side) -> Bool {
   slant = turn(one.heading, -1)
   start = one.from.offset(slant)
   0 < (other.to().offset(slant) - start).abs() < one.to().offset(slant) - start
+}
+
+pub proof fn corners_stay_near(tile: Tile, steps: Int, i: Int) {
+  require is_within(tile.sides[0].from, steps), 0 <= i < tile.sides.size
+  claim is_within(tile.sides[i].from, steps + i)
+
+  if i > 0 { corners_stay_near(tile, steps, i - 1) }
 }

@@ -1,0 +1,92 @@
+// The plane as a geometer would describe it, for claims to be stated in. Its definitions use none
+// of the arithmetic that the page runs, so a slip in that can't change what a claim means.
+import ./golden { exact_range, is_positive, rank, rank_is_exact }
+import ./point { Heading, Point }
+
+// The real number whole + phis × φ.
+pub spec data Length { whole: Int = 0, phis: Int = 0 }
+
+spec fn Length.plus(self, other: Length) -> Length {
+  Length { whole: @whole + other.whole, phis: @phis + other.phis }
+}
+
+// How far some steps rise from an axis that they leave at this angle, in units of sin 36°. The sine
+// of 72° is φ of those.
+spec fn rise(steps: Int, tenths: Int) -> Length {
+  match tenths {
+    1 | 4 | -9 | -6 => Length { whole: steps }
+    2 | 3 | -8 | -7 => Length { phis: steps }
+    -1 | -4 | 9 | 6 => Length { whole: -steps }
+    -2 | -3 | 8 | 7 => Length { phis: -steps }
+    else => Length {}
+  }
+}
+
+// How far a point is to one side of the line that leaves the origin along `axis`.
+pub spec fn height(point: Point, axis: Heading) -> Length {
+  opaque
+  rise(point.a, 0 - axis)
+    .plus(rise(point.b, 1 - axis))
+    .plus(rise(point.c, 2 - axis))
+    .plus(rise(point.d, 3 - axis))
+}
+
+pub spec fn is_higher(point: Point, other: Point, axis: Heading) -> Bool {
+  opaque
+  (mine, theirs) = (height(point, axis), height(other, axis))
+  is_positive(mine.whole - theirs.whole, mine.phis - theirs.phis)
+}
+
+spec fn lies_before(first: [Point], second: [Point], axis: Heading) -> Bool {
+  every near in first {
+    every far in second { not is_higher(near, far, axis) }
+  }
+}
+
+// Whether a straight line, in one of the tiles' five directions, has all of one shape on one side
+// and all of the other on the other. The shapes may touch the line.
+pub spec fn has_line_between(first: [Point], second: [Point]) -> Bool {
+  any axis in 0..5 {
+    lies_before(first, second, axis) or lies_before(second, first, axis)
+  }
+}
+
+pub spec fn is_within(point: Point, steps: Int) -> Bool {
+  -steps <= point.a <= steps
+    and -steps <= point.b <= steps
+    and -steps <= point.c <= steps
+    and -steps <= point.d <= steps
+}
+
+// A height's count of φ adds up two coordinates, and a comparison takes two heights.
+pub spec fn is_in_exact_range(point: Point) -> Bool { is_within(point, exact_range / 4) }
+
+// Comparing two points' offsets, as the page does, compares their true heights.
+pub proof fn offsets_are_exact(point: Point, other: Point, axis: Heading) {
+  require is_in_exact_range(point), is_in_exact_range(other)
+
+  about is_higher(point, other, axis)
+  claim (point.offset(axis) > other.offset(axis)) == is_higher(point, other, axis)
+  claim (point.offset(axis) == other.offset(axis)) == (height(point, axis) == height(other, axis))
+
+  (mine, theirs) = (height(point, axis), height(other, axis))
+  (whole, phis) = (mine.whole - theirs.whole, mine.phis - theirs.phis)
+  prove -exact_range <= whole <= exact_range and -exact_range <= phis <= exact_range by {
+    cases axis
+    unfold height(point, axis)
+    unfold height(other, axis)
+  }
+
+  offset_is_rank_of_height(point, axis)
+  offset_is_rank_of_height(other, axis)
+  rank_is_exact(i32(whole), i32(phis))
+}
+
+pub proof fn offset_is_rank_of_height(point: Point, axis: Heading) {
+  require is_in_exact_range(point)
+  claim point.offset(axis) returns _
+  claim point.offset(axis) == rank(height(point, axis).whole, height(point, axis).phis)
+
+  cases axis
+  unfold height(point, axis)
+}
