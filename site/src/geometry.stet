@@ -1,7 +1,7 @@
 // The plane as a geometer would describe it, for claims to be stated in. Its definitions use none
 // of the arithmetic that the page runs, so a slip in that can't change what a claim means.
 import ./golden { exact_range, is_positive, rank, rank_is_exact }
-import ./point { Heading, Point }
+import ./point { Heading, Point, Side }
 
 // The real number whole + phis × φ.
 pub spec data Length { whole: Int = 0, phis: Int = 0 }
@@ -35,6 +35,40 @@ pub spec fn is_higher(point: Point, other: Point, axis: Heading) -> Bool {
   opaque
   (mine, theirs) = (height(point, axis), height(other, axis))
   is_positive(mine.whole - theirs.whole, mine.phis - theirs.phis)
+}
+
+// Whether a side's one step leads to `end`. Steps along the headings 0, 2, 4, 6 and 8 make a
+// pentagon, and so add up to nothing, which gives the one along heading 4.
+pub spec fn ends_at(side: Side, end: Point) -> Bool {
+  from = side.from
+  (a, b, c, d) = (end.a - from.a, end.b - from.b, end.c - from.c, end.d - from.d)
+  match side.heading {
+    0 => (a, b, c, d) == (1, 0, 0, 0)
+    1 => (a, b, c, d) == (0, 1, 0, 0)
+    2 => (a, b, c, d) == (0, 0, 1, 0)
+    3 => (a, b, c, d) == (0, 0, 0, 1)
+    4 => (a, b, c, d) == (-1, 1, -1, 1)
+    5 => (a, b, c, d) == (-1, 0, 0, 0)
+    6 => (a, b, c, d) == (0, -1, 0, 0)
+    7 => (a, b, c, d) == (0, 0, -1, 0)
+    8 => (a, b, c, d) == (0, 0, 0, -1)
+    else => (a, b, c, d) == (1, -1, 1, -1)
+  }
+}
+
+// A step rises from each axis by the sine of the angle between them.
+pub proof fn steps_follow_sines(side: Side, end: Point, axis: Heading) {
+  require ends_at(side, end)
+  claim height(end, axis) == height(side.from, axis).plus(rise(1, side.heading - axis))
+
+  cases axis, side.heading
+  unfold height(end, axis)
+  unfold height(side.from, axis)
+}
+
+// Whether `next` begins where `side` ends, and turns from it by `tenths`.
+pub spec fn leads_to(side: Side, tenths: Int, next: Side) -> Bool {
+  ends_at(side, next.from) and next.heading == (side.heading + tenths).floor_mod(10)
 }
 
 spec fn lies_before(first: [Point], second: [Point], axis: Heading) -> Bool {

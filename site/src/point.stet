@@ -1,6 +1,7 @@
 // Exact positions. Every side of every tile is one step long, in one of ten directions, and any
 // such step is a sum of steps in the first four. So four whole numbers name a corner, with no
 // rounding.
+import ./geometry { ends_at, leads_to }
 import ./golden
 
 // A direction, in tenths of a full turn from the x axis toward the y axis.
@@ -46,7 +47,11 @@ pub fn Point.offset(self, heading: Heading) -> Int {
 // opposite directions.
 pub data Side { from: Point, heading: Heading }
 
-pub fn Side.to(self) -> Point { @from.stepped(@heading) }
+pub fn Side.to(self) -> Point {
+  claim ends_at(self, result)
+
+  @from.stepped(@heading)
+}
 
 // The same side, as the tile across it has it.
 pub fn Side.reversed(self) -> Side {
@@ -71,6 +76,8 @@ pub fn Side.mirrored(self) -> Side {
 
 // The side that follows this one round a corner that turns by `tenths`.
 pub fn Side.next(self, tenths: Int) -> Side {
+  claim leads_to(self, tenths, result)
+
   Side { from: @to(), heading: turn(@heading, tenths) }
 }
 

@@ -1,23 +1,25 @@
 // A tile in its place on the ground.
-import ./geometry { has_line_between, is_in_exact_range, is_within }
+import ./geometry { has_line_between, is_in_exact_range, is_within, leads_to }
 import ./hull { Hull }
 import ./kind { Kind }
 import ./point { Heading, Point, Side, turn }
 
 pub type Tile { pub readonly kind: Kind, pub readonly sides: List<Side>, hulls: List<Hull> }
-  claim @sides.size == @kind.turns().size and is_closed_outline(@sides)
+  claim is_outline_of(@kind, @sides)
   claim @hulls.size == parts_of(@kind, @sides).size
   claim every i, part in parts_of(@kind, @sides) { @hulls[i].corners == part }
 
 // Each side begins exactly where the one before it ends, and the last ends where the first begins.
-spec fn is_closed_outline(sides: [Side]) -> Bool {
-  sides.size > 0
-    and sides[sides.size - 1].to() == sides[0].from
-    and every i in 1..sides.size { sides[i - 1].to() == sides[i].from }
+// Each corner has the angle that the kind gives it.
+spec fn is_outline_of(kind: Kind, sides: [Side]) -> Bool {
+  turns = kind.turns()
+  sides.size == turns.size
+    and leads_to(sides[sides.size - 1], turns[sides.size - 1], sides[0])
+    and every i in 1..sides.size { leads_to(sides[i - 1], turns[i - 1], sides[i]) }
 }
 
 fn outline(kind: Kind, first: Side) -> List<Side> {
-  claim result.size == kind.turns().size and result[0] == first and is_closed_outline(result)
+  claim is_outline_of(kind, result) and result[0] == first
 
   var sides = List<Side>(), side = first
   for tenths in kind.turns() {
