@@ -1,7 +1,9 @@
 // The tiles that have been laid. Only this file can change them, so its claims hold everywhere.
 import ./geometry { is_in_exact_range }
 import ./point { Point, Side }
-import ./tile { Tile, are_apart, corners_stay_near }
+import ./tile {
+  Tile, are_apart, apart_tiles_share_no_side, corners_stay_near, have_distinct_sides, share_no_side,
+}
 
 // With more tiles than this, the page would be slow to redraw.
 pub const max_tiles = 600
@@ -21,6 +23,7 @@ pub type Courtyard { pub readonly tiles: List<Tile> = [] }
     every earlier in 0..later { are_apart(@tiles[later], @tiles[earlier]) }
   }
   claim every tile in @tiles { is_in_reach(tile.sides[0].from) and tile.is_exact() }
+  claim have_distinct_sides(@tiles)
 
 pub fn Courtyard.new() -> Courtyard { Courtyard {} }
 
@@ -63,6 +66,10 @@ pub fn Courtyard.lay(edit self, tile: Tile) {
 
   if @tiles.size >= max_tiles { fail Refusal.full }
   if clash(tile, @tiles) is some(refusal) { fail refusal }
+  prove every other in @tiles { share_no_side(tile, other) } by {
+    apart_tiles_share_no_side(tile, other)
+  }
+
   @tiles.push(tile)
 }
 

@@ -3,6 +3,8 @@
 import ./golden { exact_range, is_positive, rank, rank_is_exact }
 import ./point { Heading, Point, Side }
 
+part proofs/geometry
+
 // The real number whole + phis × φ.
 pub spec data Length { whole: Int = 0, phis: Int = 0 }
 
@@ -114,13 +116,4 @@ pub proof fn offsets_are_exact(point: Point, other: Point, axis: Heading) {
   offset_is_rank_of_height(point, axis)
   offset_is_rank_of_height(other, axis)
   rank_is_exact(i32(whole), i32(phis))
-}
-
-pub proof fn offset_is_rank_of_height(point: Point, axis: Heading) {
-  require is_in_exact_range(point)
-  claim point.offset(axis) returns _
-  claim point.offset(axis) == rank(height(point, axis).whole, height(point, axis).phis)
-
-  cases axis
-  unfold height(point, axis)
 }

@@ -1,8 +1,10 @@
 // A tile in its place on the ground.
-import ./geometry { has_line_between, is_in_exact_range, is_within, leads_to }
+import ./geometry { has_line_between, is_in_exact_range, is_within, leads_to, stands_on }
 import ./hull { Hull }
 import ./kind { Kind }
 import ./point { Heading, Point, Side, turn }
+
+part proofs/tile
 
 pub type Tile { pub readonly kind: Kind, pub readonly sides: List<Side>, hulls: List<Hull> }
   claim is_outline_of(@kind, @sides)
@@ -114,9 +116,13 @@ fn meet_partly(one: Side, other: Side) -> Bool {
   0 < (other.to().offset(slant) - start).abs() < one.to().offset(slant) - start
 }
 
-pub proof fn corners_stay_near(tile: Tile, steps: Int, i: Int) {
-  require is_within(tile.sides[0].from, steps), 0 <= i < tile.sides.size
-  claim is_within(tile.sides[i].from, steps + i)
+// Neighbors run along a seam in opposite directions, so no two tiles have the very same side.
+pub spec fn have_distinct_sides(tiles: [Tile]) -> Bool {
+  every later in 0..tiles.size {
+    every earlier in 0..later { share_no_side(tiles[later], tiles[earlier]) }
+  }
+}
 
-  if i > 0 { corners_stay_near(tile, steps, i - 1) }
+pub spec fn share_no_side(first: Tile, second: Tile) -> Bool {
+  every side in first.sides { not second.sides.has(side) }
 }

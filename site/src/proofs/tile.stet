@@ -1,0 +1,43 @@
+part of tile
+
+pub proof fn corners_stay_near(tile: Tile, steps: Int, i: Int) {
+  require is_within(tile.sides[0].from, steps), 0 <= i < tile.sides.size
+  claim is_within(tile.sides[i].from, steps + i)
+
+  if i > 0 { corners_stay_near(tile, steps, i - 1) }
+}
+
+proof fn a_part_stands_on_each_side(tile: Tile, i: Int) {
+  require 0 <= i < tile.sides.size
+  claim any part in parts_of(tile.kind, tile.sides) { stands_on(part, tile.sides[i]) }
+
+  (sides, turns) = (tile.sides, tile.kind.turns())
+  at = if turns[i] < 0 { i - 1 } else { i }
+  next = if at + 1 == sides.size { 0 } else { at + 1 }
+  last = if next + 1 == sides.size { 0 } else { next + 1 }
+  part = parts_of(tile.kind, sides)[if tile.kind == :bow_tie and 2 <= i <= 4 { 1 } else { 0 }]
+  prove part.has(sides[at].from) and part.has(sides[next].from) and part.has(sides[last].from) by {
+    cases tile.kind == :bow_tie
+  }
+
+  geometry.stands_on_corner(part, sides[at], turns[at], sides[next], sides[last].from)
+}
+
+// Two tiles that ran the same way along a side would overlap.
+pub proof fn apart_tiles_share_no_side(first: Tile, second: Tile) {
+  require are_apart(first, second)
+  claim share_no_side(first, second)
+
+  prove every i in 0..first.sides.size { not second.sides.has(first.sides[i]) } by {
+    side = first.sides[i]
+    if second.sides.find(side) is some(j) {
+      a_part_stands_on_each_side(first, i)
+      a_part_stands_on_each_side(second, j)
+      if parts_of(first.kind, first.sides).first_where(part => stands_on(part, side)) is some(one)
+          and parts_of(second.kind, second.sides).first_where(part => stands_on(part, side))
+            is some(other) {
+        geometry.no_line_parts_shapes_on_one_side(one, other, side)
+      }
+    }
+  }
+}
