@@ -1,8 +1,9 @@
 // The tiles that have been laid. Only this file can change them, so its claims hold everywhere.
-import ./geometry { is_in_exact_range }
+import ./geometry { is_in_exact_range, is_within }
 import ./point { Point, Side }
 import ./tile {
-  Tile, are_apart, apart_tiles_share_no_side, corners_stay_near, have_distinct_sides, share_no_side,
+  Tile, are_apart, are_askew, apart_tiles_share_no_side, corners_stay_near, have_distinct_sides,
+  share_no_side,
 }
 
 // With more tiles than this, the page would be slow to redraw.
@@ -18,22 +19,29 @@ pub table Refusal | reason: Str {
   full            | "The courtyard has no room for more pieces."
 }
 
+pub spec fn fit_together(first: Tile, second: Tile) -> Bool {
+  are_apart(first, second) and not are_askew(first, second)
+}
+
 pub type Courtyard { pub readonly tiles: List<Tile> = [] }
   claim every later in 0..@tiles.size {
-    every earlier in 0..later { are_apart(@tiles[later], @tiles[earlier]) }
+    every earlier in 0..later { fit_together(@tiles[later], @tiles[earlier]) }
   }
-  claim every tile in @tiles { is_in_reach(tile.sides[0].from) and tile.is_exact() }
+  claim every tile in @tiles { is_within(tile.sides[0].from, max_steps) and tile.is_exact() }
   claim have_distinct_sides(@tiles)
+  claim @tiles.size <= max_tiles
 
 pub fn Courtyard.new() -> Courtyard { Courtyard {} }
 
 pub fn is_in_reach(point: Point) -> Bool {
+  claim result == is_within(point, max_steps)
+
   [point.a, point.b, point.c, point.d].all(steps => -max_steps <= steps <= max_steps)
 }
 
 // The limit keeps every comparison that a courtyard makes in the range where it's exact.
 proof fn reach_is_exact(tile: Tile) {
-  require is_in_reach(tile.sides[0].from)
+  require is_within(tile.sides[0].from, max_steps)
   claim tile.is_exact()
 
   prove every i in 0..tile.sides.size { is_in_exact_range(tile.sides[i].from) } by {
@@ -41,15 +49,19 @@ proof fn reach_is_exact(tile: Tile) {
   }
 }
 
+// This and `lay` spell out the limits that README.md promises, so the constants are checked too.
+pub spec fn has_room(tile: Tile, others: [Tile]) -> Bool {
+  is_within(tile.sides[0].from, 10_000) and every other in others { fit_together(tile, other) }
+}
+
 // Why `tile` can't lie among `others`, or none if it can.
 pub fn clash(tile: Tile, others: [Tile]) -> Refusal? {
-  spec is_near = is_in_reach(tile.sides[0].from)
+  spec is_near = is_within(tile.sides[0].from, max_steps)
   claim (result == :too_far) == not is_near
   claim if result is none { tile.is_exact() }
   claim if is_near and every other in others { other.is_exact() } {
     (result == :overlap) == (any other in others { not are_apart(tile, other) })
-      and (result is none)
-        == every other in others { are_apart(tile, other) and not tile.is_askew_to(other) }
+      and (result is none) == has_room(tile, others)
   }
 
   // This goes first, since the other tests are exact only within reach.
@@ -61,7 +73,7 @@ pub fn clash(tile: Tile, others: [Tile]) -> Refusal? {
 }
 
 pub fn Courtyard.lay(edit self, tile: Tile) {
-  claim succeeds == (old @tiles.size < max_tiles and clash(tile, old @tiles) is none)
+  claim succeeds == (old @tiles.size < 600 and has_room(tile, old @tiles))
   claim if fails { identical(self, old self) } else { @tiles == old @tiles + [tile] }
 
   if @tiles.size >= max_tiles { fail Refusal.full }

@@ -94,3 +94,47 @@ test "two tiles overlap just when they share some area" {
     }
   }
 }
+
+// Nor does this model. It measures the stretch that two sides have in common.
+fn shared_length(one: Side, other: Side) -> F64 {
+  start = spot(one.from)
+  way = (spot(one.to()) - start) / 100.0
+  (near, far) = (spot(other.to()) - start, spot(other.from) - start)
+  if way.cross(near).abs() > 1e-6 or way.cross(far).abs() > 1e-6 { return 0.0 }
+  min(way.dot(far), 100.0) - max(way.dot(near), 0.0)
+}
+
+fn measured_clash(tile: Tile, other: Tile) -> Refusal? {
+  if shared_area(tile, other) > 1e-4 { return :overlap }
+  lengths = tile.sides.flat_map(mine => other.sides.map(theirs => shared_length(mine, theirs)))
+  if lengths.any(length => 1e-6 < length < 100.0 - 1e-6) { :askew } else { none }
+}
+
+// The side, moved along its own line by whole + parts × 0.618 steps.
+fn slid(side: Side, whole: Int, parts: Int) -> Side {
+  Side {
+    ..side,
+    from: side.from.plus(Point { a: whole, c: parts, d: -parts }.turned(side.heading)),
+  }
+}
+
+test "a tile that slides along any side of any other is refused just as measuring says" {
+  laid = Tile(each(Kind.all), Side { from: Point { a: 3, b: -2, d: 5 }, heading: each(0..10) })
+  kind = each(Kind.all)
+  var askew = 0
+  for number, seam in laid.sides {
+    // These are 0, 0.001, 0.382, 0.618, 0.999, 1, 1.001 and 1.618 steps.
+    for (whole, parts) in [
+      (0, 0), (-377, 610), (1, -1), (0, 1), (378, -610), (1, 0), (-376, 610), (1, 1),
+    ] {
+      for way in [1, -1] {
+        tile = Tile.against(kind, slid(seam, whole * way, parts * way), number % kind.postures)
+        expected = measured_clash(tile, laid)
+        expect clash(tile, [laid]) == expected and clash(laid, [tile]) == expected
+        if expected == :askew { askew += 1 }
+      }
+    }
+  }
+
+  expect askew > 0
+}

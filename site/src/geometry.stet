@@ -87,6 +87,42 @@ pub spec fn has_line_between(first: [Point], second: [Point]) -> Bool {
   }
 }
 
+spec fn lies_clear_before(first: [Point], second: [Point], axis: Heading) -> Bool {
+  every near in first {
+    every far in second { is_higher(far, near, axis) }
+  }
+}
+
+// The same, but neither shape touches the line.
+pub spec fn has_gap_between(first: [Point], second: [Point]) -> Bool {
+  any axis in 0..5 {
+    lies_clear_before(first, second, axis) or lies_clear_before(second, first, axis)
+  }
+}
+
+spec fn is_in_line(side: Side, point: Point) -> Bool {
+  height(point, side.heading) == height(side.from, side.heading)
+}
+
+// How many steps along a side's line a point is. Each step falls one unit from the next heading.
+pub spec fn steps_along(side: Side, point: Point) -> Length {
+  next = if side.heading == 9 { 0 } else { side.heading + 1 }
+  (start, end) = (height(side.from, next), height(point, next))
+  Length { whole: start.whole - end.whole, phis: start.phis - end.phis }
+}
+
+// Two sides that run toward each other on one line share a stretch if they start less than two
+// steps apart. That's the whole of both only if one ends where the other starts.
+pub spec fn share_only_a_stretch(one: Side, other: Side) -> Bool {
+  opaque
+  apart = steps_along(one, other.from)
+  (one.heading - other.heading).abs() == 5
+    and is_in_line(one, other.from)
+    and is_positive(apart.whole, apart.phis)
+    and is_positive(2 - apart.whole, -apart.phis)
+    and not ends_at(one, other.from)
+}
+
 pub spec fn is_within(point: Point, steps: Int) -> Bool {
   -steps <= point.a <= steps
     and -steps <= point.b <= steps
@@ -107,12 +143,8 @@ pub proof fn offsets_are_exact(point: Point, other: Point, axis: Heading) {
 
   (mine, theirs) = (height(point, axis), height(other, axis))
   (whole, phis) = (mine.whole - theirs.whole, mine.phis - theirs.phis)
-  prove -exact_range <= whole <= exact_range and -exact_range <= phis <= exact_range by {
-    cases axis
-    unfold height(point, axis)
-    unfold height(other, axis)
-  }
-
+  heights_are_in_range(point, axis)
+  heights_are_in_range(other, axis)
   offset_is_rank_of_height(point, axis)
   offset_is_rank_of_height(other, axis)
   rank_is_exact(i32(whole), i32(phis))

@@ -1,7 +1,7 @@
 // Convex shapes, and the exact test of whether two overlap. Two convex shapes are apart just when a
 // line parallel to one of their sides runs between them, and here every side lies along one of five
 // axes.
-import ./geometry { has_line_between, is_in_exact_range }
+import ./geometry { has_gap_between, has_line_between, is_in_exact_range }
 import ./point { Heading, Point }
 
 const axis_count = 5
@@ -40,7 +40,7 @@ pub fn Hull.new(corners: [Point]) -> Hull {
   Hull { corners, spans: List.filled_by(axis_count, axis => span_of(corners, axis)) }
 }
 
-spec fn Hull.is_exact(self) -> Bool {
+pub spec fn Hull.is_exact(self) -> Bool {
   every corner in @corners { is_in_exact_range(corner) }
 }
 
@@ -59,6 +59,10 @@ pub fn Hull.overlaps(self, other: Hull) -> Bool {
 
 // Whether the two have any point in common, even on their outlines.
 pub fn Hull.touches(self, other: Hull) -> Bool {
+  claim if @is_exact() and other.is_exact() {
+    result == not has_gap_between(@corners, other.corners)
+  }
+
   for axis in 0..axis_count {
     if @spans[axis].high < other.spans[axis].low { return false }
     if other.spans[axis].high < @spans[axis].low { return false }

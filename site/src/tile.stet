@@ -1,5 +1,7 @@
 // A tile in its place on the ground.
-import ./geometry { has_line_between, is_in_exact_range, is_within, leads_to, stands_on }
+import ./geometry {
+  has_line_between, is_in_exact_range, is_within, leads_to, share_only_a_stretch, stands_on,
+}
 import ./hull { Hull }
 import ./kind { Kind }
 import ./point { Heading, Point, Side, turn }
@@ -100,13 +102,29 @@ pub fn Tile.overlaps(self, other: Tile) -> Bool {
   @hulls.any(mine => other.hulls.any(theirs => mine.overlaps(theirs)))
 }
 
-// Whether the two meet along only part of a side, where their lines couldn't join.
+// The two meet along only part of a side, where their lines couldn't join.
+pub spec fn are_askew(first: Tile, second: Tile) -> Bool {
+  any one in first.sides {
+    any other in second.sides { share_only_a_stretch(one, other) }
+  }
+}
+
 pub fn Tile.is_askew_to(self, other: Tile) -> Bool {
+  claim if @is_exact() and other.is_exact() { result == are_askew(self, other) }
+
+  proof if @is_exact() and other.is_exact() and are_askew(self, other) { askew_tiles_touch(self, other) }
   @hulls.any(mine => other.hulls.any(theirs => mine.touches(theirs)))
     and @sides.any(mine => other.sides.any(theirs => meet_partly(mine, theirs)))
 }
 
 fn meet_partly(one: Side, other: Side) -> Bool {
+  spec is_exact = is_in_exact_range(one.from) and is_in_exact_range(other.from)
+  claim if is_exact { result == share_only_a_stretch(one, other) } by {
+    if other.heading == turn(one.heading, 5) {
+      geometry.stretch_by_offsets(one, one.to(), other, other.to(), turn(one.heading, -1))
+    }
+  }
+
   if other.heading != turn(one.heading, 5) { return false }
   if one.from.offset(one.heading) != other.from.offset(one.heading) { return false }
 

@@ -41,3 +41,35 @@ pub proof fn apart_tiles_share_no_side(first: Tile, second: Tile) {
     }
   }
 }
+
+proof fn hulls_are_exact(tile: Tile) {
+  require tile.is_exact()
+  claim every hull in tile.hulls { hull.is_exact() }
+}
+
+proof fn askew_tiles_touch(first: Tile, second: Tile) {
+  require first.is_exact(), second.is_exact(), are_askew(first, second)
+  claim any mine in first.hulls {
+    any theirs in second.hulls { mine.touches(theirs) }
+  }
+
+  if first.sides.find_where(one => second.sides.any(other => share_only_a_stretch(one, other)))
+        is some(i)
+      and second.sides.find_where(other => share_only_a_stretch(first.sides[i], other)) is some(j) {
+    a_part_stands_on_each_side(first, i)
+    a_part_stands_on_each_side(second, j)
+    if first.hulls.first_where(hull => stands_on(hull.corners, first.sides[i])) is some(mine)
+        and second.hulls.first_where(hull => stands_on(hull.corners, second.sides[j]))
+          is some(theirs) {
+      geometry.a_shared_stretch_leaves_no_gap(
+        mine.corners,
+        first.sides[i],
+        theirs.corners,
+        second.sides[j],
+      )
+      hulls_are_exact(first)
+      hulls_are_exact(second)
+      prove mine.touches(theirs)
+    }
+  }
+}
