@@ -73,6 +73,12 @@ pub spec fn leads_to(side: Side, tenths: Int, next: Side) -> Bool {
   ends_at(side, next.from) and next.heading == (side.heading + tenths).floor_mod(10)
 }
 
+// Whether the two are one seam, as the tiles on either side of it have it.
+pub spec fn faces(one: Side, other: Side) -> Bool {
+  opaque
+  ends_at(one, other.from) and ends_at(other, one.from)
+}
+
 spec fn lies_before(first: [Point], second: [Point], axis: Heading) -> Bool {
   every near in first {
     every far in second { not is_higher(near, far, axis) }

@@ -1,7 +1,7 @@
 // Exact positions. Every side of every tile is one step long, in one of ten directions, and any
 // such step is a sum of steps in the first four. So four whole numbers name a corner, with no
 // rounding.
-import ./geometry { ends_at, leads_to }
+import ./geometry { ends_at, faces, leads_to }
 import ./golden
 
 // A direction, in tenths of a full turn from the x axis toward the y axis.
@@ -56,6 +56,7 @@ pub fn Side.to(self) -> Point {
 // The same side, as the tile across it has it.
 pub fn Side.reversed(self) -> Side {
   claim result.from == @to() and result.to() == @from
+  claim faces(self, result)
 
   Side { from: @to(), heading: turn(@heading, 5) }
 }

@@ -3,9 +3,12 @@
 // Two straps meet at the middle of each side. The one that leans toward the side's end is always
 // over, and the other under. Across a seam, a strap carries straight on into the one that leans the
 // same way, so the two tiles agree on which is on top, however they were laid.
+import ./geometry { faces }
 import ./kind { Kind }
 import ./point { Side }
-import ./tile { Tile }
+import ./tile { Tile, a_tile_has_each_side_once, have_distinct_sides, is_laid_side }
+
+part proofs/strap
 
 pub type Level = over | under
 
@@ -16,8 +19,17 @@ pub fn Level.opposite(self) -> Level {
 // Where a strap meets a side of its tile.
 pub data End { side: Side, level: Level }
 
+// Whether a line that leaves by one of these ends carries on by the other.
+pub spec fn joins(one: End, other: End) -> Bool {
+  one.level == other.level and faces(one.side, other.side)
+}
+
 // The end that would continue this one, in the tile across the seam.
-pub fn End.across(self) -> End { End { side: @side.reversed(), level: @level } }
+pub fn End.across(self) -> End {
+  claim joins(self, result)
+
+  End { side: @side.reversed(), level: @level }
+}
 
 // A strap, followed in one of its two directions.
 pub type Strap { pub readonly kind: Kind, pub readonly entry: End, pub readonly exit: End }
@@ -25,8 +37,29 @@ pub type Strap { pub readonly kind: Kind, pub readonly entry: End, pub readonly 
 
 pub fn Strap.reversed(self) -> Strap { Strap { kind: @kind, entry: @exit, exit: @entry } }
 
+pub spec fn Strap.has_end(self, end: End) -> Bool { @entry == end or @exit == end }
+
+// Whether this is the tile's strap that's over at side number `start`, in either direction.
+pub spec fn Strap.is_printed_at(self, tile: Tile, start: Int) -> Bool {
+  opaque
+  0 <= start < tile.sides.size
+    and @kind == tile.kind
+    and @has_end(End { side: tile.sides[start], level: :over })
+    and @has_end(End { side: tile.sides[tile.kind.strap_ends()[start]], level: :under })
+}
+
+pub spec fn Strap.is_on(self, tiles: [Tile]) -> Bool {
+  opaque
+  any tile in tiles {
+    any start in 0..tile.sides.size { @is_printed_at(tile, start) }
+  }
+}
+
 // A tile's straps, each followed from its over end to its under end.
 pub fn straps_of(tile: Tile) -> List<Strap> {
+  claim result.size == tile.sides.size
+  claim every start, strap in result { strap.is_printed_at(tile, start) }
+
   ends = tile.kind.strap_ends()
   List.filled_by(ends.size, start => Strap {
     kind: tile.kind,

@@ -1,6 +1,6 @@
 // A tile in its place on the ground.
 import ./geometry {
-  has_line_between, is_in_exact_range, is_within, leads_to, share_only_a_stretch, stands_on,
+  faces, has_line_between, is_in_exact_range, is_within, leads_to, share_only_a_stretch, stands_on,
 }
 import ./hull { Hull }
 import ./kind { Kind }
@@ -112,7 +112,10 @@ pub spec fn are_askew(first: Tile, second: Tile) -> Bool {
 pub fn Tile.is_askew_to(self, other: Tile) -> Bool {
   claim if @is_exact() and other.is_exact() { result == are_askew(self, other) }
 
-  proof if @is_exact() and other.is_exact() and are_askew(self, other) { askew_tiles_touch(self, other) }
+  proof if @is_exact() and other.is_exact() and are_askew(self, other) {
+    askew_tiles_touch(self, other)
+  }
+
   @hulls.any(mine => other.hulls.any(theirs => mine.touches(theirs)))
     and @sides.any(mine => other.sides.any(theirs => meet_partly(mine, theirs)))
 }
@@ -132,6 +135,17 @@ fn meet_partly(one: Side, other: Side) -> Bool {
   slant = turn(one.heading, -1)
   start = one.from.offset(slant)
   0 < (other.to().offset(slant) - start).abs() < one.to().offset(slant) - start
+}
+
+pub spec fn is_laid_side(side: Side, tiles: [Tile]) -> Bool {
+  any tile in tiles { tile.sides.has(side) }
+}
+
+// Whether one of the tiles lies across this side.
+pub spec fn has_neighbor(side: Side, tiles: [Tile]) -> Bool {
+  any tile in tiles {
+    any other in tile.sides { faces(side, other) }
+  }
 }
 
 // Neighbors run along a seam in opposite directions, so no two tiles have the very same side.

@@ -216,3 +216,17 @@ pub proof fn a_shared_stretch_leaves_no_gap(
     }
   }
 }
+
+pub proof fn facing_is_mutual(one: Side, other: Side) {
+  require faces(one, other)
+
+  about faces(one, other)
+  claim faces(other, one) and (one.heading - other.heading).abs() == 5
+}
+
+pub proof fn a_side_faces_one_other(one: Side, other: Side, another: Side) {
+  require faces(one, other), faces(one, another)
+
+  about faces(one, other), faces(one, another)
+  claim other == another
+}

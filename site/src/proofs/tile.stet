@@ -73,3 +73,20 @@ proof fn askew_tiles_touch(first: Tile, second: Tile) {
     }
   }
 }
+
+pub proof fn a_tile_has_each_side_once(tile: Tile, i: Int, j: Int) {
+  require 0 <= i < tile.sides.size, 0 <= j < tile.sides.size, tile.sides[i] == tile.sides[j]
+  claim i == j
+
+  headings_add_up(tile, i)
+  headings_add_up(tile, j)
+  cases tile.kind, i, j
+}
+
+proof fn headings_add_up(tile: Tile, i: Int) {
+  require 0 <= i < tile.sides.size
+  claim tile.sides[i].heading
+    == (tile.sides[0].heading + tile.kind.turns()[..i].sum()).floor_mod(10)
+
+  if i > 0 { headings_add_up(tile, i - 1) }
+}
