@@ -1,22 +1,47 @@
 // Straps join across the seams into ribbons.
-import ./strap { Crossing, End, Strap, straps_of }
-import ./tile { Tile }
+import ./strap {
+  Crossing, End, Strap, a_laid_strap_ends_at_laid_sides, a_strap_carries_on, one_strap_at_an_end,
+  joins, straps_of,
+}
+import ./tile { Tile, has_neighbor, have_distinct_sides }
+
+part proofs/ribbon
 
 pub type Ribbon { pub readonly straps: List<Strap> }
   claim @straps.size > 0
-  claim every i in 1..@straps.size { @straps[i].entry == @straps[i - 1].exit.across() }
-  claim every i in 1..@straps.size { @straps[i].entry.level == @straps[i - 1].exit.level }
+  claim every i in 1..@straps.size { joins(@straps[i - 1].exit, @straps[i].entry) }
+
+spec fn Ribbon.start(self) -> End { @straps[0].entry }
+
+spec fn Ribbon.finish(self) -> End { @straps[@straps.size - 1].exit }
+
+pub spec fn Ribbon.is_closed(self) -> Bool { joins(@finish(), @start()) }
+
+spec fn Ribbon.passes(self, end: End) -> Bool {
+  any strap in @straps { strap.has_end(end) }
+}
+
+// It has no strap twice, in either direction.
+spec fn Ribbon.never_retraces(self) -> Bool {
+  every later, strap in @straps {
+    every earlier in 0..later {
+      not @straps[earlier].has_end(strap.entry) and not @straps[earlier].has_end(strap.exit)
+    }
+  }
+}
 
 // The end by which another strap would carry this ribbon on.
 fn Ribbon.way_on(self) -> End { @straps[@straps.size - 1].exit.across() }
 
 pub fn Ribbon.holds_water(self) -> Bool {
   // Water has nowhere to leak: whatever leaves one of the ribbon's straps enters another.
-  claim if result {
-    every strap in @straps {
-      any next in @straps { next.entry == strap.exit.across() }
-    }
+  spec is_watertight = every strap in @straps {
+    any next in @straps { joins(strap.exit, next.entry) }
   }
+
+  claim if result { is_watertight }
+  claim if is_watertight and @never_retraces() { result }
+  claim result == @is_closed()
 
   @way_on() == @straps[0].entry
 }
@@ -58,12 +83,23 @@ type Loom { straps: Map<End, Strap> = Map() }
   claim every entry, strap in @straps { strap.entry == entry }
 
 fn Loom.new(tiles: [Tile]) -> Loom {
+  claim if have_distinct_sides(tiles) { result.has_just_the_straps_of(tiles) }
+
   var loom = Loom {}
-  for strap in tiles.flat_map(straps_of) {
+  printed = tiles.flat_map(straps_of)
+  proof printed_straps_are_all(tiles, printed)
+  for at, strap in printed {
+    invariant every _, held in loom.straps { held.is_on(tiles) }
+    invariant every i in 0..at {
+      loom.straps.has(printed[i].entry) and loom.straps.has(printed[i].exit)
+    }
+
+    proof a_laid_strap_ends_at_laid_sides(tiles, strap)
     loom.add(strap)
     loom.add(strap.reversed())
   }
 
+  proof nothing_is_overwritten(loom, tiles)
   loom
 }
 
@@ -71,30 +107,121 @@ fn Loom.add(edit self, strap: Strap) { @straps[strap.entry] = strap }
 
 fn Loom.follow(self, first: Strap) -> Ribbon {
   // A ribbon stays dry only if it comes to a side with no strap beyond it.
-  claim result.holds_water() or not @straps.has(result.way_on())
+  claim result.is_closed() or @is_loose(result.finish())
+  claim result.straps[0] == first
+  claim if @is_paired() and @holds(first) { @carries(result) and result.never_retraces() }
 
   var ribbon = Ribbon { straps: [first] }
-  while not ribbon.holds_water() { ribbon.straps.push(@straps.get(ribbon.way_on()) else break) }
+  while not ribbon.holds_water() {
+    invariant ribbon.straps[0] == first
+    invariant if @is_paired() and @holds(first) { @carries(ribbon) and ribbon.never_retraces() }
+
+    next = @straps.get(ribbon.way_on()) else break
+    proof if @is_paired() and @holds(first) { the_next_strap_is_new(self, ribbon, next) }
+    ribbon.straps.push(next)
+  }
+
   ribbon
+}
+
+fn Loom.ribbons(self) -> List<Ribbon> {
+  claim if @is_paired() { @has_finished(result) and share_no_strap(result) }
+  claim if @is_paired() {
+    every entry, _ in @straps { is_woven(entry, result) }
+  }
+
+  straps = @straps.values()
+
+  // Open ribbons have to be followed from an end, so they go first. What's left lies on loops.
+  loose = straps.filter(strap => not @straps.has(strap.entry.across()))
+  spec loose_count = loose.size
+  firsts = loose + straps
+  prove every first in firsts { @holds(first) }
+  prove every i in 0..loose_count { @is_loose(firsts[i].entry) }
+  prove every entry, _ in @straps {
+    any first in firsts { first.entry == entry }
+  }
+
+  prove every entry, _ in @straps {
+    if @is_loose(entry) {
+      any i in 0..loose_count { firsts[i].entry == entry }
+    }
+  }
+
+  var ribbons = List<Ribbon>(), woven = Set<End>()
+  for at, first in firsts {
+    invariant every end: End { woven.has(end) == is_woven(end, ribbons) }
+    invariant every i in 0..at { woven.has(firsts[i].entry) }
+    invariant if @is_paired() { @has_finished(ribbons) and share_no_strap(ribbons) }
+
+    if woven.has(first.entry) { continue }
+    ribbon = @follow(first)
+    proof if @is_paired() { a_new_ribbon_is_whole(self, ribbons, ribbon) }
+    proof one_more_is_woven(ribbons, ribbon)
+    mark_ends(edit woven, ribbon)
+    ribbons.push(ribbon)
+  }
+
+  ribbons
+}
+
+fn mark_ends(edit woven: Set<End>, ribbon: Ribbon) {
+  claim every end: End {
+    woven.has(end) == ((old woven).has(end) or ribbon.passes(end))
+  }
+
+  for strap in ribbon.straps {
+    woven.add(strap.entry)
+    woven.add(strap.exit)
+  }
+}
+
+// No strap is dropped, and none is made up.
+pub spec fn have_just_the_straps_of(ribbons: [Ribbon], tiles: [Tile]) -> Bool {
+  every strap: Strap {
+    strap.is_on(tiles) == any ribbon in ribbons {
+      ribbon.straps.has(strap) or ribbon.straps.has(strap.reversed())
+    }
+  }
+}
+
+// No strap is woven twice, whether in one ribbon or in two.
+pub spec fn share_no_strap(ribbons: [Ribbon]) -> Bool {
+  opaque
+  every later, ribbon in ribbons {
+    ribbon.never_retraces() and every earlier in 0..later {
+      every strap in ribbon.straps {
+        not ribbons[earlier].passes(strap.entry) and not ribbons[earlier].passes(strap.exit)
+      }
+    }
+  }
+}
+
+// No ribbon is cut short. One that isn't closed starts and finishes at sides with no tile across.
+pub spec fn stop_only_at_free_sides(ribbons: [Ribbon], tiles: [Tile]) -> Bool {
+  every ribbon in ribbons {
+    ribbon.is_closed()
+      or not (has_neighbor(ribbon.start().side, tiles) or has_neighbor(ribbon.finish().side, tiles))
+  }
+}
+
+pub spec fn is_weave_of(ribbons: [Ribbon], tiles: [Tile]) -> Bool {
+  have_just_the_straps_of(ribbons, tiles)
+    and share_no_strap(ribbons)
+    and stop_only_at_free_sides(ribbons, tiles)
 }
 
 // All the ribbons that these tiles make. Each strap is in just one of them.
 pub fn weave(tiles: [Tile]) -> List<Ribbon> {
+  // Every courtyard's tiles meet this condition.
+  claim if have_distinct_sides(tiles) { is_weave_of(result, tiles) }
+
   loom = Loom(tiles)
-  straps = loom.straps.values()
-
-  // Open ribbons have to be followed from an end, so they go first. What's left lies on loops.
-  loose = straps.filter(strap => not loom.straps.has(strap.entry.across()))
-  var ribbons = List<Ribbon>(), woven = Set<End>()
-  for first in loose + straps {
-    if woven.has(first.entry) { continue }
-    ribbon = loom.follow(first)
-    for strap in ribbon.straps {
-      woven.add(strap.entry)
-      woven.add(strap.exit)
-    }
-
-    ribbons.push(ribbon)
+  ribbons = loom.ribbons()
+  proof if have_distinct_sides(tiles) {
+    a_loom_of_tiles_is_paired(loom, tiles)
+    the_straps_are_all_woven(loom, tiles, ribbons)
+    loose_ends_are_at_free_sides(loom, tiles, ribbons)
   }
 
   ribbons

@@ -6,7 +6,7 @@
 import ./geometry { faces }
 import ./kind { Kind }
 import ./point { Side }
-import ./tile { Tile, a_tile_has_each_side_once, have_distinct_sides, is_laid_side }
+import ./tile { Tile, a_tile_has_each_side_once, has_neighbor, have_distinct_sides, is_laid_side }
 
 part proofs/strap
 

@@ -97,3 +97,13 @@ pub proof fn one_strap_at_an_end(tiles: [Tile], one: Strap, other: Strap) {
     one_printed_strap_at_an_end(tiles, one, i, start, other, j, other_start)
   }
 }
+
+pub proof fn a_strap_carries_on(tiles: [Tile], end: End) {
+  require has_neighbor(end.side, tiles)
+  claim any strap: Strap { strap.is_on(tiles) and joins(end, strap.entry) }
+
+  if tiles.first_where(tile => tile.sides.any(side => faces(end.side, side))) is some(tile)
+      and tile.sides.find_where(side => faces(end.side, side)) is some(at) {
+    prove entering(tile, at, end.level).is_on(tiles)
+  }
+}

@@ -1,0 +1,214 @@
+part of ribbon
+
+spec fn Loom.holds(self, strap: Strap) -> Bool { @straps.get(strap.entry) == strap }
+
+spec fn Loom.has_just_the_straps_of(self, tiles: [Tile]) -> Bool {
+  every strap: Strap { strap.is_on(tiles) == @holds(strap) }
+}
+
+// It has each strap in both directions.
+spec fn Loom.is_paired(self) -> Bool {
+  opaque
+  every _, strap in @straps { @holds(strap.reversed()) }
+}
+
+spec fn Loom.carries(self, ribbon: Ribbon) -> Bool {
+  every strap in ribbon.straps { @holds(strap) }
+}
+
+spec fn Loom.is_loose(self, end: End) -> Bool {
+  every entry, _ in @straps { not joins(end, entry) }
+}
+
+// The ribbon has been followed as far as it goes, both ways.
+spec fn Loom.is_whole(self, ribbon: Ribbon) -> Bool {
+  @carries(ribbon)
+    and (ribbon.is_closed() or (@is_loose(ribbon.start()) and @is_loose(ribbon.finish())))
+}
+
+spec fn Loom.has_finished(self, ribbons: [Ribbon]) -> Bool {
+  opaque
+  every ribbon in ribbons { @is_whole(ribbon) }
+}
+
+spec fn is_woven(end: End, ribbons: [Ribbon]) -> Bool {
+  opaque
+  any ribbon in ribbons { ribbon.passes(end) }
+}
+
+proof fn printed_straps_are_all(tiles: [Tile], printed: [Strap]) {
+  require every tile in tiles { straps_of(tile) returns _ }
+  require printed == tiles.flat_map(straps_of)
+  claim every strap in printed { strap.is_on(tiles) }
+  claim every strap: Strap {
+    if strap.is_on(tiles) {
+      any other in printed { other.has_end(strap.entry) }
+    }
+  }
+}
+
+proof fn nothing_is_overwritten(loom: Loom, tiles: [Tile]) {
+  require every _, held in loom.straps { held.is_on(tiles) }
+  require every strap: Strap {
+    if strap.is_on(tiles) { loom.straps.has(strap.entry) }
+  }
+
+  claim if have_distinct_sides(tiles) { loom.has_just_the_straps_of(tiles) }
+
+  prove every strap: Strap {
+    if have_distinct_sides(tiles) and strap.is_on(tiles) { loom.holds(strap) }
+  } by {
+    one_strap_at_an_end(tiles, strap, loom.straps[strap.entry])
+  }
+}
+
+proof fn a_loom_of_tiles_is_paired(loom: Loom, tiles: [Tile]) {
+  require loom.has_just_the_straps_of(tiles)
+  claim loom.is_paired()
+
+  prove every _, strap in loom.straps { loom.holds(strap.reversed()) } by {
+    a_laid_strap_ends_at_laid_sides(tiles, strap)
+  }
+}
+
+// Two of a loom's straps that share one end share the other too.
+proof fn ends_come_in_pairs(loom: Loom, one: Strap, other: Strap) {
+  require loom.is_paired(), loom.holds(one), loom.holds(other)
+  claim (one.entry == other.entry) == (one.exit == other.exit)
+  claim (one.entry == other.exit) == (one.exit == other.entry)
+  claim loom.straps.has(one.exit) and loom.straps.has(other.exit)
+
+  unfold loom.is_paired()
+  prove loom.holds(one.reversed()) and loom.holds(other.reversed())
+}
+
+// If the next strap had been met before, then so would the last one, unless the ribbon had closed.
+proof fn the_next_strap_is_new(loom: Loom, ribbon: Ribbon, next: Strap) {
+  require loom.is_paired(), loom.carries(ribbon), ribbon.never_retraces(), not ribbon.is_closed()
+  require loom.holds(next), joins(ribbon.finish(), next.entry)
+  claim not ribbon.passes(next.entry) and not ribbon.passes(next.exit)
+
+  straps = ribbon.straps
+  prove every i in 0..straps.size {
+    not straps[i].has_end(next.entry) and not straps[i].has_end(next.exit)
+  } by {
+    ends_come_in_pairs(loom, straps[i], next)
+    prove if i > 0 { joins(straps[i - 1].exit, straps[i].entry) }
+    prove if i + 1 < straps.size { joins(straps[i].exit, straps[i + 1].entry) }
+  }
+}
+
+// A whole ribbon has whatever joins one of its straps.
+proof fn nothing_branches_off(loom: Loom, whole: Ribbon, end: End, next: End) {
+  require loom.is_whole(whole), whole.passes(end), joins(end, next), loom.straps.has(next)
+  claim whole.passes(next)
+
+  straps = whole.straps
+  if straps.find_where(strap => strap.has_end(end)) is some(i) {
+    prove if i > 0 { joins(straps[i - 1].exit, straps[i].entry) }
+    prove if i + 1 < straps.size { joins(straps[i].exit, straps[i + 1].entry) }
+  }
+}
+
+proof fn both_ends_or_neither(loom: Loom, ribbon: Ribbon, strap: Strap) {
+  require loom.is_paired(), loom.carries(ribbon), loom.holds(strap)
+  claim ribbon.passes(strap.entry) == ribbon.passes(strap.exit)
+
+  prove every other in ribbon.straps {
+    other.has_end(strap.entry) == other.has_end(strap.exit)
+  } by {
+    ends_come_in_pairs(loom, strap, other)
+  }
+}
+
+// So a ribbon that starts off a whole one stays off it.
+proof fn ribbons_never_merge(loom: Loom, whole: Ribbon, ribbon: Ribbon, at: Int) {
+  require loom.is_paired(), loom.is_whole(whole), loom.carries(ribbon)
+  require not whole.passes(ribbon.start()), 0 <= at < ribbon.straps.size
+  claim not whole.passes(ribbon.straps[at].entry) and not whole.passes(ribbon.straps[at].exit)
+
+  strap = ribbon.straps[at]
+  both_ends_or_neither(loom, whole, strap)
+  if at > 0 and whole.passes(strap.entry) {
+    ribbons_never_merge(loom, whole, ribbon, at - 1)
+    ends_come_in_pairs(loom, strap, ribbon.straps[at - 1])
+    nothing_branches_off(loom, whole, strap.entry, ribbon.straps[at - 1].exit)
+  }
+}
+
+// Once all the loose ends are woven, a new ribbon can't finish at one, so it closes.
+proof fn a_new_ribbon_is_whole(loom: Loom, ribbons: [Ribbon], ribbon: Ribbon) {
+  require loom.is_paired(), loom.has_finished(ribbons), share_no_strap(ribbons)
+  require loom.carries(ribbon), ribbon.never_retraces(), not is_woven(ribbon.start(), ribbons)
+  require ribbon.is_closed() or loom.is_loose(ribbon.finish())
+  require loom.is_loose(ribbon.start()) or every entry, _ in loom.straps {
+    if loom.is_loose(entry) { is_woven(entry, ribbons) }
+  }
+
+  claim loom.has_finished(ribbons + [ribbon]) and share_no_strap(ribbons + [ribbon])
+
+  unfold loom.has_finished(ribbons)
+  unfold is_woven(ribbon.start(), ribbons)
+  prove every whole in ribbons {
+    every at in 0..ribbon.straps.size {
+      not whole.passes(ribbon.straps[at].entry) and not whole.passes(ribbon.straps[at].exit)
+    }
+  } by {
+    ribbons_never_merge(loom, whole, ribbon, at)
+  }
+
+  prove not is_woven(ribbon.finish(), ribbons) by { unfold is_woven(ribbon.finish(), ribbons) }
+  ends_come_in_pairs(loom, ribbon.straps[0], ribbon.straps[ribbon.straps.size - 1])
+  prove loom.is_whole(ribbon)
+  prove loom.has_finished(ribbons + [ribbon]) by { unfold loom.has_finished(ribbons + [ribbon]) }
+  unfold share_no_strap(ribbons)
+  unfold share_no_strap(ribbons + [ribbon])
+}
+
+proof fn one_more_is_woven(ribbons: [Ribbon], ribbon: Ribbon) {
+  claim every end: End {
+    is_woven(end, ribbons + [ribbon]) == (is_woven(end, ribbons) or ribbon.passes(end))
+  } by {
+    unfold is_woven(end, ribbons)
+    unfold is_woven(end, ribbons + [ribbon])
+    prove (ribbons + [ribbon])[ribbons.size] == ribbon
+  }
+}
+
+proof fn the_straps_are_all_woven(loom: Loom, tiles: [Tile], ribbons: [Ribbon]) {
+  require loom.has_just_the_straps_of(tiles), loom.is_paired(), loom.has_finished(ribbons)
+  require every entry, _ in loom.straps { is_woven(entry, ribbons) }
+  claim have_just_the_straps_of(ribbons, tiles)
+
+  prove every strap: Strap {
+    strap.is_on(tiles) == any ribbon in ribbons {
+      ribbon.straps.has(strap) or ribbon.straps.has(strap.reversed())
+    }
+  } by {
+    a_held_strap_is_woven(loom, ribbons, strap)
+  }
+}
+
+proof fn a_held_strap_is_woven(loom: Loom, ribbons: [Ribbon], strap: Strap) {
+  require loom.is_paired(), loom.has_finished(ribbons)
+  require if loom.holds(strap) { is_woven(strap.entry, ribbons) }
+  claim loom.holds(strap) == any ribbon in ribbons {
+    ribbon.straps.has(strap) or ribbon.straps.has(strap.reversed())
+  }
+
+  unfold loom.has_finished(ribbons)
+  unfold is_woven(strap.entry, ribbons)
+  unfold loom.is_paired()
+}
+
+proof fn loose_ends_are_at_free_sides(loom: Loom, tiles: [Tile], ribbons: [Ribbon]) {
+  require loom.has_just_the_straps_of(tiles), loom.has_finished(ribbons)
+  claim stop_only_at_free_sides(ribbons, tiles)
+
+  unfold loom.has_finished(ribbons)
+  prove every end: End {
+    if has_neighbor(end.side, tiles) { not loom.is_loose(end) }
+  } by {
+    a_strap_carries_on(tiles, end)
+  }
+}
