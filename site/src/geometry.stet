@@ -39,23 +39,36 @@ pub spec fn is_higher(point: Point, other: Point, axis: Heading) -> Bool {
   is_positive(mine.whole - theirs.whole, mine.phis - theirs.phis)
 }
 
-// Whether a side's one step leads to `end`. Steps along the headings 0, 2, 4, 6 and 8 make a
-// pentagon, and so add up to nothing, which gives the one along heading 4.
-pub spec fn ends_at(side: Side, end: Point) -> Bool {
-  from = side.from
-  (a, b, c, d) = (end.a - from.a, end.b - from.b, end.c - from.c, end.d - from.d)
-  match side.heading {
-    0 => (a, b, c, d) == (1, 0, 0, 0)
-    1 => (a, b, c, d) == (0, 1, 0, 0)
-    2 => (a, b, c, d) == (0, 0, 1, 0)
-    3 => (a, b, c, d) == (0, 0, 0, 1)
-    4 => (a, b, c, d) == (-1, 1, -1, 1)
-    5 => (a, b, c, d) == (-1, 0, 0, 0)
-    6 => (a, b, c, d) == (0, -1, 0, 0)
-    7 => (a, b, c, d) == (0, 0, -1, 0)
-    8 => (a, b, c, d) == (0, 0, 0, -1)
-    else => (a, b, c, d) == (1, -1, 1, -1)
+// A Point whose numbers have no limit.
+pub spec data Vector { a: Int = 0, b: Int = 0, c: Int = 0, d: Int = 0 }
+
+pub spec fn Vector.of(point: Point) -> Vector {
+  Vector { a: point.a, b: point.b, c: point.c, d: point.d }
+}
+
+pub spec fn Vector.plus(self, other: Vector) -> Vector {
+  Vector { a: @a + other.a, b: @b + other.b, c: @c + other.c, d: @d + other.d }
+}
+
+// Steps along the headings 0, 2, 4, 6 and 8 make a pentagon, and so add up to nothing. That gives
+// the one along heading 4.
+pub spec fn step(heading: Int) -> Vector {
+  match heading.floor_mod(10) {
+    0 => Vector { a: 1 }
+    1 => Vector { b: 1 }
+    2 => Vector { c: 1 }
+    3 => Vector { d: 1 }
+    4 => Vector { a: -1, b: 1, c: -1, d: 1 }
+    5 => Vector { a: -1 }
+    6 => Vector { b: -1 }
+    7 => Vector { c: -1 }
+    8 => Vector { d: -1 }
+    else => Vector { a: 1, b: -1, c: 1, d: -1 }
   }
+}
+
+pub spec fn ends_at(side: Side, end: Point) -> Bool {
+  Vector.of(end) == Vector.of(side.from).plus(step(side.heading))
 }
 
 // A step rises from each axis by the sine of the angle between them.

@@ -1,6 +1,8 @@
+import ./courtyard { is_in_reach }
+import ./geometry { Vector }
 import ./kind { Kind }
 import ./plane { distance }
-import ./point { Side, origin }
+import ./point { Point, Side, origin }
 import ./ribbon { weave }
 import ./samples
 
@@ -31,6 +33,25 @@ test "at each crossing, one ribbon is over and one is under" {
   for (here, _) in located {
     meeting = located.filter(((there, _)) => distance(here, there) < 1e-6)
     expect meeting.size == 2 and meeting[0].1 != meeting[1].1
+  }
+}
+
+// Searches the points that are half a step from a corner for the one where the crossing is drawn.
+fn doubled_point_as_drawn(crossing: Crossing) -> Point? {
+  require is_in_reach(crossing.strap.entry.side.from), is_in_reach(crossing.strap.exit.side.from)
+  tested claim if result is some(point) { Vector.of(point) == crossing.doubled_point() }
+
+  sides = [crossing.strap.entry.side, crossing.strap.exit.side]
+  corners = sides.flat_map(side => [side.from, side.to()])
+  points =
+    corners.flat_map(corner => List.filled_by(10, heading => corner.plus(corner).stepped(heading)))
+  points.first_where(point => distance(spot(point) / 2.0, locate(crossing).from) < 1e-9)
+}
+
+test "each crossing is drawn at the exact point that the proofs speak of" {
+  for crossing in weave(samples.jumble(each(0..10), 30).tiles)
+      .flat_map(ribbon => ribbon.crossings()) {
+    expect doubled_point_as_drawn(crossing) is not none
   }
 }
 

@@ -1,7 +1,9 @@
 // Straps join across the seams into ribbons.
+import ./geometry { faces }
 import ./strap {
-  Crossing, End, Strap, a_laid_strap_ends_at_laid_sides, a_strap_carries_on, one_strap_at_an_end,
-  joins, straps_of,
+  Crossing, End, Strap, crossings_along, a_decagon_has_a_crossing_strap, a_side_has_both_levels,
+  lean_together, a_laid_strap_ends_at_laid_sides, a_strap_carries_on, one_strap_at_an_end, joins,
+  straps_of,
 }
 import ./tile { Tile, has_neighbor, have_distinct_sides }
 
@@ -54,17 +56,28 @@ spec fn alternates(crossings: [Crossing]) -> Bool {
   every i in 1..crossings.size { crossings[i].level != crossings[i - 1].level }
 }
 
+// Every crossing of every strap, but for the free side where an open ribbon starts.
+pub spec fn Ribbon.all_crossings(self) -> [Crossing] {
+  all = @straps.flat_map(crossings_along)
+  if @is_closed() or all.is_empty() { all } else { all[1..] }
+}
+
 // The ribbon's crossings, in order.
 pub fn Ribbon.crossings(self) -> List<Crossing> {
+  claim result == @all_crossings()
   claim alternates(result)
   claim if @holds_water() {
     result.size > 0 and result[0].level != result[result.size - 1].level
   }
 
-  claim result.size >= @straps.size - 1
+  // There's one for each seam that it passes, and two for each decagon.
+  claim result.size
+    == @straps.size - Int(not @is_closed()) + 2 * @straps.count(strap => strap.kind == :decagon)
 
   var crossings = List<Crossing>()
   for at, strap in @straps {
+    invariant crossings == @straps[..at].flat_map(crossings_along)
+    invariant crossings.size == at + 2 * @straps[..at].count(it => it.kind == :decagon)
     invariant crossings.size >= at and (at == 0) == crossings.is_empty() and alternates(crossings)
     invariant if at > 0 {
       crossings[0].level == @straps[0].entry.level
@@ -211,10 +224,25 @@ pub spec fn is_weave_of(ribbons: [Ribbon], tiles: [Tile]) -> Bool {
     and stop_only_at_free_sides(ribbons, tiles)
 }
 
+spec fn is_crossed(crossing: Crossing, ribbons: [Ribbon]) -> Bool {
+  any ribbon in ribbons {
+    any other in ribbon.all_crossings() {
+      other.doubled_point() == crossing.doubled_point() and other.level != crossing.level
+    }
+  }
+}
+
+// Wherever a ribbon goes over, one goes under at exactly that point, and the other way round.
+pub spec fn are_interlaced(ribbons: [Ribbon]) -> Bool {
+  every ribbon in ribbons {
+    every crossing in ribbon.all_crossings() { is_crossed(crossing, ribbons) }
+  }
+}
+
 // All the ribbons that these tiles make. Each strap is in just one of them.
 pub fn weave(tiles: [Tile]) -> List<Ribbon> {
   // Every courtyard's tiles meet this condition.
-  claim if have_distinct_sides(tiles) { is_weave_of(result, tiles) }
+  claim if have_distinct_sides(tiles) { is_weave_of(result, tiles) and are_interlaced(result) }
 
   loom = Loom(tiles)
   ribbons = loom.ribbons()
@@ -222,6 +250,7 @@ pub fn weave(tiles: [Tile]) -> List<Ribbon> {
     a_loom_of_tiles_is_paired(loom, tiles)
     the_straps_are_all_woven(loom, tiles, ribbons)
     loose_ends_are_at_free_sides(loom, tiles, ribbons)
+    a_weave_is_interlaced(ribbons, tiles)
   }
 
   ribbons

@@ -3,7 +3,7 @@
 // Two straps meet at the middle of each side. The one that leans toward the side's end is always
 // over, and the other under. Across a seam, a strap carries straight on into the one that leans the
 // same way, so the two tiles agree on which is on top, however they were laid.
-import ./geometry { faces }
+import ./geometry { Vector, faces, step }
 import ./kind { Kind }
 import ./point { Side }
 import ./tile { Tile, a_tile_has_each_side_once, has_neighbor, have_distinct_sides, is_laid_side }
@@ -73,8 +73,18 @@ pub type Place = seam | first_inner | second_inner
 
 pub data Crossing { strap: Strap, place: Place, level: Level }
 
+// A strap that enters a decagon over goes under and then over inside it, and the other way round.
+pub spec fn crossings_along(strap: Strap) -> List<Crossing> {
+  at_seam = Crossing { strap, place: :seam, level: strap.entry.level }
+  first = Crossing { strap, place: :first_inner, level: strap.exit.level }
+  second = Crossing { strap, place: :second_inner, level: strap.entry.level }
+  if strap.kind == :decagon { [at_seam, first, second] } else { [at_seam] }
+}
+
 // The crossings along a strap, in order. The one at its exit belongs to the next strap.
 pub fn Strap.crossings(self) -> List<Crossing> {
+  claim result == crossings_along(self)
+
   at_seam = Crossing { strap: self, place: :seam, level: @entry.level }
   if @kind != :decagon { return [at_seam] }
   [
@@ -82,4 +92,23 @@ pub fn Strap.crossings(self) -> List<Crossing> {
     Crossing { strap: self, place: :first_inner, level: @entry.level.opposite() },
     Crossing { strap: self, place: :second_inner, level: @exit.level.opposite() },
   ]
+}
+
+// Twice a crossing's position, which is exact. One on a seam is half a step along it. One inside a
+// decagon is half a step in from the corner that the strap's nearer end leans toward.
+pub spec fn Crossing.doubled_point(self) -> Vector {
+  opaque
+  End { side, level } = @nearer_end()
+  from = Vector.of(side.from)
+  (corner, tenths) = match (@place, level) {
+    (:seam, _) => (from, 0)
+    (_, :over) => (from.plus(step(side.heading)), 3)
+    (_, :under) => (from, 2)
+  }
+
+  corner.plus(corner).plus(step(side.heading + tenths))
+}
+
+pub spec fn Crossing.nearer_end(self) -> End {
+  if @place == :second_inner { @strap.exit } else { @strap.entry }
 }

@@ -212,3 +212,177 @@ proof fn loose_ends_are_at_free_sides(loom: Loom, tiles: [Tile], ribbons: [Ribbo
     a_strap_carries_on(tiles, end)
   }
 }
+
+// Whether the ribbon has this crossing on its strap number `at`.
+spec fn Ribbon.crosses_at(self, at: Int, crossing: Crossing) -> Bool {
+  0 <= at < @straps.size
+    and crossings_along(@straps[at]).has(crossing)
+    and (at > 0 or crossing.place != :seam or @is_closed())
+}
+
+proof fn crossings_by_strap(ribbon: Ribbon, crossing: Crossing) {
+  claim ribbon.all_crossings().has(crossing)
+    == any at in 0..ribbon.straps.size { ribbon.crosses_at(at, crossing) }
+
+  (first, rest) = (ribbon.straps[0], ribbon.straps[1..])
+  prove ribbon.straps == [first] + rest
+  flat_map_join([first], rest, crossings_along)
+  prove ribbon.all_crossings()
+    == crossings_along(first)[Int(not ribbon.is_closed())..] + rest.flat_map(crossings_along)
+  prove crossings_along(first)[Int(not ribbon.is_closed())..].has(crossing)
+    == ribbon.crosses_at(0, crossing)
+  prove rest.flat_map(crossings_along).has(crossing)
+    == any at in 1..ribbon.straps.size { ribbon.crosses_at(at, crossing) }
+}
+
+proof fn crossed_by(
+  ribbons: [Ribbon],
+  crossing: Crossing,
+  ribbon: Ribbon,
+  at: Int,
+  other: Crossing,
+) {
+  require ribbons.has(ribbon), ribbon.crosses_at(at, other)
+  require other.doubled_point() == crossing.doubled_point(), other.level != crossing.level
+  claim is_crossed(crossing, ribbons)
+
+  crossings_by_strap(ribbon, other)
+}
+
+proof fn crossed_at_a_seam(ribbons: [Ribbon], tiles: [Tile], crossing: Crossing, partner: Strap) {
+  spec end = crossing.strap.entry
+
+  require have_just_the_straps_of(ribbons, tiles), stop_only_at_free_sides(ribbons, tiles)
+  require crossing.place == :seam, has_neighbor(end.side, tiles)
+  require partner.is_on(tiles),
+    partner.entry == End { side: end.side, level: crossing.level.opposite() }
+
+  claim is_crossed(crossing, ribbons)
+
+  if ribbons.first_where(ribbon => ribbon.passes(partner.entry)) is some(ribbon)
+      and ribbon.straps.find_where(it => it.has_end(partner.entry)) is some(found) {
+    // A crossing at a strap's exit belongs to the next strap.
+    at = if ribbon.straps[found].entry == partner.entry {
+      found
+    } else if found + 1 < ribbon.straps.size {
+      found + 1
+    } else {
+      0
+    }
+
+    other = Crossing { strap: ribbon.straps[at], place: :seam, level: partner.entry.level }
+    prove other.strap.entry == partner.entry or joins(partner.entry, other.strap.entry)
+    one_point_on_a_seam(crossing, other)
+    crossed_by(ribbons, crossing, ribbon, at, other)
+  }
+}
+
+proof fn one_point_on_a_seam(one: Crossing, other: Crossing) {
+  spec (mine, theirs) = (one.strap.entry.side, other.strap.entry.side)
+
+  require one.place == :seam, other.place == :seam, mine == theirs or faces(mine, theirs)
+
+  claim one.doubled_point() == other.doubled_point()
+
+  unfold faces(mine, theirs)
+  cases mine.heading
+  unfold one.doubled_point()
+  unfold other.doubled_point()
+}
+
+proof fn one_point_at_a_corner(one: Crossing, other: Crossing) {
+  require one.place != :seam,
+    other.place != :seam,
+    lean_together(one.nearer_end(), other.nearer_end())
+  claim one.doubled_point() == other.doubled_point()
+
+  cases one.nearer_end().level, one.nearer_end().side.heading
+  unfold one.doubled_point()
+  unfold other.doubled_point()
+}
+
+proof fn crossed_in_a_decagon(
+  ribbons: [Ribbon],
+  tiles: [Tile],
+  crossing: Crossing,
+  partner: Strap,
+) {
+  require have_just_the_straps_of(ribbons, tiles)
+  require crossing.place != :seam, crossing.level != crossing.nearer_end().level
+  require partner.is_on(tiles),
+    partner.kind == :decagon,
+    lean_together(crossing.nearer_end(), partner.entry)
+  claim is_crossed(crossing, ribbons)
+
+  if ribbons.first_where(it => it.straps.has(partner) or it.straps.has(partner.reversed()))
+        is some(ribbon)
+      and ribbon.straps.find_where(it => it == partner or it == partner.reversed()) is some(at) {
+    other = Crossing {
+      strap: ribbon.straps[at],
+      place: if ribbon.straps[at] == partner { :first_inner } else { :second_inner },
+      level: partner.exit.level,
+    }
+
+    one_point_at_a_corner(crossing, other)
+    crossed_by(ribbons, crossing, ribbon, at, other)
+  }
+}
+
+proof fn a_crossing_is_crossed(
+  ribbons: [Ribbon],
+  tiles: [Tile],
+  ribbon: Ribbon,
+  crossing: Crossing,
+) {
+  require have_just_the_straps_of(ribbons, tiles), stop_only_at_free_sides(ribbons, tiles)
+  require ribbons.has(ribbon), ribbon.all_crossings().has(crossing)
+  claim is_crossed(crossing, ribbons)
+
+  crossings_by_strap(ribbon, crossing)
+  prove every it in ribbon.straps { it.is_on(tiles) }
+  own = crossing.strap
+  a_laid_strap_ends_at_laid_sides(tiles, own)
+  if crossing.place == :seam {
+    prove every at in 0..ribbon.straps.size {
+      if ribbon.crosses_at(at, crossing) { has_neighbor(own.entry.side, tiles) }
+    } by {
+      a_laid_strap_ends_at_laid_sides(
+        tiles,
+        ribbon.straps[if at > 0 { at - 1 } else { ribbon.straps.size - 1 }],
+      )
+    }
+
+    end = End { side: own.entry.side, level: crossing.level.opposite() }
+    a_side_has_both_levels(tiles, end)
+    prove every partner: Strap {
+      if partner.is_on(tiles) and partner.entry == end { is_crossed(crossing, ribbons) }
+    } by {
+      crossed_at_a_seam(ribbons, tiles, crossing, partner)
+    }
+  } else {
+    a_decagon_has_a_crossing_strap(
+      tiles,
+      if crossing.place == :first_inner { own } else { own.reversed() },
+    )
+    prove every partner: Strap {
+      if partner.is_on(tiles)
+          and partner.kind == :decagon
+          and lean_together(crossing.nearer_end(), partner.entry) {
+        is_crossed(crossing, ribbons)
+      }
+    } by {
+      crossed_in_a_decagon(ribbons, tiles, crossing, partner)
+    }
+  }
+}
+
+proof fn a_weave_is_interlaced(ribbons: [Ribbon], tiles: [Tile]) {
+  require have_just_the_straps_of(ribbons, tiles), stop_only_at_free_sides(ribbons, tiles)
+  claim are_interlaced(ribbons)
+
+  prove every ribbon in ribbons {
+    every crossing in ribbon.all_crossings() { is_crossed(crossing, ribbons) }
+  } by {
+    a_crossing_is_crossed(ribbons, tiles, ribbon, crossing)
+  }
+}

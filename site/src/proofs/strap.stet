@@ -107,3 +107,40 @@ pub proof fn a_strap_carries_on(tiles: [Tile], end: End) {
     prove entering(tile, at, end.level).is_on(tiles)
   }
 }
+
+pub proof fn a_side_has_both_levels(tiles: [Tile], end: End) {
+  require is_laid_side(end.side, tiles)
+  claim any strap: Strap { strap.is_on(tiles) and strap.entry == end }
+
+  if tiles.first_where(tile => tile.sides.has(end.side)) is some(tile)
+      and tile.sides.find(end.side) is some(at) {
+    prove entering(tile, at, end.level).is_on(tiles)
+  }
+}
+
+// The two ends lean toward the same corner of a decagon.
+pub spec fn lean_together(one: End, other: End) -> Bool {
+  one.level != other.level
+    and if one.level == :over {
+      geometry.leads_to(one.side, 1, other.side)
+    } else {
+      geometry.leads_to(other.side, 1, one.side)
+    }
+}
+
+pub proof fn a_decagon_has_a_crossing_strap(tiles: [Tile], strap: Strap) {
+  require strap.is_on(tiles), strap.kind == :decagon
+  claim any other: Strap {
+    other.is_on(tiles) and other.kind == :decagon and lean_together(strap.entry, other.entry)
+  }
+
+  unfold strap.is_on(tiles)
+  prove any tile in tiles { tile.kind == :decagon and tile.sides.has(strap.entry.side) }
+  if tiles.first_where(tile => tile.kind == :decagon and tile.sides.has(strap.entry.side))
+        is some(tile)
+      and tile.sides.find(strap.entry.side) is some(at) {
+    beside = if strap.entry.level == :over { (at + 1) % 10 } else { (at + 9) % 10 }
+    other = entering(tile, beside, strap.exit.level)
+    prove other.is_on(tiles) and lean_together(strap.entry, other.entry)
+  }
+}
