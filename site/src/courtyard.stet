@@ -1,9 +1,9 @@
 // The tiles that have been laid. Only this file can change them, so its claims hold everywhere.
-import ./geometry { is_in_exact_range, is_within }
+import ./geometry { faces, is_in_exact_range, is_within }
 import ./point { Point, Side }
 import ./tile {
-  Tile, are_apart, are_askew, apart_tiles_share_no_side, corners_stay_near, have_distinct_sides,
-  share_no_side,
+  Tile, are_apart, are_askew, apart_tiles_share_no_side, corners_stay_near, has_neighbor,
+  have_distinct_sides, is_laid_side, share_no_side,
 }
 
 // With more tiles than this, the page would be slow to redraw.
@@ -94,7 +94,19 @@ pub fn Courtyard.lift(edit self, index: Int) {
 
 // The sides that have no tile across them.
 pub fn Courtyard.free_sides(self) -> List<Side> {
+  claim every side: Side {
+    result.has(side) == (is_laid_side(side, @tiles) and not has_neighbor(side, @tiles))
+  }
+
   sides = @tiles.flat_map(tile => tile.sides)
+  prove every side: Side { sides.has(side) == is_laid_side(side, @tiles) }
   taken = Set.of(sides)
-  sides.filter(side => not taken.has(side.reversed()))
+  prove every side: Side {
+    has_neighbor(side, @tiles) == any other in taken { faces(side, other) }
+  }
+
+  free = sides.filter(side => not side.is_faced_by(taken))
+  prove every side in free { not has_neighbor(side, @tiles) }
+  prove every side in sides { has_neighbor(side, @tiles) or free.has(side) }
+  free
 }

@@ -4,7 +4,7 @@ import ./path
 import ./pattern { Ray }
 import ./plane { direction, middle }
 import ./ribbon { Ribbon, weave }
-import ./star { Star, stars_of }
+import ./star { Star, has_enclosed_star, stars_of }
 import ./strap { Level }
 import ./tile { Tile }
 
@@ -25,6 +25,19 @@ pub data Picture {
 }
 
 pub fn Picture.new(tiles: [Tile]) -> Picture {
+  // Just the closed ribbons are drawn as water, and all the others as paths.
+  claim if weave(tiles) returns woven {
+    result.channels == woven.filter(ribbon => ribbon.holds_water()).map(ribbon => band_of([ribbon]))
+      and result.paths == band_of(woven.filter(ribbon => not ribbon.holds_water()))
+  }
+
+  claim if weave(tiles) returns woven {
+    result.channels.size == woven.count(ribbon => ribbon.holds_water())
+      and result.path_count == woven.count(ribbon => not ribbon.holds_water())
+  }
+
+  claim result.bed_count() == tiles.count(tile => has_enclosed_star(tile, tiles))
+
   ribbons = weave(tiles)
   open = ribbons.filter(ribbon => not ribbon.holds_water())
   Picture {

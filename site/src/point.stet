@@ -61,6 +61,12 @@ pub fn Side.reversed(self) -> Side {
   Side { from: @to(), heading: turn(@heading, 5) }
 }
 
+pub fn Side.is_faced_by(self, sides: Set<Side>) -> Bool {
+  claim result == any other in sides { faces(self, other) }
+
+  sides.has(@reversed())
+}
+
 pub fn Side.turned(self, tenths: Heading) -> Side {
   claim result.from == @from.turned(tenths) and result.to() == @to().turned(tenths)
 
