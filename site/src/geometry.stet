@@ -67,6 +67,36 @@ pub spec fn step(heading: Int) -> Vector {
   }
 }
 
+spec fn steps(count: Int, heading: Int) -> Vector {
+  Vector { a, b, c, d } = step(heading)
+  Vector { a: count * a, b: count * b, c: count * c, d: count * d }
+}
+
+// Turning a point turns each of the steps that lead to it.
+pub spec fn rotation(point: Point, tenths: Heading) -> Vector {
+  opaque
+  steps(point.a, tenths)
+    .plus(steps(point.b, 1 + tenths))
+    .plus(steps(point.c, 2 + tenths))
+    .plus(steps(point.d, 3 + tenths))
+}
+
+// A mirror on the y axis swaps the headings that add up to 5.
+pub spec fn reflection(point: Point) -> Vector {
+  steps(point.a, 5).plus(steps(point.b, 4)).plus(steps(point.c, 3)).plus(steps(point.d, 2))
+}
+
+pub spec fn is_rotation_of(side: Side, original: Side, tenths: Heading) -> Bool {
+  Vector.of(side.from) == rotation(original.from, tenths)
+    and side.heading == (original.heading + tenths) % 10
+}
+
+// A reflected side runs the other way, so it ends at the reflection of the original's start.
+pub spec fn is_reflection_of(side: Side, original: Side) -> Bool {
+  Vector.of(side.from).plus(step(side.heading)) == reflection(original.from)
+    and (side.heading + original.heading) % 10 == 0
+}
+
 pub spec fn ends_at(side: Side, end: Point) -> Bool {
   Vector.of(end) == Vector.of(side.from).plus(step(side.heading))
 }

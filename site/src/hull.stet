@@ -70,3 +70,8 @@ pub fn Hull.touches(self, other: Hull) -> Bool {
 
   true
 }
+
+pub proof fn the_corners_decide(one: Hull, other: Hull) {
+  require one.corners == other.corners
+  claim one == other
+}

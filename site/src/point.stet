@@ -1,7 +1,9 @@
 // Exact positions. Every side of every tile is one step long, in one of ten directions, and any
 // such step is a sum of steps in the first four. So four whole numbers name a corner, with no
 // rounding.
-import ./geometry { ends_at, faces, leads_to }
+import ./geometry {
+  Vector, is_reflection_of, is_rotation_of, reflection, rotation, ends_at, faces, leads_to,
+}
 import ./golden
 
 // A direction, in tenths of a full turn from the x axis toward the y axis.
@@ -20,6 +22,11 @@ pub fn Point.plus(self, other: Point) -> Point {
 
 // The point that this one comes to when the plane is turned about the origin.
 pub fn Point.turned(self, tenths: Heading) -> Point {
+  claim Vector.of(result) == rotation(self, tenths) by {
+    cases tenths
+    unfold rotation(self, tenths)
+  }
+
   (a, b, c, d) = match tenths % 5 {
     0 => (@a, @b, @c, @d)
     1 => (-@d, @a + @d, @b - @d, @c + @d)
@@ -32,7 +39,11 @@ pub fn Point.turned(self, tenths: Heading) -> Point {
 }
 
 // The point's reflection in the y axis.
-pub fn Point.mirrored(self) -> Point { Point { a: -@a - @b, b: @b, c: @d - @b, d: @b + @c } }
+pub fn Point.mirrored(self) -> Point {
+  claim Vector.of(result) == reflection(self)
+
+  Point { a: -@a - @b, b: @b, c: @d - @b, d: @b + @c }
+}
 
 pub fn Point.stepped(self, heading: Heading) -> Point { @plus(Point { a: 1 }.turned(heading)) }
 
@@ -69,6 +80,7 @@ pub fn Side.is_faced_by(self, sides: Set<Side>) -> Bool {
 
 pub fn Side.turned(self, tenths: Heading) -> Side {
   claim result.from == @from.turned(tenths) and result.to() == @to().turned(tenths)
+  claim is_rotation_of(result, self, tenths)
 
   Side { from: @from.turned(tenths), heading: turn(@heading, tenths) }
 }
@@ -76,7 +88,7 @@ pub fn Side.turned(self, tenths: Heading) -> Side {
 // A reflection would make a tile run the wrong way round, so this swaps the side's ends too.
 pub fn Side.mirrored(self) -> Side {
   claim result.from == @to().mirrored()
-  claim if result.to() returns end { end == @from.mirrored() }
+  claim is_reflection_of(result, self)
 
   Side { from: @to().mirrored(), heading: turn(0, -@heading) }
 }

@@ -1,8 +1,9 @@
 // A tile in its place on the ground.
 import ./geometry {
-  faces, has_line_between, is_in_exact_range, is_within, leads_to, share_only_a_stretch, stands_on,
+  faces, is_reflection_of, is_rotation_of, has_line_between, is_in_exact_range, is_within, leads_to,
+  share_only_a_stretch, stands_on,
 }
-import ./hull { Hull }
+import ./hull { Hull, the_corners_decide }
 import ./kind { Kind }
 import ./point { Heading, Point, Side, turn }
 
@@ -63,10 +64,24 @@ pub fn Tile.against(kind: Kind, seam: Side, posture: Int) -> Tile {
   Tile(kind, side)
 }
 
-pub fn Tile.turned(self, tenths: Heading) -> Tile { Tile(@kind, @sides[0].turned(tenths)) }
+pub fn Tile.turned(self, tenths: Heading) -> Tile {
+  claim result.kind == @kind
+  claim every i in 0..@sides.size { is_rotation_of(result.sides[i], @sides[i], tenths) } by {
+    all_sides_turn(self, result, tenths, i)
+  }
+
+  Tile(@kind, @sides[0].turned(tenths))
+}
 
 // A rhombus or a hexagon counts its sides from a sharp corner, so its last side becomes its first.
 pub fn Tile.mirrored(self) -> Tile {
+  claim result.kind == @kind
+  claim every i in 0..@sides.size {
+    any side in result.sides { is_reflection_of(side, @sides[i]) }
+  } by {
+    all_sides_reflect(self, result, opposite_number(@kind, i))
+  }
+
   first = if @kind is :rhombus | :hexagon { @sides.size - 1 } else { 0 }
   Tile(@kind, @sides[first].mirrored())
 }

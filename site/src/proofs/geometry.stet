@@ -230,3 +230,34 @@ pub proof fn a_side_faces_one_other(one: Side, other: Side, another: Side) {
   about faces(one, other), faces(one, another)
   claim other == another
 }
+
+pub proof fn rotation_keeps_corners(
+  old_side: Side,
+  old_next: Side,
+  side: Side,
+  next: Side,
+  angle: Int,
+  tenths: Heading,
+) {
+  require leads_to(old_side, angle, old_next),
+    leads_to(side, angle, next),
+    is_rotation_of(side, old_side, tenths)
+  claim is_rotation_of(next, old_next, tenths)
+
+  cases old_side.heading, tenths
+  unfold rotation(old_side.from, tenths)
+  unfold rotation(old_next.from, tenths)
+}
+
+pub proof fn reflection_keeps_corners(
+  old_side: Side,
+  old_next: Side,
+  side: Side,
+  previous: Side,
+  angle: Int,
+) {
+  require leads_to(old_side, angle, old_next), leads_to(previous, angle, side)
+  claim is_reflection_of(side, old_side) == is_reflection_of(previous, old_next)
+
+  cases old_side.heading, old_next.heading
+}

@@ -90,3 +90,58 @@ proof fn headings_add_up(tile: Tile, i: Int) {
 
   if i > 0 { headings_add_up(tile, i - 1) }
 }
+
+proof fn all_sides_turn(original: Tile, tile: Tile, tenths: Heading, i: Int) {
+  require tile.kind == original.kind,
+    0 <= i < tile.sides.size,
+    is_rotation_of(tile.sides[0], original.sides[0], tenths)
+  claim is_rotation_of(tile.sides[i], original.sides[i], tenths)
+
+  if i > 0 {
+    all_sides_turn(original, tile, tenths, i - 1)
+    (before, after, angle) = (original.sides, tile.sides, tile.kind.turns()[i - 1])
+    geometry.rotation_keeps_corners(before[i - 1], before[i], after[i - 1], after[i], angle, tenths)
+  }
+}
+
+// The number that a side has in the tile's reflection.
+spec fn opposite_number(kind: Kind, i: Int) -> Int {
+  first = if kind is :rhombus | :hexagon { kind.turns().size - 1 } else { 0 }
+  if i <= first { first - i } else { kind.turns().size - i }
+}
+
+proof fn all_sides_reflect(original: Tile, tile: Tile, i: Int) {
+  require tile.kind == original.kind, 0 <= i < tile.sides.size
+  require is_reflection_of(tile.sides[0], original.sides[opposite_number(tile.kind, 0)])
+  claim is_reflection_of(tile.sides[i], original.sides[opposite_number(tile.kind, i)])
+
+  if i > 0 {
+    all_sides_reflect(original, tile, i - 1)
+    (at, next) = (opposite_number(tile.kind, i), opposite_number(tile.kind, i - 1))
+    (before, after, angle) = (original.sides, tile.sides, tile.kind.turns()[i - 1])
+    prove tile.kind.turns()[at] == angle by { cases tile.kind, i }
+    geometry.reflection_keeps_corners(before[at], before[next], after[i], after[i - 1], angle)
+  }
+}
+
+// There's no more to a tile than its kind and its first side.
+pub proof fn the_first_side_decides(one: Tile, other: Tile) {
+  require one.kind == other.kind, one.sides[0] == other.sides[0]
+  claim one == other
+
+  prove every i in 0..one.sides.size { one.sides[i] == other.sides[i] } by {
+    each_side_decides_the_next(one, other, i)
+  }
+
+  prove one.sides == other.sides
+  prove every i in 0..one.hulls.size { one.hulls[i] == other.hulls[i] } by {
+    the_corners_decide(one.hulls[i], other.hulls[i])
+  }
+}
+
+proof fn each_side_decides_the_next(one: Tile, other: Tile, i: Int) {
+  require one.kind == other.kind, one.sides[0] == other.sides[0], 0 <= i < one.sides.size
+  claim one.sides[i] == other.sides[i]
+
+  if i > 0 { each_side_decides_the_next(one, other, i - 1) }
+}
