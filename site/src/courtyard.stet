@@ -20,6 +20,7 @@ pub table Refusal | reason: Str {
 }
 
 pub spec fn fit_together(first: Tile, second: Tile) -> Bool {
+  opaque
   are_apart(first, second) and not are_askew(first, second)
 }
 
@@ -57,7 +58,7 @@ pub spec fn has_room(tile: Tile, others: [Tile]) -> Bool {
 // Why `tile` can't lie among `others`, or none if it can.
 pub fn clash(tile: Tile, others: [Tile]) -> Refusal? {
   spec is_near = is_within(tile.sides[0].from, max_steps)
-  claim (result == :too_far) == not is_near
+  claim (result == :too_far) == not is_near, result != :full
   claim if result is none { tile.is_exact() }
   claim if is_near and every other in others { other.is_exact() } {
     (result == :overlap) == (any other in others { not are_apart(tile, other) })

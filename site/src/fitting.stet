@@ -1,5 +1,5 @@
 // Works out where a piece snaps to, and the ways that it could lie there.
-import ./courtyard { Courtyard, Refusal, clash, max_tiles }
+import ./courtyard { Courtyard, Refusal, clash, has_room, max_tiles }
 import ./kind { Kind }
 import ./plane { Spot, distance, middle, spot }
 import ./point { Point, Side, origin }
@@ -20,11 +20,43 @@ pub data Move {
 }
 
 pub fn Move.new(courtyard: Courtyard, piece: Tile, symmetry: Symmetry) -> Move {
+  spec laid = courtyard.tiles
+  claim result.piece == piece and result.tiles.is_empty() == (result.refusal is not none)
+  claim if result.refusal is none {
+    result.tiles[0] == piece
+  } else {
+    result.refusal == :full or not has_room(piece, laid)
+  }
+
+  claim if result.refusal == :full { laid.size + symmetry.repeat(piece).size > max_tiles }
+
+  // The courtyard takes all of the move's tiles, one after another.
+  claim laid.size + result.tiles.size <= max_tiles
+  claim every i, tile in result.tiles { has_room(tile, laid) and has_room(tile, result.tiles[..i]) }
+
+  // They're all copies of the piece, and a copy is left out only if it has no room.
+  claim if result.refusal is none and symmetry.repeat(piece) returns copies {
+    (every tile in result.tiles { copies.has(tile) })
+      and (every tile in copies {
+        result.tiles.has(tile) or not (has_room(tile, laid) and has_room(tile, result.tiles))
+      })
+      and result.tiles.size + result.copies_left_out == copies.size
+  }
+
   if clash(piece, courtyard.tiles) is some(refusal) { return Move { piece, refusal } }
 
   wanted = symmetry.repeat(piece)
   var tiles = List<Tile>()
-  for tile in wanted {
+  for at, tile in wanted {
+    invariant tiles.size <= at and (at == 0 or tiles.first() == piece)
+    invariant every i, kept in tiles {
+      kept.is_exact() and wanted.has(kept) and has_room(kept, laid) and has_room(kept, tiles[..i])
+    }
+
+    invariant every tried in wanted[..at] {
+      tiles.has(tried) or not (has_room(tried, laid) and has_room(tried, tiles))
+    }
+
     if clash(tile, tiles) is none and clash(tile, courtyard.tiles) is none { tiles.push(tile) }
   }
 
