@@ -3,14 +3,36 @@
 import ./courtyard { Courtyard, is_in_reach }
 import ./kind { Kind }
 import ./point { Heading, Point, Side }
-import ./tile { Tile }
+import ./tile { Tile, the_first_side_decides }
 
-pub fn write(courtyard: Courtyard) -> Text { courtyard.tiles.map(write_tile).join(" ") }
+part proofs/plan
+
+pub fn write(courtyard: Courtyard) -> Text {
+  claim read(result) == courtyard by {
+    words_rejoin(courtyard.tiles.map(word_for))
+    prove is_plan_of(result, courtyard)
+  }
+
+  words = courtyard.tiles.map(write_tile)
+  prove words == courtyard.tiles.map(word_for)
+  words.join(" ")
+}
 
 // Returns none if the text is malformed, or if its tiles break a rule of the courtyard.
 pub fn read(text: Str) -> Courtyard? {
+  claim every saved: Courtyard {
+    if is_plan_of(text, saved) { result == saved }
+  }
+
   var courtyard = Courtyard()
   for word in text.words() {
+    invariant every saved: Courtyard {
+      if is_plan_of(text, saved) { courtyard.tiles.is_prefix_of(saved.tiles) }
+    }
+
+    invariant courtyard.tiles.size <= text.word_list().size
+      and _rest.remaining() == text.word_list()[courtyard.tiles.size..]
+
     tile = try read_tile(word)
     courtyard.lay(tile) catch _ { return none }
   }
@@ -21,11 +43,20 @@ pub fn read(text: Str) -> Courtyard? {
 fn initial(kind: Kind) -> Text { kind.name.first_bytes(1) }
 
 fn write_tile(tile: Tile) -> Text {
+  claim result == word_for(tile)
+
   Side { from, heading } = tile.sides[0]
   "{initial(tile.kind)}{heading}:{from.a},{from.b},{from.c},{from.d}"
 }
 
 pub fn read_tile(word: Str) -> Tile? {
+  claim every tile: Tile {
+    if word == word_for(tile) and is_in_reach(tile.sides[0].from) { result == tile }
+  } by {
+    a_word_splits(tile)
+    if result is some(found) { the_first_side_decides(found, tile) }
+  }
+
   kind = try Kind.all.first_where(it => word.starts_with(initial(it)))
   (digit, some(corner)) = (try word.strip_prefix(initial(kind))).cut(':') else return none
   heading = try Heading.of(try digit.to_int())
@@ -33,7 +64,13 @@ pub fn read_tile(word: Str) -> Tile? {
 }
 
 fn read_point(text: Str) -> Point? {
+  claim every point: Point {
+    if text == numbers_of(point) and is_in_reach(point) { result == point }
+  } by {
+    numbers_split(point)
+  }
+
   [a, b, c, d] = text.split(',').list() else return none
-  point = Point { a: try a.to_int(), b: try b.to_int(), c: try c.to_int(), d: try d.to_int() }
-  if is_in_reach(point) { point } else { none }
+  corner = Point { a: try a.to_int(), b: try b.to_int(), c: try c.to_int(), d: try d.to_int() }
+  if is_in_reach(corner) { corner } else { none }
 }
