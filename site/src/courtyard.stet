@@ -17,6 +17,7 @@ pub table Refusal | reason: Str {
   askew           | "Pieces have to meet along a whole side."
   too_far         | "That's too far from the middle of the courtyard."
   full            | "The courtyard has no room for more pieces."
+  spent           | "You have no more of those."
 }
 
 pub spec fn fit_together(first: Tile, second: Tile) -> Bool {
@@ -91,6 +92,40 @@ pub fn Courtyard.lift(edit self, index: Int) {
   claim @tiles == (old @tiles)[..index] + (old @tiles)[index + 1..]
 
   _ = @tiles.remove(index)
+}
+
+// The courtyard with all of these tiles added. It fails with a Refusal if one of them has no room.
+pub fn Courtyard.with_tiles(self, tiles: [Tile]) -> Courtyard {
+  claim if succeeds { result.tiles == @tiles + tiles }
+  claim succeeds == @has_room_for(tiles)
+
+  var grown = self
+  for at, tile in tiles {
+    invariant grown.tiles == @tiles + tiles[..at] and @has_room_for(tiles[..at])
+
+    prove has_room(tile, grown.tiles) == (has_room(tile, @tiles) and has_room(tile, tiles[..at]))
+    grown.lay(tile)
+  }
+
+  grown
+}
+
+pub spec fn Courtyard.has_room_for(self, tiles: [Tile]) -> Bool {
+  @tiles.size + tiles.size <= max_tiles
+    and every i, tile in tiles { has_room(tile, @tiles) and has_room(tile, tiles[..i]) }
+}
+
+pub fn Courtyard.without_tiles(self, tiles: [Tile]) -> Courtyard {
+  claim result.tiles == @tiles.filter(tile => not tiles.has(tile))
+
+  var rest = self
+  for index, tile in reverse @tiles {
+    invariant rest.tiles == @tiles[..index] + @tiles[index..].filter(it => not tiles.has(it))
+
+    if tiles.has(tile) { rest.lift(index) }
+  }
+
+  rest
 }
 
 // The sides that have no tile across them.

@@ -30,11 +30,9 @@ pub fn Move.new(courtyard: Courtyard, piece: Tile, symmetry: Symmetry) -> Move {
 
   claim if result.refusal == :full { laid.size + symmetry.repeat(piece).size > max_tiles }
 
-  // The courtyard takes all of the move's tiles, one after another.
-  claim laid.size + result.tiles.size <= max_tiles
-  claim every i, tile in result.tiles { has_room(tile, laid) and has_room(tile, result.tiles[..i]) }
+  claim courtyard.has_room_for(result.tiles)
 
-  // They're all copies of the piece, and a copy is left out only if it has no room.
+  // Its tiles are all copies of the piece, and a copy is left out only if it has no room.
   claim if result.refusal is none and symmetry.repeat(piece) returns copies {
     (every tile in result.tiles { copies.has(tile) })
       and (every tile in copies {

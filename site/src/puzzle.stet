@@ -1,7 +1,7 @@
 // Puzzles. Each has a ruined courtyard, a few pieces and a goal. Any way of reaching the goal
 // counts, and the answer that's listed here serves only for the stock of pieces and the hints.
 import json { Json }
-import ./courtyard { Courtyard }
+import ./courtyard { Courtyard, Refusal }
 import ./design { Design, unfold }
 import ./kind { Kind }
 import ./symmetry { Symmetry }
@@ -84,6 +84,60 @@ pub fn Site.pieces_left(self, kind: Kind, laid: [Tile]) -> Int {
 }
 
 fn count_of(kind: Kind, tiles: [Tile]) -> Int { tiles.count(tile => tile.kind == kind) }
+
+// A puzzle that's being played. Its ruin stays whole, and its stock is never overdrawn.
+pub type Attempt { pub readonly site: Site, pub readonly court: Courtyard }
+  claim @site.ruin.tiles.is_prefix_of(@court.tiles)
+  claim every kind: Kind { @site.pieces_left(kind, @court.tiles) >= 0 }
+
+pub fn Attempt.new(take site: Site) -> Attempt {
+  claim result.site == site and result.court == site.ruin
+
+  Attempt { court: site.ruin, site }
+}
+
+pub fn Attempt.with_tiles(self, tiles: [Tile]) -> Attempt {
+  claim if succeeds {
+    result.site == @site and result.court.tiles == @court.tiles + tiles
+  }
+
+  claim succeeds == (@court.has_room_for(tiles) and @has_in_stock(tiles))
+
+  if Kind.all.any(kind => count_of(kind, tiles) > @site.pieces_left(kind, @court.tiles)) {
+    fail Refusal.spent
+  }
+
+  Attempt { site: @site, court: @court.with_tiles(tiles) }
+}
+
+// With those that the player has laid, these come to no more of any kind than the answer has.
+pub spec fn Attempt.has_in_stock(self, tiles: [Tile]) -> Bool {
+  played = @court.tiles[@site.ruin.tiles.size..] + tiles
+  every kind: Kind {
+    played.count(tile => tile.kind == kind) <= @site.answer.count(tile => tile.kind == kind)
+  }
+}
+
+// Any of the tiles that belong to the ruin stay.
+pub fn Attempt.without_tiles(self, tiles: [Tile]) -> Attempt {
+  claim result.site == @site
+  claim result.court.tiles
+    == @court.tiles.filter(tile => @site.ruin.tiles.has(tile) or not tiles.has(tile))
+
+  loose = tiles.filter(tile => not @site.is_fixed(tile))
+  proof {
+    ruin = @site.ruin.tiles
+    filter_same(
+      @court.tiles,
+      tile => not loose.has(tile),
+      tile => ruin.has(tile) or not tiles.has(tile),
+    )
+    filter_all(ruin, tile => not loose.has(tile))
+    filter_join(ruin, @court.tiles[ruin.size..], tile => not loose.has(tile))
+  }
+
+  Attempt { site: @site, court: @court.without_tiles(loose) }
+}
 
 // A tile to lay next, or else one that the answer has no place for.
 pub data Hint { tile: Tile, is_misplaced: Bool }

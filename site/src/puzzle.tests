@@ -1,5 +1,6 @@
 import ./fitting { moves }
 import ./picture { Picture }
+import ./plan
 
 fn tally_of(courtyard: Courtyard) -> Tally {
   drawn = Picture(courtyard.tiles)
@@ -28,4 +29,16 @@ test "a hint points out a stray piece first" {
   stray = Tile.against(:hexagon, courtyard.free_sides()[1], 1)
   courtyard.lay(stray)
   expect site.hint(courtyard) == Hint { tile: stray, is_misplaced: true }
+}
+
+test "an attempt refuses more pieces than are in stock, and a lifted piece goes back there" {
+  fresh = Attempt(Site(:broken_basin))
+  answer = copy fresh.site.answer
+  spare = plan.read_tile("b0:50,0,0,0") else panic("it's not a tile")
+  expect fresh.with_tiles(answer + [spare]) fails Refusal.spent
+
+  solved = fresh.with_tiles(answer)
+  expect solved.with_tiles([spare]) fails Refusal.spent
+  expect solved.without_tiles([answer[0]]).with_tiles([spare]) succeeds
+  expect solved.without_tiles(solved.court.tiles) == fresh
 }

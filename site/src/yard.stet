@@ -94,20 +94,9 @@ pub fn is_fixed(tile: Tile) -> Bool { @site is some(site) and site.is_fixed(tile
 pub fn set_repeat(symmetry: Symmetry) { @saved_symmetry.set(symmetry) }
 
 // Lays all of the tiles, or fails with a Refusal and lays none.
-pub fn lay(tiles: [Tile]) {
-  var grown = @court
-  for tile in tiles { grown.lay(tile) }
-  advance_to(grown)
-}
+pub fn lay(tiles: [Tile]) { advance_to(@court.with_tiles(tiles)) }
 
-pub fn lift(tiles: [Tile]) {
-  var rest = @court
-  for index, tile in reverse @court.tiles {
-    if tiles.has(tile) { rest.lift(index) }
-  }
-
-  advance_to(rest)
-}
+pub fn lift(tiles: [Tile]) { advance_to(@court.without_tiles(tiles)) }
 
 pub fn undo() {
   if @history.undo(edit @court) { save() }
