@@ -1,0 +1,157 @@
+// The player's own courtyard, any puzzle that's being played, and what Undo remembers of each.
+import extra/undo { History }
+import ./courtyard { Courtyard }
+import ./puzzle { Attempt, Site }
+import ./tile { Tile }
+
+const undo_steps = 200
+
+pub type Game {
+  pub readonly own: Courtyard,
+  own_history: History<Courtyard> = History<Courtyard>.new(max_steps: undo_steps),
+  pub readonly attempt: Attempt? = none,
+  attempt_history: History<Attempt> = History<Attempt>.new(max_steps: undo_steps),
+}
+  claim @own_history.max_steps == undo_steps and @attempt_history.max_steps == undo_steps
+  // Nothing that's done in a puzzle touches the player's own courtyard, or its history.
+  claim every pub method except [start_over, reload] {
+    if old @attempt is not none or @attempt is not none {
+      identical(@own, old @own) and identical(@own_history, old @own_history)
+    }
+  }
+  // A move is one step. Undo takes it back, and Redo makes it again.
+  claim every pub method except [undo, redo, begin, go_home, start_over, reload] {
+    if @court() == (old self).court() {
+      identical(self, old self)
+    } else {
+      @undone().court() == (old self).court() and not @can_redo()
+    }
+  }
+
+pub fn Game.new(take own: Courtyard) -> Game {
+  claim result.court() == own and not result.can_undo() and not result.can_redo()
+
+  Game { own }
+}
+
+// The courtyard that's on the board.
+pub fn Game.court(self) -> read Courtyard {
+  if @attempt is some(attempt) { attempt.court } else { @own }
+}
+
+pub fn Game.is_fixed(self, tile: Tile) -> Bool {
+  @attempt is some(attempt) and attempt.site.is_fixed(tile)
+}
+
+// Lays all of the tiles, or fails with a Refusal and lays none.
+pub fn Game.lay(edit self, tiles: [Tile]) {
+  spec is_in_stock = if old @attempt is some(attempt) { attempt.has_in_stock(tiles) } else { true }
+  claim succeeds == ((old self).court().has_room_for(tiles) and is_in_stock)
+  claim if fails {
+    identical(self, old self)
+  } else {
+    @court().tiles == (old self).court().tiles + tiles
+  }
+
+  if edit @attempt is some(attempt) {
+    next = attempt.with_tiles(tiles)
+    advance(edit attempt, next, edit @attempt_history)
+  } else {
+    next = @own.with_tiles(tiles)
+    advance(edit @own, next, edit @own_history)
+  }
+}
+
+pub fn Game.lift(edit self, tiles: [Tile]) {
+  claim every tile: Tile {
+    @court().tiles.has(tile)
+      == ((old self).court().tiles.has(tile) and ((old self).is_fixed(tile) or not tiles.has(tile)))
+  }
+
+  if edit @attempt is some(attempt) {
+    next = attempt.without_tiles(tiles)
+    advance(edit attempt, next, edit @attempt_history)
+  } else {
+    next = @own.without_tiles(tiles)
+    advance(edit @own, next, edit @own_history)
+  }
+}
+
+fn advance<T: Equal + Copy>(edit value: T, take next: T, edit history: History<T>) {
+  if next != value { history.record(replace(edit value, next)) }
+}
+
+pub fn Game.can_undo(self) -> Bool {
+  if @attempt is none { @own_history.can_undo() } else { @attempt_history.can_undo() }
+}
+
+pub fn Game.can_redo(self) -> Bool {
+  if @attempt is none { @own_history.can_redo() } else { @attempt_history.can_redo() }
+}
+
+// Returns false if there's nothing to undo.
+pub fn Game.undo(edit self) -> Bool {
+  claim result == old @can_undo()
+  claim if result { identical(@redone(), old self) } else { identical(self, old self) }
+
+  if edit @attempt is some(attempt) {
+    @attempt_history.undo(edit attempt)
+  } else {
+    @own_history.undo(edit @own)
+  }
+}
+
+pub fn Game.redo(edit self) -> Bool {
+  claim result == old @can_redo()
+  claim if result { identical(@undone(), old self) } else { identical(self, old self) }
+
+  if edit @attempt is some(attempt) {
+    @attempt_history.redo(edit attempt)
+  } else {
+    @own_history.redo(edit @own)
+  }
+}
+
+// These two are for claims, which can't make a call that edits.
+fn Game.undone(self) -> Game {
+  var game = self
+  _ = game.undo()
+  game
+}
+
+fn Game.redone(self) -> Game {
+  var game = self
+  _ = game.redo()
+  game
+}
+
+pub fn Game.begin(edit self, take site: Site) {
+  claim @attempt?.site == site and @court() == site.ruin and not @can_undo() and not @can_redo()
+
+  @attempt = Attempt(site)
+  @attempt_history.clear()
+}
+
+pub fn Game.go_home(edit self) {
+  claim @attempt is none and @court() == old @own
+
+  @attempt = none
+}
+
+pub fn Game.start_over(edit self, take courtyard: Courtyard) {
+  claim @attempt is none and @court() == courtyard
+  claim courtyard == old @own or @undone().court() == old @own
+
+  @go_home()
+  advance(edit @own, courtyard, edit @own_history)
+}
+
+// Takes the courtyard that another tab saved. The history goes, or Undo could erase that tab's
+// work.
+pub fn Game.reload(edit self, take own: Courtyard) {
+  claim @own == own and not @own_history.can_undo() and not @own_history.can_redo()
+  claim identical(@attempt, old @attempt) and identical(@attempt_history, old @attempt_history)
+
+  @own = own
+  @own_history.clear()
+}

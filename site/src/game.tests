@@ -1,0 +1,95 @@
+import ./point { Point, Side }
+import ./puzzle { Puzzle }
+import ./samples
+
+type Plot = Int where 0 <= it < 4
+type Step = lay(Plot) | lift(Plot) | lift_all | undo | redo | begin | go_home | start_over | reload
+
+// These stand well clear of each other, and of any ruin.
+fn bow_tie_at(plot: Int) -> Tile {
+  Tile(:bow_tie, Side { from: Point { a: 50 + 5 * plot }, heading: 0 })
+}
+
+// The model of a history: every version of the board, and which of them is showing.
+data Versions { boards: List<List<Tile>>, at: Int = 0 }
+
+fn Versions.board(self) -> List<Tile> { @boards[@at] }
+
+fn Versions.change_to(edit self, board: [Tile]) {
+  if board == @board() { return }
+  @at += 1
+  @boards.truncate(@at)
+  @boards.push(board)
+}
+
+test "a game agrees with plain lists of its boards" (steps: List<Step>) {
+  site = Site(:broken_basin)  // Its stock has two bow ties.
+  ruin = copy site.ruin.tiles
+  lone = samples.lone_decagon()
+  var game = Game(Courtyard())
+
+  // The player's own comes first, and a puzzle's after it.
+  var models: List<Versions> = [Versions { boards: [[]] }]
+  for step in steps {
+    last = models.size - 1
+    board = models[last].board()
+    match step {
+      :lay(plot) => {
+        tile = bow_tie_at(plot)
+        if board.has(tile) or (last == 1 and board.size == ruin.size + 2) {
+          expect game.lay([tile]) fails
+        } else {
+          game.lay([tile])
+          models[last].change_to(board + [tile])
+        }
+      }
+      :lift(plot) => {
+        game.lift([bow_tie_at(plot)])
+        models[last].change_to(board.filter(tile => tile != bow_tie_at(plot)))
+      }
+      :lift_all => {
+        game.lift(board)
+        models[last].change_to(if last == 1 { ruin } else { [] })
+      }
+      :undo => {
+        expect game.undo() == (models[last].at > 0)
+        models[last].at = max(models[last].at - 1, 0)
+      }
+      :redo => {
+        expect game.redo() == (models[last].at + 1 < models[last].boards.size)
+        models[last].at = min(models[last].at + 1, models[last].boards.size - 1)
+      }
+      :begin => {
+        game.begin(site)
+        models = [models[0], Versions { boards: [ruin] }]
+      }
+      :go_home => {
+        game.go_home()
+        models.truncate(1)
+      }
+      :start_over => {
+        game.start_over(lone)
+        models.truncate(1)
+        models[0].change_to(lone.tiles)
+      }
+      :reload => {
+        game.reload(lone)
+        models[0] = Versions { boards: [lone.tiles] }
+      }
+    }
+
+    shown = models[models.size - 1]
+    expect game.court().tiles == shown.board() and game.own.tiles == models[0].board()
+    expect game.can_undo() == (shown.at > 0)
+      and game.can_redo() == (shown.at + 1 < shown.boards.size)
+  }
+}
+
+test "Undo goes back 200 moves, and no further" {
+  var game = Game(Courtyard())
+  for plot in 0..203 { game.lay([bow_tie_at(plot)]) }
+  while game.undo() {}
+  expect game.court().tiles.size == 3
+  while game.redo() {}
+  expect game.court().tiles.size == 203
+}
