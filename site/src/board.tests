@@ -1,5 +1,9 @@
-import test_tabs { open_blank_tab, wait }
+import random
+import test_tabs { BrowserTab, open_blank_tab, wait }
+import ./kind { Kind }
 import ./playing { click_at, ground, pieces }
+import ./puzzle { Puzzle }
+import ./survey
 
 with test_tabs
 
@@ -19,7 +23,74 @@ test "a courtyard of the largest size can still be played, and refuses one piece
   tab.click("New")
 }
 
-test "the page survives being used at random" {
+test "the page survives being used at random, and still agrees with its board" {
   set_time_limit(120s)
-  playing.start("Lone star").run_random_steps(60)
+  tab = playing.start("Lone star")
+  tab.run_random_steps(60)
+  survey.expect_agreement(tab)
+}
+
+// Clicks at random seldom lay a piece, so these are whole moves, made by the keys.
+fn make_a_move(tab: BrowserTab, kinds: [Kind], edit dice: random.Rng) {
+  arrow = ["left", "right", "up", "down"][dice.below(4)]
+  piece = "{Int(kinds[dice.below(kinds.size)]) + 1}"
+  keys: List<Text> = match dice.below(10) {
+    0 => ["ctrl+z"]
+    1 => ["ctrl+z", "ctrl+z", "ctrl+shift+z"]
+    2 | 3 => ["l", arrow, "enter"]
+    4 => [piece, arrow, "r", "enter"]
+    else => [piece, arrow, "enter"]
+  }
+
+  for key in keys { tab.press(key) }
+}
+
+test "after each random move, the totals and the saved plan match the board" {
+  set_time_limit(120s)
+  (design, seed) = each(("Bare ground", 1), ("Lone star", 2), ("Orchard", 3))
+  tab = playing.start(design)
+  var dice = random.new(u64(seed)), seen = Set<Text>()
+  for _ in 0..40 {
+    match dice.below(12) {
+      0 => tab.click("×{[1, 2, 5, 10][dice.below(4)]}")
+      1 => tab.click("Mirror")
+      2 => tab.reload()
+      else => make_a_move(tab, Kind.all, edit dice)
+    }
+
+    survey.expect_agreement(tab)
+    seen.add(playing.totals(tab))
+  }
+
+  expect seen.size >= 10
+}
+
+test "random moves in a puzzle keep to its stock, and leave the player's own courtyard alone" {
+  set_time_limit(120s)
+  choice = each(Puzzle.all)
+  tab = playing.start("Lone star")
+  own = survey.drawn_shapes(tab)
+  tab.click("Puzzles")
+  tab.click(choice.title)
+  (ruin, stock) = (survey.drawn_shapes(tab), survey.numbers_in(tab, ".stock"))
+  stocked = Kind.all.filter(kind => stock[Int(kind)] > 0)
+  var dice = random.new(u64(Int(choice))), has_run_out = false
+  for _ in 0..30 {
+    make_a_move(tab, stocked, edit dice)
+    survey.expect_agreement(tab)
+    expect survey.saved_shapes(tab) == own
+
+    shapes = survey.drawn_shapes(tab)
+    expect ruin.all(shape => shapes.has(shape))
+    played = shapes.filter(shape => not ruin.has(shape)).map(survey.kind_of)
+    left = Kind.all.map(kind => stock[Int(kind)] - played.count(it => it == kind))
+    expect survey.numbers_in(tab, ".stock") == left
+    if played.any(kind => left[Int(kind)] == 0) { has_run_out = true }
+  }
+
+  expect has_run_out
+  tab.click("My courtyard")
+  expect survey.drawn_shapes(tab) == own and tab.is_disabled("Redo")
+  tab.click("Undo")
+  expect pieces(tab) == "66 pieces" and tab.is_disabled("Undo")
 }
