@@ -103,7 +103,6 @@ pub fn Courtyard.with_tiles(self, tiles: [Tile]) -> Courtyard {
   for at, tile in tiles {
     invariant grown.tiles == @tiles + tiles[..at] and @has_room_for(tiles[..at])
 
-    prove has_room(tile, grown.tiles) == (has_room(tile, @tiles) and has_room(tile, tiles[..at]))
     grown.lay(tile)
   }
 
@@ -143,6 +142,5 @@ pub fn Courtyard.free_sides(self) -> List<Side> {
 
   free = sides.filter(side => not side.is_faced_by(taken))
   prove every side in free { not has_neighbor(side, @tiles) }
-  prove every side in sides { has_neighbor(side, @tiles) or free.has(side) }
   free
 }

@@ -105,10 +105,6 @@ pub spec fn ends_at(side: Side, end: Point) -> Bool {
 pub proof fn steps_follow_sines(side: Side, end: Point, axis: Heading) {
   require ends_at(side, end)
   claim height(end, axis) == height(side.from, axis).plus(rise(1, side.heading - axis))
-
-  cases axis, side.heading
-  unfold height(end, axis)
-  unfold height(side.from, axis)
 }
 
 // Whether `next` begins where `side` ends, and turns from it by `tenths`.
@@ -122,7 +118,8 @@ pub spec fn faces(one: Side, other: Side) -> Bool {
   ends_at(one, other.from) and ends_at(other, one.from)
 }
 
-spec fn lies_before(first: [Point], second: [Point], axis: Heading) -> Bool {
+pub spec fn lies_before(first: [Point], second: [Point], axis: Heading) -> Bool {
+  opaque
   every near in first {
     every far in second { not is_higher(near, far, axis) }
   }
@@ -136,7 +133,8 @@ pub spec fn has_line_between(first: [Point], second: [Point]) -> Bool {
   }
 }
 
-spec fn lies_clear_before(first: [Point], second: [Point], axis: Heading) -> Bool {
+pub spec fn lies_clear_before(first: [Point], second: [Point], axis: Heading) -> Bool {
+  opaque
   every near in first {
     every far in second { is_higher(far, near, axis) }
   }
@@ -192,8 +190,6 @@ pub proof fn offsets_are_exact(point: Point, other: Point, axis: Heading) {
 
   (mine, theirs) = (height(point, axis), height(other, axis))
   (whole, phis) = (mine.whole - theirs.whole, mine.phis - theirs.phis)
-  heights_are_in_range(point, axis)
-  heights_are_in_range(other, axis)
   offset_is_rank_of_height(point, axis)
   offset_is_rank_of_height(other, axis)
   rank_is_exact(i32(whole), i32(phis))

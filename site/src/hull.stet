@@ -1,8 +1,12 @@
 // Convex shapes, and the exact test of whether two overlap. Two convex shapes are apart just when a
 // line parallel to one of their sides runs between them, and here every side lies along one of five
 // axes.
-import ./geometry { has_gap_between, has_line_between, is_in_exact_range }
+import ./geometry {
+  has_gap_between, has_line_between, is_in_exact_range, lies_before, lies_clear_before,
+}
 import ./point { Heading, Point }
+
+part proofs/hull
 
 const axis_count = 5
 
@@ -49,6 +53,11 @@ pub fn Hull.overlaps(self, other: Hull) -> Bool {
     result == not has_line_between(@corners, other.corners)
   }
 
+  proof if @is_exact() and other.is_exact() {
+    all_spans_are_exact(self, other)
+    all_spans_are_exact(other, self)
+  }
+
   for axis in 0..axis_count {
     if @spans[axis].high <= other.spans[axis].low { return false }
     if other.spans[axis].high <= @spans[axis].low { return false }
@@ -63,15 +72,15 @@ pub fn Hull.touches(self, other: Hull) -> Bool {
     result == not has_gap_between(@corners, other.corners)
   }
 
+  proof if @is_exact() and other.is_exact() {
+    all_spans_are_exact(self, other)
+    all_spans_are_exact(other, self)
+  }
+
   for axis in 0..axis_count {
     if @spans[axis].high < other.spans[axis].low { return false }
     if other.spans[axis].high < @spans[axis].low { return false }
   }
 
   true
-}
-
-pub proof fn the_corners_decide(one: Hull, other: Hull) {
-  require one.corners == other.corners
-  claim one == other
 }

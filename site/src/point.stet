@@ -22,10 +22,7 @@ pub fn Point.plus(self, other: Point) -> Point {
 
 // The point that this one comes to when the plane is turned about the origin.
 pub fn Point.turned(self, tenths: Heading) -> Point {
-  claim Vector.of(result) == rotation(self, tenths) by {
-    cases tenths
-    unfold rotation(self, tenths)
-  }
+  claim Vector.of(result) == rotation(self, tenths)
 
   (a, b, c, d) = match tenths % 5 {
     0 => (@a, @b, @c, @d)
@@ -103,6 +100,7 @@ pub fn Side.next(self, tenths: Int) -> Side {
 // The side that leads to this one round a corner that turns by `tenths`.
 pub fn Side.previous(self, tenths: Int) -> Side {
   claim result.next(tenths) == self
+  claim leads_to(result, tenths, self)
 
   heading = turn(@heading, -tenths)
   Side { from: @from.stepped(turn(heading, 5)), heading }

@@ -132,8 +132,6 @@ pub fn Attempt.without_tiles(self, tiles: [Tile]) -> Attempt {
       tile => not loose.has(tile),
       tile => ruin.has(tile) or not tiles.has(tile),
     )
-    filter_all(ruin, tile => not loose.has(tile))
-    filter_join(ruin, @court.tiles[ruin.size..], tile => not loose.has(tile))
   }
 
   Attempt { site: @site, court: @court.without_tiles(loose) }

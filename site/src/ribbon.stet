@@ -1,9 +1,9 @@
 // Straps join across the seams into ribbons.
 import ./geometry { faces }
 import ./strap {
-  Crossing, End, Strap, crossings_along, a_decagon_has_a_crossing_strap, a_side_has_both_levels,
-  lean_together, a_laid_strap_ends_at_laid_sides, a_strap_carries_on, one_strap_at_an_end, joins,
-  straps_of,
+  Crossing, End, Strap, a_decagon_has_a_crossing_strap, a_laid_strap_ends_at_laid_sides,
+  a_side_has_both_levels, a_strap_carries_on, crossings_along, joins, lean_together,
+  one_strap_at_an_end, straps_of,
 }
 import ./tile { Tile, has_neighbor, have_distinct_sides }
 

@@ -14,7 +14,10 @@ pub type Shape = List<Text>
 type Edge = (Text, Text)
 
 fn shapes_in(outlines: Str) -> List<Shape> {
-  outlines.replace("Z", "").split('M').list()[1..].map(shape => shape.split('L').list().map(corner => Text(corner)))
+  outlines.replace("Z", "")
+    .split('M')
+    .list()[1..]
+    .map(shape => shape.split('L').list().map(corner => Text(corner)))
 }
 
 pub fn drawn_shapes(tab: BrowserTab) -> List<Shape> {
@@ -22,6 +25,7 @@ pub fn drawn_shapes(tab: BrowserTab) -> List<Shape> {
   outlines = List.filled_by(tab.count(css("#garden .tiles")), i => {
     tab.attribute(css("#garden .tiles:nth-child({2 * i + 1})"), "d") else panic("it has no outline")
   })
+
   shapes_in(outlines.join("")).sorted()
 }
 
@@ -31,7 +35,8 @@ pub fn saved_shapes(tab: BrowserTab) -> List<Shape> {
 }
 
 fn corner_at(shape: Shape, i: Int) -> Spot {
-  [x, y] = shape[i % shape.size].words().list().filter_map(word => word.to_float()) else panic("not a corner")
+  [x, y] = shape[i % shape.size].words().list().filter_map(word => word.to_float())
+    else panic("not a corner")
   Spot { x, y }
 }
 
@@ -80,7 +85,9 @@ pub fn totals_of(shapes: [Shape]) -> List<Int> {
 
   // A path has two ends, and two end at each free edge.
   free = Set.of(edges.keys().filter(((from, to)) => not edges.has((to, from))))
-  beds = shapes.count(shape => shape.size % 5 == 0 and every i in 0..shape.size { not free.has(edge_at(shape, i)) })
+  beds = shapes.count(
+    shape => shape.size % 5 == 0 and every i in 0..shape.size { not free.has(edge_at(shape, i)) }
+  )
   [laps / 2, beds, free.size, shapes.size]
 }
 

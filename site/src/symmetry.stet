@@ -75,15 +75,12 @@ fn Symmetry.add_turns(self, tile: Tile, edit tiles: List<Tile>) {
   claim if before.is_empty() { tiles.first() == tile }
 
   for tenths in 0..10 by 10 / @folds.count {
-    invariant before.is_prefix_of(tiles)
     invariant every done in 0..tenths {
       if done < 10 and @turns_by(done) {
         any other in tiles { is_turned_copy(other, tile, done) }
       }
     }
 
-    invariant every i in before.size..tiles.size { @turns_into(tile, tiles[i]) }
-    invariant if are_all_different(before) { are_all_different(tiles) }
     invariant if before.is_empty() {
       if tenths == 0 { tiles.is_empty() } else { tiles.first() == tile }
     }

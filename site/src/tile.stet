@@ -3,7 +3,7 @@ import ./geometry {
   faces, is_reflection_of, is_rotation_of, has_line_between, is_in_exact_range, is_within, leads_to,
   share_only_a_stretch, stands_on,
 }
-import ./hull { Hull, the_corners_decide }
+import ./hull { Hull }
 import ./kind { Kind }
 import ./point { Heading, Point, Side, turn }
 
@@ -61,6 +61,17 @@ pub fn Tile.against(kind: Kind, seam: Side, posture: Int) -> Tile {
 
   var side = seam.reversed()
   for tenths in reverse kind.turns()[..posture] { side = side.previous(tenths) }
+
+  // The outline retraces these steps, of which there are at most two.
+  prove match posture {
+    0 => side == seam.reversed()
+    1 => leads_to(side, kind.turns()[0], seam.reversed())
+    else => posture == 2 and any between: Side {
+      leads_to(side, kind.turns()[0], between)
+        and leads_to(between, kind.turns()[1], seam.reversed())
+    }
+  }
+
   Tile(kind, side)
 }
 

@@ -4,26 +4,6 @@ pub proof fn offset_is_rank_of_height(point: Point, axis: Heading) {
   require is_within(point, exact_range)
   claim point.offset(axis) returns _
   claim point.offset(axis) == rank(height(point, axis).whole, height(point, axis).phis)
-
-  cases axis
-  unfold height(point, axis)
-}
-
-proof fn opposite_axes(point: Point, other: Point, axis: Heading, opposite: Heading) {
-  require (axis - opposite).abs() == 5
-  claim is_higher(point, other, axis) == is_higher(other, point, opposite)
-
-  prove height(point, axis).plus(height(point, opposite)) == Length {} by {
-    cases axis, opposite
-    unfold height(point, axis)
-    unfold height(point, opposite)
-  }
-
-  prove height(other, axis).plus(height(other, opposite)) == Length {} by {
-    cases axis, opposite
-    unfold height(other, axis)
-    unfold height(other, opposite)
-  }
 }
 
 pub proof fn slopes(side: Side, end: Point, axis: Heading) {
@@ -34,9 +14,6 @@ pub proof fn slopes(side: Side, end: Point, axis: Heading) {
   claim is_higher(side.from, end, axis) == (angle > 5)
 
   steps_follow_sines(side, end, axis)
-  cases side.heading - axis
-  unfold is_higher(end, side.from, axis)
-  unfold is_higher(side.from, end, axis)
 }
 
 // Whether a shape has this side, and some ground on the inside of it.
@@ -55,9 +32,6 @@ pub proof fn stands_on_corner(shape: [Point], side: Side, tenths: Int, next: Sid
   slopes(next, end, side.heading)
   slopes(side, next.from, next.heading)
   steps_follow_sines(side, next.from, side.heading)
-  steps_follow_sines(next, end, next.heading)
-  prove is_higher(end, side.from, side.heading)
-  prove is_higher(side.from, next.from, next.heading)
 }
 
 proof fn neither_lies_before(first: [Point], second: [Point], side: Side, axis: Heading) {
@@ -67,12 +41,9 @@ proof fn neither_lies_before(first: [Point], second: [Point], side: Side, axis: 
   if (side.heading - axis).abs() == 5 {
     prove every corner in second {
       is_higher(corner, side.from, side.heading) == is_higher(side.from, corner, axis)
-    } by {
-      opposite_axes(corner, side.from, side.heading, axis)
     }
   } else {
     if first.first_where(corner => ends_at(side, corner)) is some(end) and axis != side.heading {
-      prove second.has(end)
       slopes(side, end, axis)
     }
   }
@@ -86,7 +57,6 @@ pub proof fn no_line_parts_shapes_on_one_side(first: [Point], second: [Point], s
     not lies_before(first, second, axis) and not lies_before(second, first, axis)
   } by {
     neither_lies_before(first, second, side, axis)
-    neither_lies_before(second, first, side, axis)
   }
 }
 
@@ -100,15 +70,6 @@ proof fn heights_along_a_line(side: Side, point: Point, axis: Heading) {
   require is_in_line(side, point)
   claim height(point, axis)
     == height(side.from, axis).plus(long_rise(steps_along(side, point), side.heading - axis))
-
-  next = if side.heading == 9 { 0 } else { side.heading + 1 }
-  cases axis, side.heading
-  unfold height(point, axis)
-  unfold height(side.from, axis)
-  unfold height(point, next)
-  unfold height(side.from, next)
-  unfold height(point, side.heading)
-  unfold height(side.from, side.heading)
 }
 
 proof fn one_step_along_is_the_end(side: Side, point: Point) {
@@ -141,7 +102,6 @@ pub proof fn stretch_by_offsets(
         < end.offset(slant) - one.from.offset(slant))
 
   offsets_are_exact(one.from, other.from, one.heading)
-  unfold share_only_a_stretch(one, other)
   if is_in_line(one, other.from) {
     apart = steps_along(one, other.from)
     next = if one.heading == 9 { 0 } else { one.heading + 1 }
@@ -169,9 +129,6 @@ proof fn heights_are_in_range(point: Point, axis: Heading) {
   require is_in_exact_range(point)
   claim height(point, axis).whole.abs() <= exact_range / 2,
     height(point, axis).phis.abs() <= exact_range / 2
-
-  cases axis
-  unfold height(point, axis)
 }
 
 proof fn times_phi_keeps_the_sign(whole: Int, phis: Int) {
@@ -184,18 +141,12 @@ proof fn stretches_interleave(one: Side, end: Point, other: Side, other_end: Poi
   claim not (is_higher(one.from, other.from, axis) and is_higher(end, other_end, axis))
   claim not (is_higher(other.from, one.from, axis) and is_higher(other_end, end, axis))
 
-  unfold share_only_a_stretch(one, other)
   apart = steps_along(one, other.from)
   times_phi_keeps_the_sign(apart.whole, apart.phis)
   times_phi_keeps_the_sign(2 - apart.whole, -apart.phis)
   heights_along_a_line(one, other.from, axis)
   steps_follow_sines(one, end, axis)
   steps_follow_sines(other, other_end, axis)
-  cases one.heading - axis
-  unfold is_higher(one.from, other.from, axis)
-  unfold is_higher(other.from, one.from, axis)
-  unfold is_higher(end, other_end, axis)
-  unfold is_higher(other_end, end, axis)
 }
 
 pub proof fn a_shared_stretch_leaves_no_gap(
@@ -244,7 +195,6 @@ pub proof fn rotation_keeps_corners(
     is_rotation_of(side, old_side, tenths)
   claim is_rotation_of(next, old_next, tenths)
 
-  cases old_side.heading, tenths
   unfold rotation(old_side.from, tenths)
   unfold rotation(old_next.from, tenths)
 }
@@ -258,6 +208,4 @@ pub proof fn reflection_keeps_corners(
 ) {
   require leads_to(old_side, angle, old_next), leads_to(previous, angle, side)
   claim is_reflection_of(side, old_side) == is_reflection_of(previous, old_next)
-
-  cases old_side.heading, old_next.heading
 }

@@ -43,29 +43,4 @@ proof fn a_word_splits(tile: Tile) {
   }
 
   claim word[1..].cut(':') == (signed_decimal(side.heading), some(numbers_of(side.from)))
-
-  unfold word_for(tile)
-  cases tile.kind
 }
-
-proof fn words_rejoin(words: [[u8]]) {
-  require every word in words { is_word(word) }
-  claim words.join(" ").word_list() == words
-
-  if words.size > 1 {
-    words_rejoin(words[1..])
-    rest = words[1..].join(" ")
-    prove words.join(" ") == words[0] + " " + rest
-    first_word(words[0], " " + rest)
-    a_space_is_skipped(rest)
-  } else {
-    if words.size == 1 { first_word(words[0], "") }
-  }
-}
-
-proof fn first_word(word: [u8], rest: [u8]) {
-  require is_word(word), rest.is_empty() or rest[0] == ' '
-  claim (word + rest).word_list() == [word] + rest.word_list()
-}
-
-proof fn a_space_is_skipped(rest: [u8]) { claim (" " + rest).word_list() == rest.word_list() }

@@ -77,9 +77,6 @@ proof fn ends_come_in_pairs(loom: Loom, one: Strap, other: Strap) {
   claim (one.entry == other.entry) == (one.exit == other.exit)
   claim (one.entry == other.exit) == (one.exit == other.entry)
   claim loom.straps.has(one.exit) and loom.straps.has(other.exit)
-
-  unfold loom.is_paired()
-  prove loom.holds(one.reversed()) and loom.holds(other.reversed())
 }
 
 // If the next strap had been met before, then so would the last one, unless the ribbon had closed.
@@ -94,7 +91,6 @@ proof fn the_next_strap_is_new(loom: Loom, ribbon: Ribbon, next: Strap) {
   } by {
     ends_come_in_pairs(loom, straps[i], next)
     prove if i > 0 { joins(straps[i - 1].exit, straps[i].entry) }
-    prove if i + 1 < straps.size { joins(straps[i].exit, straps[i + 1].entry) }
   }
 }
 
@@ -102,23 +98,11 @@ proof fn the_next_strap_is_new(loom: Loom, ribbon: Ribbon, next: Strap) {
 proof fn nothing_branches_off(loom: Loom, whole: Ribbon, end: End, next: End) {
   require loom.is_whole(whole), whole.passes(end), joins(end, next), loom.straps.has(next)
   claim whole.passes(next)
-
-  straps = whole.straps
-  if straps.find_where(strap => strap.has_end(end)) is some(i) {
-    prove if i > 0 { joins(straps[i - 1].exit, straps[i].entry) }
-    prove if i + 1 < straps.size { joins(straps[i].exit, straps[i + 1].entry) }
-  }
 }
 
 proof fn both_ends_or_neither(loom: Loom, ribbon: Ribbon, strap: Strap) {
   require loom.is_paired(), loom.carries(ribbon), loom.holds(strap)
   claim ribbon.passes(strap.entry) == ribbon.passes(strap.exit)
-
-  prove every other in ribbon.straps {
-    other.has_end(strap.entry) == other.has_end(strap.exit)
-  } by {
-    ends_come_in_pairs(loom, strap, other)
-  }
 }
 
 // So a ribbon that starts off a whole one stays off it.
@@ -147,8 +131,6 @@ proof fn a_new_ribbon_is_whole(loom: Loom, ribbons: [Ribbon], ribbon: Ribbon) {
 
   claim loom.has_finished(ribbons + [ribbon]) and share_no_strap(ribbons + [ribbon])
 
-  unfold loom.has_finished(ribbons)
-  unfold is_woven(ribbon.start(), ribbons)
   prove every whole in ribbons {
     every at in 0..ribbon.straps.size {
       not whole.passes(ribbon.straps[at].entry) and not whole.passes(ribbon.straps[at].exit)
@@ -157,21 +139,14 @@ proof fn a_new_ribbon_is_whole(loom: Loom, ribbons: [Ribbon], ribbon: Ribbon) {
     ribbons_never_merge(loom, whole, ribbon, at)
   }
 
-  prove not is_woven(ribbon.finish(), ribbons) by { unfold is_woven(ribbon.finish(), ribbons) }
+  prove not is_woven(ribbon.finish(), ribbons)
+
   ends_come_in_pairs(loom, ribbon.straps[0], ribbon.straps[ribbon.straps.size - 1])
-  prove loom.is_whole(ribbon)
-  prove loom.has_finished(ribbons + [ribbon]) by { unfold loom.has_finished(ribbons + [ribbon]) }
-  unfold share_no_strap(ribbons)
-  unfold share_no_strap(ribbons + [ribbon])
 }
 
 proof fn one_more_is_woven(ribbons: [Ribbon], ribbon: Ribbon) {
   claim every end: End {
     is_woven(end, ribbons + [ribbon]) == (is_woven(end, ribbons) or ribbon.passes(end))
-  } by {
-    unfold is_woven(end, ribbons)
-    unfold is_woven(end, ribbons + [ribbon])
-    prove (ribbons + [ribbon])[ribbons.size] == ribbon
   }
 }
 
@@ -205,7 +180,6 @@ proof fn loose_ends_are_at_free_sides(loom: Loom, tiles: [Tile], ribbons: [Ribbo
   require loom.has_just_the_straps_of(tiles), loom.has_finished(ribbons)
   claim stop_only_at_free_sides(ribbons, tiles)
 
-  unfold loom.has_finished(ribbons)
   prove every end: End {
     if has_neighbor(end.side, tiles) { not loom.is_loose(end) }
   } by {
@@ -226,11 +200,6 @@ proof fn crossings_by_strap(ribbon: Ribbon, crossing: Crossing) {
 
   (first, rest) = (ribbon.straps[0], ribbon.straps[1..])
   prove ribbon.straps == [first] + rest
-  flat_map_join([first], rest, crossings_along)
-  prove ribbon.all_crossings()
-    == crossings_along(first)[Int(not ribbon.is_closed())..] + rest.flat_map(crossings_along)
-  prove crossings_along(first)[Int(not ribbon.is_closed())..].has(crossing)
-    == ribbon.crosses_at(0, crossing)
   prove rest.flat_map(crossings_along).has(crossing)
     == any at in 1..ribbon.straps.size { ribbon.crosses_at(at, crossing) }
 }
@@ -271,7 +240,6 @@ proof fn crossed_at_a_seam(ribbons: [Ribbon], tiles: [Tile], crossing: Crossing,
     }
 
     other = Crossing { strap: ribbon.straps[at], place: :seam, level: partner.entry.level }
-    prove other.strap.entry == partner.entry or joins(partner.entry, other.strap.entry)
     one_point_on_a_seam(crossing, other)
     crossed_by(ribbons, crossing, ribbon, at, other)
   }
@@ -283,22 +251,6 @@ proof fn one_point_on_a_seam(one: Crossing, other: Crossing) {
   require one.place == :seam, other.place == :seam, mine == theirs or faces(mine, theirs)
 
   claim one.doubled_point() == other.doubled_point()
-
-  unfold faces(mine, theirs)
-  cases mine.heading
-  unfold one.doubled_point()
-  unfold other.doubled_point()
-}
-
-proof fn one_point_at_a_corner(one: Crossing, other: Crossing) {
-  require one.place != :seam,
-    other.place != :seam,
-    lean_together(one.nearer_end(), other.nearer_end())
-  claim one.doubled_point() == other.doubled_point()
-
-  cases one.nearer_end().level, one.nearer_end().side.heading
-  unfold one.doubled_point()
-  unfold other.doubled_point()
 }
 
 proof fn crossed_in_a_decagon(
@@ -323,7 +275,6 @@ proof fn crossed_in_a_decagon(
       level: partner.exit.level,
     }
 
-    one_point_at_a_corner(crossing, other)
     crossed_by(ribbons, crossing, ribbon, at, other)
   }
 }
@@ -341,7 +292,6 @@ proof fn a_crossing_is_crossed(
   crossings_by_strap(ribbon, crossing)
   prove every it in ribbon.straps { it.is_on(tiles) }
   own = crossing.strap
-  a_laid_strap_ends_at_laid_sides(tiles, own)
   if crossing.place == :seam {
     prove every at in 0..ribbon.straps.size {
       if ribbon.crosses_at(at, crossing) { has_neighbor(own.entry.side, tiles) }

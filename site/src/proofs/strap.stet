@@ -4,18 +4,6 @@ pub proof fn a_laid_strap_ends_at_laid_sides(tiles: [Tile], strap: Strap) {
   require strap.is_on(tiles)
   claim strap.reversed().is_on(tiles)
   claim is_laid_side(strap.entry.side, tiles) and is_laid_side(strap.exit.side, tiles)
-
-  unfold strap.is_on(tiles)
-  unfold strap.reversed().is_on(tiles)
-  prove every tile in tiles {
-    every start in 0..tile.sides.size {
-      if strap.is_printed_at(tile, start) {
-        strap.reversed().is_printed_at(tile, start)
-          and tile.sides.has(strap.entry.side)
-          and tile.sides.has(strap.exit.side)
-      }
-    }
-  }
 }
 
 // The strap that enters a tile by side number `at`, on this level.
@@ -64,16 +52,14 @@ proof fn one_printed_strap_at_an_end(
   require one.entry == other.entry
   claim one == other
 
-  unfold one.is_printed_at(tiles[i], start)
-  unfold other.is_printed_at(tiles[j], other_start)
   prove tiles[i].sides.has(one.entry.side) and tiles[j].sides.has(one.entry.side)
   prove i == j
+
   ends = tiles[i].kind.strap_ends()
   if one.entry.level == :over {
     a_tile_has_each_side_once(tiles[i], start, other_start)
   } else {
     a_tile_has_each_side_once(tiles[i], ends[start], ends[other_start])
-    prove start == start_of(tiles[i].kind, ends[start])
   }
 }
 
@@ -81,8 +67,6 @@ pub proof fn one_strap_at_an_end(tiles: [Tile], one: Strap, other: Strap) {
   require have_distinct_sides(tiles), one.is_on(tiles), other.is_on(tiles), one.entry == other.entry
   claim one == other
 
-  unfold one.is_on(tiles)
-  unfold other.is_on(tiles)
   prove every i in 0..tiles.size {
     every start in 0..tiles[i].sides.size {
       every j in 0..tiles.size {
@@ -134,8 +118,8 @@ pub proof fn a_decagon_has_a_crossing_strap(tiles: [Tile], strap: Strap) {
     other.is_on(tiles) and other.kind == :decagon and lean_together(strap.entry, other.entry)
   }
 
-  unfold strap.is_on(tiles)
   prove any tile in tiles { tile.kind == :decagon and tile.sides.has(strap.entry.side) }
+
   if tiles.first_where(tile => tile.kind == :decagon and tile.sides.has(strap.entry.side))
         is some(tile)
       and tile.sides.find(strap.entry.side) is some(at) {

@@ -16,9 +16,6 @@ proof fn a_part_stands_on_each_side(tile: Tile, i: Int) {
   next = if at + 1 == sides.size { 0 } else { at + 1 }
   last = if next + 1 == sides.size { 0 } else { next + 1 }
   part = parts_of(tile.kind, sides)[if tile.kind == :bow_tie and 2 <= i <= 4 { 1 } else { 0 }]
-  prove part.has(sides[at].from) and part.has(sides[next].from) and part.has(sides[last].from) by {
-    cases tile.kind == :bow_tie
-  }
 
   geometry.stands_on_corner(part, sides[at], turns[at], sides[next], sides[last].from)
 }
@@ -119,7 +116,7 @@ proof fn all_sides_reflect(original: Tile, tile: Tile, i: Int) {
     all_sides_reflect(original, tile, i - 1)
     (at, next) = (opposite_number(tile.kind, i), opposite_number(tile.kind, i - 1))
     (before, after, angle) = (original.sides, tile.sides, tile.kind.turns()[i - 1])
-    prove tile.kind.turns()[at] == angle by { cases tile.kind, i }
+    prove tile.kind.turns()[at] == angle
     geometry.reflection_keeps_corners(before[at], before[next], after[i], after[i - 1], angle)
   }
 }
@@ -131,11 +128,6 @@ pub proof fn the_first_side_decides(one: Tile, other: Tile) {
 
   prove every i in 0..one.sides.size { one.sides[i] == other.sides[i] } by {
     each_side_decides_the_next(one, other, i)
-  }
-
-  prove one.sides == other.sides
-  prove every i in 0..one.hulls.size { one.hulls[i] == other.hulls[i] } by {
-    the_corners_decide(one.hulls[i], other.hulls[i])
   }
 }
 
