@@ -71,3 +71,18 @@ test "as it's drawn, every ribbon alternates, and just the closed ones are water
 
   expect crossings == 2 * bridges.size and crossings > 300
 }
+
+test "each shadow lies across its bridge, on the ribbon below" {
+  drawn = Picture(Design.lone_star.courtyard().tiles)
+  bridges = drawn.paths.bridge_decks.split('M').list()[1..].map(line => points_of(line))
+  shadows = drawn.shadows.split('M').list()[1..].map(line => points_of(line))
+  expect shadows.size == 10
+  for shadow in shadows {
+    center = shadow[0].mix(shadow[2], 0.5)
+    bridge = bridges.first_where(it => distance(it[0].mix(it[1], 0.5), center) < 0.1)
+      else panic("no bridge casts it")
+    way = (bridge[1] - bridge[0]).normalize_or_zero()
+    expect way.cross(shadow[1] - shadow[0]).abs() < 0.1
+      and way.cross(shadow[2] - shadow[1]).abs() > 20.0
+  }
+}

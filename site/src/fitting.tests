@@ -29,6 +29,14 @@ test "the courtyard accepts every tile of a move" {
   }
 }
 
+test "a tile is lifted with its copies, but not with another that lies where a copy would" {
+  var courtyard = samples.lone_decagon()
+  seams = courtyard.free_sides()
+  pentagons = [0, 3].map(i => Tile.against(:pentagon, seams[i], 0))
+  courtyard = courtyard.with_tiles(pentagons + [Tile.against(:rhombus, seams[6], 0)])
+  expect laid_copies(courtyard.tiles, pentagons[0], tenfold) == pentagons
+}
+
 test "a piece snaps to the side that faces the pointer, unless that's far away" {
   sides = samples.lone_decagon().free_sides()
   expect nearest_seam(sides, Spot { x: 10.0, y: -200.0 }) == sides[0]

@@ -42,3 +42,11 @@ test "an attempt refuses more pieces than are in stock, and a lifted piece goes 
   expect solved.without_tiles([answer[0]]).with_tiles([spare]) succeeds
   expect solved.without_tiles(solved.court.tiles) == fresh
 }
+
+test "a goal needs both its water and its flowers, and more of either will do" {
+  for (channels, beds, is_solved) in [
+    (6, 11, true), (5, 11, false), (6, 10, false), (7, 12, true),
+  ] {
+    expect Puzzle.dry_roses.is_solved_by(Tally { pieces: 0, channels, beds, paths: 0 }) == is_solved
+  }
+}

@@ -29,6 +29,14 @@ test "the first puzzle is solved in three clicks, and stays solved after a reloa
   expect tab.texts(css(".choice:has(.badge) strong")) == ["The broken basin"]
 }
 
+test "a puzzle that's only been started isn't listed as solved" {
+  tab = begin_basin()
+  click_at(tab, 160.0, -80.0)
+  expect pieces(tab) == "15 pieces"
+  tab.click("Puzzles")
+  expect tab.count(css(".choice")) == 6 and tab.count(css(".choice:has(.badge)")) == 0
+}
+
 test "a puzzle gives no extra pieces, and its own can't be lifted or undone" {
   tab = begin_basin()
   before = totals(tab)

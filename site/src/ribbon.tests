@@ -1,3 +1,4 @@
+import ./design { Design }
 import ./samples
 
 expect weave([]).is_empty()
@@ -33,4 +34,13 @@ test "each strap is in one ribbon, and two ribbons end at each free side and now
   ends = ribbons.flat_map(ribbon => ribbon.loose_ends())
   expect ends.size == 2 * courtyard.free_sides().size
   expect courtyard.free_sides().all(side => ends.count(end => end.side == side) == 2)
+}
+
+test "the ribbons that a piece is said to close are as many as fill when it's laid" {
+  tiles = Design.rose_court.courtyard().tiles
+  for piece in tiles {
+    rest = tiles.filter(tile => tile != piece)
+    still_wet = weave(rest).count(ribbon => ribbon.holds_water())
+    expect closed_by([piece], rest).size == 6 - still_wet
+  }
 }
