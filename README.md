@@ -29,16 +29,24 @@ Where the brief is silent, these were the choices:
 
 ## The rules, and how they're kept
 
-The proofs cover calls that return. They don't rule out a panic or an endless loop.
+The proofs cover calls that return. They don't rule out a panic or an endless loop. They stop at the values that the page is given to draw, so the SVG, the browser's storage and all of the controls are only tested.
+
+Claims about places are stated in geometry.stet, whose definitions use none of the page's arithmetic. The claims take its tables of steps and sines as given, and kind.stet's tables of each tile's angles and straps. Tests check those against trigonometry.
 
 | Rule | Proved | Only tested |
 |-|-|-|
-| Corners are exact, so a ring of tiles closes without drift. | A corner is four whole numbers. Every tile's outline ends where it began, a tile that's set against a side shares that side exactly, and turns add up exactly. Numbers of the form a + bφ are put in their true order, for any b up to 800,000. | That the four numbers mean the place that trigonometry gives, that a ring of pentagons closes, and that the courtyard's limit keeps b in that range. |
-| A piece that would overlap another is refused. | In every courtyard, including one that's read from a file, a straight line runs between any two tiles, taking a bow tie as its two halves. A tile is refused for overlap just when there's no such line along one of the tiles' five directions, and a refusal changes nothing. | That this agrees with measuring the area that two tiles share, which also checks where a bow tie is cut. Finding tiles that meet along part of a side, and choosing the side to snap to. |
-| Every ribbon alternates over and under. | A ribbon's crossings alternate along its length, and on round the join if it's closed. | That the two ribbons at a crossing are on different levels, that ribbons run straight across seams, and that the drawing shows every crossing so. |
-| Only closed ribbons hold water. | In a ribbon that holds water, every strap leads into another. A ribbon is left dry only if it comes to a side with no strap beyond it. | That each strap of each tile is in exactly one ribbon, and that just the closed ones are drawn as water. |
+| Corners are exact, so a ring of tiles closes without drift. | A corner is four whole numbers. Every tile's outline has its kind's angles and ends where it began, a tile that's set against a side shares that side exactly, and turns add up exactly. Every corner in a courtyard is near enough to the center to be compared with no rounding. | That a corner is drawn where trigonometry puts it, and that a ring of pentagons closes. |
+| A piece that would overlap another is refused, and so is one that's askew. | In every courtyard, including one that's read from a file, a straight line runs between any two tiles, taking a bow tie as its two halves, and no two meet along only part of a side. Within the limits above, a tile is accepted just when it keeps both true, by a line in one of the tiles' five directions. A refusal changes nothing. | That two tiles with no such line really share some area. Choosing the side to snap to. |
+| The lines continue across every seam. | Each strap of a courtyard's tiles is in just one ribbon, once, and the ribbons have no other straps. A ribbon that isn't closed starts and finishes at sides with no tile across them. | That ribbons are drawn straight across seams. |
+| Every ribbon alternates over and under. | A ribbon has a crossing at each seam that it passes, and two in each decagon. They alternate along its length, and on round the join if it's closed. Each is met at exactly the same point by one on the other level. | That no third ribbon passes that point, and that the drawing shows each crossing there, the right way up. |
+| Only closed ribbons hold water. | A courtyard's ribbon holds water just when each of its straps leads into another. The picture has a channel for each of those, and counts all the others as paths. | The channels' outlines and the totals on the screen. Which ribbons a move is about to close. |
+| Enclosed stars become flower beds. | The flower beds are just the decagons and pentagons that have a tile across every side. | That they're drawn so. |
+| Repeat and Mirror copy a move. | The copies are the piece's exact turns and reflections, each once. The courtyard accepts all of a move's tiles, and a copy is left out only if it has no room. | Finding the copies to lift. |
+| A saved courtyard comes back the same. | Every courtyard reads back from its plan. | That the plan is saved after each move, and is found again in a drawing. |
+| Undo takes back a move. | Undo restores the board from before the latest move or new start. Redo and Undo cancel each other exactly. | That earlier moves are remembered too, up to 200. |
+| A puzzle keeps to its stock, and your own courtyard waits. | No more pieces of a kind can be laid than are in stock, and the ruin's own can't be lifted, even by way of Undo. Starting, playing or leaving a puzzle changes neither your own courtyard nor its history. | That each puzzle can be solved, its hints, and when it counts as solved. |
 
-Flower beds, totals, repeats, puzzles, saving and all of the controls are only tested.
+The tests of random play read the board back from the SVG after each move, and work out from it what the totals, the saved plan and a puzzle's stock should be.
 
 ## The code
 
@@ -47,7 +55,8 @@ It's all in site/src.
 | Part | Files |
 |-|-|
 | Exact rules | golden, point, kind, hull, tile, courtyard, strap, ribbon, star, symmetry, plan |
-| The game | fitting, stops, design, puzzle, tally |
+| For proofs alone | geometry, and the lemmas in proofs/ |
+| The game | fitting, stops, design, puzzle, game, tally |
 | Geometry for drawing | plane, pattern, path, picture, frame, route |
 | State and input | yard, hand, camera, pointing, commands |
 | Views | app, board, garden, flowers, life, preview, tray, toolbar, advice, sheet, help, gallery, puzzling, drawing, saving |

@@ -19,7 +19,7 @@ pub type Game {
       identical(@own, old @own) and identical(@own_history, old @own_history)
     }
   }
-  // A move is one step. Undo takes it back, and Redo makes it again.
+  // A move is one step. Undo takes it back, and it leaves nothing to redo.
   claim every pub method except [undo, redo, begin, go_home, start_over, reload] {
     if @court() == (old self).court() {
       identical(self, old self)
