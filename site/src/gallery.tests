@@ -1,10 +1,11 @@
-import test_tabs { css, open_tab }
+import test_tabs { BrowserTab, css, open_tab }
 import ./playing { pieces }
+import ./survey { Shape }
 
 with test_tabs
 
 test "a courtyard that a new one replaced can be had back after a reload" {
-  tab = open_tab("/")
+  tab = playing.start("Rose court")
   for key in ["2", "down", "enter"] { tab.press(key) }
   tab.click("New")
   tab.click("Orchard")
@@ -12,4 +13,53 @@ test "a courtyard that a new one replaced can be had back after a reload" {
   tab.click("New")
   tab.click(css(".choice", text: "71 pieces"))
   expect pieces(tab) == "71 pieces"
+}
+
+type Replacing = by_design | by_every_design | by_drawing | from_a_puzzle
+type Afterward = reload | build_and_reload | build_in_another_tab
+
+fn choose(tab: BrowserTab, design: Design) {
+  tab.click("New")
+  tab.click(design.title)
+}
+
+fn build(tab: BrowserTab) {
+  before = pieces(tab)
+  for key in ["2", "down", "enter"] { tab.press(key) }
+  expect pieces(tab) != before
+}
+
+// Puts one of the earlier courtyards on the board. They're numbered from 1.
+fn reopen(tab: BrowserTab, number: Int) -> List<Shape> {
+  tab.click("New")
+  tab.click(css(".earlier .choice:nth-child({number})"))
+  survey.drawn_shapes(tab)
+}
+
+test "the player's work outlasts each way of replacing it, and each way of losing Undo" {
+  set_time_limit(120s)
+  (replacing, afterward) = (each(Replacing.all), each(Afterward.all))
+  tab = playing.start("Rose court")
+  build(tab)
+  work = survey.drawn_shapes(tab)
+  match replacing {
+    :by_design => choose(tab, :lone_star)
+    :by_every_design => for design in Design.all[..] + [Design.bare_ground] { choose(tab, design) }
+    :by_drawing => {
+      tab.add_file("one.svg", "image/svg+xml", "<svg><desc>Girih plan: d0:0,-1,0,-1</desc></svg>")
+      tab.click("New")
+      tab.type("Open a saved drawing", "one.svg")
+    }
+    :from_a_puzzle => {
+      tab.click("Puzzles")
+      tab.click("The little pool")
+      choose(tab, :bare_ground)
+    }
+  }
+
+  expect survey.drawn_shapes(tab) != work
+  if afterward == :build_and_reload { build(tab) }
+  if afterward == :build_in_another_tab { build(open_tab("/")) } else { tab.reload() }
+  expect tab.is_disabled("Undo")
+  expect reopen(tab, 1) == work
 }
