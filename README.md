@@ -17,7 +17,7 @@ It's a page of HTML and SVG, written in Stet. Stet's pages are experimental, and
 - **Puzzles** has six ruined courtyards to bring the water back to, with hints.
 - **Save drawing** downloads an SVG, which New can open again.
 
-The browser keeps your own courtyard, and which puzzles you've solved. It doesn't keep Undo's history, or a puzzle that's half done.
+The browser keeps your own courtyard, the last eight that you built and then replaced, which New lists, and which puzzles you've solved. It doesn't keep Undo's history, or a puzzle that's half done.
 
 Where the brief is silent, these were the choices:
 
@@ -56,7 +56,7 @@ It's all in site/src.
 |-|-|
 | Exact rules | golden, point, kind, hull, tile, courtyard, strap, ribbon, star, symmetry, plan |
 | For proofs alone | geometry, and the lemmas in proofs/ |
-| The game | fitting, stops, design, puzzle, game, tally |
+| The game | fitting, stops, design, puzzle, game, shelf, tally |
 | Geometry for drawing | plane, pattern, path, picture, frame, route |
 | State and input | yard, hand, camera, pointing, commands |
 | Views | app, board, garden, flowers, life, preview, tray, toolbar, advice, sheet, help, gallery, puzzling, drawing, saving |

@@ -1,6 +1,7 @@
 // What the keys and the toolbar's buttons do.
 import widgets/shortcuts
 import ./camera
+import ./courtyard { Courtyard }
 import ./design { Design }
 import ./hand { Tool }
 import ./puzzle { Puzzle }
@@ -84,6 +85,11 @@ fn start(design: Design) {
   arrive()
 }
 
+pub fn reopen(courtyard: Courtyard) {
+  yard.start_over(courtyard)
+  arrive()
+}
+
 fn attempt(choice: Puzzle) {
   yard.attempt(choice)
   hand.pick_up_any_piece()
@@ -96,7 +102,7 @@ fn go_home() {
 }
 
 // Call this once a different courtyard has taken the place of the last.
-pub fn arrive() {
+fn arrive() {
   close_sheet()
   hand.rest()
   camera.show_all()

@@ -2,12 +2,17 @@
 import ./commands
 import ./design { Design }
 import ./garden { Thumbnail }
+import ./plan
 import ./saving { OpenDrawing }
 import ./sheet { Sheet }
+import ./shelf
+import ./yard
 
 pub view Gallery() {
   <Sheet title="Start a new courtyard">
-    <p class="muted">"It takes the place of the one you have. Undo brings that back."</p>
+    <p class="muted">
+      "It takes the place of the one you have. The last {shelf.most_kept} of your own are kept here."
+    </p>
     <div class="choices">
       for choice in Design.all {
         <button type="button" class="plain choice" on.click={commands.run(:start(choice))}>
@@ -17,5 +22,21 @@ pub view Gallery() {
       }
     </div>
     <OpenDrawing/>
+    if not yard.earlier_plans.is_empty() {
+      <h3>"Your earlier courtyards"</h3>
+      <div class="choices earlier">
+        for text in yard.earlier_plans { <EarlierCourtyard text={text}/> }
+      </div>
+    }
   </Sheet>
+}
+
+view EarlierCourtyard(text: Str) {
+  // Another version of the page may have saved a plan that this one can't read.
+  courtyard = plan.read(text) else return
+
+  <button type="button" class="plain choice" on.click={commands.reopen(courtyard)}>
+    <Thumbnail tiles={courtyard.tiles}/>
+    <strong>{courtyard.tiles.size.with_noun("piece", "pieces")}</strong>
+  </button>
 }

@@ -63,3 +63,20 @@ test "the player's work outlasts each way of replacing it, and each way of losin
   expect tab.is_disabled("Undo")
   expect reopen(tab, 1) == work
 }
+
+test "going back to an earlier courtyard keeps the one that it replaces" {
+  tab = playing.start("Rose court")
+  build(tab)
+  choose(tab, :lone_star)
+  build(tab)
+  expect [reopen(tab, 1).size, reopen(tab, 1).size] == [71, 11]
+  tab.click("New")
+  expect tab.texts(css(".earlier .choice")) == ["71 pieces", "11 pieces"]
+}
+
+test "a damaged plan doesn't hide the other earlier courtyards" {
+  tab = playing.start("Lone star")
+  tab.store(:unsent, "shelf", `{"plans": ["d0:0,0", "r0:0,0,0,0 r0:1,0,0,0"]}`)
+  tab.click("New")
+  expect tab.texts(css(".earlier .choice")) == ["2 pieces"]
+}

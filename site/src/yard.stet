@@ -10,6 +10,7 @@ import ./picture { Picture }
 import ./plan
 import ./puzzle { Puzzle, Site }
 import ./ribbon { weave }
+import ./shelf { Shelf }
 import ./symmetry { Symmetry }
 import ./tally { Tally }
 import ./tile { Tile }
@@ -19,6 +20,7 @@ const first_design = Design.rose_court
 live saved_plan =
   storage.slot<Text>("plan", "", from_text: checked_plan, on.outside_change: reload())
 
+live saved_shelf = storage.slot("shelf", Shelf {}, area: :unsent)
 live saved_symmetry = storage.slot("symmetry", first_design.symmetry())
 live saved_solved = storage.slot("solved", List<Puzzle>())
 
@@ -27,6 +29,7 @@ var game = Game(saved_courtyard())
 pub live court: Courtyard = @game.court()
 pub live site: Site? = @game.attempt?.site
 pub live repeat = if @site is none { @saved_symmetry.value } else { Symmetry {} }
+pub live earlier_plans = @saved_shelf.value.plans
 pub live solved = @saved_solved.value
 pub live is_solved = @site is some(site) and site.puzzle.is_solved_by(@totals)
 pub live can_undo = @game.can_undo()
@@ -64,7 +67,13 @@ pub fn attempt(choice: Puzzle) { @game.begin(Site(choice)) }
 
 pub fn go_home() { @game.go_home() }
 
+// Undo doesn't outlast the page, so the player's work goes on the shelf before it's saved over.
 pub fn start_over(courtyard: Courtyard) {
+  if not Design.all.any(design => design.courtyard() == @game.own) {
+    work = plan.write(@game.own)
+    @saved_shelf.change(it => it.put_away(work))
+  }
+
   @game.start_over(courtyard)
   save()
 }

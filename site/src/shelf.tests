@@ -1,0 +1,5 @@
+test "the shelf keeps the latest eight plans, each once" {
+  var shelf = Shelf {}
+  for plan in "a b c d e f g h b h i".words() { shelf.put_away(plan) }
+  expect shelf.plans.join(" ") == "i h b g f e d c"
+}
