@@ -70,3 +70,17 @@ test "a move that's redone is kept too" {
   tab.reload()
   expect pieces(tab) == "1 piece"
 }
+
+test "the courtyard stays on the board when its saved copy is removed" {
+  tab = start("Lone star")
+  tab.store(:local, "plan", none)
+  expect pieces(tab) == "1 piece"
+}
+
+test "a tab that slept through another's move doesn't undo it" {
+  tab = start("Lone star")
+  tab.store(:local, "plan", `"d0:0,-1,0,-1 r0:9,0,0,0"`, is_heard: false)
+  tab.click("Undo")
+  tab.reload()
+  expect pieces(tab) == "2 pieces"
+}
