@@ -1,5 +1,7 @@
+import json
 import test_tabs { css, open_blank_tab, open_tab }
 import ./playing { advice, click_at, pieces, start }
+import ./survey
 
 with test_tabs
 
@@ -83,4 +85,39 @@ test "a tab that slept through another's move doesn't undo it" {
   tab.click("Undo")
   tab.reload()
   expect pieces(tab) == "2 pieces"
+}
+
+type Mishap = removed | damaged | missed_a_move
+type Change = lay | lift | undo | redo | start_over
+
+test "whatever has befallen the saved copy, no change of the player's costs any other work" {
+  set_time_limit(120s)
+  (mishap, change) = (each(Mishap.all), each(Change.all))
+  tab = start("Lone star")
+  tab.click("×1")
+  for key in "2 up enter down enter ctrl+z".words() { tab.press(key) }
+  work = json.decode<Text>(tab.stored(:local, "plan") else "")
+  (decagon, rhombus) = ("d0:0,-1,0,-1", "r0:9,0,0,0")
+  match mishap {
+    :removed => tab.store(:local, "plan", none)
+    :damaged => tab.store(:local, "plan", `"d0:0,"`)
+    :missed_a_move => tab.store(:local, "plan", "\"{work} {rhombus}\"", is_heard: false)
+  }
+
+  match change {
+    :lay => for key in "2 down enter".words() { tab.press(key) }
+    :lift => for key in "l up up enter".words() { tab.press(key) }
+    :undo => tab.press("ctrl+z")
+    :redo => tab.press("ctrl+shift+z")
+    :start_over => for button in ["New", "Bare ground"] { tab.click(button) }
+  }
+
+  kept = tab.stored(:local, "plan") else ""
+  shelved = tab.stored(:unsent, "shelf") else ""
+  expect "{kept} {shelved}".contains(if mishap == :missed_a_move { rhombus } else { decagon })
+
+  // After another tab's move, there's nothing to undo or redo.
+  counts = if mishap == :missed_a_move { [4, 2, 3, 3, 0] } else { [3, 1, 1, 3, 0] }
+  expect survey.drawn_shapes(tab).size == counts[Int(change)]
+  survey.expect_agreement(tab)
 }
