@@ -56,7 +56,13 @@ fn saved_courtyard() -> Courtyard {
   plan.read(text) else panic("a plan that was checked can't be read")
 }
 
-fn reload() { @game.reload(saved_courtyard()) }
+// If the saved copy is gone or damaged, the one in this tab is all that's left, so it stays.
+fn reload() {
+  if @saved_plan.found is not none { @game.reload(saved_courtyard()) }
+}
+
+// A tab that was asleep may have missed another's moves. Call this before any change that's saved.
+fn catch_up() { @saved_plan.read_again() }
 
 fn save() {
   current = @site?.puzzle else return @saved_plan.set(plan.write(@game.own))
@@ -69,6 +75,7 @@ pub fn go_home() { @game.go_home() }
 
 // Undo doesn't outlast the page, so the player's work goes on the shelf before it's saved over.
 pub fn start_over(courtyard: Courtyard) {
+  catch_up()
   if not Design.all.any(design => design.courtyard() == @game.own) {
     work = plan.write(@game.own)
     @saved_shelf.change(it => it.put_away(work))
@@ -87,19 +94,23 @@ pub fn set_repeat(symmetry: Symmetry) { @saved_symmetry.set(symmetry) }
 
 // Lays all of the tiles, or fails with a Refusal and lays none.
 pub fn lay(tiles: [Tile]) {
+  catch_up()
   @game.lay(tiles)
   save()
 }
 
 pub fn lift(tiles: [Tile]) {
+  catch_up()
   @game.lift(tiles)
   save()
 }
 
 pub fn undo() {
+  catch_up()
   if @game.undo() { save() }
 }
 
 pub fn redo() {
+  catch_up()
   if @game.redo() { save() }
 }

@@ -65,6 +65,19 @@ test "the game goes on when the browser has no room to save it" {
   expect pieces(tab) == "67 pieces"
 }
 
+test "moves that couldn't be saved aren't swapped for the older saved copy" {
+  tab = start("Lone star")
+  tab.click("×1")
+  tab.set_storage_full(true)
+  for key in "2 up enter down enter".words() { tab.press(key) }
+  expect pieces(tab) == "3 pieces"
+  expect tab.is_visible("Your changes couldn't be saved on this device.")
+  tab.set_storage_full(false)
+  tab.click("Undo")
+  tab.reload()
+  expect pieces(tab) == "2 pieces"
+}
+
 test "a move that's redone is kept too" {
   tab = start("Lone star")
   tab.click("Undo")
