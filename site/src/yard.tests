@@ -134,3 +134,14 @@ test "whatever has befallen the saved copy, no change of the player's costs any 
   expect survey.drawn_shapes(tab).size == counts[Int(change)]
   survey.expect_agreement(tab)
 }
+
+// A browser that's killed can lose its latest writes to any area but :unsent.
+test "the courtyard and the solved puzzles outlast a crash" {
+  tab = start("Lone star")
+  for button in ["Puzzles", "The broken basin"] { tab.click(button) }
+  for (x, y) in [(160.0, -80.0), (160.0, 80.0), (230.0, 0.0)] { click_at(tab, x, y) }
+  for key in tab.stored_keys(:local) { tab.store(:local, key, none, is_heard: false) }
+  tab.reload()
+  tab.click("Puzzles")
+  expect (pieces(tab), tab.count(css(".badge"))) == ("1 piece", 1)
+}
