@@ -103,4 +103,7 @@ pub fn expect_agreement(tab: BrowserTab) {
   expect [tab.count(css("#garden .channel")), tab.count(css("#garden .bed"))] == totals[..2]
   expect numbers_in(tab, ".stock").all(left => left >= 0)
   expect tab.count(css(".puzzle")) == 1 or saved_shapes(tab) == shapes
+
+  // Only a setting may be kept where a crash can lose it.
+  expect tab.stored_keys(:local).filter(key => key != "symmetry") == []
 }
