@@ -1,5 +1,5 @@
 import random
-import test_tabs { BrowserTab, open_blank_tab, wait }
+import test_tabs { BrowserTab, open_tab, wait }
 import ./kind { Kind }
 import ./playing { click_at, ground, pieces }
 import ./puzzle { Puzzle }
@@ -10,9 +10,9 @@ with test_tabs
 test "a courtyard of the largest size can still be played, and refuses one piece more" {
   set_time_limit(120s)
   rhombuses = List.filled_by(599, i => "r0:{i % 25},0,{i / 25},0")
-  tab = open_blank_tab()
-  tab.store(:local, "plan", "\"{rhombuses.join(" ")}\"")
-  tab.visit("/")
+  tab = open_tab("/")
+  tab.store(:unsent, "plan", "\"{rhombuses.join(" ")}\"", is_heard: false)
+  tab.reload()
   tab.click("×1")
   tab.click("Mirror")
   tab.click("Rhombus")

@@ -30,7 +30,7 @@ pub fn drawn_shapes(tab: BrowserTab) -> List<Shape> {
 }
 
 pub fn saved_shapes(tab: BrowserTab) -> List<Shape> {
-  text = json.decode<Text>(tab.stored(:local, "plan") else panic("no plan is saved"))
+  text = json.decode<Text>(tab.stored(:unsent, "plan") else panic("no plan is saved"))
   shapes_in(outlines_of((plan.read(text) else panic("the plan can't be read")).tiles)).sorted()
 }
 

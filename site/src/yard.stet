@@ -17,20 +17,30 @@ import ./tile { Tile }
 
 const first_design = Design.rose_court
 
-live saved_plan =
-  storage.slot<Text>("plan", "", from_text: checked_plan, on.outside_change: reload())
+// The player's work is kept in :unsent, which is the only area that outlasts a crash.
+live saved_plan = storage.slot<Text>(
+  "plan",
+  "",
+  from_text: checked_plan,
+  area: :unsent,
+  on.outside_change: reload(),
+)
 
 live saved_shelf = storage.slot("shelf", Shelf {}, area: :unsent)
+live saved_solved = storage.slot("solved", List<Puzzle>(), area: :unsent)
 live saved_symmetry = storage.slot("symmetry", first_design.symmetry())
-live saved_solved = storage.slot("solved", List<Puzzle>())
 
-var game = Game(saved_courtyard())
+// What earlier versions of the page saved. These are only read.
+live former_plan = storage.slot<Text>("plan", "")
+live former_solved = storage.slot("solved", List<Puzzle>())
+
+var game = Game(saved_courtyard() else former_courtyard() else first_design.courtyard())
 
 pub live court: Courtyard = @game.court()
 pub live site: Site? = @game.attempt?.site
 pub live repeat = if @site is none { @saved_symmetry.value } else { Symmetry {} }
 pub live earlier_plans = @saved_shelf.value.plans
-pub live solved = @saved_solved.value
+pub live solved = @former_solved.value + @saved_solved.value
 pub live is_solved = @site is some(site) and site.puzzle.is_solved_by(@totals)
 pub live can_undo = @game.can_undo()
 pub live can_redo = @game.can_redo()
@@ -51,15 +61,14 @@ fn checked_plan(saved: Str) -> Text? {
   if plan.read(text) is none { none } else { text }
 }
 
-fn saved_courtyard() -> Courtyard {
-  text = @saved_plan.found else return first_design.courtyard()
-  plan.read(text) else panic("a plan that was checked can't be read")
+fn saved_courtyard() -> Courtyard? {
+  plan.read(try @saved_plan.found) else panic("a plan that was checked can't be read")
 }
 
+fn former_courtyard() -> Courtyard? { plan.read(try @former_plan.found) }
+
 // If the saved copy is gone or damaged, the one in this tab is all that's left, so it stays.
-fn reload() {
-  if @saved_plan.found is not none { @game.reload(saved_courtyard()) }
-}
+fn reload() { @game.reload(saved_courtyard() else return) }
 
 // A tab that was asleep may have missed another's moves. Call this before any change that's saved.
 fn catch_up() { @saved_plan.read_again() }

@@ -48,13 +48,13 @@ test "two tabs share a courtyard, and neither can undo the other's work" {
 }
 
 test "a saved plan whose tiles overlap is set aside" {
-  tab = open_blank_tab()
+  tab = open_tab("/")
   damaged = `"d0:0,0,0,0 p0:0,0,0,0"`
-  tab.store(:local, "plan", damaged)
-  tab.visit("/")
+  tab.store(:unsent, "plan", damaged, is_heard: false)
+  tab.reload()
   expect pieces(tab) == "66 pieces"
   for key in ["2", "down", "enter"] { tab.press(key) }
-  expect tab.stored(:local, "plan.unread") == damaged
+  expect tab.stored(:unsent, "plan.unread") == damaged
 }
 
 test "the game goes on when the browser has no room to save it" {
@@ -88,13 +88,13 @@ test "a move that's redone is kept too" {
 
 test "the courtyard stays on the board when its saved copy is removed" {
   tab = start("Lone star")
-  tab.store(:local, "plan", none)
+  tab.store(:unsent, "plan", none)
   expect pieces(tab) == "1 piece"
 }
 
 test "a tab that slept through another's move doesn't undo it" {
   tab = start("Lone star")
-  tab.store(:local, "plan", `"d0:0,-1,0,-1 r0:9,0,0,0"`, is_heard: false)
+  tab.store(:unsent, "plan", `"d0:0,-1,0,-1 r0:9,0,0,0"`, is_heard: false)
   tab.click("Undo")
   tab.reload()
   expect pieces(tab) == "2 pieces"
@@ -109,12 +109,12 @@ test "whatever has befallen the saved copy, no change of the player's costs any 
   tab = start("Lone star")
   tab.click("×1")
   for key in "2 up enter down enter ctrl+z".words() { tab.press(key) }
-  work = json.decode<Text>(tab.stored(:local, "plan") else "")
+  work = json.decode<Text>(tab.stored(:unsent, "plan") else "")
   (decagon, rhombus) = ("d0:0,-1,0,-1", "r0:9,0,0,0")
   match mishap {
-    :removed => tab.store(:local, "plan", none)
-    :damaged => tab.store(:local, "plan", `"d0:0,"`)
-    :missed_a_move => tab.store(:local, "plan", "\"{work} {rhombus}\"", is_heard: false)
+    :removed => tab.store(:unsent, "plan", none)
+    :damaged => tab.store(:unsent, "plan", `"d0:0,"`)
+    :missed_a_move => tab.store(:unsent, "plan", "\"{work} {rhombus}\"", is_heard: false)
   }
 
   match change {
@@ -125,7 +125,7 @@ test "whatever has befallen the saved copy, no change of the player's costs any 
     :start_over => for button in ["New", "Bare ground"] { tab.click(button) }
   }
 
-  kept = tab.stored(:local, "plan") else ""
+  kept = tab.stored(:unsent, "plan") else ""
   shelved = tab.stored(:unsent, "shelf") else ""
   expect "{kept} {shelved}".contains(if mishap == :missed_a_move { rhombus } else { decagon })
 
@@ -144,4 +144,18 @@ test "the courtyard and the solved puzzles outlast a crash" {
   tab.reload()
   tab.click("Puzzles")
   expect (pieces(tab), tab.count(css(".badge"))) == ("1 piece", 1)
+}
+
+test "what an earlier version saved is found, until there's something newer" {
+  tab = open_blank_tab()
+  tab.set_reduced_motion(true)
+  tab.store(:local, "plan", `"r0:0,0,0,0 r0:1,0,0,0"`)
+  tab.store(:local, "solved", `["dry_roses"]`)
+  tab.visit("/")
+  expect pieces(tab) == "2 pieces"
+  for button in ["New", "Bare ground"] { tab.click(button) }
+  tab.reload()
+  expect pieces(tab) == "0 pieces"
+  tab.click("Puzzles")
+  expect tab.texts(css(".choice:has(.badge) strong")) == ["The dry roses"]
 }
