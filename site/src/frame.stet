@@ -46,9 +46,10 @@ fn Frame.span(self) -> F64 { max(@size.x, @size.y) }
 
 pub fn Frame.can_zoom_in(self) -> Bool { @span() > narrowest + 1.0 }
 
-// Zooms about the frame's center, as far as the limits allow.
+// Zooms about the frame's center, as far as the limits allow. Show all may have gone past them.
 pub fn Frame.zoomed(self, factor: F64) -> Frame {
-  Frame { ..self, size: @size * ((@span() / factor).clamp(narrowest, widest) / @span()) }
+  span = (@span() / factor).clamp(narrowest, max(widest, @span()))
+  Frame { ..self, size: @size * (span / @span()) }
 }
 
 // Pans so that `spot` is drawn at `pixel`.
