@@ -20,3 +20,22 @@ test "an Undo straight after New brings the whole courtyard back into view" {
   wait(1s)
   expect tab.attribute(ground, "viewBox") == whole
 }
+
+test "the view ends up the same, however quickly the keys are pressed" {
+  set_time_limit(120s)
+  keys =
+    each("- - -", "ctrl+z ctrl+shift+z ctrl+z", "ctrl+z up", "ctrl+z - left", "- - 0 1 up enter")
+  views = [true, false].map(is_instant => {
+    tab = playing.start("Rose court")
+    for button in ["New", "Lone star"] { tab.click(button) }
+    tab.set_reduced_motion(is_instant)
+    tab.set_frame_rate(5)
+    for key in keys.words() { tab.press(key) }
+    wait(1s)
+    view_box = tab.attribute(ground, "viewBox")
+    tab.close()
+    view_box
+  })
+
+  expect views[0] == views[1]
+}
