@@ -39,3 +39,11 @@ test "the view ends up the same, however quickly the keys are pressed" {
 
   expect views[0] == views[1]
 }
+
+test "the view and the advice follow a courtyard that another tab has chosen" {
+  first = playing.start("Lone star")
+  for key in ["2", "down", "enter"] { first.press(key) }
+  second = playing.start("Five pavilions")
+  expect first.attribute(ground, "viewBox") == second.attribute(ground, "viewBox")
+  expect playing.advice(first) == "Choose a piece, and bring it to a free edge."
+}
