@@ -1,4 +1,6 @@
 import test_tabs { open_tab, wait }
+import ./design { Design }
+import ./plan
 import ./playing { ground }
 
 with test_tabs
@@ -46,4 +48,33 @@ test "the view and the advice follow a courtyard that another tab has chosen" {
   second = playing.start("Five pavilions")
   expect first.attribute(ground, "viewBox") == second.attribute(ground, "viewBox")
   expect playing.advice(first) == "Choose a piece, and bring it to a free edge."
+}
+
+type Arrival = chosen | undone | opened | from_elsewhere | during_a_puzzle
+
+test "however a courtyard arrives, all of it is in view, and nothing is aimed at" {
+  set_time_limit(120s)
+  large = Design.five_pavilions.courtyard()
+  tab = playing.start("Five pavilions")
+  for button in ["New", "Lone star"] { tab.click(button) }
+  for key in ["l", "down"] { tab.press(key) }
+  match each(Arrival.all) {
+    :chosen => for button in ["New", "Five pavilions"] { tab.click(button) }
+    :undone => tab.click("Undo")
+    :opened => {
+      tab.add_file("large.svg", "image/svg+xml", "<desc>Girih plan: {plan.write(large)}</desc>")
+      tab.click("New")
+      tab.type("Open a saved drawing", "large.svg")
+    }
+    :from_elsewhere => tab.store(:unsent, "plan", "\"{plan.write(large)}\"")
+    :during_a_puzzle => {
+      for button in ["Puzzles", "The little pool", "Hint"] { tab.click(button) }
+      tab.store(:unsent, "plan", "\"{plan.write(large)}\"")
+      expect playing.advice(tab) == "Try a bow tie in the dotted outline."
+      for button in ["Lift", "My courtyard"] { tab.click(button) }
+    }
+  }
+
+  expect tab.attribute(ground, "viewBox") == Frame.around(large.tiles, 130.0).view_box()
+  expect playing.advice(tab) == "Choose a piece to lift out of the courtyard."
 }
