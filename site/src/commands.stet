@@ -110,6 +110,16 @@ fn arrive() {
 
 fn change_history(step: fn()) {
   step()
+  settle()
+}
+
+task follow_outside_changes {
+  restart on yard.outside_changes
+
+  settle()
+}
+
+fn settle() {
   hand.rest()
   camera.make_room()
 }

@@ -36,6 +36,9 @@ live former_solved = storage.slot("solved", List<Puzzle>())
 
 var game = Game(saved_courtyard() else former_courtyard() else first_design.courtyard())
 
+// How often the board has changed by something other than this tab's own commands.
+pub var outside_changes = 0
+
 pub live court: Courtyard = @game.court()
 pub live site: Site? = @game.attempt?.site
 pub live repeat = if @site is none { @saved_symmetry.value } else { Symmetry {} }
@@ -68,7 +71,10 @@ fn saved_courtyard() -> Courtyard? {
 fn former_courtyard() -> Courtyard? { plan.read(try @former_plan.found) }
 
 // If the saved copy is gone or damaged, the one in this tab is all that's left, so it stays.
-fn reload() { @game.reload(saved_courtyard() else return) }
+fn reload() {
+  @game.reload(saved_courtyard() else return)
+  if @site is none { @outside_changes += 1 }
+}
 
 // A tab that was asleep may have missed another's moves. Call this before any change that's saved.
 fn catch_up() { @saved_plan.read_again() }
