@@ -6,6 +6,7 @@ import ./kind { Kind }
 import ./picture { outlines_of }
 import ./plan
 import ./plane { Spot }
+import ./tile { Tile }
 
 // A tile's corners, as the SVG spells them.
 pub type Shape = List<Text>
@@ -29,9 +30,13 @@ pub fn drawn_shapes(tab: BrowserTab) -> List<Shape> {
   shapes_in(outlines.join("")).sorted()
 }
 
-pub fn saved_shapes(tab: BrowserTab) -> List<Shape> {
+pub fn saved_tiles(tab: BrowserTab) -> List<Tile> {
   text = json.decode<Text>(tab.stored(:unsent, "plan") else panic("no plan is saved"))
-  shapes_in(outlines_of((plan.read(text) else panic("the plan can't be read")).tiles)).sorted()
+  (plan.read(text) else panic("the plan can't be read")).tiles
+}
+
+pub fn saved_shapes(tab: BrowserTab) -> List<Shape> {
+  shapes_in(outlines_of(saved_tiles(tab))).sorted()
 }
 
 fn corner_at(shape: Shape, i: Int) -> Spot {
