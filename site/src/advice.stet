@@ -44,14 +44,14 @@ fn suggestion() -> Report {
 
 fn about_laying() -> Text {
   if hand.has_run_out { return "You have no more of those." }
-  if yard.court.tiles.is_empty() { return "The first piece goes in the center." }
-  move = hand.move else return "Choose a piece, and bring it to a free edge."
-  var text = "It fits"
+  is_first = yard.court.tiles.is_empty()
+  if hand.move is none and not is_first { return "Choose a piece, and bring it to a free edge." }
+  var text: Text = if is_first { "The first piece goes in the center" } else { "It fits" }
   if not hand.would_fill.is_empty() {
     text.add(" and closes {hand.would_fill.size.with_noun("ribbon", "ribbons")}")
   }
 
-  if move.copies_left_out > 0 {
+  if hand.move is some(move) and move.copies_left_out > 0 {
     text.add(", but {move.copies_left_out.with_noun("copy has", "copies have")} no room")
   }
 

@@ -8,6 +8,7 @@ import ./point { Side }
 import ./puzzle { Hint }
 import ./ribbon { Ribbon, closed_by }
 import ./stops { Arrow }
+import ./symmetry { Symmetry }
 import ./tally { Tally, describe_change }
 import ./tile { Tile }
 import ./yard
@@ -147,6 +148,11 @@ pub fn ask_for_hint() {
 
 pub fn turn() {
   @turns += 1
+  @report = none
+}
+
+pub fn set_repeat(symmetry: Symmetry) {
+  yard.set_repeat(symmetry)
   @report = none
 }
 

@@ -58,7 +58,7 @@ view Repeats() {
       for folds in Folds.all {
         <button
           aria-pressed={yard.repeat.folds == folds}
-          on.click={yard.set_repeat(Symmetry { ..yard.repeat, folds })}
+          on.click={hand.set_repeat(Symmetry { ..yard.repeat, folds })}
         >
           "×{folds.count}"
         </button>
@@ -69,7 +69,7 @@ view Repeats() {
         type="checkbox"
         role="switch"
         checked={yard.repeat.is_mirrored}
-        on.change={yard.set_repeat(Symmetry { ..yard.repeat, is_mirrored: checked })}
+        on.change={hand.set_repeat(Symmetry { ..yard.repeat, is_mirrored: checked })}
       />
       "Mirror"
     </label>
