@@ -96,3 +96,14 @@ test "the whole courtyard can be brought back from the farthest zoom" {
   tab.click("Show all")
   expect view_box(tab)[2] == 1000.0
 }
+
+test "a double click lays only once, even if the mouse slips, and a later click lays again" {
+  tab = playing.start("Lone star")
+  for button in ["×1", "Mirror", "Pentagon"] { tab.click(button) }
+  click_at(tab, 0.0, -400.0)
+  click_at(tab, 2.0, -400.0)
+  expect pieces(tab) == "2 pieces"
+  wait(500ms)
+  click_at(tab, 4.0, -400.0)
+  expect pieces(tab) == "3 pieces"
+}
