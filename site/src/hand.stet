@@ -189,7 +189,7 @@ fn lift() {
   finish(before)
 }
 
-// With no aim left, the second half of a double click does nothing.
+// With no aim left, a second press of Enter does nothing.
 fn finish(before: Tally) {
   rest()
   if @has_run_out { pick_up_any_piece() }

@@ -7,6 +7,7 @@ import ./plane { Spot }
 
 var on_ground = gestures.Pointers.new()
 var from_tray = gestures.Pointers.new()
+var clicks = gestures.Taps.new()
 
 fn screen_of(event: PointerEvent) -> Spot { Spot { x: event.width, y: event.height } }
 
@@ -37,9 +38,9 @@ pub fn move(event: PointerEvent) {
 pub fn release(event: PointerEvent) {
   if not @on_ground.lift(event) { return }
   spot = spot_under(event) else return
-  if (event.touch or event.pen) and not hand.is_poised_at(spot) {
-    hand.pin(spot)
-  } else {
+  if event.touch or event.pen {
+    if hand.is_poised_at(spot) { hand.use() } else { hand.pin(spot) }
+  } else if not @clicks.is_double(event) {
     hand.use()
   }
 }
