@@ -48,3 +48,9 @@ test "T traces, and the arrows go from ribbon to ribbon" {
   tab.press("right")
   expect tab.attribute(css(".loose-ends"), "d") != before
 }
+
+test "the + key zooms in, though it's typed with Shift" {
+  tab = playing.start("Lone star")
+  tab.press("+")
+  expect tab.attribute(playing.ground, "viewBox") == "-357.14 -357.14 714.29 714.29"
+}
