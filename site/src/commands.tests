@@ -1,4 +1,4 @@
-import test_tabs { css, open_tab, role }
+import test_tabs { BrowserTab, css, open_tab, role }
 import ./playing { advice, pieces }
 
 with test_tabs
@@ -53,4 +53,29 @@ test "the + key zooms in, though it's typed with Shift" {
   tab = playing.start("Lone star")
   tab.press("+")
   expect tab.attribute(playing.ground, "viewBox") == "-357.14 -357.14 714.29 714.29"
+}
+
+fn all_that_shows(tab: BrowserTab) -> List<Text?> {
+  piece = css(".piece-outline")
+  [
+    tab.screen(),
+    tab.attribute(playing.ground, "viewBox"),
+    if tab.count(piece) > 0 { tab.attribute(piece, "d") } else { none },
+    tab.downloads().first()?.name,
+  ]
+}
+
+test "every key that the help lists does something" {
+  set_time_limit(120s)
+  key = each(keys.map(command => command.keys.replace("mod", "ctrl").replace("plus", "+")))
+
+  // This leaves a piece aimed, the view zoomed, and a move each to undo and to redo.
+  tab = playing.start("Lone star")
+  for step in "2 up enter ctrl+z -".words() { tab.press(step) }
+  tab.press(if key == "3" { "4" } else { "3" })
+  tab.point_at(playing.ground, 110.0, -150.0)
+
+  before = all_that_shows(tab)
+  tab.press(key)
+  expect all_that_shows(tab) != before
 }
