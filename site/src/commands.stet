@@ -26,6 +26,8 @@ pub type Command =
   | go_home
   | save
 
+const zoom_step = 1.4
+
 pub const keys: List<shortcuts.Command<Command>> = [
   shortcut("1", "Decagon", :pick_up(:piece(:decagon))),
   shortcut("2", "Pentagon", :pick_up(:piece(:pentagon))),
@@ -42,12 +44,15 @@ pub const keys: List<shortcuts.Command<Command>> = [
   shortcut("down", "Aim down", :step(:down)),
   shortcut("mod+z", "Undo", :undo),
   shortcut("mod+shift+z", "Redo", :redo),
-  shortcut("plus", "Zoom in", :zoom(1.4)),
-  shortcut("-", "Zoom out", :zoom(1.0 / 1.4)),
+  shortcut("plus", "Zoom in", :zoom(zoom_step)),
+  shortcut("-", "Zoom out", :zoom(1.0 / zoom_step)),
   shortcut("0", "Show all", :show_all),
   shortcut("mod+s", "Save drawing", :save),
   shortcut("?", "How to play", :open(:help)),
 ]
+
+// On most keyboards + is typed with Shift, which makes it another shortcut to the listener.
+pub const heard_keys = keys + [shortcut("shift+plus", "Zoom in", :zoom(zoom_step))]
 
 fn shortcut(chord: shortcuts.Keys, label: Str, id: Command) -> shortcuts.Command<Command> {
   shortcuts.Command { id, label, keys: chord }
