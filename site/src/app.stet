@@ -17,7 +17,9 @@ view Page() {
 
   <div
     class="app dark"
-    on.keydown={if @listener.press(event, commands.heard_keys) is some(command) { commands.run(command) }}
+    on.keydown={
+      if @listener.press(event, commands.heard_keys) is some(command) { commands.run(command) }
+    }
   >
     <h1><small>"Courtyard of "</small>"Woven Stars"</h1>
     <Toolbar/>

@@ -80,3 +80,9 @@ test "tracing a ribbon tells whether it's closed, and counts its crossings" {
   tab.point_at(ground, 0.0, -95.0)
   expect advice(tab) == "Open, so it's a path. Crossings: 4 over, 4 under."
 }
+
+test "a small phone that's held sideways still shows the ground" {
+  tab = open_tab("/")
+  tab.resize(568, 320)
+  expect tab.bounding_box(ground).height >= 150.0
+}
