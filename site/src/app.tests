@@ -86,3 +86,25 @@ test "a small phone that's held sideways still shows the ground" {
   tab.resize(568, 320)
   expect tab.bounding_box(ground).height >= 150.0
 }
+
+test "in a window of any shape, there's ground to play on and nothing covers the controls" {
+  set_time_limit(120s)
+  tab = playing.start("Lone star")
+  if each(false, true) {
+    for button in ["Puzzles", "The fallen star"] { tab.click(button) }
+  }
+
+  // These lie on either side of each width at which the layout changes.
+  for width in [320, 352, 353, 390, 544, 545, 640, 641, 704, 705, 832, 833, 928, 929, 1280] {
+    for height in [256, 320, 480, 568, 900] {
+      tab.resize(width, height)
+      board = tab.bounding_box(css(".board"))
+      expect board.width >= 280.0 and board.height >= 140.0
+      expect not tab.overflows_horizontally(css("html, .tray"))
+      others = tab.bounding_boxes(css("h1, .tray, .board"))
+      for button in tab.bounding_boxes(css(".toolbar button")) {
+        expect button.x + button.width <= F64(width) and not others.any(it => it.overlaps(button))
+      }
+    }
+  }
+}
