@@ -285,11 +285,20 @@ dl.shortcuts > * { border: 0; }
   .toolbar button span { display: none; }
 }
 
-/* On a phone, the tray goes under the board. */
+@media (max-width: 44rem) {
+  .app { grid-template-columns: 16rem minmax(0, 1fr); }
+  h1 { padding-block: 0.5rem; font-size: 1.5rem; }
+  .toolbar { gap: 0.2rem; padding-inline: 0.4rem; }
+  .toolbar button { width: 2.3rem; min-width: 0; padding: 0; }
+}
 
-@media (max-width: 52rem) and (orientation: portrait), (max-width: 40rem) {
+/* On an upright phone, the tray goes under the board. If they don't both fit, the page scrolls. */
+
+@media (max-width: 52rem) and (orientation: portrait), (max-width: 34rem) {
   .app {
-    grid-template: "title toolbar" auto "main main" minmax(0, 1fr) "tray tray" auto / auto minmax(0, 1fr);
+    grid-template: "title toolbar" auto "main main" minmax(13rem, 1fr) "tray tray" auto / auto minmax(0, 1fr);
+    height: auto;
+    min-height: 100dvh;
     background: radial-gradient(circle at 50% 40%, #22335f, var(--night) 65%);
   }
 
@@ -314,4 +323,9 @@ dl.shortcuts > * { border: 0; }
 
   .totals { display: flex; flex-wrap: wrap; justify-content: space-between; width: 100%; padding-top: 0.5rem; font-size: 0.8rem; }
   .totals li::before { margin-right: 0.4em; }
+}
+
+@media (max-width: 22rem) {
+  h1 { font-size: 0.9rem; }
+  .toolbar button { width: 2rem; }
 }

@@ -94,6 +94,8 @@ test "in a window of any shape, there's ground to play on and nothing covers the
     for button in ["Puzzles", "The fallen star"] { tab.click(button) }
   }
 
+  tab.point_at(css("h1"), 2.0, 2.0)
+
   // These lie on either side of each width at which the layout changes.
   for width in [320, 352, 353, 390, 544, 545, 640, 641, 704, 705, 832, 833, 928, 929, 1280] {
     for height in [256, 320, 480, 568, 900] {
