@@ -43,9 +43,14 @@ spec fn Symmetry.has_each_turn(self, tile: Tile, copies: [Tile]) -> Bool {
   }
 }
 
+// Which side each counts from makes no difference.
+spec fn differ(one: Tile, other: Tile) -> Bool {
+  one.kind != other.kind or any side in one.sides { not other.sides.has(side) }
+}
+
 spec fn are_all_different(tiles: [Tile]) -> Bool {
   every later in 0..tiles.size {
-    every earlier in 0..later { not tiles[earlier].coincides(tiles[later]) }
+    every earlier in 0..later { differ(tiles[earlier], tiles[later]) }
   }
 }
 
