@@ -19,6 +19,13 @@ pub data Move {
   copies_left_out: Int = 0,
 }
 
+spec fn are_copies_with_room(tiles: [Tile], copies: [Tile], laid: [Tile]) -> Bool {
+  opaque
+  every i, tile in tiles {
+    copies.has(tile) and has_room(tile, laid) and has_room(tile, tiles[..i])
+  }
+}
+
 pub fn Move.new(courtyard: Courtyard, piece: Tile, symmetry: Symmetry) -> Move {
   spec laid = courtyard.tiles
   claim result.piece == piece and result.tiles.is_empty() == (result.refusal is not none)
@@ -29,6 +36,14 @@ pub fn Move.new(courtyard: Courtyard, piece: Tile, symmetry: Symmetry) -> Move {
   }
 
   claim if result.refusal == :full { laid.size + symmetry.repeat(piece).size > max_tiles }
+
+  // A refusal gives the true reason, and only copies with room count toward a full courtyard.
+  claim result.refusal == :full or result.refusal == clash(piece, laid)
+  claim if result.refusal == :full and symmetry.repeat(piece) returns copies {
+    any kept: List<Tile> {
+      laid.size + kept.size > 600 and are_copies_with_room(kept, copies, laid)
+    }
+  }
 
   claim courtyard.has_room_for(result.tiles)
 
@@ -58,6 +73,7 @@ pub fn Move.new(courtyard: Courtyard, piece: Tile, symmetry: Symmetry) -> Move {
     if clash(tile, tiles) is none and clash(tile, courtyard.tiles) is none { tiles.push(tile) }
   }
 
+  prove are_copies_with_room(tiles, wanted, laid)
   if courtyard.tiles.size + tiles.size > max_tiles { return Move { piece, refusal: :full } }
   Move { piece, copies_left_out: wanted.size - tiles.size, tiles }
 }
