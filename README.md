@@ -9,6 +9,13 @@ It's a page of HTML and SVG, written in Stet. Stet's pages are experimental, and
     stet prove
     stet release        # writes the site to site/dist
 
+## Open questions for the owner
+
+- **Should a half-done puzzle be kept?** Today a reload, leaving it or choosing it again starts it afresh, which costs up to eight pieces. Keeping it would need a button to start over.
+- **Are eight earlier courtyards enough?** Replacing a ninth drops the oldest, and only a saved drawing lasts for good. Keeping them all would need a way to delete one.
+- **Should a move that would pass 600 pieces lay the copies that fit?** Today all of it is refused, with "no room for more pieces", though fewer repeats may still fit.
+- **Should a hint move the view?** Today its outline can be out of sight if you've zoomed in.
+
 ## How to play
 
 - **Choose a piece and click beside a free edge,** or drag it there from the tray. R or a right click turns it. On a touch screen, one tap shows the piece and a second lays it. The arrows and Enter work too, and ? lists the keys.
@@ -17,7 +24,7 @@ It's a page of HTML and SVG, written in Stet. Stet's pages are experimental, and
 - **Puzzles** has six ruined courtyards to bring the water back to, with hints.
 - **Save drawing** downloads an SVG, which New can open again.
 
-The browser keeps your own courtyard, the last eight that you built and then replaced, which New lists, and which puzzles you've solved. It doesn't keep Undo's history, or a puzzle that's half done.
+The browser keeps your own courtyard, the last eight that you built and then replaced, which New lists, and which puzzles you've solved. It doesn't keep Undo's history, which a move in another tab also clears.
 
 Where the brief is silent, these were the choices:
 
@@ -41,9 +48,10 @@ Claims about places are stated in geometry.stet, whose definitions use none of t
 | Every ribbon alternates over and under. | A ribbon has a crossing at each seam that it passes, and two in each decagon. They alternate along its length, and on round the join if it's closed. Each is met at exactly the same point by one on the other level. | That no third ribbon passes that point, and that the drawing shows each crossing there, the right way up. |
 | Only closed ribbons hold water. | A courtyard's ribbon holds water just when each of its straps leads into another. The picture has a channel for each of those, and counts all the others as paths. | The channels' outlines and the totals on the screen. Which ribbons a move is about to close. |
 | Enclosed stars become flower beds. | The flower beds are just the decagons and pentagons that have a tile across every side. | That they're drawn so. |
-| Repeat and Mirror copy a move. | The copies are the piece's exact turns and reflections, each once. The courtyard accepts all of a move's tiles, and a copy is left out only if it has no room. | Finding the copies to lift. |
-| A saved courtyard comes back the same. | Every courtyard reads back from its plan. | That the plan is saved after each move, and is found again in a drawing. |
-| Undo takes back a move. | Undo restores the board from before the latest move or new start. Redo and Undo cancel each other exactly. | That earlier moves are remembered too, up to 200. |
+| Repeat and Mirror copy a move. | The copies are the piece's exact turns and reflections, each once. The courtyard accepts all of a move's tiles, and a copy is left out only if it has no room. A move is refused only if the piece has no room, or if copies that do have room would pass 600 pieces. | Finding the copies to lift, and the warning that some are left out. |
+| A saved courtyard comes back the same. | Every courtyard reads back from its plan. | That the plan is saved after each move, and is found again in a drawing. That it's kept where a crash can't lose it, and that a tab doesn't save over another's moves, unless both move within a few milliseconds. |
+| A courtyard that you replace isn't lost. | Putting one on the shelf keeps it, and the seven newest that were there. | That New and opening a drawing put it there, unless it's a ready-made design, and that New lists it. |
+| Undo takes back a move. | Undo restores the board from before the latest move, or your own courtyard from before a new start. Redo and Undo cancel each other exactly. | That earlier moves are remembered too, up to 200. |
 | A puzzle keeps to its stock, and your own courtyard waits. | No more pieces of a kind can be laid than are in stock, and the ruin's own can't be lifted, even by way of Undo. Starting, playing or leaving a puzzle changes neither your own courtyard nor its history. | That each puzzle can be solved, its hints, and when it counts as solved. |
 
 The tests of random play read the board back from the SVG after each move, and work out from it what the totals, the saved plan and a puzzle's stock should be.
