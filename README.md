@@ -26,11 +26,17 @@ It's a page of HTML and SVG, written in Stet. Stet's pages are experimental, and
 
 The browser keeps your own courtyard, the last eight that you built and then replaced, which New lists, and which puzzles you've solved. It doesn't keep Undo's history, which a move in another tab also clears.
 
+The owner has settled these:
+
+- When Undo or Redo brings a courtyard back across a new start, it has the Repeat and Mirror that it had when it last left the board. Undoing or redoing a move leaves them alone, and changing them isn't a move.
+- An earlier courtyard has the Repeat and Mirror that it had when it was last put on the list. Opening a drawing leaves them alone, and so does a courtyard that was listed before they were kept.
+
 Where the brief is silent, these were the choices:
 
 - A star counts as enclosed once its decagon or pentagon has a neighbor on every side.
 - A piece is also refused if it would meet another along only part of a side, since their lines couldn't join.
 - A copy that has no room is left out, and the page says so beforehand.
+- Starting the very courtyard that's already on the board sets its Repeat and Mirror, and adds nothing to undo.
 - Lifting pieces may leave islands.
 - A courtyard holds up to 600 pieces, each within 10,000 steps of the center.
 
@@ -50,8 +56,8 @@ Claims about places are stated in geometry.stet, whose definitions use none of t
 | Enclosed stars become flower beds. | The flower beds are just the decagons and pentagons that have a tile across every side. | That they're drawn so. |
 | Repeat and Mirror copy a move. | The copies are the piece's exact turns and reflections, each once. The courtyard accepts all of a move's tiles, and a copy is left out only if it has no room. A move is refused only if the piece has no room, or if copies that do have room would pass 600 pieces. | Finding the copies to lift, and the warning that some are left out. |
 | A saved courtyard comes back the same. | Every courtyard reads back from its plan. | That the plan is saved after each move, and is found again in a drawing. That it's kept where a crash can't lose it, and that a tab doesn't save over another's moves, unless both move within a few milliseconds. |
-| A courtyard that you replace isn't lost. | Putting one on the shelf keeps it, and the seven newest that were there. | That New and opening a drawing put it there, unless it's a ready-made design, and that New lists it. |
-| Undo takes back a move. | Undo restores the board from before the latest move, or your own courtyard from before a new start. Redo and Undo cancel each other exactly. | That earlier moves are remembered too, up to 200. |
+| A courtyard that you replace isn't lost. | Putting one on the shelf keeps it, and the seven newest that were there, each with its Repeat and Mirror. | That New and opening a drawing put it there, unless it's a ready-made design, and that New lists it and brings it back with them. |
+| Undo takes back a move. | Undo restores the board from before the latest move and leaves Repeat and Mirror alone, or restores your own courtyard from before a new start with those that it had. Redo and Undo cancel each other exactly, Repeat and Mirror included. | That earlier moves and starts are remembered too, up to 200. That Repeat and Mirror are saved, and shared between tabs. |
 | A puzzle keeps to its stock, and your own courtyard waits. | No more pieces of a kind can be laid than are in stock, and the ruin's own can't be lifted, even by way of Undo. Starting, playing or leaving a puzzle changes neither your own courtyard nor its history. | That each puzzle can be solved, its hints, and when it counts as solved. |
 
 The tests of random play read the board back from the SVG after each move, and work out from it what the totals, the saved plan and a puzzle's stock should be.

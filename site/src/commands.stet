@@ -7,6 +7,7 @@ import ./hand { Tool }
 import ./puzzle { Puzzle }
 import ./saving
 import ./stops { Arrow }
+import ./symmetry { Symmetry }
 import ./yard
 
 pub type Sheet = help | gallery | puzzles
@@ -85,13 +86,12 @@ pub fn run(command: Command) {
 }
 
 fn start(design: Design) {
-  yard.start_over(design.courtyard())
-  yard.set_repeat(design.symmetry())
+  yard.start_over(design.courtyard(), design.symmetry())
   arrive()
 }
 
-pub fn reopen(courtyard: Courtyard) {
-  yard.start_over(courtyard)
+pub fn reopen(courtyard: Courtyard, repeat: Symmetry?) {
+  yard.start_over(courtyard, repeat)
   arrive()
 }
 

@@ -22,10 +22,10 @@ pub view Gallery() {
       }
     </div>
     <OpenDrawing/>
-    if not yard.earlier_plans.is_empty() {
+    if not yard.earlier.plans.is_empty() {
       <h3>"Your earlier courtyards"</h3>
       <div class="choices earlier">
-        for text in yard.earlier_plans { <EarlierCourtyard text={text}/> }
+        for text in yard.earlier.plans { <EarlierCourtyard text={text}/> }
       </div>
     }
   </Sheet>
@@ -34,8 +34,9 @@ pub view Gallery() {
 view EarlierCourtyard(text: Str) {
   // Another version of the page may have saved a plan that this one can't read.
   courtyard = plan.read(text) else return
+  repeat = yard.earlier.repeats.get(text)
 
-  <button type="button" class="plain choice" on.click={commands.reopen(courtyard)}>
+  <button type="button" class="plain choice" on.click={commands.reopen(courtyard, repeat)}>
     <Thumbnail tiles={courtyard.tiles}/>
     <strong>{courtyard.tiles.size.with_noun("piece", "pieces")}</strong>
   </button>

@@ -2,13 +2,20 @@
 import extra/undo { History }
 import ./courtyard { Courtyard }
 import ./puzzle { Attempt, Site }
+import ./symmetry { Symmetry }
 import ./tile { Tile }
 
 const undo_steps = 200
 
+// A version of the player's own courtyard, and the number of the new start that it grew from.
+data Own { court: Courtyard, start: Size }
+
 pub type Game {
-  pub readonly own: Courtyard,
-  own_history: History<Courtyard> = History<Courtyard>.new(max_steps: undo_steps),
+  own: Own,
+  own_history: History<Own> = History<Own>.new(max_steps: undo_steps),
+  // The Repeat and Mirror of each start. They're outside the history, so that Undo changes them
+  // only by going back to another start.
+  repeats: List<Symmetry>,
   pub readonly attempt: Attempt? = none,
   attempt_history: History<Attempt> = History<Attempt>.new(max_steps: undo_steps),
 }
@@ -19,24 +26,46 @@ pub type Game {
       identical(@own, old @own) and identical(@own_history, old @own_history)
     }
   }
-  // A move is one step. Undo takes it back, and it leaves nothing to redo.
-  claim every pub method except [undo, redo, begin, go_home, start_over, reload] {
+  // A move is one step. Undo takes it back and leaves the repeat alone. There's nothing to redo.
+  claim every pub method except [undo, redo, begin, go_home, start_over, reload, set_repeat] {
     if @court() == (old self).court() {
       identical(self, old self)
     } else {
-      @undone().court() == (old self).court() and not @can_redo()
+      @undone().court() == (old self).court() and not @can_redo() and every chosen: Symmetry {
+        if @repeat_after_undo(chosen) returns repeat { repeat == chosen }
+      }
     }
   }
+  claim every pub method except [undo, redo, start_over, set_repeat] {
+    @repeat() == (old self).repeat()
+  }
+  // A courtyard that's off the board keeps the repeat that it left with.
+  claim every pub method {
+    every start, repeat in old @repeats { start == old @own.start or @repeats.get(start) == repeat }
+  }
 
-pub fn Game.new(take own: Courtyard) -> Game {
+pub fn Game.new(take own: Courtyard, repeat: Symmetry) -> Game {
   claim result.court() == own and not result.can_undo() and not result.can_redo()
+  claim result.repeat() == repeat
 
-  Game { own }
+  Game { own: Own { court: own, start: 0 }, repeats: [repeat] }
+}
+
+pub fn Game.own_court(self) -> read Courtyard { @own.court }
+
+// The Repeat and Mirror of the player's own courtyard.
+pub fn Game.repeat(self) -> Symmetry { @repeats[@own.start] }
+
+// This isn't a move.
+pub fn Game.set_repeat(edit self, repeat: Symmetry) {
+  claim @repeat() == repeat and identical(self, Game { ..old self, repeats: @repeats })
+
+  @repeats[@own.start] = repeat
 }
 
 // The courtyard that's on the board.
 pub fn Game.court(self) -> read Courtyard {
-  if @attempt is some(attempt) { attempt.court } else { @own }
+  if @attempt is some(attempt) { attempt.court } else { @own.court }
 }
 
 pub fn Game.is_fixed(self, tile: Tile) -> Bool {
@@ -57,7 +86,7 @@ pub fn Game.lay(edit self, tiles: [Tile]) {
     next = attempt.with_tiles(tiles)
     advance(edit attempt, next, edit @attempt_history)
   } else {
-    next = @own.with_tiles(tiles)
+    next = Own { court: @own.court.with_tiles(tiles), start: @own.start }
     advance(edit @own, next, edit @own_history)
   }
 }
@@ -72,7 +101,7 @@ pub fn Game.lift(edit self, tiles: [Tile]) {
     next = attempt.without_tiles(tiles)
     advance(edit attempt, next, edit @attempt_history)
   } else {
-    next = @own.without_tiles(tiles)
+    next = Own { court: @own.court.without_tiles(tiles), start: @own.start }
     advance(edit @own, next, edit @own_history)
   }
 }
@@ -112,7 +141,7 @@ pub fn Game.redo(edit self) -> Bool {
   }
 }
 
-// These two are for claims, which can't make a call that edits.
+// These three are for claims, which can't make a call that edits.
 fn Game.undone(self) -> Game {
   var game = self
   _ = game.undo()
@@ -125,6 +154,12 @@ fn Game.redone(self) -> Game {
   game
 }
 
+fn Game.repeat_after_undo(self, chosen_first: Symmetry) -> Symmetry {
+  var game = self
+  game.set_repeat(chosen_first)
+  game.undone().repeat()
+}
+
 pub fn Game.begin(edit self, take site: Site) {
   claim @attempt?.site == site and @court() == site.ruin and not @can_undo() and not @can_redo()
 
@@ -133,25 +168,32 @@ pub fn Game.begin(edit self, take site: Site) {
 }
 
 pub fn Game.go_home(edit self) {
-  claim @attempt is none and @court() == old @own
+  claim @attempt is none and @court() == old @own.court
 
   @attempt = none
 }
 
-pub fn Game.start_over(edit self, take courtyard: Courtyard) {
-  claim @attempt is none and @court() == courtyard
-  claim courtyard == old @own or @undone().court() == old @own
+pub fn Game.start_over(edit self, take courtyard: Courtyard, repeat: Symmetry) {
+  claim @attempt is none and @court() == courtyard and @repeat() == repeat
+  claim courtyard == old @own.court or @undone().court() == old @own.court
+  claim if courtyard != old @own.court and (old self).repeat() returns before {
+    every chosen: Symmetry {
+      if @repeat_after_undo(chosen) returns back { back == before }
+    }
+  }
 
   @go_home()
-  advance(edit @own, courtyard, edit @own_history)
+  if courtyard == @own.court { return @set_repeat(repeat) }
+  advance(edit @own, Own { court: courtyard, start: @repeats.size }, edit @own_history)
+  @repeats.push(repeat)
 }
 
 // Takes the courtyard that another tab saved. The history goes, or Undo could erase that tab's
 // work.
 pub fn Game.reload(edit self, take own: Courtyard) {
-  claim @own == own and not @own_history.can_undo() and not @own_history.can_redo()
+  claim @own.court == own and not @own_history.can_undo() and not @own_history.can_redo()
   claim identical(@attempt, old @attempt) and identical(@attempt_history, old @attempt_history)
 
-  @own = own
+  @own.court = own
   @own_history.clear()
 }

@@ -26,7 +26,7 @@ test "a game agrees with plain lists of its boards" (steps: List<Step>) {
   site = Site(:broken_basin)  // Its stock has two bow ties.
   ruin = copy site.ruin.tiles
   lone = samples.lone_decagon()
-  var game = Game(Courtyard())
+  var game = Game(Courtyard(), Symmetry {})
 
   // The player's own comes first, and a puzzle's after it.
   var models: List<Versions> = [Versions { boards: [[]] }]
@@ -68,7 +68,7 @@ test "a game agrees with plain lists of its boards" (steps: List<Step>) {
         models.truncate(1)
       }
       :start_over => {
-        game.start_over(lone)
+        game.start_over(lone, Symmetry {})
         models.truncate(1)
         models[0].change_to(lone.tiles)
       }
@@ -79,14 +79,14 @@ test "a game agrees with plain lists of its boards" (steps: List<Step>) {
     }
 
     shown = models[models.size - 1]
-    expect game.court().tiles == shown.board() and game.own.tiles == models[0].board()
+    expect game.court().tiles == shown.board() and game.own_court().tiles == models[0].board()
     expect game.can_undo() == (shown.at > 0)
       and game.can_redo() == (shown.at + 1 < shown.boards.size)
   }
 }
 
 test "Undo goes back 200 moves, and no further" {
-  var game = Game(Courtyard())
+  var game = Game(Courtyard(), Symmetry {})
   for plot in 0..203 { game.lay([bow_tie_at(plot)]) }
   while game.undo() {}
   expect game.court().tiles.size == 3

@@ -29,7 +29,7 @@ action open_drawing(file: File) {
   text = await Files.read_text(file)
   courtyard = drawing.read(text else "")
     else return toasts.show("That isn't a drawing that was saved here.", kind: :error)
-  commands.reopen(courtyard)
+  commands.reopen(courtyard, none)
 }
 
 pub view OpenDrawing() {

@@ -28,21 +28,26 @@ live saved_plan = storage.slot<Text>(
 
 live saved_shelf = storage.slot("shelf", Shelf {}, area: :unsent)
 live saved_solved = storage.slot("solved", List<Puzzle>(), area: :unsent)
-live saved_symmetry = storage.slot("symmetry", first_design.symmetry())
+
+live saved_symmetry =
+  storage.slot("symmetry", first_design.symmetry(), on.outside_change: reload_repeat())
 
 // What earlier versions of the page saved. These are only read.
 live former_plan = storage.slot<Text>("plan", "")
 live former_solved = storage.slot("solved", List<Puzzle>())
 
-var game = Game(saved_courtyard() else former_courtyard() else first_design.courtyard())
+var game = Game(
+  saved_courtyard() else former_courtyard() else first_design.courtyard(),
+  @saved_symmetry.value,
+)
 
 // How often the board has changed by something other than this tab's own commands.
 pub var outside_changes = 0
 
 pub live court: Courtyard = @game.court()
 pub live site: Site? = @game.attempt?.site
-pub live repeat = if @site is none { @saved_symmetry.value } else { Symmetry {} }
-pub live earlier_plans = @saved_shelf.value.plans
+pub live repeat = if @site is none { @game.repeat() } else { Symmetry {} }
+pub live earlier = @saved_shelf.value
 pub live solved = @former_solved.value + @saved_solved.value
 pub live is_solved = @site is some(site) and site.puzzle.is_solved_by(@totals)
 pub live can_undo = @game.can_undo()
@@ -76,12 +81,22 @@ fn reload() {
   if @site is none { @outside_changes += 1 }
 }
 
+fn reload_repeat() { @game.set_repeat(@saved_symmetry.value) }
+
 // A tab that was asleep may have missed another's moves. Call this before any change that's saved.
-fn catch_up() { @saved_plan.read_again() }
+fn catch_up() {
+  @saved_plan.read_again()
+  @saved_symmetry.read_again()
+}
 
 fn save() {
-  current = @site?.puzzle else return @saved_plan.set(plan.write(@game.own))
+  current = @site?.puzzle else return save_own()
   if @is_solved and not @solved.has(current) { @saved_solved.change(it => it.push(current)) }
+}
+
+fn save_own() {
+  @saved_plan.set(plan.write(@game.own_court()))
+  @saved_symmetry.set(@game.repeat())
 }
 
 pub fn attempt(choice: Puzzle) { @game.begin(Site(choice)) }
@@ -89,14 +104,15 @@ pub fn attempt(choice: Puzzle) { @game.begin(Site(choice)) }
 pub fn go_home() { @game.go_home() }
 
 // Undo doesn't outlast the page, so the player's work goes on the shelf before it's saved over.
-pub fn start_over(courtyard: Courtyard) {
+// A courtyard that comes with no repeat leaves the present one alone.
+pub fn start_over(courtyard: Courtyard, symmetry: Symmetry?) {
   catch_up()
-  if not Design.all.any(design => design.courtyard() == @game.own) {
-    work = plan.write(@game.own)
-    @saved_shelf.change(it => it.put_away(work))
+  if not Design.all.any(design => design.courtyard() == @game.own_court()) {
+    (work, its_repeat) = (plan.write(@game.own_court()), @game.repeat())
+    @saved_shelf.change(it => it.put_away(work, its_repeat))
   }
 
-  @game.start_over(courtyard)
+  @game.start_over(courtyard, symmetry else @game.repeat())
   save()
 }
 
@@ -105,7 +121,10 @@ pub fn pieces_left(kind: Kind) -> Int? { (try @site).pieces_left(kind, @court.ti
 
 pub fn is_fixed(tile: Tile) -> Bool { @game.is_fixed(tile) }
 
-pub fn set_repeat(symmetry: Symmetry) { @saved_symmetry.set(symmetry) }
+pub fn set_repeat(symmetry: Symmetry) {
+  @game.set_repeat(symmetry)
+  @saved_symmetry.set(symmetry)
+}
 
 // Lays all of the tiles, or fails with a Refusal and lays none.
 pub fn lay(tiles: [Tile]) {
