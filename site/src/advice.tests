@@ -1,6 +1,6 @@
-import test_tabs
+import test_tabs { BrowserTab, open_tab }
 import ./kind { Kind }
-import ./playing { advice, start }
+import ./playing { advice, click_each, pieces, press_each, start }
 import ./survey
 import ./symmetry { Folds, Symmetry }
 
@@ -43,4 +43,42 @@ test "every copy is either laid or warned of, whatever the piece and the repeats
       tab.click("Undo")
     }
   }
+}
+
+const no_room = "The courtyard has no room for more pieces."
+
+// The Lone star's decagon, and rhombuses that are far from it and lower down.
+fn crowded_plan(rhombuses: Int) -> Text {
+  far_off = List.filled_by(rhombuses, i => "r0:{20 + i % 25},0,{i / 25},0")
+  "\"d0:0,-1,0,-1 {far_off.join(" ")}\""
+}
+
+fn open_crowded(rhombuses: Int) -> BrowserTab {
+  tab = open_tab("/")
+  tab.store(:unsent, "plan", crowded_plan(rhombuses))
+  tab
+}
+
+test "a move that's too large says how much room is left, and a smaller one is laid" {
+  set_time_limit(120s)
+  tab = open_crowded(590)
+  tab.click("×10")
+  for keys in ["2 up", "enter"] {
+    press_each(tab, keys)
+    expect advice(tab)
+      == "This move lays 10 pieces, and the courtyard has room for only 9 more. Try fewer repeats."
+  }
+
+  expect pieces(tab) == "591 pieces"
+  click_each(tab, ["×5", "Mirror", "Lay it"])
+  expect pieces(tab) == "596 pieces"
+}
+
+test "a move may fill the courtyard, and only then is there no room" {
+  set_time_limit(120s)
+  (rhombuses, said) = each((589, "10 pieces laid. 1 star came into flower."), (599, no_room))
+  tab = open_crowded(rhombuses)
+  tab.click("×10")
+  press_each(tab, "2 up enter")
+  expect advice(tab) == said and pieces(tab) == "600 pieces"
 }
