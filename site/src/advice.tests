@@ -82,3 +82,34 @@ test "a move may fill the courtyard, and only then is there no room" {
   press_each(tab, "2 up enter")
   expect advice(tab) == said and pieces(tab) == "600 pieces"
 }
+
+test "whatever the move and the room that's left, a refusal counts both truly" {
+  set_time_limit(120s)
+  (piece, folds) = each(("2", "×2"), ("3", "×5"), ("4", "×10"), ("1", "×10"))
+
+  // With room to spare, see how many it lays. Ten decagons can't all lie round one.
+  tab = open_crowded(0)
+  tab.click(folds)
+  press_each(tab, "{piece} up enter")
+  size = survey.saved_tiles(tab).size - 1
+  for room in [0, 1, size - 1, size] {
+    tab.store(:unsent, "plan", crowded_plan(599 - room), is_heard: false)
+    tab.reload()
+    press_each(tab, "{piece} up")
+    aiming = advice(tab)
+    tab.press("enter")
+    expect pieces(tab) == "{if room == size { 600 } else { 600 - room }} pieces"
+    if room == size { continue }
+    too_many = "This move lays {size} pieces, and the courtyard has room for only {room} more. Try fewer repeats."
+    expect advice(tab) == aiming and aiming == if room == 0 { no_room } else { too_many }
+  }
+}
+
+test "a tab that slept while the courtyard grew doesn't say that it's full either" {
+  tab = open_crowded(0)
+  tab.click("×10")
+  press_each(tab, "2 up")
+  tab.store(:unsent, "plan", crowded_plan(590), is_heard: false)
+  always(() => advice(tab) != no_room, () => tab.press("enter"))
+  expect pieces(tab) == "591 pieces"
+}
