@@ -30,6 +30,7 @@ The owner has settled these:
 
 - When Undo or Redo brings a courtyard back across a new start, it has the Repeat and Mirror that it had when it last left the board. Undoing or redoing a move leaves them alone, and changing them isn't a move.
 - An earlier courtyard has the Repeat and Mirror that it had when it was last put on the list. Opening a drawing leaves them alone, and so does a courtyard that was listed before they were kept.
+- A move that would pass 600 pieces is refused whole, since part of a ring would spoil the pattern. The page says how many pieces it would lay, and how many more there's room for. Only at 600 does it say that there's no room.
 
 Where the brief is silent, these were the choices:
 
@@ -54,7 +55,7 @@ Claims about places are stated in geometry.stet, whose definitions use none of t
 | Every ribbon alternates over and under. | A ribbon has a crossing at each seam that it passes, and two in each decagon. They alternate along its length, and on round the join if it's closed. Each is met at exactly the same point by one on the other level. | That no third ribbon passes that point, and that the drawing shows each crossing there, the right way up. |
 | Only closed ribbons hold water. | A courtyard's ribbon holds water just when each of its straps leads into another. The picture has a channel for each of those, and counts all the others as paths. | The channels' outlines and the totals on the screen. Which ribbons a move is about to close. |
 | Enclosed stars become flower beds. | The flower beds are just the decagons and pentagons that have a tile across every side. | That they're drawn so. |
-| Repeat and Mirror copy a move. | The copies are the piece's exact turns and reflections, each once. The courtyard accepts all of a move's tiles, and a copy is left out only if it has no room. A move is refused only if the piece has no room, or if copies that do have room would pass 600 pieces. | Finding the copies to lift, and the warning that some are left out. |
+| Repeat and Mirror copy a move. | The copies are the piece's exact turns and reflections, each once. The courtyard accepts all of a move's tiles, and a copy is left out only if it has no room. A move is refused only if the piece has no room, or if copies that do have room would pass 600 pieces. That refusal has the true number of them, and of the pieces that there's still room for. | Finding the copies to lift, the warning that some are left out, and the wording of a refusal. |
 | A saved courtyard comes back the same. | Every courtyard reads back from its plan. | That the plan is saved after each move, and is found again in a drawing. That it's kept where a crash can't lose it, and that a tab doesn't save over another's moves, unless both move within a few milliseconds. |
 | A courtyard that you replace isn't lost. | Putting one on the shelf keeps it, and the seven newest that were there, each with its Repeat and Mirror. | That New and opening a drawing put it there, unless it's a ready-made design, and that New lists it and brings it back with them. |
 | Undo takes back a move. | Undo restores the board from before the latest move and leaves Repeat and Mirror alone, or restores your own courtyard from before a new start with those that it had. Redo and Undo cancel each other exactly, Repeat and Mirror included. | That earlier moves and starts are remembered too, up to 200. That Repeat and Mirror are saved, and shared between tabs. |

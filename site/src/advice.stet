@@ -30,7 +30,7 @@ view PinnedButtons() {
 
 fn suggestion() -> Report {
   if hand.move?.refusal is some(refusal) {
-    return Report { text: refusal.reason, is_refusal: true }
+    return Report { text: refusal.reason(), is_refusal: true }
   }
 
   text: Text = match hand.held {

@@ -20,7 +20,8 @@ test "a refusal is taken back once fewer repeats make the move fit" {
   tab.store(:unsent, "plan", "\"{rhombuses.join(" ")}\"")
   tab.click("×2")
   for key in ["4", "down", "enter"] { tab.press(key) }
-  expect advice(tab) == "The courtyard has no room for more pieces."
+  expect advice(tab)
+    == "This move lays 2 pieces, and the courtyard has room for only 1 more. Try fewer repeats."
   tab.click("×1")
   expect tab.is_enabled("Lay it") and advice(tab) == "It fits."
 }

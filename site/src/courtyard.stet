@@ -12,12 +12,18 @@ pub const max_tiles = 600
 // No tile starts more steps than this from the origin, along any heading.
 const max_steps = 10_000
 
-pub table Refusal | reason: Str {
-  overlap         | "That piece would overlap another."
-  askew           | "Pieces have to meet along a whole side."
-  too_far         | "That's too far from the middle of the courtyard."
-  full            | "The courtyard has no room for more pieces."
-  spent           | "You have no more of those."
+// `full` has how many pieces were to be laid, and how many more the courtyard can hold.
+pub type Refusal = overlap | askew | too_far | full(pieces: Int, room: Int) | spent
+
+pub fn Refusal.reason(self) -> Text {
+  match self {
+    :overlap => "That piece would overlap another."
+    :askew => "Pieces have to meet along a whole side."
+    :too_far => "That's too far from the middle of the courtyard."
+    :full(_, 0) => "The courtyard has no room for more pieces."
+    :full(pieces, room) => "This move lays {pieces} pieces, and the courtyard has room for only {room} more. Try fewer repeats."
+    :spent => "You have no more of those."
+  }
 }
 
 pub spec fn fit_together(first: Tile, second: Tile) -> Bool {
@@ -59,7 +65,7 @@ pub spec fn has_room(tile: Tile, others: [Tile]) -> Bool {
 // Why `tile` can't lie among `others`, or none if it can.
 pub fn clash(tile: Tile, others: [Tile]) -> Refusal? {
   spec is_near = is_within(tile.sides[0].from, max_steps)
-  claim (result == :too_far) == not is_near, result != :full
+  claim (result == :too_far) == not is_near, result is not some(:full(_, _))
   claim if result is none { tile.is_exact() }
   claim if is_near and every other in others { other.is_exact() } {
     (result == :overlap) == (any other in others { not are_apart(tile, other) })
@@ -78,7 +84,7 @@ pub fn Courtyard.lay(edit self, tile: Tile) {
   claim succeeds == (old @tiles.size < 600 and has_room(tile, old @tiles))
   claim if fails { identical(self, old self) } else { @tiles == old @tiles + [tile] }
 
-  if @tiles.size >= max_tiles { fail Refusal.full }
+  if @tiles.size >= max_tiles { fail Refusal.full(1, 0) }
   if clash(tile, @tiles) is some(refusal) { fail refusal }
   prove every other in @tiles { share_no_side(tile, other) } by {
     apart_tiles_share_no_side(tile, other)
@@ -98,7 +104,10 @@ pub fn Courtyard.lift(edit self, index: Int) {
 pub fn Courtyard.with_tiles(self, tiles: [Tile]) -> Courtyard {
   claim if succeeds { result.tiles == @tiles + tiles }
   claim succeeds == @has_room_for(tiles)
+  claim if fails :full(pieces, left) { pieces == tiles.size and left == 600 - @tiles.size }
 
+  room = max_tiles - @tiles.size
+  if tiles.size > room { fail Refusal.full(tiles.size, room) }
   var grown = self
   for at, tile in tiles {
     invariant grown.tiles == @tiles + tiles[..at] and @has_room_for(tiles[..at])

@@ -46,7 +46,7 @@ fn rhombus_in_row(place: Int) -> Tile {
 test "a full courtyard takes another tile only after one is lifted" {
   var courtyard = Courtyard()
   for place in 0..600 { courtyard.tiles.push(rhombus_in_row(place)) }
-  expect courtyard.lay(rhombus_in_row(600)) fails Refusal.full
+  expect courtyard.lay(rhombus_in_row(600)) fails Refusal.full(1, 0)
   courtyard.lift(7)
   courtyard.lay(rhombus_in_row(600))
 }

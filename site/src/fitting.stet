@@ -19,29 +19,35 @@ pub data Move {
   copies_left_out: Int = 0,
 }
 
-spec fn are_copies_with_room(tiles: [Tile], copies: [Tile], laid: [Tile]) -> Bool {
+spec fn are_the_copies_with_room(tiles: [Tile], copies: [Tile], laid: [Tile]) -> Bool {
   opaque
-  every i, tile in tiles {
-    copies.has(tile) and has_room(tile, laid) and has_room(tile, tiles[..i])
-  }
+  tiles.first() == copies.first()
+    and (every i, tile in tiles {
+      copies.has(tile) and has_room(tile, laid) and has_room(tile, tiles[..i])
+    })
+    and (every tile in copies {
+      tiles.has(tile) or not (has_room(tile, laid) and has_room(tile, tiles))
+    })
 }
 
 pub fn Move.new(courtyard: Courtyard, piece: Tile, symmetry: Symmetry) -> Move {
   spec laid = courtyard.tiles
+  spec is_full = result.refusal is some(:full(_, _))
   claim result.piece == piece and result.tiles.is_empty() == (result.refusal is not none)
   claim if result.refusal is none {
     result.tiles[0] == piece
   } else {
-    result.refusal == :full or not has_room(piece, laid)
+    is_full or not has_room(piece, laid)
   }
 
-  claim if result.refusal == :full { laid.size + symmetry.repeat(piece).size > max_tiles }
+  claim if is_full { laid.size + symmetry.repeat(piece).size > max_tiles }
 
   // A refusal gives the true reason, and only copies with room count toward a full courtyard.
-  claim result.refusal == :full or result.refusal == clash(piece, laid)
-  claim if result.refusal == :full and symmetry.repeat(piece) returns copies {
+  claim is_full or result.refusal == clash(piece, laid)
+  claim if result.refusal is some(:full(pieces, left)) { left == 600 - laid.size and pieces > left }
+  claim if result.refusal is some(:full(pieces, _)) and symmetry.repeat(piece) returns copies {
     any kept: List<Tile> {
-      laid.size + kept.size > 600 and are_copies_with_room(kept, copies, laid)
+      kept.size == pieces and are_the_copies_with_room(kept, copies, laid)
     }
   }
 
@@ -73,8 +79,9 @@ pub fn Move.new(courtyard: Courtyard, piece: Tile, symmetry: Symmetry) -> Move {
     if clash(tile, tiles) is none and clash(tile, courtyard.tiles) is none { tiles.push(tile) }
   }
 
-  prove are_copies_with_room(tiles, wanted, laid)
-  if courtyard.tiles.size + tiles.size > max_tiles { return Move { piece, refusal: :full } }
+  prove are_the_copies_with_room(tiles, wanted, laid)
+  room = max_tiles - courtyard.tiles.size
+  if tiles.size > room { return Move { piece, refusal: :full(tiles.size, room) } }
   Move { piece, copies_left_out: wanted.size - tiles.size, tiles }
 }
 

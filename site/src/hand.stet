@@ -172,9 +172,9 @@ fn lay() {
   }
 
   chosen = copy @move else return refuse("Bring the piece nearer to a free edge.")
-  if chosen.refusal is some(refusal) { return refuse(refusal.reason) }
+  if chosen.refusal is some(refusal) { return refuse(refusal.reason()) }
   before = copy yard.totals
-  yard.lay(chosen.tiles) catch refusal { return refuse(refusal.reason) }
+  yard.lay(chosen.tiles) catch refusal { return refuse(refusal.reason()) }
   finish(before)
 }
 
