@@ -1,6 +1,6 @@
 import test_tabs { BrowserTab, open_tab }
 import ./kind { Kind }
-import ./playing { advice, click_each, pieces, press_each, start }
+import ./playing { advice, click_each, crowded_plan, pieces, press_each, start }
 import ./survey
 import ./symmetry { Folds, Symmetry }
 
@@ -47,12 +47,6 @@ test "every copy is either laid or warned of, whatever the piece and the repeats
 }
 
 const no_room = "The courtyard has no room for more pieces."
-
-// The Lone star's decagon, and rhombuses that are far from it and lower down.
-fn crowded_plan(rhombuses: Int) -> Text {
-  far_off = List.filled_by(rhombuses, i => "r0:{20 + i % 25},0,{i / 25},0")
-  "\"d0:0,-1,0,-1 {far_off.join(" ")}\""
-}
 
 fn open_crowded(rhombuses: Int) -> BrowserTab {
   tab = open_tab("/")

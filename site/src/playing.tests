@@ -30,3 +30,9 @@ pub fn start(design: Str) -> BrowserTab {
   tab.click(design)
   tab
 }
+
+// The Lone star's decagon, and rhombuses that are far from it and lower down.
+pub fn crowded_plan(rhombuses: Int) -> Text {
+  far_off = List.filled_by(rhombuses, i => "r0:{20 + i % 25},0,{i / 25},0")
+  "\"d0:0,-1,0,-1 {far_off.join(" ")}\""
+}

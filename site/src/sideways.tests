@@ -1,6 +1,7 @@
 // The layout on a phone that's held sideways.
 import test_tabs { BrowserTab, css, open_blank_tab }
-import ./playing { click_each }
+import ./playing { click_at, click_each, press_each }
+import ./puzzle { Puzzle }
 
 with test_tabs
 
@@ -48,4 +49,63 @@ test "on a small sideways phone, the advice stays clear of the zoom buttons" {
   tab = open_phone()
   tab.resize(568, 320)
   expect_apart_and_in_sight(tab, css(".advice, .board button"), 568, 320)
+}
+
+type Scene = first_visit | turning | longest_advice | in_puzzle(Puzzle) | solved
+
+// Returns the words that have to show, besides those of the pieces, the tools and the totals.
+fn set_scene(tab: BrowserTab, scene: Scene) -> List<Text> {
+  match scene {
+    :first_visit => ["×1", "×2", "×5", "×10", "Mirror"]
+    :turning => {
+      click_each(tab, ["New", "Bare ground", "×10", "Bow tie"])
+      ["Mirror"]
+    }
+    :longest_advice => {
+      tab.store(:unsent, "plan", playing.crowded_plan(590))
+      tab.click("×10")
+      press_each(tab, "3 up")
+      expect playing.advice(tab).ends_with("Try fewer repeats.")
+      ["Turn", "Lay it"]
+    }
+    :in_puzzle(choice) => {
+      click_each(tab, ["Puzzles", choice.title])
+      tab.press("up")
+      tab.click("Hint")
+      [css(".goal"), "Hint", "My courtyard"]
+    }
+    :solved => {
+      click_each(tab, ["Puzzles", "The broken basin"])
+      for (x, y) in [(160.0, -80.0), (160.0, 80.0), (230.0, 0.0)] { click_at(tab, x, y) }
+      ["Solved! The water runs again.", css(".goal"), "Next puzzle", "My courtyard"]
+    }
+  }
+}
+
+test "at any sideways size, whatever is going on, all of it shows and nothing covers anything" {
+  set_time_limit(120s)
+  has_touch = each(true, false)
+  tab = open_phone(has_touch: has_touch)
+  scene = each(Scene.first_visit, :turning, :longest_advice, :in_puzzle(:dry_roses), :solved)
+  wanted = set_scene(tab, scene) + ["Lift", "Trace"]
+
+  // The tray is wider from 705 pixels on.
+  for width in [568, 704, 705, 844] {
+    for height in [320, 360, 390] {
+      tab.resize(width, height)
+      if scene == :turning {
+        tab.point_at(playing.ground, 0.0, 0.0)
+        expect tab.is_visible(css(".turn-tip"))
+      }
+
+      expect wanted.filter(it => not tab.is_visible(it)) == []
+      expect tab.count(css(".piece svg")) == 5 and tab.count(css(".totals li")) == 4
+      expect_apart_and_in_sight(tab, parts, width, height)
+      expect_apart_and_in_sight(tab, css(".piece > *"), width, height)
+      expect not tab.overflows_horizontally(css("html, .tray, .tray button, .totals li, .advice"))
+      board = tab.bounding_box(playing.ground)
+      expect board.width >= F64(width - if width < 705 { 256 } else { 320 })
+      expect board.height >= F64(height - if has_touch { 108 } else { 96 })
+    }
+  }
 }
