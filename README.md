@@ -31,6 +31,7 @@ The owner has settled these:
 - When Undo or Redo brings a courtyard back across a new start, it has the Repeat and Mirror that it had when it last left the board. Undoing or redoing a move leaves them alone, and changing them isn't a move.
 - An earlier courtyard has the Repeat and Mirror that it had when it was last put on the list. Opening a drawing leaves them alone, and so does a courtyard that was listed before they were kept.
 - A move that would pass 600 pieces is refused whole, since part of a ring would spoil the pattern. The page says how many pieces it would lay, and how many more there's room for. Only at 600 does it say that there's no room.
+- A phone that's held sideways, from 568×320 to 844×390, shows every control, the totals and a puzzle's goal without scrolling, and nothing covers anything else. The motto and a puzzle's story go, and on the shortest so does the title.
 
 Where the brief is silent, these were the choices:
 

@@ -292,6 +292,58 @@ dl.shortcuts > * { border: 0; }
   .toolbar button { width: 2.3rem; min-width: 0; padding: 0; }
 }
 
+/* On a sideways phone, all of the tray fits beside the board. */
+
+@media (34rem < width <= 60rem) and (height <= 30rem) {
+  .app {
+    grid-template-areas: "title toolbar" "tray toolbar" "tray main";
+    grid-template-rows: 1.6rem auto minmax(0, 1fr);
+  }
+
+  h1 { padding: 0.4rem 0.5rem 0; font-size: 1.1rem; }
+  h1 small { display: inline; font-size: 0.8em; }
+
+  .tray { justify-content: space-between; gap: 0.25rem; padding: 0.4rem 0.5rem; }
+  .tray h2 { font-size: 0.65rem; }
+  .pieces { grid-template-columns: repeat(5, minmax(0, 1fr)); gap: 0.15rem; }
+
+  .pieces .piece:nth-child(n) {
+    grid-column: auto;
+    align-content: start;
+    gap: 0.15rem;
+    padding: 0.25rem 0;
+    font-size: 0.6rem;
+    line-height: 1.15;
+  }
+
+  .piece:nth-child(n) svg { width: min(70%, 10dvh); }
+  .stock { position: static; order: -1; }
+  .tools { margin: 0; }
+  .repeats, .puzzle { gap: 0.25rem; }
+  .repeats label { gap: 0.25rem; font-size: 0.8rem; }
+  .segmented button { padding-inline: 0.45rem; }
+  .repeats p, .puzzle:not(.solved) [role="status"] { display: none; }
+  .puzzle p { font-size: 1rem; }
+  .puzzle .goal { font-size: 0.72rem; }
+  .puzzle .row { flex-wrap: nowrap; gap: 0.4rem; }
+  .puzzle button { flex: 1; padding-inline: 0.25rem; }
+  .totals { grid-template-columns: auto auto; gap: 0 0.5rem; margin: 0; padding-top: 0.25rem; font-size: 0.8rem; }
+  .totals li::before { margin-right: 0.4em; }
+
+  /* Long advice grows upward, so the zoom buttons keep to the top. */
+  .board .zoomable-buttons { flex-direction: column; top: 0.5rem; bottom: auto; }
+  main > footer { gap: 0.25rem; padding: 0 0.4rem 0.4rem; }
+  main > footer button { padding-inline: 0.5rem; }
+  .advice { padding-inline: 0.6rem; font-size: 0.9rem; }
+}
+
+/* On the shortest, the title is there only for screen readers. */
+
+@media (34rem < width <= 60rem) and (height < 22.5rem) {
+  .app { grid-template-rows: 0 auto minmax(0, 1fr); }
+  h1 { padding: 0; font-size: 0; }
+}
+
 /* On an upright phone, the tray goes under the board. If they don't both fit, the page scrolls. */
 
 @media (max-width: 52rem) and (orientation: portrait), (max-width: 34rem) {

@@ -62,7 +62,7 @@ fn set_scene(tab: BrowserTab, scene: Scene) -> List<Text> {
       ["Mirror"]
     }
     :longest_advice => {
-      tab.store(:unsent, "plan", playing.crowded_plan(590))
+      tab.store(:unsent, "plan", playing.crowded_plan(597))
       tab.click("×10")
       press_each(tab, "3 up")
       expect playing.advice(tab).ends_with("Try fewer repeats.")
