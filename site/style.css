@@ -91,6 +91,7 @@ main > footer {
 }
 
 .advice.refused { color: var(--alarm); }
+.advice.long { font-size: 1rem; }
 .turn-tip { padding: 0.3rem 0.7rem; border-radius: 1rem; background: #0c1328e0; color: var(--faint); }
 main > footer button { flex: none; }
 
@@ -283,6 +284,9 @@ dl.shortcuts > * { border: 0; }
 
 @media (max-width: 58rem) {
   .toolbar button span { display: none; }
+
+  /* This grows upward, so it keeps to the left of the zoom buttons. */
+  .advice.long { max-width: calc(100% - 6.5rem); margin-right: auto; font-size: 0.9rem; }
 }
 
 @media (max-width: 44rem) {

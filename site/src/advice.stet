@@ -6,7 +6,9 @@ import ./yard
 pub view Advice() {
   line = hand.report else suggestion()
 
-  <p class="advice" class.refused={line.is_refusal} role="status">{line.text}</p>
+  <p class="advice" class.refused={line.is_refusal} class.long={line.text.size > 80} role="status">
+    {line.text}
+  </p>
   if hand.is_pinned {
     <PinnedButtons/>
   } else if hand.can_turn {

@@ -1,4 +1,4 @@
-import test_tabs { BrowserTab, open_tab }
+import test_tabs { BrowserTab, css, open_tab }
 import ./kind { Kind }
 import ./playing { advice, click_each, crowded_plan, pieces, press_each, start }
 import ./survey
@@ -107,4 +107,17 @@ test "a tab that slept while the courtyard grew doesn't say that it's full eithe
   tab.store(:unsent, "plan", crowded_plan(590), is_heard: false)
   always(() => advice(tab) != no_room, () => tab.press("enter"))
   expect pieces(tab) == "591 pieces"
+}
+
+test "the long refusal stays clear of the zoom buttons, in a window of any width" {
+  set_time_limit(120s)
+  tab = open_crowded(597)
+  tab.set_reduced_motion(true)
+  tab.click("×10")
+  press_each(tab, each("2 up", "3 up"))  // A bow tie has a Turn button too.
+  for width in [320, 390, 544, 640, 832, 929, 1024, 1280] {
+    tab.resize(width, 600)
+    line = tab.bounding_box(css(".advice"))
+    expect not tab.bounding_boxes(css("main button")).any(it => it.overlaps(line))
+  }
 }
