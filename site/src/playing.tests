@@ -23,6 +23,10 @@ pub fn totals(tab: BrowserTab) -> Text { tab.texts(css(".totals li")).join(", ")
 
 pub fn pieces(tab: BrowserTab) -> Text { tab.texts(css(".of-pieces")).join("") }
 
+pub fn view_box(tab: BrowserTab) -> List<F64> {
+  (tab.attribute(ground, "viewBox") else "").words().list().filter_map(word => word.to_float())
+}
+
 pub fn start(design: Str) -> BrowserTab {
   tab = open_tab("/")
   tab.set_reduced_motion(true)

@@ -1,11 +1,7 @@
 import test_tabs { BrowserTab, css, open_tab, wait }
-import ./playing { advice, click_at, ground, pieces }
+import ./playing { advice, click_at, ground, pieces, view_box }
 
 with test_tabs
-
-fn view_box(tab: BrowserTab) -> List<F64> {
-  (tab.attribute(ground, "viewBox") else "").words().list().filter_map(word => word.to_float())
-}
 
 fn tap_at(tab: BrowserTab, x: F64, y: F64) {
   tab.finger_down(ground, x, y)

@@ -14,7 +14,7 @@ pub type Shape = List<Text>
 // Two corners, in the order in which a tile has them.
 type Edge = (Text, Text)
 
-fn shapes_in(outlines: Str) -> List<Shape> {
+pub fn shapes_in(outlines: Str) -> List<Shape> {
   outlines.replace("Z", "")
     .split('M')
     .list()[1..]
@@ -39,7 +39,7 @@ pub fn saved_shapes(tab: BrowserTab) -> List<Shape> {
   shapes_in(outlines_of(saved_tiles(tab))).sorted()
 }
 
-fn corner_at(shape: Shape, i: Int) -> Spot {
+pub fn corner_at(shape: Shape, i: Int) -> Spot {
   [x, y] = shape[i % shape.size].words().list().filter_map(word => word.to_float())
     else panic("not a corner")
   Spot { x, y }
