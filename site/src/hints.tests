@@ -1,4 +1,5 @@
 // Where a hint's outline is on the screen.
+import random
 import test_tabs { BoundingBox, BrowserTab, css, open_tab, wait }
 import ./plane { Spot }
 import ./playing { advice, click_each, ground, pieces, view_box }
@@ -70,4 +71,29 @@ test "Hint leaves the view still if its outline is well in sight" {
   before = view_box(tab)
   tab.click("Hint")
   expect view_box(tab) == before and is_all_in_sight(tab)
+}
+
+test "wherever the view is, Hint shows all of its outline, and doesn't zoom in" {
+  set_time_limit(120s)
+
+  // The last window is so small that the page scrolls.
+  (width, height) = each((390, 800), (568, 320), (1280, 800), (480, 256))
+  tab = begin("The dry roses", width, height)
+  is_to_lift = each(false, true)
+  if is_to_lift { playing.press_each(tab, "1 down enter") }  // A decagon is the largest.
+  var dice = random.new(u64(width))
+  for _ in 0..6 {
+    tab.press("+")
+    pan(tab, F64(dice.below(270)), F64(dice.below(240) - 90))
+
+    // An aim adds buttons, which push the advice up over the ground.
+    tab.press(["escape", "up", "down"][dice.below(3)])
+    before = view_box(tab)
+    tab.click("Hint")
+    after = view_box(tab)
+    expect advice(tab).starts_with(if is_to_lift { "Try lifting the decagon" } else { "Try a bow" })
+    expect is_all_in_sight(tab) and after[2] >= before[2] and after[3] >= before[3]
+    tab.click("Hint")
+    expect view_box(tab) == after
+  }
 }
