@@ -32,6 +32,7 @@ The owner has settled these:
 - An earlier courtyard has the Repeat and Mirror that it had when it was last put on the list. Opening a drawing leaves them alone, and so does a courtyard that was listed before they were kept.
 - A move that would pass 600 pieces is refused whole, since part of a ring would spoil the pattern. The page says how many pieces it would lay, and how many more there's room for. Only at 600 does it say that there's no room.
 - A phone that's held sideways, from 568×320 to 844×390, shows every control, the totals and a puzzle's goal without scrolling, and nothing covers anything else. The motto and a puzzle's story go, and on the shortest so does the title.
+- Hint moves the view until all of its outline is in sight, clear of the advice and the buttons. It zooms out only if it must, and never zooms in. If the outline is already well in sight, the view stays still.
 
 Where the brief is silent, these were the choices:
 
@@ -39,6 +40,7 @@ Where the brief is silent, these were the choices:
 - A piece is also refused if it would meet another along only part of a side, since their lines couldn't join.
 - A copy that has no room is left out, and the page says so beforehand.
 - Starting the very courtyard that's already on the board sets its Repeat and Mirror, and adds nothing to undo.
+- An outline is well in sight if it has 8 pixels to spare all round. In a window so small that the page scrolls, Hint also scrolls back to the ground.
 - Lifting pieces may leave islands.
 - A courtyard holds up to 600 pieces, each within 10,000 steps of the center.
 
@@ -60,7 +62,7 @@ Claims about places are stated in geometry.stet, whose definitions use none of t
 | A saved courtyard comes back the same. | Every courtyard reads back from its plan. | That the plan is saved after each move, and is found again in a drawing. That it's kept where a crash can't lose it, and that a tab doesn't save over another's moves, unless both move within a few milliseconds. |
 | A courtyard that you replace isn't lost. | Putting one on the shelf keeps it, and the seven newest that were there, each with its Repeat and Mirror. | That New and opening a drawing put it there, unless it's a ready-made design, and that New lists it and brings it back with them. |
 | Undo takes back a move. | Undo restores the board from before the latest move and leaves Repeat and Mirror alone, or restores your own courtyard from before a new start with those that it had. Redo and Undo cancel each other exactly, Repeat and Mirror included. | That earlier moves and starts are remembered too, up to 200. That Repeat and Mirror are saved, and shared between tabs. |
-| A puzzle keeps to its stock, and your own courtyard waits. | No more pieces of a kind can be laid than are in stock, and the ruin's own can't be lifted, even by way of Undo. Starting, playing or leaving a puzzle changes neither your own courtyard nor its history. | That each puzzle can be solved, its hints, and when it counts as solved. |
+| A puzzle keeps to its stock, and your own courtyard waits. | No more pieces of a kind can be laid than are in stock, and the ruin's own can't be lifted, even by way of Undo. Starting, playing or leaving a puzzle changes neither your own courtyard nor its history. | That each puzzle can be solved, its hints and how they move the view, and when it counts as solved. |
 
 The tests of random play read the board back from the SVG after each move, and work out from it what the totals, the saved plan and a puzzle's stock should be.
 
@@ -73,7 +75,7 @@ It's all in site/src.
 | Exact rules | golden, point, kind, hull, tile, courtyard, strap, ribbon, star, symmetry, plan |
 | For proofs alone | geometry, and the lemmas in proofs/ |
 | The game | fitting, stops, design, puzzle, game, shelf, tally |
-| Geometry for drawing | plane, pattern, path, picture, frame, route |
+| Geometry for drawing | plane, pattern, path, picture, frame, sight, route |
 | State and input | yard, hand, camera, pointing, commands |
 | Views | app, board, garden, flowers, life, preview, tray, toolbar, advice, sheet, help, gallery, puzzling, drawing, saving |
 

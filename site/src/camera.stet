@@ -1,10 +1,16 @@
 // What's in view. The camera backs away as the courtyard grows, until the player takes it over.
+import page
 import extra/gestures { Motion }
 import ./frame { Frame }
 import ./plane { Spot }
+import ./sight { Sight }
+import ./tile { Tile }
 import ./yard
 
 const glide_milliseconds = 350.0
+
+// What can lie over the ground. The last two are Turn, and Lay it or Lift it.
+const over_the_ground: List<Text> = [".zoomable-buttons", ".advice", ".turn-tip", "main > footer button", "main > footer .primary"]
 
 pub var shown = whole_courtyard()
 
@@ -41,6 +47,19 @@ pub fn bring_into_view(spot: Spot) {
   if not @goal.holds(Frame { center: spot, size: Spot.zero() }) {
     glide(Frame { ..@goal, center: spot })
   }
+}
+
+// Brings all of a tile's outline into sight, clear of the advice and the buttons.
+pub action show_outline(tile: Tile) {
+  restart if running
+
+  // The advice may have just changed its size, and in a tiny window the page may have scrolled.
+  await next_draw()
+  Window.scroll_into_view("ground")
+  ground = page.rect("#ground") else panic("the ground isn't on the page")
+  covers = over_the_ground.filter_map(selector => page.rect(selector))
+  frame = Sight { ground, covers }.frame_showing(tile, @goal)
+  if frame != @goal { glide(frame) }
 }
 
 action glide(end: Frame) {

@@ -25,7 +25,7 @@ pub fn Frame.corner(self) -> Spot { @center - @size / 2.0 }
 pub fn Frame.view_box(self) -> Text { "{path.pair(@corner())} {path.pair(@size)}" }
 
 // The drawing's units for each pixel, in an element whose size is `screen`.
-fn Frame.scale(self, screen: Spot) -> F64 {
+pub fn Frame.scale(self, screen: Spot) -> F64 {
   max(@size.x / max(screen.x, 1.0), @size.y / max(screen.y, 1.0))
 }
 

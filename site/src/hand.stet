@@ -144,6 +144,7 @@ pub fn ask_for_hint() {
   }
 
   @hint = given
+  camera.show_outline(given.tile)
 }
 
 pub fn turn() {
