@@ -9,13 +9,6 @@ It's a page of HTML and SVG, written in Stet. Stet's pages are experimental, and
     stet prove
     stet release        # writes the site to site/dist
 
-## Open questions for the owner
-
-- **Should a half-done puzzle be kept?** Today a reload, leaving it or choosing it again starts it afresh, which costs up to eight pieces. Keeping it would need a button to start over.
-- **Are eight earlier courtyards enough?** Replacing a ninth drops the oldest, and only a saved drawing lasts for good. Keeping them all would need a way to delete one.
-- **Should a move that would pass 600 pieces lay the copies that fit?** Today all of it is refused, with "no room for more pieces", though fewer repeats may still fit.
-- **Should a hint move the view?** Today its outline can be out of sight if you've zoomed in.
-
 ## How to play
 
 - **Choose a piece and click beside a free edge,** or drag it there from the tray. R or a right click turns it. On a touch screen, one tap shows the piece and a second lays it. The arrows and Enter work too, and ? lists the keys.
@@ -33,6 +26,8 @@ The owner has settled these:
 - A move that would pass 600 pieces is refused whole, since part of a ring would spoil the pattern. The page says how many pieces it would lay, and how many more there's room for. Only at 600 does it say that there's no room.
 - A phone that's held sideways, from 568×320 to 844×390, shows every control, the totals and a puzzle's goal without scrolling, and nothing covers anything else. The motto and a puzzle's story go, and on the shortest so does the title.
 - Hint moves the view until all of its outline is in sight, clear of the advice and the buttons. It zooms out only if it must, and never zooms in. If the outline is already well in sight, the view stays still.
+- A half-done puzzle isn't kept. A reload, leaving it or choosing it again starts it afresh.
+- Eight earlier courtyards are enough. Replacing a ninth drops the oldest, and only a saved drawing lasts for good.
 
 Where the brief is silent, these were the choices:
 
