@@ -10,7 +10,13 @@ import ./yard
 const glide_milliseconds = 350.0
 
 // What can lie over the ground. The last two are Turn, and Lay it or Lift it.
-const over_the_ground: List<Text> = [".zoomable-buttons", ".advice", ".turn-tip", "main > footer button", "main > footer .primary"]
+const over_the_ground: List<Text> = [
+  ".zoomable-buttons",
+  ".advice",
+  ".turn-tip",
+  "main > footer button",
+  "main > footer .primary",
+]
 
 pub var shown = whole_courtyard()
 
