@@ -14,6 +14,7 @@ It's a page of HTML and SVG, written in Stet. Stet's pages are experimental, and
 - **Choose a piece and click beside a free edge,** or drag it there from the tray. R or a right click turns it. On a touch screen, one tap shows the piece and a second lays it. The arrows and Enter work too, and ? lists the keys.
 - **Repeat and Mirror** copy each move round the center, which makes ribbons much easier to close. For a first pool, choose New and Lone star, and lay a pentagon and then a long hexagon.
 - **Lift** takes pieces out, and **Trace** shows where a ribbon goes. Drag to pan, and scroll or pinch to zoom.
+- **Wall** puts a Round or Oblong wall round the center, from 4 to 30 sides of a piece across. Sides that no piece fits are then marked as dead ends, and **Pave** lays the rest of the pieces for you.
 - **Puzzles** has six ruined courtyards to bring the water back to, with hints.
 - **Save drawing** downloads an SVG, which New can open again.
 
@@ -28,10 +29,15 @@ The owner has settled these:
 - Hint moves the view until all of its outline is in sight, clear of the advice and the buttons. It zooms out only if it must, and never zooms in. If the outline is already well in sight, the view stays still.
 - A half-done puzzle isn't kept. A reload, leaving it or choosing it again starts it afresh.
 - Eight earlier courtyards are enough. Replacing a ninth drops the oldest, and only a saved drawing lasts for good.
+- The wall never moves, removes or refuses a piece. It belongs to the courtyard, and changing it is a move. Ready-made designs, puzzles and older saves have none. What's outside it is dimmed on the board, and cut off in a drawing and in New's pictures.
+- A side reaches inside if some of it is inside the wall, and touching isn't enough. A ribbon holds water just when it's closed and its middle line stays inside, never touching the wall. A star flowers just when one or more of its tile's sides reach inside, and each of those has a neighbor. Paths and pieces are counted inside and out.
+- The page says "Finished" just while no bare ground is left inside the wall, however thin.
+- A dead end is a free side that reaches inside, where every piece, however turned, would overlap or be askew. The board marks and counts them, and the advice warns of a move that makes new ones.
+- Pave finishes the courtyard in one move, within five seconds, or changes nothing. It keeps your pieces, and adds only pieces that reach inside, and their copies. If yours have the symmetry that Repeat and Mirror show, so has the result. It favors decagons, and begins with one at the center if no piece reaches inside.
 
 Where the brief is silent, these were the choices:
 
-- A star counts as enclosed once its decagon or pentagon has a neighbor on every side.
+- With no wall, a star counts as enclosed once its decagon or pentagon has a neighbor on every side.
 - A piece is also refused if it would meet another along only part of a side, since their lines couldn't join.
 - A copy that has no room is left out, and the page says so beforehand.
 - Starting the very courtyard that's already on the board sets its Repeat and Mirror, and adds nothing to undo.
