@@ -28,6 +28,38 @@ pub proof fn rank_is_exact(whole: i32, phis: i32) {
   claim (rank(whole, phis) == 0) == (whole == 0 and phis == 0)
 }
 
+// Squared distances are too large to rank, so they're worked out and compared as they are.
+pub data Golden { whole: Int = 0, phis: Int = 0 }
+
+pub fn Golden.plus(self, other: Golden) -> Golden {
+  Golden { whole: @whole + other.whole, phis: @phis + other.phis }
+}
+
+pub fn Golden.times(self, factor: Int) -> Golden {
+  Golden { whole: @whole * factor, phis: @phis * factor }
+}
+
+// This uses that φ × φ is φ + 1.
+pub fn Golden.squared(self) -> Golden {
+  Golden { whole: @whole * @whole + @phis * @phis, phis: 2 * @whole * @phis + @phis * @phis }
+}
+
+pub fn Golden.is_below(self, other: Golden) -> Bool {
+  claim result == is_positive(other.whole - @whole, other.phis - @phis)
+
+  roots = i128(other.phis - @phis)
+  rational = 2 * i128(other.whole - @whole) + roots
+  rational * rational.abs() + 5 * roots * roots.abs() > 0
+}
+
+pub fn Golden.abs(self) -> Golden {
+  if @is_below(Golden {}) { @times(-1) } else { self }
+}
+
 // 987φ falls short of 1597, and 610φ passes 987, each by less than a thousandth.
 expect rank(0, 987) < rank(1597, 0)
 expect rank(0, 610) > rank(987, 0)
+
+// Far beyond the range of ranks, these differ by less than a billionth.
+expect not Golden { phis: 1_134_903_170 }.is_below(Golden { whole: 1_836_311_903 })
+expect Golden { phis: 1_836_311_903 }.is_below(Golden { whole: 2_971_215_073 })
