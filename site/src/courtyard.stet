@@ -1,10 +1,12 @@
-// The tiles that have been laid. Only this file can change them, so its claims hold everywhere.
+// The tiles that have been laid, and the wall round them. Only this file can change them, so its
+// claims hold everywhere.
 import ./geometry { faces, is_in_exact_range, is_within }
 import ./point { Point, Side }
 import ./tile {
   Tile, are_apart, are_askew, apart_tiles_share_no_side, corners_stay_near, has_neighbor,
   have_distinct_sides, is_laid_side, share_no_side,
 }
+import ./wall { Wall }
 
 // With more tiles than this, the page would be slow to redraw.
 pub const max_tiles = 600
@@ -31,15 +33,23 @@ pub spec fn fit_together(first: Tile, second: Tile) -> Bool {
   are_apart(first, second) and not are_askew(first, second)
 }
 
-pub type Courtyard { pub readonly tiles: List<Tile> = [] }
+pub type Courtyard { pub readonly tiles: List<Tile> = [], pub readonly wall: Wall = :unwalled }
   claim every later in 0..@tiles.size {
     every earlier in 0..later { fit_together(@tiles[later], @tiles[earlier]) }
   }
   claim every tile in @tiles { is_within(tile.sides[0].from, max_steps) and tile.is_exact() }
   claim have_distinct_sides(@tiles)
   claim @tiles.size <= max_tiles
+  claim every pub method { @wall == old @wall }
 
 pub fn Courtyard.new() -> Courtyard { Courtyard {} }
+
+// A wall never moves or removes a tile.
+pub fn Courtyard.with_wall(self, wall: Wall) -> Courtyard {
+  claim result.tiles == @tiles and result.wall == wall
+
+  Courtyard { ..self, wall }
+}
 
 pub fn is_in_reach(point: Point) -> Bool {
   claim result == is_within(point, max_steps)
@@ -102,7 +112,7 @@ pub fn Courtyard.lift(edit self, index: Int) {
 
 // The courtyard with all of these tiles added. It fails with a Refusal if one of them has no room.
 pub fn Courtyard.with_tiles(self, tiles: [Tile]) -> Courtyard {
-  claim if succeeds { result.tiles == @tiles + tiles }
+  claim if succeeds { result.tiles == @tiles + tiles and result.wall == @wall }
   claim succeeds == @has_room_for(tiles)
   claim if fails :full(pieces, left) { pieces == tiles.size and left == 600 - @tiles.size }
 
@@ -124,7 +134,7 @@ pub spec fn Courtyard.has_room_for(self, tiles: [Tile]) -> Bool {
 }
 
 pub fn Courtyard.without_tiles(self, tiles: [Tile]) -> Courtyard {
-  claim result.tiles == @tiles.filter(tile => not tiles.has(tile))
+  claim result.tiles == @tiles.filter(tile => not tiles.has(tile)) and result.wall == @wall
 
   var rest = self
   for index, tile in reverse @tiles {

@@ -4,6 +4,7 @@ import ./courtyard { Courtyard }
 import ./puzzle { Attempt, Site }
 import ./symmetry { Symmetry }
 import ./tile { Tile }
+import ./wall { Wall }
 
 const undo_steps = 200
 
@@ -38,6 +39,10 @@ pub type Game {
   }
   claim every pub method except [undo, redo, start_over, set_repeat] {
     @repeat() == (old self).repeat()
+  }
+  // Laying and lifting leave the wall alone.
+  claim every pub method except [undo, redo, begin, go_home, start_over, reload, set_wall] {
+    @court().wall == (old self).court().wall
   }
   // A courtyard that's off the board keeps the repeat that it left with.
   claim every pub method {
@@ -104,6 +109,16 @@ pub fn Game.lift(edit self, tiles: [Tile]) {
     next = Own { court: @own.court.without_tiles(tiles), start: @own.start }
     advance(edit @own, next, edit @own_history)
   }
+}
+
+// This is a move. A puzzle offers no wall, so there it does nothing.
+pub fn Game.set_wall(edit self, wall: Wall) {
+  claim @court().tiles == (old self).court().tiles
+  claim if @attempt is none { @court().wall == wall } else { identical(self, old self) }
+
+  if @attempt is not none { return }
+  next = Own { court: @own.court.with_wall(wall), start: @own.start }
+  advance(edit @own, next, edit @own_history)
 }
 
 fn advance<T: Equal + Copy>(edit value: T, take next: T, edit history: History<T>) {

@@ -3,7 +3,18 @@ import ./puzzle { Puzzle }
 import ./samples
 
 type Plot = Int where 0 <= it < 4
-type Step = lay(Plot) | lift(Plot) | lift_all | undo | redo | begin | go_home | start_over | reload
+
+type Step =
+  | lay(Plot)
+  | lift(Plot)
+  | lift_all
+  | undo
+  | redo
+  | begin
+  | go_home
+  | start_over
+  | reload
+  | set_wall(Wall)
 
 // These stand well clear of each other, and of any ruin.
 fn bow_tie_at(plot: Int) -> Tile {
@@ -11,15 +22,20 @@ fn bow_tie_at(plot: Int) -> Tile {
 }
 
 // The model of a history: every version of the board, and which of them is showing.
-data Versions { boards: List<List<Tile>>, at: Int = 0 }
+data Versions { boards: List<List<Tile>>, walls: List<Wall> = [:unwalled], at: Int = 0 }
 
 fn Versions.board(self) -> List<Tile> { @boards[@at] }
 
-fn Versions.change_to(edit self, board: [Tile]) {
-  if board == @board() { return }
+fn Versions.wall(self) -> Wall { @walls[@at] }
+
+fn Versions.change_to(edit self, board: [Tile], new_wall: Wall? = none) {
+  wall = new_wall else @wall()
+  if board == @board() and wall == @wall() { return }
   @at += 1
   @boards.truncate(@at)
   @boards.push(board)
+  @walls.truncate(@at)
+  @walls.push(wall)
 }
 
 test "a game agrees with plain lists of its boards" (steps: List<Step>) {
@@ -70,16 +86,21 @@ test "a game agrees with plain lists of its boards" (steps: List<Step>) {
       :start_over => {
         game.start_over(lone, Symmetry {})
         models.truncate(1)
-        models[0].change_to(lone.tiles)
+        models[0].change_to(lone.tiles, new_wall: Wall.unwalled)
       }
       :reload => {
         game.reload(lone)
         models[0] = Versions { boards: [lone.tiles] }
       }
+      :set_wall(wall) => {
+        game.set_wall(wall)
+        if last == 0 { models[0].change_to(board, new_wall: wall) }
+      }
     }
 
     shown = models[models.size - 1]
     expect game.court().tiles == shown.board() and game.own_court().tiles == models[0].board()
+    expect game.court().wall == shown.wall() and game.own_court().wall == models[0].wall()
     expect game.can_undo() == (shown.at > 0)
       and game.can_redo() == (shown.at + 1 < shown.boards.size)
   }

@@ -1,16 +1,18 @@
 // A courtyard as a line of text, for saving. Each word is a tile: its kind's initial, the heading
-// of its first side, and that side's exact starting corner, as in "d0:0,-1,0,-1".
+// of its first side, and that side's exact starting corner, as in "d0:0,-1,0,-1". If there's a
+// wall, a word such as "wall:12" or "wall:12x8" comes first.
 import ./courtyard { Courtyard, is_in_reach }
 import ./kind { Kind }
 import ./point { Heading, Point, Side }
 import ./tile { Tile, the_first_side_decides }
+import ./wall { Span, Wall }
 
 part proofs/plan
 
 pub fn write(courtyard: Courtyard) -> Text {
   claim read(result) == courtyard
 
-  courtyard.tiles.map(write_tile).join(" ")
+  (write_wall(courtyard.wall) + courtyard.tiles.map(write_tile)).join(" ")
 }
 
 // Returns none if the text is malformed, or if its tiles break a rule of the courtyard.
@@ -19,20 +21,36 @@ pub fn read(text: Str) -> Courtyard? {
     if is_plan_of(text, saved) { result == saved }
   }
 
-  var courtyard = Courtyard()
-  for word in text.words() {
+  words = text.words().list()
+  wall = read_wall(words.first() else "")
+  var courtyard = Courtyard().with_wall(wall else :unwalled)
+  for at, word in words[Int(wall is not none)..] {
     invariant every saved: Courtyard {
-      if is_plan_of(text, saved) { courtyard.tiles.is_prefix_of(saved.tiles) }
+      if is_plan_of(text, saved) {
+        courtyard.wall == saved.wall and courtyard.tiles == saved.tiles[..at]
+      }
     }
-
-    invariant courtyard.tiles.size <= text.word_list().size
-      and _rest.remaining() == text.word_list()[courtyard.tiles.size..]
 
     tile = try read_tile(word)
     courtyard.lay(tile) catch _ { return none }
   }
 
   courtyard
+}
+
+fn write_wall(wall: Wall) -> List<Text> {
+  match wall {
+    :unwalled => []
+    :round(width) => ["wall:{width}"]
+    :oblong(width, height) => ["wall:{width}x{height}"]
+  }
+}
+
+fn read_wall(word: Str) -> Wall? {
+  (first, second) = (try word.strip_prefix("wall:")).cut('x')
+  width = try Span.of(try first.to_int())
+  height = second else return Wall.round(width)
+  Wall.oblong(width, try Span.of(try height.to_int()))
 }
 
 fn initial(kind: Kind) -> Text { kind.name.first_bytes(1) }

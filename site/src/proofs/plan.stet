@@ -20,8 +20,16 @@ spec fn word_for(tile: Tile) -> [u8] {
   "{initial(tile.kind)}{tile.sides[0].heading}:" + numbers_of(tile.sides[0].from)
 }
 
+spec fn words_for(wall: Wall) -> List<[u8]> {
+  match wall {
+    :unwalled => []
+    :round(width) => ["wall:{width}"]
+    :oblong(width, height) => ["wall:{width}x{height}"]
+  }
+}
+
 spec fn is_plan_of(text: [u8], courtyard: Courtyard) -> Bool {
-  text.word_list() == courtyard.tiles.map(word_for)
+  text.word_list() == words_for(courtyard.wall) + courtyard.tiles.map(word_for)
 }
 
 proof fn numbers_split(point: Point) {
