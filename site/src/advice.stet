@@ -71,6 +71,13 @@ fn about_tracing() -> Text {
   ribbon = hand.traced else return "Point at a ribbon to see where it goes."
   crossings = ribbon.crossings()
   over = crossings.count(crossing => crossing.level == :over)
-  what = if ribbon.holds_water() { "Closed, so it holds water" } else { "Open, so it's a path" }
+  what = if ribbon.holds_water(yard.wall) {
+    "Closed, so it holds water"
+  } else if ribbon.is_loop() {
+    "Not all inside the wall, so it's a path"
+  } else {
+    "Open, so it's a path"
+  }
+
   "{what}. Crossings: {over} over, {crossings.size - over} under."
 }

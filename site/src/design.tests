@@ -16,7 +16,7 @@ table expected_counts(design: Design) -> (Int, Int, Int) {
 test "each design has the right numbers of tiles, closed ribbons and flower beds" {
   design = each(Design.all)
   tiles = design.courtyard().tiles
-  closed = weave(tiles).count(ribbon => ribbon.holds_water())
-  beds = stars_of(tiles).count(star => star.is_flower_bed())
+  closed = weave(tiles).count(ribbon => ribbon.holds_water(:unwalled))
+  beds = stars_of(tiles, :unwalled).count(star => star.is_flower_bed)
   expect (tiles.size, closed, beds) == expected_counts(design)
 }

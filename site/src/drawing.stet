@@ -27,7 +27,7 @@ pub view Drawing(courtyard: Courtyard) {
       <path d={border(paper, 34.0)} stroke-width="5"/>
       <path d={border(paper, 48.0)} stroke-width="1.5"/>
     </g>
-    <Garden picture={Picture(courtyard.tiles)}/>
+    <Garden picture={Picture(courtyard.tiles, courtyard.wall)}/>
   </svg>
 }
 

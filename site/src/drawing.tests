@@ -73,7 +73,7 @@ test "as it's drawn, every ribbon alternates, and just the closed ones are water
 }
 
 test "each shadow lies across its bridge, on the ribbon below" {
-  drawn = Picture(Design.lone_star.courtyard().tiles)
+  drawn = Picture(Design.lone_star.courtyard().tiles, :unwalled)
   bridges = drawn.paths.bridge_decks.split('M').list()[1..].map(line => points_of(line))
   shadows = drawn.shadows.split('M').list()[1..].map(line => points_of(line))
   expect shadows.size == 10

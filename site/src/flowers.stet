@@ -55,7 +55,7 @@ pub view StarPlot(star: Star) {
   outline = pattern.star_outline(star.tile)
   center = pattern.center(star.tile)
 
-  if star.is_flower_bed() {
+  if star.is_flower_bed {
     planting = if star.tile.kind == :decagon { large_planting } else { small_planting }
     <path class="bed" d={path.polygon(outline)} fill="#17513b"/>
     <g transform={path.placement(center, outline[0] - center)}>

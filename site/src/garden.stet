@@ -53,7 +53,7 @@ pub view Thumbnail(tiles: [Tile]) {
     if tiles.is_empty() {
       <circle r="92" fill="none" stroke={clay} stroke-width="2" stroke-dasharray="6 8"/>
     }
-    <Garden picture={Picture(tiles)}/>
+    <Garden picture={Picture(tiles, :unwalled)}/>
   </svg>
 }
 

@@ -74,7 +74,7 @@ fn find_ribbon() -> Ribbon? {
 }
 
 fn find_ribbons_to_fill() -> List<Ribbon> {
-  closed_by((@move else return []).tiles, yard.court.tiles)
+  closed_by((@move else return []).tiles, yard.court.tiles, yard.wall)
 }
 
 pub fn aim(spot: Spot?) {

@@ -34,8 +34,9 @@ fn pose_now(route: Route, speed: F64, head_start: F64) -> Pose {
 }
 
 pub view Life() {
-  live walks = route.longest(yard.ribbons, min(yard.court.tiles.size / 4 + 2, most_strollers))
-  live streams = route.longest(yard.ribbons, most_stocked_channels, of_water: true)
+  live walks =
+    route.longest(yard.ribbons, yard.wall, min(yard.court.tiles.size / 4 + 2, most_strollers))
+  live streams = route.longest(yard.ribbons, yard.wall, most_stocked_channels, of_water: true)
 
   for number, walk in @walks key number { <Stroller walk={walk} number={number}/> }
   for number, stream in @streams key number {

@@ -60,3 +60,12 @@ test "a decagon's star has ten equal points, and a bow tie has two inlays" {
   expect radii == List.filled_by(20, i => if i % 2 == 0 { 112.0 } else { 95.0 })
   expect inlays(Tile(:bow_tie, Side { from: origin, heading: 0 })).size == 2
 }
+
+test "each strap is drawn through the exact points that the wall is tested against" {
+  tile = Tile(each(Kind.all), Side { from: Point { a: 3, c: -2, d: 1 }, heading: each(0..10) })
+  for strap in straps_of(tile).flat_map(it => [it, it.reversed()]) {
+    drawn = [middle(strap.entry.side), halfway(strap), middle(strap.exit.side)]
+    expect strap.fine_course().size == 3
+    for i, point in strap.fine_course() { expect distance(spot(point) / 20.0, drawn[i]) < 1e-9 }
+  }
+}

@@ -7,6 +7,7 @@ import ./ribbon { Ribbon, weave }
 import ./star { Star, has_enclosed_star, stars_of }
 import ./strap { Level }
 import ./tile { Tile }
+import ./wall { Wall }
 
 // One or more ribbons. Where they pass over others, a short bridge is drawn again on top. Its deck
 // is longer than its edges, so that it hides their cut ends.
@@ -24,34 +25,35 @@ pub data Picture {
   gates: Text,
 }
 
-pub fn Picture.new(tiles: [Tile]) -> Picture {
-  // Just the closed ribbons are drawn as water, and all the others as paths.
+pub fn Picture.new(tiles: [Tile], wall: Wall) -> Picture {
+  // Just the ribbons that hold water are drawn so, and all the others as paths.
   claim if weave(tiles) returns woven {
-    result.channels == woven.filter(ribbon => ribbon.holds_water()).map(ribbon => band_of([ribbon]))
-      and result.paths == band_of(woven.filter(ribbon => not ribbon.holds_water()))
+    result.channels
+        == woven.filter(ribbon => ribbon.holds_water(wall)).map(ribbon => band_of([ribbon]))
+      and result.paths == band_of(woven.filter(ribbon => not ribbon.holds_water(wall)))
   }
 
   claim if weave(tiles) returns woven {
-    result.channels.size == woven.count(ribbon => ribbon.holds_water())
-      and result.path_count == woven.count(ribbon => not ribbon.holds_water())
+    result.channels.size == woven.count(ribbon => ribbon.holds_water(wall))
+      and result.path_count == woven.count(ribbon => not ribbon.holds_water(wall))
   }
 
-  claim result.bed_count() == tiles.count(tile => has_enclosed_star(tile, tiles))
+  claim result.bed_count() == tiles.count(tile => has_enclosed_star(tile, tiles, wall))
 
   ribbons = weave(tiles)
-  open = ribbons.filter(ribbon => not ribbon.holds_water())
+  dry = ribbons.filter(ribbon => not ribbon.holds_water(wall))
   Picture {
     paving: Kind.all.filter_map(kind => paving_of(kind, tiles)),
-    stars: stars_of(tiles),
-    paths: band_of(open),
-    path_count: open.size,
-    channels: ribbons.filter(ribbon => ribbon.holds_water()).map(ribbon => band_of([ribbon])),
+    stars: stars_of(tiles, wall),
+    paths: band_of(dry),
+    path_count: dry.size,
+    channels: ribbons.filter(ribbon => ribbon.holds_water(wall)).map(ribbon => band_of([ribbon])),
     shadows: crossings_at(:under, ribbons).map(shadow).join(""),
-    gates: gates_of(open),
+    gates: gates_of(dry),
   }
 }
 
-pub fn Picture.bed_count(self) -> Int { @stars.count(star => star.is_flower_bed()) }
+pub fn Picture.bed_count(self) -> Int { @stars.count(star => star.is_flower_bed) }
 
 pub fn outlines_of(tiles: [Tile]) -> Text {
   tiles.map(tile => path.polygon(pattern.outline(tile))).join("")
@@ -59,7 +61,7 @@ pub fn outlines_of(tiles: [Tile]) -> Text {
 
 pub fn line_of(ribbon: Ribbon) -> Text {
   points = pattern.course(ribbon)
-  if ribbon.holds_water() { path.polygon(points[1..]) } else { path.line(points) }
+  if ribbon.is_loop() { path.polygon(points[1..]) } else { path.line(points) }
 }
 
 fn paving_of(kind: Kind, tiles: [Tile]) -> Paving? {

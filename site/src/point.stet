@@ -20,6 +20,10 @@ pub fn Point.plus(self, other: Point) -> Point {
   Point { a: @a + other.a, b: @b + other.b, c: @c + other.c, d: @d + other.d }
 }
 
+pub fn Point.times(self, factor: Int) -> Point {
+  Point { a: @a * factor, b: @b * factor, c: @c * factor, d: @d * factor }
+}
+
 // The point that this one comes to when the plane is turned about the origin.
 pub fn Point.turned(self, tenths: Heading) -> Point {
   claim Vector.of(result) == rotation(self, tenths)

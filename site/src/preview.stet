@@ -6,6 +6,7 @@ import ./path
 import ./picture { Picture, crossings_at, line_of, outlines_of }
 import ./plane { middle }
 import ./ribbon { Ribbon }
+import ./yard
 
 pub view Preview() {
   if hand.hint is some(hint) { <path class="hinted" d={outlines_of([hint.tile])}/> }
@@ -17,7 +18,7 @@ pub view Preview() {
 
 view Ghost(move: Move) {
   if move.refusal is none {
-    <g class="phantom"><Garden picture={Picture(move.tiles)}/></g>
+    <g class="phantom"><Garden picture={Picture(move.tiles, yard.wall)}/></g>
     <path class="copy-outlines" d={outlines_of(move.tiles)}/>
   }
   <path
@@ -28,7 +29,7 @@ view Ghost(move: Move) {
 }
 
 view Traced(ribbon: Ribbon) {
-  <g class="traced" class.wet={ribbon.holds_water()}>
+  <g class="traced" class.wet={ribbon.holds_water(yard.wall)}>
     <path d={line_of(ribbon)}/>
     <path class="loose-ends" d={path.dots(ribbon.loose_ends().map(end => middle(end.side)))}/>
     <path class="underpasses" d={path.dots(crossings_at(:under, [ribbon]).map(ray => ray.from))}/>

@@ -3,7 +3,7 @@ import ./picture { Picture }
 import ./plan
 
 fn tally_of(courtyard: Courtyard) -> Tally {
-  drawn = Picture(courtyard.tiles)
+  drawn = Picture(courtyard.tiles, :unwalled)
   Tally { pieces: 0, channels: drawn.channels.size, beds: drawn.bed_count(), paths: 0 }
 }
 

@@ -6,6 +6,7 @@ import ./strap {
   one_strap_at_an_end, straps_of,
 }
 import ./tile { Tile, has_neighbor, have_distinct_sides }
+import ./wall { Wall }
 
 part proofs/ribbon
 
@@ -35,21 +36,29 @@ spec fn Ribbon.never_retraces(self) -> Bool {
 // The end by which another strap would carry this ribbon on.
 fn Ribbon.way_on(self) -> End { @straps[@straps.size - 1].exit.across() }
 
-pub fn Ribbon.holds_water(self) -> Bool {
-  // Water has nowhere to leak: whatever leaves one of the ribbon's straps enters another.
-  spec is_watertight = every strap in @straps {
-    any next in @straps { joins(strap.exit, next.entry) }
-  }
-
-  claim if result { is_watertight }
-  claim if is_watertight and @never_retraces() { result }
+pub fn Ribbon.is_loop(self) -> Bool {
   claim result == @is_closed()
 
   @way_on() == @straps[0].entry
 }
 
+pub fn Ribbon.holds_water(self, wall: Wall) -> Bool {
+  // Water has nowhere to leak: whatever leaves one of the ribbon's straps enters another.
+  spec is_watertight = every strap in @straps {
+    any next in @straps { joins(strap.exit, next.entry) }
+  }
+
+  spec is_inside = every strap in @straps { strap.stays_inside(wall) }
+  claim if result { is_watertight }
+  claim if is_watertight and @never_retraces() and is_inside { result }
+  claim result == (@is_closed() and is_inside)
+  claim if wall == :unwalled { result == @is_closed() }
+
+  @is_loop() and @straps.all(strap => strap.stays_inside(wall))
+}
+
 pub fn Ribbon.loose_ends(self) -> List<End> {
-  if @holds_water() { [] } else { [@straps[0].entry, @straps[@straps.size - 1].exit] }
+  if @is_loop() { [] } else { [@straps[0].entry, @straps[@straps.size - 1].exit] }
 }
 
 spec fn alternates(crossings: [Crossing]) -> Bool {
@@ -66,7 +75,7 @@ pub spec fn Ribbon.all_crossings(self) -> [Crossing] {
 pub fn Ribbon.crossings(self) -> List<Crossing> {
   claim result == @all_crossings()
   claim alternates(result)
-  claim if @holds_water() {
+  claim if @is_loop() {
     result.size > 0 and result[0].level != result[result.size - 1].level
   }
 
@@ -88,7 +97,7 @@ pub fn Ribbon.crossings(self) -> List<Crossing> {
   }
 
   // An open ribbon begins at a free side, where it crosses nothing.
-  if @holds_water() { crossings } else { crossings[1..] }
+  if @is_loop() { crossings } else { crossings[1..] }
 }
 
 // Every strap in both of its directions, found by the end that it's entered at.
@@ -119,13 +128,13 @@ fn Loom.new(tiles: [Tile]) -> Loom {
 fn Loom.add(edit self, strap: Strap) { @straps[strap.entry] = strap }
 
 fn Loom.follow(self, first: Strap) -> Ribbon {
-  // A ribbon stays dry only if it comes to a side with no strap beyond it.
+  // A ribbon stays open only if it comes to a side with no strap beyond it.
   claim result.is_closed() or @is_loose(result.finish())
   claim result.straps[0] == first
   claim if @is_paired() and @holds(first) { @carries(result) and result.never_retraces() }
 
   var ribbon = Ribbon { straps: [first] }
-  while not ribbon.holds_water() {
+  while not ribbon.is_loop() {
     invariant ribbon.straps[0] == first
     invariant if @is_paired() and @holds(first) { @carries(ribbon) and ribbon.never_retraces() }
 
@@ -257,9 +266,9 @@ pub fn weave(tiles: [Tile]) -> List<Ribbon> {
 }
 
 // The ribbons that would fill with water if `added` were laid.
-pub fn closed_by(added: [Tile], laid: [Tile]) -> List<Ribbon> {
+pub fn closed_by(added: [Tile], laid: [Tile], wall: Wall) -> List<Ribbon> {
   new_sides = Set.of(added.flat_map(tile => tile.sides))
   weave(laid + added).filter(ribbon => {
-    ribbon.holds_water() and ribbon.straps.any(strap => new_sides.has(strap.entry.side))
+    ribbon.holds_water(wall) and ribbon.straps.any(strap => new_sides.has(strap.entry.side))
   })
 }

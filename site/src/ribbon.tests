@@ -6,21 +6,21 @@ expect weave([]).is_empty()
 test "a lone decagon has ten dry ribbons, which each cross two others" {
   ribbons = weave(samples.lone_decagon().tiles)
   expect ribbons.size == 10
-  expect ribbons.all(ribbon => not ribbon.holds_water() and ribbon.crossings().size == 2)
+  expect ribbons.all(ribbon => not ribbon.holds_water(:unwalled) and ribbon.crossings().size == 2)
 }
 
 test "the last tile of a ring closes a ribbon, and lifting any tile that it runs through drains it" {
   var courtyard = samples.ringed_decagon(:pentagon)
   for pentagon in copy courtyard.tiles[1..] {
-    expect not weave(courtyard.tiles).any(ribbon => ribbon.holds_water())
+    expect not weave(courtyard.tiles).any(ribbon => ribbon.holds_water(:unwalled))
     courtyard.lay(Tile.against(:hexagon, pentagon.sides[2], 0))
   }
 
-  wet = weave(courtyard.tiles).filter(ribbon => ribbon.holds_water())
+  wet = weave(courtyard.tiles).filter(ribbon => ribbon.holds_water(:unwalled))
   expect wet.map(ribbon => ribbon.straps.size) == [20]
 
   courtyard.lift(each(1..21))
-  expect not weave(courtyard.tiles).any(ribbon => ribbon.holds_water())
+  expect not weave(courtyard.tiles).any(ribbon => ribbon.holds_water(:unwalled))
 }
 
 test "each strap is in one ribbon, and two ribbons end at each free side and nowhere else" {
@@ -40,7 +40,7 @@ test "the ribbons that a piece is said to close are as many as fill when it's la
   tiles = Design.rose_court.courtyard().tiles
   for piece in tiles {
     rest = tiles.filter(tile => tile != piece)
-    still_wet = weave(rest).count(ribbon => ribbon.holds_water())
-    expect closed_by([piece], rest).size == 6 - still_wet
+    still_wet = weave(rest).count(ribbon => ribbon.holds_water(:unwalled))
+    expect closed_by([piece], rest, :unwalled).size == 6 - still_wet
   }
 }

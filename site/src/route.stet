@@ -4,6 +4,7 @@ import ./pattern { Ray }
 import ./picture { crossings_at }
 import ./plane { Spot, distance }
 import ./ribbon { Ribbon }
+import ./wall { Wall }
 
 // `marks` has the distance along the route of each of its points.
 pub type Route { points: List<Spot>, marks: List<F64>, underpasses: List<Ray>, is_loop: Bool }
@@ -17,12 +18,7 @@ pub fn Route.new(ribbon: Ribbon) -> Route {
     marks.push(marks[i - 1] + distance(points[i - 1], points[i]))
   }
 
-  Route {
-    points,
-    marks,
-    underpasses: crossings_at(:under, [ribbon]),
-    is_loop: ribbon.holds_water(),
-  }
+  Route { points, marks, underpasses: crossings_at(:under, [ribbon]), is_loop: ribbon.is_loop() }
 }
 
 pub fn Route.length(self) -> F64 { @marks[@marks.size - 1] }
@@ -55,9 +51,9 @@ pub fn Route.pose_after(self, traveled: F64) -> Pose {
 }
 
 // Up to `count` of the longest ribbons that hold water, or of those that don't.
-pub fn longest(ribbons: [Ribbon], count: Size, of_water: Bool = false) -> List<Route> {
+pub fn longest(ribbons: [Ribbon], wall: Wall, count: Size, of_water: Bool = false) -> List<Route> {
   chosen = ribbons
-    .filter(ribbon => ribbon.holds_water() == of_water)
+    .filter(ribbon => ribbon.holds_water(wall) == of_water)
     .sorted_by(ribbon => -ribbon.straps.size)
   chosen[..min(count, chosen.size)].map(ribbon => Route(ribbon))
 }

@@ -5,8 +5,8 @@ import ./ribbon { weave }
 test "strollers keep to the paths and fish to the water, and neither jumps" {
   ribbons = weave(Design.orchard.courtyard().tiles)
   of_water = each(true, false)
-  allowed = ribbons.filter(ribbon => ribbon.holds_water() == of_water).map(pattern.course)
-  routes = longest(ribbons, 2, of_water: of_water)
+  allowed = ribbons.filter(ribbon => ribbon.holds_water(:unwalled) == of_water).map(pattern.course)
+  routes = longest(ribbons, :unwalled, 2, of_water: of_water)
   expect routes.size == 2
   for route in routes {
     for step in 0..=250 {
@@ -19,7 +19,7 @@ test "strollers keep to the paths and fish to the water, and neither jumps" {
 }
 
 test "a stroller shows on a bridge, and is hidden under one" {
-  route = longest(weave(Design.lone_star.courtyard().tiles), 1)[0]
+  route = longest(weave(Design.lone_star.courtyard().tiles), :unwalled, 1)[0]
   opacities = [58.8, route.length() - 58.8].map(along => route.pose_after(along).opacity)
   expect opacities == [0.0, 1.0]
 }

@@ -5,8 +5,9 @@
 // same way, so the two tiles agree on which is on top, however they were laid.
 import ./geometry { Vector, faces, step }
 import ./kind { Kind }
-import ./point { Side }
+import ./point { Point, Side }
 import ./tile { Tile, a_tile_has_each_side_once, has_neighbor, have_distinct_sides, is_laid_side }
+import ./wall { Wall }
 
 part proofs/strap
 
@@ -66,6 +67,34 @@ pub fn straps_of(tile: Tile) -> List<Strap> {
     entry: End { side: tile.sides[start], level: :over },
     exit: End { side: tile.sides[ends[start]], level: :under },
   })
+}
+
+// The points of a strap's middle line are exact in steps that are a twentieth of a side.
+pub const fine_steps = 20
+
+// The way from the middle of a side along heading 0 to where the strap that's over there bends,
+// or to its middle if it's straight. `tenths` is the turn from that side to the strap's other one.
+table to_bend(is_in_decagon: Bool, tenths: Int) -> Point {
+  true | _ => Point { b: 10, c: 10 }
+  _    | 1 => Point { a: 10, d: 10 }
+  _    | 2 => Point { a: 4, b: 2, c: 2, d: 4 }
+  _    | 3 => Point { a: 5, d: 5 }
+  _    | _ => Point { a: -10, b: 10, c: 10, d: -10 }
+}
+
+// The strap's middle line runs straight from each of these to the next. They're in fine steps.
+pub fn Strap.fine_course(self) -> List<Point> {
+  (over, under) = if @entry.level == :over { (@entry, @exit) } else { (@exit, @entry) }
+  way = to_bend(@kind == :decagon, (under.side.heading - over.side.heading).floor_mod(10))
+  bend = fine_middle(over.side).plus(way.turned(over.side.heading))
+  [fine_middle(@entry.side), bend, fine_middle(@exit.side)]
+}
+
+fn fine_middle(side: Side) -> Point { side.from.plus(side.to()).times(fine_steps / 2) }
+
+// A wall is convex, so a line stays inside it if its ends and its bend do.
+pub fn Strap.stays_inside(self, wall: Wall) -> Bool {
+  wall == :unwalled or @fine_course().all(point => wall.holds(point, fine_steps))
 }
 
 // Straps cross at every seam, and those of a decagon also cross twice inside it.

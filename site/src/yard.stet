@@ -45,6 +45,7 @@ var game = Game(
 pub var outside_changes = 0
 
 pub live court: Courtyard = @game.court()
+pub live wall = @court.wall
 pub live site: Site? = @game.attempt?.site
 pub live repeat = if @site is none { @game.repeat() } else { Symmetry {} }
 pub live earlier = @saved_shelf.value
@@ -54,7 +55,7 @@ pub live can_undo = @game.can_undo()
 pub live can_redo = @game.can_redo()
 pub live free_sides = @court.free_sides()
 pub live ribbons = weave(@court.tiles)
-pub live drawn = Picture(@court.tiles)
+pub live drawn = Picture(@court.tiles, @wall)
 
 pub live totals = Tally {
   pieces: @court.tiles.size,
