@@ -4,6 +4,7 @@ import ./camera
 import ./garden { Garden }
 import ./hand
 import ./life { Life }
+import ./masonry { Masonry, Veil }
 import ./pointing
 import ./preview { Preview }
 import ./yard
@@ -13,6 +14,8 @@ pub view Board() {
   <div class="board">
     <svg id="garden" viewBox={camera.shown.view_box()} aria-hidden="true">
       <Garden picture={yard.drawn}/>
+      <Veil wall={yard.wall}/>
+      <Masonry wall={yard.wall}/>
     </svg>
     <svg viewBox={camera.shown.view_box()} aria-hidden="true">
       for channel in yard.drawn.channels { <path class="gush" d={channel.line} pathLength="100"/> }

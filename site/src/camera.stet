@@ -24,7 +24,9 @@ pub var shown = whole_courtyard()
 var goal = whole_courtyard()
 var is_following = true
 
-fn whole_courtyard() -> Frame { Frame.around(yard.court.tiles, 130.0, least: 1000.0) }
+fn whole_courtyard() -> Frame {
+  Frame.around(yard.court.tiles, 130.0, least: 1000.0, wall: yard.wall)
+}
 
 pub fn follow(motion: Motion, screen: Spot) {
   glide.stop()
@@ -46,7 +48,9 @@ pub fn show_all() {
 }
 
 pub fn make_room() {
-  if @is_following and not @goal.holds(Frame.around(yard.court.tiles, 40.0)) { show_all() }
+  if @is_following and not @goal.holds(Frame.around(yard.court.tiles, 40.0, wall: yard.wall)) {
+    show_all()
+  }
 }
 
 pub fn bring_into_view(spot: Spot) {

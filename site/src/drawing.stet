@@ -3,10 +3,10 @@
 import ./courtyard { Courtyard }
 import ./frame { Frame }
 import ./garden { Garden }
+import ./masonry { CutOff }
 import ./path
 import ./picture { Picture }
 import ./plan
-import ./plane { Spot }
 
 const plan_label = "Girih plan: "
 
@@ -17,7 +17,7 @@ pub fn read(file: Str) -> Courtyard? {
 }
 
 pub view Drawing(courtyard: Courtyard) {
-  paper = Frame.around(courtyard.tiles, 130.0)
+  paper = Frame.cut_off(courtyard.tiles, courtyard.wall, 130.0)
 
   <svg viewBox={paper.view_box()}>
     <title>"Courtyard of Woven Stars"</title>
@@ -27,11 +27,12 @@ pub view Drawing(courtyard: Courtyard) {
       <path d={border(paper, 34.0)} stroke-width="5"/>
       <path d={border(paper, 48.0)} stroke-width="1.5"/>
     </g>
-    <Garden picture={Picture(courtyard.tiles, courtyard.wall)}/>
+    <CutOff wall={courtyard.wall} number={0}>
+      <Garden picture={Picture(courtyard.tiles, courtyard.wall)}/>
+    </CutOff>
   </svg>
 }
 
 fn border(paper: Frame, inset: F64) -> Text {
-  (low, high) = (paper.corner() + inset, paper.corner() + paper.size - inset)
-  path.polygon([low, Spot { x: high.x, y: low.y }, high, Spot { x: low.x, y: high.y }])
+  path.box(paper.corner() + inset, paper.corner() + paper.size - inset)
 }

@@ -1,6 +1,6 @@
 import test_tabs
 import ./design { Design }
-import ./plane { distance }
+import ./plane { Spot, distance }
 import ./playing
 
 with test_tabs

@@ -1,8 +1,10 @@
 // The part of the ground that's in view. A browser fits it to the element, and centers it there.
+import ./masonry
 import ./path
 import ./pattern
 import ./plane { Spot }
 import ./tile { Tile }
+import ./wall { Wall }
 
 // The limits of zooming, as the longer side of the frame.
 const narrowest = 400.0
@@ -10,14 +12,19 @@ const widest = 20_000.0
 
 pub data Frame { center: Spot, size: Spot }
 
-// The smallest frame that shows all the tiles with `margin` to spare, and is at least `least`
-// across.
-pub fn Frame.around(tiles: [Tile], margin: F64, least: F64 = 0.0) -> Frame {
-  corners = tiles.flat_map(pattern.outline)
+// The smallest frame that shows all the tiles and the wall with `margin` to spare, and is at least
+// `least` across.
+pub fn Frame.around(tiles: [Tile], margin: F64, least: F64 = 0.0, wall: Wall = :unwalled) -> Frame {
+  corners = tiles.flat_map(pattern.outline) + masonry.extent(wall)
   var low = corners.first() else Spot.zero()
   var high = low
   for corner in corners { (low, high) = (low.min(corner), high.max(corner)) }
   Frame { center: (low + high) / 2.0, size: (high - low + 2.0 * margin).map(it => max(it, least)) }
+}
+
+// The same, for a picture that's cut off at the wall.
+pub fn Frame.cut_off(tiles: [Tile], wall: Wall, margin: F64, least: F64 = 0.0) -> Frame {
+  Frame.around(if wall == :unwalled { tiles } else { [] }, margin, least: least, wall: wall)
 }
 
 pub fn Frame.corner(self) -> Spot { @center - @size / 2.0 }

@@ -25,19 +25,21 @@ pub view Gallery() {
     if not yard.earlier.plans.is_empty() {
       <h3>"Your earlier courtyards"</h3>
       <div class="choices earlier">
-        for text in yard.earlier.plans { <EarlierCourtyard text={text}/> }
+        for i, text in yard.earlier.plans key text {
+          <EarlierCourtyard text={text} number={i + 1}/>
+        }
       </div>
     }
   </Sheet>
 }
 
-view EarlierCourtyard(text: Str) {
+view EarlierCourtyard(text: Str, number: Int) {
   // Another version of the page may have saved a plan that this one can't read.
   courtyard = plan.read(text) else return
   repeat = yard.earlier.repeats.get(text)
 
   <button type="button" class="plain choice" on.click={commands.reopen(courtyard, repeat)}>
-    <Thumbnail tiles={courtyard.tiles}/>
+    <Thumbnail tiles={courtyard.tiles} wall={courtyard.wall} number={number}/>
     <strong>{courtyard.tiles.size.with_noun("piece", "pieces")}</strong>
   </button>
 }

@@ -3,8 +3,10 @@
 import ./flowers { StarPlot }
 import ./frame { Frame }
 import ./kind { Kind }
+import ./masonry { CutOff }
 import ./picture { Band, Picture }
 import ./tile { Tile }
+import ./wall { Wall }
 
 const ribbon_width = 17
 const surface_width = 12
@@ -44,16 +46,17 @@ pub view Garden(picture: Picture) {
   </g>
 }
 
-pub view Thumbnail(tiles: [Tile]) {
+// Those on the page that have a wall each need a `number` of their own, from 1 up.
+pub view Thumbnail(tiles: [Tile], wall: Wall = :unwalled, number: Int = 1) {
   <svg
     class="thumbnail"
-    viewBox={Frame.around(tiles, 14.0, least: 210.0).view_box()}
+    viewBox={Frame.cut_off(tiles, wall, 14.0, least: 210.0).view_box()}
     aria-hidden="true"
   >
-    if tiles.is_empty() {
+    if tiles.is_empty() and wall == :unwalled {
       <circle r="92" fill="none" stroke={clay} stroke-width="2" stroke-dasharray="6 8"/>
     }
-    <Garden picture={Picture(tiles, :unwalled)}/>
+    <CutOff wall={wall} number={number}><Garden picture={Picture(tiles, wall)}/></CutOff>
   </svg>
 }
 

@@ -15,6 +15,16 @@ pub fn line(points: [Spot]) -> Text { "M" + points.map(pair).join("L") }
 
 pub fn polygon(points: [Spot]) -> Text { line(points) + "Z" }
 
+pub fn box(low: Spot, high: Spot) -> Text {
+  polygon([low, Spot { x: high.x, y: low.y }, high, Spot { x: low.x, y: high.y }])
+}
+
+// A circle round the origin.
+pub fn circle(radius: F64) -> Text {
+  r = number(radius)
+  "M{r} 0A{r} {r} 0 0 1 -{r} 0A{r} {r} 0 0 1 {r} 0Z"
+}
+
 // Each of these is drawn as a dot, by a stroke with round caps.
 pub fn dots(points: [Spot]) -> Text { points.map(point => "M{pair(point)}h0.01").join("") }
 

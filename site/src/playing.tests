@@ -1,5 +1,11 @@
 // Steps and questions that the page tests share.
+import json
 import test_tabs { BrowserTab, css, open_tab }
+import ./courtyard { Courtyard }
+import ./design { Design }
+import ./plan
+import ./symmetry { Symmetry }
+import ./wall { Wall }
 
 pub const ground = css("#ground")
 
@@ -32,6 +38,19 @@ pub fn start(design: Str) -> BrowserTab {
   tab.set_reduced_motion(true)
   tab.click("New")
   tab.click(design)
+  tab
+}
+
+// Opens the page on a ready-made design that has been walled.
+pub fn open_walled(design: Design, wall: Wall) -> BrowserTab {
+  open_on(design.courtyard().with_wall(wall), design.symmetry())
+}
+
+pub fn open_on(courtyard: Courtyard, repeat: Symmetry) -> BrowserTab {
+  tab = open_tab("/")
+  tab.store(:unsent, "plan", json.encode(plan.write(courtyard)), is_heard: false)
+  tab.store(:local, "symmetry", json.encode(repeat), is_heard: false)
+  tab.reload()
   tab
 }
 

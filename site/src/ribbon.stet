@@ -57,6 +57,20 @@ pub fn Ribbon.holds_water(self, wall: Wall) -> Bool {
   @is_loop() and @straps.all(strap => strap.stays_inside(wall))
 }
 
+// The longest unbroken part of it that stays inside the wall, if any does.
+pub fn Ribbon.stretch_inside(self, wall: Wall) -> Ribbon? {
+  var from = 0, longest = (0, 0)
+  for at, strap in @straps {
+    if not strap.stays_inside(wall) {
+      from = at + 1
+    } else if at + 1 - from > longest.1 - longest.0 {
+      longest = (from, at + 1)
+    }
+  }
+
+  if longest.0 < longest.1 { Ribbon { straps: @straps[longest.0..longest.1] } } else { none }
+}
+
 pub fn Ribbon.loose_ends(self) -> List<End> {
   if @is_loop() { [] } else { [@straps[0].entry, @straps[@straps.size - 1].exit] }
 }

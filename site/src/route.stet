@@ -50,10 +50,12 @@ pub fn Route.pose_after(self, traveled: F64) -> Pose {
   Pose { at, facing, opacity }
 }
 
-// Up to `count` of the longest ribbons that hold water, or of those that don't.
+// Up to `count` of the longest ribbons that hold water, or of those that don't. Only what's inside
+// the wall counts, so a stroller turns back short of it.
 pub fn longest(ribbons: [Ribbon], wall: Wall, count: Size, of_water: Bool = false) -> List<Route> {
   chosen = ribbons
     .filter(ribbon => ribbon.holds_water(wall) == of_water)
+    .filter_map(ribbon => ribbon.stretch_inside(wall))
     .sorted_by(ribbon => -ribbon.straps.size)
   chosen[..min(count, chosen.size)].map(ribbon => Route(ribbon))
 }
