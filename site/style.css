@@ -144,7 +144,7 @@ main > footer button { flex: none; }
 .piece:hover { background: var(--raised); }
 .piece svg { width: 80%; height: auto; aspect-ratio: 1; }
 
-.tray button[aria-pressed="true"] {
+:is(.tray, .wall-settings) button[aria-pressed="true"] {
   background: var(--raised);
   box-shadow: inset 0 0 0 2px var(--gold);
   color: var(--gold);
@@ -164,6 +164,24 @@ main > footer button { flex: none; }
 .repeats p { margin: 1rem 0 0; color: var(--faint); font: italic 1.1rem/1.3 var(--font-heading); }
 .segmented { background: var(--night); box-shadow: inset 0 0 0 1px var(--line); }
 .segmented button { padding-inline: 0.6rem; }
+
+.walling {
+  display: grid;
+  grid-template: "heading standing" auto "shape pave" auto "spans spans" auto / auto 1fr;
+  align-items: center;
+  gap: 0.4rem;
+}
+
+.walling h2 { grid-area: heading; }
+.walling .wall-settings { display: contents; }
+.walling .segmented { grid-area: shape; }
+.walling .spans { grid-area: spans; }
+.walling .to-settings { display: none; }
+.standing { grid-area: standing; margin: 0; font: 1rem/0.9rem var(--font-heading); text-align: right; white-space: nowrap; }
+.standing.finished { color: var(--gold); }
+.wall-settings, .spans { display: flex; flex-wrap: wrap; align-items: center; gap: 0.5rem 1rem; }
+.spans label { display: flex; align-items: center; gap: 0.5rem; }
+.spans input { width: 4.25rem; border-color: var(--line); background: var(--night); }
 
 .totals { margin: auto 0 0; padding-top: 1rem; border-top: 1px solid var(--line); }
 
@@ -283,6 +301,20 @@ dl.shortcuts > * { border: 0; }
 .choice .thumbnail { width: 100%; height: 9rem; }
 .choice strong { font: 1.1rem var(--font-heading); }
 
+dialog.titled:has(.wall-settings) { width: min(24rem, 100vw - 1.5rem); }
+
+/* In a short window, the tray closes up to keep the totals in sight, and then the motto goes. */
+
+@media (height < 54rem) {
+  .tray { gap: 0.75rem; padding-bottom: 0.75rem; }
+  .tools { margin-top: -0.35rem; }
+  .repeats p { margin-top: 0.25rem; }
+}
+
+@media (height < 49rem) {
+  .repeats p { display: none; }
+}
+
 @media (max-width: 58rem) {
   .toolbar button span { display: none; }
 
@@ -295,6 +327,16 @@ dl.shortcuts > * { border: 0; }
   h1 { padding-block: 0.5rem; font-size: 1.5rem; }
   .toolbar { gap: 0.2rem; padding-inline: 0.4rem; }
   .toolbar button { width: 2.3rem; min-width: 0; padding: 0; }
+}
+
+/* On a phone, either way up, the wall's settings are behind a button. */
+
+@media (width <= 60rem) and (height <= 30rem), (max-width: 52rem) and (orientation: portrait), (max-width: 34rem) {
+  .walling { display: flex; gap: 0.4rem; width: 100%; }
+  .walling h2, .walling .wall-settings { display: none; }
+  .walling .to-settings { display: inline-flex; }
+  .walling button { padding-inline: 0.5rem; }
+  .standing { order: 1; margin-left: auto; font-size: 0.85rem; }
 }
 
 /* On a sideways phone, all of the tray fits beside the board. */

@@ -11,6 +11,7 @@ import ./puzzling { PuzzleList }
 import ./saving { Easel }
 import ./toolbar { Toolbar }
 import ./tray { Tray }
+import ./walling { WallSheet }
 
 view Page() {
   var listener = shortcuts.Listener()
@@ -33,6 +34,7 @@ view Page() {
         :help => <Help/>
         :gallery => <Gallery/>
         :puzzles => <PuzzleList/>
+        :wall => <WallSheet/>
       }
     }
     <Easel/>

@@ -10,7 +10,7 @@ import ./stops { Arrow }
 import ./symmetry { Symmetry }
 import ./yard
 
-pub type Sheet = help | gallery | puzzles
+pub type Sheet = help | gallery | puzzles | wall
 
 pub type Command =
   | pick_up(Tool)

@@ -11,6 +11,7 @@ import ./stops { Arrow }
 import ./symmetry { Symmetry }
 import ./tally { Tally, describe_change }
 import ./tile { Tile }
+import ./wall { Wall }
 import ./yard
 
 pub type Tool = piece(Kind) | lift | trace
@@ -157,6 +158,12 @@ pub fn set_repeat(symmetry: Symmetry) {
   @report = none
 }
 
+pub fn set_wall(wall: Wall) {
+  before = copy yard.totals
+  yard.set_wall(wall)
+  finish(before)
+}
+
 pub fn use() {
   if @target is none { return }
   match @held {
@@ -195,7 +202,10 @@ fn finish(before: Tally) {
   rest()
   if @has_run_out { pick_up_any_piece() }
   camera.make_room()
-  @report = Report { text: describe_change(before, yard.totals) }
+
+  // A new wall may change none of the totals.
+  text = describe_change(before, yard.totals)
+  if not text.is_empty() { @report = Report { text } }
 }
 
 fn refuse(reason: Str) { @report = Report { text: reason, is_refusal: true } }

@@ -29,6 +29,14 @@ pub fn totals(tab: BrowserTab) -> Text { tab.texts(css(".totals li")).join(", ")
 
 pub fn pieces(tab: BrowserTab) -> Text { tab.texts(css(".of-pieces")).join("") }
 
+// "Finished", or the number of dead ends.
+pub fn standing(tab: BrowserTab) -> Text { tab.texts(css(".standing")).join("") }
+
+pub fn set_span(tab: BrowserTab, label: Str, size: Str) {
+  tab.type(label, size)
+  tab.press("enter")
+}
+
 pub fn view_box(tab: BrowserTab) -> List<F64> {
   (tab.attribute(ground, "viewBox") else "").words().list().filter_map(word => word.to_float())
 }

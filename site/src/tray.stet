@@ -9,6 +9,7 @@ import ./puzzling { PuzzleCard }
 import ./symmetry { Folds, Symmetry }
 import ./tally
 import ./tile { Tile }
+import ./walling { Walling }
 import ./yard
 
 pub view Tray() {
@@ -20,7 +21,12 @@ pub view Tray() {
       <ToolButton label="Lift" icon={icons.shovel} tool={:lift}/>
       <ToolButton label="Trace" icon={icons.route} tool={:trace}/>
     </div>
-    if yard.site is some(site) { <PuzzleCard current={site.puzzle}/> } else { <Repeats/> }
+    if yard.site is some(site) {
+      <PuzzleCard current={site.puzzle}/>
+    } else {
+      <Repeats/>
+      <Walling/>
+    }
     <Totals/>
   </aside>
 }

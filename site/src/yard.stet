@@ -5,6 +5,7 @@ import storage
 import ./courtyard { Courtyard }
 import ./design { Design }
 import ./game { Game }
+import ./gaps
 import ./kind { Kind }
 import ./picture { Picture }
 import ./plan
@@ -14,6 +15,7 @@ import ./shelf { Shelf }
 import ./symmetry { Symmetry }
 import ./tally { Tally }
 import ./tile { Tile }
+import ./wall { Wall }
 
 const first_design = Design.rose_court
 
@@ -54,6 +56,8 @@ pub live is_solved = @site is some(site) and site.puzzle.is_solved_by(@totals)
 pub live can_undo = @game.can_undo()
 pub live can_redo = @game.can_redo()
 pub live free_sides = @court.free_sides()
+pub live is_finished = gaps.is_finished(@court)
+pub live dead_ends = gaps.dead_ends(@court)
 pub live ribbons = weave(@court.tiles)
 pub live drawn = Picture(@court.tiles, @wall)
 
@@ -137,6 +141,12 @@ pub fn lay(tiles: [Tile]) {
 pub fn lift(tiles: [Tile]) {
   catch_up()
   @game.lift(tiles)
+  save()
+}
+
+pub fn set_wall(chosen: Wall) {
+  catch_up()
+  @game.set_wall(chosen)
   save()
 }
 

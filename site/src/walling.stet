@@ -1,0 +1,83 @@
+// The controls for the wall, and how near the courtyard is to being finished.
+import icons { Icon }
+import ./commands
+import ./hand
+import ./sheet { Sheet }
+import ./wall { Span, Wall, greatest_span, least_span }
+import ./yard
+
+// A wall has these until the player gives it others.
+const first_width = 20
+const first_height = 14
+
+// A phone has no room for the settings, and shows the button in their place.
+pub view Walling() {
+  <section class="walling">
+    <h2>"Wall"</h2>
+    <WallSettings/>
+    <button class="to-settings" on.click={commands.run(:open(:wall))}>
+      <Icon name={icons.brick_wall}/>"Wall"
+    </button>
+    if yard.wall != :unwalled {
+      <p class="standing" class.finished={yard.is_finished} role="status">
+        if yard.is_finished {
+          "Finished"
+        } else {
+          {yard.dead_ends.size.with_noun("dead end", "dead ends")}
+        }
+      </p>
+    }
+  </section>
+}
+
+pub view WallSheet() {
+  <Sheet title="Wall">
+    <WallSettings/>
+    <p class="muted">
+      "Sizes are inside measurements, in sides of a piece, from {least_span} to {greatest_span}."
+    </p>
+  </Sheet>
+}
+
+view WallSettings() {
+  (width, height) = match yard.wall {
+    :unwalled => (first_width, first_height)
+    :round(across) => (across, first_height)
+    :oblong(across, down) => (across, down)
+  }
+
+  <div class="wall-settings">
+    <div class="segmented" role="group" aria-label="Shape of the wall">
+      <ShapeButton label="None" wall={:unwalled}/>
+      <ShapeButton label="Round" wall={:round(width)}/>
+      <ShapeButton label="Oblong" wall={:oblong(width, height)}/>
+    </div>
+    <div class="spans">
+      if yard.wall is :round(_) {
+        <SpanField label="Width" span={width} on.set={hand.set_wall(:round(value))}/>
+      } else if yard.wall is :oblong(_, _) {
+        <SpanField label="Width" span={width} on.set={hand.set_wall(:oblong(value, height))}/>
+        <SpanField label="Height" span={height} on.set={hand.set_wall(:oblong(width, value))}/>
+      }
+    </div>
+  </div>
+}
+
+view ShapeButton(label: Str, wall: Wall) {
+  <button type="button" aria-pressed={yard.wall == wall} on.click={hand.set_wall(wall)}>
+    {label}
+  </button>
+}
+
+view SpanField(label: Str, span: Span, on.set: Span) {
+  <label>
+    {label}
+    <input
+      type="number"
+      min={least_span}
+      max={greatest_span}
+      value={span}
+      on.change={on.set(value)}
+    />
+  </label>
+}
