@@ -239,6 +239,8 @@ main > footer button { flex: none; }
 #ground { cursor: crosshair; touch-action: none; outline-offset: -3px; user-select: none; }
 
 .veil { fill: var(--panel); fill-opacity: 0.62; }
+.dead-ends { fill: none; stroke: #ff2e4d; stroke-width: 12; stroke-linecap: round; }
+.dead-ends .casing { stroke: #fff; stroke-width: 20; }
 .would-fill { fill: none; stroke: #0f9fc0; stroke-width: 9; stroke-dasharray: 0 17; stroke-linecap: round; }
 .board:has(.traced) > svg:not(#ground) { opacity: 0.5; }
 .traced { fill: none; stroke: #ffe9a8; stroke-width: 15; stroke-linecap: round; }

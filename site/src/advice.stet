@@ -57,7 +57,12 @@ fn about_laying() -> Text {
     text.add(", but {move.copies_left_out.with_noun("copy has", "copies have")} no room")
   }
 
-  text + "."
+  text.add(".")
+  if not hand.new_dead_ends.is_empty() {
+    text.add(" It leaves {hand.new_dead_ends.size.with_noun("new dead end", "new dead ends")}.")
+  }
+
+  text
 }
 
 fn about_lifting() -> Text {

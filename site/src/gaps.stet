@@ -1,8 +1,14 @@
 // The bare ground inside a wall: whether there's any left, and the sides of it that no piece fits.
 import ./courtyard { Courtyard, fit_together }
 import ./kind { Kind }
+import ./pattern
+import ./plane { distance, middle, side_length }
 import ./point { Side }
 import ./tile { Tile, has_neighbor, is_laid_side }
+
+// All of a piece is within 3.12 sides of the middle of its seam, and every point of an outline is
+// within half a side of a corner. So a tile with no corner this near can't be in a piece's way.
+const reach_of_a_piece = 3.7 * side_length
 
 // A free side that reaches inside. There's bare ground inside the wall along it.
 spec fn is_open(side: Side, courtyard: Courtyard) -> Bool {
@@ -42,11 +48,6 @@ pub fn is_finished(courtyard: Courtyard) -> Bool {
   courtyard.wall != :unwalled and has_piece_inside(courtyard) and open_sides(courtyard).is_empty()
 }
 
-// Every piece, in each of the ways that it can be turned against this side.
-pub fn pieces_against(side: Side) -> List<Tile> {
-  Kind.all.flat_map(kind => List.filled_by(kind.postures, way => Tile.against(kind, side, way)))
-}
-
 // Whether it would overlap the other, or be askew to it.
 pub fn clashes(piece: Tile, other: Tile) -> Bool {
   claim if piece.is_exact() and other.is_exact() { result == not fit_together(piece, other) }
@@ -54,21 +55,64 @@ pub fn clashes(piece: Tile, other: Tile) -> Bool {
   piece.overlaps(other) or piece.is_askew_to(other)
 }
 
+// Every piece, however it's turned against this side, would overlap a tile or be askew to it.
+spec fn is_blocked(side: Side, tiles: [Tile]) -> Bool {
+  every kind: Kind {
+    every posture in 0..kind.postures {
+      any other in tiles { clashes(Tile.against(kind, side, posture), other) }
+    }
+  }
+}
+
 fn takes_no_piece(side: Side, tiles: [Tile]) -> Bool {
-  pieces_against(side).all(piece => tiles.any(other => clashes(piece, other)))
+  claim result == is_blocked(side, tiles)
+
+  // The smallest are likeliest to fit, which ends the search.
+  [Kind.rhombus, :bow_tie, :pentagon, :hexagon, :decagon].all(
+    kind => has_no_room(kind, side, tiles)
+  )
+}
+
+fn has_no_room(kind: Kind, side: Side, tiles: [Tile]) -> Bool {
+  claim result == every posture in 0..kind.postures {
+    any other in tiles { clashes(Tile.against(kind, side, posture), other) }
+  }
+
+  for posture in 0..kind.postures {
+    piece = Tile.against(kind, side, posture)
+    if not tiles.any(other => clashes(piece, other)) { return false }
+  }
+
+  true
+}
+
+spec fn is_dead_end(side: Side, courtyard: Courtyard) -> Bool {
+  is_open(side, courtyard) and is_blocked(side, courtyard.tiles)
 }
 
 pub fn dead_ends(courtyard: Courtyard) -> List<Side> {
-  claim every side: Side {
-    result.has(side) == (is_open(side, courtyard) and takes_no_piece(side, courtyard.tiles))
-  }
+  claim every side: Side { result.has(side) == is_dead_end(side, courtyard) }
 
   open_sides(courtyard).filter(side => takes_no_piece(side, courtyard.tiles))
 }
 
 // The dead ends that laying these tiles would make. It fails with a Refusal if they have no room.
 pub fn dead_ends_made_by(added: [Tile], courtyard: Courtyard) -> List<Side> {
-  laid = Set.of(courtyard.tiles.flat_map(tile => tile.sides))
-  dead_ends(courtyard.with_tiles(added))
-    .filter(side => not (laid.has(side) and takes_no_piece(side, courtyard.tiles)))
+  claim if succeeds and courtyard.with_tiles(added) returns grown {
+    every side in result {
+      is_dead_end(side, grown) and not is_dead_end(side, courtyard)
+    }
+  }
+
+  after = courtyard.with_tiles(added)
+  before = open_sides(courtyard)
+
+  // This runs whenever the aim moves, so it looks only near the new tiles.
+  corners = added.flat_map(pattern.outline)
+  open_sides(after).filter(side => {
+    here = middle(side)
+    corners.any(corner => distance(corner, here) < reach_of_a_piece)
+      and takes_no_piece(side, after.tiles)
+      and not (before.has(side) and takes_no_piece(side, courtyard.tiles))
+  })
 }

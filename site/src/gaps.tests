@@ -2,7 +2,7 @@ import ./courtyard { clash }
 import ./design { Design }
 import ./fitting
 import ./measuring
-import ./pattern
+import ./point { Point }
 import ./samples
 import ./wall { Wall }
 
@@ -96,4 +96,12 @@ test "the dead ends that a move is said to make are those that weren't there bef
   }
 
   expect made > 0
+}
+
+test "no piece reaches as far from its seam as the warning looks" {
+  (kind, seam) = (each(Kind.all), Side { from: Point {}, heading: 0 })
+  for posture in 0..kind.postures {
+    corners = pattern.outline(Tile.against(kind, seam, posture))
+    expect corners.all(corner => distance(corner, middle(seam)) + 50.0 < reach_of_a_piece)
+  }
 }

@@ -1,6 +1,7 @@
 // What the player is holding, where it's aimed, and what comes of using it.
 import ./camera
 import ./fitting { Move }
+import ./gaps
 import ./kind { Kind }
 import ./pattern
 import ./plane { Spot, distance, distance_to_line }
@@ -40,6 +41,7 @@ pub live can_turn = @ways.size > 1
 pub live to_lift = find_tiles_to_lift()
 pub live traced = find_ribbon()
 pub live would_fill = find_ribbons_to_fill()
+pub live new_dead_ends = find_new_dead_ends()
 
 fn find_tile() -> Tile? {
   spot = try @target
@@ -76,6 +78,13 @@ fn find_ribbon() -> Ribbon? {
 
 fn find_ribbons_to_fill() -> List<Ribbon> {
   closed_by((@move else return []).tiles, yard.court.tiles, yard.wall)
+}
+
+fn find_new_dead_ends() -> List<Side> {
+  if yard.wall == :unwalled { return [] }
+  gaps.dead_ends_made_by((@move else return []).tiles, yard.court) catch _ {
+    panic("the courtyard accepts all of a move's tiles")
+  }
 }
 
 pub fn aim(spot: Spot?) {

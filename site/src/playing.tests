@@ -4,6 +4,7 @@ import test_tabs { BrowserTab, css, open_tab }
 import ./courtyard { Courtyard }
 import ./design { Design }
 import ./plan
+import ./survey
 import ./symmetry { Symmetry }
 import ./wall { Wall }
 
@@ -31,6 +32,22 @@ pub fn pieces(tab: BrowserTab) -> Text { tab.texts(css(".of-pieces")).join("") }
 
 // "Finished", or the number of dead ends.
 pub fn standing(tab: BrowserTab) -> Text { tab.texts(css(".standing")).join("") }
+
+// The sides that are marked as dead ends, each as its two corners.
+pub fn marks(tab: BrowserTab) -> List<List<Text>> {
+  if tab.count(css(".dead-ends")) == 0 { return [] }
+  survey.shapes_in(tab.attribute(css(".dead-ends .marks"), "d") else panic("they have no line"))
+}
+
+// Gives the Lone star a pentagon, and aims a rhombus at the decagon's next side.
+pub fn aim_beside_a_pentagon(repeat: Symmetry = Symmetry {}) -> BrowserTab {
+  tab = open_on(Design.lone_star.courtyard().with_wall(:round(10)), repeat)
+  tab.click("Pentagon")
+  click_at(tab, 0.0, -220.0)
+  tab.click("Rhombus")
+  tab.point_at(ground, 110.0, -135.0)
+  tab
+}
 
 pub fn set_span(tab: BrowserTab, label: Str, size: Str) {
   tab.type(label, size)

@@ -1,19 +1,27 @@
-// Shows, over the garden, what the hand is aimed at.
+// Shows, over the garden, the dead ends and what the hand is aimed at.
 import ./fitting { Move }
 import ./garden { Garden }
 import ./hand
 import ./path
 import ./picture { Picture, crossings_at, line_of, outlines_of }
-import ./plane { middle }
+import ./plane { middle, spot }
+import ./point { Side }
 import ./ribbon { Ribbon }
 import ./yard
 
 pub view Preview() {
+  if not yard.dead_ends.is_empty() { <DeadEnds sides={yard.dead_ends}/> }
   if hand.hint is some(hint) { <path class="hinted" d={outlines_of([hint.tile])}/> }
   if hand.move is some(move) { <Ghost move={move}/> }
   for line in hand.would_fill.map(line_of) { <path class="would-fill" d={line}/> }
   if not hand.to_lift.is_empty() { <path class="to-lift" d={outlines_of(hand.to_lift)}/> }
   if hand.traced is some(traced) { <Traced ribbon={traced}/> }
+}
+
+view DeadEnds(sides: [Side]) {
+  lines = sides.map(side => path.line([spot(side.from), spot(side.to())])).join("")
+
+  <g class="dead-ends"><path class="casing" d={lines}/><path class="marks" d={lines}/></g>
 }
 
 view Ghost(move: Move) {

@@ -1,9 +1,14 @@
 import test_tabs { BrowserTab, css, open_tab }
 import ./design { Design }
+import ./kind { Kind }
 import ./pattern
 import ./plan
 import ./ribbon
-import ./playing { advice, click_at, click_each, open_walled, pieces, set_span, standing, totals }
+import ./survey
+import ./symmetry { Symmetry }
+import ./playing {
+  advice, click_at, click_each, marks, open_walled, pieces, set_span, standing, totals,
+}
 
 with test_tabs
 
@@ -139,4 +144,52 @@ test "a new wall is brought into view" {
   tab = playing.start("Lone star")
   tab.click("Round")
   expect playing.view_box(tab) == [-1166.0, -1166.0, 2332.0, 2332.0]
+}
+
+test "a move that makes dead ends is warned of, and they're marked on the board alone" {
+  tab = playing.aim_beside_a_pentagon()
+  expect advice(tab) == "It fits."
+  tab.press("r")
+  expect advice(tab) == "It fits. It leaves 2 new dead ends." and marks(tab) == []
+  tab.pointer_down()
+  tab.pointer_up()
+  expect standing(tab) == "2 dead ends" and pieces(tab) == "3 pieces"
+
+  // The two sides of the thin gap meet at the decagon's corner.
+  expect marks(tab) == [["80.90 -248.99", "50.00 -153.88"], ["50.00 -153.88", "130.90 -212.66"]]
+
+  // Those that are there already aren't new.
+  tab.point_at(playing.ground, 0.0, 220.0)
+  expect advice(tab) == "It fits."
+  tab.click("Save drawing")
+  expect not tab.downloads()[0].text().contains("dead-ends")
+  tab.click("None")
+  expect marks(tab) == [] and standing(tab) == ""
+}
+
+test "the warning counts the dead ends that copies make, and with no wall there's none" {
+  tab = playing.aim_beside_a_pentagon(repeat: Symmetry { folds: :two })
+  for (wall, said) in [("Round", "It fits. It leaves 4 new dead ends."), ("None", "It fits.")] {
+    tab.click(wall)
+    tab.point_at(playing.ground, 110.0, -135.0)
+    tab.press("r")
+    expect advice(tab) == said
+  }
+}
+
+test "lifting a rhombus and its copies clears the Lace fountain's dead ends" {
+  tab = open_walled(:lace_fountain, :round(16))
+  expect standing(tab) == "Finished" and marks(tab) == []
+  set_span(tab, "Width", "20")
+  expect standing(tab) == "20 dead ends" and marks(tab).size == 20
+  sides = marks(tab)
+  marked = survey.drawn_shapes(tab)
+    .filter(shape => { sides.any(mark => mark.all(corner => shape.has(corner))) })
+
+  expect marked.map(survey.kind_of) == List.filled(20, Kind.rhombus)
+  middle = survey.corner_at(marked[0], 0).mix(survey.corner_at(marked[0], 2), 0.5)
+  click_each(tab, ["Show all", "Lift"])
+  test_tabs.wait(1s)
+  click_at(tab, middle.x, middle.y)
+  expect pieces(tab) == "131 pieces" and standing(tab) == "0 dead ends" and marks(tab) == []
 }
