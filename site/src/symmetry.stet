@@ -1,7 +1,7 @@
 // Repeats a tile round the middle of the courtyard, as a kaleidoscope would.
 import json { Json }
 import ./geometry { is_rotation_of }
-import ./point { Heading }
+import ./point { Heading, Side }
 import ./tile { Tile, the_first_side_decides }
 
 pub table Folds | count: Int {
@@ -100,4 +100,19 @@ fn Symmetry.add_turns(self, tile: Tile, edit tiles: List<Tile>) {
     proof if tenths == 0 { the_first_side_decides(turned, tile) }
     if not tiles.any(other => other.coincides(turned)) { tiles.push(turned) }
   }
+}
+
+// The side itself, and its turns and reflections.
+pub fn Symmetry.copies_of(self, side: Side) -> List<Side> {
+  turned = List.filled_by(@folds.count, fold => side.turned(fold * 10 / @folds.count))
+  if @is_mirrored { turned + turned.map(it => it.mirrored()) } else { turned }
+}
+
+// Whether every copy of each tile is among them. One turn and one reflection lead to all the rest.
+pub fn Symmetry.is_kept_by(self, tiles: [Tile]) -> Bool {
+  tiles.all(tile => {
+    turned = tile.turned(10 / @folds.count % 10)
+    reflected = if @is_mirrored { tile.mirrored() } else { tile }
+    [turned, reflected].all(copied => tiles.any(other => other.coincides(copied)))
+  })
 }

@@ -1,3 +1,4 @@
+import ./design { Design }
 import ./kind { Kind }
 import ./point { Point, Side }
 import ./samples
@@ -13,4 +14,18 @@ test "a tile that lies on a mirror or in the middle isn't repeated onto itself" 
   expect symmetry.repeat(decagon) == [decagon]
   expect symmetry.repeat(Tile.against(:pentagon, decagon.sides[0], 0)).size == 10
   expect symmetry.repeat(Tile.against(:rhombus, decagon.sides[0], 0)).size == 20
+}
+
+test "tiles keep a symmetry just when every copy of each is among them" {
+  symmetry = Symmetry { folds: each(Folds.all), is_mirrored: each(false, true) }
+  ring = samples.ringed_decagon(:rhombus).tiles
+  for tiles in [
+    ring,
+    ring[..6],
+    Design.rose_court.courtyard().tiles,
+    Design.orchard.courtyard().tiles,
+  ] {
+    copies = tiles.flat_map(tile => symmetry.repeat(tile))
+    expect symmetry.is_kept_by(tiles) == copies.all(it => tiles.any(tile => tile.coincides(it)))
+  }
 }
