@@ -175,6 +175,7 @@ main > footer button { flex: none; }
 .walling h2 { grid-area: heading; }
 .walling .wall-settings { display: contents; }
 .walling .segmented { grid-area: shape; }
+.walling .pave { grid-area: pave; }
 .walling .spans { grid-area: spans; }
 .walling .to-settings { display: none; }
 .standing { grid-area: standing; margin: 0; font: 1rem/0.9rem var(--font-heading); text-align: right; white-space: nowrap; }

@@ -1,6 +1,7 @@
 // The line under the courtyard, which says what just happened or what to do next.
 import icons { Icon }
 import ./hand { Report }
+import ./paving
 import ./yard
 
 pub view Advice() {
@@ -31,6 +32,7 @@ view PinnedButtons() {
 }
 
 fn suggestion() -> Report {
+  if paving.pave.running and hand.move is none { return Report { text: "Paving…" } }
   if hand.move?.refusal is some(refusal) {
     return Report { text: refusal.reason(), is_refusal: true }
   }

@@ -4,6 +4,7 @@ import ./camera
 import ./courtyard { Courtyard }
 import ./design { Design }
 import ./hand { Tool }
+import ./paving
 import ./puzzle { Puzzle }
 import ./saving
 import ./stops { Arrow }
@@ -16,6 +17,7 @@ pub type Command =
   | pick_up(Tool)
   | step(Arrow)
   | turn
+  | pave
   | put_down
   | undo
   | redo
@@ -38,6 +40,8 @@ pub const keys: List<shortcuts.Command<Command>> = [
   shortcut("l", "Lift", :pick_up(:lift)),
   shortcut("t", "Trace", :pick_up(:trace)),
   shortcut("r", "Turn the piece", :turn),
+  shortcut("w", "Wall", :open(:wall)),
+  shortcut("p", "Pave", :pave),
   shortcut("escape", "Stop aiming", :put_down),
   shortcut("left", "Aim left", :step(:left)),
   shortcut("right", "Aim right", :step(:right)),
@@ -72,11 +76,13 @@ pub fn run(command: Command) {
       hand.step(arrow)
     }
     :turn => hand.turn()
+    :pave => paving.pave()
     :put_down => hand.rest()
     :undo => change_history(() => yard.undo())
     :redo => change_history(() => yard.redo())
     :zoom(factor) => camera.zoom(factor)
     :show_all => camera.show_all()
+    :open(:wall) if yard.site is not none => {}  // A puzzle offers no wall.
     :open(sheet) => @open_sheet = sheet
     :start(design) => start(design)
     :attempt(choice) => attempt(choice)

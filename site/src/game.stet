@@ -1,6 +1,7 @@
 // The player's own courtyard, any puzzle that's being played, and what Undo remembers of each.
 import extra/undo { History }
 import ./courtyard { Courtyard }
+import ./gaps { is_finished }
 import ./puzzle { Attempt, Site }
 import ./symmetry { Symmetry }
 import ./tile { Tile }
@@ -109,6 +110,26 @@ pub fn Game.lift(edit self, tiles: [Tile]) {
     next = Own { court: @own.court.without_tiles(tiles), start: @own.start }
     advance(edit @own, next, edit @own_history)
   }
+}
+
+// Lays the tiles as one move if they have room and finish the courtyard. If not, it returns false.
+pub fn Game.pave(edit self, tiles: [Tile]) -> Bool {
+  claim if result {
+    is_finished(@court()) and @court().tiles == (old self).court().tiles + tiles
+  } else {
+    identical(self, old self)
+  }
+
+  claim if @attempt is none and (old self).court().with_tiles(tiles) returns grown {
+    result == is_finished(grown)
+  }
+
+  if @attempt is not none { return false }
+  paved = @own.court.with_tiles(tiles) catch _ { return false }
+  if not is_finished(paved) { return false }
+  next = Own { court: paved, start: @own.start }
+  advance(edit @own, next, edit @own_history)
+  true
 }
 
 // This is a move. A puzzle offers no wall, so there it does nothing.

@@ -1,3 +1,4 @@
+import ./design { Design }
 import ./point { Point, Side }
 import ./puzzle { Puzzle }
 import ./samples
@@ -113,4 +114,17 @@ test "Undo goes back 200 moves, and no further" {
   expect game.court().tiles.size == 3
   while game.redo() {}
   expect game.court().tiles.size == 203
+}
+
+test "a paving is refused whole unless it has room and finishes the courtyard" {
+  whole = Design.rose_court.courtyard().with_wall(:round(12))
+  missing = whole.tiles.filter(tile => tile.kind == :decagon)
+  holed = whole.without_tiles(missing)
+  var game = Game(holed, Symmetry {})
+  for tiles in [missing[..0], missing[1..], missing + [missing[0]]] {
+    expect not game.pave(tiles) and game.court() == holed and not game.can_undo()
+  }
+
+  expect game.pave(missing) and game.court().tiles == holed.tiles + missing
+  expect game.undo() and game.court() == holed and not game.can_undo()
 }

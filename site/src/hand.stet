@@ -207,7 +207,7 @@ fn lift() {
 }
 
 // With no aim left, a second press of Enter does nothing.
-fn finish(before: Tally) {
+pub fn finish(before: Tally) {
   rest()
   if @has_run_out { pick_up_any_piece() }
   camera.make_room()
@@ -217,4 +217,4 @@ fn finish(before: Tally) {
   if not text.is_empty() { @report = Report { text } }
 }
 
-fn refuse(reason: Str) { @report = Report { text: reason, is_refusal: true } }
+pub fn refuse(reason: Str) { @report = Report { text: reason, is_refusal: true } }

@@ -17,7 +17,16 @@ pub view Help() {
       "Choose a piece and click beside a free edge. On a touch screen, tap there, and then tap the piece. "
       "Drag to look around, and scroll or pinch to zoom. Ribbons close far more easily with Repeat and Mirror on."
     </p>
-    <p>"With a keyboard, aim by the arrows, and press Enter to lay or lift."</p>
+    <p>
+      "Give the courtyard a Round or Oblong wall, from 4 to 30 sides of a piece across, and it's finished once no bare ground is left inside. "
+      "The wall helps to enclose a star, but a ribbon that touches it stays a path. "
+      "A side that no piece fits is a dead end, and is marked in red, so lift a piece beside it. "
+      "Pave lays all the rest in one move, and keeps your pieces and their symmetry."
+    </p>
+    <p>
+      "With a keyboard, aim by the arrows, and press Enter to lay or lift. "
+      "W opens the wall's settings, where you can type a size and press Enter."
+    </p>
     <shortcuts.Sheet commands={commands.keys}/>
   </Sheet>
 }

@@ -2,6 +2,7 @@
 import icons { Icon }
 import ./commands
 import ./hand
+import ./paving
 import ./sheet { Sheet }
 import ./wall { Span, Wall, greatest_span, least_span }
 import ./yard
@@ -19,6 +20,14 @@ pub view Walling() {
       <Icon name={icons.brick_wall}/>"Wall"
     </button>
     if yard.wall != :unwalled {
+      <button
+        class="pave"
+        disabled={not yard.can_pave}
+        aria-busy={paving.pave.running}
+        on.click={commands.run(:pave)}
+      >
+        "Pave"
+      </button>
       <p class="standing" class.finished={yard.is_finished} role="status">
         if yard.is_finished {
           "Finished"

@@ -57,6 +57,7 @@ pub live can_undo = @game.can_undo()
 pub live can_redo = @game.can_redo()
 pub live free_sides = @court.free_sides()
 pub live is_finished = gaps.is_finished(@court)
+pub live can_pave = @wall != :unwalled and not @is_finished
 pub live dead_ends = gaps.dead_ends(@court)
 pub live ribbons = weave(@court.tiles)
 pub live drawn = Picture(@court.tiles, @wall)
@@ -89,7 +90,7 @@ fn reload() {
 fn reload_repeat() { @game.set_repeat(@saved_symmetry.value) }
 
 // A tab that was asleep may have missed another's moves. Call this before any change that's saved.
-fn catch_up() {
+pub fn catch_up() {
   @saved_plan.read_again()
   @saved_symmetry.read_again()
 }
@@ -142,6 +143,14 @@ pub fn lift(tiles: [Tile]) {
   catch_up()
   @game.lift(tiles)
   save()
+}
+
+// Returns false, and changes nothing, unless the tiles have room and finish the courtyard.
+pub fn pave(tiles: [Tile]) -> Bool {
+  catch_up()
+  if not @game.pave(tiles) { return false }
+  save()
+  true
 }
 
 pub fn set_wall(chosen: Wall) {

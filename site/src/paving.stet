@@ -1,0 +1,58 @@
+// Runs Pave's search in a worker, so that the page goes on meanwhile, and says what came of it.
+import worker
+import ./courtyard { Courtyard }
+import ./hand
+import ./paver
+import ./symmetry { Symmetry }
+import ./tile { Tile }
+import ./yard
+
+// This leaves a second to check and draw the answer.
+const time_to_search = 4s
+
+const has_dead_ends = "No piece fits the marked sides. Lift a piece beside them first."
+const not_found = "No paving found. Try lifting a few pieces, fewer repeats or a smaller wall."
+
+data Job { court: Courtyard, repeat: Symmetry }
+
+live on_the_board = Job { court: yard.court, repeat: yard.repeat }
+var latest: Job? = none
+
+pub action pave() {
+  skip if running
+
+  yard.catch_up()
+  if not yard.can_pave { return }
+  hand.rest()
+  if not yard.dead_ends.is_empty() { return hand.refuse(has_dead_ends) }
+  asked = copy @on_the_board
+  @latest = asked
+  answer = await race(() => await search(asked), () => await give_up())
+
+  yard.catch_up()
+  if @on_the_board != asked { return }
+  before = copy yard.totals
+  if answer is some(tiles) and yard.pave(tiles) {
+    hand.finish(before)
+  } else {
+    hand.refuse(not_found)
+  }
+}
+
+// A worker can't start if the network has gone since the page loaded.
+fn search(asked: Job) -> List<Tile>? {
+  await worker.run(() => paver.find(asked.court, asked.repeat))
+    else paver.find(asked.court, asked.repeat)
+}
+
+fn give_up() -> List<Tile>? {
+  await sleep(time_to_search)
+  none
+}
+
+// A search is of no use once the player has moved on.
+task abandon_search {
+  restart on @on_the_board
+
+  if @latest != @on_the_board { pave.stop() }
+}
