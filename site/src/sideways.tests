@@ -1,7 +1,10 @@
 // The layout on a phone that's held sideways.
-import test_tabs { BrowserTab, css, open_blank_tab }
+import json
+import test_tabs { BrowserTab, css, open_blank_tab, wait }
+import ./plan
 import ./playing { click_at, click_each, press_each }
 import ./puzzle { Puzzle }
+import ./samples
 
 with test_tabs
 
@@ -108,4 +111,36 @@ test "at any sideways size, whatever is going on, all of it shows and nothing co
       expect board.height >= F64(height - if has_touch { 108 } else { 96 })
     }
   }
+}
+
+test "on a phone either way up, a wall can be set and paved, and nothing covers anything" {
+  set_time_limit(120s)
+  (width, height) = each((568, 320), (844, 390), (390, 800))
+  tab = open_phone(has_touch: each(true, false))
+  tab.resize(width, height)
+  click_each(tab, ["Wall", "Oblong"])
+  for (label, size) in [("Width", "13"), ("Height", "10")] { playing.set_span(tab, label, size) }
+  expect_apart_and_in_sight(tab, css("dialog :is(h2, button, label, p)"), width, height)
+  tab.click("Close")
+  expect tab.is_visible("0 dead ends")
+  expect_apart_and_in_sight(tab, parts, width, height)
+
+  tab.click("Pave")
+  expect tab.is_visible("Paving…")
+  expect_apart_and_in_sight(tab, parts, width, height)
+  wait(50ms)
+  expect tab.is_visible("Finished")
+  expect_apart_and_in_sight(tab, parts, width, height)
+
+  tab.store(:unsent, "plan", json.encode(plan.write(samples.jumble(2, 400).with_wall(:round(30)))))
+  tab.click("Pave")
+  expect playing.advice(tab).starts_with("No piece fits") and playing.marks(tab).size > 9
+  expect_apart_and_in_sight(tab, parts, width, height)
+  expect not tab.overflows_horizontally(css("html, .tray, .tray button, .standing, .advice"))
+
+  // This advice has two warnings, and both buttons beside it.
+  click_each(tab, ["New", "Lone star", "Wall", "Round", "Close"])
+  press_each(tab, "4 up")
+  expect playing.advice(tab) == "It fits, but 10 copies have no room. It leaves 20 new dead ends."
+  expect_apart_and_in_sight(tab, parts, width, height)
 }
