@@ -1,10 +1,12 @@
 // The bare ground inside a wall: whether there's any left, and the sides of it that no piece fits.
 import ./courtyard { Courtyard, fit_together }
+import ./geometry { reaches_inside }
 import ./kind { Kind }
 import ./pattern
 import ./plane { distance, middle, side_length }
 import ./point { Side }
 import ./tile { Tile, has_neighbor, is_laid_side }
+import ./wall { Wall }
 
 // All of a piece is within 3.12 sides of the middle of its seam, and every point of an outline is
 // within half a side of a corner. So a tile with no corner this near can't be in a piece's way.
@@ -13,7 +15,7 @@ const reach_of_a_piece = 3.7 * side_length
 // A free side that reaches inside. There's bare ground inside the wall along it.
 spec fn is_open(side: Side, courtyard: Courtyard) -> Bool {
   courtyard.wall != :unwalled
-    and courtyard.wall.is_reached_by(side)
+    and reaches_inside(side, courtyard.wall)
     and is_laid_side(side, courtyard.tiles)
     and not has_neighbor(side, courtyard.tiles)
 }
@@ -22,11 +24,32 @@ fn open_sides(courtyard: Courtyard) -> List<Side> {
   claim every side: Side { result.has(side) == is_open(side, courtyard) }
 
   if courtyard.wall == :unwalled { return [] }
-  courtyard.free_sides().filter(side => courtyard.wall.is_reached_by(side))
+  those_inside(courtyard.free_sides(), courtyard.wall)
+}
+
+fn those_inside(sides: [Side], wall: Wall) -> List<Side> {
+  claim every side: Side {
+    result.has(side) == (sides.has(side) and reaches_inside(side, wall))
+  }
+
+  var inside = List<Side>()
+  for at, next in sides {
+    invariant every side: Side {
+      inside.has(side) == (sides[..at].has(side) and reaches_inside(side, wall))
+    }
+
+    if wall.is_reached_by(next) { inside.push(next) }
+  }
+
+  inside
 }
 
 // No tile is as wide as a wall, so one that covers any ground inside has a side that reaches there.
 pub fn has_piece_inside(courtyard: Courtyard) -> Bool {
+  claim result == any tile in courtyard.tiles {
+    any side in tile.sides { reaches_inside(side, courtyard.wall) }
+  }
+
   courtyard.tiles.any(tile => tile.sides.any(side => courtyard.wall.is_reached_by(side)))
 }
 
@@ -37,15 +60,17 @@ pub fn is_finished(courtyard: Courtyard) -> Bool {
   claim result
     == (wall != :unwalled
       and (any tile in courtyard.tiles {
-        any side in tile.sides { wall.is_reached_by(side) }
+        any side in tile.sides { reaches_inside(side, wall) }
       })
       and every tile in courtyard.tiles {
         every side in tile.sides {
-          has_neighbor(side, courtyard.tiles) or not wall.is_reached_by(side)
+          has_neighbor(side, courtyard.tiles) or not reaches_inside(side, wall)
         }
       })
 
-  courtyard.wall != :unwalled and has_piece_inside(courtyard) and open_sides(courtyard).is_empty()
+  open = open_sides(courtyard)
+  prove open.is_empty() or is_open(open[0], courtyard)
+  courtyard.wall != :unwalled and has_piece_inside(courtyard) and open.is_empty()
 }
 
 // Whether it would overlap the other, or be askew to it.

@@ -4,7 +4,6 @@ import ./fitting
 import ./measuring
 import ./point { Point }
 import ./samples
-import ./wall { Wall }
 
 fn walled(design: Design, wall: Wall) -> Courtyard { design.courtyard().with_wall(wall) }
 

@@ -2,6 +2,7 @@
 // of the arithmetic that the page runs, so a slip in that can't change what a claim means.
 import ./golden { exact_range, is_positive, rank, rank_is_exact }
 import ./point { Heading, Point, Side }
+import ./wall { Wall }
 
 part proofs/geometry
 
@@ -168,6 +169,90 @@ pub spec fn share_only_a_stretch(one: Side, other: Side) -> Bool {
     and is_positive(apart.whole, apart.phis)
     and is_positive(2 - apart.whole, -apart.phis)
     and not ends_at(one, other.from)
+}
+
+spec fn Length.times(self, other: Length) -> Length {
+  Length {
+    whole: @whole * other.whole + @phis * other.phis,
+    phis: @whole * other.phis + @phis * other.whole + @phis * other.phis,
+  }
+}
+
+spec fn Length.scaled(self, factor: Int) -> Length {
+  Length { whole: @whole * factor, phis: @phis * factor }
+}
+
+spec fn Length.is_less(self, other: Length) -> Bool {
+  is_positive(other.whole - @whole, other.phis - @phis)
+}
+
+spec fn Length.abs(self) -> Length {
+  if @is_less(Length {}) { @scaled(-1) } else { self }
+}
+
+// Twice how far a point is along `axis`, since sin(θ + 36°) + sin(θ + 144°) is 2 cos θ sin 36°.
+pub spec fn twice_along(point: Point, axis: Heading) -> Length {
+  opaque
+  height(point, (axis + 9) % 10).plus(height(point, (axis + 6) % 10))
+}
+
+spec fn twice_cosine(heading: Heading) -> Length { rise(1, heading - 9).plus(rise(1, heading - 6)) }
+
+// The square of twice a height. That of 2 sin 36° is 3 - φ.
+spec fn squared_twice(up: Length) -> Length { up.times(up).times(Length { whole: 3, phis: -1 }) }
+
+// Whether twice a height is less than a positive length.
+pub spec fn is_under_half(up: Length, limit: Length) -> Bool {
+  opaque
+  up.is_less(Length {}) or squared_twice(up).is_less(limit.times(limit))
+}
+
+pub spec fn lies_in_circle(twice_across: Length, up: Length, width: Int) -> Bool {
+  opaque
+  twice_across.times(twice_across).plus(squared_twice(up)).is_less(Length { whole: width * width })
+}
+
+// Whether a point, whose steps are each one of so many `parts` of a side, is inside the wall and
+// doesn't touch it.
+pub spec fn lies_inside(point: Point, parts: Int, wall: Wall) -> Bool {
+  opaque
+  (x, y) = (twice_along(point, 0), height(point, 0))
+  match wall {
+    :unwalled => true
+    :round(across) => lies_in_circle(x, y, across * parts)
+    :oblong(across, down) => x.abs().is_less(Length { whole: across * parts })
+      and is_under_half(y.abs(), Length { whole: down * parts })
+  }
+}
+
+// Whether some of a side is inside the wall. That's so for a circle if the side's nearest point is.
+// It's so for an oblong unless one of its four walls, or the side's own line, keeps them apart.
+pub spec fn reaches_inside(side: Side, wall: Wall) -> Bool {
+  opaque
+  off_center = height(side.from, side.heading)
+  match wall {
+    :unwalled => true
+    :round(across) => {
+      start = twice_along(side.from, side.heading)
+      (end, zero) = (start.plus(Length { whole: 2 }), Length {})
+      nearest = if zero.is_less(start) { start } else if end.is_less(zero) { end } else { zero }
+      lies_in_circle(nearest, off_center, across)
+    }
+    :oblong(across, down) => {
+      sine = rise(1, side.heading)
+      (x, y) = (twice_along(side.from, 0), height(side.from, 0))
+      (end_x, end_y) = (x.plus(twice_cosine(side.heading)), y.plus(sine))
+      (wide, high) = (Length { whole: across }, Length { whole: down })
+      (x.is_less(wide) or end_x.is_less(wide))
+        and (x.scaled(-1).is_less(wide) or end_x.scaled(-1).is_less(wide))
+        and (is_under_half(y, high) or is_under_half(end_y, high))
+        and (is_under_half(y.scaled(-1), high) or is_under_half(end_y.scaled(-1), high))
+        and is_under_half(
+          off_center.abs().scaled(2).plus(sine.abs().scaled(-across)),
+          twice_cosine(side.heading).abs().scaled(down),
+        )
+    }
+  }
 }
 
 pub spec fn is_within(point: Point, steps: Int) -> Bool {

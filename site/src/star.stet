@@ -1,6 +1,6 @@
 // The lines on a decagon or a pentagon make a star. It's enclosed, and becomes a flower bed, once
 // each side of its tile has a neighbor or is beyond the wall. One that's all outside stays bare.
-import ./geometry { faces }
+import ./geometry { faces, reaches_inside }
 import ./point { Side }
 import ./tile { Tile, has_neighbor }
 import ./wall { Wall }
@@ -12,8 +12,8 @@ spec fn has_star(tile: Tile) -> Bool { tile.kind == :decagon or tile.kind == :pe
 
 pub spec fn has_enclosed_star(tile: Tile, tiles: [Tile], wall: Wall) -> Bool {
   has_star(tile)
-    and (any side in tile.sides { wall.is_reached_by(side) })
-    and (every side in tile.sides { has_neighbor(side, tiles) or not wall.is_reached_by(side) })
+    and (any side in tile.sides { reaches_inside(side, wall) })
+    and (every side in tile.sides { has_neighbor(side, tiles) or not reaches_inside(side, wall) })
 }
 
 pub fn stars_of(tiles: [Tile], wall: Wall) -> List<Star> {
@@ -42,8 +42,8 @@ pub fn stars_of(tiles: [Tile], wall: Wall) -> List<Star> {
 fn star_of(tile: Tile, laid: Set<Side>, wall: Wall) -> Star {
   claim result.tile == tile
   claim result.is_flower_bed
-    == ((any side in tile.sides { wall.is_reached_by(side) }) and every side in tile.sides {
-      (any other in laid { faces(side, other) }) or not wall.is_reached_by(side)
+    == ((any side in tile.sides { reaches_inside(side, wall) }) and every side in tile.sides {
+      (any other in laid { faces(side, other) }) or not reaches_inside(side, wall)
     })
 
   Star {

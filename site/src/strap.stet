@@ -3,7 +3,7 @@
 // Two straps meet at the middle of each side. The one that leans toward the side's end is always
 // over, and the other under. Across a seam, a strap carries straight on into the one that leans the
 // same way, so the two tiles agree on which is on top, however they were laid.
-import ./geometry { Vector, faces, step }
+import ./geometry { Vector, faces, lies_inside, step }
 import ./kind { Kind }
 import ./point { Point, Side }
 import ./tile { Tile, a_tile_has_each_side_once, has_neighbor, have_distinct_sides, is_laid_side }
@@ -94,6 +94,9 @@ fn fine_middle(side: Side) -> Point { side.from.plus(side.to()).times(fine_steps
 
 // A wall is convex, so a line stays inside it if its ends and its bend do.
 pub fn Strap.stays_inside(self, wall: Wall) -> Bool {
+  claim result
+    == (wall == :unwalled or every point in @fine_course() { lies_inside(point, 20, wall) })
+
   wall == :unwalled or @fine_course().all(point => wall.holds(point, fine_steps))
 }
 

@@ -209,3 +209,13 @@ pub proof fn reflection_keeps_corners(
   require leads_to(old_side, angle, old_next), leads_to(previous, angle, side)
   claim is_reflection_of(side, old_side) == is_reflection_of(previous, old_next)
 }
+
+pub proof fn a_step_adds_its_sine_and_cosine(side: Side, end: Point) {
+  require ends_at(side, end)
+  claim height(end, 0) == height(side.from, 0).plus(rise(1, side.heading))
+  claim twice_along(end, 0) == twice_along(side.from, 0).plus(twice_cosine(side.heading))
+
+  steps_follow_sines(side, end, 0)
+  steps_follow_sines(side, end, 6)
+  steps_follow_sines(side, end, 9)
+}
