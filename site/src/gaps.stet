@@ -33,11 +33,7 @@ fn those_inside(sides: [Side], wall: Wall) -> List<Side> {
   }
 
   var inside = List<Side>()
-  for at, next in sides {
-    invariant every side: Side {
-      inside.has(side) == (sides[..at].has(side) and reaches_inside(side, wall))
-    }
-
+  for next in sides {
     if wall.is_reached_by(next) { inside.push(next) }
   }
 

@@ -215,6 +215,7 @@ pub proof fn a_step_adds_its_sine_and_cosine(side: Side, end: Point) {
   claim height(end, 0) == height(side.from, 0).plus(rise(1, side.heading))
   claim twice_along(end, 0) == twice_along(side.from, 0).plus(twice_cosine(side.heading))
 
+  // `twice_along` adds the heights from axes 6 and 9.
   steps_follow_sines(side, end, 0)
   steps_follow_sines(side, end, 6)
   steps_follow_sines(side, end, 9)
