@@ -10,8 +10,7 @@ pub const least_span = 4
 pub const greatest_span = 30
 
 // An inside measurement, in sides of a tile.
-pub type Span = Int
-  where least_span <= it <= greatest_span, "A wall's size is a whole number from 4 to 30."
+pub type Span = Int where least_span <= it <= greatest_span
 
 pub type Wall = unwalled | round(width: Span) | oblong(width: Span, height: Span)
 

@@ -11,6 +11,8 @@ import ./yard
 const first_width = 20
 const first_height = 14
 
+const not_a_size = "A wall's size is a whole number from {least_span} to {greatest_span}."
+
 // A phone has no room for the settings, and shows the button in their place.
 pub view Walling() {
   <section class="walling">
@@ -78,15 +80,21 @@ view ShapeButton(label: Str, wall: Wall) {
   </button>
 }
 
+// It goes back to `span` if what's typed is turned down.
 view SpanField(label: Str, span: Span, on.set: Span) {
+  fn enter(typed: Str) {
+    size = typed.to_int() else return hand.refuse(not_a_size)
+    on.set(Span.of(size) else return hand.refuse(not_a_size))
+  }
+
   <label>
     {label}
     <input
       type="number"
       min={least_span}
       max={greatest_span}
-      value={span}
-      on.change={on.set(value)}
+      value="{span}"
+      on.change={enter(value)}
     />
   </label>
 }

@@ -67,7 +67,7 @@ test "the advice promises water only where the wall will let it stay" {
 test "a size that's too small, too large or not whole can't be set" {
   tab = open_walled(:rose_court, :oblong(12, 8))
   set_span(tab, each("Width", "Height"), each("3", "31", "7.5", "", "-12"))
-  tab.click("Lift")
+  expect advice(tab) == "A wall's size is a whole number from 4 to 30."
   expect wall_of(tab) == "Oblong 12 8" and tab.is_disabled("Undo")
 }
 
