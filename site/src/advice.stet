@@ -7,7 +7,10 @@ import ./yard
 pub view Advice() {
   line = hand.report else suggestion()
 
-  <p class="advice" class.refused={line.is_refusal} class.long={line.text.size > 80} role="status">
+  // What's said about a wall often takes two lines, which could reach the zoom buttons.
+  is_long = line.text.size > if yard.wall == :unwalled { 80 } else { 50 }
+
+  <p class="advice" class.refused={line.is_refusal} class.long={is_long} role="status">
     {line.text}
   </p>
   if hand.is_pinned {

@@ -1,6 +1,6 @@
 import test_tabs { BrowserTab, css, open_tab }
 import ./kind { Kind }
-import ./playing { advice, click_each, crowded_plan, pieces, press_each, start }
+import ./playing { advice, click_each, crowded_plan, open_walled, pieces, press_each, start }
 import ./survey
 import ./symmetry { Folds, Symmetry }
 
@@ -117,6 +117,40 @@ test "the long refusal stays clear of the zoom buttons, in a window of any width
   press_each(tab, each("2 up", "3 up"))  // A bow tie has a Turn button too.
   for width in [320, 390, 544, 640, 832, 929, 1024, 1280] {
     tab.resize(width, 600)
+    line = tab.bounding_box(css(".advice"))
+    expect not tab.bounding_boxes(css("main button")).any(it => it.overlaps(line))
+  }
+}
+
+type Saying = no_fit | not_found | paved | warning | cut_ribbon
+
+test "all that's said about the wall stays clear of the zoom buttons too" {
+  set_time_limit(120s)
+  saying = each(Saying.all)
+  tab = match saying {
+    :no_fit => open_walled(:lace_fountain, :round(20))
+    :cut_ribbon => open_walled(:rose_court, :round(4))
+    else => open_walled(:lone_star, :round(16))
+  }
+
+  if saying == :not_found {
+    tab.store(:unsent, "plan", crowded_plan(599).replace("\"d0", "\"wall:20 d0"))
+  }
+
+  tab.set_reduced_motion(true)
+  (keys, words) = match saying {
+    :no_fit => ("p", "No piece fits")
+    :not_found => ("p", "No paving")
+    :paved => ("p", "came into flower")
+    :warning => ("4 up", "new dead ends")
+    :cut_ribbon => ("t up down down down", "Not all inside")
+  }
+
+  press_each(tab, keys)
+  test_tabs.wait(50ms)
+  for width in [320, 390, 544, 640, 832, 929, 1024, 1280] {
+    tab.resize(width, 600)
+    expect advice(tab).contains(words)
     line = tab.bounding_box(css(".advice"))
     expect not tab.bounding_boxes(css("main button")).any(it => it.overlaps(line))
   }
