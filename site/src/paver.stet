@@ -17,7 +17,7 @@ import ./wall { Wall }
 
 // Trying a piece costs `effort_of_a_try`, and one more for each copy of it.
 const effort_of_a_try = 4
-const most_effort = 100_000
+pub const most_effort = 100_000
 const first_attempt = 2_000
 
 // If pavings come easily, it finds several, and takes the one that has the most decagons.

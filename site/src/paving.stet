@@ -39,10 +39,11 @@ pub action pave() {
   }
 }
 
-// A worker can't start if the network has gone since the page loaded.
+// A worker can't start if the network has gone since the page loaded. A search on the page's own
+// thread can't be stopped, so that one is kept short.
 fn search(asked: Job) -> List<Tile>? {
   await worker.run(() => paver.find(asked.court, asked.repeat))
-    else paver.find(asked.court, asked.repeat)
+    else paver.find(asked.court, asked.repeat, effort: paver.most_effort / 5)
 }
 
 fn give_up() -> List<Tile>? {
