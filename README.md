@@ -25,7 +25,7 @@ The owner has settled these:
 - When Undo or Redo brings a courtyard back across a new start, it has the Repeat and Mirror that it had when it last left the board. Undoing or redoing a move leaves them alone, and changing them isn't a move.
 - An earlier courtyard has the Repeat and Mirror that it had when it was last put on the list. Opening a drawing leaves them alone, and so does a courtyard that was listed before they were kept.
 - A move that would pass 600 pieces is refused whole, since part of a ring would spoil the pattern. The page says how many pieces it would lay, and how many more there's room for. Only at 600 does it say that there's no room.
-- A phone that's held sideways, from 568×320 to 844×390, shows every control, the totals and a puzzle's goal without scrolling, and nothing covers anything else. The motto and a puzzle's story go, and on the shortest so does the title.
+- A phone that's held sideways, from 568×320 to 844×390, shows every control, the totals and a puzzle's goal without scrolling, and nothing covers anything else. The motto and a puzzle's story go, and on the shortest so does the title. On any phone, the wall's settings are behind one button.
 - Hint moves the view until all of its outline is in sight, clear of the advice and the buttons. It zooms out only if it must, and never zooms in. If the outline is already well in sight, the view stays still.
 - A half-done puzzle isn't kept. A reload, leaving it or choosing it again starts it afresh.
 - Eight earlier courtyards are enough. Replacing a ninth drops the oldest, and only a saved drawing lasts for good.
@@ -42,14 +42,21 @@ Where the brief is silent, these were the choices:
 - A copy that has no room is left out, and the page says so beforehand.
 - Starting the very courtyard that's already on the board sets its Repeat and Mirror, and adds nothing to undo.
 - An outline is well in sight if it has 8 pixels to spare all round. In a window so small that the page scrolls, Hint also scrolls back to the ground.
+- A new wall is 20 wide, and an Oblong 14 high, until you change that. Changing between Round and Oblong keeps the width. A size is taken at Enter, at a step of its arrows or on leaving its field, and a wrong one is put back.
+- If your pieces lack the symmetry that Repeat and Mirror show, Pave lays no copies.
+- Changing the courtyard, Repeat or Mirror while Pave is working calls it off.
+- Strollers turn back at the last seam before the wall.
+- In a window under 784 pixels high, the motto makes way for the wall's settings.
 - Lifting pieces may leave islands.
 - A courtyard holds up to 600 pieces, each within 10,000 steps of the center.
+
+**Pave's limit.** It gives up after trying 20,000 pieces at ×1, or about 4,000 at ×10 with Mirror, or after four seconds if that comes first. It's likeliest to miss a paving among many scattered islands, or one that needs nearly all 600 pieces, as when copies have to fill the corners of a large Oblong. At its own repeat, the Winding stream isn't paved in the largest Oblongs, such as 26 by 26 or 18 by 30. If its worker can't be loaded, it tries a fifth as many.
 
 ## The rules, and how they're kept
 
 The proofs cover calls that return. They don't rule out a panic or an endless loop. They stop at the values that the page is given to draw, so the SVG, the browser's storage and all of the controls are only tested.
 
-Claims about places are stated in geometry.stet, whose definitions use none of the page's arithmetic. The claims take its tables of steps and sines as given, and kind.stet's tables of each tile's angles and straps. Tests check those against trigonometry.
+Claims about places are stated in geometry.stet, whose definitions use none of the page's arithmetic. The claims take its tables of steps and sines as given, with kind.stet's tables of each tile's angles and straps, and strap.stet's points where a strap ends and bends. Tests check those against trigonometry.
 
 | Rule | Proved | Only tested |
 |-|-|-|
@@ -57,10 +64,14 @@ Claims about places are stated in geometry.stet, whose definitions use none of t
 | A piece that would overlap another is refused, and so is one that's askew. | In every courtyard, including one that's read from a file, a straight line runs between any two tiles, taking a bow tie as its two halves, and no two meet along only part of a side. Within the limits above, a tile is accepted just when it keeps both true, by a line in one of the tiles' five directions. A refusal changes nothing. | That two tiles with no such line really share some area. Choosing the side to snap to. |
 | The lines continue across every seam. | Each strap of a courtyard's tiles is in just one ribbon, once, and the ribbons have no other straps. A ribbon that isn't closed starts and finishes at sides with no tile across them. | That ribbons are drawn straight across seams. |
 | Every ribbon alternates over and under. | A ribbon has a crossing at each seam that it passes, and two in each decagon. They alternate along its length, and on round the join if it's closed. Each is met at exactly the same point by one on the other level. | That no third ribbon passes that point, and that the drawing shows each crossing there, the right way up. |
-| Only closed ribbons hold water. | A courtyard's ribbon holds water just when each of its straps leads into another. The picture has a channel for each of those, and counts all the others as paths. | The channels' outlines and the totals on the screen. Which ribbons a move is about to close. |
-| Enclosed stars become flower beds. | The flower beds are just the decagons and pentagons that have a tile across every side. | That they're drawn so. |
+| Only closed ribbons hold water, and none that the wall cuts. | A courtyard's ribbon holds water just when each of its straps leads into another, and the ends and the bend of each are inside any wall, not touching it. The picture has a channel for each of those, and counts all the others as paths. | That those points are where the line is drawn. The channels' outlines, Trace and the totals on the screen. Which ribbons a move is about to close. |
+| Enclosed stars become flower beds. | The flower beds are just the decagons and pentagons that have a side that reaches inside, and a tile across every such side. With no wall, that's all of their sides. | That they're drawn so. |
+| Touching the wall isn't reaching inside. | Whether a point is inside, and whether a side reaches inside, are worked out with no rounding, by geometry.stet's formulas. Changing the wall changes no tile, and laying, lifting and paving leave the wall alone. | That the formulas agree with measuring. The dimming, the strollers, Show all, and the cut edge of a drawing or a picture. |
+| "Finished" means that no bare ground is left inside. | A courtyard is finished just when it has a wall, some side reaches inside, and every side that does has a tile across it. | That this is just when the tiles have all of the area inside, and that the page says so. |
+| Dead ends are marked, and warned of. | The dead ends are just the free sides that reach inside, where each piece in each of its postures would overlap a tile or be askew. Each one that a move is said to make is a dead end after it, and wasn't before. | That a piece has no other postures. That the warning misses none. The marks and their number on the screen. |
+| Pave finishes the courtyard, or changes nothing. | The search isn't proved, so its answer is checked on every call. It's laid just if all of its tiles have room and they finish the courtyard. Then your tiles are all in place, and it's one move. Otherwise nothing changes. | That the search finds a paving, keeps the symmetry, adds only what reaches inside and its copies, and favors decagons. That a change calls it off. Its time limit, and paving with no worker, were only tried by hand. |
 | Repeat and Mirror copy a move. | The copies are the piece's exact turns and reflections, each once. The courtyard accepts all of a move's tiles, and a copy is left out only if it has no room. A move is refused only if the piece has no room, or if copies that do have room would pass 600 pieces. That refusal has the true number of them, and of the pieces that there's still room for. | Finding the copies to lift, the warning that some are left out, and the wording of a refusal. |
-| A saved courtyard comes back the same. | Every courtyard reads back from its plan. | That the plan is saved after each move, and is found again in a drawing. That it's kept where a crash can't lose it, and that a tab doesn't save over another's moves, unless both move within a few milliseconds. |
+| A saved courtyard comes back the same. | Every courtyard reads back from its plan, with its wall. | That the plan is saved after each move, and is found again in a drawing. That it's kept where a crash can't lose it, and that a tab doesn't save over another's moves, unless both move within a few milliseconds. |
 | A courtyard that you replace isn't lost. | Putting one on the shelf keeps it, and the seven newest that were there, each with its Repeat and Mirror. | That New and opening a drawing put it there, unless it's a ready-made design, and that New lists it and brings it back with them. |
 | Undo takes back a move. | Undo restores the board from before the latest move and leaves Repeat and Mirror alone, or restores your own courtyard from before a new start with those that it had. Redo and Undo cancel each other exactly, Repeat and Mirror included. | That earlier moves and starts are remembered too, up to 200. That Repeat and Mirror are saved, and shared between tabs. |
 | A puzzle keeps to its stock, and your own courtyard waits. | No more pieces of a kind can be laid than are in stock, and the ruin's own can't be lifted, even by way of Undo. Starting, playing or leaving a puzzle changes neither your own courtyard nor its history. | That each puzzle can be solved, its hints and how they move the view, and when it counts as solved. |
@@ -73,11 +84,11 @@ It's all in site/src.
 
 | Part | Files |
 |-|-|
-| Exact rules | golden, point, kind, hull, tile, courtyard, strap, ribbon, star, symmetry, plan |
+| Exact rules | golden, point, kind, hull, tile, wall, courtyard, gaps, strap, ribbon, star, symmetry, plan |
 | For proofs alone | geometry, and the lemmas in proofs/ |
-| The game | fitting, stops, design, puzzle, game, shelf, tally |
+| The game | fitting, paver, stops, design, puzzle, game, shelf, tally |
 | Geometry for drawing | plane, pattern, path, picture, frame, sight, route |
-| State and input | yard, hand, camera, pointing, commands |
-| Views | app, board, garden, flowers, life, preview, tray, toolbar, advice, sheet, help, gallery, puzzling, drawing, saving |
+| State and input | yard, hand, paving, camera, pointing, commands |
+| Views | app, board, garden, flowers, masonry, life, preview, tray, walling, toolbar, advice, sheet, help, gallery, puzzling, drawing, saving |
 
-The page uses Stet's look, icons, dialog, toasts, tooltips, shortcuts, the file button of uploads, extra/undo, extra/gestures and the buttons of extra/zoomable. It leaves out the Zoomable frame, which is for a picture with edges, as this ground has none.
+The page uses Stet's look, icons, dialog, toasts, tooltips, shortcuts, the file button of uploads, extra/undo, extra/gestures and the buttons of extra/zoomable. It leaves out the Zoomable frame, which is for a picture with edges, as this ground has none. On a phone the wall's settings are in the same dialog as New and Puzzles use, and not in a popover, so that they don't lie over controls that still work.
