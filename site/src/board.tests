@@ -1,5 +1,6 @@
 import random
 import test_tabs { BrowserTab, open_tab, wait }
+import ./design { Design }
 import ./kind { Kind }
 import ./playing { click_at, ground, pieces }
 import ./puzzle { Puzzle }
@@ -63,6 +64,37 @@ test "after each random move, the totals and the saved plan match the board" {
   }
 
   expect seen.size >= 10
+}
+
+test "so they do as walls come and go and are paved, and the marks match their count" {
+  set_time_limit(120s)
+  (design, seed) = each((Design.bare_ground, 1), (Design.rose_court, 2), (Design.orchard, 3))
+  tab = playing.open_walled(design, :round(9))
+  var dice = random.new(u64(seed)), seen = Set<Text>()
+  for _ in 0..40 {
+    match dice.below(12) {
+      0 => tab.click(["×1", "×2", "×5", "Mirror"][dice.below(4)])
+      1 => tab.click(["None", "Round", "Oblong"][dice.below(3)])
+      2 | 3 => {
+        tab.click(["Round", "Oblong"][dice.below(2)])
+        playing.set_span(tab, "Width", "{4 + dice.below(12)}")
+      }
+      4 | 5 => {
+        tab.press("p")
+        wait(50ms)
+      }
+      6 => tab.reload()
+      else => make_a_move(tab, Kind.all, edit dice)
+    }
+
+    // Keys don't reach the ground from a field.
+    tab.focus(ground)
+    survey.expect_agreement(tab)
+    expect playing.marks(tab).size == (playing.standing(tab).cut(' ').0.to_int() else 0)
+    seen.add(playing.standing(tab))
+  }
+
+  expect seen.has("Finished") and seen.has("0 dead ends")
 }
 
 test "random moves in a puzzle keep to its stock, and leave the player's own courtyard alone" {

@@ -20,17 +20,23 @@ pub fn depth(wall: Wall, at: Spot) -> F64 {
   }
 }
 
-pub fn is_inside(wall: Wall, at: Spot) -> Bool { depth(wall, at) > hair }
+pub fn is_inside(wall: Wall, at: Spot, by_more_than: F64 = hair) -> Bool {
+  depth(wall, at) > by_more_than
+}
+
+pub fn reaches_inside(wall: Wall, side: Side) -> Bool {
+  is_inside(wall, deepest(wall, spot(side.from), spot(side.to())))
+}
 
 // The depth along a line has just one peak, which this closes in on.
-pub fn reaches_inside(wall: Wall, side: Side) -> Bool {
-  var low = spot(side.from), high = spot(side.to())
+pub fn deepest(wall: Wall, from: Spot, to: Spot) -> Spot {
+  var low = from, high = to
   for _ in 0..60 {
     (near, far) = (low.mix(high, 1.0 / 3.0), low.mix(high, 2.0 / 3.0))
     if depth(wall, near) < depth(wall, far) { low = near } else { high = far }
   }
 
-  is_inside(wall, low)
+  low
 }
 
 // The area that's inside the wall, and that none of these outlines covers. They mustn't overlap.

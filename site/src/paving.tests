@@ -1,7 +1,6 @@
 import test_tabs { BrowserTab, css, open_tab, wait }
 import ./design { Design }
 import ./kind { Kind }
-import ./measuring
 import ./playing { advice, click_each, marks, open_walled, pieces, press_each, standing }
 import ./survey
 import ./wall { Wall }
@@ -13,14 +12,6 @@ fn pave_and_wait(tab: BrowserTab) {
   wait(50ms)
 }
 
-// This goes by the outlines that are drawn, whose corners are rounded to a hundredth.
-fn is_drawn_paved(tab: BrowserTab, wall: Wall) -> Bool {
-  outlines = survey.drawn_shapes(tab)
-    .map(shape => { List.filled_by(shape.size, i => survey.corner_at(shape, i)) })
-
-  measuring.bare_area(wall, outlines).abs() < 1e-3
-}
-
 test "Pave finishes each design in one move, which Undo and Redo take away and bring back" {
   set_time_limit(120s)
   design = each(Design.all.filter(it => it != :lace_fountain))
@@ -29,7 +20,9 @@ test "Pave finishes each design in one move, which Undo and Redo take away and b
   own = copy design.courtyard().tiles
   pave_and_wait(tab)
   laid = survey.saved_tiles(tab)
-  expect standing(tab) == "Finished" and tab.is_disabled("Pave") and is_drawn_paved(tab, wall)
+  expect standing(tab) == "Finished"
+    and tab.is_disabled("Pave")
+    and survey.is_all_paved(survey.drawn_shapes(tab), wall)
   expect advice(tab).starts_with("{laid.size - own.size} pieces laid. ")
   expect laid[..own.size] == own and design.symmetry().is_kept_by(laid)
   if design == :lone_star { expect laid.count(tile => tile.kind == Kind.decagon) >= 11 }
@@ -125,7 +118,7 @@ test "the keys alone set a wall and pave it, and How to play explains them" {
   playing.set_span(tab, css("dialog input"), "8")
   press_each(tab, "escape p")
   wait(50ms)
-  expect standing(tab) == "Finished" and is_drawn_paved(tab, :round(8))
+  expect standing(tab) == "Finished" and survey.is_all_paved(survey.drawn_shapes(tab), :round(8))
   tab.press("?")
   for words in ["Round or Oblong wall", "dead end", "Pave lays", "W opens"] {
     expect tab.has_text(css("dialog"), words)
