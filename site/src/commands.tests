@@ -71,6 +71,7 @@ test "every key that the help lists does something" {
 
   // This leaves a piece aimed, the view zoomed, and a move each to undo and to redo.
   tab = playing.start("Lone star")
+  if key == "p" { tab.click("Round") }  // There's no Pave without a wall.
   for step in "2 up enter ctrl+z -".words() { tab.press(step) }
   tab.press(if key == "3" { "4" } else { "3" })
   tab.point_at(playing.ground, 110.0, -150.0)
