@@ -12,7 +12,8 @@ It's a page of HTML and SVG, written in Stet. Stet's pages are experimental, and
 ## How to play
 
 - **Choose a piece and click beside a free edge,** or drag it there from the tray. R or a right click turns it. On a touch screen, one tap shows the piece and a second lays it. The arrows and Enter work too, and ? lists the keys.
-- **Repeat and Mirror** copy each move round the center, which makes ribbons much easier to close. For a first pool, choose New and Lone star, and lay a pentagon and then a long hexagon.
+- **Repeat and Mirror** copy each move round the pivot, which makes ribbons much easier to close. For a first pool, choose New and Lone star, and lay a pentagon and then a long hexagon.
+- **Pivot** (V) moves the pivot from the center to the middle of any piece. Choose that piece again, or bare ground, to put it back.
 - **Lift** takes pieces out, and **Trace** shows where a ribbon goes. Drag to pan, and scroll or pinch to zoom.
 - **Wall** puts a Round or Oblong wall round the center, from 4 to 30 sides of a piece across. Sides that no piece fits are then marked as dead ends, and **Pave** lays the rest of the pieces for you.
 - **Puzzles** has six ruined courtyards to bring the water back to, with hints.
@@ -33,18 +34,24 @@ The owner has settled these:
 - A side reaches inside if some of it is inside the wall, and touching isn't enough. A ribbon holds water just when it's closed and its middle line stays inside, never touching the wall. A star flowers just when one or more of its tile's sides reach inside, and each of those has a neighbor. Paths and pieces are counted inside and out.
 - The page says "Finished" just while no bare ground is left inside the wall, however thin.
 - A dead end is a free side that reaches inside, where every piece, however turned, would overlap or be askew. The board marks and counts them, and the advice warns of a move that makes new ones.
-- Pave finishes the courtyard in one move, within five seconds, or changes nothing. It keeps your pieces, and adds only pieces that reach inside, and their copies. If yours have the symmetry that Repeat and Mirror show, so has the result. It favors decagons, and begins with one at the center if no piece reaches inside.
+- Pave finishes the courtyard in one move, within five seconds, or changes nothing. It keeps your pieces, and adds only pieces that reach inside, and their copies. If yours have the symmetry that Repeat and Mirror show, round the center, so has the result. It favors decagons, and begins with one at the center if no piece reaches inside.
+- Repeat turns a move round the pivot, and Mirror reflects it in the upright line through the pivot, for laying and lifting alike. A move lays just the pieces that its preview showed. The wall and Pave keep to the center, wherever the pivot is.
+- The pivot is marked while Repeat is above ×1, Mirror is on or you hold the Pivot tool, and never in a drawing or in New's pictures. Puzzles have no Pivot tool and no mark.
+- Moving the pivot isn't a move, and isn't saved. It changes no piece, no total and nothing that Undo would do. The pivot stays if you lift its piece, or undo or redo a move. It returns to the center on a reload, and by New, a drawing, a puzzle, or Undo or Redo across a new start.
 
 Where the brief is silent, these were the choices:
 
 - With no wall, a star counts as enclosed once its decagon or pentagon has a neighbor on every side.
 - A piece is also refused if it would meet another along only part of a side, since their lines couldn't join.
 - A copy that has no room is left out, and the page says so beforehand.
-- Starting the very courtyard that's already on the board sets its Repeat and Mirror, and adds nothing to undo.
+- So is a copy that's off the grid, which means that its corners can't be stored exactly, and no chain of pieces could ever join it to the rest. The page counts it among those with no room, even on open ground. Only the turns and reflections that bring the pivot's own piece onto itself stay on the grid. That's all of them for a decagon. A pentagon has ×5 and Mirror, and the other pieces have ×2, and Mirror if they stand upright or lie level.
+- One tap moves the pivot, since there's nothing to preview. A double click or a double tap counts as one. Any piece whose middle is at the pivot counts as the same piece.
+- Each tab has its own pivot. It can't tell another tab's move from a new start, so after either the pivot stays if its piece is on the board, and otherwise returns to the center.
+- Starting the very courtyard that's already on the board sets its Repeat and Mirror, puts the pivot back at the center, and adds nothing to undo.
 - An outline is well in sight if it has 8 pixels to spare all round. In a window so small that the page scrolls, Hint also scrolls back to the ground.
 - A new wall is 20 wide, and an Oblong 14 high, until you change that. Changing between Round and Oblong keeps the width. A size is taken at Enter, at a step of its arrows or on leaving its field, and a wrong one is put back.
 - If your pieces lack the symmetry that Repeat and Mirror show, Pave lays no copies.
-- Changing the courtyard, Repeat or Mirror while Pave is working calls it off.
+- Changing the courtyard, Repeat or Mirror while Pave is working calls it off. Moving the pivot doesn't.
 - Strollers turn back at the last seam before the wall.
 - In a window under 784 pixels high, the motto makes way for the wall's settings.
 - Lifting pieces may leave islands.
