@@ -1,6 +1,7 @@
 // Works out where a piece snaps to, and the ways that it could lie there.
 import ./courtyard { Courtyard, Refusal, clash, has_room, max_tiles }
 import ./kind { Kind }
+import ./pivot { Pivot, central }
 import ./plane { Spot, distance, middle, spot }
 import ./point { Point, Side, origin }
 import ./pattern
@@ -30,7 +31,7 @@ spec fn are_the_copies_with_room(tiles: [Tile], copies: [Tile], laid: [Tile]) ->
     })
 }
 
-pub fn Move.new(courtyard: Courtyard, piece: Tile, symmetry: Symmetry) -> Move {
+pub fn Move.new(courtyard: Courtyard, piece: Tile, symmetry: Symmetry, pivot: Pivot) -> Move {
   spec laid = courtyard.tiles
   spec is_full = result.refusal is some(:full(_, _))
   claim result.piece == piece and result.tiles.is_empty() == (result.refusal is not none)
@@ -40,12 +41,15 @@ pub fn Move.new(courtyard: Courtyard, piece: Tile, symmetry: Symmetry) -> Move {
     is_full or not has_room(piece, laid)
   }
 
-  claim if is_full { laid.size + symmetry.repeat(piece).size > max_tiles }
+  claim if is_full {
+    laid.size + symmetry.repeat(piece, pivot: pivot).size > max_tiles
+  }
 
   // A refusal gives the true reason, and only copies with room count toward a full courtyard.
   claim is_full or result.refusal == clash(piece, laid)
   claim if result.refusal is some(:full(pieces, left)) { left == 600 - laid.size and pieces > left }
-  claim if result.refusal is some(:full(pieces, _)) and symmetry.repeat(piece) returns copies {
+  claim if result.refusal is some(:full(pieces, _))
+      and symmetry.repeat(piece, pivot: pivot) returns copies {
     any kept: List<Tile> {
       kept.size == pieces and are_the_copies_with_room(kept, copies, laid)
     }
@@ -53,18 +57,19 @@ pub fn Move.new(courtyard: Courtyard, piece: Tile, symmetry: Symmetry) -> Move {
 
   claim courtyard.has_room_for(result.tiles)
 
-  // Its tiles are all copies of the piece, and a copy is left out only if it has no room.
-  claim if result.refusal is none and symmetry.repeat(piece) returns copies {
+  // Its tiles are all copies of the piece, and one on the grid is left out only if it has no room.
+  claim if result.refusal is none and symmetry.repeat(piece, pivot: pivot) returns copies {
     (every tile in result.tiles { copies.has(tile) })
       and (every tile in copies {
         result.tiles.has(tile) or not (has_room(tile, laid) and has_room(tile, result.tiles))
       })
-      and result.tiles.size + result.copies_left_out == copies.size
+      and result.tiles.size + result.copies_left_out
+        == copies.size + symmetry.count_off_grid(piece, pivot)
   }
 
   if clash(piece, courtyard.tiles) is some(refusal) { return Move { piece, refusal } }
 
-  wanted = symmetry.repeat(piece)
+  wanted = symmetry.repeat(piece, pivot: pivot)
   var tiles = List<Tile>()
   for at, tile in wanted {
     invariant tiles.size <= at and (at == 0 or tiles.first() == piece)
@@ -82,13 +87,20 @@ pub fn Move.new(courtyard: Courtyard, piece: Tile, symmetry: Symmetry) -> Move {
   prove are_the_copies_with_room(tiles, wanted, laid)
   room = max_tiles - courtyard.tiles.size
   if tiles.size > room { return Move { piece, refusal: :full(tiles.size, room) } }
-  Move { piece, copies_left_out: wanted.size - tiles.size, tiles }
+  copies_left_out = wanted.size - tiles.size + symmetry.count_off_grid(piece, pivot)
+  Move { piece, copies_left_out, tiles }
 }
 
 // Each way to set a piece against `seam`. Those that fit come first, led by the snuggest.
-pub fn moves(courtyard: Courtyard, kind: Kind, seam: Side, symmetry: Symmetry) -> List<Move> {
+pub fn moves(
+  courtyard: Courtyard,
+  kind: Kind,
+  seam: Side,
+  symmetry: Symmetry,
+  pivot: Pivot = central,
+) -> List<Move> {
   ways = List.filled_by(kind.postures, posture => {
-    Move(courtyard, Tile.against(kind, seam, posture), symmetry)
+    Move(courtyard, Tile.against(kind, seam, posture), symmetry, pivot)
   })
 
   ways.sorted_by(move => {
@@ -131,7 +143,12 @@ pub fn covers(tile: Tile, target: Spot) -> Bool {
 }
 
 // The laid tiles that are lifted together with `tile`: itself, and any of its copies.
-pub fn laid_copies(laid: [Tile], tile: Tile, symmetry: Symmetry) -> List<Tile> {
-  copies = symmetry.repeat(tile)
+pub fn laid_copies(
+  laid: [Tile],
+  tile: Tile,
+  symmetry: Symmetry,
+  pivot: Pivot = central,
+) -> List<Tile> {
+  copies = symmetry.repeat(tile, pivot: pivot)
   laid.filter(other => copies.any(it => it.coincides(other)))
 }

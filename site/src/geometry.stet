@@ -1,6 +1,7 @@
 // The plane as a geometer would describe it, for claims to be stated in. Its definitions use none
 // of the arithmetic that the page runs, so a slip in that can't change what a claim means.
 import ./golden { exact_range, is_positive, rank, rank_is_exact }
+import ./pivot { Pivot }
 import ./point { Heading, Point, Side }
 import ./wall { Wall }
 
@@ -68,10 +69,11 @@ pub spec fn step(heading: Int) -> Vector {
   }
 }
 
-spec fn steps(count: Int, heading: Int) -> Vector {
-  Vector { a, b, c, d } = step(heading)
-  Vector { a: count * a, b: count * b, c: count * c, d: count * d }
+pub spec fn Vector.times(self, count: Int) -> Vector {
+  Vector { a: count * @a, b: count * @b, c: count * @c, d: count * @d }
 }
+
+spec fn steps(count: Int, heading: Int) -> Vector { step(heading).times(count) }
 
 // Turning a point turns each of the steps that lead to it.
 pub spec fn rotation(point: Point, tenths: Heading) -> Vector {
@@ -90,6 +92,31 @@ pub spec fn reflection(point: Point) -> Vector {
 pub spec fn is_rotation_of(side: Side, original: Side, tenths: Heading) -> Bool {
   Vector.of(side.from) == rotation(original.from, tenths)
     and side.heading == (original.heading + tenths) % 10
+}
+
+pub spec fn is_shift_of(side: Side, original: Side, shift: Point) -> Bool {
+  Vector.of(side.from) == Vector.of(original.from).plus(Vector.of(shift))
+    and side.heading == original.heading
+}
+
+// Whether `side` lies from `pivot` as `original` lies from `hub`, once that has been turned. If the
+// two are one point, that's a turn about it. Both are measured in sixtieths of a step.
+pub spec fn is_swing_of(
+  side: Side,
+  pivot: Pivot,
+  original: Side,
+  hub: Pivot,
+  tenths: Heading,
+) -> Bool {
+  Vector.of(side.from).times(60).plus(Vector.of(pivot.sixtieths).times(-1))
+    == rotation(original.from, tenths).times(60).plus(rotation(hub.sixtieths, tenths).times(-1))
+    and side.heading == (original.heading + tenths) % 10
+}
+
+// Whether such a swing leaves corners a whole number of steps from the origin.
+pub spec fn stays_on_grid(pivot: Pivot, hub: Pivot, tenths: Heading) -> Bool {
+  left = Vector.of(pivot.sixtieths).plus(rotation(hub.sixtieths, tenths).times(-1))
+  left.a % 60 == 0 and left.b % 60 == 0 and left.c % 60 == 0 and left.d % 60 == 0
 }
 
 // A reflected side runs the other way, so it ends at the reflection of the original's start.

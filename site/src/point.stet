@@ -20,6 +20,8 @@ pub fn Point.plus(self, other: Point) -> Point {
   Point { a: @a + other.a, b: @b + other.b, c: @c + other.c, d: @d + other.d }
 }
 
+pub fn Point.minus(self, other: Point) -> Point { @plus(other.times(-1)) }
+
 pub fn Point.times(self, factor: Int) -> Point {
   Point { a: @a * factor, b: @b * factor, c: @c * factor, d: @d * factor }
 }

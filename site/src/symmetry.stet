@@ -1,7 +1,8 @@
-// Repeats a tile round the middle of the courtyard, as a kaleidoscope would.
+// Repeats a tile round a pivot, as a kaleidoscope would.
 import json { Json }
-import ./geometry { is_rotation_of }
-import ./point { Heading, Side }
+import ./geometry { is_swing_of, stays_on_grid }
+import ./pivot { Pivot, central }
+import ./point { Heading, Point, Side }
 import ./tile { Tile, the_first_side_decides }
 
 pub table Folds | count: Int {
@@ -23,22 +24,24 @@ spec fn Symmetry.turns_by(self, tenths: Int) -> Bool {
   }
 }
 
-// Whether `other` lies where `tile` would after a turn about the center.
-spec fn is_turned_copy(other: Tile, tile: Tile, tenths: Heading) -> Bool {
+// Whether `other` lies where `tile` would if it were turned about `hub`, and `hub` put on `pivot`.
+spec fn is_turned_copy(other: Tile, pivot: Pivot, tile: Tile, hub: Pivot, tenths: Heading) -> Bool {
   opaque
   other.kind == tile.kind and every side in other.sides {
-    any original in tile.sides { is_rotation_of(side, original, tenths) }
+    any original in tile.sides { is_swing_of(side, pivot, original, hub, tenths) }
   }
 }
 
-spec fn Symmetry.turns_into(self, tile: Tile, other: Tile) -> Bool {
-  any tenths in 0..10 { @turns_by(tenths) and is_turned_copy(other, tile, tenths) }
+spec fn Symmetry.turns_into(self, tile: Tile, hub: Pivot, other: Tile, pivot: Pivot) -> Bool {
+  any tenths in 0..10 {
+    @turns_by(tenths) and is_turned_copy(other, pivot, tile, hub, tenths)
+  }
 }
 
-spec fn Symmetry.has_each_turn(self, tile: Tile, copies: [Tile]) -> Bool {
+spec fn Symmetry.has_each_turn(self, tile: Tile, hub: Pivot, copies: [Tile], pivot: Pivot) -> Bool {
   every tenths in 0..10 {
-    if @turns_by(tenths) {
-      any other in copies { is_turned_copy(other, tile, tenths) }
+    if @turns_by(tenths) and stays_on_grid(pivot, hub, tenths) {
+      any other in copies { is_turned_copy(other, pivot, tile, hub, tenths) }
     }
   }
 }
@@ -54,61 +57,96 @@ spec fn are_all_different(tiles: [Tile]) -> Bool {
   }
 }
 
-// The tile itself, and then each different copy of it. The turned copies come before the mirrored
-// ones, so that a tile which overlaps its own reflection still makes a pinwheel.
-pub fn Symmetry.repeat(self, tile: Tile) -> List<Tile> {
+// The tile itself, and then each different copy of it that's on the grid. The turned copies come
+// before the mirrored ones, so that a tile which overlaps its own reflection still makes a
+// pinwheel.
+pub fn Symmetry.repeat(self, tile: Tile, pivot: Pivot = central) -> List<Tile> {
   claim result.size > 0 and result[0] == tile
-  claim @has_each_turn(tile, result)
-  claim if @is_mirrored { @has_each_turn(tile.mirrored(), result) }
+  claim @has_each_turn(tile, pivot, result, pivot)
+  claim if @is_mirrored {
+    @has_each_turn(tile.mirrored(), pivot.mirrored(), result, pivot)
+  }
+
   claim every other in result {
-    @turns_into(tile, other) or (@is_mirrored and @turns_into(tile.mirrored(), other))
+    @turns_into(tile, pivot, other, pivot)
+      or (@is_mirrored and @turns_into(tile.mirrored(), pivot.mirrored(), other, pivot))
   }
 
   claim are_all_different(result)
 
   var tiles = List<Tile>()
-  @add_turns(tile, edit tiles)
-  if @is_mirrored { @add_turns(tile.mirrored(), edit tiles) }
+  @add_turns(tile, pivot, edit tiles, pivot)
+
+  // The shift back to the pivot comes last, as a reflection that's off the grid may be turned onto
+  // it.
+  if @is_mirrored {
+    @add_turns(tile.mirrored(), pivot.mirrored(), edit tiles, pivot)
+  }
+
   tiles
 }
 
-fn Symmetry.add_turns(self, tile: Tile, edit tiles: List<Tile>) {
+fn Symmetry.add_turns(self, tile: Tile, hub: Pivot, edit tiles: List<Tile>, pivot: Pivot) {
   spec before = old tiles
-  claim before.is_prefix_of(tiles) and @has_each_turn(tile, tiles)
-  claim every i in before.size..tiles.size { @turns_into(tile, tiles[i]) }
+  claim before.is_prefix_of(tiles) and @has_each_turn(tile, hub, tiles, pivot)
+  claim every i in before.size..tiles.size { @turns_into(tile, hub, tiles[i], pivot) }
   claim if are_all_different(before) { are_all_different(tiles) }
-  claim if before.is_empty() { tiles.first() == tile }
+  claim if before.is_empty() and hub == pivot { tiles.first() == tile }
 
   for tenths in 0..10 by 10 / @folds.count {
     invariant every done in 0..tenths {
-      if done < 10 and @turns_by(done) {
-        any other in tiles { is_turned_copy(other, tile, done) }
+      if done < 10 and @turns_by(done) and stays_on_grid(pivot, hub, done) {
+        any other in tiles { is_turned_copy(other, pivot, tile, hub, done) }
       }
     }
 
-    invariant if before.is_empty() {
+    invariant if before.is_empty() and hub == pivot {
       if tenths == 0 { tiles.is_empty() } else { tiles.first() == tile }
     }
 
-    turned = tile.turned(tenths)
+    shift = hub.shift_to(pivot, tenths) else continue
+    turned = tile.turned(tenths).shifted(shift)
     prove @turns_by(tenths)
-    prove is_turned_copy(turned, tile, tenths)
+    prove is_turned_copy(turned, pivot, tile, hub, tenths)
     prove every other in tiles {
-      if other.coincides(turned) { is_turned_copy(other, tile, tenths) }
+      if other.coincides(turned) { is_turned_copy(other, pivot, tile, hub, tenths) }
     }
 
-    proof if tenths == 0 { the_first_side_decides(turned, tile) }
+    proof if tenths == 0 and hub == pivot { the_first_side_decides(turned, tile) }
     if not tiles.any(other => other.coincides(turned)) { tiles.push(turned) }
   }
 }
 
-// The side itself, and its turns and reflections.
+// How many different copies `repeat` leaves out. No Tile can hold one, so each is known by where
+// its corners lie from the pivot.
+pub fn Symmetry.count_off_grid(self, tile: Tile, pivot: Pivot) -> Size {
+  claim if pivot == central { result == 0 }
+
+  var strays = List<Set<Point>>()
+  @add_strays(tile, pivot, edit strays, pivot)
+  if @is_mirrored {
+    @add_strays(tile.mirrored(), pivot.mirrored(), edit strays, pivot)
+  }
+
+  strays.size
+}
+
+fn Symmetry.add_strays(self, tile: Tile, hub: Pivot, edit strays: List<Set<Point>>, pivot: Pivot) {
+  for tenths in 0..10 by 10 / @folds.count {
+    if hub.shift_to(pivot, tenths) is not none { continue }
+    corners = Set.of(hub.arms_to(tile).map(arm => arm.turned(tenths)))
+    if not strays.has(corners) { strays.push(corners) }
+  }
+}
+
+// The side itself, and its turns and reflections about the center.
 pub fn Symmetry.copies_of(self, side: Side) -> List<Side> {
   turned = List.filled_by(@folds.count, fold => side.turned(fold * 10 / @folds.count))
   if @is_mirrored { turned + turned.map(it => it.mirrored()) } else { turned }
 }
 
-// Whether every copy of each tile is among them. One turn and one reflection lead to all the rest.
+// Whether every copy of each tile, round the center, is among them. One turn and one reflection
+// lead to all the rest.
 pub fn Symmetry.is_kept_by(self, tiles: [Tile]) -> Bool {
   tiles.all(tile => {
     turned = tile.turned(10 / @folds.count % 10)

@@ -29,3 +29,23 @@ test "tiles keep a symmetry just when every copy of each is among them" {
     expect symmetry.is_kept_by(tiles) == copies.all(it => tiles.any(tile => tile.coincides(it)))
   }
 }
+
+test "round the center, the copies are the tile's plain turns and then its reflection's" (
+  a: i8,
+  b: i8,
+  kind: Kind,
+  heading: Heading,
+  symmetry: Symmetry,
+) {
+  tile = Tile(kind, Side { from: Point { a: a / 16, b: b / 16, c: b % 2, d: a % 2 }, heading })
+  var plain = List<Tile>()
+  for original in [tile, tile.mirrored()][..if symmetry.is_mirrored { 2 } else { 1 }] {
+    for fold in 0..symmetry.folds.count {
+      turned = original.turned(fold * 10 / symmetry.folds.count)
+      if not plain.any(other => other.coincides(turned)) { plain.push(turned) }
+    }
+  }
+
+  expect symmetry.repeat(tile, pivot: central) == plain
+  expect symmetry.count_off_grid(tile, central) == 0
+}

@@ -1,11 +1,11 @@
 // A tile in its place on the ground.
 import ./geometry {
-  faces, is_reflection_of, is_rotation_of, has_line_between, is_in_exact_range, is_within, leads_to,
-  share_only_a_stretch, stands_on,
+  faces, is_reflection_of, is_rotation_of, is_shift_of, has_line_between, is_in_exact_range,
+  is_within, leads_to, share_only_a_stretch, stands_on,
 }
 import ./hull { Hull }
 import ./kind { Kind }
-import ./point { Heading, Point, Side, turn }
+import ./point { Heading, Point, Side, origin, turn }
 
 part proofs/tile
 
@@ -82,6 +82,14 @@ pub fn Tile.turned(self, tenths: Heading) -> Tile {
   }
 
   Tile(@kind, @sides[0].turned(tenths))
+}
+
+pub fn Tile.shifted(take self, shift: Point) -> Tile {
+  claim result.kind == (old self).kind
+  claim every i, side in (old self).sides { is_shift_of(result.sides[i], side, shift) }
+
+  if shift == origin { return self }
+  Tile(@kind, Side { ..@sides[0], from: @sides[0].from.plus(shift) })
 }
 
 // A rhombus or a hexagon counts its sides from a sharp corner, so its last side becomes its first.
