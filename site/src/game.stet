@@ -2,6 +2,7 @@
 import extra/undo { History }
 import ./courtyard { Courtyard }
 import ./gaps { is_finished }
+import ./pivot { Pivot, central }
 import ./puzzle { Attempt, Site }
 import ./symmetry { Symmetry }
 import ./tile { Tile }
@@ -18,10 +19,13 @@ pub type Game {
   // The Repeat and Mirror of each start. They're outside the history, so that Undo changes them
   // only by going back to another start.
   repeats: List<Symmetry>,
+  // This is outside the history too, and only the courtyard that's on the board has one.
+  pub readonly pivot: Pivot = central,
   pub readonly attempt: Attempt? = none,
   attempt_history: History<Attempt> = History<Attempt>.new(max_steps: undo_steps),
 }
   claim @own_history.max_steps == undo_steps and @attempt_history.max_steps == undo_steps
+  claim @attempt is none or @pivot == central
   // Nothing that's done in a puzzle touches the player's own courtyard, or its history.
   claim every pub method except [start_over, reload] {
     if old @attempt is not none or @attempt is not none {
@@ -29,7 +33,16 @@ pub type Game {
     }
   }
   // A move is one step. Undo takes it back and leaves the repeat alone. There's nothing to redo.
-  claim every pub method except [undo, redo, begin, go_home, start_over, reload, set_repeat] {
+  claim every pub method except [
+    undo,
+    redo,
+    begin,
+    go_home,
+    start_over,
+    reload,
+    set_repeat,
+    choose_pivot,
+  ] {
     if @court() == (old self).court() {
       identical(self, old self)
     } else {
@@ -40,6 +53,13 @@ pub type Game {
   }
   claim every pub method except [undo, redo, start_over, set_repeat] {
     @repeat() == (old self).repeat()
+  }
+  // A move leaves the pivot alone, and so does undoing it.
+  claim every pub method except [undo, redo, begin, start_over, reload, choose_pivot] {
+    @pivot == old @pivot
+  }
+  claim every pub method except [undo, redo, begin, go_home, start_over, reload] {
+    if @court() != (old self).court() { @undone().pivot == @pivot }
   }
   // Laying and lifting leave the wall alone.
   claim every pub method except [undo, redo, begin, go_home, start_over, reload, set_wall] {
@@ -52,7 +72,7 @@ pub type Game {
 
 pub fn Game.new(take own: Courtyard, repeat: Symmetry) -> Game {
   claim result.court() == own and not result.can_undo() and not result.can_redo()
-  claim result.repeat() == repeat
+  claim result.repeat() == repeat and result.pivot == central
 
   Game { own: Own { court: own, start: 0 }, repeats: [repeat] }
 }
@@ -67,6 +87,21 @@ pub fn Game.set_repeat(edit self, repeat: Symmetry) {
   claim @repeat() == repeat and identical(self, Game { ..old self, repeats: @repeats })
 
   @repeats[@own.start] = repeat
+}
+
+// Puts the pivot in the middle of a piece. It goes back to the center if it's there already, or for
+// none, which is bare ground. This isn't a move, and a puzzle has no pivot to choose.
+pub fn Game.choose_pivot(edit self, piece: Tile?) {
+  claim identical(self, Game { ..old self, pivot: @pivot })
+  claim if @attempt is none and piece is some(tile) and Pivot.middle_of(tile) != old @pivot {
+    @pivot == Pivot.middle_of(tile)
+  } else {
+    @pivot == central
+  }
+
+  if @attempt is not none { return }
+  chosen = if piece is some(tile) { Pivot.middle_of(tile) } else { central }
+  @pivot = if chosen == @pivot { central } else { chosen }
 }
 
 // The courtyard that's on the board.
@@ -157,27 +192,39 @@ pub fn Game.can_redo(self) -> Bool {
 // Returns false if there's nothing to undo.
 pub fn Game.undo(edit self) -> Bool {
   claim result == old @can_undo()
-  claim if result { identical(@redone(), old self) } else { identical(self, old self) }
-
-  if edit @attempt is some(attempt) {
-    @attempt_history.undo(edit attempt)
+  claim if result {
+    identical(Game { ..@redone(), pivot: old @pivot }, old self)
   } else {
-    @own_history.undo(edit @own)
+    identical(self, old self)
   }
+
+  claim @pivot == if @own.start == old @own.start { old @pivot } else { central }
+
+  if edit @attempt is some(attempt) { return @attempt_history.undo(edit attempt) }
+  start = @own.start
+  has_stepped = @own_history.undo(edit @own)
+  if @own.start != start { @pivot = central }
+  has_stepped
 }
 
 pub fn Game.redo(edit self) -> Bool {
   claim result == old @can_redo()
-  claim if result { identical(@undone(), old self) } else { identical(self, old self) }
-
-  if edit @attempt is some(attempt) {
-    @attempt_history.redo(edit attempt)
+  claim if result {
+    identical(Game { ..@undone(), pivot: old @pivot }, old self)
   } else {
-    @own_history.redo(edit @own)
+    identical(self, old self)
   }
+
+  claim @pivot == if @own.start == old @own.start { old @pivot } else { central }
+
+  if edit @attempt is some(attempt) { return @attempt_history.redo(edit attempt) }
+  start = @own.start
+  has_stepped = @own_history.redo(edit @own)
+  if @own.start != start { @pivot = central }
+  has_stepped
 }
 
-// These three are for claims, which can't make a call that edits.
+// These four are for claims, which can't make a call that edits.
 fn Game.undone(self) -> Game {
   var game = self
   _ = game.undo()
@@ -196,9 +243,16 @@ fn Game.repeat_after_undo(self, chosen_first: Symmetry) -> Symmetry {
   game.undone().repeat()
 }
 
+fn Game.pivot_after_undo(self, chosen_first: Tile) -> Pivot {
+  var game = self
+  game.choose_pivot(copy chosen_first)
+  game.undone().pivot
+}
+
 pub fn Game.begin(edit self, take site: Site) {
   claim @attempt?.site == site and @court() == site.ruin and not @can_undo() and not @can_redo()
 
+  @pivot = central
   @attempt = Attempt(site)
   @attempt_history.clear()
 }
@@ -218,18 +272,29 @@ pub fn Game.start_over(edit self, take courtyard: Courtyard, repeat: Symmetry) {
     }
   }
 
+  claim @pivot == central
+  claim if courtyard != old @own.court and (old self).repeat() returns _ {
+    every chosen: Tile {
+      if @pivot_after_undo(chosen) returns back { back == central }
+    }
+  }
+
   @go_home()
+  @pivot = central
   if courtyard == @own.court { return @set_repeat(repeat) }
   advance(edit @own, Own { court: courtyard, start: @repeats.size }, edit @own_history)
   @repeats.push(repeat)
 }
 
 // Takes the courtyard that another tab saved. The history goes, or Undo could erase that tab's
-// work.
+// work. There's no telling that tab's move from a new start, so the pivot stays only on a piece.
 pub fn Game.reload(edit self, take own: Courtyard) {
   claim @own.court == own and not @own_history.can_undo() and not @own_history.can_redo()
   claim identical(@attempt, old @attempt) and identical(@attempt_history, old @attempt_history)
+  claim @pivot
+    == if own.tiles.any(tile => Pivot.middle_of(tile) == old @pivot) { old @pivot } else { central }
 
+  if not own.tiles.any(tile => Pivot.middle_of(tile) == @pivot) { @pivot = central }
   @own.court = own
   @own_history.clear()
 }
