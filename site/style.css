@@ -151,7 +151,7 @@ main > footer button { flex: none; }
 }
 
 .tools { display: flex; gap: 0.4rem; margin-top: -0.85rem; }
-.tools button { flex: 1; }
+.tools button { flex: 1; gap: 0.3rem; padding-inline: 0.25rem; }
 
 .repeats {
   display: flex;
@@ -251,8 +251,13 @@ main > footer button { flex: none; }
 .phantom { opacity: 0.6; }
 .copy-outlines { fill: none; stroke: #f0b84099; stroke-width: 2.5; }
 .to-lift { fill: #0c132899; stroke: var(--alarm); stroke-width: 6; stroke-linejoin: round; }
-.piece-outline { fill: none; stroke: var(--gold); stroke-width: 6; stroke-linejoin: round; }
+.piece-outline, .to-pivot-on { fill: none; stroke: var(--gold); stroke-width: 6; stroke-linejoin: round; }
 .piece-outline.refused { fill: #ff3b3059; stroke: var(--alarm); stroke-dasharray: 16 9; }
+.pivot-mark path { stroke: var(--night); stroke-linecap: round; vector-effect: non-scaling-stroke; }
+.pivot-mark .casing { stroke-width: 21; }
+.pivot-mark .ring { stroke: #fff; stroke-width: 17; }
+.pivot-mark .gap { stroke-width: 12; }
+.pivot-mark .pin { stroke: var(--gold); stroke-width: 5; }
 
 /* When a ribbon closes, a crest of foam runs round it as it turns blue. */
 
@@ -328,6 +333,7 @@ dialog.titled:has(.wall-settings) { width: min(24rem, 100vw - 1.5rem); }
 @media (max-width: 44rem) {
   .app { grid-template-columns: 16rem minmax(0, 1fr); }
   h1 { padding-block: 0.5rem; font-size: 1.5rem; }
+  .tools button { font-size: 0.85rem; }
   .toolbar { gap: 0.2rem; padding-inline: 0.4rem; }
   .toolbar button { width: 2.3rem; min-width: 0; padding: 0; }
 }
@@ -368,7 +374,7 @@ dialog.titled:has(.wall-settings) { width: min(24rem, 100vw - 1.5rem); }
 
   .piece:nth-child(n) svg { width: min(70%, 10dvh); }
   .stock { position: static; order: -1; }
-  .tools { margin: 0; }
+  .tools { gap: 0.25rem; margin: 0; }
   .repeats, .puzzle { gap: 0.25rem; }
   .repeats label { gap: 0.25rem; font-size: 0.8rem; }
   .segmented button { padding-inline: 0.45rem; }
@@ -416,7 +422,7 @@ dialog.titled:has(.wall-settings) { width: min(24rem, 100vw - 1.5rem); }
   .pieces .piece:nth-child(n) { grid-column: auto; font-size: 0.6rem; touch-action: none; }
   .piece svg { max-width: 4rem; }
   .tools { gap: 0.25rem; margin: 0; }
-  .tools button { padding-inline: 0.5rem; }
+  .tools button { padding-inline: 0.45rem; font-size: 0.85rem; }
   .puzzle { display: contents; }
   .puzzle p { order: 1; width: 100%; font-size: 1rem; }
   .puzzle h2, .tools svg, .repeats h2, .repeats p { display: none; }

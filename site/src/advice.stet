@@ -2,6 +2,7 @@
 import icons { Icon }
 import ./hand { Report }
 import ./paving
+import ./pivot { Pivot, central }
 import ./yard
 
 pub view Advice() {
@@ -44,6 +45,7 @@ fn suggestion() -> Report {
     :piece(_) => about_laying()
     :lift => about_lifting()
     :trace => about_tracing()
+    :pivot => about_the_pivot()
   }
 
   Report { text }
@@ -90,4 +92,14 @@ fn about_tracing() -> Text {
   }
 
   "{what}. Crossings: {over} over, {crossings.size - over} under."
+}
+
+fn about_the_pivot() -> Text {
+  tile = hand.to_pivot_on else {
+    if yard.pivot == central { return "Choose a piece to repeat round." }
+    return "Choose a piece, or bare ground for the center."
+  }
+
+  if [yard.pivot, central].has(Pivot.middle_of(tile)) { return "This puts the pivot at the center." }
+  "This puts the pivot on the {tile.kind.label.lower_ascii()}."
 }

@@ -39,6 +39,7 @@ pub const keys: List<shortcuts.Command<Command>> = [
   shortcut("5", "Long hexagon", :pick_up(:piece(:hexagon))),
   shortcut("l", "Lift", :pick_up(:lift)),
   shortcut("t", "Trace", :pick_up(:trace)),
+  shortcut("v", "Pivot", :pick_up(:pivot)),
   shortcut("r", "Turn the piece", :turn),
   shortcut("w", "Wall", :open(:wall)),
   shortcut("p", "Pave", :pave),
@@ -69,6 +70,7 @@ pub fn close_sheet() { @open_sheet = none }
 
 pub fn run(command: Command) {
   match command {
+    :pick_up(:pivot) if yard.site is not none => {}  // A puzzle has no repeats.
     :pick_up(tool) => hand.pick_up(tool)
     :step(arrow) => {
       // The ground takes the focus, so that Enter goes to it and not to the last button pressed.

@@ -4,6 +4,7 @@ import ./fitting { Move }
 import ./gaps
 import ./kind { Kind }
 import ./pattern
+import ./pivot { central }
 import ./plane { Spot, distance, distance_to_line }
 import ./point { Side }
 import ./puzzle { Hint }
@@ -15,7 +16,7 @@ import ./tile { Tile }
 import ./wall { Wall }
 import ./yard
 
-pub type Tool = piece(Kind) | lift | trace
+pub type Tool = piece(Kind) | lift | trace | pivot
 
 // What the last click did. It shows until the hand is aimed at something else.
 pub data Report { text: Text, is_refusal: Bool = false }
@@ -39,6 +40,7 @@ pub live move: Move? = if @ways.is_empty() { none } else { @ways[@turns % @ways.
 pub live has_run_out = @held is :piece(kind) and yard.pieces_left(kind) == 0
 pub live can_turn = @ways.size > 1
 pub live to_lift = find_tiles_to_lift()
+pub live to_pivot_on: Tile? = if @held == :pivot { @pointed_tile } else { none }
 pub live traced = find_ribbon()
 pub live would_fill = find_ribbons_to_fill()
 pub live new_dead_ends = find_new_dead_ends()
@@ -58,7 +60,7 @@ fn find_seam() -> Side? {
 
 fn find_ways() -> List<Move> {
   :piece(kind) = @held else return []
-  moves = fitting.moves(yard.court, kind, @seam else return [], yard.repeat)
+  moves = fitting.moves(yard.court, kind, @seam else return [], yard.repeat, pivot: yard.pivot)
 
   // A piece turns itself to match a hint.
   moves.sorted_by(it => not (@hint is some(hint) and hint.tile.coincides(it.piece)))
@@ -67,7 +69,8 @@ fn find_ways() -> List<Move> {
 fn find_tiles_to_lift() -> List<Tile> {
   if @held != :lift { return [] }
   tile = @pointed_tile else return []
-  if yard.is_fixed(tile) { [] } else { fitting.laid_copies(yard.court.tiles, tile, yard.repeat) }
+  if yard.is_fixed(tile) { return [] }
+  fitting.laid_copies(yard.court.tiles, tile, yard.repeat, pivot: yard.pivot)
 }
 
 fn find_ribbon() -> Ribbon? {
@@ -88,12 +91,13 @@ fn find_new_dead_ends() -> List<Side> {
 }
 
 pub fn aim(spot: Spot?) {
-  before = copy @seam
+  (before, piece_before) = (copy @seam, copy @to_pivot_on)
   @target = spot
   if spot is not none { @last_target = spot }
   @is_pinned = false
   if @seam != before { @turns = 0 }
   if @seam is not none or not @to_lift.is_empty() { @report = none }
+  if @to_pivot_on is not none and @to_pivot_on != piece_before { @report = none }
 }
 
 pub fn pin(spot: Spot) {
@@ -114,7 +118,7 @@ pub fn step(arrow: Arrow) {
 fn places_to_aim() -> List<Spot> {
   match @held {
     :piece(_) => yard.free_sides.map(stops.just_outside)
-    :lift => yard.court.tiles.map(pattern.center)
+    :lift | :pivot => yard.court.tiles.map(pattern.center)
     :trace => yard.ribbons.map(it => pattern.course(it)[1])
   }
 }
@@ -179,6 +183,7 @@ pub fn use() {
     :piece(_) => lay()
     :lift => lift()
     :trace => {}
+    :pivot => choose_pivot()
   }
 }
 
@@ -204,6 +209,21 @@ fn lift() {
   before = copy yard.totals
   yard.lift(copy @to_lift)
   finish(before)
+}
+
+// The aim stays, so that the same piece can be chosen again.
+fn choose_pivot() {
+  was_central = yard.pivot == central
+  yard.choose_pivot(@pointed_tile)
+  text: Text = if @pointed_tile is some(tile) and yard.pivot != central {
+    "The pivot is in the middle of that {tile.kind.label.lower_ascii()}."
+  } else if was_central {
+    "The pivot is at the center."
+  } else {
+    "The pivot is back at the center."
+  }
+
+  @report = Report { text }
 }
 
 // With no aim left, a second press of Enter does nothing.

@@ -39,6 +39,18 @@ pub fn marks(tab: BrowserTab) -> List<List<Text>> {
   survey.shapes_in(tab.attribute(css(".dead-ends .marks"), "d") else panic("they have no line"))
 }
 
+// Where the pivot is marked, as "x y" in the drawing's units, or "" if it isn't.
+pub fn pivot_mark(tab: BrowserTab) -> Text {
+  if tab.count(css(".pivot-mark")) == 0 { return "" }
+  transform = tab.attribute(css(".pivot-mark"), "transform") else panic("it has no place")
+  transform.replace("translate(", "").replace(")", "")
+}
+
+pub fn tap_at(tab: BrowserTab, x: F64, y: F64) {
+  tab.finger_down(ground, x, y)
+  tab.finger_up()
+}
+
 // Gives the Lone star a pentagon, and aims a rhombus at the decagon's next side.
 pub fn aim_beside_a_pentagon(repeat: Symmetry = Symmetry {}) -> BrowserTab {
   tab = open_on(Design.lone_star.courtyard().with_wall(:round(10)), repeat)

@@ -8,6 +8,7 @@ import ./plane { Spot }
 var on_ground = gestures.Pointers.new()
 var from_tray = gestures.Pointers.new()
 var clicks = gestures.Taps.new()
+var pivot_taps = gestures.Taps.new()
 
 fn screen_of(event: PointerEvent) -> Spot { Spot { x: event.width, y: event.height } }
 
@@ -38,7 +39,12 @@ pub fn move(event: PointerEvent) {
 pub fn release(event: PointerEvent) {
   if not @on_ground.lift(event) { return }
   spot = spot_under(event) else return
-  if event.touch or event.pen {
+  if hand.held == :pivot {
+    // This has nothing to show first. The second of a double tap would put the pivot back.
+    if @pivot_taps.is_double(event) { return }
+    hand.aim(spot)
+    hand.use()
+  } else if event.touch or event.pen {
     if hand.is_poised_at(spot) { hand.use() } else { hand.pin(spot) }
   } else if not @clicks.is_double(event) {
     hand.use()

@@ -1,12 +1,7 @@
-import test_tabs { BrowserTab, css, open_tab, wait }
-import ./playing { advice, click_at, ground, pieces, view_box }
+import test_tabs { css, open_tab, wait }
+import ./playing { advice, click_at, ground, pieces, tap_at, view_box }
 
 with test_tabs
-
-fn tap_at(tab: BrowserTab, x: F64, y: F64) {
-  tab.finger_down(ground, x, y)
-  tab.finger_up()
-}
 
 test "a drag pans the ground and lays nothing, and pieces still snap afterward" {
   tab = open_tab("/")

@@ -1,12 +1,14 @@
-// Shows, over the garden, the dead ends and what the hand is aimed at.
+// Shows, over the garden, the dead ends, the pivot and what the hand is aimed at.
 import ./fitting { Move }
 import ./garden { Garden }
 import ./hand
 import ./path
 import ./picture { Picture, crossings_at, line_of, outlines_of }
-import ./plane { middle, spot }
+import ./pivot { Pivot, parts }
+import ./plane { Spot, middle, spot }
 import ./point { Side }
 import ./ribbon { Ribbon }
+import ./symmetry { Symmetry }
 import ./yard
 
 pub view Preview() {
@@ -16,6 +18,18 @@ pub view Preview() {
   for line in hand.would_fill.map(line_of) { <path class="would-fill" d={line}/> }
   if not hand.to_lift.is_empty() { <path class="to-lift" d={outlines_of(hand.to_lift)}/> }
   if hand.traced is some(traced) { <Traced ribbon={traced}/> }
+  if hand.to_pivot_on is some(tile) { <path class="to-pivot-on" d={outlines_of([tile])}/> }
+  if hand.held == :pivot or yard.repeat != Symmetry {} { <PivotMark pivot={yard.pivot}/> }
+}
+
+// Its rings are strokes, which keep their size on the screen at any zoom.
+view PivotMark(pivot: Pivot) {
+  dot = path.dots([Spot.zero()])
+
+  <g class="pivot-mark" transform="translate({path.pair(spot(pivot.sixtieths) / F64(parts))})">
+    <path class="casing" d={dot}/><path class="ring" d={dot}/><path class="gap" d={dot}/>
+    <path class="pin" d={dot}/>
+  </g>
 }
 
 view DeadEnds(sides: [Side]) {

@@ -3,6 +3,7 @@ import icons { Icon }
 import ./garden { Thumbnail }
 import ./hand
 import ./kind { Kind }
+import ./pivot { central }
 import ./point { Side, origin }
 import ./pointing
 import ./puzzling { PuzzleCard }
@@ -20,6 +21,7 @@ pub view Tray() {
     <div class="tools" role="group" aria-label="Tools">
       <ToolButton label="Lift" icon={icons.shovel} tool={:lift}/>
       <ToolButton label="Trace" icon={icons.route} tool={:trace}/>
+      if yard.site is none { <ToolButton label="Pivot" icon={icons.circle_dot} tool={:pivot}/> }
     </div>
     if yard.site is some(site) {
       <PuzzleCard current={site.puzzle}/>
@@ -59,7 +61,7 @@ view ToolButton(label: Str, icon: icons.Drawing, tool: hand.Tool) {
 
 view Repeats() {
   <section class="repeats">
-    <h2>"Repeat round the center"</h2>
+    <h2>"Repeat round the {if yard.pivot == central { "center" } else { "pivot" }}"</h2>
     <div class="segmented" role="group" aria-label="Repeats">
       for folds in Folds.all {
         <button

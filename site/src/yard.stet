@@ -8,6 +8,7 @@ import ./game { Game }
 import ./gaps
 import ./kind { Kind }
 import ./picture { Picture }
+import ./pivot { Pivot }
 import ./plan
 import ./puzzle { Puzzle, Site }
 import ./ribbon { weave }
@@ -50,6 +51,7 @@ pub live court: Courtyard = @game.court()
 pub live wall = @court.wall
 pub live site: Site? = @game.attempt?.site
 pub live repeat = if @site is none { @game.repeat() } else { Symmetry {} }
+pub live pivot: Pivot = @game.pivot
 pub live earlier = @saved_shelf.value
 pub live solved = @former_solved.value + @saved_solved.value
 pub live is_solved = @site is some(site) and site.puzzle.is_solved_by(@totals)
@@ -131,6 +133,8 @@ pub fn set_repeat(symmetry: Symmetry) {
   @game.set_repeat(symmetry)
   @saved_symmetry.set(symmetry)
 }
+
+pub fn choose_pivot(piece: Tile?) { @game.choose_pivot(piece) }
 
 // Lays all of the tiles, or fails with a Refusal and lays none.
 pub fn lay(tiles: [Tile]) {
