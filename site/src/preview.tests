@@ -190,3 +190,10 @@ test "a puzzle has no Pivot tool and no mark, even if the tool was in hand" {
   expect not tab.is_visible("Pivot") and pivot_mark(tab) == ""
   expect advice(tab) == "Choose a piece, and bring it to a free edge."
 }
+
+test "How to play explains the Pivot tool, and lists its key" {
+  tab = open_tab("/")
+  tab.press("?")
+  expect tab.has_text(css("dialog"), "Take the Pivot tool and choose any piece")
+  expect tab.has_text(css("dl.shortcuts"), "Pivot")
+}

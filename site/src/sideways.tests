@@ -32,7 +32,7 @@ test "a sideways phone shows the pieces, the tools, the repeats and the totals" 
   (width, height) = each((568, 320), (844, 390))
   tab = open_phone()
   tab.resize(width, height)
-  for label in "Lift Trace ×1 ×2 ×5 ×10 Mirror".words() { expect tab.is_visible(label) }
+  for label in "Lift Trace Pivot ×1 ×2 ×5 ×10 Mirror".words() { expect tab.is_visible(label) }
   expect tab.count(css(".piece")) == 5 and tab.count(css(".totals li")) == 4
   expect_apart_and_in_sight(tab, parts, width, height)
 }
@@ -59,7 +59,7 @@ type Scene = first_visit | turning | longest_advice | in_puzzle(Puzzle) | solved
 // Returns the words that have to show, besides those of the pieces, the tools and the totals.
 fn set_scene(tab: BrowserTab, scene: Scene) -> List<Text> {
   match scene {
-    :first_visit => ["×1", "×2", "×5", "×10", "Mirror"]
+    :first_visit => ["Pivot", "×1", "×2", "×5", "×10", "Mirror"]
     :turning => {
       click_each(tab, ["New", "Bare ground", "×10", "Bow tie"])
       ["Mirror"]
@@ -143,4 +143,32 @@ test "on a phone either way up, a wall can be set and paved, and nothing covers 
   press_each(tab, "4 up")
   expect playing.advice(tab) == "It fits, but 10 copies have no room. It leaves 20 new dead ends."
   expect_apart_and_in_sight(tab, parts, width, height)
+}
+
+test "on a phone either way up, a tap moves the pivot, and nothing covers its mark or anything else" {
+  set_time_limit(120s)
+  (width, height) = each((568, 320), (844, 390), (390, 800))
+  tab = open_phone()
+  tab.resize(width, height)
+  tab.tap("Pivot")
+  expect_apart_and_in_sight(tab, parts, width, height)
+  playing.tap_at(tab, 290.0, -100.0)
+  expect playing.pivot_mark(tab) == "292.71 -95.11"
+  expect_apart_and_in_sight(tab, parts, width, height)
+
+  // The box leaves out the mark's strokes.
+  dot = tab.bounding_box(css(".pivot-mark"))
+  mark = test_tabs.BoundingBox { x: dot.x - 11.0, y: dot.y - 11.0, width: 22.0, height: 22.0 }
+  expect tab.bounding_box(playing.ground).overlaps(mark)
+  expect not tab.bounding_boxes(parts).any(box => box.overlaps(mark))
+
+  // These are the longest things that the advice says about the pivot.
+  click_each(tab, ["New", "Bare ground", "Long hexagon"])
+  press_each(tab, "up enter v up enter")
+  expect playing.advice(tab).ends_with("that long hexagon.")
+  expect_apart_and_in_sight(tab, parts, width, height)
+  tab.press("escape")
+  expect playing.advice(tab).contains("bare ground")
+  expect_apart_and_in_sight(tab, parts, width, height)
+  expect not tab.overflows_horizontally(css("html, .tray, .tray button, .advice"))
 }
