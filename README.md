@@ -77,10 +77,11 @@ Claims about places are stated in geometry.stet, whose definitions use none of t
 | "Finished" means that no bare ground is left inside. | A courtyard is finished just when it has a wall, some side reaches inside, and every side that does has a tile across it. | That this is just when the tiles have all of the area inside, and that the page says so. |
 | Dead ends are marked, and warned of. | The dead ends are just the free sides that reach inside, where each piece in each of its postures would overlap a tile or be askew. Each one that a move is said to make is a dead end after it, and wasn't before. | That a piece has no other postures. That the warning misses none. The marks and their number on the screen. |
 | Pave finishes the courtyard, or changes nothing. | The search isn't proved, so its answer is checked on every call. It's laid just if all of its tiles have room and they finish the courtyard. Then your tiles are all in place, and it's one move. Otherwise nothing changes. | That the search finds a paving, keeps the symmetry, adds only what reaches inside and its copies, and favors decagons. That a change calls it off. Its time limit, and paving with no worker, were only tried by hand. |
-| Repeat and Mirror copy a move. | The copies are the piece's exact turns and reflections, each once. The courtyard accepts all of a move's tiles, and a copy is left out only if it has no room. A move is refused only if the piece has no room, or if copies that do have room would pass 600 pieces. That refusal has the true number of them, and of the pieces that there's still room for. | Finding the copies to lift, the warning that some are left out, and the wording of a refusal. |
+| Repeat and Mirror copy a move round the pivot. | The copies are the piece's exact turns and reflections about the pivot, each once, but for those that are off the grid, which no tile could be. With the pivot at the center, none is off the grid, and they're the plain turns and reflections. The courtyard accepts all of a move's tiles, and a copy on the grid is left out only if it has no room. A move is refused only if the piece has no room, or if copies that do have room would pass 600 pieces. That refusal has the true number of them, and of the pieces that there's still room for. | The order of the copies. Which turns suit which piece, and how many copies are off the grid. Finding the copies to lift, the warning that some are left out, and the wording of a refusal. That a move lays just what its preview showed. |
+| Moving the pivot isn't a move. | Choosing a piece puts the pivot exactly at the mean of its corners, or at the center if it was there already, as bare ground does. That changes nothing else in the game, Undo's history included. A move leaves the pivot alone, and so does undoing it. A new start, a puzzle, and Undo or Redo across a new start put it at the center. | Finding the piece that's pointed at. The mark and the advice. That the pivot isn't saved or put in a drawing, and that Pave ignores it. |
 | A saved courtyard comes back the same. | Every courtyard reads back from its plan, with its wall. | That the plan is saved after each move, and is found again in a drawing. That it's kept where a crash can't lose it, and that a tab doesn't save over another's moves, unless both move within a few milliseconds. |
 | A courtyard that you replace isn't lost. | Putting one on the shelf keeps it, and the seven newest that were there, each with its Repeat and Mirror. | That New and opening a drawing put it there, unless it's a ready-made design, and that New lists it and brings it back with them. |
-| Undo takes back a move. | Undo restores the board from before the latest move and leaves Repeat and Mirror alone, or restores your own courtyard from before a new start with those that it had. Redo and Undo cancel each other exactly, Repeat and Mirror included. | That earlier moves and starts are remembered too, up to 200. That Repeat and Mirror are saved, and shared between tabs. |
+| Undo takes back a move. | Undo restores the board from before the latest move and leaves Repeat and Mirror alone, or restores your own courtyard from before a new start with those that it had. Redo and Undo cancel each other exactly, Repeat and Mirror included, except that a pivot which they put back at the center stays there. | That earlier moves and starts are remembered too, up to 200. That Repeat and Mirror are saved, and shared between tabs. |
 | A puzzle keeps to its stock, and your own courtyard waits. | No more pieces of a kind can be laid than are in stock, and the ruin's own can't be lifted, even by way of Undo. Starting, playing or leaving a puzzle changes neither your own courtyard nor its history. | That each puzzle can be solved, its hints and how they move the view, and when it counts as solved. |
 
 The tests of random play read the board back from the SVG after each move, and work out from it what the totals, the saved plan and a puzzle's stock should be.
@@ -91,7 +92,7 @@ It's all in site/src.
 
 | Part | Files |
 |-|-|
-| Exact rules | golden, point, kind, hull, tile, wall, courtyard, gaps, strap, ribbon, star, symmetry, plan |
+| Exact rules | golden, point, kind, hull, tile, wall, courtyard, gaps, strap, ribbon, star, pivot, symmetry, plan |
 | For proofs alone | geometry, and the lemmas in proofs/ |
 | The game | fitting, paver, stops, design, puzzle, game, shelf, tally |
 | Geometry for drawing | plane, pattern, path, picture, frame, sight, route |

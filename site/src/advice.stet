@@ -100,6 +100,9 @@ fn about_the_pivot() -> Text {
     return "Choose a piece, or bare ground for the center."
   }
 
-  if [yard.pivot, central].has(Pivot.middle_of(tile)) { return "This puts the pivot at the center." }
+  if [yard.pivot, central].has(Pivot.middle_of(tile)) {
+    return "This puts the pivot at the center."
+  }
+
   "This puts the pivot on the {tile.kind.label.lower_ascii()}."
 }

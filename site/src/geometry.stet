@@ -108,13 +108,15 @@ pub spec fn is_swing_of(
   hub: Pivot,
   tenths: Heading,
 ) -> Bool {
+  opaque
   Vector.of(side.from).times(60).plus(Vector.of(pivot.sixtieths).times(-1))
-    == rotation(original.from, tenths).times(60).plus(rotation(hub.sixtieths, tenths).times(-1))
+      == rotation(original.from, tenths).times(60).plus(rotation(hub.sixtieths, tenths).times(-1))
     and side.heading == (original.heading + tenths) % 10
 }
 
 // Whether such a swing leaves corners a whole number of steps from the origin.
 pub spec fn stays_on_grid(pivot: Pivot, hub: Pivot, tenths: Heading) -> Bool {
+  opaque
   left = Vector.of(pivot.sixtieths).plus(rotation(hub.sixtieths, tenths).times(-1))
   left.a % 60 == 0 and left.b % 60 == 0 and left.c % 60 == 0 and left.d % 60 == 0
 }

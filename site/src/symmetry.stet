@@ -104,17 +104,29 @@ fn Symmetry.add_turns(self, tile: Tile, hub: Pivot, edit tiles: List<Tile>, pivo
       if tenths == 0 { tiles.is_empty() } else { tiles.first() == tile }
     }
 
-    shift = hub.shift_to(pivot, tenths) else continue
-    turned = tile.turned(tenths).shifted(shift)
+    turned = turned_copy(pivot, tile, hub, tenths) else continue
     prove @turns_by(tenths)
-    prove is_turned_copy(turned, pivot, tile, hub, tenths)
     prove every other in tiles {
       if other.coincides(turned) { is_turned_copy(other, pivot, tile, hub, tenths) }
     }
 
-    proof if tenths == 0 and hub == pivot { the_first_side_decides(turned, tile) }
     if not tiles.any(other => other.coincides(turned)) { tiles.push(turned) }
   }
+}
+
+fn turned_copy(pivot: Pivot, tile: Tile, hub: Pivot, tenths: Heading) -> Tile? {
+  claim (result is not none) == stays_on_grid(pivot, hub, tenths)
+  claim if result is some(other) { is_turned_copy(other, pivot, tile, hub, tenths) }
+  claim if tenths == 0 and hub == pivot { result == tile }
+
+  shift = try hub.shift_to(pivot, tenths)
+  turned = tile.turned(tenths).shifted(shift)
+  prove every i in 0..tile.sides.size {
+    is_swing_of(turned.sides[i], pivot, tile.sides[i], hub, tenths)
+  }
+
+  proof if tenths == 0 and hub == pivot { the_first_side_decides(turned, tile) }
+  turned
 }
 
 // How many different copies `repeat` leaves out. No Tile can hold one, so each is known by where

@@ -86,7 +86,11 @@ pub fn Tile.turned(self, tenths: Heading) -> Tile {
 
 pub fn Tile.shifted(take self, shift: Point) -> Tile {
   claim result.kind == (old self).kind
-  claim every i, side in (old self).sides { is_shift_of(result.sides[i], side, shift) }
+  claim every i in 0..(old self).sides.size {
+    is_shift_of(result.sides[i], (old self).sides[i], shift)
+  } by {
+    all_sides_shift(old self, result, shift, i)
+  }
 
   if shift == origin { return self }
   Tile(@kind, Side { ..@sides[0], from: @sides[0].from.plus(shift) })

@@ -21,7 +21,9 @@ pub view Tray() {
     <div class="tools" role="group" aria-label="Tools">
       <ToolButton label="Lift" icon={icons.shovel} tool={:lift}/>
       <ToolButton label="Trace" icon={icons.route} tool={:trace}/>
-      if yard.site is none { <ToolButton label="Pivot" icon={icons.circle_dot} tool={:pivot}/> }
+      if yard.site is none {
+        <ToolButton label="Pivot" icon={icons.circle_dot} tool={:pivot}/>
+      }
     </div>
     if yard.site is some(site) {
       <PuzzleCard current={site.puzzle}/>

@@ -101,6 +101,15 @@ proof fn all_sides_turn(original: Tile, tile: Tile, tenths: Heading, i: Int) {
   }
 }
 
+proof fn all_sides_shift(original: Tile, tile: Tile, shift: Point, i: Int) {
+  require tile.kind == original.kind,
+    0 <= i < tile.sides.size,
+    is_shift_of(tile.sides[0], original.sides[0], shift)
+  claim is_shift_of(tile.sides[i], original.sides[i], shift)
+
+  if i > 0 { all_sides_shift(original, tile, shift, i - 1) }
+}
+
 // The number that a side has in the tile's reflection.
 spec fn opposite_number(kind: Kind, i: Int) -> Int {
   first = if kind is :rhombus | :hexagon { kind.turns().size - 1 } else { 0 }
