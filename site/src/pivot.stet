@@ -74,6 +74,4 @@ pub proof fn the_center_changes_nothing(side: Side, original: Side, tenths: Head
   claim central.mirrored() == central and stays_on_grid(central, central, tenths)
   claim is_swing_of(side, central, original, central, tenths)
     == is_rotation_of(side, original, tenths)
-
-  unfold rotation(origin, tenths)
 }

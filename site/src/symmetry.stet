@@ -144,6 +144,8 @@ pub fn Symmetry.count_off_grid(self, tile: Tile, pivot: Pivot) -> Size {
 }
 
 fn Symmetry.add_strays(self, tile: Tile, hub: Pivot, edit strays: List<Set<Point>>, pivot: Pivot) {
+  claim if hub == central and pivot == central { strays.size == old strays.size }
+
   for tenths in 0..10 by 10 / @folds.count {
     if hub.shift_to(pivot, tenths) is not none { continue }
     corners = Set.of(hub.arms_to(tile).map(arm => arm.turned(tenths)))
