@@ -14,7 +14,7 @@ I played the page in Chromium, with a mouse, touch and keys. Two bugs turned up,
 
 **2. The second half of a double click in New lands on the new courtyard, and moves its pivot or changes its pieces.**
 
-- Input: on a first visit at 1280×900, take the Pivot tool, choose New, and double-click the middle of Sun wheel's picture, with 100 ms between the clicks.
+- Input: on a first visit at 1280×900, take the Pivot tool, choose New, and double-click Sun wheel's picture, at pixel (907, 369), with 100 ms between the clicks.
 - Right answer: the whole Sun wheel, of 101 pieces, with the pivot at the center. The ticket and README.md say that New puts the pivot there, and README.md says that with Pivot a double click counts as one. The player never chose a piece.
 - What it did: the Sun wheel opened with "The pivot is in the middle of that long hexagon.", and the mark at (236.80, -172.05). Rose court and Lace fountain do the same, with whichever piece was behind the picture.
 - With Lift in hand instead, and the mouse slipping one pixel between the clicks, it said "10 pieces lifted. 2 ribbons ran dry. 10 stars wilted.", and saved a Sun wheel of 91 pieces. Undo mends that, until a reload. With the decagon in hand, the same slip on Bare ground lays a piece.
@@ -37,4 +37,4 @@ README.md allows each of these, or is silent, but they could hurt a player.
 - The ticket's cases 1 and 6, all six puzzles by their hints, a saved drawing opened alone and reopened, and odd sizes typed for the wall.
 - Drawings with overlapping pieces, a huge number or a wrong wall, which were refused, and ones that are empty or reach the 10,000-step limit, which opened.
 - 581 pieces on the board, with a full list of large ones. New opened in a second, and aiming, lifting and Undo took a quarter of that or less.
-- Touch at eleven sizes, from 320×568 to 1024×600. Nothing covered anything. At those two sizes some totals are below the bottom of the window.
+- Touch at eleven sizes, from 320×568 to 1024×600. Nothing covered anything. At the first and the last of those, some totals are below the bottom of the window.
