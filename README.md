@@ -61,28 +61,32 @@ Where the brief is silent, these were the choices:
 
 ## The rules, and how they're kept
 
-The proofs cover calls that return. They don't rule out a panic or an endless loop. They stop at the values that the page is given to draw, so the SVG, the browser's storage and all of the controls are only tested.
+Three gaps apply to every rule below:
 
-Claims about places are stated in geometry.stet, whose definitions use none of the page's arithmetic. The claims take its tables of steps and sines as given, with kind.stet's tables of each tile's angles and straps, and strap.stet's points where a strap ends and bends. Tests check those against trigonometry.
+- The proofs cover the rules, and not the page round them. It's only tested that the controls give a rule the piece, the pivot, the Repeat and the wall that you chose, and that its answer is what's drawn and saved.
+- They don't rule out a panic or an endless loop.
+- They take some tables as given: the steps and sines in geometry.stet, each tile's angles and straps in kind.stet, and the points where a strap ends and bends in strap.stet. Tests check those against trigonometry. Apart from the tables, places are defined in geometry.stet, which uses none of the page's arithmetic.
+
+Here a *tile* is a piece, a *seam* is a side that two tiles share, and a *strap* is one of the lines on a tile, from one side to another. Two tiles are *askew* if they meet along only part of a side. A *plan* is the text that a courtyard is saved as.
 
 | Rule | Proved | Only tested |
 |-|-|-|
 | Corners are exact, so a ring of tiles closes without drift. | A corner is four whole numbers. Every tile's outline has its kind's angles and ends where it began, a tile that's set against a side shares that side exactly, and turns add up exactly. Every corner in a courtyard is near enough to the center to be compared with no rounding. | That a corner is drawn where trigonometry puts it, and that a ring of pentagons closes. |
-| A piece that would overlap another is refused, and so is one that's askew. | In every courtyard, including one that's read from a file, a straight line runs between any two tiles, taking a bow tie as its two halves, and no two meet along only part of a side. Within the limits above, a tile is accepted just when it keeps both true, by a line in one of the tiles' five directions. A refusal changes nothing. | That two tiles with no such line really share some area. Choosing the side to snap to. |
+| A piece that would overlap another is refused, and so is one that's askew. | In every courtyard, including one that's read from a file, a straight line runs between any two tiles, taking a bow tie as its two halves, and no two are askew. The line runs in one of the five directions that sides have. Within the limits of 600 pieces and 10,000 steps, a tile is accepted just when it keeps both true. A refusal changes nothing. | That two tiles with no such line really share some area. Choosing the side to snap to. |
 | The lines continue across every seam. | Each strap of a courtyard's tiles is in just one ribbon, once, and the ribbons have no other straps. A ribbon that isn't closed starts and finishes at sides with no tile across them. | That ribbons are drawn straight across seams. |
 | Every ribbon alternates over and under. | A ribbon has a crossing at each seam that it passes, and two in each decagon. They alternate along its length, and on round the join if it's closed. Each is met at exactly the same point by one on the other level. | That no third ribbon passes that point, and that the drawing shows each crossing there, the right way up. |
 | Only closed ribbons hold water, and none that the wall cuts. | A courtyard's ribbon holds water just when each of its straps leads into another, and the ends and the bend of each are inside any wall, not touching it. The picture has a channel for each of those, and counts all the others as paths. | That those points are where the line is drawn. The channels' outlines, Trace and the totals on the screen. Which ribbons a move is about to close. |
 | Enclosed stars become flower beds. | The flower beds are just the decagons and pentagons that have a side that reaches inside, and a tile across every such side. With no wall, that's all of their sides. | That they're drawn so. |
 | Touching the wall isn't reaching inside. | Whether a point is inside, and whether a side reaches inside, are worked out with no rounding, by geometry.stet's formulas. Changing the wall changes no tile, and laying, lifting and paving leave the wall alone. | That the formulas agree with measuring. The dimming, the strollers, Show all, and the cut edge of a drawing or a picture. |
 | "Finished" means that no bare ground is left inside. | A courtyard is finished just when it has a wall, some side reaches inside, and every side that does has a tile across it. | That this is just when the tiles have all of the area inside, and that the page says so. |
-| Dead ends are marked, and warned of. | The dead ends are just the free sides that reach inside, where each piece in each of its postures would overlap a tile or be askew. Each one that a move is said to make is a dead end after it, and wasn't before. | That a piece has no other postures. That the warning misses none. The marks and their number on the screen. |
+| Dead ends are marked, and warned of. | The dead ends are just the free sides that reach inside, where each piece, in each of the listed ways to set it there, would overlap a tile or be askew. Each one that a move is said to make is a dead end after it, and wasn't before. | That there are no other ways to set a piece. That the warning misses none. The marks and their number on the screen. |
 | Pave finishes the courtyard, or changes nothing. | The search isn't proved, so its answer is checked on every call. It's laid just if all of its tiles have room and they finish the courtyard. Then your tiles are all in place, and it's one move. Otherwise nothing changes. | That the search finds a paving, keeps the symmetry, adds only what reaches inside and its copies, and favors decagons. That a change calls it off. Its time limit, and paving with no worker, were only tried by hand. |
-| Repeat and Mirror copy a move round the pivot. | The copies are the piece's exact turns and reflections about the pivot, each once, but for those that are off the grid, which no tile could be. With the pivot at the center, none is off the grid, and they're the plain turns and reflections. The courtyard accepts all of a move's tiles, and a copy on the grid is left out only if it has no room. A move is refused only if the piece has no room, or if copies that do have room would pass 600 pieces. That refusal has the true number of them, and of the pieces that there's still room for. | The order of the copies. Which turns suit which piece, and how many copies are off the grid. Finding the copies to lift, the warning that some are left out, and the wording of a refusal. That a move lays just what its preview showed. |
-| Moving the pivot isn't a move. | Choosing a piece puts the pivot exactly at the mean of its corners, or at the center if it was there already, as bare ground does. That changes nothing else in the game, Undo's history included. A move leaves the pivot alone, and so does undoing it. A new start, a puzzle, and Undo or Redo across a new start put it at the center. | Finding the piece that's pointed at. The mark and the advice. That the pivot isn't saved or put in a drawing, and that Pave ignores it. |
+| Repeat and Mirror copy a move round the pivot. | The copies are the piece's exact turns and reflections about the pivot, each once. Those that are off the grid are left out, and with the pivot at the center there are none of those. The courtyard accepts all of a move's tiles, and a copy on the grid is left out only if it has no room. A move is refused only if the piece has no room, or if copies that do have room would pass 600 pieces. That refusal correctly counts the pieces that it would lay, and those that there's still room for. | The order of the copies. Which turns suit which piece, and how many copies are off the grid. Finding the copies to lift, the warning that some are left out, and the wording of a refusal. That a move lays just what its preview showed. |
+| Moving the pivot isn't a move. | Choosing a piece puts the pivot exactly in its middle, which is the mean of its corners. Choosing it again, or bare ground, puts the pivot at the center. That changes nothing else in the game, Undo's history included. A move leaves the pivot alone, and so does undoing it. In the tab where you choose them, a new start, a puzzle, and Undo or Redo across a new start put it at the center. | Finding the piece that's pointed at. The mark and the advice. That the pivot isn't saved or put in a drawing, and that Pave ignores it. |
 | A saved courtyard comes back the same. | Every courtyard reads back from its plan, with its wall. | That the plan is saved after each move, and is found again in a drawing. That it's kept where a crash can't lose it, and that a tab doesn't save over another's moves, unless both move within a few milliseconds. |
-| A courtyard that you replace isn't lost. | Putting one on the shelf keeps it, and the seven newest that were there, each with its Repeat and Mirror. | That New and opening a drawing put it there, unless it's a ready-made design, and that New lists it and brings it back with them. |
-| Undo takes back a move. | Undo restores the board from before the latest move and leaves Repeat and Mirror alone, or restores your own courtyard from before a new start with those that it had. Redo and Undo cancel each other exactly, Repeat and Mirror included, except that a pivot which they put back at the center stays there. | That earlier moves and starts are remembered too, up to 200. That Repeat and Mirror are saved, and shared between tabs. |
-| A puzzle keeps to its stock, and your own courtyard waits. | No more pieces of a kind can be laid than are in stock, and the ruin's own can't be lifted, even by way of Undo. Starting, playing or leaving a puzzle changes neither your own courtyard nor its history. | That each puzzle can be solved, its hints and how they move the view, and when it counts as solved. |
+| The last eight courtyards that you replaced are kept. | Adding one to New's list keeps it and the seven newest that were there, each with its Repeat and Mirror. | That New and opening a drawing add your courtyard, unless it's a ready-made design, and that it comes back with its Repeat and Mirror. They also add it when nothing is replaced, which can drop the oldest too soon (REVIEWS.md). |
+| Undo takes back a move. | Straight after a move, Undo restores the board and leaves Repeat and Mirror alone. Straight after a new start, it restores your own courtyard, with the Repeat and Mirror that it had. Redo and Undo cancel each other exactly, Repeat and Mirror included, except that a pivot which they put back at the center stays there. | That earlier moves and starts are remembered too, up to 200. That Repeat and Mirror are saved, and shared between tabs. A crash can lose a recent change to them. |
+| A puzzle keeps to its stock, and your own courtyard waits. | No more pieces of a kind can be laid than are in stock, and the ruin's own can't be lifted, even by way of Undo. Starting a puzzle, playing it and going back by My courtyard change neither your own courtyard nor its history. Leaving by New or a drawing is a new start, which does replace your own. | That a puzzle is never saved over your own courtyard. That each puzzle can be solved, its hints and how they move the view, and when it counts as solved. |
 
 The tests of random play read the board back from the SVG after each move, and work out from it what the totals, the saved plan and a puzzle's stock should be.
 
