@@ -38,3 +38,39 @@ README.md allows each of these, or is silent, but they could hurt a player.
 - Drawings with overlapping pieces, a huge number or a wrong wall, which were refused, and ones that are empty or reach the 10,000-step limit, which opened.
 - 581 pieces on the board, with a full list of large ones. New opened in a second, and aiming, lifting and Undo took a quarter of that or less.
 - Touch at eleven sizes, from 320×568 to 1024×600. Nothing covered anything. At the first and the last of those, some totals are below the bottom of the window.
+
+## 2027-01-08, second review, at 18b1cb7
+
+I played the released page in Chromium, looking where the first review didn't. Two more bugs turned up, both in aiming, and neither loses work that Undo can't bring back. The code hasn't changed, so the first review's two still stand.
+
+### Bugs
+
+**3. After zooming by key, a click lifts or lays pieces that are out of sight, and not where it's clicked.**
+
+- Input: on a first visit at 1280×900, take Lift, and rest the mouse on the outer pentagon at pixel (544, 368). Press + three times. A decagon is now under the mouse. Click without moving it.
+- Right answer: that decagon and its copies are outlined, and the click lifts them, as it does if the mouse first moves one pixel. Or else nothing is lifted. A click shouldn't take pieces that the player is neither pointing at nor able to see.
+- What it did: no outline was in sight, and the click lifted the five outer pentagons, which were all off the window or behind the tray. It said "5 pieces lifted. 5 ribbons ran dry. 10 stars wilted.", and the decagon stayed.
+- Laying does the same. With the rhombus in hand, rest at (450, 430), press + three times and click, on what's now paved ground. It laid 10 rhombuses, all out of sight. One pixel away, it says "That ground is taken."
+
+**4. Trace stops describing ribbons once you change the wall or Pave with it in hand.**
+
+- Input: on a first visit, take Trace, choose Round, and set the width to 11. The advice says "5 ribbons ran dry." Point at one of those ribbons to see why.
+- Right answer: "Not all inside the wall, so it's a path. Crossings: 18 over, 18 under.", as it says if Trace is taken after the wall is set. With any other tool, aiming at something new replaces the last message.
+- What it did: each ribbon lit up, but the advice stayed at "5 ribbons ran dry.", for the mouse, the arrows and touch alike. Clicking a ribbon or choosing Trace again didn't help, though Escape did. Pave's "130 pieces laid. …" sticks in the same way, and so does the refusal of a wrong size.
+
+### For the owner to decide
+
+- **With the browser's storage full, New loses the courtyard that was saved.** I paved the Rose court in a Round wall of 20, filled the site's storage by script, and started the Lone star. The old courtyard couldn't be listed, but the new one was saved over it. The page says only "Your changes couldn't be saved on this device." After a reload, the Lone star was there, and the 166 pieces were gone.
+- **On a stalled connection, Pave blames your pieces.** With its worker's script held up for five seconds, the Rose court in a Round wall of 20 got "No paving found. Try lifting a few pieces, fewer repeats or a smaller wall.", three times running. It paves at once otherwise. README.md's shorter search with no worker doesn't come into play.
+- **"0 dead ends" can show on a courtyard that can't be finished.** That was so for 5 of 40 short random games that made no move which the advice warned of. Each has a gap where every piece that fits leads to a dead end, one or two moves later. Pave rightly fails, but nothing shows which pieces to lift.
+- **Dragging a puzzle's last piece of a kind from the tray reads as a refusal.** In "The broken basin", drag both bow ties to their hints. The second is laid, but the advice says "You have no more of those.", and the spent piece stays in hand. Laid by a click, it says what the move did, and picks up the rhombus.
+
+### What held
+
+- The ticket's cases 2 to 5 and 7, and choosing the pivot by touch at the three sizes of case 8.
+- Four saved drawings of 95 to 581 pieces, checked from their lines alone. All 5,482 crossings had just one bridge, every ribbon alternated, and just the closed ones were water.
+- Pave finished the other 35 of those 40 games, and a full 30 by 30 Oblong with 2% to 80% of its pieces taken out at random. It also worked after six searches were called off, and took under three seconds with the page slowed six times.
+- A size typed for the wall and then left by Pave, Oblong, Round, Undo, Close or a tap outside the dialog. Keys after using Mirror or a button that became disabled, and Ctrl+Z under a dialog.
+- Double clicks and taps on the buttons that open dialogs, and on My courtyard. Quick clicks on neighboring pieces, a pinch down to nothing, and coming Back to a tab after another's move.
+- Laying, Pivot and Pave with a wall and a piece up to 10,000 steps out.
+- Totals in the hundreds, dead ends and long advice at eleven sideways sizes, from 568×320 to 844×390. Nothing covered anything, or needed scrolling.
