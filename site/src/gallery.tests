@@ -80,3 +80,40 @@ test "a damaged plan doesn't hide the other earlier courtyards" {
   tab.click("New")
   expect tab.texts(css(".earlier .choice")) == ["2 pieces"]
 }
+
+// The widths of the Round walls in New's pictures of the earlier courtyards.
+fn listed_widths(tab: BrowserTab) -> List<Int> {
+  tab.click("New")
+  widths = List.filled_by(tab.count(css(".earlier .choice")), i => {
+    view_box = tab.attribute(css(".earlier .choice:nth-child({i + 1}) .thumbnail"), "viewBox")
+    picture_width = (view_box else "").words().list()[2].to_float() else panic("not a number")
+
+    // A side is 100 long, and the wall and the margin add about as much again.
+    (picture_width / 100.0 - 1.0).round().to_int() else panic("not a size")
+  })
+
+  tab.click("Close")
+  widths
+}
+
+test "checking a saved drawing leaves a full list as it was, also from inside a puzzle" {
+  set_time_limit(120s)
+  tab = open_tab("/")
+  for width in 4..=12 {
+    playing.click_each(tab, ["New", "Rose court", "Round"])
+    playing.set_span(tab, "Width", "{width}")
+  }
+
+  tab.click("Save drawing")
+  tab.add_file("mine.svg", "image/svg+xml", tab.downloads()[0].body)
+  for way_to_new in ["New", "Puzzles,The dry roses,New"] {
+    playing.click_each(tab, way_to_new.split(',').list())
+    tab.type("Open a saved drawing", "mine.svg")
+    expect tab.value("Width") == "12" and listed_widths(tab) == [11, 10, 9, 8, 7, 6, 5, 4]
+  }
+
+  tab.reload()
+  expect listed_widths(tab) == [11, 10, 9, 8, 7, 6, 5, 4]
+  choose(tab, :orchard)
+  expect listed_widths(tab) == [12, 11, 10, 9, 8, 7, 6, 5]
+}
