@@ -4,6 +4,7 @@ import test_tabs { BrowserTab, css, open_tab }
 import ./courtyard { Courtyard }
 import ./design { Design }
 import ./plan
+import ./shelf { Shelf }
 import ./survey
 import ./symmetry { Symmetry }
 import ./wall { Wall }
@@ -89,6 +90,17 @@ pub fn open_on(courtyard: Courtyard, repeat: Symmetry) -> BrowserTab {
   tab.store(:local, "symmetry", json.encode(repeat), is_heard: false)
   tab.reload()
   tab
+}
+
+pub fn open_drawing(tab: BrowserTab, name: Str, drawn_plan: Str) {
+  tab.add_file(name, "image/svg+xml", "<desc>Girih plan: {drawn_plan}</desc>")
+  tab.click("New")
+  tab.type("Open a saved drawing", name)
+}
+
+// The earlier courtyards that New would list after a reload.
+pub fn listed_plans(tab: BrowserTab) -> List<Text> {
+  json.decode<Shelf>(tab.stored(:unsent, "shelf") else return []).plans
 }
 
 // The Lone star's decagon, and rhombuses that are far from it and lower down.

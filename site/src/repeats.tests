@@ -1,4 +1,5 @@
-// Which Repeat and Mirror a courtyard has, as it leaves the board and comes back.
+// Which courtyards are listed, and which Repeat and Mirror each has, as they come and go.
+import json
 import random
 import test_tabs { BrowserTab, css, open_tab }
 import ./playing { advice, click_each, pieces, press_each }
@@ -82,7 +83,7 @@ fn Memory.go_to(edit self, place: Int) {
 
 fn Memory.start(edit self, plan: Str, repeat: Str, ready_made: [Text]) {
   left = @board()
-  if not ready_made.has(left.plan) {
+  if plan != left.plan and not ready_made.has(left.plan) {
     @listed = [left] + @listed.filter(it => it.plan != left.plan)
     @listed.truncate(8)
   }
@@ -92,11 +93,10 @@ fn Memory.start(edit self, plan: Str, repeat: Str, ready_made: [Text]) {
 
 fn plan_of(tab: BrowserTab) -> Text { tab.stored(:unsent, "plan") else panic("no plan is saved") }
 
-test "however courtyards come and go, each has the repeat that the player left it with" {
+test "however courtyards come and go, just those replaced are listed, and each keeps its repeat" {
   set_time_limit(120s)
   var dice = random.new(each(1, 2, 3))
   tab = open_tab("/")
-  tab.add_file("one.svg", "image/svg+xml", "<desc>Girih plan: p0:0,0,0,0</desc>")
   click_each(tab, ["New", "Lone star"])
   tab.reload()  // Now there's nothing to undo.
   var ready_made: List<Text> = [plan_of(tab)]
@@ -104,9 +104,9 @@ test "however courtyards come and go, each has the repeat that the player left i
     versions: [Version { plan: plan_of(tab), repeat: "×10 mirrored", is_new_start: true }],
   }
 
-  for _ in 0..60 {
+  for step in 0..66 {
     repeat = memory.board().repeat
-    match dice.below(20) {
+    match dice.below(22) {
       0..=3 => {
         tab.click(["×1", "×2", "×5", "×10", "Mirror"][dice.below(5)])
         memory.versions[memory.at].repeat = repeat_of(tab)
@@ -131,12 +131,21 @@ test "however courtyards come and go, each has the repeat that the player left i
         ready_made.push(plan_of(tab))
         memory.start(plan_of(tab), given, ready_made)
       }
-      16 => {
-        tab.click("New")
-        tab.type("Open a saved drawing", "one.svg")
+      16..=18 => {
+        // The drawing is of another courtyard, of this one, or of any earlier version.
+        version =
+          memory.versions[if dice.below(2) == 0 { memory.at } else { dice.below(memory.at + 1) }]
+        drawn: Text = if dice.below(3) == 0 {
+          "p0:0,0,0,0"
+        } else {
+          json.decode<Text>(version.plan)
+        }
+
+        if dice.below(3) == 0 { click_each(tab, ["Puzzles", "The little pool"]) }
+        playing.open_drawing(tab, "{step}.svg", drawn)
         memory.start(plan_of(tab), repeat, ready_made)
       }
-      17 | 18 => {
+      19 | 20 => {
         if memory.listed.is_empty() { continue }
         place = dice.below(memory.listed.size)
         click_each(tab, ["New", css(".earlier .choice:nth-child({place + 1})")])
@@ -150,6 +159,7 @@ test "however courtyards come and go, each has the repeat that the player left i
     }
 
     expect (plan_of(tab), repeat_of(tab)) == (memory.board().plan, memory.board().repeat)
+    expect playing.listed_plans(tab) == memory.listed.map(it => json.decode<Text>(it.plan))
   }
 }
 
