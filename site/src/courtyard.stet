@@ -146,6 +146,13 @@ pub fn Courtyard.without_tiles(self, tiles: [Tile]) -> Courtyard {
   rest
 }
 
+// Whether the two have the same wall and the same pieces, in whatever order those were laid.
+pub fn Courtyard.coincides(self, other: Courtyard) -> Bool {
+  @wall == other.wall
+    and @tiles.size == other.tiles.size
+    and @tiles.all(tile => other.tiles.any(it => it.coincides(tile)))
+}
+
 // The sides that have no tile across them.
 pub fn Courtyard.free_sides(self) -> List<Side> {
   claim every side: Side {

@@ -117,3 +117,17 @@ test "checking a saved drawing leaves a full list as it was, also from inside a 
   choose(tab, :orchard)
   expect listed_widths(tab) == [12, 11, 10, 9, 8, 7, 6, 5]
 }
+
+test "a drawing replaces the courtyard only if its pieces or its wall differ" {
+  (drawn, listed) = each(
+    ("r0:1,0,0,0 r0:0,0,0,0", 0),
+    ("r0:0,0,0,0 r0:2,0,0,0", 1),
+    ("r0:0,0,0,0 r0:1,0,0,0 r0:2,0,0,0", 1),
+    ("wall:9 r0:0,0,0,0 r0:1,0,0,0", 1),
+  )
+
+  tab = open_tab("/")
+  tab.store(:unsent, "plan", `"r0:0,0,0,0 r0:1,0,0,0"`)
+  playing.open_drawing(tab, "other.svg", drawn)
+  expect playing.listed_plans(tab).size == listed
+}

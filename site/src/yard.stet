@@ -115,7 +115,8 @@ pub fn go_home() { @game.go_home() }
 // A courtyard that comes with no repeat leaves the present one alone.
 pub fn start_over(courtyard: Courtyard, symmetry: Symmetry?) {
   catch_up()
-  if not Design.all.any(design => design.courtyard() == @game.own_court()) {
+  is_replaced = not courtyard.coincides(@game.own_court())
+  if is_replaced and not Design.all.any(design => design.courtyard() == @game.own_court()) {
     (work, its_repeat) = (plan.write(@game.own_court()), @game.repeat())
     @saved_shelf.change(it => it.put_away(work, its_repeat))
   }
