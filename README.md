@@ -30,6 +30,7 @@ The owner has settled these:
 - Hint moves the view until all of its outline is in sight, clear of the advice and the buttons. It zooms out only if it must, and never zooms in. If the outline is already well in sight, the view stays still.
 - A half-done puzzle isn't kept. A reload, leaving it or choosing it again starts it afresh.
 - Eight earlier courtyards are enough. Replacing a ninth drops the oldest, and only a saved drawing lasts for good. Starting the very courtyard that you have replaces nothing, even from inside a puzzle, and leaves the list exactly as it was.
+- With no room to list your courtyard, a new one still takes the board, but isn't saved. The page says that your changes couldn't be saved, and a reload brings yours back, with its Repeat and Mirror. Once there's room, your next move lists the old one and saves the new.
 - The wall never moves, removes or refuses a piece. It belongs to the courtyard, and changing it is a move. Ready-made designs, puzzles and older saves have none. What's outside it is dimmed on the board, and cut off in a drawing and in New's pictures.
 - A side reaches inside if some of it is inside the wall, and touching isn't enough. A ribbon holds water just when it's closed and its middle line stays inside, never touching the wall. A star flowers just when one or more of its tile's sides reach inside, and each of those has a neighbor. Paths and pieces are counted inside and out.
 - The page says "Finished" just while no bare ground is left inside the wall, however thin.
@@ -48,6 +49,8 @@ Where the brief is silent, these were the choices:
 - One tap moves the pivot, since there's nothing to preview. A double click or a double tap counts as one. Any piece whose middle is at the pivot counts as the same piece.
 - Each tab has its own pivot. It can't tell another tab's move from a new start, so after either the pivot stays if its piece is on the board, and otherwise returns to the center.
 - Starting the very courtyard that's already on the board sets its Repeat and Mirror, puts the pivot back at the center, and adds nothing to undo. For New's list, it's also the same courtyard if its pieces were laid in another order.
+- A new start is saved whole or not at all, so the oldest earlier courtyard is dropped only once the new one is saved too. Meanwhile New shows the list as it will be. If you go back to a courtyard that couldn't be listed, it no longer counts as replaced, and your moves on it are saved if there's room.
+- A tab whose changes couldn't be saved never saves over what another tab has saved since. It either follows that tab, or goes on saying that it can't save until it's reloaded.
 - An outline is well in sight if it has 8 pixels to spare all round. In a window so small that the page scrolls, Hint also scrolls back to the ground.
 - A new wall is 20 wide, and an Oblong 14 high, until you change that. Changing between Round and Oblong keeps the width. A size is taken at Enter, at a step of its arrows or on leaving its field, and a wrong one is put back.
 - If your pieces lack the symmetry that Repeat and Mirror show, Pave lays no copies.
@@ -84,7 +87,7 @@ Here a *tile* is a piece, a *seam* is a side that two tiles share, and a *strap*
 | Repeat and Mirror copy a move round the pivot. | The copies are the piece's exact turns and reflections about the pivot, each once. Those that are off the grid are left out, and with the pivot at the center there are none of those. The courtyard accepts all of a move's tiles, and a copy on the grid is left out only if it has no room. A move is refused only if the piece has no room, or if copies that do have room would pass 600 pieces. That refusal correctly counts the pieces that it would lay, and those that there's still room for. | The order of the copies. Which turns suit which piece, and how many copies are off the grid. Finding the copies to lift, the warning that some are left out, and the wording of a refusal. That a move lays just what its preview showed. |
 | Moving the pivot isn't a move. | Choosing a piece puts the pivot exactly in its middle, which is the mean of its corners. Choosing it again, or bare ground, puts the pivot at the center. That changes nothing else in the game, Undo's history included. A move leaves the pivot alone, and so does undoing it. In the tab where you choose them, a new start, a puzzle, and Undo or Redo across a new start put it at the center. | Finding the piece that's pointed at. The mark and the advice. That the pivot isn't saved or put in a drawing, and that Pave ignores it. |
 | A saved courtyard comes back the same. | Every courtyard reads back from its plan, with its wall. | That the plan is saved after each move, and is found again in a drawing. That it's kept where a crash can't lose it, and that a tab doesn't save over another's moves, unless both move within a few milliseconds. |
-| The last eight courtyards that you replaced are kept. | Adding one to New's list keeps it and the seven newest that were there, each with its Repeat and Mirror. | That New and opening a drawing add your courtyard, unless it's a ready-made design or the very one that you start, and that it comes back with its Repeat and Mirror. |
+| The last eight courtyards that you replaced are kept. | Adding one to New's list keeps it and the seven newest that were there, each with its Repeat and Mirror. | That New and opening a drawing add your courtyard, unless it's a ready-made design or the very one that you start, and that it comes back with its Repeat and Mirror. That nothing is saved over it until it's listed, and that a failed save leaves what was saved as it was. |
 | Undo takes back a move. | Straight after a move, Undo restores the board and leaves Repeat and Mirror alone. Straight after a new start, it restores your own courtyard, with the Repeat and Mirror that it had. Redo and Undo cancel each other exactly, Repeat and Mirror included, except that a pivot which they put back at the center stays there. | That earlier moves and starts are remembered too, up to 200. That Repeat and Mirror are saved, and shared between tabs. A crash can lose a recent change to them. |
 | A puzzle keeps to its stock, and your own courtyard waits. | No more pieces of a kind can be laid than are in stock, and the ruin's own can't be lifted, even by way of Undo. Starting a puzzle, playing it and going back by My courtyard change neither your own courtyard nor its history. Leaving by New or a drawing is a new start, which does replace your own. | That a puzzle is never saved over your own courtyard. That each puzzle can be solved, its hints and how they move the view, and when it counts as solved. |
 

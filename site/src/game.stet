@@ -79,6 +79,9 @@ pub fn Game.new(take own: Courtyard, repeat: Symmetry) -> Game {
 
 pub fn Game.own_court(self) -> read Courtyard { @own.court }
 
+// The number of the new start that the player's own courtyard grew from.
+pub fn Game.start(self) -> Size { @own.start }
+
 // The Repeat and Mirror of the player's own courtyard.
 pub fn Game.repeat(self) -> Symmetry { @repeats[@own.start] }
 

@@ -68,6 +68,26 @@ test "once there's room, the next move lists the old courtyard and saves the new
   expect_paved(tab)
 }
 
+test "a move in a puzzle will do too" {
+  tab = open_with_full_list()
+  tab.set_storage_full(true)
+  click_each(tab, ["New", "Lone star", "Puzzles", "The little pool"])
+  free_storage(tab)
+  press_each(tab, "down enter")
+  expect (saved_in(tab).board.plan, listed_plans(tab)[0]) == (lone_star, row(30))
+}
+
+test "room can also be made by clearing all that the site has stored" {
+  tab = open_with_full_list()
+  tab.set_storage_full(true)
+  click_each(tab, ["Round", "New", "Lone star"])
+  free_storage(tab)
+  for key in ["plan", "shelf"] { tab.store(:unsent, key, none) }
+  tab.click("Round")
+  expect saved_in(tab).board.plan == "wall:20 {lone_star}" and not says_unsaved(tab)
+  expect listed_plans(tab) == ["wall:20 {row(30)}"]
+}
+
 const lone_star = "d0:0,-1,0,-1"
 
 // A row of rhombuses, whose plan takes about 12 characters for each.
@@ -204,6 +224,7 @@ type Failure = of_a_move | of_the_list | of_the_new_courtyard
 test "a tab whose save has failed doesn't save over what another tab saves later" {
   set_time_limit(120s)
   first = open_with_full_list()
+  first.store(:unsent, "plan", json.encode(row(6)))  // This takes less room than the oldest frees.
   failure = each(Failure.all)
   if failure == :of_the_new_courtyard { leave_room(first, 0) } else { first.set_storage_full(true) }
   if failure == :of_a_move {

@@ -29,7 +29,11 @@ live saved_plan = storage.slot<Text>(
   on.outside_change: reload(),
 )
 
+// A slot whose save has failed holds on to that value, and stops hearing other tabs. So the shelf
+// is written through one slot, and what's really stored is read through another.
 live saved_shelf = storage.slot("shelf", Shelf {}, area: :unsent)
+live stored_shelf = storage.slot("shelf", Shelf {}, area: :unsent)
+
 live saved_solved = storage.slot("solved", List<Puzzle>(), area: :unsent)
 
 live saved_symmetry =
@@ -44,6 +48,13 @@ var game = Game(
   @saved_symmetry.value,
 )
 
+// A courtyard of the player's that a new start has replaced, and the start that it grew from.
+data Replaced { plan: Text, repeat: Symmetry, start: Size }
+
+// Those that there's been no room to list, oldest first. One that's back on the board needn't be.
+var unlisted = List<Replaced>()
+live to_list = @unlisted.filter(it => it.start != @game.start())
+
 // How often the board has changed by something other than this tab's own commands.
 pub var outside_changes = 0
 
@@ -52,7 +63,7 @@ pub live wall = @court.wall
 pub live site: Site? = @game.attempt?.site
 pub live repeat = if @site is none { @game.repeat() } else { Symmetry {} }
 pub live pivot: Pivot = @game.pivot
-pub live earlier = @saved_shelf.value
+pub live earlier = whole_shelf()
 pub live solved = @former_solved.value + @saved_solved.value
 pub live is_solved = @site is some(site) and site.puzzle.is_solved_by(@totals)
 pub live can_undo = @game.can_undo()
@@ -83,9 +94,16 @@ fn saved_courtyard() -> Courtyard? {
 
 fn former_courtyard() -> Courtyard? { plan.read(try @former_plan.found) }
 
+fn whole_shelf() -> Shelf {
+  var shelf = copy @stored_shelf.value
+  for work in @to_list { shelf.put_away(work.plan, work.repeat) }
+  shelf
+}
+
 // If the saved copy is gone or damaged, the one in this tab is all that's left, so it stays.
 fn reload() {
   @game.reload(saved_courtyard() else return)
+  @unlisted.clear()
   if @site is none { @outside_changes += 1 }
 }
 
@@ -94,17 +112,44 @@ fn reload_repeat() { @game.set_repeat(@saved_symmetry.value) }
 // A tab that was asleep may have missed another's moves. Call this before any change that's saved.
 pub fn catch_up() {
   @saved_plan.read_again()
+  @stored_shelf.read_again()
   @saved_symmetry.read_again()
 }
 
 fn save() {
-  current = @site?.puzzle else return save_own()
+  if @site is none or not @to_list.is_empty() { save_own() }
+  current = @site?.puzzle else return
   if @is_solved and not @solved.has(current) { @saved_solved.change(it => it.push(current)) }
 }
 
+// Saves the shelf and the courtyard together, or leaves both as they were. The shelf goes first, so
+// that nothing is saved over before it's listed.
 fn save_own() {
-  @saved_plan.set(plan.write(@game.own_court()))
-  @saved_symmetry.set(@game.repeat())
+  shelf_before = copy @stored_shelf.value
+  is_listing = not @to_list.is_empty()
+  if is_listing or @saved_shelf.has_failed { @saved_shelf.set(@earlier) }
+  if is_listing and @saved_shelf.has_failed { return }
+  save_plan(plan.write(@game.own_court()))
+  if not @saved_plan.has_failed {
+    @unlisted.retain(it => it.start == @game.start())
+  } else if is_listing {
+    @saved_shelf.set(shelf_before)
+  }
+
+  @stored_shelf.read_again()
+  save_repeat()
+}
+
+// After a failure, `change` won't erase what another tab has saved since. But it would also take a
+// cleared storage for that.
+fn save_plan(text: Str) {
+  if Storage.get(:unsent, "plan") is none { return @saved_plan.set(text) }
+  @saved_plan.change(it => it = text)
+}
+
+// The saved repeat belongs to the saved courtyard, so it waits while the board can't be saved.
+fn save_repeat() {
+  if @to_list.is_empty() and not @saved_plan.has_failed { @saved_symmetry.set(@game.repeat()) }
 }
 
 pub fn attempt(choice: Puzzle) { @game.begin(Site(choice)) }
@@ -115,13 +160,24 @@ pub fn go_home() { @game.go_home() }
 // A courtyard that comes with no repeat leaves the present one alone.
 pub fn start_over(courtyard: Courtyard, symmetry: Symmetry?) {
   catch_up()
-  is_replaced = not courtyard.coincides(@game.own_court())
-  if is_replaced and not Design.all.any(design => design.courtyard() == @game.own_court()) {
-    (work, its_repeat) = (plan.write(@game.own_court()), @game.repeat())
-    @saved_shelf.change(it => it.put_away(work, its_repeat))
+  if not courtyard.coincides(@game.own_court()) {
+    work = Replaced {
+      plan: plan.write(@game.own_court()),
+      repeat: @game.repeat(),
+      start: @game.start(),
+    }
+
+    @unlisted.retain(it => it.start != work.start)
+    if not Design.all.any(design => design.courtyard() == @game.own_court()) {
+      @unlisted.push(work)
+    }
   }
 
   @game.start_over(courtyard, symmetry else @game.repeat())
+  for edit work in @unlisted {
+    if work.plan == plan.write(courtyard) { work.start = @game.start() }
+  }
+
   save()
 }
 
@@ -132,7 +188,7 @@ pub fn is_fixed(tile: Tile) -> Bool { @game.is_fixed(tile) }
 
 pub fn set_repeat(symmetry: Symmetry) {
   @game.set_repeat(symmetry)
-  @saved_symmetry.set(symmetry)
+  save_repeat()
 }
 
 pub fn choose_pivot(piece: Tile?) { @game.choose_pivot(piece) }
