@@ -4,6 +4,7 @@ import test_tabs { BrowserTab, css, open_tab }
 import ./courtyard { Courtyard }
 import ./design { Design }
 import ./plan
+import ./plane { Spot }
 import ./shelf { Shelf }
 import ./survey
 import ./symmetry { Symmetry }
@@ -13,6 +14,30 @@ pub const ground = css("#ground")
 
 pub fn click_at(tab: BrowserTab, x: F64, y: F64) {
   tab.point_at(ground, x, y)
+  tab.pointer_down()
+  tab.pointer_up()
+}
+
+// A step has to name what it points at, and an open dialog's backdrop fills the window.
+fn topmost_at(tab: BrowserTab, pixel: Spot) -> (Text, Spot) {
+  target = css(if tab.count(css("dialog")) > 0 { "dialog" } else { ".app" })
+  box = tab.bounding_box(target)
+  (target, pixel - Spot { x: box.x, y: box.y })
+}
+
+// These two take the window's pixels.
+pub fn rest_mouse(tab: BrowserTab, pixel: Spot) {
+  (target, at) = topmost_at(tab, pixel)
+  tab.point_at(target, at.x, at.y)
+}
+
+pub fn tap_pixel(tab: BrowserTab, pixel: Spot) {
+  (target, at) = topmost_at(tab, pixel)
+  tab.finger_down(target, at.x, at.y)
+  tab.finger_up()
+}
+
+pub fn click_unmoved(tab: BrowserTab) {
   tab.pointer_down()
   tab.pointer_up()
 }
