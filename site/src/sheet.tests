@@ -51,3 +51,65 @@ test "a double click lays nothing on Bare ground, or in a puzzle" {
   double_click_with_a_slip(tab, "The broken basin")
   expect pieces(tab) == "14 pieces" and tab.is_visible(css(".piece", text: "Bow tie 2 left"))
 }
+
+type Pointer = mouse | finger
+
+fn press_at(tab: BrowserTab, pointer: Pointer, pixel: Spot) {
+  if pointer == :mouse { click(tab, pixel) } else { playing.tap_pixel(tab, pixel) }
+}
+
+// All that a press could change. The mouse leaves first, since it aims at whatever it's over.
+fn all_that_shows(tab: BrowserTab) -> List<Text?> {
+  rest_mouse(tab, Spot { x: 2.0, y: 2.0 })
+  [
+    tab.screen(),
+    tab.attribute(playing.ground, "viewBox"),
+    pivot_mark(tab),
+    tab.downloads().first()?.name,
+    "{tab.is_focused("Width")}",
+  ]
+}
+
+test "whatever is behind a dialog, the second half of the press that closed it leaves that alone" {
+  set_time_limit(120s)
+  (pointer, tool, slip) = each(
+    (Pointer.mouse, "Lift", 1.0),
+    (Pointer.mouse, "Pivot", 0.0),
+    (Pointer.finger, "Lift", 12.0),
+  )
+
+  tab = playing.open_walled(:lone_star, :round(6))
+  tab.set_reduced_motion(true)
+  tab.set_frame_rate(5)
+  click_each(tab, [tool, "Zoom in", "Zoom in"])
+  (before, width_field) = (all_that_shows(tab), tab.bounding_box("Width"))
+  controls = tab.bounding_boxes(css("button, input")).map(middle_of)
+  step_up = middle_of(width_field) + Spot { x: width_field.width / 2.0 - 18.0, y: -4.0 }
+  tab.press("w")
+  box = tab.bounding_box(css("dialog"))
+  on_the_board = [
+    middle_of(tab.bounding_box("Close")),
+    Spot { x: box.x + box.width + 40.0, y: box.y + 80.0 },
+  ]
+  tab.press("escape")
+  for i, pixel in controls + on_the_board + [step_up] {
+    tab.press("w")
+    press_at(tab, pointer, pixel)
+    wait([100ms, 450ms][i % 2])
+    press_at(tab, pointer, pixel + Spot { x: 0.0, y: -slip })
+    expect (pixel, all_that_shows(tab)) == (pixel, before)
+    wait(1s)
+  }
+}
+
+test "a press elsewhere, or a second later, works as usual" {
+  set_time_limit(120s)
+  (pointer, is_later) = (each(Pointer.all), each(false, true))
+  tab = open_desktop()
+  tab.click("New")
+  pixel = place_of(tab, "Bare ground")
+  press_at(tab, pointer, pixel)
+  wait(if is_later { 1s } else { 100ms })
+  press_at(tab, pointer, pixel + Spot { x: if is_later { 1.0 } else { 50.0 }, y: 0.0 })
+  expect if pointer == :mouse { pieces(tab) == "1 piece" } else { tab.is_visible("Lay it") }
+}
