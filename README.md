@@ -31,6 +31,7 @@ The owner has settled these:
 - A half-done puzzle isn't kept. A reload, leaving it or choosing it again starts it afresh.
 - Eight earlier courtyards are enough. Replacing a ninth drops the oldest, and only a saved drawing lasts for good. Starting the very courtyard that you have replaces nothing, even from inside a puzzle, and leaves the list exactly as it was.
 - With no room to list your courtyard, a new one still takes the board, but isn't saved. The page says that your changes couldn't be saved, and a reload brings yours back, with its Repeat and Mirror. Once there's room, your next move lists the old one and saves the new.
+- When a click or tap closes a dialog, the second half of a double click or double tap does nothing to what was behind it.
 - The wall never moves, removes or refuses a piece. It belongs to the courtyard, and changing it is a move. Ready-made designs, puzzles and older saves have none. What's outside it is dimmed on the board, and cut off in a drawing and in New's pictures.
 - A side reaches inside if some of it is inside the wall, and touching isn't enough. A ribbon holds water just when it's closed and its middle line stays inside, never touching the wall. A star flowers just when one or more of its tile's sides reach inside, and each of those has a neighbor. Paths and pieces are counted inside and out.
 - The page says "Finished" just while no bare ground is left inside the wall, however thin.
@@ -51,6 +52,7 @@ Where the brief is silent, these were the choices:
 - Starting the very courtyard that's already on the board sets its Repeat and Mirror, puts the pivot back at the center, and adds nothing to undo. For New's list, it's also the same courtyard if its pieces were laid in another order.
 - A new start is saved whole or not at all, so the oldest earlier courtyard is dropped only once the new one is saved too. Meanwhile New shows the list as it will be. If you go back to a courtyard that couldn't be listed, it no longer counts as replaced, and your moves on it are saved if there's room.
 - A tab whose changes couldn't be saved never saves over what another tab has saved since. It either follows that tab, or goes on saying that it can't save until it's reloaded.
+- A press counts as that second half if it's within 25 pixels of the one that closed the dialog, and within half a second of its going.
 - An outline is well in sight if it has 8 pixels to spare all round. In a window so small that the page scrolls, Hint also scrolls back to the ground.
 - A new wall is 20 wide, and an Oblong 14 high, until you change that. Changing between Round and Oblong keeps the width. A size is taken at Enter, at a step of its arrows or on leaving its field, and a wrong one is put back.
 - If your pieces lack the symmetry that Repeat and Mirror show, Pave lays no copies.
@@ -103,7 +105,7 @@ It's all in site/src.
 | For proofs alone | geometry, and the lemmas in proofs/ |
 | The game | fitting, paver, stops, design, puzzle, game, shelf, tally |
 | Geometry for drawing | plane, pattern, path, picture, frame, sight, route |
-| State and input | yard, hand, paving, camera, pointing, commands |
+| State and input | yard, hand, paving, camera, pointing, echoes, commands |
 | Views | app, board, garden, flowers, masonry, life, preview, tray, walling, toolbar, advice, sheet, help, gallery, puzzling, drawing, saving |
 
 The page uses Stet's look, icons, dialog, toasts, tooltips, shortcuts, the file button of uploads, extra/undo, extra/gestures and the buttons of extra/zoomable. It leaves out the Zoomable frame, which is for a picture with edges, as this ground has none. On a phone the wall's settings are in the same dialog as New and Puzzles use, and not in a popover, so that they don't lie over controls that still work.

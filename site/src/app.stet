@@ -5,6 +5,7 @@ import widgets/tooltips
 import ./advice { Advice }
 import ./board { Board }
 import ./commands
+import ./echoes
 import ./gallery { Gallery }
 import ./help { Help }
 import ./puzzling { PuzzleList }
@@ -18,6 +19,7 @@ view Page() {
 
   <div
     class="app dark"
+    on.mount={echoes.listen()}
     on.keydown={
       if @listener.press(event, commands.heard_keys) is some(command) { commands.run(command) }
     }
