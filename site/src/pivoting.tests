@@ -2,7 +2,7 @@
 import random
 import test_tabs { BrowserTab, css, open_tab, wait }
 import ./design { Design }
-import ./playing { click_each, pieces, pivot_mark, press_each, standing, totals }
+import ./playing { click_each, outlined, pieces, pivot_mark, press_each, standing, totals }
 import ./survey
 
 with test_tabs
@@ -114,11 +114,6 @@ test "each of two tabs has its own pivot, which the other's move leaves alone" {
   press_each(second, "2 down enter")
   expect pieces(first) == "71 pieces"
   expect pivot_mark(first) == outer and pivot_mark(second) == at_center
-}
-
-fn outlined(tab: BrowserTab, selector: Str) -> List<survey.Shape> {
-  if tab.count(css(selector)) == 0 { return [] }
-  survey.shapes_in(tab.attribute(css(selector), "d") else panic("it has no outline"))
 }
 
 test "round pivots chosen at random, each move lays or lifts just what its preview showed" {

@@ -65,6 +65,11 @@ pub fn marks(tab: BrowserTab) -> List<List<Text>> {
   survey.shapes_in(tab.attribute(css(".dead-ends .marks"), "d") else panic("they have no line"))
 }
 
+pub fn outlined(tab: BrowserTab, selector: Str) -> List<survey.Shape> {
+  if tab.count(css(selector)) == 0 { return [] }
+  survey.shapes_in(tab.attribute(css(selector), "d") else panic("it has no outline"))
+}
+
 // Where the pivot is marked, as "x y" in the drawing's units, or "" if it isn't.
 pub fn pivot_mark(tab: BrowserTab) -> Text {
   if tab.count(css(".pivot-mark")) == 0 { return "" }

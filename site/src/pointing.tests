@@ -1,5 +1,10 @@
-import test_tabs { css, open_tab, wait }
-import ./playing { advice, click_at, ground, pieces, tap_at, view_box }
+import test_tabs { BrowserTab, css, open_tab, wait }
+import ./kind { Kind }
+import ./playing {
+  advice, click_at, click_unmoved, ground, outlined, pieces, press_each, rest_mouse, tap_at,
+  view_box,
+}
+import ./survey
 
 with test_tabs
 
@@ -97,4 +102,31 @@ test "a double click lays only once, even if the mouse slips, and a later click 
   wait(500ms)
   click_at(tab, 4.0, -400.0)
   expect pieces(tab) == "3 pieces"
+}
+
+fn zoom_in_under(tool: Str, pixel: Spot) -> BrowserTab {
+  tab = open_tab("/")
+  tab.resize(1280, 900)
+  tab.set_frame_rate(10)
+  tab.click(tool)
+  rest_mouse(tab, pixel)
+  press_each(tab, "+ + +")
+  wait(1s)
+  tab
+}
+
+test "after a zoom, a click lifts what's now under the mouse" {
+  set_time_limit(120s)
+  tab = zoom_in_under("Lift", Spot { x: 544.0, y: 368.0 })
+  expect outlined(tab, ".to-lift").map(survey.kind_of) == List.filled(5, Kind.decagon)
+  click_unmoved(tab)
+  expect playing.totals(tab) == "0 ribbons of water, 0 flower beds, 95 paths, 61 pieces"
+}
+
+test "after a zoom, a click lays nothing if the ground under the mouse is taken" {
+  set_time_limit(120s)
+  tab = zoom_in_under("Rhombus", Spot { x: 450.0, y: 430.0 })
+  click_unmoved(tab)
+  expect advice(tab) == "That ground is taken. Try beside a free edge."
+    and pieces(tab) == "66 pieces"
 }
