@@ -32,6 +32,7 @@ The owner has settled these:
 - Eight earlier courtyards are enough. Replacing a ninth drops the oldest, and only a saved drawing lasts for good. Starting the very courtyard that you have replaces nothing, even from inside a puzzle, and leaves the list exactly as it was.
 - With no room to list your courtyard, a new one still takes the board, but isn't saved. The page says that your changes couldn't be saved, and a reload brings yours back, with its Repeat and Mirror. Once there's room, your next move lists the old one and saves the new.
 - When a click or tap closes a dialog, the second half of a double click or double tap does nothing to what was behind it.
+- Whenever the view moves under a resting mouse, the outline, the advice and the click go by what's now under it. An aim that the arrows or a finger set stays on its place, and a move's message stays until you aim again.
 - The wall never moves, removes or refuses a piece. It belongs to the courtyard, and changing it is a move. Ready-made designs, puzzles and older saves have none. What's outside it is dimmed on the board, and cut off in a drawing and in New's pictures.
 - A side reaches inside if some of it is inside the wall, and touching isn't enough. A ribbon holds water just when it's closed and its middle line stays inside, never touching the wall. A star flowers just when one or more of its tile's sides reach inside, and each of those has a neighbor. Paths and pieces are counted inside and out.
 - The page says "Finished" just while no bare ground is left inside the wall, however thin.
@@ -53,6 +54,7 @@ Where the brief is silent, these were the choices:
 - A new start is saved whole or not at all, so the oldest earlier courtyard is dropped only once the new one is saved too. Meanwhile New shows the list as it will be. If you go back to a courtyard that couldn't be listed, it no longer counts as replaced, and your moves on it are saved if there's room.
 - A tab whose changes couldn't be saved never saves over what another tab has saved since. It either follows that tab, or goes on saying that it can't save until it's reloaded.
 - A press counts as that second half if it's within 25 pixels of the one that closed the dialog, and within half a second of its going.
+- After a dialog, the arrows or a finger, a resting mouse takes the aim back when it clicks or you zoom, unless an aim of theirs is still set. A click then takes that aim if it's in sight, and otherwise only aims at what's under the mouse.
 - An outline is well in sight if it has 8 pixels to spare all round. In a window so small that the page scrolls, Hint also scrolls back to the ground.
 - A new wall is 20 wide, and an Oblong 14 high, until you change that. Changing between Round and Oblong keeps the width. A size is taken at Enter, at a step of its arrows or on leaving its field, and a wrong one is put back.
 - If your pieces lack the symmetry that Repeat and Mirror show, Pave lays no copies.

@@ -28,6 +28,7 @@ pub view Board() {
       aria-label="The courtyard"
       tabindex="0"
       on.keydown.enter={hand.use()}
+      on.pointerenter={pointing.locate(event)}
       on.pointerdown={pointing.press(event)}
       on.pointermove={pointing.move(event)}
       on.pointerup={pointing.release(event)}

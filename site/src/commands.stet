@@ -5,6 +5,7 @@ import ./courtyard { Courtyard }
 import ./design { Design }
 import ./hand { Tool }
 import ./paving
+import ./pointing
 import ./puzzle { Puzzle }
 import ./saving
 import ./stops { Arrow }
@@ -75,6 +76,7 @@ pub fn run(command: Command) {
     :step(arrow) => {
       // The ground takes the focus, so that Enter goes to it and not to the last button pressed.
       Window.focus("ground")
+      pointing.take_aim_from_mouse()
       hand.step(arrow)
     }
     :turn => hand.turn()
@@ -82,8 +84,8 @@ pub fn run(command: Command) {
     :put_down => hand.rest()
     :undo => change_history(() => yard.undo())
     :redo => change_history(() => yard.redo())
-    :zoom(factor) => camera.zoom(factor)
-    :show_all => camera.show_all()
+    :zoom(factor) => change_view(() => camera.zoom(factor))
+    :show_all => change_view(() => camera.show_all())
     :open(:wall) if yard.site is not none => {}  // A puzzle offers no wall.
     :open(sheet) => @open_sheet = sheet
     :start(design) => start(design)
@@ -119,6 +121,11 @@ fn arrive() {
   close_sheet()
   hand.rest()
   camera.show_all()
+}
+
+fn change_view(step: fn()) {
+  pointing.give_aim_to_mouse()
+  step()
 }
 
 fn change_history(step: fn()) {

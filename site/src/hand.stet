@@ -1,6 +1,7 @@
 // What the player is holding, where it's aimed, and what comes of using it.
 import ./camera
 import ./fitting { Move }
+import ./frame { Frame }
 import ./gaps
 import ./kind { Kind }
 import ./pattern
@@ -18,8 +19,9 @@ import ./yard
 
 pub type Tool = piece(Kind) | lift | trace | pivot
 
-// What the last click did. It shows until the hand is aimed at something else.
-pub data Report { text: Text, is_refusal: Bool = false }
+// What the last click did. It shows until the hand is aimed at something else. One that's about the
+// place aimed at, and not about a move, also goes if the view takes that place from under the mouse.
+pub data Report { text: Text, is_refusal: Bool = false, is_about_place: Bool = false }
 
 pub var held = Tool.piece(:decagon)
 pub var report: Report? = none
@@ -100,6 +102,13 @@ pub fn aim(spot: Spot?) {
   if @to_pivot_on is not none and @to_pivot_on != piece_before { @report = none }
 }
 
+// The view has brought `spot` under a resting mouse, which isn't the same as aiming again.
+pub fn follow(spot: Spot?) {
+  said = copy @report
+  aim(spot)
+  if said?.is_about_place != true { @report = said }
+}
+
 pub fn pin(spot: Spot) {
   aim(spot)
   @is_pinned = true
@@ -127,6 +136,10 @@ fn places_to_aim() -> List<Spot> {
 pub fn is_poised_at(spot: Spot) -> Bool {
   if @move is some(move) { return fitting.covers(move.piece, spot) }
   @to_lift.any(tile => fitting.covers(tile, spot))
+}
+
+pub fn is_aimed_outside(frame: Frame) -> Bool {
+  @target is some(spot) and not frame.holds(Frame { center: spot, size: Spot.zero() })
 }
 
 // Forgets the aim, the report and the hint, for when the courtyard has changed under them.
@@ -188,22 +201,22 @@ pub fn use() {
 }
 
 fn lay() {
-  if @has_run_out { return refuse("You have no more of those.") }
+  if @has_run_out { return refuse_here("You have no more of those.") }
   if @pointed_tile is not none {
-    return refuse("That ground is taken. Try beside a free edge.")
+    return refuse_here("That ground is taken. Try beside a free edge.")
   }
 
-  chosen = copy @move else return refuse("Bring the piece nearer to a free edge.")
-  if chosen.refusal is some(refusal) { return refuse(refusal.reason()) }
+  chosen = copy @move else return refuse_here("Bring the piece nearer to a free edge.")
+  if chosen.refusal is some(refusal) { return refuse_here(refusal.reason()) }
   before = copy yard.totals
-  yard.lay(chosen.tiles) catch refusal { return refuse(refusal.reason()) }
+  yard.lay(chosen.tiles) catch refusal { return refuse_here(refusal.reason()) }
   finish(before)
 }
 
 fn lift() {
-  if @pointed_tile is none { return refuse("There's no piece there to lift.") }
+  if @pointed_tile is none { return refuse_here("There's no piece there to lift.") }
   if @to_lift.is_empty() {
-    return refuse("In a puzzle, you can lift only your own pieces.")
+    return refuse_here("In a puzzle, you can lift only your own pieces.")
   }
 
   before = copy yard.totals
@@ -223,7 +236,7 @@ fn choose_pivot() {
     "The pivot is back at the center."
   }
 
-  @report = Report { text }
+  @report = Report { text, is_about_place: true }
 }
 
 // With no aim left, a second press of Enter does nothing.
@@ -238,3 +251,7 @@ pub fn finish(before: Tally) {
 }
 
 pub fn refuse(reason: Str) { @report = Report { text: reason, is_refusal: true } }
+
+fn refuse_here(reason: Str) {
+  @report = Report { text: reason, is_refusal: true, is_about_place: true }
+}
