@@ -44,3 +44,52 @@ test "Trace describes a ribbon after Pave" {
   point_at_outer_ribbon(tab)
   expect advice(tab) == "Closed, so it holds water. Crossings: 18 over, 18 under."
 }
+
+type Message = of_the_wall | of_a_size | paving | paved | of_dead_ends
+type Aim = mouse | unmoved_click | arrows | finger
+
+// Returns some of the message's words.
+fn bring_about(tab: BrowserTab, message: Message) -> Text {
+  match message {
+    :of_the_wall => set_span(tab, "Width", "4")
+    :of_a_size => set_span(tab, "Width", "3")
+    :paving | :paved | :of_dead_ends => tab.press("p")
+  }
+
+  if message == :paved { wait(50ms) }
+  tab.focus(ground)
+  match message {
+    :of_the_wall => "ran dry"
+    :of_a_size => "whole number"
+    :paving => "Paving…"
+    :paved => "pieces laid"
+    :of_dead_ends => "No piece fits"
+  }
+}
+
+test "whatever the advice last said, aiming at a ribbon in any way describes it" {
+  set_time_limit(120s)
+  message = each(Message.all)
+  tab = if message == :of_dead_ends {
+    playing.open_walled(:lace_fountain, :round(20))
+  } else {
+    playing.open_walled(:rose_court, :round(13))
+  }
+
+  tab.click("Trace")
+  for aim in Aim.all {
+    tab.point_at(ground, 0.0, -95.0)
+    words = bring_about(tab, message)
+    expect advice(tab).contains(words)
+    match aim {
+      :mouse => tab.point_at(ground, 0.0, 95.0)
+      :unmoved_click => playing.click_unmoved(tab)
+      :arrows => tab.press("up")
+      :finger => playing.tap_at(tab, 0.0, 95.0)
+    }
+
+    expect tab.count(css(".traced")) == 1 and advice(tab).contains("Crossings: ")
+    wait(1s)
+    tab.press("ctrl+z")
+  }
+}
