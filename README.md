@@ -33,6 +33,7 @@ The owner has settled these:
 - With no room to list your courtyard, a new one still takes the board, but isn't saved. The page says that your changes couldn't be saved, and a reload brings yours back, with its Repeat and Mirror. Once there's room, your next move lists the old one and saves the new.
 - When a click or tap closes a dialog, the second half of a double click or double tap does nothing to what was behind it.
 - Whenever the view moves under a resting mouse, the outline, the advice and the click go by what's now under it. An aim that the arrows or a finger set stays on its place, and a move's message stays until you aim again.
+- With Trace, aiming at a ribbon by mouse, arrows or touch replaces any earlier message with that ribbon's description.
 - The wall never moves, removes or refuses a piece. It belongs to the courtyard, and changing it is a move. Ready-made designs, puzzles and older saves have none. What's outside it is dimmed on the board, and cut off in a drawing and in New's pictures.
 - A side reaches inside if some of it is inside the wall, and touching isn't enough. A ribbon holds water just when it's closed and its middle line stays inside, never touching the wall. A star flowers just when one or more of its tile's sides reach inside, and each of those has a neighbor. Paths and pieces are counted inside and out.
 - The page says "Finished" just while no bare ground is left inside the wall, however thin.

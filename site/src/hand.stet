@@ -98,7 +98,7 @@ pub fn aim(spot: Spot?) {
   if spot is not none { @last_target = spot }
   @is_pinned = false
   if @seam != before { @turns = 0 }
-  if @seam is not none or not @to_lift.is_empty() { @report = none }
+  if @seam is not none or not @to_lift.is_empty() or @traced is not none { @report = none }
   if @to_pivot_on is not none and @to_pivot_on != piece_before { @report = none }
 }
 

@@ -90,6 +90,8 @@ pub fn release(event: PointerEvent) {
     hand.use()
   } else if event.touch or event.pen {
     if hand.is_poised_at(spot) { hand.use() } else { hand.pin(spot) }
+  } else if hand.held == :trace {
+    aim(event)
   } else if not @clicks.is_double(event) {
     // The view may have left the arrows' aim, or a finger's, out of sight.
     screen = screen_of(event)
