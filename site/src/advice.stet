@@ -36,7 +36,10 @@ view PinnedButtons() {
 }
 
 fn suggestion() -> Report {
-  if paving.pave.running and hand.move is none and hand.traced is none { return Report { text: "Paving…" } }
+  if paving.pave.running and hand.move is none and hand.traced is none {
+    return Report { text: "Paving…" }
+  }
+
   if hand.move?.refusal is some(refusal) {
     return Report { text: refusal.reason(), is_refusal: true }
   }

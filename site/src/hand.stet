@@ -20,7 +20,8 @@ import ./yard
 pub type Tool = piece(Kind) | lift | trace | pivot
 
 // What the last click did. It shows until the hand is aimed at something else. One that's about the
-// place aimed at, and not about a move, also goes if the view takes that place from under the mouse.
+// place aimed at, and not about a move, also goes if the view takes that place from under the
+// mouse.
 pub data Report { text: Text, is_refusal: Bool = false, is_about_place: Bool = false }
 
 pub var held = Tool.piece(:decagon)

@@ -129,10 +129,20 @@ test "Mirror reflects in the upright line through the pivot" {
 test "copies that would be off the grid are warned of, and aren't laid" {
   set_time_limit(120s)
   (piece, button, said, laid) = each(
-    ("Pentagon", "×2", "It fits, but 1 copy has no room.", "2 pieces"),
-    ("Pentagon", "×10", "It fits, but 5 copies have no room.", "6 pieces"),
-    ("Long hexagon", "×5", "It fits, but 4 copies have no room.", "2 pieces"),
-    ("Long hexagon", "×10", "It fits, but 8 copies have no room.", "3 pieces"),
+    ("Pentagon", "×2", "It fits, but 1 copy can't join up. Try ×5.", "2 pieces"),
+    ("Pentagon", "×10", "It fits, but 5 copies can't join up. Try ×5.", "6 pieces"),
+    (
+      "Long hexagon",
+      "×5",
+      "It fits, but 4 copies can't join up. Try ×2 without Mirror.",
+      "2 pieces",
+    ),
+    (
+      "Long hexagon",
+      "×10",
+      "It fits, but 8 copies can't join up. Try ×2 without Mirror.",
+      "3 pieces",
+    ),
   )
 
   tab = open_pivoting_on(piece)
@@ -141,6 +151,43 @@ test "copies that would be off the grid are warned of, and aren't laid" {
   expect advice(tab) == said
   lay_against(tab, 0)
   expect pieces(tab) == laid
+}
+
+test "round a pentagon, copies that can't join up are counted apart from those with no room" {
+  set_time_limit(120s)
+  tab = open_pivoting_on("Pentagon")
+  tab.click("Decagon")
+  bottom = survey.saved_tiles(tab)[0].sides.find_where(side => side.heading == 5)
+    else panic("none is level")
+  for (folds, said) in [
+    ("×2", "It fits, but 1 copy can't join up. Try ×5."),
+    ("×5", "It fits, but 3 copies have no room."),
+    ("×10", "It fits, but 3 copies have no room, and 5 can't join up. Try ×5."),
+  ] {
+    tab.click(folds)
+    aim_at_side(tab, bottom)
+    expect advice(tab) == said
+  }
+
+  lay_against(tab, bottom)
+  expect totals(tab).ends_with("21 paths, 3 pieces")
+}
+
+test "round a slanting rhombus, the advice is to do without Mirror" {
+  set_time_limit(120s)
+  tab = start("Lone star")
+  click_each(tab, ["×1", "Mirror", "Rhombus"])
+  click_at(tab, 0.0, -200.0)
+  tab.click("Pivot")
+  click_at(tab, 0.0, -200.0)
+  click_each(tab, ["Mirror", "Pentagon"])
+  tab.point_at(ground, 0.0, 200.0)
+  expect advice(tab) == "It fits, but 1 copy can't join up. Try ×2 without Mirror."
+  click_each(tab, ["×2", "Mirror"])
+  tab.point_at(ground, 0.0, 200.0)
+  expect advice(tab) == "It fits."
+  click_at(tab, 0.0, 200.0)
+  expect pieces(tab) == "4 pieces"
 }
 
 test "a second click or Enter puts the pivot back, but not a double click" {
