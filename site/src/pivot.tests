@@ -1,9 +1,13 @@
 // Checks copies round a pivot against trigonometry.
+import test_tabs
 import ./courtyard { Courtyard }
 import ./fitting
 import ./kind { Kind }
+import ./path
 import ./pattern
+import ./picture
 import ./plane { Spot, direction, distance, spot }
+import ./playing
 import ./point { Side }
 import ./samples
 import ./symmetry { Folds, Symmetry }
@@ -88,4 +92,68 @@ test "round a pivot at the edge of the ground, copies that would be too far out 
   move = fitting.moves(court, :pentagon, host.sides[7], tenfold, pivot: Pivot.middle_of(host))[0]
   expect move.tiles.size + move.copies_left_out == 10 and 0 < move.tiles.size < 10
   expect court.with_tiles(move.tiles).tiles.size == 1 + move.tiles.size
+}
+
+// What the advice should say of a piece, going by trigonometry and by how many copies it outlines.
+fn model_advice(piece: Shape, host: Tile, symmetry: Symmetry, outlined: Size) -> Text {
+  (own, about) = (pattern.outline(host), pattern.center(host))
+  on_grid = model(piece, own, about, symmetry, false).size
+  (crowded, strays) = (on_grid - outlined, model(piece, own, about, symmetry, true).size - on_grid)
+  is_upright = model(own, own, about, Symmetry { is_mirrored: true }, true).size == 1
+  cure = if host.kind == :pentagon { "×5" } else if is_upright { "×2" } else { "×2 without Mirror" }
+  no_room = "but {crowded.with_noun("copy has", "copies have")} no room"
+  match (crowded, strays) {
+    (0, 0) => "It fits."
+    (_, 0) => "It fits, {no_room}."
+    (0, _) => "It fits, but {strays.with_noun("copy", "copies")} can't join up. Try {cure}."
+    else => "It fits, {no_room}, and {strays} can't join up. Try {cure}."
+  }
+}
+
+// The decagon that's aimed, without the rounding of its drawn corners.
+fn exact_outline(tab: test_tabs.BrowserTab, laid: [Tile]) -> Shape {
+  drawn = tab.attribute(test_tabs.css(".piece-outline"), "d")
+  ways = laid.flat_map(tile => tile.sides).map(side => Tile.against(:decagon, side, 0))
+  pattern.outline(
+    ways.first_where(it => picture.outlines_of([it]) == drawn) else panic("none is aimed")
+  )
+}
+
+test "round any piece, the advice tells copies with no room from those that can't join up"
+    with test_tabs {
+  set_time_limit(120s)
+
+  // Each kind that has a long axis is here upright or level, and slanting.
+  (kind, heading) = each(
+    (Kind.decagon, 0),
+    (Kind.pentagon, 0),
+    (Kind.pentagon, 1),
+    (Kind.bow_tie, 1),
+    (Kind.bow_tie, 0),
+    (Kind.rhombus, 1),
+    (Kind.rhombus, 4),
+    (Kind.hexagon, 4),
+    (Kind.hexagon, 1),
+  )
+
+  host = Tile(kind, Side { from: Point { a: 3, b: -1 }, heading })
+  far_off = Tile(:rhombus, Side { from: Point { a: 12 }, heading: 0 })
+  tab = playing.open_on(Courtyard().with_tiles([host, far_off]), Symmetry {})
+  playing.press_each(tab, "v left left enter")
+  expect playing.pivot_mark(tab) == path.pair(pattern.center(host))
+
+  // The pivot stays when its piece is lifted, and so does what suits it.
+  for is_lifted in [false, true] {
+    playing.press_each(tab, if is_lifted { "l left left enter 1 up" } else { "1 up" })
+    for folds in if is_lifted { [Folds.ten][..] } else { Folds.all[..] } {
+      tab.click("×{folds.count}")
+      for is_mirrored in [true, false] {
+        tab.click("Mirror")
+        piece = exact_outline(tab, [host, far_off])
+        outlined = playing.outlined(tab, ".copy-outlines").size
+        expect playing.advice(tab)
+          == model_advice(piece, host, Symmetry { folds, is_mirrored }, outlined)
+      }
+    }
+  }
 }
