@@ -40,6 +40,7 @@ The owner has settled these:
 - A dead end is a free side that reaches inside, where every piece, however turned, would overlap or be askew. The board marks and counts them, and the advice warns of a move that makes new ones.
 - Pave finishes the courtyard in one move, within five seconds, or changes nothing. It keeps your pieces, and adds only pieces that reach inside, and their copies. If yours have the symmetry that Repeat and Mirror show, round the center, so has the result. It favors decagons, and begins with one at the center if no piece reaches inside.
 - Repeat turns a move round the pivot, and Mirror reflects it in the upright line through the pivot, for laying and lifting alike. A move lays just the pieces that its preview showed. The wall and Pave keep to the center, wherever the pivot is.
+- The advice counts copies that are off the grid apart from those with no room, wherever they'd fall, and says that they "can't join up". It then suggests ×5 if the pivot's piece is a pentagon, ×2 if it's another that stands upright or lies level, and otherwise ×2 without Mirror. Any warning of dead ends comes last.
 - The pivot is marked while Repeat is above ×1, Mirror is on or you hold the Pivot tool, and never in a drawing or in New's pictures. Puzzles have no Pivot tool and no mark.
 - Moving the pivot isn't a move, and isn't saved. It changes no piece, no total and nothing that Undo would do. The pivot stays if you lift its piece, or undo or redo a move. It returns to the center on a reload, and by New, a drawing, a puzzle, or Undo or Redo across a new start.
 
@@ -48,7 +49,8 @@ Where the brief is silent, these were the choices:
 - With no wall, a star counts as enclosed once its decagon or pentagon has a neighbor on every side.
 - A piece is also refused if it would meet another along only part of a side, since their lines couldn't join.
 - A copy that has no room is left out, and the page says so beforehand.
-- So is a copy that's off the grid, which means that its corners can't be stored exactly, and no chain of pieces could ever join it to the rest. The page counts it among those with no room, even on open ground. Only the turns and reflections that bring the pivot's own piece onto itself stay on the grid. That's all of them for a decagon. A pentagon has ×5 and Mirror, and the other pieces have ×2, and Mirror if they stand upright or lie level.
+- So is a copy that's off the grid, which means that its corners can't be stored exactly, and no chain of pieces could ever join it to the rest. Only the turns and reflections that bring the pivot's own piece onto itself stay on the grid. That's all of them for a decagon. A pentagon has ×5 and Mirror, and the other pieces have ×2, and Mirror if they stand upright or lie level.
+- The Repeat that's suggested suits the piece that the pivot was put on, even once that's been lifted.
 - One tap moves the pivot, since there's nothing to preview. A double click or a double tap counts as one. Any piece whose middle is at the pivot counts as the same piece.
 - Each tab has its own pivot. It can't tell another tab's move from a new start, so after either the pivot stays if its piece is on the board, and otherwise returns to the center.
 - Starting the very courtyard that's already on the board sets its Repeat and Mirror, puts the pivot back at the center, and adds nothing to undo. For New's list, it's also the same courtyard if its pieces were laid in another order.
@@ -89,7 +91,7 @@ Here a *tile* is a piece, a *seam* is a side that two tiles share, and a *strap*
 | "Finished" means that no bare ground is left inside. | A courtyard is finished just when it has a wall, some side reaches inside, and every side that does has a tile across it. | That this is just when the tiles have all of the area inside, and that the page says so. |
 | Dead ends are marked, and warned of. | The dead ends are just the free sides that reach inside, where each piece, in each of the listed ways to set it there, would overlap a tile or be askew. Each one that a move is said to make is a dead end after it, and wasn't before. | That there are no other ways to set a piece. That the warning misses none. The marks and their number on the screen. |
 | Pave finishes the courtyard, or changes nothing. | The search isn't proved, so its answer is checked on every call. It's laid just if all of its tiles have room and they finish the courtyard. Then your tiles are all in place, and it's one move. Otherwise nothing changes. | That the search finds a paving, keeps the symmetry, adds only what reaches inside and its copies, and favors decagons. That a change calls it off. Its time limit, and paving with no worker, were only tried by hand. |
-| Repeat and Mirror copy a move round the pivot. | The copies are the piece's exact turns and reflections about the pivot, each once. Those that are off the grid are left out, and with the pivot at the center there are none of those. The courtyard accepts all of a move's tiles, and a copy on the grid is left out only if it has no room. A move is refused only if the piece has no room, or if copies that do have room would pass 600 pieces. That refusal correctly counts the pieces that it would lay, and those that there's still room for. | The order of the copies. Which turns suit which piece, and how many copies are off the grid. Finding the copies to lift, the warning that some are left out, and the wording of a refusal. That a move lays just what its preview showed. |
+| Repeat and Mirror copy a move round the pivot. | The copies are the piece's exact turns and reflections about the pivot, each once. Those that are off the grid are left out, and with the pivot at the center there are none of those. The courtyard accepts all of a move's tiles, and a copy on the grid is left out only if it has no room. The move counts just those as having no room, and never one that's off the grid. A move is refused only if the piece has no room, or if copies that do have room would pass 600 pieces. That refusal correctly counts the pieces that it would lay, and those that there's still room for. | The order of the copies. Which turns suit which piece, and how many copies are off the grid. Finding the copies to lift, the warning that some are left out and the Repeat that it suggests, and the wording of a refusal. That a move lays just what its preview showed. |
 | Moving the pivot isn't a move. | Choosing a piece puts the pivot exactly in its middle, which is the mean of its corners. Choosing it again, or bare ground, puts the pivot at the center. That changes nothing else in the game, Undo's history included. A move leaves the pivot alone, and so does undoing it. In the tab where you choose them, a new start, a puzzle, and Undo or Redo across a new start put it at the center. | Finding the piece that's pointed at. The mark and the advice. That the pivot isn't saved or put in a drawing, and that Pave ignores it. |
 | A saved courtyard comes back the same. | Every courtyard reads back from its plan, with its wall. | That the plan is saved after each move, and is found again in a drawing. That it's kept where a crash can't lose it, and that a tab doesn't save over another's moves, unless both move within a few milliseconds. |
 | The last eight courtyards that you replaced are kept. | Adding one to New's list keeps it and the seven newest that were there, each with its Repeat and Mirror. | That New and opening a drawing add your courtyard, unless it's a ready-made design or the very one that you start, and that it comes back with its Repeat and Mirror. That nothing is saved over it until it's listed, and that a failed save leaves what was saved as it was. |

@@ -1,5 +1,6 @@
 // The line under the courtyard, which says what just happened or what to do next.
 import icons { Icon }
+import ./fitting { Move }
 import ./hand { Report }
 import ./paving
 import ./pivot { Pivot, central }
@@ -8,8 +9,10 @@ import ./yard
 pub view Advice() {
   line = hand.report else suggestion()
 
-  // What's said about a wall often takes two lines, which could reach the zoom buttons.
-  is_long = line.text.size > if yard.wall == :unwalled { 80 } else { 50 }
+  // What's said about a wall, or copies that can't join up, often takes two lines, which could reach
+  // the zoom buttons.
+  has_strays = hand.report is none and hand.move is some(move) and move.copies_off_grid > 0
+  is_long = has_strays or line.text.size > if yard.wall == :unwalled { 80 } else { 50 }
 
   <p class="advice" class.refused={line.is_refusal} class.long={is_long} role="status">
     {line.text}
@@ -63,16 +66,32 @@ fn about_laying() -> Text {
     text.add(" and closes {hand.would_fill.size.with_noun("ribbon", "ribbons")}")
   }
 
-  if hand.move is some(move) and move.copies_left_out > 0 {
-    text.add(", but {move.copies_left_out.with_noun("copy has", "copies have")} no room")
-  }
-
-  text.add(".")
+  text.add(if hand.move is some(move) { about_copies(move) } else { "." })
   if not hand.new_dead_ends.is_empty() {
     text.add(" It leaves {hand.new_dead_ends.size.with_noun("new dead end", "new dead ends")}.")
   }
 
   text
+}
+
+// Ends the sentence that says that the piece fits.
+fn about_copies(move: Move) -> Text {
+  (crowded, strays) = (move.copies_without_room, move.copies_off_grid)
+  no_room = ", but {crowded.with_noun("copy has", "copies have")} no room"
+  cant_join = "can't join up. Try {repeat_that_suits(yard.pivot)}."
+  match (crowded, strays) {
+    (0, 0) => "."
+    (_, 0) => "{no_room}."
+    (0, _) => ", but {strays.with_noun("copy", "copies")} {cant_join}"
+    else => "{no_room}, and {strays} {cant_join}"
+  }
+}
+
+// The pivot's piece may have been lifted, but its place tells what that was. Only a star's middle
+// keeps a fifth of a turn on the grid, and only an upright or level piece's keeps a reflection.
+fn repeat_that_suits(pivot: Pivot) -> Text {
+  if pivot.shift_to(pivot, 2) is not none { return "×5" }
+  if pivot.mirrored().shift_to(pivot, 0) is not none { "×2" } else { "×2 without Mirror" }
 }
 
 fn about_lifting() -> Text {

@@ -17,7 +17,8 @@ pub data Move {
   piece: Tile,
   refusal: Refusal? = none,
   tiles: List<Tile> = [],
-  copies_left_out: Int = 0,
+  copies_without_room: Int = 0,
+  copies_off_grid: Int = 0,
 }
 
 spec fn are_the_copies_with_room(tiles: [Tile], copies: [Tile], laid: [Tile]) -> Bool {
@@ -58,13 +59,14 @@ pub fn Move.new(courtyard: Courtyard, piece: Tile, symmetry: Symmetry, pivot: Pi
   claim courtyard.has_room_for(result.tiles)
 
   // Its tiles are all copies of the piece, and one on the grid is left out only if it has no room.
+  // Just those are counted as having none.
   claim if result.refusal is none and symmetry.repeat(piece, pivot: pivot) returns copies {
     (every tile in result.tiles { copies.has(tile) })
       and (every tile in copies {
         result.tiles.has(tile) or not (has_room(tile, laid) and has_room(tile, result.tiles))
       })
-      and result.tiles.size + result.copies_left_out
-        == copies.size + symmetry.count_off_grid(piece, pivot)
+      and result.tiles.size + result.copies_without_room == copies.size
+      and result.copies_off_grid == symmetry.count_off_grid(piece, pivot)
   }
 
   if clash(piece, courtyard.tiles) is some(refusal) { return Move { piece, refusal } }
@@ -87,8 +89,8 @@ pub fn Move.new(courtyard: Courtyard, piece: Tile, symmetry: Symmetry, pivot: Pi
   prove are_the_copies_with_room(tiles, wanted, laid)
   room = max_tiles - courtyard.tiles.size
   if tiles.size > room { return Move { piece, refusal: :full(tiles.size, room) } }
-  copies_left_out = wanted.size - tiles.size + symmetry.count_off_grid(piece, pivot)
-  Move { piece, copies_left_out, tiles }
+  copies_off_grid = symmetry.count_off_grid(piece, pivot)
+  Move { piece, copies_without_room: wanted.size - tiles.size, copies_off_grid, tiles }
 }
 
 // Each way to set a piece against `seam`. Those that fit come first, led by the snuggest.
@@ -104,7 +106,8 @@ pub fn moves(
   })
 
   ways.sorted_by(move => {
-    (move.refusal is not none, move.copies_left_out, -shared_sides(move.piece, courtyard.tiles))
+    left_out = move.copies_without_room + move.copies_off_grid
+    (move.refusal is not none, left_out, -shared_sides(move.piece, courtyard.tiles))
   })
 }
 

@@ -16,7 +16,7 @@ test "copies that have no room are left out" {
   seams = courtyard.free_sides()
   courtyard.lay(Tile.against(:bow_tie, seams[5], 0))
   move = moves(courtyard, :pentagon, seams[0], tenfold)[0]
-  expect move.tiles.size == 9 and move.copies_left_out == 1
+  expect move.tiles.size == 9 and move.copies_without_room == 1
 }
 
 test "the courtyard accepts every tile of a move" {

@@ -82,7 +82,7 @@ test "a move leaves out the copies that are off the grid, and counts them" {
   court = Courtyard().with_tiles([host])
   symmetry = Symmetry { folds, is_mirrored: false }
   move = fitting.moves(court, :pentagon, host.sides[0], symmetry, pivot: Pivot.middle_of(host))[0]
-  expect (move.tiles.size, move.copies_left_out) == (laid, left_out)
+  expect (move.tiles.size, move.copies_off_grid, move.copies_without_room) == (laid, left_out, 0)
 }
 
 test "round a pivot at the edge of the ground, copies that would be too far out are left out" {
@@ -90,7 +90,7 @@ test "round a pivot at the edge of the ground, copies that would be too far out 
   court = Courtyard().with_tiles([host])
   tenfold = Symmetry { folds: :ten }
   move = fitting.moves(court, :pentagon, host.sides[7], tenfold, pivot: Pivot.middle_of(host))[0]
-  expect move.tiles.size + move.copies_left_out == 10 and 0 < move.tiles.size < 10
+  expect move.tiles.size + move.copies_without_room == 10 and 0 < move.tiles.size < 10
   expect court.with_tiles(move.tiles).tiles.size == 1 + move.tiles.size
 }
 

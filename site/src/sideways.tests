@@ -5,6 +5,7 @@ import ./plan
 import ./playing { click_at, click_each, press_each }
 import ./puzzle { Puzzle }
 import ./samples
+import ./survey
 
 with test_tabs
 
@@ -171,4 +172,53 @@ test "on a phone either way up, a tap moves the pivot, and nothing covers its ma
   expect playing.advice(tab).contains("bare ground")
   expect_apart_and_in_sight(tab, parts, width, height)
   expect not tab.overflows_horizontally(css("html, .tray, .tray button, .advice"))
+}
+
+test "at any size, all the advice about copies that can't join up shows, and covers no control" {
+  set_time_limit(120s)
+  has_touch = each(true, false)
+  tab = open_phone(has_touch: has_touch)
+  (laid, buttons, keys, said) = each(
+    ("p1:0,0,0,0", "×2 Mirror", "1 down down", "1 copy can't join up. Try ×5."),
+    (
+      "p1:0,0,0,0",
+      "×10 Mirror",
+      "1 down down",
+      "3 copies have no room, and 5 can't join up. Try ×5.",
+    ),
+    (
+      "wall:12 b1:0,0,0,0 p5:-1,0,0,0",
+      "×10",
+      "3 up left",
+      "2 copies have no room, and 16 can't join up. Try ×2 without Mirror. It leaves 6 new dead ends.",
+    ),
+  )
+
+  tab.store(:unsent, "plan", json.encode(laid))
+  click_each(tab, buttons.words().list())
+  press_each(tab, "v right right enter {keys}")
+  expect playing.advice(tab) == "It fits, but {said}"
+  aimed = survey.shapes_in(tab.attribute(css(".piece-outline"), "d") else "")[0]
+  at = survey.corner_at(aimed, 0)
+    .mix(survey.corner_at(aimed, 1), 0.5)
+    .mix(survey.corner_at(aimed, 3), 0.1)
+  for (width, height) in [
+    (568, 320), (844, 390), (390, 800), (320, 640), (640, 600), (832, 600), (929, 600), (1024, 600),
+    (1280, 800),
+  ] {
+    tab.resize(width, height)
+
+    // A mouse's aim has no buttons beside it.
+    if not has_touch { tab.point_at(playing.ground, at.x, at.y) }
+    expect playing.advice(tab).contains("can't join up")
+    line = tab.bounding_box(css(".advice"))
+    expect_apart_and_in_sight(
+      tab,
+      css(".advice, main button, .toolbar button, .turn-tip"),
+      width,
+      height,
+    )
+    expect not line.overlaps(tab.bounding_box(css(".tray")))
+    expect not tab.overflows_horizontally(css("html, .advice"))
+  }
 }
