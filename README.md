@@ -67,7 +67,18 @@ Where the brief is silent, these were the choices:
 - Lifting pieces may leave islands.
 - A courtyard holds up to 600 pieces, each within 10,000 steps of the center.
 
-**Pave's limit.** It gives up after trying 20,000 pieces at ×1, or about 4,000 at ×10 with Mirror, or after four seconds if that comes first. It's likeliest to miss a paving among many scattered islands, or one that needs nearly all 600 pieces, as when copies have to fill the corners of a large Oblong. At its own repeat, the Winding stream isn't paved in the largest Oblongs, such as 26 by 26 or 18 by 30. If its worker can't be loaded, it tries a fifth as many.
+## Limits
+
+- Opening the oldest of eight earlier courtyards drops it from the list if it replaces unlisted work, so after Undo and a reload it's gone.
+- An empty courtyard that has a wall counts as your work, so New lists it as "0 pieces", and it can push a real one off a full list.
+- Another tab's New leaves your pivot off center if the new courtyard has a piece in the same place, and any move there puts it back at the center if you've lifted its piece.
+- A crash keeps your pieces, but can lose a recent change to their Repeat and Mirror.
+- At its own repeat, the Winding stream isn't paved in the largest Oblongs, such as 26 by 26, 30 by 30 or 18 by 30.
+- If Pave's worker is slow to load, as on a stalled connection, Pave says "No paving found" and advises lifting pieces, though they aren't to blame.
+- "0 dead ends" can show on a courtyard that can't be finished, with nothing to show where, since a gap may lead to a dead end only a move or two later.
+- Dragging a puzzle's last piece of a kind from the tray lays it, but the advice says "You have no more of those.", and the spent piece stays in hand.
+
+**Pave's limit.** It gives up after trying 20,000 pieces at ×1, or about 4,000 at ×10 with Mirror, or after four seconds if that comes first. It's likeliest to miss a paving among many scattered islands, or one that needs nearly all 600 pieces, as when copies have to fill the corners of a large Oblong. If its worker can't be loaded, it tries a fifth as many.
 
 ## The rules, and how they're kept
 
@@ -98,6 +109,8 @@ Here a *tile* is a piece, a *seam* is a side that two tiles share, and a *strap*
 | Undo takes back a move. | Straight after a move, Undo restores the board and leaves Repeat and Mirror alone. Straight after a new start, it restores your own courtyard, with the Repeat and Mirror that it had. Redo and Undo cancel each other exactly, Repeat and Mirror included, except that a pivot which they put back at the center stays there. | That earlier moves and starts are remembered too, up to 200. That Repeat and Mirror are saved, and shared between tabs. A crash can lose a recent change to them. |
 | A puzzle keeps to its stock, and your own courtyard waits. | No more pieces of a kind can be laid than are in stock, and the ruin's own can't be lifted, even by way of Undo. Starting a puzzle, playing it and going back by My courtyard change neither your own courtyard nor its history. Leaving by New or a drawing is a new start, which does replace your own. | That a puzzle is never saved over your own courtyard. That each puzzle can be solved, its hints and how they move the view, and when it counts as solved. |
 
+Aiming is only tested: that a click lays or lifts what's outlined after the view has moved, that the second half of a double click in a dialog is dropped, and what the advice says.
+
 The tests of random play read the board back from the SVG after each move, and work out from it what the totals, the saved plan and a puzzle's stock should be.
 
 ## The code
@@ -113,4 +126,4 @@ It's all in site/src.
 | State and input | yard, hand, paving, camera, pointing, echoes, commands |
 | Views | app, board, garden, flowers, masonry, life, preview, tray, walling, toolbar, advice, sheet, help, gallery, puzzling, drawing, saving |
 
-The page uses Stet's look, icons, dialog, toasts, tooltips, shortcuts, the file button of uploads, extra/undo, extra/gestures and the buttons of extra/zoomable. It leaves out the Zoomable frame, which is for a picture with edges, as this ground has none. On a phone the wall's settings are in the same dialog as New and Puzzles use, and not in a popover, so that they don't lie over controls that still work.
+The page uses Stet's look, icons, dialog, toasts, tooltips, shortcuts, the file button of uploads, extra/undo, extra/gestures and the buttons of extra/zoomable. It leaves out the Zoomable frame, which is for a picture with edges, as this ground has none. It tells a double click through a dialog without extra/gestures' Taps, which hears only one element's events, and only once a press is over. On a phone the wall's settings are in the same dialog as New and Puzzles use, and not in a popover, so that they don't lie over controls that still work.
