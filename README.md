@@ -58,6 +58,7 @@ Where the brief is silent, these were the choices:
 - A tab whose changes couldn't be saved never saves over what another tab has saved since. It either follows that tab, or goes on saying that it can't save until it's reloaded.
 - A press counts as that second half if it's within 25 pixels of the one that closed the dialog, and within half a second of its going.
 - After a dialog, the arrows or a finger, a resting mouse takes the aim back when it clicks or you zoom, unless an aim of theirs is still set. A click then takes that aim if it's in sight, and otherwise only aims at what's under the mouse.
+- Holding Enter down counts as one press.
 - An outline is well in sight if it has 8 pixels to spare all round. In a window so small that the page scrolls, Hint also scrolls back to the ground.
 - A new wall is 20 wide, and an Oblong 14 high, until you change that. Changing between Round and Oblong keeps the width. A size is taken at Enter, at a step of its arrows or on leaving its field, and a wrong one is put back.
 - If your pieces lack the symmetry that Repeat and Mirror show, Pave lays no copies.

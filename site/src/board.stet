@@ -27,7 +27,7 @@ pub view Board() {
       role="application"
       aria-label="The courtyard"
       tabindex="0"
-      on.keydown.enter={hand.use()}
+      on.keydown.enter={if not event.repeat { hand.use() }}
       on.pointerenter={pointing.locate(event)}
       on.pointerdown={pointing.press(event)}
       on.pointermove={pointing.move(event)}

@@ -66,6 +66,7 @@ task follow_the_ground {
 fn is_main_button(event: PointerEvent) -> Bool { event.button == 0 and not event.ctrl }
 
 pub fn press(event: PointerEvent) {
+  // The mouse may not have moved since a dialog closed, or since the keys had the aim.
   if not (event.touch or event.pen or @has_taken_aim or hand.is_pinned) { aim(event) }
   if is_main_button(event) { @on_ground.press(event) } else { hand.turn() }
 }

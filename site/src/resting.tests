@@ -174,3 +174,18 @@ test "a click works where a dialog has left the mouse" {
   click_unmoved(tab)
   expect pieces(tab) == "1 piece"
 }
+
+test "holding Enter lays once, though the view backs away and the mouse finds another edge" {
+  set_time_limit(120s)
+  tab = open_holding("Decagon")
+  tab.point_at(ground, 500.0, -560.0)
+  tab.focus(ground)
+  tab.key_down("enter")
+  laid = pieces(tab)
+  for _ in 0..5 {
+    wait(100ms)
+    tab.key_repeat("enter")
+  }
+
+  expect laid != "66 pieces" and pieces(tab) == laid and advice(tab).contains("laid")
+}
