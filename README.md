@@ -56,7 +56,7 @@ Where the brief is silent, these were the choices:
 - Starting the very courtyard that's already on the board sets its Repeat and Mirror, puts the pivot back at the center, and adds nothing to undo. For New's list, it's also the same courtyard if its pieces were laid in another order.
 - A new start is saved whole or not at all, so the oldest earlier courtyard is dropped only once the new one is saved too. Meanwhile New shows the list as it will be. If you go back to a courtyard that couldn't be listed, it no longer counts as replaced, and your moves on it are saved if there's room.
 - A tab whose changes couldn't be saved never saves over what another tab has saved since. It either follows that tab, or goes on saying that it can't save until it's reloaded.
-- A press counts as that second half if it's within 25 pixels of the one that closed the dialog, and within half a second of its going.
+- A press counts as that second half if it's within 25 pixels of the one that closed the dialog, and comes within half a second after the dialog has gone.
 - After a dialog, the arrows or a finger, a resting mouse takes the aim back when it clicks or you zoom, unless an aim of theirs is still set. A click then takes that aim if it's in sight, and otherwise only aims at what's under the mouse.
 - Holding Enter down counts as one press.
 - An outline is well in sight if it has 8 pixels to spare all round. In a window so small that the page scrolls, Hint also scrolls back to the ground.

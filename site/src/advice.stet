@@ -9,8 +9,8 @@ import ./yard
 pub view Advice() {
   line = hand.report else suggestion()
 
-  // What's said about a wall, or copies that can't join up, often takes two lines, which could reach
-  // the zoom buttons.
+  // What's said about a wall, or copies that can't join up, often takes two lines, which could
+  // reach the zoom buttons.
   has_strays = hand.report is none and hand.move is some(move) and move.copies_off_grid > 0
   is_long = has_strays or line.text.size > if yard.wall == :unwalled { 80 } else { 50 }
 

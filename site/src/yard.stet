@@ -174,6 +174,8 @@ pub fn start_over(courtyard: Courtyard, symmetry: Symmetry?) {
   }
 
   @game.start_over(courtyard, symmetry else @game.repeat())
+
+  // The player may be going back to one that's still waiting to be listed.
   for edit work in @unlisted {
     if work.plan == plan.write(courtyard) { work.start = @game.start() }
   }
