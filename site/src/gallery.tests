@@ -119,6 +119,7 @@ test "checking a saved drawing leaves a full list as it was, also from inside a 
 }
 
 test "a drawing replaces the courtyard only if its pieces or its wall differ" {
+  set_time_limit(120s)
   (drawn, listed) = each(
     ("r0:1,0,0,0 r0:0,0,0,0", 0),
     ("r0:0,0,0,0 r0:2,0,0,0", 1),

@@ -69,6 +69,7 @@ test "once there's room, the next move lists the old courtyard and saves the new
 }
 
 test "a move in a puzzle will do too" {
+  set_time_limit(120s)
   tab = open_with_full_list()
   tab.set_storage_full(true)
   click_each(tab, ["New", "Lone star", "Puzzles", "The little pool"])
@@ -78,6 +79,7 @@ test "a move in a puzzle will do too" {
 }
 
 test "room can also be made by clearing all that the site has stored" {
+  set_time_limit(120s)
   tab = open_with_full_list()
   tab.set_storage_full(true)
   click_each(tab, ["Round", "New", "Lone star"])

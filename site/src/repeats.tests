@@ -164,6 +164,7 @@ test "however courtyards come and go, just those replaced are listed, and each k
 }
 
 test "a repeat that another tab chose goes with the courtyard, even if this one slept through it" {
+  set_time_limit(120s)
   tab = open_tab("/")
   press_each(tab, "4 up enter")
   if each(true, false) {

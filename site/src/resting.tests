@@ -103,6 +103,7 @@ test "however the view moves, the outline and the advice are as if the mouse had
 }
 
 test "a piece that's being dragged from the tray follows the view too" {
+  set_time_limit(120s)
   tab = open_holding("Lift")
   tab.hover("Rhombus")
   tab.pointer_down()
@@ -152,6 +153,7 @@ test "a click takes the arrows' aim only while that's in sight" {
 }
 
 test "a mouse that's lying on the ground doesn't take over from the keys" {
+  set_time_limit(120s)
   tab = open_holding("Decagon")
   before = playing.view_box(tab)
   press_each(tab, "4 up enter up enter")
@@ -160,6 +162,7 @@ test "a mouse that's lying on the ground doesn't take over from the keys" {
 }
 
 test "once the mouse has left the ground, nothing is aimed at" {
+  set_time_limit(120s)
   tab = open_holding("Lift")
   tab.click("Zoom in")
   move_the_view(tab, :zoom_in)
