@@ -1,89 +1,38 @@
 # Courtyard of Woven Stars
 
-A garden to lay from the five girih tiles of Persian architecture. The lines on the tiles run on across every seam. A ribbon that closes fills with water and goldfish, an enclosed star becomes a flower bed, and the other ribbons stay paths for strollers.
+This is a web page on which you lay out a garden from the five girih tiles of Persian architecture: the decagon, the pentagon, the bow tie, the rhombus and the long hexagon. The lines on the pieces run on across every seam, and join into ribbons. A ribbon that closes fills with water and goldfish, an enclosed star becomes a flower bed, and the other ribbons stay paths for strollers. You can build freely or solve puzzles, and save what you make as a drawing.
 
-It's a page of HTML and SVG, written in Stet. Stet's pages are experimental, and this one has been tried only in Chromium.
+## Starting the page
 
-    stet run --watch    # serves it at http://127.0.0.1:8080 (needs Node 22.15 or later)
-    stet test           # needs Chromium too
-    stet prove
-    stet release        # writes the site to site/dist
+The page is made of HTML and SVG, and is written in Stet. You need Stet, and Node 22.15 or later. Run this in the project's folder, and then open http://127.0.0.1:8080 in a browser:
+
+    stet run --watch
+
+Stet's pages are experimental, and this one has been tried only in Chromium.
+
+## Laying a first pool
+
+A first visit opens on a ready-made courtyard, the Rose court. To make a pool of your own:
+
+1. Choose **New**, and then **Lone star**. The board now has one decagon.
+2. Press **2** to take the pentagon, **Up** to aim it at the top of the decagon, and **Enter** to lay it. It's copied all round, and the advice under the board says "10 pieces laid. 1 star came into flower."
+3. Press **5** to take the long hexagon, and **Up** to aim it. The advice says "It fits and closes 1 ribbon, but 10 copies have no room." Those ten are its reflections, which the pool doesn't need.
+4. Press **Enter**. The totals now show 1 ribbon of water, 11 flower beds, 40 paths and 21 pieces.
 
 ## How to play
 
-- **Choose a piece and click beside a free edge,** or drag it there from the tray. R or a right click turns it. On a touch screen, one tap shows the piece and a second lays it. The arrows and Enter work too, and ? lists the keys.
-- **Repeat and Mirror** copy each move round the pivot, which makes ribbons much easier to close. For a first pool, choose New and Lone star, and lay a pentagon and then a long hexagon.
+- **To lay a piece,** choose it and click beside a free edge, or drag it there from the tray. R or a right click turns it. On a touch screen, one tap shows the piece and a second lays it. The arrows and Enter work too, and ? lists the keys.
+- **Repeat and Mirror** copy each move round the pivot, which makes ribbons much easier to close.
 - **Pivot** (V) moves the pivot from the center to the middle of any piece. Choose that piece again, or bare ground, to put it back.
-- **Lift** takes pieces out, and **Trace** shows where a ribbon goes. Drag to pan, and scroll or pinch to zoom.
-- **Wall** puts a Round or Oblong wall round the center, from 4 to 30 sides of a piece across. Sides that no piece fits are then marked as dead ends, and **Pave** lays the rest of the pieces for you.
+- **Lift** takes pieces out, and **Trace** shows where a ribbon goes.
+- **To look around,** drag the ground, and scroll or pinch to zoom.
+- **Wall** puts a Round or Oblong wall round the center. Sides that no piece fits are then marked as dead ends, and **Pave** lays the rest of the pieces for you.
 - **Puzzles** has six ruined courtyards to bring the water back to, with hints.
 - **Save drawing** downloads an SVG, which New can open again.
 
-The browser keeps your own courtyard, the last eight that you built and then replaced, which New lists, and which puzzles you've solved. It doesn't keep Undo's history, which a move in another tab also clears.
+## What's proved, and what's only tested
 
-The owner has settled these:
-
-- When Undo or Redo brings a courtyard back across a new start, it has the Repeat and Mirror that it had when it last left the board. Undoing or redoing a move leaves them alone, and changing them isn't a move.
-- An earlier courtyard has the Repeat and Mirror that it had when it was last put on the list. Opening a drawing leaves them alone, and so does a courtyard that was listed before they were kept.
-- A move that would pass 600 pieces is refused whole, since part of a ring would spoil the pattern. The page says how many pieces it would lay, and how many more there's room for. Only at 600 does it say that there's no room.
-- A phone that's held sideways, from 568×320 to 844×390, shows every control, the totals and a puzzle's goal without scrolling, and nothing covers anything else. The motto and a puzzle's story go, and on the shortest so does the title. On any phone, the wall's settings are behind one button.
-- Hint moves the view until all of its outline is in sight, clear of the advice and the buttons. It zooms out only if it must, and never zooms in. If the outline is already well in sight, the view stays still.
-- A half-done puzzle isn't kept. A reload, leaving it or choosing it again starts it afresh.
-- Eight earlier courtyards are enough. Replacing a ninth drops the oldest, and only a saved drawing lasts for good. Starting the very courtyard that you have replaces nothing, even from inside a puzzle, and leaves the list exactly as it was.
-- With no room to list your courtyard, a new one still takes the board, but isn't saved. The page says that your changes couldn't be saved, and a reload brings yours back, with its Repeat and Mirror. Once there's room, your next move lists the old one and saves the new.
-- When a click or tap closes a dialog, the second half of a double click or double tap does nothing to what was behind it.
-- Whenever the view moves under a resting mouse, the outline, the advice and the click go by what's now under it. An aim that the arrows or a finger set stays on its place, and a move's message stays until you aim again.
-- With Trace, aiming at a ribbon by mouse, arrows or touch replaces any earlier message with that ribbon's description.
-- The wall never moves, removes or refuses a piece. It belongs to the courtyard, and changing it is a move. Ready-made designs, puzzles and older saves have none. What's outside it is dimmed on the board, and cut off in a drawing and in New's pictures.
-- A side reaches inside if some of it is inside the wall, and touching isn't enough. A ribbon holds water just when it's closed and its middle line stays inside, never touching the wall. A star flowers just when one or more of its tile's sides reach inside, and each of those has a neighbor. Paths and pieces are counted inside and out.
-- The page says "Finished" just while no bare ground is left inside the wall, however thin.
-- A dead end is a free side that reaches inside, where every piece, however turned, would overlap or be askew. The board marks and counts them, and the advice warns of a move that makes new ones.
-- Pave finishes the courtyard in one move, within five seconds, or changes nothing. It keeps your pieces, and adds only pieces that reach inside, and their copies. If yours have the symmetry that Repeat and Mirror show, round the center, so has the result. It favors decagons, and begins with one at the center if no piece reaches inside.
-- Repeat turns a move round the pivot, and Mirror reflects it in the upright line through the pivot, for laying and lifting alike. A move lays just the pieces that its preview showed. The wall and Pave keep to the center, wherever the pivot is.
-- The advice counts copies that are off the grid apart from those with no room, wherever they'd fall, and says that they "can't join up". It then suggests ×5 if the pivot's piece is a pentagon, ×2 if it's another that stands upright or lies level, and otherwise ×2 without Mirror. Any warning of dead ends comes last.
-- The pivot is marked while Repeat is above ×1, Mirror is on or you hold the Pivot tool, and never in a drawing or in New's pictures. Puzzles have no Pivot tool and no mark.
-- Moving the pivot isn't a move, and isn't saved. It changes no piece, no total and nothing that Undo would do. The pivot stays if you lift its piece, or undo or redo a move. It returns to the center on a reload, and by New, a drawing, a puzzle, or Undo or Redo across a new start.
-
-Where the brief is silent, these were the choices:
-
-- With no wall, a star counts as enclosed once its decagon or pentagon has a neighbor on every side.
-- A piece is also refused if it would meet another along only part of a side, since their lines couldn't join.
-- A copy that has no room is left out, and the page says so beforehand.
-- So is a copy that's off the grid, which means that its corners can't be stored exactly, and no chain of pieces could ever join it to the rest. Only the turns and reflections that bring the pivot's own piece onto itself stay on the grid. That's all of them for a decagon. A pentagon has ×5 and Mirror, and the other pieces have ×2, and Mirror if they stand upright or lie level.
-- The Repeat that's suggested suits the piece that the pivot was put on, even once that's been lifted.
-- One tap moves the pivot, since there's nothing to preview. A double click or a double tap counts as one. Any piece whose middle is at the pivot counts as the same piece.
-- Each tab has its own pivot. It can't tell another tab's move from a new start, so after either the pivot stays if its piece is on the board, and otherwise returns to the center.
-- Starting the very courtyard that's already on the board sets its Repeat and Mirror, puts the pivot back at the center, and adds nothing to undo. For New's list, it's also the same courtyard if its pieces were laid in another order.
-- A new start is saved whole or not at all, so the oldest earlier courtyard is dropped only once the new one is saved too. Meanwhile New shows the list as it will be. If you go back to a courtyard that couldn't be listed, it no longer counts as replaced, and your moves on it are saved if there's room.
-- A tab whose changes couldn't be saved never saves over what another tab has saved since. It either follows that tab, or goes on saying that it can't save until it's reloaded.
-- A press counts as that second half if it's within 25 pixels of the one that closed the dialog, and comes within half a second after the dialog has gone.
-- After a dialog, the arrows or a finger, a resting mouse takes the aim back when it clicks or you zoom, unless an aim of theirs is still set. A click then takes that aim if it's in sight, and otherwise only aims at what's under the mouse.
-- Holding Enter down counts as one press.
-- An outline is well in sight if it has 8 pixels to spare all round. In a window so small that the page scrolls, Hint also scrolls back to the ground.
-- A new wall is 20 wide, and an Oblong 14 high, until you change that. Changing between Round and Oblong keeps the width. A size is taken at Enter, at a step of its arrows or on leaving its field, and a wrong one is put back.
-- If your pieces lack the symmetry that Repeat and Mirror show, Pave lays no copies.
-- Changing the courtyard, Repeat or Mirror while Pave is working calls it off. Moving the pivot doesn't.
-- Strollers turn back at the last seam before the wall.
-- In a window under 784 pixels high, the motto makes way for the wall's settings.
-- Lifting pieces may leave islands.
-- A courtyard holds up to 600 pieces, each within 10,000 steps of the center.
-
-## Limits
-
-- Opening the oldest of eight earlier courtyards drops it from the list if it replaces unlisted work, so after Undo and a reload it's gone.
-- An empty courtyard that has a wall counts as your work, so New lists it as "0 pieces", and it can push a real one off a full list.
-- Another tab's New leaves your pivot off center if the new courtyard has a piece in the same place, and any move there puts it back at the center if you've lifted its piece.
-- A crash keeps your pieces, but can lose a recent change to their Repeat and Mirror.
-- At its own repeat, the Winding stream isn't paved in the largest Oblongs, such as 26 by 26, 30 by 30 or 18 by 30.
-- If Pave's worker is slow to load, as on a stalled connection, Pave says "No paving found" and advises lifting pieces, though they aren't to blame.
-- "0 dead ends" can show on a courtyard that can't be finished, with nothing to show where, since a gap may lead to a dead end only a move or two later.
-- Dragging a puzzle's last piece of a kind from the tray lays it, but the advice says "You have no more of those.", and the spent piece stays in hand.
-
-**Pave's limit.** It gives up after trying 20,000 pieces at ×1, or about 4,000 at ×10 with Mirror, or after four seconds if that comes first. It's likeliest to miss a paving among many scattered islands, or one that needs nearly all 600 pieces, as when copies have to fill the corners of a large Oblong. If its worker can't be loaded, it tries a fifth as many.
-
-## The rules, and how they're kept
-
-Three gaps apply to every rule below:
+The rules of the garden itself are proved for every input: that corners are exact, that no two pieces overlap, that ribbons alternate over and under, and that only closed ones hold water. The controls, the aiming, the advice, the drawing and the saving are only tested. The table below gives the details, and three gaps apply to every row of it:
 
 - The proofs cover the rules, and not the page round them. It's only tested that the controls give a rule the piece, the pivot, the Repeat and the wall that you chose, and that its answer is what's drawn and saved.
 - They don't rule out a panic or an endless loop.
@@ -114,9 +63,108 @@ Aiming is only tested: that a click lays or lifts what's outlined after the view
 
 The tests of random play read the board back from the SVG after each move, and work out from it what the totals, the saved plan and a puzzle's stock should be.
 
+## The rules
+
+### Pieces, water and flowers
+
+- A piece is refused if it would overlap another. It's also refused if it would be askew, meeting another along only part of a side, since their lines couldn't join. Lifting pieces may leave islands.
+- A courtyard holds up to 600 pieces, each within 10,000 steps of the center. A move that would pass 600 is refused whole, since part of a ring would spoil the pattern. The page says how many pieces it would lay, and how many more there's room for. Only at 600 does it say that there's no room.
+- A ribbon holds water just when it's closed and its middle line stays inside any wall, never touching it.
+- A decagon's or a pentagon's star flowers just when one or more of the piece's sides reach inside the wall, and each of those has a neighbor. A side reaches inside if some of it is inside, and touching isn't enough. With no wall, the star needs a neighbor on every side.
+
+### Repeat, Mirror and copies
+
+- Repeat turns a move round the pivot, and Mirror reflects it in the upright line through the pivot, for laying and lifting alike. A move lays just the pieces that its preview showed.
+- A copy is left out if it has no room, or if it's off the grid. That means that its corners can't be stored exactly, and no chain of pieces could ever join it to the rest.
+- Only the turns and reflections that bring the pivot's own piece onto itself stay on the grid. That's all of them for a decagon. A pentagon has ×5 and Mirror, and the other pieces have ×2, and Mirror if they stand upright or lie level.
+- The advice says beforehand how many copies will be left out. It counts those that are off the grid apart from those with no room, wherever they'd fall, and says that they "can't join up". It then suggests what suits the piece that the pivot was put on, even once that's been lifted: ×5 for a pentagon, ×2 for another that stands upright or lies level, and otherwise ×2 without Mirror.
+
+### The pivot
+
+- One tap moves the pivot, since there's nothing to preview, and a double click or a double tap counts as one. Any piece whose middle is at the pivot counts as the same piece, so choosing it puts the pivot back.
+- Moving the pivot isn't a move, and isn't saved. It changes no piece, no total and nothing that Undo would do, and it doesn't call Pave off. The wall and Pave keep to the center, wherever the pivot is.
+- The pivot stays if you lift its piece, or undo or redo a move. It returns to the center on a reload, and by New, a drawing, a puzzle, or Undo or Redo across a new start.
+- Each tab has its own pivot. A tab can't tell another's move from a new start, so after either its pivot stays if that piece is on the board, and otherwise returns to the center.
+- The pivot is marked while Repeat is above ×1, Mirror is on or you hold the Pivot tool, and never in a drawing or in New's pictures. Puzzles have no Pivot tool and no mark.
+
+### The wall
+
+- The wall never moves, removes or refuses a piece. It belongs to the courtyard, and changing it is a move. Ready-made designs, puzzles and older saves have none.
+- A wall is from 4 to 30 sides of a piece across. A new one is 20 wide, and an Oblong 14 high, until you change that. Changing between Round and Oblong keeps the width. A size is taken at Enter, at a step of its arrows or on leaving its field, and a wrong one is put back.
+- What's outside the wall is dimmed on the board, and cut off in a drawing and in New's pictures. Paths and pieces are counted inside and out. Strollers turn back at the last seam before the wall.
+- The page says "Finished" just while no bare ground is left inside the wall, however thin.
+- A dead end is a free side that reaches inside, where every piece, however turned, would overlap or be askew. The board marks and counts them. The advice warns of a move that makes new ones, after anything that it says about copies.
+
+### Pave
+
+- Pave finishes the courtyard in one move, within five seconds, or changes nothing. It keeps your pieces, and adds only pieces that reach inside, and their copies. It favors decagons, and begins with one at the center if no piece reaches inside.
+- If your pieces have the symmetry that Repeat and Mirror show, round the center, so has the result. If they lack it, Pave lays no copies.
+- Changing the courtyard, Repeat or Mirror while Pave is working calls it off.
+
+### Aiming and the advice
+
+- Whenever the view moves under a resting mouse, the outline, the advice and the click go by what's now under it. An aim that the arrows or a finger set stays on its place, and a move's message stays until you aim again.
+- After a dialog, the arrows or a finger, a resting mouse takes the aim back when it clicks or you zoom, unless an aim of theirs is still set. A click then takes that aim if it's in sight, and otherwise only aims at what's under the mouse.
+- With Trace, aiming at a ribbon by mouse, arrows or touch replaces any earlier message with that ribbon's description.
+- Holding Enter down counts as one press.
+- When a click or a tap closes a dialog, the second half of a double click or double tap does nothing to what was behind it. A press counts as that second half if it's within 25 pixels of the first, and comes within half a second after the dialog has gone.
+
+### Puzzles and hints
+
+- A half-done puzzle isn't kept. A reload, leaving it or choosing it again starts it afresh.
+- Hint moves the view until all of its outline is in sight, clear of the advice and the buttons. It zooms out only if it must, and never zooms in. If the outline already has 8 pixels to spare all round, the view stays still. In a window so small that the page scrolls, Hint also scrolls back to the ground.
+
+### Undo, new starts and earlier courtyards
+
+- Changing Repeat or Mirror isn't a move, and undoing or redoing a move leaves them alone. When Undo or Redo brings a courtyard back across a new start, it has the Repeat and Mirror that it had when it last left the board.
+- New lists the last eight courtyards that you built and then replaced. Replacing a ninth drops the oldest, and only a saved drawing lasts for good.
+- An earlier courtyard has the Repeat and Mirror that it had when it was last put on the list. Opening a drawing leaves them alone, and so does an earlier courtyard that was saved without them.
+- Starting the very courtyard that you have replaces nothing, even from inside a puzzle. It sets its Repeat and Mirror, puts the pivot back at the center, adds nothing to undo, and leaves the list exactly as it was. For the list, it's also the same courtyard if its pieces were laid in another order.
+
+### Saving
+
+- The browser keeps your own courtyard, the earlier ones that New lists, and which puzzles you've solved. It doesn't keep Undo's history, which a move in another tab also clears.
+- A new start is saved whole or not at all, so the oldest earlier courtyard is dropped only once the new one is saved too.
+- With no room to list your courtyard, a new one still takes the board, but isn't saved. The page says that your changes couldn't be saved, and New shows the list as it will be. A reload brings yours back, with its Repeat and Mirror. Once there's room, your next move lists the old one and saves the new.
+- If you go back to a courtyard that couldn't be listed, it no longer counts as replaced, and your moves on it are saved if there's room.
+- A tab whose changes couldn't be saved never saves over what another tab has saved since. It either follows that tab, or goes on saying that it can't save until it's reloaded.
+
+### Small windows
+
+- A phone that's held sideways, from 568×320 to 844×390, shows every control, the totals and a puzzle's goal without scrolling, and nothing covers anything else. The motto and a puzzle's story go, and on the shortest so does the title.
+- On any phone, the wall's settings are behind one button. In a window under 784 pixels high, the motto makes way for them.
+
+## Limits
+
+### Saving and drawings
+
+- Opening the oldest of eight earlier courtyards drops it from the list if it replaces unlisted work, so after Undo and a reload it's gone.
+- An empty courtyard that has a wall counts as your work, so New lists it as "0 pieces", and it can push a real one off a full list.
+- A crash keeps your pieces, but can lose a recent change to their Repeat and Mirror.
+- A drawing that another program has edited may not open, as when its `<desc>` has gained an attribute.
+
+### Several tabs
+
+- Another tab's New leaves your pivot off center if the new courtyard has a piece in the same place, and any move there puts it back at the center if you've lifted its piece.
+- If a tab has missed another's move and its own move is then refused, no reason shows.
+
+### Pave and dead ends
+
+- Pave gives up after trying 20,000 pieces at ×1, or about 4,000 at ×10 with Mirror, or after four seconds if that comes first. It's likeliest to miss a paving among many scattered islands, or one that needs nearly all 600 pieces, as when copies have to fill the corners of a large Oblong.
+- If Pave's worker can't be loaded, it tries a fifth as many pieces. If the worker is only slow to load, as on a stalled connection, Pave says "No paving found" and advises lifting pieces, though they aren't to blame.
+- At its own repeat, the Winding stream isn't paved in the largest Oblongs, such as 26 by 26, 30 by 30 or 18 by 30.
+- The Lace fountain has 20 dead ends in a new Round wall, so Pave first asks for a piece to be lifted.
+- "0 dead ends" can show on a courtyard that can't be finished, with nothing to show where, since a gap may lead to a dead end only a move or two later.
+
+### Puzzles
+
+- Dragging a puzzle's last piece of a kind from the tray lays it, but the advice says "You have no more of those.", and the spent piece stays in hand.
+
 ## The code
 
-It's all in site/src.
+`stet test` runs the tests, which need Chromium, and `stet prove` proves the claims. `stet release` writes the site to site/dist.
+
+The code is all in site/src.
 
 | Part | Files |
 |-|-|
