@@ -1,5 +1,5 @@
 import test_tabs { css, open_tab }
-import ./playing { advice, click_at, ground, pieces, totals }
+import ./playing { advice, click_at, ground, outlined, pieces, totals }
 
 with test_tabs
 
@@ -61,7 +61,7 @@ test "a double click lays only once" {
   tab = open_tab("/")
   tab.click("Rhombus")
   tab.point_at(ground, 560.0, -700.0)
-  copies = (tab.attribute(css(".copy-outlines"), "d") else "").split('Z').list().size - 1
+  copies = outlined(tab, ".copy-outlines").size
   tab.double_click(ground)
   expect copies > 0 and pieces(tab) == "{66 + copies} pieces"
 }

@@ -1,5 +1,5 @@
-import test_tabs { BrowserTab, css, open_tab, role }
-import ./playing { advice, pieces }
+import test_tabs { css, open_tab, role }
+import ./playing { advice, all_that_shows, pieces }
 
 with test_tabs
 
@@ -53,16 +53,6 @@ test "the + key zooms in, though it's typed with Shift" {
   tab = playing.start("Lone star")
   tab.press("+")
   expect tab.attribute(playing.ground, "viewBox") == "-357.14 -357.14 714.29 714.29"
-}
-
-fn all_that_shows(tab: BrowserTab) -> List<Text?> {
-  piece = css(".piece-outline")
-  [
-    tab.screen(),
-    tab.attribute(playing.ground, "viewBox"),
-    if tab.count(piece) > 0 { tab.attribute(piece, "d") } else { none },
-    tab.downloads().first()?.name,
-  ]
 }
 
 test "every key that the help lists does something" {

@@ -2,6 +2,7 @@ import test_tabs
 import ./design { Design }
 import ./plane { Spot, distance }
 import ./playing
+import ./survey { strokes_in }
 
 with test_tabs
 
@@ -22,16 +23,7 @@ test "a drawing reads back as the same courtyard, unless it's cut short" {
 fn lines_in(markup: Str, class: Str) -> List<List<Spot>> {
   tags = markup.split('<').list().filter(tag => tag.contains("class=\"{class}\""))
   outlines = tags.map(tag => Text((tag.cut_text(" d=\"").1 else "").cut('"').0))
-  outlines.flat_map(outline => outline.split('M').list()[1..].map(line => points_of(line)))
-}
-
-fn points_of(line: Str) -> List<Spot> {
-  points = line.replace("Z", "").split('L').list().map(pair => {
-    [x, y] = pair.words().list().filter_map(word => word.to_float()) else panic("not a point")
-    Spot { x, y }
-  })
-
-  if line.ends_with("Z") { points + [points[0]] } else { points }
+  outlines.flat_map(outline => strokes_in(outline)).map(stroke => stroke.course())
 }
 
 // Whether the line is on top at each bridge that it comes to, judged only by what's drawn.
@@ -74,8 +66,8 @@ test "as it's drawn, every ribbon alternates, and just the closed ones are water
 
 test "each shadow lies across its bridge, on the ribbon below" {
   drawn = Picture(Design.lone_star.courtyard().tiles, :unwalled)
-  bridges = drawn.paths.bridge_decks.split('M').list()[1..].map(line => points_of(line))
-  shadows = drawn.shadows.split('M').list()[1..].map(line => points_of(line))
+  bridges = strokes_in(drawn.paths.bridge_decks).map(stroke => stroke.course())
+  shadows = strokes_in(drawn.shadows).map(stroke => stroke.course())
   expect shadows.size == 10
   for shadow in shadows {
     center = shadow[0].mix(shadow[2], 0.5)

@@ -2,7 +2,7 @@
 import random
 import test_tabs { BoundingBox, BrowserTab, css, open_tab, wait }
 import ./plane { Spot }
-import ./playing { advice, click_each, ground, pieces, view_box }
+import ./playing { advice, click_each, ground, outlined, pieces, view_box }
 import ./survey
 
 with test_tabs
@@ -22,7 +22,7 @@ fn hinted_corners(tab: BrowserTab) -> List<Spot> {
   scale = min(box.width / width, box.height / height)
   middle = Spot { x: box.x + box.width / 2.0, y: box.y + box.height / 2.0 }
   center = Spot { x: left + width / 2.0, y: top + height / 2.0 }
-  shape = survey.shapes_in(tab.attribute(css(".hinted"), "d") else panic("it has no outline"))[0]
+  shape = outlined(tab, ".hinted")[0]
   List.filled_by(shape.size, i => middle + (survey.corner_at(shape, i) - center) * scale)
 }
 

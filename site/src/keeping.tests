@@ -2,7 +2,7 @@
 import json
 import random
 import test_tabs { BrowserTab, css, open_tab, wait }
-import ./playing { click_each, listed_plans, open_drawing, pieces, press_each }
+import ./playing { click_each, listed_plans, open_drawing, pieces, press_each, repeat_of }
 import ./shelf { Shelf }
 import ./symmetry { Folds, Symmetry }
 
@@ -29,8 +29,6 @@ fn says_unsaved(tab: BrowserTab) -> Bool {
   tab.is_visible("Your changes couldn't be saved on this device.")
 }
 
-fn folds_of(tab: BrowserTab) -> Text { tab.texts(css(`.repeats [aria-pressed="true"]`)).join(" ") }
-
 fn open_paved() -> BrowserTab {
   tab = open_tab("/")
   click_each(tab, ["Round", "Pave"])
@@ -41,7 +39,7 @@ fn open_paved() -> BrowserTab {
 
 fn expect_paved(tab: BrowserTab) {
   expect (pieces(tab), playing.standing(tab)) == ("166 pieces", "Finished")
-  expect folds_of(tab) == "×5" and tab.is_checked("Mirror")
+  expect repeat_of(tab) == "×5 mirrored"
 }
 
 test "a new courtyard isn't saved over one that there's no room to list" {
@@ -63,7 +61,7 @@ test "once there's room, the next move lists the old courtyard and saves the new
   press_each(tab, "2 up enter")
   expect playing.advice(tab).starts_with("10 pieces laid.") and not says_unsaved(tab)
   tab.reload()
-  expect pieces(tab) == "11 pieces" and folds_of(tab) == "×10"
+  expect pieces(tab) == "11 pieces" and repeat_of(tab) == "×10 mirrored"
   click_each(tab, ["New", css(".earlier .choice", text: "166 pieces")])
   expect_paved(tab)
 }

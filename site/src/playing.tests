@@ -60,14 +60,11 @@ pub fn pieces(tab: BrowserTab) -> Text { tab.texts(css(".of-pieces")).join("") }
 pub fn standing(tab: BrowserTab) -> Text { tab.texts(css(".standing")).join("") }
 
 // The sides that are marked as dead ends, each as its two corners.
-pub fn marks(tab: BrowserTab) -> List<List<Text>> {
-  if tab.count(css(".dead-ends")) == 0 { return [] }
-  survey.shapes_in(tab.attribute(css(".dead-ends .marks"), "d") else panic("they have no line"))
-}
+pub fn marks(tab: BrowserTab) -> List<List<Text>> { outlined(tab, ".dead-ends .marks") }
 
 pub fn outlined(tab: BrowserTab, selector: Str) -> List<survey.Shape> {
   if tab.count(css(selector)) == 0 { return [] }
-  survey.shapes_in(tab.attribute(css(selector), "d") else panic("it has no outline"))
+  survey.shapes_in(survey.outline_of(tab, selector))
 }
 
 // Where the pivot is marked, as "x y" in the drawing's units, or "" if it isn't.
@@ -75,6 +72,23 @@ pub fn pivot_mark(tab: BrowserTab) -> Text {
   if tab.count(css(".pivot-mark")) == 0 { return "" }
   transform = tab.attribute(css(".pivot-mark"), "transform") else panic("it has no place")
   transform.replace("translate(", "").replace(")", "")
+}
+
+// Such as "×2" or "×10 mirrored".
+pub fn repeat_of(tab: BrowserTab) -> Text {
+  folds = tab.texts(css(`.repeats [aria-pressed="true"]`)).join(" ")
+  if tab.is_checked("Mirror") { "{folds} mirrored" } else { folds }
+}
+
+// The words, the view, the piece that's aimed and any file that has been saved.
+pub fn all_that_shows(tab: BrowserTab) -> List<Text?> {
+  piece = css(".piece-outline")
+  [
+    tab.screen(),
+    tab.attribute(ground, "viewBox"),
+    if tab.count(piece) > 0 { tab.attribute(piece, "d") } else { none },
+    tab.downloads().first()?.name,
+  ]
 }
 
 pub fn tap_at(tab: BrowserTab, x: F64, y: F64) {

@@ -1,7 +1,7 @@
 import test_tabs { BrowserTab, css, open_tab }
 import ./pattern
 import ./plane
-import ./playing { advice, click_at, pieces, start, totals }
+import ./playing { advice, click_at, outlined, pieces, start, totals }
 
 with test_tabs
 
@@ -90,10 +90,5 @@ test "a piece turns itself to match the hint" {
   seams = site.ruin.free_sides().filter(side => wanted.sides.has(side.reversed()))
   beside = plane.middle(seams[0]).mix(pattern.center(wanted), 0.2)
   tab.point_at(playing.ground, beside.x, beside.y)
-  expect corners_of(tab, ".piece-outline") == corners_of(tab, ".hinted")
-}
-
-fn corners_of(tab: BrowserTab, selector: Str) -> Set<Text> {
-  outline = tab.attribute(css(selector), "d") else panic("it has no outline")
-  Set.of(outline.replace("M", "").replace("Z", "").split('L').list().map(corner => Text(corner)))
+  expect Set.of(outlined(tab, ".piece-outline")[0]) == Set.of(outlined(tab, ".hinted")[0])
 }

@@ -2,14 +2,9 @@
 import json
 import random
 import test_tabs { BrowserTab, css, open_tab }
-import ./playing { advice, click_each, pieces, press_each }
+import ./playing { advice, click_each, pieces, press_each, repeat_of }
 
 with test_tabs
-
-fn repeat_of(tab: BrowserTab) -> Text {
-  folds = tab.texts(css(`.repeats [aria-pressed="true"]`)).join(" ")
-  if tab.is_checked("Mirror") { "{folds} mirrored" } else { folds }
-}
 
 fn board_of(tab: BrowserTab) -> Text { "{pieces(tab)} at {repeat_of(tab)}" }
 

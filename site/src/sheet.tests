@@ -58,16 +58,10 @@ fn press_at(tab: BrowserTab, pointer: Pointer, pixel: Spot) {
   if pointer == :mouse { click(tab, pixel) } else { playing.tap_pixel(tab, pixel) }
 }
 
-// All that a press could change. The mouse leaves first, since it aims at whatever it's over.
-fn all_that_shows(tab: BrowserTab) -> List<Text?> {
+// The mouse leaves first, since it aims at whatever it's over.
+fn all_a_press_could_change(tab: BrowserTab) -> (List<Text?>, Text, Bool) {
   rest_mouse(tab, Spot { x: 2.0, y: 2.0 })
-  [
-    tab.screen(),
-    tab.attribute(playing.ground, "viewBox"),
-    pivot_mark(tab),
-    tab.downloads().first()?.name,
-    "{tab.is_focused("Width")}",
-  ]
+  (playing.all_that_shows(tab), pivot_mark(tab), tab.is_focused("Width"))
 }
 
 test "whatever is behind a dialog, the second half of the press that closed it leaves that alone" {
@@ -82,7 +76,7 @@ test "whatever is behind a dialog, the second half of the press that closed it l
   tab.set_reduced_motion(true)
   tab.set_frame_rate(5)
   click_each(tab, [tool, "Zoom in", "Zoom in"])
-  (before, width_field) = (all_that_shows(tab), tab.bounding_box("Width"))
+  (before, width_field) = (all_a_press_could_change(tab), tab.bounding_box("Width"))
   controls = tab.bounding_boxes(css("button, input")).map(middle_of)
   step_up = middle_of(width_field) + Spot { x: width_field.width / 2.0 - 18.0, y: -4.0 }
   tab.press("w")
@@ -97,7 +91,7 @@ test "whatever is behind a dialog, the second half of the press that closed it l
     press_at(tab, pointer, pixel)
     wait([100ms, 450ms][i % 2])
     press_at(tab, pointer, pixel + Spot { x: 0.0, y: -slip })
-    expect (pixel, all_that_shows(tab)) == (pixel, before)
+    expect (pixel, all_a_press_could_change(tab)) == (pixel, before)
     wait(1s)
   }
 }

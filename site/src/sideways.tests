@@ -2,7 +2,7 @@
 import json
 import test_tabs { BrowserTab, css, open_blank_tab, wait }
 import ./plan
-import ./playing { click_at, click_each, press_each }
+import ./playing { click_at, click_each, outlined, press_each }
 import ./puzzle { Puzzle }
 import ./samples
 import ./survey
@@ -198,7 +198,7 @@ test "at any size, all the advice about copies that can't join up shows, and cov
   click_each(tab, buttons.words().list())
   press_each(tab, "v right right enter {keys}")
   expect playing.advice(tab) == "It fits, but {said}"
-  aimed = survey.shapes_in(tab.attribute(css(".piece-outline"), "d") else "")[0]
+  aimed = outlined(tab, ".piece-outline")[0]
   at = survey.corner_at(aimed, 0)
     .mix(survey.corner_at(aimed, 1), 0.5)
     .mix(survey.corner_at(aimed, 3), 0.1)

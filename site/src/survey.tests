@@ -19,17 +19,31 @@ pub type Shape = List<Text>
 // Two corners, in the order in which a tile has them.
 type Edge = (Text, Text)
 
-pub fn shapes_in(outlines: Str) -> List<Shape> {
-  outlines.replace("Z", "")
-    .split('M')
-    .list()[1..]
-    .map(shape => shape.split('L').list().map(corner => Text(corner)))
+// One of the separate lines or shapes in an SVG path.
+pub data Stroke { corners: List<Text>, is_closed: Bool = false }
+
+pub fn strokes_in(outlines: Str) -> List<Stroke> {
+  outlines.split('M').list()[1..].map(stroke => Stroke {
+    corners: stroke.replace("Z", "").split('L').list().map(corner => Text(corner)),
+    is_closed: stroke.ends_with("Z"),
+  })
+}
+
+pub fn shapes_in(outlines: Str) -> List<Shape> { strokes_in(outlines).map(it => it.corners) }
+
+// The points that it passes. A closed one ends back at its first.
+pub fn Stroke.course(self) -> List<Spot> {
+  List.filled_by(@corners.size + Int(@is_closed), i => corner_at(@corners, i))
+}
+
+pub fn outline_of(tab: BrowserTab, selector: Str) -> Text {
+  tab.attribute(css(selector), "d") else panic("it has no outline")
 }
 
 pub fn drawn_shapes(tab: BrowserTab) -> List<Shape> {
   // Each kind has one path for its tiles, and then one for their inlays.
   outlines = List.filled_by(tab.count(css("#garden .tiles")), i => {
-    tab.attribute(css("#garden .tiles:nth-child({2 * i + 1})"), "d") else panic("it has no outline")
+    outline_of(tab, "#garden .tiles:nth-child({2 * i + 1})")
   })
 
   shapes_in(outlines.join("")).sorted()
