@@ -1,6 +1,8 @@
 import test_tabs { BrowserTab, css, open_tab }
 import ./kind { Kind }
-import ./playing { advice, click_each, crowded_plan, open_walled, pieces, press_each, start }
+import ./playing {
+  advice, click_each, crowded_plan, let_pave_finish, open_walled, pieces, press_each, start,
+}
 import ./survey
 import ./symmetry { Folds, Symmetry }
 
@@ -9,7 +11,7 @@ with test_tabs
 test "the first move says beforehand that copies will be left out" {
   tab = start("Bare ground")
   tab.click("×10")
-  for key in ["2", "up"] { tab.press(key) }
+  press_each(tab, "2 up")
   expect advice(tab) == "The first piece goes in the center, but 7 copies have no room."
 }
 
@@ -19,7 +21,7 @@ test "a refusal is taken back once fewer repeats make the move fit" {
   rhombuses = List.filled_by(599, i => "r0:{i % 25},0,{i / 25},0")
   tab.store(:unsent, "plan", "\"{rhombuses.join(" ")}\"")
   tab.click("×2")
-  for key in ["4", "down", "enter"] { tab.press(key) }
+  press_each(tab, "4 down enter")
   expect advice(tab)
     == "This move lays 2 pieces, and the courtyard has room for only 1 more. Try fewer repeats."
   tab.click("×1")
@@ -147,7 +149,7 @@ test "all that's said about the wall stays clear of the zoom buttons too" {
   }
 
   press_each(tab, keys)
-  test_tabs.wait(50ms)
+  let_pave_finish()
   for width in [320, 390, 544, 640, 832, 929, 1024, 1280] {
     tab.resize(width, 600)
     expect advice(tab).contains(words)

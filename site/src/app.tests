@@ -1,5 +1,5 @@
 import test_tabs { css, open_tab }
-import ./playing { advice, click_at, ground, outlined, pieces, totals }
+import ./playing { advice, click_at, click_each, ground, outlined, pieces, totals }
 
 with test_tabs
 
@@ -90,9 +90,7 @@ test "a small phone that's held sideways still shows the ground" {
 test "in a window of any shape, there's ground to play on and nothing covers the controls" {
   set_time_limit(120s)
   tab = playing.start("Lone star")
-  if each(false, true) {
-    for button in ["Puzzles", "The fallen star"] { tab.click(button) }
-  }
+  if each(false, true) { click_each(tab, ["Puzzles", "The fallen star"]) }
 
   tab.point_at(css("h1"), 2.0, 2.0)
 

@@ -1,8 +1,8 @@
 import random
-import test_tabs { BrowserTab, open_tab, wait }
+import test_tabs { BrowserTab, open_tab }
 import ./design { Design }
 import ./kind { Kind }
-import ./playing { click_at, ground, pieces }
+import ./playing { click_at, click_each, ground, let_pave_finish, pieces, press_each }
 import ./puzzle { Puzzle }
 import ./survey
 
@@ -14,9 +14,7 @@ test "a courtyard of the largest size can still be played, and refuses one piece
   tab = open_tab("/")
   tab.store(:unsent, "plan", "\"{rhombuses.join(" ")}\"", is_heard: false)
   tab.reload()
-  tab.click("×1")
-  tab.click("Mirror")
-  tab.click("Rhombus")
+  click_each(tab, ["×1", "Mirror", "Rhombus"])
   click_at(tab, 1050.0, -40.0)
   expect pieces(tab) == "600 pieces"
   click_at(tab, 1550.0, -40.0)
@@ -35,15 +33,15 @@ test "the page survives being used at random, and still agrees with its board" {
 fn make_a_move(tab: BrowserTab, kinds: [Kind], edit dice: random.Rng) {
   arrow = ["left", "right", "up", "down"][dice.below(4)]
   piece = "{Int(kinds[dice.below(kinds.size)]) + 1}"
-  keys: List<Text> = match dice.below(10) {
-    0 => ["ctrl+z"]
-    1 => ["ctrl+z", "ctrl+z", "ctrl+shift+z"]
-    2 | 3 => ["l", arrow, "enter"]
-    4 => [piece, arrow, "r", "enter"]
-    else => [piece, arrow, "enter"]
+  keys: Text = match dice.below(10) {
+    0 => "ctrl+z"
+    1 => "ctrl+z ctrl+z ctrl+shift+z"
+    2 | 3 => "l {arrow} enter"
+    4 => "{piece} {arrow} r enter"
+    else => "{piece} {arrow} enter"
   }
 
-  for key in keys { tab.press(key) }
+  press_each(tab, keys)
 }
 
 test "after each random move, the totals and the saved plan match the board" {
@@ -81,7 +79,7 @@ test "so they do as walls come and go and are paved, and the marks match their c
       }
       4 | 5 => {
         tab.press("p")
-        wait(50ms)
+        let_pave_finish()
       }
       6 => tab.reload()
       else => make_a_move(tab, Kind.all, edit dice)
@@ -102,8 +100,7 @@ test "random moves in a puzzle keep to its stock, and leave the player's own cou
   choice = each(Puzzle.all)
   tab = playing.start("Lone star")
   own = survey.drawn_shapes(tab)
-  tab.click("Puzzles")
-  tab.click(choice.title)
+  click_each(tab, ["Puzzles", choice.title])
   (ruin, stock) = (survey.drawn_shapes(tab), survey.numbers_in(tab, ".stock"))
   stocked = Kind.all.filter(kind => stock[Int(kind)] > 0)
   var dice = random.new(u64(Int(choice))), has_run_out = false

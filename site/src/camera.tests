@@ -1,7 +1,7 @@
 import test_tabs { open_tab, wait }
 import ./design { Design }
 import ./plan
-import ./playing { ground }
+import ./playing { click_each, ground, open_drawing, press_each }
 
 with test_tabs
 
@@ -18,7 +18,7 @@ test "an Undo straight after New brings the whole courtyard back into view" {
   tab = open_tab("/")
   tab.point_at(ground, 0.0, 0.0)
   whole = tab.attribute(ground, "viewBox")
-  for button in ["New", "Lone star", "Undo"] { tab.click(button) }
+  click_each(tab, ["New", "Lone star", "Undo"])
   wait(1s)
   expect tab.attribute(ground, "viewBox") == whole
 }
@@ -29,10 +29,10 @@ test "the view ends up the same, however quickly the keys are pressed" {
     each("- - -", "ctrl+z ctrl+shift+z ctrl+z", "ctrl+z up", "ctrl+z - left", "- - 0 1 up enter")
   views = [true, false].map(is_instant => {
     tab = playing.start("Rose court")
-    for button in ["New", "Lone star"] { tab.click(button) }
+    click_each(tab, ["New", "Lone star"])
     tab.set_reduced_motion(is_instant)
     tab.set_frame_rate(5)
-    for key in keys.words() { tab.press(key) }
+    press_each(tab, keys)
     wait(1s)
     view_box = tab.attribute(ground, "viewBox")
     tab.close()
@@ -44,7 +44,7 @@ test "the view ends up the same, however quickly the keys are pressed" {
 
 test "the view and the advice follow a courtyard that another tab has chosen" {
   first = playing.start("Lone star")
-  for key in ["2", "down", "enter"] { first.press(key) }
+  press_each(first, "2 down enter")
   second = playing.start("Five pavilions")
   expect first.attribute(ground, "viewBox") == second.attribute(ground, "viewBox")
   expect playing.advice(first) == "Choose a piece, and bring it to a free edge."
@@ -56,22 +56,18 @@ test "however a courtyard arrives, all of it is in view, and nothing is aimed at
   set_time_limit(120s)
   large = Design.five_pavilions.courtyard()
   tab = playing.start("Five pavilions")
-  for button in ["New", "Lone star"] { tab.click(button) }
-  for key in ["l", "down"] { tab.press(key) }
+  click_each(tab, ["New", "Lone star"])
+  press_each(tab, "l down")
   match each(Arrival.all) {
-    :chosen => for button in ["New", "Five pavilions"] { tab.click(button) }
+    :chosen => click_each(tab, ["New", "Five pavilions"])
     :undone => tab.click("Undo")
-    :opened => {
-      tab.add_file("large.svg", "image/svg+xml", "<desc>Girih plan: {plan.write(large)}</desc>")
-      tab.click("New")
-      tab.type("Open a saved drawing", "large.svg")
-    }
+    :opened => open_drawing(tab, "large.svg", plan.write(large))
     :from_elsewhere => tab.store(:unsent, "plan", "\"{plan.write(large)}\"")
     :during_a_puzzle => {
-      for button in ["Puzzles", "The little pool", "Hint"] { tab.click(button) }
+      click_each(tab, ["Puzzles", "The little pool", "Hint"])
       tab.store(:unsent, "plan", "\"{plan.write(large)}\"")
       expect playing.advice(tab) == "Try a bow tie in the dotted outline."
-      for button in ["Lift", "My courtyard"] { tab.click(button) }
+      click_each(tab, ["Lift", "My courtyard"])
     }
   }
 

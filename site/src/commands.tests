@@ -1,11 +1,11 @@
 import test_tabs { css, open_tab, role }
-import ./playing { advice, all_that_shows, pieces }
+import ./playing { advice, all_that_shows, pieces, press_each }
 
 with test_tabs
 
 test "pieces can be laid, lifted and undone by keys alone" {
   tab = open_tab("/")
-  for key in ["2", "down"] { tab.press(key) }
+  press_each(tab, "2 down")
 
   // The lowest side lies across the mirror, so a pentagon on it is its own reflection.
   expect advice(tab) == "It fits."
@@ -13,7 +13,7 @@ test "pieces can be laid, lifted and undone by keys alone" {
   expect pieces(tab) == "71 pieces"
   tab.press("enter")
   expect pieces(tab) == "71 pieces"
-  for key in ["l", "down", "enter"] { tab.press(key) }
+  press_each(tab, "l down enter")
   expect advice(tab) == "5 pieces lifted."
   tab.press("ctrl+z")
   expect pieces(tab) == "71 pieces"
@@ -23,11 +23,11 @@ test "pieces can be laid, lifted and undone by keys alone" {
 
 test "R turns the piece, and Escape puts it down" {
   tab = open_tab("/")
-  for key in ["3", "down"] { tab.press(key) }
+  press_each(tab, "3 down")
   before = tab.attribute(css(".piece-outline"), "d")
   tab.press("r")
   expect tab.attribute(css(".piece-outline"), "d") != before
-  for key in ["escape", "enter"] { tab.press(key) }
+  press_each(tab, "escape enter")
   expect tab.count(css(".piece-outline")) == 0 and pieces(tab) == "66 pieces"
 }
 
@@ -42,7 +42,7 @@ test "the keys leave the courtyard alone while the help is open" {
 
 test "T traces, and the arrows go from ribbon to ribbon" {
   tab = playing.start("Lone star")
-  for key in ["t", "up"] { tab.press(key) }
+  press_each(tab, "t up")
   expect advice(tab) == "Open, so it's a path. Crossings: 1 over, 1 under."
   before = tab.attribute(css(".loose-ends"), "d")
   tab.press("right")
@@ -62,7 +62,7 @@ test "every key that the help lists does something" {
   // This leaves a piece aimed, the view zoomed, and a move each to undo and to redo.
   tab = playing.start("Lone star")
   if key == "p" { tab.click("Round") }  // There's no Pave without a wall.
-  for step in "2 up enter ctrl+z -".words() { tab.press(step) }
+  press_each(tab, "2 up enter ctrl+z -")
   tab.press(if key == "3" { "4" } else { "3" })
   tab.point_at(playing.ground, 110.0, -150.0)
 

@@ -6,11 +6,7 @@ import ./survey { strokes_in }
 
 with test_tabs
 
-fn saved_file(design: Design) -> Text {
-  tab = playing.start(design.title)
-  tab.click("Save drawing")
-  tab.downloads()[0].text()
-}
+fn saved_file(design: Design) -> Text { playing.save_drawing(playing.start(design.title)).text() }
 
 test "a drawing reads back as the same courtyard, unless it's cut short" {
   design = each(Design.bare_ground, Design.sun_wheel)

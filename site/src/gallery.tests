@@ -1,38 +1,32 @@
 import test_tabs { BrowserTab, css, open_tab }
-import ./playing { pieces }
+import ./playing { click_each, open_drawing, open_file, pieces, press_each }
 import ./survey { Shape }
 
 with test_tabs
 
 test "a courtyard that a new one replaced can be had back after a reload" {
   tab = playing.start("Rose court")
-  for key in ["2", "down", "enter"] { tab.press(key) }
-  tab.click("New")
-  tab.click("Orchard")
+  press_each(tab, "2 down enter")
+  click_each(tab, ["New", "Orchard"])
   tab.reload()
-  tab.click("New")
-  tab.click(css(".choice", text: "71 pieces"))
+  click_each(tab, ["New", css(".choice", text: "71 pieces")])
   expect pieces(tab) == "71 pieces"
 }
 
 type Replacing = by_design | by_every_design | by_drawing | from_a_puzzle
 type Afterward = reload | build_and_reload | build_in_another_tab
 
-fn choose(tab: BrowserTab, design: Design) {
-  tab.click("New")
-  tab.click(design.title)
-}
+fn choose(tab: BrowserTab, design: Design) { click_each(tab, ["New", design.title]) }
 
 fn build(tab: BrowserTab) {
   before = pieces(tab)
-  for key in ["2", "down", "enter"] { tab.press(key) }
+  press_each(tab, "2 down enter")
   expect pieces(tab) != before
 }
 
 // Puts one of the earlier courtyards on the board. They're numbered from 1.
 fn reopen(tab: BrowserTab, number: Int) -> List<Shape> {
-  tab.click("New")
-  tab.click(css(".earlier .choice:nth-child({number})"))
+  click_each(tab, ["New", css(".earlier .choice:nth-child({number})")])
   survey.drawn_shapes(tab)
 }
 
@@ -45,14 +39,9 @@ test "the player's work outlasts each way of replacing it, and each way of losin
   match replacing {
     :by_design => choose(tab, :lone_star)
     :by_every_design => for design in Design.all[..] + [Design.bare_ground] { choose(tab, design) }
-    :by_drawing => {
-      tab.add_file("one.svg", "image/svg+xml", "<svg><desc>Girih plan: d0:0,-1,0,-1</desc></svg>")
-      tab.click("New")
-      tab.type("Open a saved drawing", "one.svg")
-    }
+    :by_drawing => open_drawing(tab, "one.svg", "d0:0,-1,0,-1")
     :from_a_puzzle => {
-      tab.click("Puzzles")
-      tab.click("The little pool")
+      click_each(tab, ["Puzzles", "The little pool"])
       choose(tab, :bare_ground)
     }
   }
@@ -104,11 +93,10 @@ test "checking a saved drawing leaves a full list as it was, also from inside a 
     playing.set_span(tab, "Width", "{width}")
   }
 
-  tab.click("Save drawing")
-  tab.add_file("mine.svg", "image/svg+xml", tab.downloads()[0].body)
-  for way_to_new in ["New", "Puzzles,The dry roses,New"] {
-    playing.click_each(tab, way_to_new.split(',').list())
-    tab.type("Open a saved drawing", "mine.svg")
+  mine = playing.save_drawing(tab)
+  for is_in_puzzle in [false, true] {
+    if is_in_puzzle { click_each(tab, ["Puzzles", "The dry roses"]) }
+    open_file(tab, "mine.svg", mine.body)
     expect tab.value("Width") == "12" and listed_widths(tab) == [11, 10, 9, 8, 7, 6, 5, 4]
   }
 

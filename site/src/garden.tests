@@ -1,5 +1,5 @@
 import test_tabs
-import ./playing { click_at, outlined, start }
+import ./playing { click_at, click_each, outlined, start }
 import ./survey { Stroke, outline_of, strokes_in }
 
 with test_tabs
@@ -15,8 +15,7 @@ test "each free side has a gate, and a bare star has a leaf for each neighbor" {
   tab = start("Lone star")
   gates = strokes_in(outline_of(tab, "#garden .gates"))
   expect gates.size == 10 and gates.has(Stroke { corners: ["0.00 -153.88h0.01"] })
-  tab.click("×2")
-  tab.click("Bow tie")
+  click_each(tab, ["×2", "Bow tie"])
   click_at(tab, 0.0, -220.0)
   expect outlined(tab, "#garden .gates").size == 18
   expect outlined(tab, "#garden .seedlings").size == 2

@@ -1,8 +1,10 @@
 // What becomes of the player's courtyards when the browser's storage is full, or nearly so.
 import json
 import random
-import test_tabs { BrowserTab, css, open_tab, wait }
-import ./playing { click_each, listed_plans, open_drawing, pieces, press_each, repeat_of }
+import test_tabs { BrowserTab, css, open_tab }
+import ./playing {
+  click_each, let_pave_finish, listed_plans, open_drawing, pieces, press_each, repeat_of,
+}
 import ./shelf { Shelf }
 import ./symmetry { Folds, Symmetry }
 
@@ -32,7 +34,7 @@ fn says_unsaved(tab: BrowserTab) -> Bool {
 fn open_paved() -> BrowserTab {
   tab = open_tab("/")
   click_each(tab, ["Round", "Pave"])
-  wait(50ms)
+  let_pave_finish()
   expect pieces(tab) == "166 pieces"
   tab
 }

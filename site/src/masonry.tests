@@ -35,8 +35,7 @@ test "the view takes in the whole wall, and the pieces that are outside it" {
 
 test "a drawing is cut off at the wall, and framed round it" {
   tab = open_walled(:orchard, :oblong(12, 8))
-  tab.click("Save drawing")
-  file = tab.downloads()[0].text()
+  file = playing.save_drawing(tab).text()
   expect file.contains(`viewBox="-766.00 -566.00 1532.00 1132.00"`)
   (before, some(after)) = file.cut_text(`<g clip-path="url(#inside-0)">`) else panic("it's not cut")
   expect before.contains("<clipPath id=\"inside-0\"><path d=\"{twelve_by_eight}\"")

@@ -1,7 +1,10 @@
-import test_tabs { BrowserTab, css, open_tab, wait }
+import test_tabs { BrowserTab, css, open_tab }
 import ./design { Design }
 import ./kind { Kind }
-import ./playing { advice, click_each, marks, open_walled, pieces, press_each, standing }
+import ./playing {
+  advice, click_each, click_unmoved, let_pave_finish, marks, open_walled, pieces, press_each,
+  standing,
+}
 import ./survey
 import ./wall { Wall }
 
@@ -9,7 +12,7 @@ with test_tabs
 
 fn pave_and_wait(tab: BrowserTab) {
   tab.click("Pave")
-  wait(50ms)
+  let_pave_finish()
 }
 
 test "Pave finishes each design in one move, which Undo and Redo take away and bring back" {
@@ -38,7 +41,7 @@ test "Pave shows that it's working, and a second press doesn't start it again" {
   tab = open_walled(:lone_star, :round(8))
   press_each(tab, "p p")
   expect advice(tab) == "Paving…" and tab.attribute(css(".pave"), "aria-busy") == "true"
-  wait(50ms)
+  let_pave_finish()
   expect standing(tab) == "Finished" and tab.attribute(css(".pave"), "aria-busy") != "true"
   tab.click("Undo")
   expect pieces(tab) == "1 piece" and tab.is_disabled("Undo")
@@ -48,19 +51,18 @@ test "there's no Pave without a wall, and it's disabled in a finished courtyard"
   tab = open_walled(:rose_court, :round(12))
   expect tab.is_disabled("Pave")
   tab.press("p")
-  wait(50ms)
+  let_pave_finish()
   expect tab.is_disabled("Undo") and not advice(tab).contains("aving")
   tab.click("None")
   tab.press("p")
-  wait(50ms)
+  let_pave_finish()
   expect not tab.is_visible("Pave") and pieces(tab) == "66 pieces"
 }
 
 test "with dead ends, Pave asks for a piece to be lifted" {
   tab = playing.aim_beside_a_pentagon()
   tab.press("r")
-  tab.pointer_down()
-  tab.pointer_up()
+  click_unmoved(tab)
   pave_and_wait(tab)
   expect advice(tab) == "No piece fits the marked sides. Lift a piece beside them first."
   expect pieces(tab) == "3 pieces" and marks(tab).size == 2
@@ -99,7 +101,7 @@ test "whatever changes while Pave is working, its answer isn't laid over that" {
 
   expect (advice(tab) == "Paving…") == (interruption == :unheard_tab)
   saved = tab.stored(:unsent, "plan")
-  wait(50ms)
+  let_pave_finish()
   expect tab.stored(:unsent, "plan") == saved and not advice(tab).contains("aving")
   expect survey.drawn_shapes(tab).size <= 2
 }
@@ -117,7 +119,7 @@ test "the keys alone set a wall and pave it, and How to play explains them" {
   expect tab.is_focused(css("dialog input"))
   playing.set_span(tab, css("dialog input"), "8")
   press_each(tab, "escape p")
-  wait(50ms)
+  let_pave_finish()
   expect standing(tab) == "Finished" and survey.is_all_paved(survey.drawn_shapes(tab), :round(8))
   tab.press("?")
   for words in ["Round or Oblong wall", "dead end", "Pave lays", "W opens"] {
@@ -131,7 +133,7 @@ test "a puzzle has no wall, no marks and no Pave, and My courtyard brings them b
   click_each(tab, ["Puzzles", "The dry roses"])
   ruin = pieces(tab)
   press_each(tab, "w p")
-  wait(50ms)
+  let_pave_finish()
   expect tab.count(of_the_wall) == 0 and tab.count(css("dialog")) == 0 and pieces(tab) == ruin
   tab.click("My courtyard")
   expect tab.count(of_the_wall) == 4 and standing(tab) == "20 dead ends"

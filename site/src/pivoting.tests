@@ -1,8 +1,11 @@
 // What the pivot leaves alone, and when it stays or returns to the center.
 import random
-import test_tabs { BrowserTab, css, open_tab, wait }
+import test_tabs { BrowserTab, css, open_tab }
 import ./design { Design }
-import ./playing { click_each, outlined, pieces, pivot_mark, press_each, standing, totals }
+import ./playing {
+  click_each, let_pave_finish, open_file, outlined, pieces, pivot_mark, press_each, standing,
+  totals,
+}
 import ./survey
 
 with test_tabs
@@ -35,7 +38,7 @@ test "moving the pivot changes nothing, and the wall and Pave keep to the center
   expect standing(tab) == "Finished"
   playing.set_span(tab, "Width", "24")
   tab.click("Pave")
-  wait(50ms)
+  let_pave_finish()
   expect standing(tab) == "Finished" and pivot_mark(tab) == outer
   expect Design.rose_court.symmetry().is_kept_by(survey.saved_tiles(tab))
 }
@@ -46,7 +49,7 @@ test "moving the pivot doesn't call Pave off" {
   tab.press("p")
   move_pivot(tab)
   expect standing(tab) == "0 dead ends"
-  wait(50ms)
+  let_pave_finish()
   expect standing(tab) == "Finished" and pivot_mark(tab) == outer
 }
 
@@ -85,12 +88,7 @@ test "the pivot returns to the center whenever another courtyard takes the board
     :reload => tab.reload()
     :orchard => click_each(tab, ["New", "Orchard"])
     :same_design => click_each(tab, ["New", "Rose court"])
-    :drawing => {
-      tab.click("Save drawing")
-      tab.add_file("rose.svg", "image/svg+xml", tab.downloads()[0].body)
-      tab.click("New")
-      tab.type("Open a saved drawing", "rose.svg")
-    }
+    :drawing => open_file(tab, "rose.svg", playing.save_drawing(tab).body)
     :puzzle => click_each(tab, ["Puzzles", "The dry roses", "My courtyard"])
     :undo => tab.click("Undo")
     :redo => tab.click("Redo")

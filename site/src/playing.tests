@@ -1,6 +1,6 @@
 // Steps and questions that the page tests share.
 import json
-import test_tabs { BrowserTab, css, open_tab }
+import test_tabs { BrowserTab, css, open_tab, wait }
 import ./courtyard { Courtyard }
 import ./design { Design }
 import ./plan
@@ -14,8 +14,7 @@ pub const ground = css("#ground")
 
 pub fn click_at(tab: BrowserTab, x: F64, y: F64) {
   tab.point_at(ground, x, y)
-  tab.pointer_down()
-  tab.pointer_up()
+  click_unmoved(tab)
 }
 
 // A step has to name what it points at, and an open dialog's backdrop fills the window.
@@ -118,8 +117,7 @@ pub fn view_box(tab: BrowserTab) -> List<F64> {
 pub fn start(design: Str) -> BrowserTab {
   tab = open_tab("/")
   tab.set_reduced_motion(true)
-  tab.click("New")
-  tab.click(design)
+  click_each(tab, ["New", design])
   tab
 }
 
@@ -136,11 +134,24 @@ pub fn open_on(courtyard: Courtyard, repeat: Symmetry) -> BrowserTab {
   tab
 }
 
-pub fn open_drawing(tab: BrowserTab, name: Str, drawn_plan: Str) {
-  tab.add_file(name, "image/svg+xml", "<desc>Girih plan: {drawn_plan}</desc>")
+// Opens a file from New.
+pub fn open_file(tab: BrowserTab, name: Str, contents: [u8]) {
+  tab.add_file(name, "image/svg+xml", contents)
   tab.click("New")
   tab.type("Open a saved drawing", name)
 }
+
+pub fn open_drawing(tab: BrowserTab, name: Str, drawn_plan: Str) {
+  open_file(tab, name, "<svg><desc>Girih plan: {drawn_plan}</desc></svg>")
+}
+
+pub fn save_drawing(tab: BrowserTab) -> test_tabs.TestFile {
+  tab.click("Save drawing")
+  tab.downloads().last() else panic("nothing was downloaded")
+}
+
+// The search takes none of a test's time, so its answer is in after any short wait.
+pub fn let_pave_finish() { wait(50ms) }
 
 // The earlier courtyards that New would list after a reload.
 pub fn listed_plans(tab: BrowserTab) -> List<Text> {

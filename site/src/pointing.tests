@@ -1,8 +1,8 @@
 import test_tabs { BrowserTab, css, open_tab, wait }
 import ./kind { Kind }
 import ./playing {
-  advice, click_at, click_unmoved, ground, outlined, pieces, press_each, rest_mouse, tap_at,
-  view_box,
+  advice, click_at, click_each, click_unmoved, ground, outlined, pieces, press_each, rest_mouse,
+  tap_at, view_box,
 }
 import ./survey
 
@@ -95,7 +95,7 @@ test "the whole courtyard can be brought back from the farthest zoom" {
 
 test "a double click lays only once, even if the mouse slips, and a later click lays again" {
   tab = playing.start("Lone star")
-  for button in ["×1", "Mirror", "Pentagon"] { tab.click(button) }
+  click_each(tab, ["×1", "Mirror", "Pentagon"])
   click_at(tab, 0.0, -400.0)
   click_at(tab, 2.0, -400.0)
   expect pieces(tab) == "2 pieces"

@@ -4,7 +4,8 @@ import ./path
 import ./pattern
 import ./plane { direction }
 import ./playing {
-  advice, click_at, click_each, ground, pieces, pivot_mark, press_each, start, tap_at, totals,
+  advice, click_at, click_each, click_unmoved, ground, pieces, pivot_mark, press_each, start,
+  tap_at, totals,
 }
 import ./survey
 
@@ -44,8 +45,7 @@ test "a move and a lift go round an outer decagon, and then round the center aga
     expect advice(tab) == "This lifts 7 pieces."
   }
 
-  tab.pointer_down()
-  tab.pointer_up()
+  click_unmoved(tab)
   expect survey.drawn_shapes(tab) == decagons
 
   wait(1s)
@@ -75,8 +75,7 @@ fn aim_at_side(tab: BrowserTab, number: Int) {
 
 fn lay_against(tab: BrowserTab, number: Int) {
   aim_at_side(tab, number)
-  tab.pointer_down()
-  tab.pointer_up()
+  click_unmoved(tab)
 }
 
 test "five pentagons go round a pentagon, and the mark stays in its hole" {
@@ -202,8 +201,7 @@ test "a second click or Enter puts the pivot back, but not a double click" {
   tab.point_at(ground, 5.0, -300.0)
   expect advice(tab) == "The pivot is in the middle of that decagon." and pivot_mark(tab) == above
   wait(1s)
-  tab.pointer_down()
-  tab.pointer_up()
+  click_unmoved(tab)
   expect pivot_mark(tab) == at_center
 
   press_each(tab, "down enter")

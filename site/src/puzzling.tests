@@ -1,14 +1,13 @@
 import test_tabs { BrowserTab, css, open_tab }
 import ./pattern
 import ./plane
-import ./playing { advice, click_at, outlined, pieces, start, totals }
+import ./playing { advice, click_at, click_each, outlined, pieces, press_each, start, totals }
 
 with test_tabs
 
 fn begin_basin() -> BrowserTab {
   tab = start("Lone star")
-  tab.click("Puzzles")
-  tab.click("The broken basin")
+  click_each(tab, ["Puzzles", "The broken basin"])
   tab
 }
 
@@ -74,7 +73,7 @@ test "the player's own courtyard comes back with its history" {
 test "work in another tab doesn't disturb a puzzle, and isn't lost to it" {
   tab = begin_basin()
   other = open_tab("/")
-  for key in ["2", "down", "enter"] { other.press(key) }
+  press_each(other, "2 down enter")
   expect pieces(tab) == "14 pieces"
   tab.click("My courtyard")
   expect pieces(tab) == "11 pieces"
@@ -82,9 +81,7 @@ test "work in another tab doesn't disturb a puzzle, and isn't lost to it" {
 
 test "a piece turns itself to match the hint" {
   tab = start("Lone star")
-  tab.click("Puzzles")
-  tab.click("The little pool")
-  tab.click("Hint")
+  click_each(tab, ["Puzzles", "The little pool", "Hint"])
   site = Site(:little_pool)
   wanted = (site.hint(site.ruin) else panic("there's no hint")).tile
   seams = site.ruin.free_sides().filter(side => wanted.sides.has(side.reversed()))

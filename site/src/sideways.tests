@@ -1,8 +1,8 @@
 // The layout on a phone that's held sideways.
 import json
-import test_tabs { BrowserTab, css, open_blank_tab, wait }
+import test_tabs { BrowserTab, css, open_blank_tab }
 import ./plan
-import ./playing { click_at, click_each, outlined, press_each }
+import ./playing { click_at, click_each, let_pave_finish, outlined, press_each }
 import ./puzzle { Puzzle }
 import ./samples
 import ./survey
@@ -129,7 +129,7 @@ test "on a phone either way up, a wall can be set and paved, and nothing covers 
   tab.click("Pave")
   expect tab.is_visible("Paving…")
   expect_apart_and_in_sight(tab, parts, width, height)
-  wait(50ms)
+  let_pave_finish()
   expect tab.is_visible("Finished")
   expect_apart_and_in_sight(tab, parts, width, height)
 

@@ -2,7 +2,7 @@
 import test_tabs { BrowserTab, css, open_tab, wait }
 import ./design { Design }
 import ./pattern
-import ./playing { advice, click_each, ground, set_span }
+import ./playing { advice, click_each, ground, let_pave_finish, set_span }
 import ./ribbon
 
 with test_tabs
@@ -40,7 +40,7 @@ test "Trace describes a ribbon after Pave" {
   set_time_limit(120s)
   tab = open_tracing()
   tab.click("Pave")
-  wait(50ms)
+  let_pave_finish()
   point_at_outer_ribbon(tab)
   expect advice(tab) == "Closed, so it holds water. Crossings: 18 over, 18 under."
 }
@@ -56,7 +56,7 @@ fn bring_about(tab: BrowserTab, message: Message) -> Text {
     :paving | :paved | :of_dead_ends => tab.press("p")
   }
 
-  if message == :paved { wait(50ms) }
+  if message == :paved { let_pave_finish() }
   tab.focus(ground)
   match message {
     :of_the_wall => "ran dry"

@@ -7,7 +7,8 @@ import ./ribbon
 import ./survey
 import ./symmetry { Symmetry }
 import ./playing {
-  advice, click_at, click_each, marks, open_walled, pieces, set_span, standing, totals,
+  advice, click_at, click_each, click_unmoved, marks, open_drawing, open_file, open_walled, pieces,
+  set_span, standing, totals,
 }
 
 with test_tabs
@@ -101,24 +102,21 @@ test "the wall comes back with an earlier courtyard and with a drawing, and olde
   set_time_limit(120s)
   tab = open_walled(:orchard, :oblong(12, 8))
   walled = ("Oblong 12 8", "Finished", "0 ribbons of water, 13 flower beds, 60 paths, 45 pieces")
-  tab.click("Save drawing")
-  tab.add_file("walled.svg", "image/svg+xml", tab.downloads()[0].body)
-  older = "<svg><desc>Girih plan: {plan.write(Design.orchard.courtyard())}</desc></svg>"
-  tab.add_file("older.svg", "image/svg+xml", older)
+  drawing = playing.save_drawing(tab)
   click_each(tab, ["New", "Lone star"])
   expect wall_of(tab) == "None"
   tab.reload()
   click_each(tab, ["New", css(".earlier .choice", text: "45 pieces")])
   expect (wall_of(tab), standing(tab), totals(tab)) == walled
 
-  click_each(tab, ["New", "Lone star", "New"])
-  tab.type("Open a saved drawing", "walled.svg")
+  click_each(tab, ["New", "Lone star"])
+  open_file(tab, "walled.svg", drawing.body)
   expect (wall_of(tab), standing(tab), totals(tab)) == walled
   tab.click("None")
   expect totals(tab) == "2 ribbons of water, 7 flower beds, 58 paths, 45 pieces"
 
-  click_each(tab, ["Undo", "New"])
-  tab.type("Open a saved drawing", "older.svg")
+  tab.click("Undo")
+  open_drawing(tab, "older.svg", plan.write(Design.orchard.courtyard()))
   expect wall_of(tab) == "None" and pieces(tab) == "45 pieces"
   tab.click("Undo")
   expect (wall_of(tab), standing(tab), totals(tab)) == walled
@@ -151,8 +149,7 @@ test "a move that makes dead ends is warned of, and they're marked on the board 
   expect advice(tab) == "It fits."
   tab.press("r")
   expect advice(tab) == "It fits. It leaves 2 new dead ends." and marks(tab) == []
-  tab.pointer_down()
-  tab.pointer_up()
+  click_unmoved(tab)
   expect standing(tab) == "2 dead ends" and pieces(tab) == "3 pieces"
 
   // The two sides of the thin gap meet at the decagon's corner.
@@ -161,8 +158,7 @@ test "a move that makes dead ends is warned of, and they're marked on the board 
   // Those that are there already aren't new.
   tab.point_at(playing.ground, 0.0, 220.0)
   expect advice(tab) == "It fits."
-  tab.click("Save drawing")
-  expect not tab.downloads()[0].text().contains("dead-ends")
+  expect not playing.save_drawing(tab).text().contains("dead-ends")
   tab.click("None")
   expect marks(tab) == [] and standing(tab) == ""
 }

@@ -1,6 +1,6 @@
 import json
 import test_tabs { css, open_blank_tab, open_tab }
-import ./playing { advice, click_at, pieces, start }
+import ./playing { advice, click_at, click_each, pieces, press_each, start }
 import ./survey
 
 with test_tabs
@@ -32,9 +32,7 @@ test "on bare ground, any piece can go first" {
 
 test "Undo brings back the courtyard that a new one replaced, and a reload keeps it" {
   tab = start("Orchard")
-  tab.click("New")
-  tab.click("Bare ground")
-  tab.click("Undo")
+  click_each(tab, ["New", "Bare ground", "Undo"])
   tab.reload()
   expect playing.totals(tab) == "2 ribbons of water, 7 flower beds, 58 paths, 45 pieces"
 }
@@ -53,7 +51,7 @@ test "a saved plan whose tiles overlap is set aside" {
   tab.store(:unsent, "plan", damaged, is_heard: false)
   tab.reload()
   expect pieces(tab) == "66 pieces"
-  for key in ["2", "down", "enter"] { tab.press(key) }
+  press_each(tab, "2 down enter")
   expect tab.stored(:unsent, "plan.unread") == damaged
 }
 
@@ -61,7 +59,7 @@ test "the game goes on when the browser has no room to save it" {
   tab = open_tab("/")
   tab.set_storage_full(true)
   tab.click("×1")
-  for key in ["2", "down", "enter"] { tab.press(key) }
+  press_each(tab, "2 down enter")
   expect pieces(tab) == "67 pieces"
 }
 
@@ -69,7 +67,7 @@ test "moves that couldn't be saved aren't swapped for the older saved copy" {
   tab = start("Lone star")
   tab.click("×1")
   tab.set_storage_full(true)
-  for key in "2 up enter down enter".words() { tab.press(key) }
+  press_each(tab, "2 up enter down enter")
   expect pieces(tab) == "3 pieces"
   expect tab.is_visible("Your changes couldn't be saved on this device.")
   tab.set_storage_full(false)
@@ -80,8 +78,7 @@ test "moves that couldn't be saved aren't swapped for the older saved copy" {
 
 test "a move that's redone is kept too" {
   tab = start("Lone star")
-  tab.click("Undo")
-  tab.click("Redo")
+  click_each(tab, ["Undo", "Redo"])
   tab.reload()
   expect pieces(tab) == "1 piece"
 }
@@ -108,7 +105,7 @@ test "whatever has befallen the saved copy, no change of the player's costs any 
   (mishap, change) = (each(Mishap.all), each(Change.all))
   tab = start("Lone star")
   tab.click("×1")
-  for key in "2 up enter down enter ctrl+z".words() { tab.press(key) }
+  press_each(tab, "2 up enter down enter ctrl+z")
   work = json.decode<Text>(tab.stored(:unsent, "plan") else "")
   (decagon, rhombus) = ("d0:0,-1,0,-1", "r0:9,0,0,0")
   match mishap {
@@ -118,11 +115,11 @@ test "whatever has befallen the saved copy, no change of the player's costs any 
   }
 
   match change {
-    :lay => for key in "2 down enter".words() { tab.press(key) }
-    :lift => for key in "l up up enter".words() { tab.press(key) }
+    :lay => press_each(tab, "2 down enter")
+    :lift => press_each(tab, "l up up enter")
     :undo => tab.press("ctrl+z")
     :redo => tab.press("ctrl+shift+z")
-    :start_over => for button in ["New", "Bare ground"] { tab.click(button) }
+    :start_over => click_each(tab, ["New", "Bare ground"])
   }
 
   kept = tab.stored(:unsent, "plan") else ""
@@ -138,7 +135,7 @@ test "whatever has befallen the saved copy, no change of the player's costs any 
 // A browser that's killed can lose its latest writes to any area but :unsent.
 test "the courtyard and the solved puzzles outlast a crash" {
   tab = start("Lone star")
-  for button in ["Puzzles", "The broken basin"] { tab.click(button) }
+  click_each(tab, ["Puzzles", "The broken basin"])
   for (x, y) in [(160.0, -80.0), (160.0, 80.0), (230.0, 0.0)] { click_at(tab, x, y) }
   for key in tab.stored_keys(:local) { tab.store(:local, key, none, is_heard: false) }
   tab.reload()
@@ -153,7 +150,7 @@ test "what an earlier version saved is found, until there's something newer" {
   tab.store(:local, "solved", `["dry_roses"]`)
   tab.visit("/")
   expect pieces(tab) == "2 pieces"
-  for button in ["New", "Bare ground"] { tab.click(button) }
+  click_each(tab, ["New", "Bare ground"])
   tab.reload()
   expect pieces(tab) == "0 pieces"
   tab.click("Puzzles")
