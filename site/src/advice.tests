@@ -1,8 +1,9 @@
 import test_tabs { BrowserTab, css, open_tab }
 import ./kind { Kind }
 import ./playing {
-  advice, click_each, crowded_plan, let_pave_finish, open_walled, pieces, press_each, start,
+  advice, click_each, let_pave_finish, open_walled, pieces, press_each, start, store_plan,
 }
+import ./samples
 import ./survey
 import ./symmetry { Folds, Symmetry }
 
@@ -18,8 +19,7 @@ test "the first move says beforehand that copies will be left out" {
 test "a refusal is taken back once fewer repeats make the move fit" {
   set_time_limit(120s)
   tab = start("Bare ground")
-  rhombuses = List.filled_by(599, i => "r0:{i % 25},0,{i / 25},0")
-  tab.store(:unsent, "plan", "\"{rhombuses.join(" ")}\"")
+  store_plan(tab, samples.rhombus_grid(599, 0))
   tab.click("×2")
   press_each(tab, "4 down enter")
   expect advice(tab)
@@ -50,15 +50,15 @@ test "every copy is either laid or warned of, whatever the piece and the repeats
 
 const no_room = "The courtyard has no room for more pieces."
 
-fn open_crowded(rhombuses: Int) -> BrowserTab {
+fn open_with_rhombuses(rhombuses: Int) -> BrowserTab {
   tab = open_tab("/")
-  tab.store(:unsent, "plan", crowded_plan(rhombuses))
+  store_plan(tab, samples.star_and_rhombuses(rhombuses))
   tab
 }
 
 test "a move that's too large says how much room is left, and a smaller one is laid" {
   set_time_limit(120s)
-  tab = open_crowded(590)
+  tab = open_with_rhombuses(590)
   tab.click("×10")
   for keys in ["2 up", "enter"] {
     press_each(tab, keys)
@@ -74,7 +74,7 @@ test "a move that's too large says how much room is left, and a smaller one is l
 test "a move may fill the courtyard, and only then is there no room" {
   set_time_limit(120s)
   (rhombuses, said) = each((589, "10 pieces laid. 1 star came into flower."), (599, no_room))
-  tab = open_crowded(rhombuses)
+  tab = open_with_rhombuses(rhombuses)
   tab.click("×10")
   press_each(tab, "2 up enter")
   expect advice(tab) == said and pieces(tab) == "600 pieces"
@@ -85,12 +85,12 @@ test "whatever the move and the room that's left, a refusal counts both truly" {
   (piece, folds) = each(("2", "×2"), ("3", "×5"), ("4", "×10"), ("1", "×10"))
 
   // With room to spare, see how many it lays. Ten decagons can't all lie round one.
-  tab = open_crowded(0)
+  tab = open_with_rhombuses(0)
   tab.click(folds)
   press_each(tab, "{piece} up enter")
   size = survey.saved_tiles(tab).size - 1
   for room in [0, 1, size - 1, size] {
-    tab.store(:unsent, "plan", crowded_plan(599 - room), is_heard: false)
+    store_plan(tab, samples.star_and_rhombuses(599 - room), is_heard: false)
     tab.reload()
     press_each(tab, "{piece} up")
     aiming = advice(tab)
@@ -103,17 +103,17 @@ test "whatever the move and the room that's left, a refusal counts both truly" {
 }
 
 test "a tab that slept while the courtyard grew doesn't say that it's full either" {
-  tab = open_crowded(0)
+  tab = open_with_rhombuses(0)
   tab.click("×10")
   press_each(tab, "2 up")
-  tab.store(:unsent, "plan", crowded_plan(590), is_heard: false)
+  store_plan(tab, samples.star_and_rhombuses(590), is_heard: false)
   always(() => advice(tab) != no_room, () => tab.press("enter"))
   expect pieces(tab) == "591 pieces"
 }
 
 test "the long refusal stays clear of the zoom buttons, in a window of any width" {
   set_time_limit(120s)
-  tab = open_crowded(597)
+  tab = open_with_rhombuses(597)
   tab.set_reduced_motion(true)
   tab.click("×10")
   press_each(tab, each("2 up", "3 up"))  // A bow tie has a Turn button too.
@@ -135,9 +135,7 @@ test "all that's said about the wall stays clear of the zoom buttons too" {
     else => open_walled(:lone_star, :round(16))
   }
 
-  if saying == :not_found {
-    tab.store(:unsent, "plan", crowded_plan(599).replace("\"d0", "\"wall:20 d0"))
-  }
+  if saying == :not_found { store_plan(tab, "wall:20 {samples.star_and_rhombuses(599)}") }
 
   tab.set_reduced_motion(true)
   (keys, words) = match saying {

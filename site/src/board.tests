@@ -2,17 +2,17 @@ import random
 import test_tabs { BrowserTab, open_tab }
 import ./design { Design }
 import ./kind { Kind }
-import ./playing { click_at, click_each, ground, let_pave_finish, pieces, press_each }
+import ./playing { click_at, click_each, ground, let_pave_finish, pieces, press_each, store_plan }
 import ./puzzle { Puzzle }
+import ./samples
 import ./survey
 
 with test_tabs
 
 test "a courtyard of the largest size can still be played, and refuses one piece more" {
   set_time_limit(120s)
-  rhombuses = List.filled_by(599, i => "r0:{i % 25},0,{i / 25},0")
   tab = open_tab("/")
-  tab.store(:unsent, "plan", "\"{rhombuses.join(" ")}\"", is_heard: false)
+  store_plan(tab, samples.rhombus_grid(599, 0), is_heard: false)
   tab.reload()
   click_each(tab, ["×1", "Mirror", "Rhombus"])
   click_at(tab, 1050.0, -40.0)

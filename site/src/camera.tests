@@ -1,13 +1,13 @@
 import test_tabs { open_tab, wait }
 import ./design { Design }
 import ./plan
-import ./playing { click_each, ground, open_drawing, press_each }
+import ./playing { click_each, ground, open_drawing, press_each, store_plan }
 
 with test_tabs
 
 test "Zoom out doesn't zoom in on a very long courtyard" {
   tab = playing.start("Bare ground")
-  tab.store(:unsent, "plan", `"r0:0,0,0,0 r0:400,0,0,0"`)
+  store_plan(tab, "r0:0,0,0,0 r0:400,0,0,0")
   tab.press("0")
   whole = tab.attribute(ground, "viewBox")
   tab.press("-")
@@ -62,10 +62,10 @@ test "however a courtyard arrives, all of it is in view, and nothing is aimed at
     :chosen => click_each(tab, ["New", "Five pavilions"])
     :undone => tab.click("Undo")
     :opened => open_drawing(tab, "large.svg", plan.write(large))
-    :from_elsewhere => tab.store(:unsent, "plan", "\"{plan.write(large)}\"")
+    :from_elsewhere => store_plan(tab, plan.write(large))
     :during_a_puzzle => {
       click_each(tab, ["Puzzles", "The little pool", "Hint"])
-      tab.store(:unsent, "plan", "\"{plan.write(large)}\"")
+      store_plan(tab, plan.write(large))
       expect playing.advice(tab) == "Try a bow tie in the dotted outline."
       click_each(tab, ["Lift", "My courtyard"])
     }

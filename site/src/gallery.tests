@@ -1,5 +1,5 @@
 import test_tabs { BrowserTab, css, open_tab }
-import ./playing { click_each, open_drawing, open_file, pieces, press_each }
+import ./playing { click_each, open_drawing, open_file, pieces, press_each, store_plan }
 import ./survey { Shape }
 
 with test_tabs
@@ -116,7 +116,7 @@ test "a drawing replaces the courtyard only if its pieces or its wall differ" {
   )
 
   tab = open_tab("/")
-  tab.store(:unsent, "plan", `"r0:0,0,0,0 r0:1,0,0,0"`)
+  store_plan(tab, "r0:0,0,0,0 r0:1,0,0,0")
   playing.open_drawing(tab, "other.svg", drawn)
   expect playing.listed_plans(tab).size == listed
 }

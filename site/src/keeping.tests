@@ -4,8 +4,11 @@ import random
 import test_tabs { BrowserTab, css, open_tab }
 import ./playing {
   click_each, let_pave_finish, listed_plans, open_drawing, pieces, press_each, repeat_of,
+  store_plan,
 }
+import ./samples { lone_star }
 import ./shelf { Shelf }
+import ./survey
 import ./symmetry { Folds, Symmetry }
 
 with test_tabs
@@ -90,8 +93,6 @@ test "room can also be made by clearing all that the site has stored" {
   expect listed_plans(tab) == ["wall:20 {row(30)}"]
 }
 
-const lone_star = "d0:0,-1,0,-1"
-
 // A row of rhombuses, whose plan takes about 12 characters for each.
 fn row(length: Size) -> Text { List.filled_by(length, i => "r0:{i},0,0,0").join(" ") }
 
@@ -104,7 +105,7 @@ fn saved_in(tab: BrowserTab) -> Saved {
   list = json.decode<Shelf>(tab.stored(:unsent, "shelf") else "")
   Saved {
     board: Work {
-      plan: json.decode<Text>(tab.stored(:unsent, "plan") else ""),
+      plan: survey.saved_plan(tab),
       folds: json.decode<Symmetry>(tab.stored(:local, "symmetry") else "").folds,
     },
     listed: list.plans.map(plan => Work { plan, folds: list.repeats.get(plan)?.folds }),
@@ -117,7 +118,7 @@ fn open_with_full_list() -> BrowserTab {
   var list = Shelf { plans: [row(11), row(12), row(13)] }
   for length in 1..=5 { list.put_away(row(length), Symmetry { folds: :two }) }
   tab.store(:unsent, "shelf", json.encode(list))
-  tab.store(:unsent, "plan", json.encode(row(30)))
+  store_plan(tab, row(30))
   tab.store(:local, "symmetry", json.encode(Symmetry { folds: :five }))
   tab
 }
@@ -226,7 +227,7 @@ type Failure = of_a_move | of_the_list | of_the_new_courtyard
 test "a tab whose save has failed doesn't save over what another tab saves later" {
   set_time_limit(120s)
   first = open_with_full_list()
-  first.store(:unsent, "plan", json.encode(row(6)))  // This takes less room than the oldest frees.
+  store_plan(first, row(6))  // This takes less room than the oldest frees.
   failure = each(Failure.all)
   if failure == :of_the_new_courtyard { leave_room(first, 0) } else { first.set_storage_full(true) }
   if failure == :of_a_move {

@@ -75,8 +75,8 @@ test "holes and islands that lifting has left are paved again" {
 
 // The courtyard, with rhombuses far outside its wall that leave room for just so many more pieces.
 fn with_room(courtyard: Courtyard, room: Int) -> Courtyard {
-  far_off = List.filled_by(600 - room - courtyard.tiles.size, i => "r0:{20 + i % 25},0,{i / 25},0")
-  plan.read("{plan.write(courtyard)} {far_off.join(" ")}") else panic("they have no room")
+  far_off = samples.rhombus_grid(600 - room - courtyard.tiles.size, 20)
+  plan.read("{plan.write(courtyard)} {far_off}") else panic("they have no room")
 }
 
 test "a paving may use the very last of the 600 pieces, but no more" {

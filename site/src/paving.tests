@@ -3,8 +3,9 @@ import ./design { Design }
 import ./kind { Kind }
 import ./playing {
   advice, click_each, click_unmoved, let_pave_finish, marks, open_walled, pieces, press_each,
-  standing,
+  standing, store_plan,
 }
+import ./samples
 import ./survey
 import ./wall { Wall }
 
@@ -71,14 +72,14 @@ test "with dead ends, Pave asks for a piece to be lifted" {
 test "when no paving fits in 600 pieces, Pave says so and changes nothing" {
   set_time_limit(120s)
   tab = open_tab("/")
-  crowded = playing.crowded_plan(590).replace("\"d0", "\"wall:20 d0")
-  tab.store(:unsent, "plan", crowded)
+  nearly_full = "wall:20 {samples.star_and_rhombuses(590)}"
+  store_plan(tab, nearly_full)
   tab.click(each("×1", "×10"))
   pave_and_wait(tab)
   expect advice(tab)
     == "No paving found. Try lifting a few pieces, fewer repeats or a smaller wall."
   expect pieces(tab) == "591 pieces" and tab.is_disabled("Undo")
-  expect tab.stored(:unsent, "plan") == crowded
+  expect survey.saved_plan(tab) == nearly_full
 }
 
 type Interruption = lift | new_wall | new_repeat | new_start | puzzle | other_tab | unheard_tab
@@ -88,15 +89,15 @@ test "whatever changes while Pave is working, its answer isn't laid over that" {
   tab = open_walled(:lone_star, :round(8))
   tab.press("p")
   interruption = each(Interruption.all)
-  elsewhere = `"wall:8 d0:0,-1,0,-1 r0:9,0,0,0"`
+  elsewhere = "wall:8 d0:0,-1,0,-1 r0:9,0,0,0"
   match interruption {
     :lift => press_each(tab, "l up enter")
     :new_wall => playing.set_span(tab, "Width", "6")
     :new_repeat => tab.click("×2")
     :new_start => click_each(tab, ["New", "Bare ground"])
     :puzzle => click_each(tab, ["Puzzles", "The little pool"])
-    :other_tab => tab.store(:unsent, "plan", elsewhere)
-    :unheard_tab => tab.store(:unsent, "plan", elsewhere, is_heard: false)
+    :other_tab => store_plan(tab, elsewhere)
+    :unheard_tab => store_plan(tab, elsewhere, is_heard: false)
   }
 
   expect (advice(tab) == "Paving…") == (interruption == :unheard_tab)
@@ -108,7 +109,7 @@ test "whatever changes while Pave is working, its answer isn't laid over that" {
 
 test "a tab that slept through another's move paves round it" {
   tab = open_walled(:lone_star, :round(8))
-  tab.store(:unsent, "plan", `"wall:8 d0:0,-1,0,-1 r0:9,0,0,0"`, is_heard: false)
+  store_plan(tab, "wall:8 d0:0,-1,0,-1 r0:9,0,0,0", is_heard: false)
   pave_and_wait(tab)
   expect standing(tab) == "Finished" and survey.saved_tiles(tab)[1].kind == Kind.rhombus
 }

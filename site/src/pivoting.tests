@@ -4,7 +4,7 @@ import test_tabs { BrowserTab, css, open_tab }
 import ./design { Design }
 import ./playing {
   click_each, let_pave_finish, open_file, outlined, pieces, pivot_mark, press_each, standing,
-  totals,
+  store_plan, totals,
 }
 import ./survey
 
@@ -92,7 +92,7 @@ test "the pivot returns to the center whenever another courtyard takes the board
     :puzzle => click_each(tab, ["Puzzles", "The dry roses", "My courtyard"])
     :undo => tab.click("Undo")
     :redo => tab.click("Redo")
-    :other_tab => tab.store(:unsent, "plan", `"d0:0,-1,0,-1"`)
+    :other_tab => store_plan(tab, "d0:0,-1,0,-1")
   }
 
   expect pivot_mark(tab) == at_center

@@ -128,10 +128,15 @@ pub fn open_walled(design: Design, wall: Wall) -> BrowserTab {
 
 pub fn open_on(courtyard: Courtyard, repeat: Symmetry) -> BrowserTab {
   tab = open_tab("/")
-  tab.store(:unsent, "plan", json.encode(plan.write(courtyard)), is_heard: false)
+  store_plan(tab, plan.write(courtyard), is_heard: false)
   tab.store(:local, "symmetry", json.encode(repeat), is_heard: false)
   tab.reload()
   tab
+}
+
+// Saves a plan as another tab would. This one sleeps through it unless it `is_heard`.
+pub fn store_plan(tab: BrowserTab, text: Str, is_heard: Bool = true) {
+  tab.store(:unsent, "plan", json.encode(Text(text)), is_heard: is_heard)
 }
 
 // Opens a file from New.
@@ -156,10 +161,4 @@ pub fn let_pave_finish() { wait(50ms) }
 // The earlier courtyards that New would list after a reload.
 pub fn listed_plans(tab: BrowserTab) -> List<Text> {
   json.decode<Shelf>(tab.stored(:unsent, "shelf") else return []).plans
-}
-
-// The Lone star's decagon, and rhombuses that are far from it and lower down.
-pub fn crowded_plan(rhombuses: Int) -> Text {
-  far_off = List.filled_by(rhombuses, i => "r0:{20 + i % 25},0,{i / 25},0")
-  "\"d0:0,-1,0,-1 {far_off.join(" ")}\""
 }

@@ -1,8 +1,8 @@
 // Which courtyards are listed, and which Repeat and Mirror each has, as they come and go.
-import json
 import random
 import test_tabs { BrowserTab, css, open_tab }
 import ./playing { advice, click_each, pieces, press_each, repeat_of }
+import ./survey { saved_plan }
 
 with test_tabs
 
@@ -86,17 +86,15 @@ fn Memory.start(edit self, plan: Str, repeat: Str, ready_made: [Text]) {
   @change_to(Version { plan, repeat, is_new_start: true })
 }
 
-fn plan_of(tab: BrowserTab) -> Text { tab.stored(:unsent, "plan") else panic("no plan is saved") }
-
 test "however courtyards come and go, just those replaced are listed, and each keeps its repeat" {
   set_time_limit(120s)
   var dice = random.new(each(1, 2, 3))
   tab = open_tab("/")
   click_each(tab, ["New", "Lone star"])
   tab.reload()  // Now there's nothing to undo.
-  var ready_made: List<Text> = [plan_of(tab)]
+  var ready_made: List<Text> = [saved_plan(tab)]
   var memory = Memory {
-    versions: [Version { plan: plan_of(tab), repeat: "×10 mirrored", is_new_start: true }],
+    versions: [Version { plan: saved_plan(tab), repeat: "×10 mirrored", is_new_start: true }],
   }
 
   for step in 0..66 {
@@ -108,7 +106,7 @@ test "however courtyards come and go, just those replaced are listed, and each k
       }
       4..=6 => {
         press_each(tab, "2 up enter")
-        memory.change_to(Version { plan: plan_of(tab), repeat, is_new_start: false })
+        memory.change_to(Version { plan: saved_plan(tab), repeat, is_new_start: false })
       }
       7..=10 => {
         tab.press("ctrl+z")
@@ -123,22 +121,17 @@ test "however courtyards come and go, just those replaced are listed, and each k
         if dice.below(2) == 0 { click_each(tab, ["Puzzles", "The little pool"]) }
         (design, given) = [("Bare ground", "×1"), ("Lone star", "×10 mirrored")][dice.below(2)]
         click_each(tab, ["New", design])
-        ready_made.push(plan_of(tab))
-        memory.start(plan_of(tab), given, ready_made)
+        ready_made.push(saved_plan(tab))
+        memory.start(saved_plan(tab), given, ready_made)
       }
       16..=18 => {
         // The drawing is of another courtyard, of this one, or of any earlier version.
         version =
           memory.versions[if dice.below(2) == 0 { memory.at } else { dice.below(memory.at + 1) }]
-        drawn: Text = if dice.below(3) == 0 {
-          "p0:0,0,0,0"
-        } else {
-          json.decode<Text>(version.plan)
-        }
-
+        drawn: Text = if dice.below(3) == 0 { "p0:0,0,0,0" } else { version.plan }
         if dice.below(3) == 0 { click_each(tab, ["Puzzles", "The little pool"]) }
         playing.open_drawing(tab, "{step}.svg", drawn)
-        memory.start(plan_of(tab), repeat, ready_made)
+        memory.start(saved_plan(tab), repeat, ready_made)
       }
       19 | 20 => {
         if memory.listed.is_empty() { continue }
@@ -153,8 +146,8 @@ test "however courtyards come and go, just those replaced are listed, and each k
       }
     }
 
-    expect (plan_of(tab), repeat_of(tab)) == (memory.board().plan, memory.board().repeat)
-    expect playing.listed_plans(tab) == memory.listed.map(it => json.decode<Text>(it.plan))
+    expect (saved_plan(tab), repeat_of(tab)) == (memory.board().plan, memory.board().repeat)
+    expect playing.listed_plans(tab) == memory.listed.map(it => it.plan)
   }
 }
 

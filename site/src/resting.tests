@@ -1,10 +1,11 @@
 // What's aimed at when the view moves, and the mouse doesn't.
-import json
 import test_tabs { BrowserTab, css, open_tab, wait }
 import ./design { Design }
 import ./plan
 import ./plane { Spot }
-import ./playing { advice, click_unmoved, ground, outlined, pieces, press_each, rest_mouse }
+import ./playing {
+  advice, click_unmoved, ground, outlined, pieces, press_each, rest_mouse, store_plan,
+}
 import ./survey
 
 with test_tabs
@@ -67,13 +68,7 @@ fn move_the_view(tab: BrowserTab, movement: Movement) {
     }
     :after_a_dialog => press_each(tab, "? escape + +")
     :after_the_arrows => press_each(tab, "down escape + +")
-    :other_tab => {
-      tab.store(
-        :unsent,
-        "plan",
-        json.encode(plan.write(Design.orchard.courtyard().with_wall(:round(13)))),
-      )
-    }
+    :other_tab => store_plan(tab, plan.write(Design.orchard.courtyard().with_wall(:round(13))))
   }
 
   wait(if movement == :halfway { 250ms } else { 1s })

@@ -31,3 +31,14 @@ pub fn jumble(seed: Int, tries: Int) -> Courtyard {
 
   courtyard
 }
+
+// The Lone star's decagon, as a plan.
+pub const lone_star = "d0:0,-1,0,-1"
+
+// A plan of rhombuses in rows of 25. The first is so many sides to the right of the center.
+pub fn rhombus_grid(count: Int, sides_away: Int) -> Text {
+  List.filled_by(count, i => "r0:{sides_away + i % 25},0,{i / 25},0").join(" ")
+}
+
+// A plan of that decagon, and rhombuses that are far from it and lower down.
+pub fn star_and_rhombuses(count: Int) -> Text { "{lone_star} {rhombus_grid(count, 20)}" }

@@ -1,8 +1,7 @@
 // The layout on a phone that's held sideways.
-import json
 import test_tabs { BrowserTab, css, open_blank_tab }
 import ./plan
-import ./playing { click_at, click_each, let_pave_finish, outlined, press_each }
+import ./playing { click_at, click_each, let_pave_finish, outlined, press_each, store_plan }
 import ./puzzle { Puzzle }
 import ./samples
 import ./survey
@@ -66,7 +65,7 @@ fn set_scene(tab: BrowserTab, scene: Scene) -> List<Text> {
       ["Mirror"]
     }
     :longest_advice => {
-      tab.store(:unsent, "plan", playing.crowded_plan(597))
+      store_plan(tab, samples.star_and_rhombuses(597))
       tab.click("×10")
       press_each(tab, "3 up")
       expect playing.advice(tab).ends_with("Try fewer repeats.")
@@ -133,7 +132,7 @@ test "on a phone either way up, a wall can be set and paved, and nothing covers 
   expect tab.is_visible("Finished")
   expect_apart_and_in_sight(tab, parts, width, height)
 
-  tab.store(:unsent, "plan", json.encode(plan.write(samples.jumble(2, 400).with_wall(:round(30)))))
+  store_plan(tab, plan.write(samples.jumble(2, 400).with_wall(:round(30))))
   tab.click("Pave")
   expect playing.advice(tab).starts_with("No piece fits") and playing.marks(tab).size > 9
   expect_apart_and_in_sight(tab, parts, width, height)
@@ -194,7 +193,7 @@ test "at any size, all the advice about copies that can't join up shows, and cov
     ),
   )
 
-  tab.store(:unsent, "plan", json.encode(laid))
+  store_plan(tab, laid)
   click_each(tab, buttons.words().list())
   press_each(tab, "v right right enter {keys}")
   expect playing.advice(tab) == "It fits, but {said}"

@@ -49,9 +49,12 @@ pub fn drawn_shapes(tab: BrowserTab) -> List<Shape> {
   shapes_in(outlines.join("")).sorted()
 }
 
+pub fn saved_plan(tab: BrowserTab) -> Text {
+  json.decode<Text>(tab.stored(:unsent, "plan") else panic("no plan is saved"))
+}
+
 pub fn saved_tiles(tab: BrowserTab) -> List<Tile> {
-  text = json.decode<Text>(tab.stored(:unsent, "plan") else panic("no plan is saved"))
-  (plan.read(text) else panic("the plan can't be read")).tiles
+  (plan.read(saved_plan(tab)) else panic("the plan can't be read")).tiles
 }
 
 pub fn saved_shapes(tab: BrowserTab) -> List<Shape> {

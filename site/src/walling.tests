@@ -8,7 +8,7 @@ import ./survey
 import ./symmetry { Symmetry }
 import ./playing {
   advice, click_at, click_each, click_unmoved, marks, open_drawing, open_file, open_walled, pieces,
-  set_span, standing, totals,
+  set_span, standing, store_plan, totals,
 }
 
 with test_tabs
@@ -127,7 +127,7 @@ test "two tabs share the wall, and a sleeping tab's new wall doesn't cost the ot
   second = open_tab("/")
   second.click("Oblong")
   expect wall_of(first) == "Oblong 10 14"
-  first.store(:unsent, "plan", `"wall:10x14 d0:0,-1,0,-1 r0:9,0,0,0"`, is_heard: false)
+  store_plan(first, "wall:10x14 d0:0,-1,0,-1 r0:9,0,0,0", is_heard: false)
   first.click("Round")
   expect wall_of(second) == "Round 10" and pieces(second) == "2 pieces"
 }

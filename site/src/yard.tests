@@ -1,6 +1,5 @@
-import json
 import test_tabs { css, open_blank_tab, open_tab }
-import ./playing { advice, click_at, click_each, pieces, press_each, start }
+import ./playing { advice, click_at, click_each, pieces, press_each, start, store_plan }
 import ./survey
 
 with test_tabs
@@ -91,7 +90,7 @@ test "the courtyard stays on the board when its saved copy is removed" {
 
 test "a tab that slept through another's move doesn't undo it" {
   tab = start("Lone star")
-  tab.store(:unsent, "plan", `"d0:0,-1,0,-1 r0:9,0,0,0"`, is_heard: false)
+  store_plan(tab, "d0:0,-1,0,-1 r0:9,0,0,0", is_heard: false)
   tab.click("Undo")
   tab.reload()
   expect pieces(tab) == "2 pieces"
@@ -106,12 +105,12 @@ test "whatever has befallen the saved copy, no change of the player's costs any 
   tab = start("Lone star")
   tab.click("×1")
   press_each(tab, "2 up enter down enter ctrl+z")
-  work = json.decode<Text>(tab.stored(:unsent, "plan") else "")
+  work = survey.saved_plan(tab)
   (decagon, rhombus) = ("d0:0,-1,0,-1", "r0:9,0,0,0")
   match mishap {
     :removed => tab.store(:unsent, "plan", none)
     :damaged => tab.store(:unsent, "plan", `"d0:0,"`)
-    :missed_a_move => tab.store(:unsent, "plan", "\"{work} {rhombus}\"", is_heard: false)
+    :missed_a_move => store_plan(tab, "{work} {rhombus}", is_heard: false)
   }
 
   match change {
