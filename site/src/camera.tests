@@ -1,7 +1,7 @@
 import test_tabs { open_tab, wait }
 import ./design { Design }
 import ./plan
-import ./playing { click_each, ground, open_drawing, press_each, store_plan }
+import ./playing { click_at, click_each, ground, open_drawing, press_each, store_plan, view_box }
 
 with test_tabs
 
@@ -73,4 +73,22 @@ test "however a courtyard arrives, all of it is in view, and nothing is aimed at
 
   expect tab.attribute(ground, "viewBox") == Frame.around(large.tiles, 130.0).view_box()
   expect playing.advice(tab) == "Choose a piece to lift out of the courtyard."
+}
+
+test "the view backs away when the courtyard outgrows it" {
+  tab = open_tab("/")
+  before = view_box(tab)
+  click_at(tab, 500.0, -560.0)
+  tab.set_frame_rate(5)
+  wait(1s)
+  expect view_box(tab)[2] > before[2] + 400.0
+}
+
+test "the whole courtyard can be brought back from the farthest zoom" {
+  tab = playing.start("Lone star")
+  for _ in 0..10 { tab.press("-") }
+  expect view_box(tab)[2] == 20_000.0
+  expect tab.attribute("Show all", "aria-disabled") != "true"
+  tab.click("Show all")
+  expect view_box(tab)[2] == 1000.0
 }

@@ -5,6 +5,7 @@ import ./courtyard { Courtyard }
 import ./design { Design }
 import ./plan
 import ./plane { Spot }
+import ./samples
 import ./shelf { Shelf }
 import ./survey
 import ./symmetry { Symmetry }
@@ -131,6 +132,12 @@ pub fn open_on(courtyard: Courtyard, repeat: Symmetry) -> BrowserTab {
   store_plan(tab, plan.write(courtyard), is_heard: false)
   tab.store(:local, "symmetry", json.encode(repeat), is_heard: false)
   tab.reload()
+  tab
+}
+
+pub fn open_with_rhombuses(rhombuses: Int) -> BrowserTab {
+  tab = open_tab("/")
+  store_plan(tab, samples.star_and_rhombuses(rhombuses))
   tab
 }
 

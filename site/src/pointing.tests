@@ -1,10 +1,5 @@
-import test_tabs { BrowserTab, css, open_tab, wait }
-import ./kind { Kind }
-import ./playing {
-  advice, click_at, click_each, click_unmoved, ground, outlined, pieces, press_each, rest_mouse,
-  tap_at, view_box,
-}
-import ./survey
+import test_tabs { css, open_tab, wait }
+import ./playing { advice, click_at, click_each, ground, outlined, pieces, tap_at, view_box }
 
 with test_tabs
 
@@ -21,15 +16,6 @@ test "a drag pans the ground and lays nothing, and pieces still snap afterward" 
   expect view_box(tab)[2] > before[2]
   click_at(tab, 5.0, -700.0)
   expect pieces(tab) == "71 pieces"
-}
-
-test "the view backs away when the courtyard outgrows it" {
-  tab = open_tab("/")
-  before = view_box(tab)
-  click_at(tab, 500.0, -560.0)
-  tab.set_frame_rate(5)
-  wait(1s)
-  expect view_box(tab)[2] > before[2] + 400.0
 }
 
 test "a right click turns the piece through its postures, and lays nothing" {
@@ -84,15 +70,6 @@ test "a pinch zooms, and lays nothing even if it began on the piece" {
   expect view_box(tab)[2].is_near(500.0, 10.0) and pieces(tab) == "1 piece"
 }
 
-test "the whole courtyard can be brought back from the farthest zoom" {
-  tab = playing.start("Lone star")
-  for _ in 0..10 { tab.press("-") }
-  expect view_box(tab)[2] == 20_000.0
-  expect tab.attribute("Show all", "aria-disabled") != "true"
-  tab.click("Show all")
-  expect view_box(tab)[2] == 1000.0
-}
-
 test "a double click lays only once, even if the mouse slips, and a later click lays again" {
   tab = playing.start("Lone star")
   click_each(tab, ["×1", "Mirror", "Pentagon"])
@@ -104,29 +81,11 @@ test "a double click lays only once, even if the mouse slips, and a later click 
   expect pieces(tab) == "3 pieces"
 }
 
-fn zoom_in_under(tool: Str, pixel: Spot) -> BrowserTab {
+test "a double click lays only once" {
   tab = open_tab("/")
-  tab.resize(1280, 900)
-  tab.set_frame_rate(10)
-  tab.click(tool)
-  rest_mouse(tab, pixel)
-  press_each(tab, "+ + +")
-  wait(1s)
-  tab
-}
-
-test "after a zoom, a click lifts what's now under the mouse" {
-  set_time_limit(120s)
-  tab = zoom_in_under("Lift", Spot { x: 544.0, y: 368.0 })
-  expect outlined(tab, ".to-lift").map(survey.kind_of) == List.filled(5, Kind.decagon)
-  click_unmoved(tab)
-  expect playing.totals(tab) == "0 ribbons of water, 0 flower beds, 95 paths, 61 pieces"
-}
-
-test "after a zoom, a click lays nothing if the ground under the mouse is taken" {
-  set_time_limit(120s)
-  tab = zoom_in_under("Rhombus", Spot { x: 450.0, y: 430.0 })
-  click_unmoved(tab)
-  expect advice(tab) == "That ground is taken. Try beside a free edge."
-    and pieces(tab) == "66 pieces"
+  tab.click("Rhombus")
+  tab.point_at(ground, 560.0, -700.0)
+  copies = outlined(tab, ".copy-outlines").size
+  tab.double_click(ground)
+  expect copies > 0 and pieces(tab) == "{66 + copies} pieces"
 }

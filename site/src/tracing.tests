@@ -1,11 +1,26 @@
-// What the advice says with Trace in hand, after something else has had its say.
+// The Trace tool, and what the advice says with it in hand.
 import test_tabs { BrowserTab, css, open_tab, wait }
 import ./design { Design }
 import ./pattern
-import ./playing { advice, click_each, ground, let_pave_finish, set_span }
+import ./playing { advice, click_at, click_each, ground, let_pave_finish, pieces, set_span }
 import ./ribbon
 
 with test_tabs
+
+test "tracing a ribbon tells whether it's closed, and counts its crossings" {
+  tab = playing.start("Lone star")
+  for (piece, x, y) in [("Pentagon", 0.0, -220.0), ("Long hexagon", 70.0, -310.0)] {
+    tab.click(piece)
+    click_at(tab, x, y)
+  }
+
+  tab.click("Trace")
+  click_at(tab, 0.0, -265.0)
+  expect advice(tab) == "Closed, so it holds water. Crossings: 10 over, 10 under."
+  expect tab.count(css(".traced.wet")) == 1 and pieces(tab) == "21 pieces"
+  tab.point_at(ground, 0.0, -95.0)
+  expect advice(tab) == "Open, so it's a path. Crossings: 4 over, 4 under."
+}
 
 // This is one of the Rose court's ribbons that a Round wall of 11 cuts.
 fn point_at_outer_ribbon(tab: BrowserTab) {

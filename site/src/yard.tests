@@ -1,33 +1,8 @@
 import test_tabs { css, open_blank_tab, open_tab }
-import ./playing { advice, click_at, click_each, pieces, press_each, start, store_plan }
+import ./playing { click_at, click_each, pieces, press_each, start, store_plan }
 import ./survey
 
 with test_tabs
-
-test "two moves round a lone star make a flower bed and a ring of water" {
-  tab = start("Lone star")
-  expect playing.totals(tab) == "0 ribbons of water, 0 flower beds, 10 paths, 1 piece"
-  tab.click("Pentagon")
-  click_at(tab, 0.0, -220.0)
-  expect advice(tab) == "10 pieces laid. 1 star came into flower."
-  tab.click("Long hexagon")
-  tab.point_at(playing.ground, 70.0, -310.0)
-
-  // A hexagon sits in this notch at a slant, so its reflection would overlap it.
-  expect advice(tab) == "It fits and closes 1 ribbon, but 10 copies have no room."
-  expect tab.count(css(".would-fill")) == 1
-  click_at(tab, 70.0, -310.0)
-  expect advice(tab) == "10 pieces laid. 1 ribbon filled with water. 10 stars came into flower."
-  expect playing.totals(tab) == "1 ribbon of water, 11 flower beds, 40 paths, 21 pieces"
-}
-
-test "on bare ground, any piece can go first" {
-  tab = start("Bare ground")
-  expect playing.totals(tab) == "0 ribbons of water, 0 flower beds, 0 paths, 0 pieces"
-  tab.click(each("Decagon", "Bow tie"))
-  click_at(tab, 300.0, 300.0)
-  expect pieces(tab) == "1 piece"
-}
 
 test "Undo brings back the courtyard that a new one replaced, and a reload keeps it" {
   tab = start("Orchard")

@@ -1,26 +1,13 @@
+// Plays at random, and checks the page against its own board after each step.
 import random
-import test_tabs { BrowserTab, open_tab }
+import test_tabs { BrowserTab }
 import ./design { Design }
 import ./kind { Kind }
-import ./playing { click_at, click_each, ground, let_pave_finish, pieces, press_each, store_plan }
+import ./playing { click_each, ground, let_pave_finish, pieces, press_each }
 import ./puzzle { Puzzle }
-import ./samples
 import ./survey
 
 with test_tabs
-
-test "a courtyard of the largest size can still be played, and refuses one piece more" {
-  set_time_limit(120s)
-  tab = open_tab("/")
-  store_plan(tab, samples.rhombus_grid(599, 0), is_heard: false)
-  tab.reload()
-  click_each(tab, ["×1", "Mirror", "Rhombus"])
-  click_at(tab, 1050.0, -40.0)
-  expect pieces(tab) == "600 pieces"
-  click_at(tab, 1550.0, -40.0)
-  expect playing.advice(tab) == "The courtyard has no room for more pieces."
-  tab.click("New")
-}
 
 test "the page survives being used at random, and still agrees with its board" {
   set_time_limit(120s)

@@ -1,7 +1,10 @@
-// The layout on a phone that's held sideways.
-import test_tabs { BrowserTab, css, open_blank_tab }
+// That everything shows and nothing covers anything, on phones either way up and on desktops.
+import test_tabs { BrowserTab, css, open_blank_tab, open_tab }
 import ./plan
-import ./playing { click_at, click_each, let_pave_finish, outlined, press_each, store_plan }
+import ./playing {
+  advice, click_at, click_each, ground, let_pave_finish, open_walled, open_with_rhombuses, outlined,
+  press_each, store_plan,
+}
 import ./puzzle { Puzzle }
 import ./samples
 import ./survey
@@ -219,5 +222,78 @@ test "at any size, all the advice about copies that can't join up shows, and cov
     )
     expect not line.overlaps(tab.bounding_box(css(".tray")))
     expect not tab.overflows_horizontally(css("html, .advice"))
+  }
+}
+
+test "a small phone that's held sideways still shows the ground" {
+  tab = open_tab("/")
+  tab.resize(568, 320)
+  expect tab.bounding_box(ground).height >= 150.0
+}
+
+test "in a window of any shape, there's ground to play on and nothing covers the controls" {
+  set_time_limit(120s)
+  tab = playing.start("Lone star")
+  if each(false, true) { click_each(tab, ["Puzzles", "The fallen star"]) }
+
+  tab.point_at(css("h1"), 2.0, 2.0)
+
+  // These lie on either side of each width at which the layout changes.
+  for width in [320, 352, 353, 390, 544, 545, 640, 641, 704, 705, 832, 833, 928, 929, 1280] {
+    for height in [256, 320, 480, 568, 900] {
+      tab.resize(width, height)
+      board = tab.bounding_box(css(".board"))
+      expect board.width >= 280.0 and board.height >= 140.0
+      expect not tab.overflows_horizontally(css("html, .tray"))
+      others = tab.bounding_boxes(css("h1, .tray, .board"))
+      for button in tab.bounding_boxes(css(".toolbar button")) {
+        expect button.x + button.width <= F64(width) and not others.any(it => it.overlaps(button))
+      }
+    }
+  }
+}
+
+test "the long refusal stays clear of the zoom buttons, in a window of any width" {
+  set_time_limit(120s)
+  tab = open_with_rhombuses(597)
+  tab.set_reduced_motion(true)
+  tab.click("×10")
+  press_each(tab, each("2 up", "3 up"))  // A bow tie has a Turn button too.
+  for width in [320, 390, 544, 640, 832, 929, 1024, 1280] {
+    tab.resize(width, 600)
+    line = tab.bounding_box(css(".advice"))
+    expect not tab.bounding_boxes(css("main button")).any(it => it.overlaps(line))
+  }
+}
+
+type Saying = no_fit | not_found | paved | warning | cut_ribbon
+
+test "all that's said about the wall stays clear of the zoom buttons too" {
+  set_time_limit(120s)
+  saying = each(Saying.all)
+  tab = match saying {
+    :no_fit => open_walled(:lace_fountain, :round(20))
+    :cut_ribbon => open_walled(:rose_court, :round(4))
+    else => open_walled(:lone_star, :round(16))
+  }
+
+  if saying == :not_found { store_plan(tab, "wall:20 {samples.star_and_rhombuses(599)}") }
+
+  tab.set_reduced_motion(true)
+  (keys, words) = match saying {
+    :no_fit => ("p", "No piece fits")
+    :not_found => ("p", "No paving")
+    :paved => ("p", "came into flower")
+    :warning => ("4 up", "new dead ends")
+    :cut_ribbon => ("t up down down down", "Not all inside")
+  }
+
+  press_each(tab, keys)
+  let_pave_finish()
+  for width in [320, 390, 544, 640, 832, 929, 1024, 1280] {
+    tab.resize(width, 600)
+    expect advice(tab).contains(words)
+    line = tab.bounding_box(css(".advice"))
+    expect not tab.bounding_boxes(css("main button")).any(it => it.overlaps(line))
   }
 }

@@ -1,6 +1,7 @@
 // What's aimed at when the view moves, and the mouse doesn't.
 import test_tabs { BrowserTab, css, open_tab, wait }
 import ./design { Design }
+import ./kind { Kind }
 import ./plan
 import ./plane { Spot }
 import ./playing {
@@ -186,4 +187,31 @@ test "holding Enter lays once, though the view backs away and the mouse finds an
   }
 
   expect laid != "66 pieces" and pieces(tab) == laid and advice(tab).contains("laid")
+}
+
+fn zoom_in_under(tool: Str, pixel: Spot) -> BrowserTab {
+  tab = open_tab("/")
+  tab.resize(1280, 900)
+  tab.set_frame_rate(10)
+  tab.click(tool)
+  rest_mouse(tab, pixel)
+  press_each(tab, "+ + +")
+  wait(1s)
+  tab
+}
+
+test "after a zoom, a click lifts what's now under the mouse" {
+  set_time_limit(120s)
+  tab = zoom_in_under("Lift", Spot { x: 544.0, y: 368.0 })
+  expect outlined(tab, ".to-lift").map(survey.kind_of) == List.filled(5, Kind.decagon)
+  click_unmoved(tab)
+  expect playing.totals(tab) == "0 ribbons of water, 0 flower beds, 95 paths, 61 pieces"
+}
+
+test "after a zoom, a click lays nothing if the ground under the mouse is taken" {
+  set_time_limit(120s)
+  tab = zoom_in_under("Rhombus", Spot { x: 450.0, y: 430.0 })
+  click_unmoved(tab)
+  expect advice(tab) == "That ground is taken. Try beside a free edge."
+    and pieces(tab) == "66 pieces"
 }
