@@ -1,7 +1,7 @@
 // Double clicks and double taps whose first half closes a dialog.
 import test_tabs { BoundingBox, BrowserTab, css, open_tab, wait }
 import ./plane { Spot }
-import ./playing { click_each, click_unmoved, pieces, pivot_mark, rest_mouse, totals }
+import ./playing { at_center, click_each, click_unmoved, pieces, pivot_mark, rest_mouse, totals }
 
 with test_tabs
 
@@ -38,7 +38,7 @@ test "a double click on a design opens all of it, with the pivot at the center" 
   click_each(tab, [each("Lift", "Pivot"), "New"])
   double_click_with_a_slip(tab, "Sun wheel")
   expect totals(tab) == "6 ribbons of water, 41 flower beds, 60 paths, 101 pieces"
-  expect pivot_mark(tab) == "0.00 0.00"
+  expect pivot_mark(tab) == at_center
 }
 
 test "a double click lays nothing on Bare ground, or in a puzzle" {

@@ -1,4 +1,5 @@
 import ./samples
+import ./symmetry { Folds }
 
 const tenfold = Symmetry { folds: :ten, is_mirrored: true }
 
@@ -17,6 +18,24 @@ test "copies that have no room are left out" {
   courtyard.lay(Tile.against(:bow_tie, seams[5], 0))
   move = moves(courtyard, :pentagon, seams[0], tenfold)[0]
   expect move.tiles.size == 9 and move.copies_without_room == 1
+}
+
+test "a move leaves out the copies that are off the grid, and counts them" {
+  (folds, laid, left_out) = each((Folds.two, 1, 1), (Folds.five, 5, 0), (Folds.ten, 5, 5))
+  host = Tile(:pentagon, Side { from: origin, heading: 1 })
+  court = Courtyard().with_tiles([host])
+  symmetry = Symmetry { folds, is_mirrored: false }
+  move = moves(court, :pentagon, host.sides[0], symmetry, pivot: Pivot.middle_of(host))[0]
+  expect (move.tiles.size, move.copies_off_grid, move.copies_without_room) == (laid, left_out, 0)
+}
+
+test "round a pivot at the edge of the ground, copies that would be too far out are left out" {
+  host = Tile(:decagon, Side { from: Point { a: 10_000 }, heading: 0 })
+  court = Courtyard().with_tiles([host])
+  unmirrored = Symmetry { folds: :ten }
+  move = moves(court, :pentagon, host.sides[7], unmirrored, pivot: Pivot.middle_of(host))[0]
+  expect move.tiles.size + move.copies_without_room == 10 and 0 < move.tiles.size < 10
+  expect court.with_tiles(move.tiles).tiles.size == 1 + move.tiles.size
 }
 
 test "the courtyard accepts every tile of a move" {

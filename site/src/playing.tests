@@ -13,6 +13,10 @@ import ./wall { Wall }
 
 pub const ground = css("#ground")
 
+// Places for the pivot's mark. The second is the middle of a decagon on top of the central one.
+pub const at_center = "0.00 0.00"
+pub const above = "0.00 -307.77"
+
 pub fn click_at(tab: BrowserTab, x: F64, y: F64) {
   tab.point_at(ground, x, y)
   click_unmoved(tab)
@@ -125,6 +129,14 @@ pub fn start(design: Str) -> BrowserTab {
 // Opens the page on a ready-made design that has been walled.
 pub fn open_walled(design: Design, wall: Wall) -> BrowserTab {
   open_on(design.courtyard().with_wall(wall), design.symmetry())
+}
+
+// Gives the Lone star a second decagon, against the side that's nearest this place.
+pub fn open_two_decagons(x: F64, y: F64) -> BrowserTab {
+  tab = start("Lone star")
+  click_each(tab, ["×1", "Mirror", "Decagon"])
+  click_at(tab, x, y)
+  tab
 }
 
 pub fn open_on(courtyard: Courtyard, repeat: Symmetry) -> BrowserTab {

@@ -1,12 +1,9 @@
 import ./design { Design }
+import ./kaleidoscope
 import ./kind { Kind }
+import ./pattern
 import ./point { Point, Side }
 import ./samples
-
-test "a mirrored tile has the mirrored sides" {
-  tile = Tile(each(Kind.all), Side { from: Point { a: 2, b: -1, d: 3 }, heading: each(0..10) })
-  expect Set.of(tile.mirrored().sides) == Set.of(tile.sides.map(side => side.mirrored()))
-}
 
 test "a tile that lies on a mirror or in the middle isn't repeated onto itself" {
   symmetry = Symmetry { folds: :ten, is_mirrored: true }
@@ -48,4 +45,25 @@ test "round the center, the copies are the tile's plain turns and then its refle
 
   expect symmetry.repeat(tile, pivot: central) == plain
   expect symmetry.count_off_grid(tile, central) == 0
+}
+
+test "round any piece, the copies and the count of those off the grid agree with trigonometry" {
+  set_time_limit(120s)
+  host = Tile(each(Kind.all), Side { from: Point { a: 3, b: -7, d: 2 }, heading: each(0..10) })
+  pivot = Pivot.middle_of(host)
+  far_off = Tile(:rhombus, Side { from: Point { c: 9 }, heading: 3 })
+  beside = Kind.all.map(kind => Tile.against(kind, host.sides[Int(kind) % 2], kind.postures - 1))
+  for tile in beside + [host, far_off] {
+    for folds in Folds.all {
+      for is_mirrored in [false, true] {
+        symmetry = Symmetry { folds, is_mirrored }
+        copies = symmetry.repeat(tile, pivot: pivot).map(pattern.outline)
+        on_grid = kaleidoscope.copies(pattern.outline(tile), host, symmetry)
+        all = kaleidoscope.copies(pattern.outline(tile), host, symmetry, has_all: true)
+        expect copies.size == on_grid.size
+        for i, shape in copies { expect kaleidoscope.are_alike(shape, on_grid[i]) }
+        expect symmetry.count_off_grid(tile, pivot) == all.size - on_grid.size
+      }
+    }
+  }
 }

@@ -48,3 +48,8 @@ test "a tile coincides with itself when it's counted from another side" {
   expect hexagon.coincides(Tile(:hexagon, hexagon.sides[3]))
   expect not hexagon.coincides(Tile(:hexagon, hexagon.sides[1]))
 }
+
+test "a mirrored tile has the mirrored sides" {
+  tile = Tile(each(Kind.all), Side { from: Point { a: 2, b: -1, d: 3 }, heading: each(0..10) })
+  expect Set.of(tile.mirrored().sides) == Set.of(tile.sides.map(side => side.mirrored()))
+}

@@ -1,27 +1,23 @@
-// The Pivot tool and its mark, and moves round the pivot.
-import test_tabs { BrowserTab, css, open_tab, wait }
+// The copies that a move lays or lifts, and what the advice says of those that it leaves out.
+import random
+import test_tabs { BrowserTab, css, wait }
+import ./courtyard { Courtyard }
+import ./kaleidoscope
+import ./kind { Kind }
 import ./path
 import ./pattern
-import ./plane { direction }
+import ./picture
+import ./plane { direction, middle }
 import ./playing {
-  advice, click_at, click_each, click_unmoved, ground, pieces, pivot_mark, press_each, start,
-  tap_at, totals,
+  above, advice, at_center, click_at, click_each, click_unmoved, ground, open_on, open_two_decagons,
+  outlined, pieces, pivot_mark, press_each, start, totals,
 }
+import ./point { Point, Side }
 import ./survey
+import ./symmetry { Folds, Symmetry }
+import ./tile { Tile }
 
 with test_tabs
-
-const at_center = "0.00 0.00"
-
-// A decagon against the Lone star's top side has its middle here.
-const above = "0.00 -307.77"
-
-fn open_two_decagons(x: F64, y: F64) -> BrowserTab {
-  tab = start("Lone star")
-  click_each(tab, ["×1", "Mirror", "Decagon"])
-  click_at(tab, x, y)
-  tab
-}
 
 test "a move and a lift go round an outer decagon, and then round the center again" {
   set_time_limit(120s)
@@ -125,6 +121,55 @@ test "Mirror reflects in the upright line through the pivot" {
     == ["311.80 -429.16", "50.00 -429.16"]
 }
 
+test "round pivots chosen at random, each move lays or lifts just what its preview showed" {
+  set_time_limit(120s)
+  (design, seed) = each(("Lone star", 1), ("Lone star", 2), ("Orchard", 3))
+  tab = playing.start(design)
+  var dice = random.new(u64(seed)), pivots = Set<Text>(), moves_with_copies = 0
+  for _ in 0..40 {
+    tool = ["v", "v", "l", "1", "2", "3", "4", "5"][dice.below(8)]
+    if dice.below(4) == 0 { tab.click(["×2", "×5", "×10", "Mirror"][dice.below(4)]) }
+    press_each(tab, "{tool} {["left", "right", "up", "down"][dice.below(4)]}")
+    (before, mark) = (survey.drawn_shapes(tab), pivot_mark(tab))
+    (laid, lifted) = (outlined(tab, ".copy-outlines"), outlined(tab, ".to-lift"))
+    tab.press("enter")
+    expect survey.drawn_shapes(tab) == (before.filter(it => not lifted.has(it)) + laid).sorted()
+    expect tool == "v" or pivot_mark(tab) == mark
+    survey.expect_agreement(tab)
+    pivots.add(mark)
+    if mark != at_center and laid.size + lifted.size > 1 { moves_with_copies += 1 }
+  }
+
+  expect pivots.size >= 4 and moves_with_copies >= 3
+}
+
+test "the first move says beforehand that copies will be left out" {
+  tab = start("Bare ground")
+  tab.click("×10")
+  press_each(tab, "2 up")
+  expect advice(tab) == "The first piece goes in the center, but 7 copies have no room."
+}
+
+test "every copy is either laid or warned of, whatever the piece and the repeats" {
+  set_time_limit(120s)
+  tab = start(each("Bare ground", "Lone star"))
+  before = survey.saved_tiles(tab).size
+  tab.click(each(Kind.all).label)
+  for _ in 0..2 {
+    tab.click("Mirror")
+    for folds in Folds.all {
+      tab.press("up")
+      tab.click("×{folds.count}")
+      warned_of = (advice(tab).cut_text("but ").1 else "0").cut(' ').0.to_int()
+      tab.click("Lay it")
+      laid = survey.saved_tiles(tab)[before..]
+      copies = Symmetry { folds, is_mirrored: tab.is_checked("Mirror") }.repeat(laid[0])
+      expect warned_of == copies.size - laid.size
+      tab.click("Undo")
+    }
+  }
+}
+
 test "copies that would be off the grid are warned of, and aren't laid" {
   set_time_limit(120s)
   (piece, button, said, laid) = each(
@@ -189,56 +234,65 @@ test "round a slanting rhombus, the advice is to do without Mirror" {
   expect pieces(tab) == "4 pieces"
 }
 
-test "a second click or Enter puts the pivot back, but not a double click" {
+// What the advice should say of a piece, going by trigonometry and by how many copies it outlines.
+fn model_advice(piece: kaleidoscope.Shape, host: Tile, symmetry: Symmetry, shown: Size) -> Text {
+  on_grid = kaleidoscope.copies(piece, host, symmetry).size
+  all = kaleidoscope.copies(piece, host, symmetry, has_all: true).size
+  (crowded, strays) = (on_grid - shown, all - on_grid)
+  mirror = Symmetry { is_mirrored: true }
+  is_upright = kaleidoscope.copies(pattern.outline(host), host, mirror, has_all: true).size == 1
+  cure = if host.kind == :pentagon { "×5" } else if is_upright { "×2" } else { "×2 without Mirror" }
+  no_room = "but {crowded.with_noun("copy has", "copies have")} no room"
+  match (crowded, strays) {
+    (0, 0) => "It fits."
+    (_, 0) => "It fits, {no_room}."
+    (0, _) => "It fits, but {strays.with_noun("copy", "copies")} can't join up. Try {cure}."
+    else => "It fits, {no_room}, and {strays} can't join up. Try {cure}."
+  }
+}
+
+// The decagon that's aimed, without the rounding of its drawn corners.
+fn exact_outline(tab: BrowserTab, laid: [Tile]) -> kaleidoscope.Shape {
+  drawn = tab.attribute(css(".piece-outline"), "d")
+  ways = laid.flat_map(tile => tile.sides).map(side => Tile.against(:decagon, side, 0))
+  pattern.outline(
+    ways.first_where(it => picture.outlines_of([it]) == drawn) else panic("none is aimed")
+  )
+}
+
+test "round any piece, the advice tells copies with no room from those that can't join up" {
   set_time_limit(120s)
-  tab = open_two_decagons(0.0, -220.0)
-  tab.click("Pivot")
-  expect advice(tab) == "Choose a piece to repeat round."
-  tab.point_at(ground, 0.0, -300.0)
-  expect advice(tab) == "This puts the pivot on the decagon."
-    and tab.count(css(".to-pivot-on")) == 1
-  for _ in 0..2 { click_at(tab, 0.0, -300.0) }
-  tab.point_at(ground, 5.0, -300.0)
-  expect advice(tab) == "The pivot is in the middle of that decagon." and pivot_mark(tab) == above
-  wait(1s)
-  click_unmoved(tab)
-  expect pivot_mark(tab) == at_center
 
-  press_each(tab, "down enter")
-  expect advice(tab) == "The pivot is at the center."
-  press_each(tab, "up enter")
-  expect pivot_mark(tab) == above
-  tab.press("enter")
-  expect advice(tab) == "The pivot is back at the center." and pivot_mark(tab) == at_center
-}
+  // Each kind that has a long axis is here upright or level, and slanting.
+  (kind, heading) = each(
+    (Kind.decagon, 0),
+    (Kind.pentagon, 0),
+    (Kind.pentagon, 1),
+    (Kind.bow_tie, 1),
+    (Kind.bow_tie, 0),
+    (Kind.rhombus, 1),
+    (Kind.rhombus, 4),
+    (Kind.hexagon, 4),
+    (Kind.hexagon, 1),
+  )
 
-test "one tap moves the pivot, a double tap is one, and bare ground puts it back" {
-  set_time_limit(120s)
-  tab = open_two_decagons(0.0, -220.0)
-  tab.tap("Pivot")
-  for _ in 0..each(1, 2) { tap_at(tab, 0.0, -300.0) }
-  expect advice(tab) == "The pivot is in the middle of that decagon." and pivot_mark(tab) == above
+  host = Tile(kind, Side { from: Point { a: 3, b: -1 }, heading })
+  far_off = Tile(:rhombus, Side { from: Point { a: 12 }, heading: 0 })
+  tab = open_on(Courtyard().with_tiles([host, far_off]), Symmetry {})
+  press_each(tab, "v left left enter")
+  expect pivot_mark(tab) == path.pair(pattern.center(host))
 
-  // Lift still takes one tap to show what goes.
-  tab.tap("Lift")
-  tap_at(tab, 0.0, -300.0)
-  expect advice(tab) == "This lifts 1 piece." and pieces(tab) == "2 pieces"
-  tab.tap("Pivot")
-  tap_at(tab, 350.0, 0.0)
-  expect advice(tab) == "The pivot is back at the center." and pivot_mark(tab) == at_center
-}
-
-test "a puzzle has no Pivot tool and no mark, even if the tool was in hand" {
-  tab = open_tab("/")
-  click_each(tab, ["Pivot", "Puzzles", "The dry roses"])
-  tab.press("v")
-  expect not tab.is_visible("Pivot") and pivot_mark(tab) == ""
-  expect advice(tab) == "Choose a piece, and bring it to a free edge."
-}
-
-test "How to play explains the Pivot tool, and lists its key" {
-  tab = open_tab("/")
-  tab.press("?")
-  expect tab.has_text(css("dialog"), "Take the Pivot tool and choose any piece")
-  expect tab.has_text(css("dl.shortcuts"), "Pivot")
+  // The pivot stays when its piece is lifted, and so does what suits it.
+  for is_lifted in [false, true] {
+    press_each(tab, if is_lifted { "l left left enter 1 up" } else { "1 up" })
+    for folds in if is_lifted { [Folds.ten][..] } else { Folds.all[..] } {
+      tab.click("×{folds.count}")
+      for is_mirrored in [true, false] {
+        tab.click("Mirror")
+        piece = exact_outline(tab, [host, far_off])
+        shown = outlined(tab, ".copy-outlines").size
+        expect advice(tab) == model_advice(piece, host, Symmetry { folds, is_mirrored }, shown)
+      }
+    }
+  }
 }

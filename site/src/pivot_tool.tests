@@ -1,16 +1,68 @@
-// What the pivot leaves alone, and when it stays or returns to the center.
-import random
-import test_tabs { BrowserTab, css, open_tab }
+// The Pivot tool and its mark, what moving the pivot leaves alone, and when it returns.
+import test_tabs { BrowserTab, css, open_tab, wait }
 import ./design { Design }
 import ./playing {
-  click_each, let_pave_finish, open_file, outlined, pieces, pivot_mark, press_each, standing,
-  store_plan, totals,
+  above, advice, at_center, click_at, click_each, click_unmoved, ground, let_pave_finish, open_file,
+  open_two_decagons, pieces, pivot_mark, press_each, standing, store_plan, tap_at, totals,
 }
 import ./survey
 
 with test_tabs
 
-const at_center = "0.00 0.00"
+test "a second click or Enter puts the pivot back, but not a double click" {
+  set_time_limit(120s)
+  tab = open_two_decagons(0.0, -220.0)
+  tab.click("Pivot")
+  expect advice(tab) == "Choose a piece to repeat round."
+  tab.point_at(ground, 0.0, -300.0)
+  expect advice(tab) == "This puts the pivot on the decagon."
+    and tab.count(css(".to-pivot-on")) == 1
+  for _ in 0..2 { click_at(tab, 0.0, -300.0) }
+  tab.point_at(ground, 5.0, -300.0)
+  expect advice(tab) == "The pivot is in the middle of that decagon." and pivot_mark(tab) == above
+  wait(1s)
+  click_unmoved(tab)
+  expect pivot_mark(tab) == at_center
+
+  press_each(tab, "down enter")
+  expect advice(tab) == "The pivot is at the center."
+  press_each(tab, "up enter")
+  expect pivot_mark(tab) == above
+  tab.press("enter")
+  expect advice(tab) == "The pivot is back at the center." and pivot_mark(tab) == at_center
+}
+
+test "one tap moves the pivot, a double tap is one, and bare ground puts it back" {
+  set_time_limit(120s)
+  tab = open_two_decagons(0.0, -220.0)
+  tab.tap("Pivot")
+  for _ in 0..each(1, 2) { tap_at(tab, 0.0, -300.0) }
+  expect advice(tab) == "The pivot is in the middle of that decagon." and pivot_mark(tab) == above
+
+  // Lift still takes one tap to show what goes.
+  tab.tap("Lift")
+  tap_at(tab, 0.0, -300.0)
+  expect advice(tab) == "This lifts 1 piece." and pieces(tab) == "2 pieces"
+  tab.tap("Pivot")
+  tap_at(tab, 350.0, 0.0)
+  expect advice(tab) == "The pivot is back at the center." and pivot_mark(tab) == at_center
+}
+
+test "a puzzle has no Pivot tool and no mark, even if the tool was in hand" {
+  tab = open_tab("/")
+  click_each(tab, ["Pivot", "Puzzles", "The dry roses"])
+  tab.press("v")
+  expect not tab.is_visible("Pivot") and pivot_mark(tab) == ""
+  expect advice(tab) == "Choose a piece, and bring it to a free edge."
+}
+
+test "How to play explains the Pivot tool, and lists its key" {
+  tab = open_tab("/")
+  tab.press("?")
+  expect tab.has_text(css("dialog"), "Take the Pivot tool and choose any piece")
+  expect tab.has_text(css("dl.shortcuts"), "Pivot")
+}
+
 const outer = "292.71 -95.11"
 
 // Puts the pivot on one of the Rose court's five outer decagons.
@@ -112,26 +164,4 @@ test "each of two tabs has its own pivot, which the other's move leaves alone" {
   press_each(second, "2 down enter")
   expect pieces(first) == "71 pieces"
   expect pivot_mark(first) == outer and pivot_mark(second) == at_center
-}
-
-test "round pivots chosen at random, each move lays or lifts just what its preview showed" {
-  set_time_limit(120s)
-  (design, seed) = each(("Lone star", 1), ("Lone star", 2), ("Orchard", 3))
-  tab = playing.start(design)
-  var dice = random.new(u64(seed)), pivots = Set<Text>(), moves_with_copies = 0
-  for _ in 0..40 {
-    tool = ["v", "v", "l", "1", "2", "3", "4", "5"][dice.below(8)]
-    if dice.below(4) == 0 { tab.click(["×2", "×5", "×10", "Mirror"][dice.below(4)]) }
-    press_each(tab, "{tool} {["left", "right", "up", "down"][dice.below(4)]}")
-    (before, mark) = (survey.drawn_shapes(tab), pivot_mark(tab))
-    (laid, lifted) = (outlined(tab, ".copy-outlines"), outlined(tab, ".to-lift"))
-    tab.press("enter")
-    expect survey.drawn_shapes(tab) == (before.filter(it => not lifted.has(it)) + laid).sorted()
-    expect tool == "v" or pivot_mark(tab) == mark
-    survey.expect_agreement(tab)
-    pivots.add(mark)
-    if mark != at_center and laid.size + lifted.size > 1 { moves_with_copies += 1 }
-  }
-
-  expect pivots.size >= 4 and moves_with_copies >= 3
 }
