@@ -84,6 +84,8 @@ pub fn repeat_of(tab: BrowserTab) -> Text {
   if tab.is_checked("Mirror") { "{folds} mirrored" } else { folds }
 }
 
+pub fn board_of(tab: BrowserTab) -> Text { "{pieces(tab)} at {repeat_of(tab)}" }
+
 // The words, the view, the piece that's aimed and any file that has been saved.
 pub fn all_that_shows(tab: BrowserTab) -> List<Text?> {
   piece = css(".piece-outline")

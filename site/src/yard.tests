@@ -29,27 +29,6 @@ test "a saved plan whose tiles overlap is set aside" {
   expect tab.stored(:unsent, "plan.unread") == damaged
 }
 
-test "the game goes on when the browser has no room to save it" {
-  tab = open_tab("/")
-  tab.set_storage_full(true)
-  tab.click("×1")
-  press_each(tab, "2 down enter")
-  expect pieces(tab) == "67 pieces"
-}
-
-test "moves that couldn't be saved aren't swapped for the older saved copy" {
-  tab = start("Lone star")
-  tab.click("×1")
-  tab.set_storage_full(true)
-  press_each(tab, "2 up enter down enter")
-  expect pieces(tab) == "3 pieces"
-  expect tab.is_visible("Your changes couldn't be saved on this device.")
-  tab.set_storage_full(false)
-  tab.click("Undo")
-  tab.reload()
-  expect pieces(tab) == "2 pieces"
-}
-
 test "a move that's redone is kept too" {
   tab = start("Lone star")
   click_each(tab, ["Undo", "Redo"])

@@ -3,7 +3,7 @@ import json
 import random
 import test_tabs { BrowserTab, css, open_tab }
 import ./playing {
-  click_each, let_pave_finish, listed_plans, open_drawing, pieces, press_each, repeat_of,
+  click_each, let_pave_finish, listed_plans, open_drawing, pieces, press_each, repeat_of, start,
   store_plan,
 }
 import ./samples { lone_star }
@@ -32,6 +32,27 @@ fn free_storage(tab: BrowserTab) {
 
 fn says_unsaved(tab: BrowserTab) -> Bool {
   tab.is_visible("Your changes couldn't be saved on this device.")
+}
+
+test "the game goes on when the browser has no room to save it" {
+  tab = open_tab("/")
+  tab.set_storage_full(true)
+  tab.click("×1")
+  press_each(tab, "2 down enter")
+  expect pieces(tab) == "67 pieces"
+}
+
+test "moves that couldn't be saved aren't swapped for the older saved copy" {
+  tab = start("Lone star")
+  tab.click("×1")
+  tab.set_storage_full(true)
+  press_each(tab, "2 up enter down enter")
+  expect pieces(tab) == "3 pieces"
+  expect says_unsaved(tab)
+  tab.set_storage_full(false)
+  tab.click("Undo")
+  tab.reload()
+  expect pieces(tab) == "2 pieces"
 }
 
 fn open_paved() -> BrowserTab {
