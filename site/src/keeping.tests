@@ -1,3 +1,4 @@
+// What the browser keeps between visits, and shares between tabs.
 import test_tabs { css, open_blank_tab, open_tab }
 import ./playing { click_at, click_each, pieces, press_each, start, store_plan }
 import ./survey
