@@ -1,16 +1,11 @@
 // Double clicks and double taps whose first half closes a dialog.
-import test_tabs { BoundingBox, BrowserTab, css, open_tab, wait }
+import test_tabs { BoundingBox, BrowserTab, css, wait }
 import ./plane { Spot }
-import ./playing { at_center, click_each, click_unmoved, pieces, pivot_mark, rest_mouse, totals }
+import ./playing {
+  at_center, click_each, click_unmoved, open_desktop, pieces, pivot_mark, rest_mouse, totals,
+}
 
 with test_tabs
-
-fn open_desktop() -> BrowserTab {
-  tab = open_tab("/")
-  tab.set_reduced_motion(true)
-  tab.resize(1280, 900)
-  tab
-}
 
 fn middle_of(box: BoundingBox) -> Spot {
   Spot { x: box.x + box.width / 2.0, y: box.y + box.height / 2.0 }

@@ -3,8 +3,8 @@ import json
 import random
 import test_tabs { BrowserTab, css, open_tab }
 import ./playing {
-  click_each, let_pave_finish, listed_plans, open_drawing, pieces, press_each, repeat_of, start,
-  store_plan,
+  board_of, click_each, let_pave_finish, listed_in_new, listed_plans, open_desktop, open_drawing,
+  pieces, press_each, repeat_of, start, store_plan,
 }
 import ./samples { lone_star }
 import ./shelf { Shelf }
@@ -88,6 +88,29 @@ test "once there's room, the next move lists the old courtyard and saves the new
   expect playing.advice(tab).starts_with("10 pieces laid.") and not says_unsaved(tab)
   tab.reload()
   expect pieces(tab) == "11 pieces" and repeat_of(tab) == "×10 mirrored"
+  click_each(tab, ["New", css(".earlier .choice", text: "166 pieces")])
+  expect_paved(tab)
+}
+
+test "two courtyards can wait for room, and each is then listed with its repeat" {
+  set_time_limit(120s)
+  tab = open_desktop()
+  click_each(tab, ["Round", "Pave"])
+  let_pave_finish()
+  expect_paved(tab)
+  tab.set_storage_full(true)
+  click_each(tab, ["New", "Lone star"])
+  press_each(tab, "2 up enter")
+  click_each(tab, ["New", "Orchard"])
+  expect says_unsaved(tab) and listed_in_new(tab) == ["11 pieces", "166 pieces"]
+  free_storage(tab)
+  tab.click("Round")
+  expect not says_unsaved(tab)
+  tab.reload()
+  expect board_of(tab) == "45 pieces at ×2 mirrored"
+  expect listed_in_new(tab) == ["11 pieces", "166 pieces"]
+  click_each(tab, ["New", css(".earlier .choice", text: "11 pieces")])
+  expect board_of(tab) == "11 pieces at ×10 mirrored"
   click_each(tab, ["New", css(".earlier .choice", text: "166 pieces")])
   expect_paved(tab)
 }

@@ -1,16 +1,14 @@
 // Where a hint's outline is on the screen.
 import random
-import test_tabs { BoundingBox, BrowserTab, css, open_tab, wait }
+import test_tabs { BoundingBox, BrowserTab, css, wait }
 import ./plane { Spot }
-import ./playing { advice, click_each, ground, outlined, pieces, view_box }
+import ./playing { advice, click_each, ground, open_sized, outlined, pieces, view_box }
 import ./survey
 
 with test_tabs
 
 fn begin(title: Str, width: Int, height: Int) -> BrowserTab {
-  tab = open_tab("/")
-  tab.set_reduced_motion(true)
-  tab.resize(width, height)
+  tab = open_sized(width, height)
   click_each(tab, ["Puzzles", title])
   tab
 }

@@ -1,6 +1,8 @@
 // What the browser keeps between visits, and shares between tabs.
 import test_tabs { css, open_blank_tab, open_tab }
-import ./playing { click_at, click_each, pieces, press_each, start, store_plan }
+import ./playing {
+  click_at, click_each, open_desktop, pieces, press_each, solve_the_basin, start, store_plan,
+}
 import ./survey
 
 with test_tabs
@@ -89,8 +91,7 @@ test "whatever has befallen the saved copy, no change of the player's costs any 
 // A browser that's killed can lose its latest writes to any area but :unsent.
 test "the courtyard and the solved puzzles outlast a crash" {
   tab = start("Lone star")
-  click_each(tab, ["Puzzles", "The broken basin"])
-  for (x, y) in [(160.0, -80.0), (160.0, 80.0), (230.0, 0.0)] { click_at(tab, x, y) }
+  solve_the_basin(tab)
   for key in tab.stored_keys(:local) { tab.store(:local, key, none, is_heard: false) }
   tab.reload()
   tab.click("Puzzles")
@@ -109,4 +110,16 @@ test "what an earlier version saved is found, until there's something newer" {
   expect pieces(tab) == "0 pieces"
   tab.click("Puzzles")
   expect tab.texts(css(".choice:has(.badge) strong")) == ["The dry roses"]
+}
+
+test "a puzzle that was solved in the first version stays solved beside a new one" {
+  set_time_limit(120s)
+  tab = open_desktop()
+  tab.store(:local, "solved", `["dry_roses"]`, is_heard: false)
+  tab.reload()
+  solve_the_basin(tab)
+  tab.reload()
+  expect pieces(tab) == "66 pieces"
+  tab.click("Puzzles")
+  expect tab.texts(css(".choice:has(.badge) strong")) == ["The broken basin", "The dry roses"]
 }

@@ -1,6 +1,8 @@
 // Laying pieces on the board, and lifting them.
 import test_tabs { css, open_tab }
-import ./playing { advice, click_at, ground, pieces, start, totals }
+import ./playing {
+  advice, click_at, click_each, ground, open_desktop, pieces, press_each, start, totals,
+}
 
 with test_tabs
 
@@ -19,6 +21,18 @@ test "two moves round a lone star make a flower bed and a ring of water" {
   click_at(tab, 70.0, -310.0)
   expect advice(tab) == "10 pieces laid. 1 ribbon filled with water. 10 stars came into flower."
   expect playing.totals(tab) == "1 ribbon of water, 11 flower beds, 40 paths, 21 pieces"
+}
+
+test "the first pool is laid just as README.md shows" {
+  set_time_limit(120s)
+  tab = open_desktop()
+  click_each(tab, ["New", "Lone star"])
+  press_each(tab, "2 up enter")
+  expect advice(tab) == "10 pieces laid. 1 star came into flower."
+  press_each(tab, "5 up")
+  expect advice(tab) == "It fits and closes 1 ribbon, but 10 copies have no room."
+  tab.press("enter")
+  expect totals(tab) == "1 ribbon of water, 11 flower beds, 40 paths, 21 pieces"
 }
 
 test "on bare ground, any piece can go first" {

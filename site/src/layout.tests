@@ -2,8 +2,8 @@
 import test_tabs { BrowserTab, css, open_blank_tab, open_tab }
 import ./plan
 import ./playing {
-  advice, click_at, click_each, ground, let_pave_finish, open_walled, open_with_rhombuses, outlined,
-  press_each, store_plan,
+  advice, click_each, ground, let_pave_finish, open_walled, open_with_rhombuses, outlined,
+  press_each, solve_the_basin, store_plan,
 }
 import ./puzzle { Puzzle }
 import ./samples
@@ -81,8 +81,7 @@ fn set_scene(tab: BrowserTab, scene: Scene) -> List<Text> {
       [css(".goal"), "Hint", "My courtyard"]
     }
     :solved => {
-      click_each(tab, ["Puzzles", "The broken basin"])
-      for (x, y) in [(160.0, -80.0), (160.0, 80.0), (230.0, 0.0)] { click_at(tab, x, y) }
+      solve_the_basin(tab)
       ["Solved! The water runs again.", css(".goal"), "Next puzzle", "My courtyard"]
     }
   }

@@ -2,8 +2,9 @@
 import test_tabs { BrowserTab, css, open_tab, wait }
 import ./design { Design }
 import ./playing {
-  above, advice, at_center, click_at, click_each, click_unmoved, ground, let_pave_finish, open_file,
-  open_two_decagons, pieces, pivot_mark, press_each, standing, store_plan, tap_at, totals,
+  above, advice, at_center, click_at, click_each, click_unmoved, ground, let_pave_finish,
+  open_desktop, open_file, open_two_decagons, pieces, pivot_mark, press_each, standing, store_plan,
+  tap_at, totals,
 }
 import ./survey
 
@@ -30,6 +31,24 @@ test "a second click or Enter puts the pivot back, but not a double click" {
   expect pivot_mark(tab) == above
   tab.press("enter")
   expect advice(tab) == "The pivot is back at the center." and pivot_mark(tab) == at_center
+}
+
+test "the advice says where each piece would put the pivot, and pointing doesn't move it" {
+  set_time_limit(120s)
+  tab = open_desktop()
+  tab.click("Pivot")
+  tab.point_at(ground, 0.0, 0.0)
+  expect advice(tab) == "This puts the pivot at the center."
+  click_at(tab, 0.0, -300.0)
+  expect pivot_mark(tab) == above
+  for y in [0.0, -300.0] {
+    tab.point_at(ground, 0.0, y)
+    expect advice(tab) == "This puts the pivot at the center."
+  }
+
+  tab.point_at(ground, -700.0, -700.0)
+  expect advice(tab) == "Choose a piece, or bare ground for the center."
+  expect pivot_mark(tab) == above
 }
 
 test "one tap moves the pivot, a double tap is one, and bare ground puts it back" {

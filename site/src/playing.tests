@@ -121,6 +121,16 @@ pub fn view_box(tab: BrowserTab) -> List<F64> {
   (tab.attribute(ground, "viewBox") else "").words().list().filter_map(word => word.to_float())
 }
 
+// A first visit in a window of this size, where the view jumps and doesn't glide.
+pub fn open_sized(width: Int, height: Int) -> BrowserTab {
+  tab = open_tab("/")
+  tab.set_reduced_motion(true)
+  tab.resize(width, height)
+  tab
+}
+
+pub fn open_desktop() -> BrowserTab { open_sized(1280, 900) }
+
 pub fn start(design: Str) -> BrowserTab {
   tab = open_tab("/")
   tab.set_reduced_motion(true)
@@ -178,6 +188,19 @@ pub fn save_drawing(tab: BrowserTab) -> test_tabs.TestFile {
 
 // The search takes none of a test's time, so its answer is in after any short wait.
 pub fn let_pave_finish() { wait(50ms) }
+
+// What New says under each earlier courtyard.
+pub fn listed_in_new(tab: BrowserTab) -> List<Text> {
+  tab.click("New")
+  labels = tab.texts(css(".earlier .choice"))
+  tab.click("Close")
+  labels
+}
+
+pub fn solve_the_basin(tab: BrowserTab) {
+  click_each(tab, ["Puzzles", "The broken basin"])
+  for (x, y) in [(160.0, -80.0), (160.0, 80.0), (230.0, 0.0)] { click_at(tab, x, y) }
+}
 
 // The earlier courtyards that New would list after a reload.
 pub fn listed_plans(tab: BrowserTab) -> List<Text> {

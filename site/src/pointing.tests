@@ -1,5 +1,8 @@
 import test_tabs { css, open_tab, wait }
-import ./playing { advice, click_at, click_each, ground, outlined, pieces, tap_at, view_box }
+import ./playing {
+  advice, click_at, click_each, ground, open_sized, outlined, pieces, tap_at, totals, view_box,
+}
+import ./survey { Shape }
 
 with test_tabs
 
@@ -46,6 +49,27 @@ test "on a phone, one tap shows the piece and another lays it, unless it's inter
   expect pieces(tab) == "66 pieces"
   if each(true, false) { tap_at(tab, 5.0, -700.0) } else { tab.tap("Lay it") }
   expect pieces(tab) == "71 pieces" and not tab.is_visible("Lay it")
+}
+
+test "on a phone, the buttons beside the advice turn a piece, lay it and lift one" {
+  set_time_limit(120s)
+  tab = open_sized(390, 800)
+  for button in ["New", "Lone star", "×1", "Mirror", "Bow tie"] { tab.tap(button) }
+  tap_at(tab, 0.0, -200.0)
+  var ways: List<List<Shape>> = [outlined(tab, ".piece-outline")]
+  for _ in 0..3 {
+    tab.tap("Turn")
+    ways.push(outlined(tab, ".piece-outline"))
+  }
+
+  expect Set.of(ways[..3]).size == 3 and ways[3] == ways[0]
+  tab.tap("Lay it")
+  expect totals(tab).ends_with(", 12 paths, 2 pieces")
+  tab.tap("Lift")
+  tap_at(tab, 0.0, 0.0)
+  expect advice(tab) == "This lifts 1 piece."
+  tab.tap("Lift it")
+  expect advice(tab) == "1 piece lifted." and totals(tab).ends_with(", 6 paths, 1 piece")
 }
 
 test "a piece can be dragged from the tray, and is put back if it's let go off the ground" {

@@ -1,7 +1,10 @@
 import test_tabs { BrowserTab, css, open_tab }
 import ./pattern
 import ./plane
-import ./playing { advice, click_at, click_each, outlined, pieces, press_each, start, totals }
+import ./playing {
+  advice, board_of, click_at, click_each, listed_in_new, open_desktop, open_file, outlined, pieces,
+  press_each, save_drawing, start, totals,
+}
 
 with test_tabs
 
@@ -66,6 +69,23 @@ test "the player's own courtyard comes back with its history" {
   click_at(tab, 160.0, -80.0)
   tab.click("My courtyard")
   expect pieces(tab) == "1 piece"
+  tab.click("Undo")
+  expect pieces(tab) == "66 pieces"
+}
+
+test "a half-done puzzle starts afresh, and its drawing opens as the player's own courtyard" {
+  set_time_limit(120s)
+  tab = open_desktop()
+  click_each(tab, ["Puzzles", "The broken basin"])
+  click_at(tab, 160.0, -80.0)
+  expect totals(tab).ends_with(", 38 paths, 15 pieces")
+  drawing = save_drawing(tab)
+  click_each(tab, ["Puzzles", css(".choice", text: "The broken basin")])
+  expect pieces(tab) == "14 pieces" and tab.is_disabled("Undo")
+  expect tab.is_visible(css(".piece", text: "Bow tie 2 left"))
+  open_file(tab, drawing.name, drawing.body)
+  expect tab.count(css(".puzzle")) == 0 and board_of(tab) == "15 pieces at ×5 mirrored"
+  expect listed_in_new(tab) == []
   tab.click("Undo")
   expect pieces(tab) == "66 pieces"
 }

@@ -5,7 +5,8 @@ import ./kind { Kind }
 import ./plan
 import ./plane { Spot }
 import ./playing {
-  advice, click_unmoved, ground, outlined, pieces, press_each, rest_mouse, store_plan,
+  advice, click_at, click_each, click_unmoved, ground, open_desktop, outlined, pieces, press_each,
+  rest_mouse, store_plan,
 }
 import ./survey
 
@@ -214,4 +215,33 @@ test "after a zoom, a click lays nothing if the ground under the mouse is taken"
   click_unmoved(tab)
   expect advice(tab) == "That ground is taken. Try beside a free edge."
     and pieces(tab) == "66 pieces"
+}
+
+test "a refusal of a place goes once a zoom brings a free edge under the mouse" {
+  set_time_limit(120s)
+  tab = open_desktop()
+  click_each(tab, ["New", "Lone star", "Lift"])
+  click_at(tab, 0.0, 300.0)
+  expect advice(tab) == "There's no piece there to lift."
+  tab.click("Pentagon")
+  click_at(tab, -450.0, -450.0)
+  expect advice(tab) == "Bring the piece nearer to a free edge."
+  press_each(tab, "+ +")
+  expect advice(tab) == "It fits." and pieces(tab) == "1 piece"
+}
+
+test "Pave's refusal outlasts a zoom, and goes when the mouse moves" {
+  set_time_limit(120s)
+  tab = open_desktop()
+  click_each(tab, ["New", "Lace fountain", "Round", "Lift"])
+  tab.point_at(ground, 0.0, 0.0)
+  expect advice(tab) == "This lifts 1 piece."
+  for keys in ["p", "+ +"] {
+    press_each(tab, keys)
+    expect advice(tab) == "No piece fits the marked sides. Lift a piece beside them first."
+  }
+
+  expect outlined(tab, ".to-lift").map(survey.kind_of) == [Kind.decagon]
+  tab.point_at(ground, 10.0, 10.0)
+  expect advice(tab) == "This lifts 1 piece."
 }
