@@ -2,11 +2,11 @@
 import ./commands
 import ./design { Design }
 import ./garden { Thumbnail }
+import ./keeping
 import ./plan
 import ./saving { OpenDrawing }
 import ./sheet { Sheet }
 import ./shelf
-import ./yard
 
 pub view Gallery() {
   <Sheet title="Start a new courtyard">
@@ -22,10 +22,10 @@ pub view Gallery() {
       }
     </div>
     <OpenDrawing/>
-    if not yard.earlier.plans.is_empty() {
+    if not keeping.earlier.plans.is_empty() {
       <h3>"Your earlier courtyards"</h3>
       <div class="choices earlier">
-        for i, text in yard.earlier.plans key text {
+        for i, text in keeping.earlier.plans key text {
           <EarlierCourtyard text={text} number={i + 1}/>
         }
       </div>
@@ -36,7 +36,7 @@ pub view Gallery() {
 view EarlierCourtyard(text: Str, number: Int) {
   // Another version of the page may have saved a plan that this one can't read.
   courtyard = plan.read(text) else return
-  repeat = yard.earlier.repeats.get(text)
+  repeat = keeping.earlier.repeats.get(text)
 
   <button type="button" class="plain choice" on.click={commands.reopen(courtyard, repeat)}>
     <Thumbnail tiles={courtyard.tiles} wall={courtyard.wall} number={number}/>

@@ -82,6 +82,11 @@ pub fn Game.own_court(self) -> read Courtyard { @own.court }
 // The number of the new start that the player's own courtyard grew from.
 pub fn Game.start(self) -> Size { @own.start }
 
+// The number that it would have after starting over with `courtyard`.
+pub fn Game.start_of(self, courtyard: Courtyard) -> Size {
+  if courtyard == @own.court { @own.start } else { @repeats.size }
+}
+
 // The Repeat and Mirror of the player's own courtyard.
 pub fn Game.repeat(self) -> Symmetry { @repeats[@own.start] }
 
@@ -268,6 +273,7 @@ pub fn Game.go_home(edit self) {
 
 pub fn Game.start_over(edit self, take courtyard: Courtyard, repeat: Symmetry) {
   claim @attempt is none and @court() == courtyard and @repeat() == repeat
+  claim @start() == (old self).start_of(courtyard)
   claim courtyard == old @own.court or @undone().court() == old @own.court
   claim if courtyard != old @own.court and (old self).repeat() returns before {
     every chosen: Symmetry {

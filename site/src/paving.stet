@@ -2,6 +2,7 @@
 import worker
 import ./courtyard { Courtyard }
 import ./hand
+import ./keeping
 import ./paver
 import ./symmetry { Symmetry }
 import ./tile { Tile }
@@ -21,7 +22,7 @@ var latest: Job? = none
 pub action pave() {
   skip if running
 
-  yard.catch_up()
+  keeping.catch_up()
   if not yard.can_pave { return }
   hand.rest()
   if not yard.dead_ends.is_empty() { return hand.refuse(has_dead_ends) }
@@ -29,7 +30,7 @@ pub action pave() {
   @latest = asked
   answer = await race(() => await search(asked), () => await give_up())
 
-  yard.catch_up()
+  keeping.catch_up()
   if @on_the_board != asked { return }
   before = copy yard.totals
   if answer is some(tiles) and yard.pave(tiles) {
