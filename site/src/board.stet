@@ -7,18 +7,19 @@ import ./life { Life }
 import ./masonry { Masonry, Veil }
 import ./pointing
 import ./preview { Preview }
+import ./scene
 import ./yard
 
 // The garden has a layer to itself, so that it isn't painted again as things move over it.
 pub view Board() {
   <div class="board">
     <svg id="garden" viewBox={camera.shown.view_box()} aria-hidden="true">
-      <Garden picture={yard.drawn}/>
+      <Garden picture={scene.drawn}/>
       <Veil wall={yard.wall}/>
       <Masonry wall={yard.wall}/>
     </svg>
     <svg viewBox={camera.shown.view_box()} aria-hidden="true">
-      for channel in yard.drawn.channels { <path class="gush" d={channel.line} pathLength="100"/> }
+      for channel in scene.drawn.channels { <path class="gush" d={channel.line} pathLength="100"/> }
       <Life/>
     </svg>
     <svg

@@ -10,6 +10,7 @@ import ./plane { Spot, distance, distance_to_line }
 import ./point { Side }
 import ./puzzle { Hint }
 import ./ribbon { Ribbon, closed_by }
+import ./scene
 import ./stops { Arrow }
 import ./symmetry { Symmetry }
 import ./tally { Tally, describe_change }
@@ -58,7 +59,7 @@ fn find_seam() -> Side? {
   :piece(kind) = @held else return none
   if @has_run_out { return none }
   if yard.court.tiles.is_empty() { return fitting.founding_seam(kind) }
-  if @pointed_tile is none { fitting.nearest_seam(yard.free_sides, spot) } else { none }
+  if @pointed_tile is none { fitting.nearest_seam(scene.free_sides, spot) } else { none }
 }
 
 fn find_ways() -> List<Move> {
@@ -79,7 +80,7 @@ fn find_tiles_to_lift() -> List<Tile> {
 fn find_ribbon() -> Ribbon? {
   if @held != :trace or @pointed_tile is none { return none }
   spot = try @target
-  yard.ribbons.min_by(it => distance_to_line(pattern.course(it), spot))
+  scene.ribbons.min_by(it => distance_to_line(pattern.course(it), spot))
 }
 
 fn find_ribbons_to_fill() -> List<Ribbon> {
@@ -127,9 +128,9 @@ pub fn step(arrow: Arrow) {
 
 fn places_to_aim() -> List<Spot> {
   match @held {
-    :piece(_) => yard.free_sides.map(stops.just_outside)
+    :piece(_) => scene.free_sides.map(stops.just_outside)
     :lift | :pivot => yard.court.tiles.map(pattern.center)
-    :trace => yard.ribbons.map(it => pattern.course(it)[1])
+    :trace => scene.ribbons.map(it => pattern.course(it)[1])
   }
 }
 
@@ -186,7 +187,7 @@ pub fn set_repeat(symmetry: Symmetry) {
 }
 
 pub fn set_wall(wall: Wall) {
-  before = copy yard.totals
+  before = copy scene.totals
   yard.set_wall(wall)
   finish(before)
 }
@@ -209,7 +210,7 @@ fn lay() {
 
   chosen = copy @move else return refuse_here("Bring the piece nearer to a free edge.")
   if chosen.refusal is some(refusal) { return refuse_here(refusal.reason()) }
-  before = copy yard.totals
+  before = copy scene.totals
   yard.lay(chosen.tiles) catch refusal { return refuse_here(refusal.reason()) }
   finish(before)
 }
@@ -220,7 +221,7 @@ fn lift() {
     return refuse_here("In a puzzle, you can lift only your own pieces.")
   }
 
-  before = copy yard.totals
+  before = copy scene.totals
   yard.lift(copy @to_lift)
   finish(before)
 }
@@ -247,7 +248,7 @@ pub fn finish(before: Tally) {
   camera.make_room()
 
   // A new wall may change none of the totals.
-  text = describe_change(before, yard.totals)
+  text = describe_change(before, scene.totals)
   if not text.is_empty() { @report = Report { text } }
 }
 

@@ -1,6 +1,7 @@
 // The strollers on the paths, and the goldfish in the water.
 import ./path
 import ./route { Pose, Route }
+import ./scene
 import ./yard
 
 const most_strollers = 24
@@ -35,8 +36,8 @@ fn pose_now(route: Route, speed: F64, head_start: F64) -> Pose {
 
 pub view Life() {
   live walks =
-    route.longest(yard.ribbons, yard.wall, min(yard.court.tiles.size / 4 + 2, most_strollers))
-  live streams = route.longest(yard.ribbons, yard.wall, most_stocked_channels, of_water: true)
+    route.longest(scene.ribbons, yard.wall, min(yard.court.tiles.size / 4 + 2, most_strollers))
+  live streams = route.longest(scene.ribbons, yard.wall, most_stocked_channels, of_water: true)
 
   for number, walk in @walks key number { <Stroller walk={walk} number={number}/> }
   for number, stream in @streams key number {

@@ -4,6 +4,7 @@ import ./courtyard { Courtyard }
 import ./hand
 import ./keeping
 import ./paver
+import ./scene
 import ./symmetry { Symmetry }
 import ./tile { Tile }
 import ./yard
@@ -23,16 +24,16 @@ pub action pave() {
   skip if running
 
   keeping.catch_up()
-  if not yard.can_pave { return }
+  if not scene.can_pave { return }
   hand.rest()
-  if not yard.dead_ends.is_empty() { return hand.refuse(has_dead_ends) }
+  if not scene.dead_ends.is_empty() { return hand.refuse(has_dead_ends) }
   asked = copy @on_the_board
   @latest = asked
   answer = await race(() => await search(asked), () => await give_up())
 
   keeping.catch_up()
   if @on_the_board != asked { return }
-  before = copy yard.totals
+  before = copy scene.totals
   if answer is some(tiles) and yard.pave(tiles) {
     hand.finish(before)
   } else {

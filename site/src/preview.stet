@@ -8,11 +8,12 @@ import ./pivot { Pivot, parts }
 import ./plane { Spot, middle, spot }
 import ./point { Side }
 import ./ribbon { Ribbon }
+import ./scene
 import ./symmetry { Symmetry }
 import ./yard
 
 pub view Preview() {
-  if not yard.dead_ends.is_empty() { <DeadEnds sides={yard.dead_ends}/> }
+  if not scene.dead_ends.is_empty() { <DeadEnds sides={scene.dead_ends}/> }
   if hand.hint is some(hint) { <path class="hinted" d={outlines_of([hint.tile])}/> }
   if hand.move is some(move) { <Ghost move={move}/> }
   for line in hand.would_fill.map(line_of) { <path class="would-fill" d={line}/> }

@@ -3,10 +3,10 @@ import icons { Icon }
 import ./commands
 import ./garden { Thumbnail }
 import ./hand
+import ./progress
 import ./puzzle { Puzzle, Site }
 import ./sheet { Sheet }
 import ./tally
-import ./yard
 
 pub view PuzzleList() {
   <Sheet title="Puzzles">
@@ -18,7 +18,7 @@ pub view PuzzleList() {
         <button type="button" class="plain choice" on.click={commands.run(:attempt(choice))}>
           <Thumbnail tiles={Site(choice).ruin.tiles}/>
           <strong>{choice.title}</strong>
-          if yard.solved.has(choice) { <span class="badge success">"Solved"</span> }
+          if progress.solved.has(choice) { <span class="badge success">"Solved"</span> }
         </button>
       }
     </div>
@@ -26,17 +26,17 @@ pub view PuzzleList() {
 }
 
 pub view PuzzleCard(current: Puzzle) {
-  <section class="puzzle" class.solved={yard.is_solved}>
+  <section class="puzzle" class.solved={progress.is_solved}>
     <h2>{current.title}</h2>
     <p role="status">
-      if yard.is_solved { "Solved! The water runs again." } else { {current.story} }
+      if progress.is_solved { "Solved! The water runs again." } else { {current.story} }
     </p>
     <p class="goal">
       "Goal: {tally.count_channels(current.channels)}"
       if current.beds > 0 { " and {tally.count_beds(current.beds)}" }
     </p>
     <div class="row">
-      if not yard.is_solved {
+      if not progress.is_solved {
         <button on.click={hand.ask_for_hint()}><Icon name={icons.lightbulb}/>"Hint"</button>
       } else if Puzzle.all.get(Int(current) + 1) is some(next) {
         <button class="primary" on.click={commands.run(:attempt(next))}>"Next puzzle"</button>

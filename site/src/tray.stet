@@ -7,6 +7,7 @@ import ./pivot { central }
 import ./point { Side, origin }
 import ./pointing
 import ./puzzling { PuzzleCard }
+import ./scene
 import ./symmetry { Folds, Symmetry }
 import ./tally
 import ./tile { Tile }
@@ -88,7 +89,7 @@ view Repeats() {
 }
 
 view Totals() {
-  totals = yard.totals
+  totals = scene.totals
 
   <ul class="legend totals" aria-label="Totals">
     <li class="of-water">{tally.count_channels(totals.channels)}</li>

@@ -3,6 +3,7 @@ import icons { Icon }
 import ./commands
 import ./hand
 import ./paving
+import ./scene
 import ./sheet { Sheet }
 import ./wall { Span, Wall, greatest_span, least_span }
 import ./yard
@@ -24,17 +25,17 @@ pub view Walling() {
     if yard.wall != :unwalled {
       <button
         class="pave"
-        disabled={not yard.can_pave}
+        disabled={not scene.can_pave}
         aria-busy={paving.pave.running}
         on.click={commands.run(:pave)}
       >
         "Pave"
       </button>
-      <p class="standing" class.finished={yard.is_finished} role="status">
-        if yard.is_finished {
+      <p class="standing" class.finished={scene.is_finished} role="status">
+        if scene.is_finished {
           "Finished"
         } else {
-          {yard.dead_ends.size.with_noun("dead end", "dead ends")}
+          {scene.dead_ends.size.with_noun("dead end", "dead ends")}
         }
       </p>
     }

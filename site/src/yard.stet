@@ -1,24 +1,15 @@
 // The game in play, and the changes to it. Each one that's kept catches up with other tabs first,
 // and is saved afterward.
-import storage
 import ./courtyard { Courtyard }
 import ./game { Game }
-import ./gaps
 import ./keeping
 import ./kind { Kind }
-import ./picture { Picture }
 import ./pivot { Pivot }
+import ./progress
 import ./puzzle { Puzzle, Site }
-import ./ribbon { weave }
 import ./symmetry { Symmetry }
-import ./tally { Tally }
 import ./tile { Tile }
 import ./wall { Wall }
-
-live saved_solved = storage.slot("solved", List<Puzzle>(), area: :unsent)
-
-// What the page's first version saved. This is only read.
-live former_solved = storage.slot("solved", List<Puzzle>())
 
 pub var game = Game(keeping.opening_courtyard(), keeping.opening_repeat())
 
@@ -31,23 +22,8 @@ pub live site: Site? = @game.attempt?.site
 pub live repeat = if @site is none { @game.repeat() } else { Symmetry {} }
 pub live pivot: Pivot = @game.pivot
 pub live start = @game.start()
-pub live solved = @former_solved.value + @saved_solved.value
-pub live is_solved = @site is some(site) and site.puzzle.is_solved_by(@totals)
 pub live can_undo = @game.can_undo()
 pub live can_redo = @game.can_redo()
-pub live free_sides = @court.free_sides()
-pub live is_finished = gaps.is_finished(@court)
-pub live can_pave = @wall != :unwalled and not @is_finished
-pub live dead_ends = gaps.dead_ends(@court)
-pub live ribbons = weave(@court.tiles)
-pub live drawn = Picture(@court.tiles, @wall)
-
-pub live totals = Tally {
-  pieces: @court.tiles.size,
-  channels: @drawn.channels.size,
-  beds: @drawn.bed_count(),
-  paths: @drawn.path_count,
-}
 
 // These two take what another tab has saved.
 pub fn take_outside_courtyard(take courtyard: Courtyard) {
@@ -59,8 +35,7 @@ pub fn take_outside_repeat(symmetry: Symmetry) { @game.set_repeat(symmetry) }
 
 fn save() {
   keeping.save()
-  current = @site?.puzzle else return
-  if @is_solved and not @solved.has(current) { @saved_solved.change(it => it.push(current)) }
+  progress.save()
 }
 
 pub fn attempt(choice: Puzzle) { @game.begin(Site(choice)) }
