@@ -1,5 +1,6 @@
 // The line under the courtyard, which says what just happened or what to do next.
 import icons { Icon }
+import ./aim
 import ./fitting { Move }
 import ./hand { Report }
 import ./paving
@@ -17,7 +18,7 @@ pub view Advice() {
   <p class="advice" class.refused={line.is_refusal} class.long={is_long} role="status">
     {line.text}
   </p>
-  if hand.is_pinned {
+  if aim.is_pinned {
     <PinnedButtons/>
   } else if hand.can_turn {
     <small class="turn-tip"><kbd>"R"</kbd>" or a right click turns it"</small>

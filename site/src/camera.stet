@@ -53,6 +53,12 @@ pub fn make_room() {
   }
 }
 
+// The element shows more than the frame does, unless the two are the same shape.
+pub fn is_in_sight(spot: Spot, screen: Spot) -> Bool {
+  visible = Frame { ..@shown, size: screen * @shown.scale(screen) }
+  visible.holds(Frame { center: spot, size: Spot.zero() })
+}
+
 pub fn bring_into_view(spot: Spot) {
   if not @goal.holds(Frame { center: spot, size: Spot.zero() }) {
     glide(Frame { ..@goal, center: spot })

@@ -1,11 +1,11 @@
 // What the keys and the toolbar's buttons do.
 import widgets/shortcuts
+import ./aim
 import ./camera
 import ./courtyard { Courtyard }
 import ./design { Design }
 import ./hand { Tool }
 import ./paving
-import ./pointing
 import ./puzzle { Puzzle }
 import ./saving
 import ./stops { Arrow }
@@ -76,7 +76,6 @@ pub fn run(command: Command) {
     :step(arrow) => {
       // The ground takes the focus, so that Enter goes to it and not to the last button pressed.
       Window.focus("ground")
-      pointing.take_aim_from_mouse()
       hand.step(arrow)
     }
     :turn => hand.turn()
@@ -124,7 +123,7 @@ fn arrive() {
 }
 
 fn change_view(step: fn()) {
-  pointing.give_aim_to_mouse()
+  aim.note(:zoom)
   step()
 }
 

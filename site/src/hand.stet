@@ -1,7 +1,7 @@
-// What the player is holding, where it's aimed, and what comes of using it.
+// What the player is holding, what it would do where it's aimed, and what comes of using it.
+import ./aim
 import ./camera
 import ./fitting { Move }
-import ./frame { Frame }
 import ./gaps
 import ./kind { Kind }
 import ./pattern
@@ -28,12 +28,6 @@ pub data Report { text: Text, is_refusal: Bool = false, is_about_place: Bool = f
 pub var held = Tool.piece(:decagon)
 pub var report: Report? = none
 pub var hint: Hint? = none
-
-// An aim that a finger or a key has set stays where it is, and a mouse's goes when the mouse
-// leaves.
-pub var is_pinned = false
-var target: Spot? = none
-var last_target: Spot? = none
 var turns = 0
 
 live pointed_tile = find_tile()
@@ -50,12 +44,12 @@ pub live would_fill = find_ribbons_to_fill()
 pub live new_dead_ends = find_new_dead_ends()
 
 fn find_tile() -> Tile? {
-  spot = try @target
+  spot = try aim.target
   yard.court.tiles.first_where(tile => fitting.covers(tile, spot))
 }
 
 fn find_seam() -> Side? {
-  spot = try @target
+  spot = try aim.target
   :piece(kind) = @held else return none
   if @has_run_out { return none }
   if yard.court.tiles.is_empty() { return fitting.founding_seam(kind) }
@@ -79,7 +73,7 @@ fn find_tiles_to_lift() -> List<Tile> {
 
 fn find_ribbon() -> Ribbon? {
   if @held != :trace or @pointed_tile is none { return none }
-  spot = try @target
+  spot = try aim.target
   scene.ribbons.min_by(it => distance_to_line(pattern.course(it), spot))
 }
 
@@ -94,11 +88,9 @@ fn find_new_dead_ends() -> List<Side> {
   }
 }
 
-pub fn aim(spot: Spot?) {
+pub fn aim_at(spot: Spot?, cause: aim.Cause) {
   (before, piece_before) = (copy @seam, copy @to_pivot_on)
-  @target = spot
-  if spot is not none { @last_target = spot }
-  @is_pinned = false
+  aim.move_to(spot, cause)
   if @seam != before { @turns = 0 }
   if @seam is not none or not @to_lift.is_empty() or @traced is not none { @report = none }
   if @to_pivot_on is not none and @to_pivot_on != piece_before { @report = none }
@@ -107,22 +99,17 @@ pub fn aim(spot: Spot?) {
 // The view has brought `spot` under a resting mouse, which isn't the same as aiming again.
 pub fn follow(spot: Spot?) {
   said = copy @report
-  aim(spot)
+  aim_at(spot, :hover)
   if said?.is_about_place != true { @report = said }
-}
-
-pub fn pin(spot: Spot) {
-  aim(spot)
-  @is_pinned = true
 }
 
 // Aims at the next place that way. If there's none, it settles for the nearest.
 pub fn step(arrow: Arrow) {
   places = places_to_aim()
-  here = @last_target else Spot.zero()
+  here = aim.last_target else Spot.zero()
   nearest = places.min_by(place => distance(place, here)) else Spot.zero()
-  spot = stops.next(places, @last_target, arrow) else nearest
-  pin(spot)
+  spot = stops.next(places, aim.last_target, arrow) else nearest
+  aim_at(spot, :arrows)
   camera.bring_into_view(spot)
 }
 
@@ -140,13 +127,9 @@ pub fn is_poised_at(spot: Spot) -> Bool {
   @to_lift.any(tile => fitting.covers(tile, spot))
 }
 
-pub fn is_aimed_outside(frame: Frame) -> Bool {
-  @target is some(spot) and not frame.holds(Frame { center: spot, size: Spot.zero() })
-}
-
 // Forgets the aim, the report and the hint, for when the courtyard has changed under them.
 pub fn rest() {
-  aim(none)
+  aim_at(none, :unpinning)
   @report = none
   @hint = none
 }
@@ -193,7 +176,7 @@ pub fn set_wall(wall: Wall) {
 }
 
 pub fn use() {
-  if @target is none { return }
+  if aim.target is none { return }
   match @held {
     :piece(_) => lay()
     :lift => lift()

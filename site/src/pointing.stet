@@ -1,8 +1,8 @@
 // Turns the mouse and the fingers into aiming, laying, panning and zooming.
 import page
 import extra/gestures
+import ./aim
 import ./camera
-import ./frame { Frame }
 import ./hand
 import ./plane { Spot }
 
@@ -10,14 +10,6 @@ var on_ground = gestures.Pointers.new()
 var from_tray = gestures.Pointers.new()
 var clicks = gestures.Taps.new()
 var pivot_taps = gestures.Taps.new()
-
-// Where the mouse is in the window, while it's over the ground or carries a piece.
-var mouse: Spot? = none
-
-// The mouse takes the aim when it moves or clicks, or at a zoom, and keeps it until it leaves or
-// the arrows or a finger take over. Being left over the ground by a dialog isn't enough.
-var has_taken_aim = false
-live is_mouse_aiming = @mouse is not none and @has_taken_aim and not hand.is_pinned
 
 fn screen_of(event: PointerEvent) -> Spot { Spot { x: event.width, y: event.height } }
 
@@ -32,21 +24,16 @@ fn spot_under(place: Spot) -> Spot? {
 }
 
 pub fn locate(event: PointerEvent) {
-  if not event.touch { @mouse = place_of(event) }
+  if not event.touch { aim.locate_mouse(place_of(event)) }
 }
 
-fn aim(event: PointerEvent) {
+fn aim_under(event: PointerEvent) {
   locate(event)
-  @has_taken_aim = not event.touch
-  hand.aim(spot_under(place_of(event)))
+  hand.aim_at(spot_under(place_of(event)), if event.touch { :finger_drag } else { :hover })
 }
-
-pub fn give_aim_to_mouse() { @has_taken_aim = not hand.is_pinned }
-
-pub fn take_aim_from_mouse() { @has_taken_aim = false }
 
 fn follow_the_view() {
-  if @is_mouse_aiming and @mouse is some(place) { hand.follow(spot_under(place)) }
+  if aim.is_under_mouse and aim.mouse is some(place) { hand.follow(spot_under(place)) }
 }
 
 task follow_the_camera {
@@ -57,7 +44,7 @@ task follow_the_camera {
 
 // The ground also moves when the window is resized or scrolled.
 task follow_the_ground {
-  run while @is_mouse_aiming
+  run while aim.is_under_mouse
 
   await page.watch_rect("#ground", _ => follow_the_view())
 }
@@ -65,9 +52,12 @@ task follow_the_ground {
 // On a Mac, a click with Ctrl held is a right click, and its release may never be reported.
 fn is_main_button(event: PointerEvent) -> Bool { event.button == 0 and not event.ctrl }
 
+// A finger can't hover, and nor can every pen.
+fn is_by_touch(event: PointerEvent) -> Bool { event.touch or event.pen }
+
 pub fn press(event: PointerEvent) {
   // The mouse may not have moved since a dialog closed, or since the keys had the aim.
-  if not (event.touch or event.pen or @has_taken_aim or hand.is_pinned) { aim(event) }
+  if aim.is_free and not is_by_touch(event) { aim_under(event) }
   if is_main_button(event) { @on_ground.press(event) } else { hand.turn() }
 }
 
@@ -76,35 +66,43 @@ pub fn move(event: PointerEvent) {
     locate(event)
     camera.follow(motion, screen_of(event))
   } else if not event.touch and @on_ground.count() == 0 {
-    aim(event)
+    aim_under(event)
   }
 }
 
-// A finger can't hover, and nor can every pen, so one tap shows the move and a second makes it.
 pub fn release(event: PointerEvent) {
   if not @on_ground.lift(event) { return }
   spot = spot_under(place_of(event)) else return
-  if hand.held == :pivot {
-    // This has nothing to show first. The second of a double tap would put the pivot back.
-    if @pivot_taps.is_double(event) { return }
-    hand.aim(spot)
-    hand.use()
-  } else if event.touch or event.pen {
-    if hand.is_poised_at(spot) { hand.use() } else { hand.pin(spot) }
-  } else if hand.held == :trace {
-    aim(event)
-  } else if not @clicks.is_double(event) {
-    // The view may have left the arrows' aim, or a finger's, out of sight.
-    screen = screen_of(event)
-    in_sight = Frame { ..camera.shown, size: screen * camera.shown.scale(screen) }
-    if hand.is_aimed_outside(in_sight) { aim(event) } else { hand.use() }
+  match hand.held {
+    :pivot => choose_pivot(spot, event)
+    _ if is_by_touch(event) => tap(spot)
+    :trace => aim_under(event)
+    :piece(_) | :lift => click(event)
   }
 }
 
+// This has nothing to show first. The second of a double tap would put the pivot back.
+fn choose_pivot(spot: Spot, event: PointerEvent) {
+  if @pivot_taps.is_double(event) { return }
+  hand.aim_at(spot, :unpinning)
+  hand.use()
+}
+
+// One tap shows the move, and a second makes it.
+fn tap(spot: Spot) {
+  if hand.is_poised_at(spot) { hand.use() } else { hand.aim_at(spot, :tap) }
+}
+
+// The view may have left a pinned aim out of sight, and then a click only aims afresh.
+fn click(event: PointerEvent) {
+  if @clicks.is_double(event) { return }
+  is_hidden = aim.target is some(spot) and not camera.is_in_sight(spot, screen_of(event))
+  if is_hidden { aim_under(event) } else { hand.use() }
+}
+
 pub fn leave() {
-  @mouse = none
-  take_aim_from_mouse()
-  if not hand.is_pinned { hand.aim(none) }
+  aim.locate_mouse(none)
+  if aim.is_pinned { aim.note(:mouse_leaving) } else { hand.aim_at(none, :mouse_leaving) }
 }
 
 pub fn cancel(event: PointerEvent) {
@@ -115,7 +113,7 @@ pub fn cancel(event: PointerEvent) {
 
 pub fn wheel(event: PointerEvent) {
   locate(event)
-  give_aim_to_mouse()
+  aim.note(:zoom)
   camera.follow(gestures.wheel(event, always_zooms: true), screen_of(event))
 }
 
@@ -127,12 +125,12 @@ pub fn grab(event: PointerEvent) {
 pub fn carry(tool: hand.Tool, event: PointerEvent) {
   if @from_tray.move(event) is none { return }
   hand.pick_up(tool)
-  aim(event)
+  aim_under(event)
 }
 
 pub fn drop(event: PointerEvent) {
-  @mouse = none  // If it's over the ground, it's about to enter.
+  aim.locate_mouse(none)  // If it's over the ground, it's about to enter.
   was_held = @from_tray.count() > 0
   was_tap = @from_tray.lift(event)
-  if was_held and not was_tap and not hand.is_pinned { hand.use() }
+  if was_held and not was_tap and not aim.is_pinned { hand.use() }
 }
