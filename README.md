@@ -174,7 +174,7 @@ The code is all in site/src.
 | Geometry for drawing | plane, pattern, path, picture, frame, sight, route |
 | The game in play | yard makes each change to it, and scene works out what follows |
 | What the browser keeps | keeping has the courtyards, and progress the solved puzzles |
-| Input | aim says who is aiming and where, and hand what that would do. Also pointing, echoes, commands, camera, paving |
+| Input | aim says who is aiming and where, hand what that would do, and message what came of it. Also pointing, echoes, commands, camera, paving |
 | Views | app, board, garden, flowers, masonry, life, preview, tray, walling, toolbar, advice, sheet, help, gallery, puzzling, drawing, saving |
 
 The page uses Stet's look, icons, dialog, toasts, tooltips, shortcuts, the file button of uploads, extra/undo, extra/gestures and the buttons of extra/zoomable. It leaves out the Zoomable frame, which is for a picture with edges, as this ground has none. It tells a double click through a dialog without extra/gestures' Taps, which hears only one element's events, and only once a press is over. On a phone the wall's settings are in the same dialog as New and Puzzles use, and not in a popover, so that they don't lie over controls that still work.

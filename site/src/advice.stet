@@ -2,17 +2,18 @@
 import icons { Icon }
 import ./aim
 import ./fitting { Move }
-import ./hand { Report }
+import ./hand
+import ./message { Line }
 import ./paving
 import ./pivot { Pivot, central }
 import ./yard
 
 pub view Advice() {
-  line = hand.report else suggestion()
+  line = message.line else suggestion()
 
   // What's said about a wall, or copies that can't join up, often takes two lines, which could
   // reach the zoom buttons.
-  has_strays = hand.report is none and hand.move is some(move) and move.copies_off_grid > 0
+  has_strays = message.line is none and hand.move is some(move) and move.copies_off_grid > 0
   is_long = has_strays or line.text.size > if yard.wall == :unwalled { 80 } else { 50 }
 
   <p class="advice" class.refused={line.is_refusal} class.long={is_long} role="status">
@@ -39,13 +40,13 @@ view PinnedButtons() {
   }
 }
 
-fn suggestion() -> Report {
+fn suggestion() -> Line {
   if paving.pave.running and hand.move is none and hand.traced is none {
-    return Report { text: "Paving…" }
+    return Line { text: "Paving…" }
   }
 
   if hand.move?.refusal is some(refusal) {
-    return Report { text: refusal.reason(), is_refusal: true }
+    return Line { text: refusal.reason(), is_refusal: true }
   }
 
   text: Text = match hand.held {
@@ -55,7 +56,7 @@ fn suggestion() -> Report {
     :pivot => about_the_pivot()
   }
 
-  Report { text }
+  Line { text }
 }
 
 fn about_laying() -> Text {

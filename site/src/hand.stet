@@ -4,6 +4,7 @@ import ./camera
 import ./fitting { Move }
 import ./gaps
 import ./kind { Kind }
+import ./message
 import ./pattern
 import ./pivot { central }
 import ./plane { Spot, distance, distance_to_line }
@@ -20,13 +21,7 @@ import ./yard
 
 pub type Tool = piece(Kind) | lift | trace | pivot
 
-// What the last click did. It shows until the hand is aimed at something else. One that's about the
-// place aimed at, and not about a move, also goes if the view takes that place from under the
-// mouse.
-pub data Report { text: Text, is_refusal: Bool = false, is_about_place: Bool = false }
-
 pub var held = Tool.piece(:decagon)
-pub var report: Report? = none
 pub var hint: Hint? = none
 var turns = 0
 
@@ -89,18 +84,26 @@ fn find_new_dead_ends() -> List<Side> {
 }
 
 pub fn aim_at(spot: Spot?, cause: aim.Cause) {
-  (before, piece_before) = (copy @seam, copy @to_pivot_on)
-  aim.move_to(spot, cause)
-  if @seam != before { @turns = 0 }
-  if @seam is not none or not @to_lift.is_empty() or @traced is not none { @report = none }
-  if @to_pivot_on is not none and @to_pivot_on != piece_before { @report = none }
+  if move_aim(spot, cause) { message.player_moved_on() }
 }
 
 // The view has brought `spot` under a resting mouse, which isn't the same as aiming again.
 pub fn follow(spot: Spot?) {
-  said = copy @report
-  aim_at(spot, :hover)
-  if said?.is_about_place != true { @report = said }
+  if move_aim(spot, :hover) { message.view_moved_on() }
+}
+
+// Returns whether there's something there for the advice to speak of. The Pivot tool stays aimed at
+// the piece that it has chosen, so for that it takes another piece.
+fn move_aim(spot: Spot?, cause: aim.Cause) -> Bool {
+  (seam_before, piece_before) = (copy @seam, copy @to_pivot_on)
+  aim.move_to(spot, cause)
+  if @seam != seam_before { @turns = 0 }
+  match @held {
+    :piece(_) => @seam is not none
+    :lift => not @to_lift.is_empty()
+    :trace => @traced is not none
+    :pivot => @to_pivot_on is not none and @to_pivot_on != piece_before
+  }
 }
 
 // Aims at the next place that way. If there's none, it settles for the nearest.
@@ -127,10 +130,10 @@ pub fn is_poised_at(spot: Spot) -> Bool {
   @to_lift.any(tile => fitting.covers(tile, spot))
 }
 
-// Forgets the aim, the report and the hint, for when the courtyard has changed under them.
+// Forgets the aim, the message and the hint, for when the courtyard has changed under them.
 pub fn rest() {
   aim_at(none, :unpinning)
-  @report = none
+  message.player_moved_on()
   @hint = none
 }
 
@@ -138,7 +141,7 @@ pub fn pick_up(tool: Tool) {
   if @held == tool { return }
   @held = tool
   @turns = 0
-  @report = none
+  message.player_moved_on()
 }
 
 // Picks up the first kind of piece that hasn't run out, if there is one.
@@ -151,22 +154,20 @@ pub fn ask_for_hint() {
   given = site.hint(yard.court) else return
   pick_up(if given.is_misplaced { :lift } else { :piece(given.tile.kind) })
   verb = if given.is_misplaced { "lifting the" } else { "a" }
-  @report = Report {
-    text: "Try {verb} {given.tile.kind.label.lower_ascii()} in the dotted outline.",
-  }
-
+  name = given.tile.kind.label.lower_ascii()
+  message.say(:courtyard, "Try {verb} {name} in the dotted outline.")
   @hint = given
   camera.show_outline(given.tile)
 }
 
 pub fn turn() {
   @turns += 1
-  @report = none
+  message.player_moved_on()
 }
 
 pub fn set_repeat(symmetry: Symmetry) {
   yard.set_repeat(symmetry)
-  @report = none
+  message.player_moved_on()
 }
 
 pub fn set_wall(wall: Wall) {
@@ -186,22 +187,25 @@ pub fn use() {
 }
 
 fn lay() {
-  if @has_run_out { return refuse_here("You have no more of those.") }
+  if @has_run_out { return message.refuse(:place, "You have no more of those.") }
   if @pointed_tile is not none {
-    return refuse_here("That ground is taken. Try beside a free edge.")
+    return message.refuse(:place, "That ground is taken. Try beside a free edge.")
   }
 
-  chosen = copy @move else return refuse_here("Bring the piece nearer to a free edge.")
-  if chosen.refusal is some(refusal) { return refuse_here(refusal.reason()) }
+  chosen = copy @move else return message.refuse(:place, "Bring the piece nearer to a free edge.")
+  if chosen.refusal is some(refusal) { return message.refuse(:place, refusal.reason()) }
   before = copy scene.totals
-  yard.lay(chosen.tiles) catch refusal { return refuse_here(refusal.reason()) }
+  yard.lay(chosen.tiles) catch refusal { return message.refuse(:place, refusal.reason()) }
   finish(before)
 }
 
 fn lift() {
-  if @pointed_tile is none { return refuse_here("There's no piece there to lift.") }
+  if @pointed_tile is none {
+    return message.refuse(:place, "There's no piece there to lift.")
+  }
+
   if @to_lift.is_empty() {
-    return refuse_here("In a puzzle, you can lift only your own pieces.")
+    return message.refuse(:place, "In a puzzle, you can lift only your own pieces.")
   }
 
   before = copy scene.totals
@@ -221,7 +225,7 @@ fn choose_pivot() {
     "The pivot is back at the center."
   }
 
-  @report = Report { text, is_about_place: true }
+  message.say(:place, text)
 }
 
 // With no aim left, a second press of Enter does nothing.
@@ -232,11 +236,5 @@ pub fn finish(before: Tally) {
 
   // A new wall may change none of the totals.
   text = describe_change(before, scene.totals)
-  if not text.is_empty() { @report = Report { text } }
-}
-
-pub fn refuse(reason: Str) { @report = Report { text: reason, is_refusal: true } }
-
-fn refuse_here(reason: Str) {
-  @report = Report { text: reason, is_refusal: true, is_about_place: true }
+  if not text.is_empty() { message.say(:courtyard, text) }
 }

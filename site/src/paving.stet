@@ -3,6 +3,7 @@ import worker
 import ./courtyard { Courtyard }
 import ./hand
 import ./keeping
+import ./message
 import ./paver
 import ./scene
 import ./symmetry { Symmetry }
@@ -26,7 +27,7 @@ pub action pave() {
   keeping.catch_up()
   if not scene.can_pave { return }
   hand.rest()
-  if not scene.dead_ends.is_empty() { return hand.refuse(has_dead_ends) }
+  if not scene.dead_ends.is_empty() { return message.refuse(:courtyard, has_dead_ends) }
   asked = copy @on_the_board
   @latest = asked
   answer = await race(() => await search(asked), () => await give_up())
@@ -37,7 +38,7 @@ pub action pave() {
   if answer is some(tiles) and yard.pave(tiles) {
     hand.finish(before)
   } else {
-    hand.refuse(not_found)
+    message.refuse(:courtyard, not_found)
   }
 }
 

@@ -2,6 +2,7 @@
 import icons { Icon }
 import ./commands
 import ./hand
+import ./message
 import ./paving
 import ./scene
 import ./sheet { Sheet }
@@ -84,8 +85,8 @@ view ShapeButton(label: Str, wall: Wall) {
 // It goes back to `span` if what's typed is turned down.
 view SpanField(label: Str, span: Span, on.set: Span) {
   fn enter(typed: Str) {
-    size = typed.to_int() else return hand.refuse(not_a_size)
-    on.set(Span.of(size) else return hand.refuse(not_a_size))
+    size = typed.to_int() else return message.refuse(:courtyard, not_a_size)
+    on.set(Span.of(size) else return message.refuse(:courtyard, not_a_size))
   }
 
   <label>
