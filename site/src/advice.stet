@@ -13,8 +13,8 @@ pub view Advice() {
 
   // What's said about a wall, or copies that can't join up, often takes two lines, which could
   // reach the zoom buttons.
-  has_strays = message.line is none and hand.move is some(move) and move.copies_off_grid > 0
-  is_long = has_strays or line.text.size > if yard.wall == :unwalled { 80 } else { 50 }
+  has_copies_off_grid = message.line is none and hand.move is some(move) and move.copies_off_grid > 0
+  is_long = has_copies_off_grid or line.text.size > if yard.wall == :unwalled { 80 } else { 50 }
 
   <p class="advice" class.refused={line.is_refusal} class.long={is_long} role="status">
     {line.text}
@@ -78,14 +78,14 @@ fn about_laying() -> Text {
 
 // Ends the sentence that says that the piece fits.
 fn about_copies(move: Move) -> Text {
-  (crowded, strays) = (move.copies_without_room, move.copies_off_grid)
-  no_room = ", but {crowded.with_noun("copy has", "copies have")} no room"
+  (without_room, off_grid) = (move.copies_without_room, move.copies_off_grid)
+  no_room = ", but {without_room.with_noun("copy has", "copies have")} no room"
   cant_join = "can't join up. Try {repeat_that_suits(yard.pivot)}."
-  match (crowded, strays) {
+  match (without_room, off_grid) {
     (0, 0) => "."
     (_, 0) => "{no_room}."
-    (0, _) => ", but {strays.with_noun("copy", "copies")} {cant_join}"
-    else => "{no_room}, and {strays} {cant_join}"
+    (0, _) => ", but {off_grid.with_noun("copy", "copies")} {cant_join}"
+    else => "{no_room}, and {off_grid} {cant_join}"
   }
 }
 

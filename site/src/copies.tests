@@ -7,6 +7,7 @@ import ./kind { Kind }
 import ./path
 import ./pattern
 import ./picture
+import ./pivot { central }
 import ./plane { direction, middle }
 import ./playing {
   above, advice, at_center, click_at, click_each, click_unmoved, ground, open_on, open_two_decagons,
@@ -163,7 +164,7 @@ test "every copy is either laid or warned of, whatever the piece and the repeats
       warned_of = (advice(tab).cut_text("but ").1 else "0").cut(' ').0.to_int()
       tab.click("Lay it")
       laid = survey.saved_tiles(tab)[before..]
-      copies = Symmetry { folds, is_mirrored: tab.is_checked("Mirror") }.repeat(laid[0])
+      copies = Symmetry { folds, is_mirrored: tab.is_checked("Mirror") }.copies_of(laid[0], central)
       expect warned_of == copies.size - laid.size
       tab.click("Undo")
     }
@@ -238,16 +239,16 @@ test "round a slanting rhombus, the advice is to do without Mirror" {
 fn model_advice(piece: kaleidoscope.Shape, host: Tile, symmetry: Symmetry, shown: Size) -> Text {
   on_grid = kaleidoscope.copies(piece, host, symmetry).size
   all = kaleidoscope.copies(piece, host, symmetry, has_all: true).size
-  (crowded, strays) = (on_grid - shown, all - on_grid)
+  (without_room, off_grid) = (on_grid - shown, all - on_grid)
   mirror = Symmetry { is_mirrored: true }
   is_upright = kaleidoscope.copies(pattern.outline(host), host, mirror, has_all: true).size == 1
   cure = if host.kind == :pentagon { "×5" } else if is_upright { "×2" } else { "×2 without Mirror" }
-  no_room = "but {crowded.with_noun("copy has", "copies have")} no room"
-  match (crowded, strays) {
+  no_room = "but {without_room.with_noun("copy has", "copies have")} no room"
+  match (without_room, off_grid) {
     (0, 0) => "It fits."
     (_, 0) => "It fits, {no_room}."
-    (0, _) => "It fits, but {strays.with_noun("copy", "copies")} can't join up. Try {cure}."
-    else => "It fits, {no_room}, and {strays} can't join up. Try {cure}."
+    (0, _) => "It fits, but {off_grid.with_noun("copy", "copies")} can't join up. Try {cure}."
+    else => "It fits, {no_room}, and {off_grid} can't join up. Try {cure}."
   }
 }
 

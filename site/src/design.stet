@@ -1,5 +1,6 @@
 // Ready-made courtyards. Each lists the tiles of one mirrored wedge, as plan.stet writes them.
 import ./courtyard { Courtyard }
+import ./pivot { central }
 import ./plan
 import ./symmetry { Folds, Symmetry }
 import ./tile { Tile }
@@ -57,7 +58,7 @@ pub fn Design.courtyard(self) -> Courtyard { unfold(@wedge(), @symmetry()) }
 pub fn unfold(wedge: Str, symmetry: Symmetry) -> Courtyard {
   part = plan.read(wedge) else panic("a built-in plan can't be read")
   var courtyard = Courtyard()
-  for tile in part.tiles.flat_map(it => symmetry.repeat(it)) {
+  for tile in part.tiles.flat_map(it => symmetry.copies_of(it, central)) {
     courtyard.lay(tile) catch _ { panic("a built-in plan breaks a rule") }
   }
 

@@ -1,7 +1,7 @@
 // Works out where a piece snaps to, and the ways that it could lie there.
 import ./courtyard { Courtyard, Refusal, clash, has_room, max_tiles }
 import ./kind { Kind }
-import ./pivot { Pivot, central }
+import ./pivot { Pivot }
 import ./plane { Spot, distance, middle, spot }
 import ./point { Point, Side, origin }
 import ./pattern
@@ -43,14 +43,14 @@ pub fn Move.new(courtyard: Courtyard, piece: Tile, symmetry: Symmetry, pivot: Pi
   }
 
   claim if is_full {
-    laid.size + symmetry.repeat(piece, pivot: pivot).size > max_tiles
+    laid.size + symmetry.copies_of(piece, pivot).size > max_tiles
   }
 
   // A refusal gives the true reason, and only copies with room count toward a full courtyard.
   claim is_full or result.refusal == clash(piece, laid)
   claim if result.refusal is some(:full(pieces, left)) { left == 600 - laid.size and pieces > left }
   claim if result.refusal is some(:full(pieces, _))
-      and symmetry.repeat(piece, pivot: pivot) returns copies {
+      and symmetry.copies_of(piece, pivot) returns copies {
     any kept: List<Tile> {
       kept.size == pieces and are_the_copies_with_room(kept, copies, laid)
     }
@@ -60,7 +60,7 @@ pub fn Move.new(courtyard: Courtyard, piece: Tile, symmetry: Symmetry, pivot: Pi
 
   // Its tiles are all copies of the piece, and one on the grid is left out only if it has no room.
   // Just those are counted as having none.
-  claim if result.refusal is none and symmetry.repeat(piece, pivot: pivot) returns copies {
+  claim if result.refusal is none and symmetry.copies_of(piece, pivot) returns copies {
     (every tile in result.tiles { copies.has(tile) })
       and (every tile in copies {
         result.tiles.has(tile) or not (has_room(tile, laid) and has_room(tile, result.tiles))
@@ -71,7 +71,7 @@ pub fn Move.new(courtyard: Courtyard, piece: Tile, symmetry: Symmetry, pivot: Pi
 
   if clash(piece, courtyard.tiles) is some(refusal) { return Move { piece, refusal } }
 
-  wanted = symmetry.repeat(piece, pivot: pivot)
+  wanted = symmetry.copies_of(piece, pivot)
   var tiles = List<Tile>()
   for at, tile in wanted {
     invariant tiles.size <= at and (at == 0 or tiles.first() == piece)
@@ -99,7 +99,7 @@ pub fn moves(
   kind: Kind,
   seam: Side,
   symmetry: Symmetry,
-  pivot: Pivot = central,
+  pivot: Pivot,
 ) -> List<Move> {
   ways = List.filled_by(kind.postures, posture => {
     Move(courtyard, Tile.against(kind, seam, posture), symmetry, pivot)
@@ -146,12 +146,7 @@ pub fn covers(tile: Tile, target: Spot) -> Bool {
 }
 
 // The laid tiles that are lifted together with `tile`: itself, and any of its copies.
-pub fn laid_copies(
-  laid: [Tile],
-  tile: Tile,
-  symmetry: Symmetry,
-  pivot: Pivot = central,
-) -> List<Tile> {
-  copies = symmetry.repeat(tile, pivot: pivot)
+pub fn laid_copies(laid: [Tile], tile: Tile, symmetry: Symmetry, pivot: Pivot) -> List<Tile> {
+  copies = symmetry.copies_of(tile, pivot)
   laid.filter(other => copies.any(it => it.coincides(other)))
 }

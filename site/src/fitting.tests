@@ -1,3 +1,4 @@
+import ./pivot { central }
 import ./samples
 import ./symmetry { Folds }
 
@@ -6,7 +7,7 @@ const tenfold = Symmetry { folds: :ten, is_mirrored: true }
 test "a piece turns itself to fill a notch" {
   var courtyard = samples.ringed_decagon(:bow_tie)
   seam = courtyard.tiles[1].sides[1]
-  ways = moves(courtyard, :hexagon, seam, tenfold)
+  ways = moves(courtyard, :hexagon, seam, tenfold, central)
   expect ways.map(move => move.refusal) == [none, some(Refusal.overlap), some(Refusal.overlap)]
   expect ways.map(move => move.tiles.size) == [10, 0, 0]
   expect shared_sides(ways[0].piece, courtyard.tiles) == 4
@@ -16,7 +17,7 @@ test "copies that have no room are left out" {
   var courtyard = samples.lone_decagon()
   seams = courtyard.free_sides()
   courtyard.lay(Tile.against(:bow_tie, seams[5], 0))
-  move = moves(courtyard, :pentagon, seams[0], tenfold)[0]
+  move = moves(courtyard, :pentagon, seams[0], tenfold, central)[0]
   expect move.tiles.size == 9 and move.copies_without_room == 1
 }
 
@@ -25,7 +26,7 @@ test "a move leaves out the copies that are off the grid, and counts them" {
   host = Tile(:pentagon, Side { from: origin, heading: 1 })
   court = Courtyard().with_tiles([host])
   symmetry = Symmetry { folds, is_mirrored: false }
-  move = moves(court, :pentagon, host.sides[0], symmetry, pivot: Pivot.middle_of(host))[0]
+  move = moves(court, :pentagon, host.sides[0], symmetry, Pivot.middle_of(host))[0]
   expect (move.tiles.size, move.copies_off_grid, move.copies_without_room) == (laid, left_out, 0)
 }
 
@@ -33,7 +34,7 @@ test "round a pivot at the edge of the ground, copies that would be too far out 
   host = Tile(:decagon, Side { from: Point { a: 10_000 }, heading: 0 })
   court = Courtyard().with_tiles([host])
   unmirrored = Symmetry { folds: :ten }
-  move = moves(court, :pentagon, host.sides[7], unmirrored, pivot: Pivot.middle_of(host))[0]
+  move = moves(court, :pentagon, host.sides[7], unmirrored, Pivot.middle_of(host))[0]
   expect move.tiles.size + move.copies_without_room == 10 and 0 < move.tiles.size < 10
   expect court.with_tiles(move.tiles).tiles.size == 1 + move.tiles.size
 }
@@ -41,7 +42,8 @@ test "round a pivot at the edge of the ground, copies that would be too far out 
 test "the courtyard accepts every tile of a move" {
   courtyard = samples.jumble(each(0..4), 12)
   kind = each(Kind.all)
-  for move in courtyard.free_sides().flat_map(seam => moves(courtyard, kind, seam, tenfold)) {
+  for move in courtyard.free_sides()
+      .flat_map(seam => moves(courtyard, kind, seam, tenfold, central)) {
     var grown = copy courtyard
     for tile in move.tiles { grown.lay(tile) }
     expect move.tiles.is_empty() == (move.refusal is not none)
@@ -53,7 +55,7 @@ test "a tile is lifted with its copies, but not with another that lies where a c
   seams = courtyard.free_sides()
   pentagons = [0, 3].map(i => Tile.against(:pentagon, seams[i], 0))
   courtyard = courtyard.with_tiles(pentagons + [Tile.against(:rhombus, seams[6], 0)])
-  expect laid_copies(courtyard.tiles, pentagons[0], tenfold) == pentagons
+  expect laid_copies(courtyard.tiles, pentagons[0], tenfold, central) == pentagons
 }
 
 test "a piece snaps to the side that faces the pointer, unless that's far away" {

@@ -2,6 +2,7 @@ import ./courtyard { clash }
 import ./design { Design }
 import ./fitting
 import ./measuring
+import ./pivot { central }
 import ./point { Point }
 import ./samples
 
@@ -55,7 +56,7 @@ test "the Lace fountain's dead ends are on rhombuses, and only a wide wall takes
     .filter_map(side => { courtyard.tiles.first_where(tile => tile.sides.has(side)) })
 
   expect owners.map(tile => tile.kind) == List.filled(20, Kind.rhombus)
-  lifted = fitting.laid_copies(courtyard.tiles, owners[0], Design.lace_fountain.symmetry())
+  lifted = fitting.laid_copies(courtyard.tiles, owners[0], Design.lace_fountain.symmetry(), central)
   rest = courtyard.without_tiles(lifted)
   expect rest.tiles.size == 131 and dead_ends(rest).is_empty()
 }

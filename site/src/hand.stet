@@ -53,7 +53,7 @@ fn find_seam() -> Side? {
 
 fn find_ways() -> List<Move> {
   :piece(kind) = @held else return []
-  moves = fitting.moves(yard.court, kind, @seam else return [], yard.repeat, pivot: yard.pivot)
+  moves = fitting.moves(yard.court, kind, @seam else return [], yard.repeat, yard.pivot)
 
   // A piece turns itself to match a hint.
   moves.sorted_by(it => not (@hint is some(hint) and hint.tile.coincides(it.piece)))
@@ -63,7 +63,7 @@ fn find_tiles_to_lift() -> List<Tile> {
   if @held != :lift { return [] }
   tile = @pointed_tile else return []
   if yard.is_fixed(tile) { return [] }
-  fitting.laid_copies(yard.court.tiles, tile, yard.repeat, pivot: yard.pivot)
+  fitting.laid_copies(yard.court.tiles, tile, yard.repeat, yard.pivot)
 }
 
 fn find_ribbon() -> Ribbon? {

@@ -9,6 +9,7 @@ import ./fitting
 import ./gaps { clashes, has_piece_inside }
 import ./kind { Kind }
 import ./pattern
+import ./pivot { central }
 import ./plane { Spot, distance, middle, side_length }
 import ./point { Side }
 import ./symmetry { Symmetry }
@@ -143,7 +144,7 @@ fn Search.fill(edit self, step: Step) -> Outcome {
   var blame = Set.of(gap.blocked_at.filter_map(it => it) + [gap.opened_at])
   for way in @ways_to_try(gap) {
     if @effort_left <= 0 { return :tired }
-    copies = @symmetry.repeat(@seams[gap.seam].pieces[way].tile).map(Piece.of)
+    copies = @symmetry.copies_of(@seams[gap.seam].pieces[way].tile, central).map(Piece.of)
     @effort_left -= effort_of_a_try + copies.size
     if copies[1..].any(other => copies[0].clashes(other)) { continue }
     if @laid.size + copies.size > max_tiles {
@@ -240,7 +241,7 @@ fn Search.open(edit self, side: Side, step: Step) {
 fn Search.seam_at(edit self, side: Side) -> Int? {
   if @seam_numbers.get(side) is some(known) { return known }
   var number: Int? = none
-  if @symmetry.copies_of(side).any(it => @wall.is_reached_by(it)) {
+  if @symmetry.copies_of_side(side).any(it => @wall.is_reached_by(it)) {
     pieces = Kind.all.flat_map(kind => {
       List.filled_by(kind.postures, posture => Piece.of(Tile.against(kind, side, posture)))
     })

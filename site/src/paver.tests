@@ -9,7 +9,7 @@ fn paved(courtyard: Courtyard, repeat: Symmetry) -> Courtyard {
   whole = courtyard.with_tiles(added)
   expect measuring.bare_area(whole.wall, whole.tiles.map(pattern.outline)).abs() < 1e-6
   for tile in added {
-    sides = repeat.repeat(tile).flat_map(it => it.sides)
+    sides = repeat.copies_of(tile, central).flat_map(it => it.sides)
     expect sides.any(side => measuring.reaches_inside(whole.wall, side))
   }
 
@@ -19,7 +19,7 @@ fn paved(courtyard: Courtyard, repeat: Symmetry) -> Courtyard {
 
 fn has_every_copy(courtyard: Courtyard, repeat: Symmetry) -> Bool {
   courtyard.tiles
-    .flat_map(tile => repeat.repeat(tile))
+    .flat_map(tile => repeat.copies_of(tile, central))
     .all(tile => courtyard.tiles.any(other => other.coincides(tile)))
 }
 

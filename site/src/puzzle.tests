@@ -1,5 +1,6 @@
 import ./fitting { moves }
 import ./picture { Picture }
+import ./pivot { central }
 import ./plan
 
 fn tally_of(courtyard: Courtyard) -> Tally {
@@ -13,8 +14,8 @@ test "each puzzle is solved by following its hints, with moves that snap, and no
   while site.hint(courtyard) is some(hint) {
     expect not site.puzzle.is_solved_by(tally_of(courtyard))
     expect site.pieces_left(hint.tile.kind, courtyard.tiles) > 0
-    offered =
-      courtyard.free_sides().flat_map(seam => moves(courtyard, hint.tile.kind, seam, Symmetry {}))
+    offered = courtyard.free_sides()
+      .flat_map(seam => moves(courtyard, hint.tile.kind, seam, Symmetry {}, central))
     move = offered.first_where(it => it.piece.coincides(hint.tile)) else panic("it doesn't snap")
     courtyard.lay(move.piece)
   }
@@ -23,12 +24,12 @@ test "each puzzle is solved by following its hints, with moves that snap, and no
   expect Kind.all.all(kind => site.pieces_left(kind, courtyard.tiles) == 0)
 }
 
-test "a hint points out a stray piece first" {
+test "a hint points out a misplaced piece first" {
   site = Site(:little_pool)
   var courtyard = copy site.ruin
-  stray = Tile.against(:hexagon, courtyard.free_sides()[1], 1)
-  courtyard.lay(stray)
-  expect site.hint(courtyard) == Hint { tile: stray, is_misplaced: true }
+  misplaced = Tile.against(:hexagon, courtyard.free_sides()[1], 1)
+  courtyard.lay(misplaced)
+  expect site.hint(courtyard) == Hint { tile: misplaced, is_misplaced: true }
 }
 
 test "an attempt refuses more pieces than are in stock, and a lifted piece goes back there" {

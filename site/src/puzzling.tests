@@ -53,7 +53,7 @@ test "a puzzle gives no extra pieces, and its own can't be lifted or undone" {
   expect totals(tab) == before
 }
 
-test "a hint points out a stray piece, and then where one belongs" {
+test "a hint points out a misplaced piece, and then where one belongs" {
   tab = begin_basin()
   click_at(tab, 160.0, -420.0)
   tab.click("Hint")

@@ -60,7 +60,7 @@ spec fn are_all_different(tiles: [Tile]) -> Bool {
 // The tile itself, and then each different copy of it that's on the grid. The turned copies come
 // before the mirrored ones, so that a tile which overlaps its own reflection still makes a
 // pinwheel.
-pub fn Symmetry.repeat(self, tile: Tile, pivot: Pivot = central) -> List<Tile> {
+pub fn Symmetry.copies_of(self, tile: Tile, pivot: Pivot) -> List<Tile> {
   claim result.size > 0 and result[0] == tile
   claim @has_each_turn(tile, pivot, result, pivot)
   claim if @is_mirrored {
@@ -129,32 +129,38 @@ fn turned_copy(pivot: Pivot, tile: Tile, hub: Pivot, tenths: Heading) -> Tile? {
   turned
 }
 
-// How many different copies `repeat` leaves out. No Tile can hold one, so each is known by where
+// How many different copies `copies_of` leaves out. No Tile can hold one, so each is known by where
 // its corners lie from the pivot.
 pub fn Symmetry.count_off_grid(self, tile: Tile, pivot: Pivot) -> Size {
   claim if pivot == central { result == 0 }
 
-  var strays = List<Set<Point>>()
-  @add_strays(tile, pivot, edit strays, pivot)
+  var off_grid = List<Set<Point>>()
+  @add_turns_off_grid(tile, pivot, edit off_grid, pivot)
   if @is_mirrored {
-    @add_strays(tile.mirrored(), pivot.mirrored(), edit strays, pivot)
+    @add_turns_off_grid(tile.mirrored(), pivot.mirrored(), edit off_grid, pivot)
   }
 
-  strays.size
+  off_grid.size
 }
 
-fn Symmetry.add_strays(self, tile: Tile, hub: Pivot, edit strays: List<Set<Point>>, pivot: Pivot) {
-  claim if hub == central and pivot == central { strays.size == old strays.size }
+fn Symmetry.add_turns_off_grid(
+  self,
+  tile: Tile,
+  hub: Pivot,
+  edit off_grid: List<Set<Point>>,
+  pivot: Pivot,
+) {
+  claim if hub == central and pivot == central { off_grid.size == old off_grid.size }
 
   for tenths in 0..10 by 10 / @folds.count {
     if hub.shift_to(pivot, tenths) is not none { continue }
     corners = Set.of(hub.arms_to(tile).map(arm => arm.turned(tenths)))
-    if not strays.has(corners) { strays.push(corners) }
+    if not off_grid.has(corners) { off_grid.push(corners) }
   }
 }
 
 // The side itself, and its turns and reflections about the center.
-pub fn Symmetry.copies_of(self, side: Side) -> List<Side> {
+pub fn Symmetry.copies_of_side(self, side: Side) -> List<Side> {
   turned = List.filled_by(@folds.count, fold => side.turned(fold * 10 / @folds.count))
   if @is_mirrored { turned + turned.map(it => it.mirrored()) } else { turned }
 }

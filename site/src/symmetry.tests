@@ -8,9 +8,9 @@ import ./samples
 test "a tile that lies on a mirror or in the middle isn't repeated onto itself" {
   symmetry = Symmetry { folds: :ten, is_mirrored: true }
   decagon = samples.lone_decagon().tiles[0]
-  expect symmetry.repeat(decagon) == [decagon]
-  expect symmetry.repeat(Tile.against(:pentagon, decagon.sides[0], 0)).size == 10
-  expect symmetry.repeat(Tile.against(:rhombus, decagon.sides[0], 0)).size == 20
+  expect symmetry.copies_of(decagon, central) == [decagon]
+  expect symmetry.copies_of(Tile.against(:pentagon, decagon.sides[0], 0), central).size == 10
+  expect symmetry.copies_of(Tile.against(:rhombus, decagon.sides[0], 0), central).size == 20
 }
 
 test "tiles keep a symmetry just when every copy of each is among them" {
@@ -22,7 +22,7 @@ test "tiles keep a symmetry just when every copy of each is among them" {
     Design.rose_court.courtyard().tiles,
     Design.orchard.courtyard().tiles,
   ] {
-    copies = tiles.flat_map(tile => symmetry.repeat(tile))
+    copies = tiles.flat_map(tile => symmetry.copies_of(tile, central))
     expect symmetry.is_kept_by(tiles) == copies.all(it => tiles.any(tile => tile.coincides(it)))
   }
 }
@@ -43,7 +43,7 @@ test "round the center, the copies are the tile's plain turns and then its refle
     }
   }
 
-  expect symmetry.repeat(tile, pivot: central) == plain
+  expect symmetry.copies_of(tile, central) == plain
   expect symmetry.count_off_grid(tile, central) == 0
 }
 
@@ -57,7 +57,7 @@ test "round any piece, the copies and the count of those off the grid agree with
     for folds in Folds.all {
       for is_mirrored in [false, true] {
         symmetry = Symmetry { folds, is_mirrored }
-        copies = symmetry.repeat(tile, pivot: pivot).map(pattern.outline)
+        copies = symmetry.copies_of(tile, pivot).map(pattern.outline)
         on_grid = kaleidoscope.copies(pattern.outline(tile), host, symmetry)
         all = kaleidoscope.copies(pattern.outline(tile), host, symmetry, has_all: true)
         expect copies.size == on_grid.size
