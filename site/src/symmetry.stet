@@ -24,6 +24,19 @@ spec fn Symmetry.turns_by(self, tenths: Int) -> Bool {
   }
 }
 
+// The turns that Repeat makes, in tenths of a circle.
+fn Symmetry.turns(self) -> List<Heading> {
+  claim result.size > 0 and result[0] == 0
+  claim every tenths: Heading { result.has(tenths) == @turns_by(tenths) }
+
+  match @folds {
+    :one => [0]
+    :two => [0, 5]
+    :five => [0, 2, 4, 6, 8]
+    :ten => [0, 1, 2, 3, 4, 5, 6, 7, 8, 9]
+  }
+}
+
 // Whether `other` lies where `tile` would if it were turned about `hub`, and `hub` put on `pivot`.
 spec fn is_turned_copy(other: Tile, pivot: Pivot, tile: Tile, hub: Pivot, tenths: Heading) -> Bool {
   opaque
@@ -93,15 +106,16 @@ fn Symmetry.add_turns(self, tile: Tile, hub: Pivot, edit tiles: List<Tile>, pivo
   claim if are_all_different(before) { are_all_different(tiles) }
   claim if before.is_empty() and hub == pivot { tiles.first() == tile }
 
-  for tenths in 0..10 by 10 / @folds.count {
-    invariant every done in 0..tenths {
-      if done < 10 and @turns_by(done) and stays_on_grid(pivot, hub, done) {
+  turns = @turns()
+  for at, tenths in turns {
+    invariant every done in turns[..at] {
+      if stays_on_grid(pivot, hub, done) {
         any other in tiles { is_turned_copy(other, pivot, tile, hub, done) }
       }
     }
 
     invariant if before.is_empty() and hub == pivot {
-      if tenths == 0 { tiles.is_empty() } else { tiles.first() == tile }
+      if at == 0 { tiles.is_empty() } else { tiles.first() == tile }
     }
 
     turned = turned_copy(pivot, tile, hub, tenths) else continue
@@ -152,7 +166,7 @@ fn Symmetry.add_turns_off_grid(
 ) {
   claim if hub == central and pivot == central { off_grid.size == old off_grid.size }
 
-  for tenths in 0..10 by 10 / @folds.count {
+  for tenths in @turns() {
     if hub.shift_to(pivot, tenths) is not none { continue }
     corners = Set.of(hub.arms_to(tile).map(arm => arm.turned(tenths)))
     if not off_grid.has(corners) { off_grid.push(corners) }
@@ -161,15 +175,16 @@ fn Symmetry.add_turns_off_grid(
 
 // The side itself, and its turns and reflections about the center.
 pub fn Symmetry.copies_of_side(self, side: Side) -> List<Side> {
-  turned = List.filled_by(@folds.count, fold => side.turned(fold * 10 / @folds.count))
+  turned = @turns().map(tenths => side.turned(tenths))
   if @is_mirrored { turned + turned.map(it => it.mirrored()) } else { turned }
 }
 
-// Whether every copy of each tile, round the center, is among them. One turn and one reflection
-// lead to all the rest.
+// Whether every copy of each tile, round the center, is among them. The last turn and one
+// reflection lead to all the rest.
 pub fn Symmetry.is_kept_by(self, tiles: [Tile]) -> Bool {
+  last_turn = @turns().last() else panic("every repeat has a turn")
   tiles.all(tile => {
-    turned = tile.turned(10 / @folds.count % 10)
+    turned = tile.turned(last_turn)
     reflected = if @is_mirrored { tile.mirrored() } else { tile }
     [turned, reflected].all(copied => tiles.any(other => other.coincides(copied)))
   })
