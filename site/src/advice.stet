@@ -1,22 +1,26 @@
 // The line under the courtyard, which says what just happened or what to do next.
 import icons { Icon }
 import ./aim
+import ./courtyard { Refusal }
 import ./fitting { Move }
 import ./hand
 import ./message { Line }
 import ./paving
 import ./pivot { Pivot, central }
+import ./symmetry { Symmetry }
 import ./yard
+
+// Advice that wraps grows upward, and could reach the zoom buttons. So a long line is set smaller,
+// and in a narrow window keeps to their left. These are the most bytes that a short one has. With
+// no wall, they leave out the refusal of a move that would pass 600 pieces. With one, they also
+// leave out what's said of Pave, dead ends and cut ribbons, which often takes two lines.
+const longest_short_line = 80
+const longest_short_line_with_wall = 50
 
 pub view Advice() {
   line = message.line else suggestion()
 
-  // What's said about a wall, or copies that can't join up, often takes two lines, which could
-  // reach the zoom buttons.
-  has_copies_off_grid = message.line is none and hand.move is some(move) and move.copies_off_grid > 0
-  is_long = has_copies_off_grid or line.text.size > if yard.wall == :unwalled { 80 } else { 50 }
-
-  <p class="advice" class.refused={line.is_refusal} class.long={is_long} role="status">
+  <p class="advice" class.refused={line.is_refusal} class.long={is_long(line)} role="status">
     {line.text}
   </p>
   if aim.is_pinned {
@@ -24,6 +28,13 @@ pub view Advice() {
   } else if hand.can_turn {
     <small class="turn-tip"><kbd>"R"</kbd>" or a right click turns it"</small>
   }
+}
+
+// What's said of copies that can't join up always counts as long.
+fn is_long(line: Line) -> Bool {
+  if message.line is none and hand.move is some(move) and move.copies_off_grid > 0 { return true }
+  line.text.size
+    > if yard.wall == :unwalled { longest_short_line } else { longest_short_line_with_wall }
 }
 
 view PinnedButtons() {
@@ -60,7 +71,7 @@ fn suggestion() -> Line {
 }
 
 fn about_laying() -> Text {
-  if hand.has_run_out { return "You have no more of those." }
+  if hand.has_run_out { return Refusal.spent.reason() }
   is_first = yard.court.tiles.is_empty()
   if hand.move is none and not is_first { return "Choose a piece, and bring it to a free edge." }
   var text: Text = if is_first { "The first piece goes in the center" } else { "It fits" }
@@ -80,7 +91,7 @@ fn about_laying() -> Text {
 fn about_copies(move: Move) -> Text {
   (without_room, off_grid) = (move.copies_without_room, move.copies_off_grid)
   no_room = ", but {without_room.with_noun("copy has", "copies have")} no room"
-  cant_join = "can't join up. Try {repeat_that_suits(yard.pivot)}."
+  cant_join = "can't join up. Try {name_of(Symmetry.suited_to(yard.pivot))}."
   match (without_room, off_grid) {
     (0, 0) => "."
     (_, 0) => "{no_room}."
@@ -89,11 +100,9 @@ fn about_copies(move: Move) -> Text {
   }
 }
 
-// The pivot's piece may have been lifted, but its place tells what that was. Only a star's middle
-// keeps a fifth of a turn on the grid, and only an upright or level piece's keeps a reflection.
-fn repeat_that_suits(pivot: Pivot) -> Text {
-  if pivot.shift_to(pivot, 2) is not none { return "×5" }
-  if pivot.mirrored().shift_to(pivot, 0) is not none { "×2" } else { "×2 without Mirror" }
+// Mirror is named only if it has to be off.
+fn name_of(repeat: Symmetry) -> Text {
+  "×{repeat.folds.count}{if repeat.is_mirrored { "" } else { " without Mirror" }}"
 }
 
 fn about_lifting() -> Text {

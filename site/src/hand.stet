@@ -1,6 +1,7 @@
 // What the player is holding, what it would do where it's aimed, and what comes of using it.
 import ./aim
 import ./camera
+import ./courtyard { Refusal }
 import ./fitting { Move }
 import ./gaps
 import ./kind { Kind }
@@ -187,7 +188,7 @@ pub fn use() {
 }
 
 fn lay() {
-  if @has_run_out { return message.refuse(:place, "You have no more of those.") }
+  if @has_run_out { return message.refuse(:place, Refusal.spent.reason()) }
   if @pointed_tile is not none {
     return message.refuse(:place, "That ground is taken. Try beside a free edge.")
   }

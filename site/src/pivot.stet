@@ -10,6 +10,8 @@ pub data Pivot { sixtieths: Point }
 
 pub const central = Pivot { sixtieths: origin }
 
+const unturned = 0
+
 spec fn sum_of_corners(sides: [Side]) -> Vector {
   Vector {
     a: sides.sum(side => side.from.a),
@@ -51,6 +53,12 @@ pub fn Pivot.shift_to(self, goal: Pivot, tenths: Heading) -> Point? {
   if [a, b, c, d].any(count => count % parts != 0) { return none }
   Point { a: a / parts, b: b / parts, c: c / parts, d: d / parts }
 }
+
+// Whether copies that are turned so far round this point stay on the grid.
+pub fn Pivot.allows_turn(self, tenths: Heading) -> Bool { @shift_to(self, tenths) is not none }
+
+// The same for a copy that's reflected, and not turned.
+pub fn Pivot.allows_mirror(self) -> Bool { @mirrored().shift_to(self, unturned) is not none }
 
 // The way from the pivot to each of the tile's corners, in sixtieths.
 pub fn Pivot.arms_to(self, tile: Tile) -> List<Point> {

@@ -173,6 +173,14 @@ fn Symmetry.add_turns_off_grid(
   }
 }
 
+// A repeat whose copies all stay on the grid. The pivot's piece may have been lifted, but its place
+// tells what that was. Only a star's middle allows fifths of a turn, and any other piece's allows
+// a half. Only a star's, or an upright or level piece's, allows a reflection.
+pub fn Symmetry.suited_to(pivot: Pivot) -> Symmetry {
+  is_on_a_star = Symmetry { folds: :five }.turns().all(tenths => pivot.allows_turn(tenths))
+  Symmetry { folds: if is_on_a_star { :five } else { :two }, is_mirrored: pivot.allows_mirror() }
+}
+
 // The side itself, and its turns and reflections about the center.
 pub fn Symmetry.copies_of_side(self, side: Side) -> List<Side> {
   turned = @turns().map(tenths => side.turned(tenths))

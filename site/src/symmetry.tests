@@ -67,3 +67,14 @@ test "round any piece, the copies and the count of those off the grid agree with
     }
   }
 }
+
+test "the repeat that suits a pivot goes by its piece, and has no copy off the grid" {
+  host = Tile(each(Kind.all), Side { from: Point { a: 3, b: -7, d: 2 }, heading: each(0..10) })
+  pivot = Pivot.middle_of(host)
+  suited = Symmetry.suited_to(pivot)
+  mirror = Symmetry { is_mirrored: true }
+  is_upright = kaleidoscope.copies(pattern.outline(host), host, mirror, has_all: true).size == 1
+  expect suited.folds == if host.kind is :decagon | :pentagon { Folds.five } else { Folds.two }
+  expect suited.is_mirrored == is_upright
+  expect suited.count_off_grid(Tile.against(:decagon, host.sides[0], 0), pivot) == 0
+}
