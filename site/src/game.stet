@@ -135,8 +135,7 @@ pub fn Game.lay(edit self, tiles: [Tile]) {
     next = attempt.with_tiles(tiles)
     advance(edit attempt, next, edit @attempt_history)
   } else {
-    next = Own { court: @own.court.with_tiles(tiles), start: @own.start }
-    advance(edit @own, next, edit @own_history)
+    @advance_own(@own.court.with_tiles(tiles))
   }
 }
 
@@ -150,8 +149,7 @@ pub fn Game.lift(edit self, tiles: [Tile]) {
     next = attempt.without_tiles(tiles)
     advance(edit attempt, next, edit @attempt_history)
   } else {
-    next = Own { court: @own.court.without_tiles(tiles), start: @own.start }
-    advance(edit @own, next, edit @own_history)
+    @advance_own(@own.court.without_tiles(tiles))
   }
 }
 
@@ -170,8 +168,7 @@ pub fn Game.pave(edit self, tiles: [Tile]) -> Bool {
   if @attempt is not none { return false }
   paved = @own.court.with_tiles(tiles) catch _ { return false }
   if not is_finished(paved) { return false }
-  next = Own { court: paved, start: @own.start }
-  advance(edit @own, next, edit @own_history)
+  @advance_own(paved)
   true
 }
 
@@ -181,8 +178,12 @@ pub fn Game.set_wall(edit self, wall: Wall) {
   claim if @attempt is none { @court().wall == wall } else { identical(self, old self) }
 
   if @attempt is not none { return }
-  next = Own { court: @own.court.with_wall(wall), start: @own.start }
-  advance(edit @own, next, edit @own_history)
+  @advance_own(@own.court.with_wall(wall))
+}
+
+// A move keeps the start that the courtyard grew from.
+fn Game.advance_own(edit self, take court: Courtyard) {
+  advance(edit @own, Own { court, start: @own.start }, edit @own_history)
 }
 
 fn advance<T: Equal + Copy>(edit value: T, take next: T, edit history: History<T>) {
@@ -208,11 +209,7 @@ pub fn Game.undo(edit self) -> Bool {
 
   claim @pivot == if @own.start == old @own.start { old @pivot } else { central }
 
-  if edit @attempt is some(attempt) { return @attempt_history.undo(edit attempt) }
-  start = @own.start
-  has_stepped = @own_history.undo(edit @own)
-  if @own.start != start { @pivot = central }
-  has_stepped
+  @travel(:back)
 }
 
 pub fn Game.redo(edit self) -> Bool {
@@ -225,11 +222,25 @@ pub fn Game.redo(edit self) -> Bool {
 
   claim @pivot == if @own.start == old @own.start { old @pivot } else { central }
 
-  if edit @attempt is some(attempt) { return @attempt_history.redo(edit attempt) }
+  @travel(:forward)
+}
+
+type Way = back | forward
+
+// Takes one step through the history of the courtyard that's on the board, if it can.
+fn Game.travel(edit self, way: Way) -> Bool {
+  if edit @attempt is some(attempt) { return take_step(edit attempt, way, edit @attempt_history) }
   start = @own.start
-  has_stepped = @own_history.redo(edit @own)
+  has_stepped = take_step(edit @own, way, edit @own_history)
   if @own.start != start { @pivot = central }
   has_stepped
+}
+
+fn take_step<T>(edit value: T, way: Way, edit history: History<T>) -> Bool {
+  match way {
+    :back => history.undo(edit value)
+    :forward => history.redo(edit value)
+  }
 }
 
 // These four are for claims, which can't make a call that edits.
