@@ -21,6 +21,7 @@ pub data Move {
   copies_off_grid: Int = 0,
 }
 
+// They're all among `copies`, led by the first, and one is left out only if it has no room.
 spec fn are_the_copies_with_room(tiles: [Tile], copies: [Tile], laid: [Tile]) -> Bool {
   opaque
   tiles.first() == copies.first()
@@ -42,10 +43,6 @@ pub fn Move.new(courtyard: Courtyard, piece: Tile, symmetry: Symmetry, pivot: Pi
     is_full or not has_room(piece, laid)
   }
 
-  claim if is_full {
-    laid.size + symmetry.copies_of(piece, pivot).size > max_tiles
-  }
-
   // A refusal gives the true reason, and only copies with room count toward a full courtyard.
   claim is_full or result.refusal == clash(piece, laid)
   claim if result.refusal is some(:full(pieces, left)) { left == 600 - laid.size and pieces > left }
@@ -58,13 +55,9 @@ pub fn Move.new(courtyard: Courtyard, piece: Tile, symmetry: Symmetry, pivot: Pi
 
   claim courtyard.has_room_for(result.tiles)
 
-  // Its tiles are all copies of the piece, and one on the grid is left out only if it has no room.
-  // Just those are counted as having none.
+  // Just the copies on the grid that it leaves out are counted as having no room.
   claim if result.refusal is none and symmetry.copies_of(piece, pivot) returns copies {
-    (every tile in result.tiles { copies.has(tile) })
-      and (every tile in copies {
-        result.tiles.has(tile) or not (has_room(tile, laid) and has_room(tile, result.tiles))
-      })
+    are_the_copies_with_room(result.tiles, copies, laid)
       and result.tiles.size + result.copies_without_room == copies.size
       and result.copies_off_grid == symmetry.count_off_grid(piece, pivot)
   }

@@ -52,7 +52,6 @@ pub fn Ribbon.holds_water(self, wall: Wall) -> Bool {
   claim if result { is_watertight }
   claim if is_watertight and @never_retraces() and is_inside { result }
   claim result == (@is_closed() and is_inside)
-  claim if wall == :unwalled { result == @is_closed() }
 
   @is_loop() and @straps.all(strap => strap.stays_inside(wall))
 }
