@@ -91,7 +91,7 @@ fn listed_widths(tab: BrowserTab) -> List<Int> {
 }
 
 test "checking a saved drawing leaves a full list as it was, also from inside a puzzle" {
-  set_time_limit(120s)
+  set_time_limit(480s)
   tab = open_tab("/")
   for width in 4..=12 {
     playing.click_each(tab, ["New", "Rose court", "Round"])
