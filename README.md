@@ -32,7 +32,7 @@ A first visit opens on a ready-made courtyard, the Rose court. To make a pool of
 
 ## What's proved, and what's only tested
 
-The rules of the garden itself are proved for every input: that corners are exact, that no two pieces overlap, that ribbons alternate over and under, and that only closed ones hold water. The controls, the aiming, the advice, the drawing and the saving are only tested. The table below gives the details, and three gaps apply to every row of it:
+It's proved, for every courtyard, that corners are exact, that no two pieces overlap, that ribbons alternate over and under, and that only closed ones hold water. The controls, the advice, what's drawn and what the browser keeps are only tested. The details follow, rule by rule, and three gaps apply to all of them:
 
 - The proofs cover the rules, and not the page round them. It's only tested that the controls give a rule the piece, the pivot, the Repeat and the wall that you chose, and that its answer is what's drawn and saved.
 - They don't rule out a panic or an endless loop.
@@ -40,26 +40,87 @@ The rules of the garden itself are proved for every input: that corners are exac
 
 Here a *tile* is a piece, a *seam* is a side that two tiles share, and a *strap* is one of the lines on a tile, from one side to another. Two tiles are *askew* if they meet along only part of a side. A *plan* is the text that a courtyard is saved as.
 
-| Rule | Proved | Only tested |
-|-|-|-|
-| Corners are exact, so a ring of tiles closes without drift. | A corner is four whole numbers. Every tile's outline has its kind's angles and ends where it began, a tile that's set against a side shares that side exactly, and turns add up exactly. Every corner in a courtyard is near enough to the center to be compared with no rounding. | That a corner is drawn where trigonometry puts it, and that a ring of pentagons closes. |
-| A piece that would overlap another is refused, and so is one that's askew. | In every courtyard, including one that's read from a file, a straight line runs between any two tiles, taking a bow tie as its two halves, and no two are askew. The line runs in one of the five directions that sides have. Within the limits of 600 pieces and 10,000 steps, a tile is accepted just when it keeps both true. A refusal changes nothing. | That two tiles with no such line really share some area. Choosing the side to snap to. |
-| The lines continue across every seam. | Each strap of a courtyard's tiles is in just one ribbon, once, and the ribbons have no other straps. A ribbon that isn't closed starts and finishes at sides with no tile across them. | That ribbons are drawn straight across seams. |
-| Every ribbon alternates over and under. | A ribbon has a crossing at each seam that it passes, and two in each decagon. They alternate along its length, and on round the join if it's closed. Each is met at exactly the same point by one on the other level. | That no third ribbon passes that point, and that the drawing shows each crossing there, the right way up. |
-| Only closed ribbons hold water, and none that the wall cuts. | A courtyard's ribbon holds water just when each of its straps leads into another, and the ends and the bend of each are inside any wall, not touching it. The picture has a channel for each of those, and counts all the others as paths. | That those points are where the line is drawn. The channels' outlines, Trace and the totals on the screen. Which ribbons a move is about to close. |
-| Enclosed stars become flower beds. | The flower beds are just the decagons and pentagons that have a side that reaches inside, and a tile across every such side. With no wall, that's all of their sides. | That they're drawn so. |
-| Touching the wall isn't reaching inside. | Whether a point is inside, and whether a side reaches inside, are worked out with no rounding, by geometry.stet's formulas. Changing the wall changes no tile, and laying, lifting and paving leave the wall alone. | That the formulas agree with measuring. The dimming, the strollers, Show all, and the cut edge of a drawing or a picture. |
-| "Finished" means that no bare ground is left inside. | A courtyard is finished just when it has a wall, some side reaches inside, and every side that does has a tile across it. | That this is just when the tiles have all of the area inside, and that the page says so. |
-| Dead ends are marked, and warned of. | The dead ends are just the free sides that reach inside, where each piece, in each of the listed ways to set it there, would overlap a tile or be askew. Each one that a move is said to make is a dead end after it, and wasn't before. | That there are no other ways to set a piece. That the warning misses none. The marks and their number on the screen. |
-| Pave finishes the courtyard, or changes nothing. | The search isn't proved, so its answer is checked on every call. It's laid just if all of its tiles have room and they finish the courtyard. Then your tiles are all in place, and it's one move. Otherwise nothing changes. | That the search finds a paving, keeps the symmetry, adds only what reaches inside and its copies, and favors decagons. That a change calls it off. Its time limit, and paving with no worker, were only tried by hand. |
-| Repeat and Mirror copy a move round the pivot. | The copies are the piece's exact turns and reflections about the pivot, each once. Those that are off the grid are left out, and with the pivot at the center there are none of those. The courtyard accepts all of a move's tiles, and a copy on the grid is left out only if it has no room. The move counts just those as having no room, and never one that's off the grid. A move is refused only if the piece has no room, or if copies that do have room would pass 600 pieces. That refusal correctly counts the pieces that it would lay, and those that there's still room for. | The order of the copies. Which turns suit which piece, and how many copies are off the grid. Finding the copies to lift, the warning that some are left out and the Repeat that it suggests, and the wording of a refusal. That a move lays just what its preview showed. |
-| Moving the pivot isn't a move. | Choosing a piece puts the pivot exactly in its middle, which is the mean of its corners. Choosing it again, or bare ground, puts the pivot at the center. That changes nothing else in the game, Undo's history included. A move leaves the pivot alone, and so does undoing it. In the tab where you choose them, a new start, a puzzle, and Undo or Redo across a new start put it at the center. | Finding the piece that's pointed at. The mark and the advice. That the pivot isn't saved or put in a drawing, and that Pave ignores it. |
-| A saved courtyard comes back the same. | Every courtyard reads back from its plan, with its wall. | That the plan is saved after each move, and is found again in a drawing. That it's kept where a crash can't lose it, and that a tab doesn't save over another's moves, unless both move within a few milliseconds. |
-| The last eight courtyards that you replaced are kept. | Adding one to New's list keeps it and the seven newest that were there, each with its Repeat and Mirror. | That New and opening a drawing add your courtyard, unless it's a ready-made design or the very one that you start, and that it comes back with its Repeat and Mirror. That nothing is saved over it until it's listed, and that a failed save leaves what was saved as it was. |
-| Undo takes back a move. | Straight after a move, Undo restores the board and leaves Repeat and Mirror alone. Straight after a new start, it restores your own courtyard, with the Repeat and Mirror that it had. Redo and Undo cancel each other exactly, Repeat and Mirror included, except that a pivot which they put back at the center stays there. | That earlier moves and starts are remembered too, up to 200. That Repeat and Mirror are saved, and shared between tabs. A crash can lose a recent change to them. |
-| A puzzle keeps to its stock, and your own courtyard waits. | No more pieces of a kind can be laid than are in stock, and the ruin's own can't be lifted, even by way of Undo. Starting a puzzle, playing it and going back by My courtyard change neither your own courtyard nor its history. Leaving by New or a drawing is a new start, which does replace your own. | That a puzzle is never saved over your own courtyard. That each puzzle can be solved, its hints and how they move the view, and when it counts as solved. |
+**Corners are exact, so a ring of tiles closes without drift.**
 
-Aiming is only tested: that a click lays or lifts what's outlined after the view has moved, that the second half of a double click in a dialog is dropped, and what the advice says.
+- *Proved.* A corner is four whole numbers. Every tile's outline has its kind's angles and ends where it began, a tile that's set against a side shares that side exactly, and turns add up exactly. Every corner in a courtyard is near enough to the center to be compared with no rounding.
+- *Only tested.* The tests check that a corner is drawn where trigonometry puts it, and that a ring of pentagons closes.
+
+**A piece that would overlap another is refused, and so is one that's askew.**
+
+- *Proved.* In every courtyard, including one that's read from a file, a straight line runs between any two tiles, taking a bow tie as its two halves, and no two are askew. The line runs in one of the five directions that sides have. Within the limits of 600 pieces and 10,000 steps, a tile is accepted just when it keeps both true. A refusal changes nothing.
+- *Only tested.* The tests check that two tiles with no such line really share some area, and which side a piece snaps to.
+
+**The lines continue across every seam.**
+
+- *Proved.* Each strap of a courtyard's tiles is in just one ribbon, once, and the ribbons have no other straps. A ribbon that isn't closed starts and finishes at sides with no tile across them.
+- *Only tested.* The tests check that ribbons are drawn straight across seams.
+
+**Every ribbon alternates over and under.**
+
+- *Proved.* A ribbon has a crossing at each seam that it passes, and two in each decagon. They alternate along its length, and on round the join if it's closed. Each is met at exactly the same point by one on the other level.
+- *Only tested.* The tests check that no third ribbon passes that point, and that the drawing shows each crossing there, the right way up.
+
+**Only closed ribbons hold water, and none that the wall cuts.**
+
+- *Proved.* A courtyard's ribbon holds water just when each of its straps leads into another, and the ends and the bend of each are inside any wall, not touching it. The picture has a channel for each of those, and counts all the others as paths.
+- *Only tested.* The tests check that those points are where the line is drawn. The same goes for the channels' outlines, Trace, the totals on the screen, and which ribbons a move is about to close.
+
+**Enclosed stars become flower beds.**
+
+- *Proved.* The flower beds are just the decagons and pentagons that have a side that reaches inside, and a tile across every such side. With no wall, that's all of their sides.
+- *Only tested.* The tests check that they're drawn so.
+
+**Touching the wall isn't reaching inside.**
+
+- *Proved.* Whether a point is inside, and whether a side reaches inside, are worked out with no rounding, by geometry.stet's formulas. Changing the wall changes no tile, and laying, lifting and paving leave the wall alone.
+- *Only tested.* The tests check that the formulas agree with measuring. The same goes for the dimming, the strollers, Show all, and the cut edge of a drawing or a picture.
+
+**"Finished" means that no bare ground is left inside.**
+
+- *Proved.* A courtyard is finished just when it has a wall, some side reaches inside, and every side that does has a tile across it.
+- *Only tested.* The tests check that this is just when the tiles have all of the area inside, and that the page says so.
+
+**Dead ends are marked, and warned of.**
+
+- *Proved.* The dead ends are just the free sides that reach inside, where each piece, in each of the listed ways to set it there, would overlap a tile or be askew. Each one that a move is said to make is a dead end after it, and wasn't before.
+- *Only tested.* The tests check that there are no other ways to set a piece, that the warning misses none, and that the marks and their number are right on the screen.
+
+**Pave finishes the courtyard, or changes nothing.**
+
+- *Proved.* The answer of the search, which is itself unproved, is checked on every call. It's laid just if all of its tiles have room and they finish the courtyard. Then your tiles are all in place, and it's one move. Otherwise nothing changes.
+- *Only tested.* The tests check that the search finds a paving, keeps the symmetry, adds only what reaches inside and its copies, and favors decagons, and that a change calls it off. Its time limit, and paving with no worker, were only tried by hand.
+
+**Repeat and Mirror copy a move round the pivot.**
+
+- *Proved.* The copies are the piece's exact turns and reflections about the pivot, each once. Those that are off the grid are left out, and with the pivot at the center there are none of those. The courtyard accepts all of a move's tiles, and a copy on the grid is left out only if it has no room. The move counts just those as having no room, and never one that's off the grid. A move is refused only if the piece has no room, or if copies that do have room would pass 600 pieces. That refusal correctly counts the pieces that it would lay, and those that there's still room for.
+- *Only tested.* The tests check the order of the copies, which turns suit which piece, how many copies are off the grid, and that a move lays just what its preview showed. The same goes for finding the copies to lift, the warning that some are left out, the Repeat that it suggests, and the wording of a refusal.
+
+**Moving the pivot isn't a move.**
+
+- *Proved.* Choosing a piece puts the pivot exactly in its middle, which is the mean of its corners. Choosing it again, or bare ground, puts the pivot at the center. That changes nothing else in the game, Undo's history included. A move leaves the pivot alone, and so does undoing it. In the tab where you choose them, a new start, a puzzle, and Undo or Redo across a new start put it at the center.
+- *Only tested.* The tests check which piece is pointed at, the mark and the advice, that the pivot isn't saved or put in a drawing, and that Pave ignores it.
+
+**A saved courtyard comes back the same.**
+
+- *Proved.* Every courtyard reads back from its plan, with its wall.
+- *Only tested.* The tests check that the plan is saved after each move, is found again in a drawing, and is kept where a crash can't lose it. They also check that a tab doesn't save over another's moves, which holds unless both move within a few milliseconds.
+
+**The last eight courtyards that you replaced are kept.**
+
+- *Proved.* Adding one to New's list keeps it and the seven newest that were there, each with its Repeat and Mirror.
+- *Only tested.* The tests check that New and opening a drawing add your courtyard, unless it's a ready-made design or the very one that you start, and that it comes back with its Repeat and Mirror. They also check that nothing is saved over it until it's listed, and that a failed save leaves what was saved as it was.
+
+**Undo takes back a move.**
+
+- *Proved.* Straight after a move, Undo restores the board and leaves Repeat and Mirror alone. Straight after a new start, it restores your own courtyard, with the Repeat and Mirror that it had. Redo and Undo cancel each other exactly, Repeat and Mirror included, except that a pivot which they put back at the center stays there.
+- *Only tested.* The tests check that earlier moves and starts are remembered too, up to 200, and that Repeat and Mirror are saved, and shared between tabs.
+
+**A puzzle keeps to its stock, and your own courtyard waits.**
+
+- *Proved.* No more pieces of a kind can be laid than are in stock, and the ruin's own can't be lifted, even by way of Undo. Starting a puzzle, playing it and going back by My courtyard change neither your own courtyard nor its history. Leaving by New or a drawing is a new start, which does replace your own.
+- *Only tested.* The tests check that a puzzle is never saved over your own courtyard, and that each can be solved. The same goes for its hints, how they move the view, and when it counts as solved.
+
+Aiming is only tested. The tests check that a click lays or lifts what's outlined after the view has moved, that the second half of a double click in a dialog is dropped, and what the advice says.
 
 The tests of random play read the board back from the SVG after each move, and work out from it what the totals, the saved plan and a puzzle's stock should be.
 
@@ -170,11 +231,15 @@ The code is all in site/src.
 |-|-|
 | Exact rules | golden, point, kind, hull, tile, wall, courtyard, gaps, strap, ribbon, star, pivot, symmetry, plan |
 | For proofs alone | geometry, and the lemmas in proofs/ |
-| The game | fitting, paver, stops, design, puzzle, game, shelf, backlog, tally |
+| The game's rules | fitting, paver, stops, design, puzzle, game, shelf, backlog, tally |
 | Geometry for drawing | plane, pattern, path, picture, frame, sight, route |
-| The game in play | yard makes each change to it, and scene works out what follows |
-| What the browser keeps | keeping has the courtyards, and progress the solved puzzles |
-| Input | aim says who is aiming and where, hand what that would do, and message what came of it. Also pointing, echoes, commands, camera, paving |
+| The game in play | yard, scene |
+| What the browser keeps | keeping, progress |
+| Input, and what comes of it | pointing, echoes, commands, aim, hand, message, camera, paving |
 | Views | app, board, garden, flowers, masonry, life, preview, tray, walling, toolbar, advice, sheet, help, gallery, puzzling, drawing, saving |
+
+Every change to the game goes through yard.stet, and scene.stet works out what follows from the board. keeping.stet says why a failed save never costs a courtyard, aim.stet who has the aim, and message.stet when a message goes.
+
+A .tests file is named for the module or the subject that it tests. Five of them only help the others. playing has the steps and questions of the page tests, samples has courtyards to work on, and survey reads the board back from the SVG. measuring and kaleidoscope are slow models of the wall and of copies. Those models, geometry.stet and the spec functions stay apart from the code that they check, however alike they look.
 
 The page uses Stet's look, icons, dialog, toasts, tooltips, shortcuts, the file button of uploads, extra/undo, extra/gestures and the buttons of extra/zoomable. It leaves out the Zoomable frame, which is for a picture with edges, as this ground has none. It tells a double click through a dialog without extra/gestures' Taps, which hears only one element's events, and only once a press is over. On a phone the wall's settings are in the same dialog as New and Puzzles use, and not in a popover, so that they don't lie over controls that still work.
