@@ -6,8 +6,8 @@
 //   is saved over it before then. That's `list_and_save`.
 // - The shelf is put back if the new courtyard can't be saved too, so its oldest isn't dropped for
 //   nothing.
-// - A tab takes in other tabs' moves before it makes one, and never saves over a plan that it
-//   hasn't seen. That's `catch_up` and `save_plan`.
+// - A tab takes in other tabs' moves before it makes one, and after a failure doesn't save over
+//   what they've saved since. That's `catch_up` and `save_plan`.
 import json
 import storage
 import ./backlog { Backlog }
